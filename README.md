@@ -1,0 +1,3 @@
+# Play It Back to Me
+
+A UDP relay for music lessons. SPEC.md says what it's for.

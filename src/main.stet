@@ -1,0 +1,76 @@
+// relay --listen HOST:PORT
+//
+// Relays whole phrases between a teacher and a pupil over UDP, and marks the pupil's replies.
+// README.md gives the protocol.
+import cli
+import keys
+import net
+import serving
+import tasks
+import ./ticket
+
+const max_request_size = 256
+
+data Options is cli.Cli {
+  listen: net.Address,  // where instruments send their datagrams
+}
+
+data Datagram { sender: net.Peer, bytes: List<u8> }
+
+type Server { socket: net.Socket, key: keys.Key, started: MonotonicTime }
+
+fn Server.now(self) -> Duration { Clock.monotonic() - @started }
+
+// A datagram that can't be sent is like one that's lost, which the protocol recovers from.
+fn Server.send(self, peer: net.Peer, text: Str) { _ = Udp.reply(@socket, peer, text) }
+
+// The sender may be forged, so it never gets more bytes than it sent.
+fn Server.answer_stranger(self, datagram: Datagram, text: Str) {
+  if text.size <= datagram.bytes.size { @send(datagram.sender, text) }
+}
+
+fn Server.handle(self, datagram: Datagram) {
+  text = datagram.bytes.utf8() else return
+  (first_word, rest) = text.trim().cut(' ')
+  if first_word == "hello" {
+    issued = ticket.issue(@key, datagram.sender, @now()) else return
+    return @answer_stranger(datagram, "ticket {issued}\n")
+  }
+
+  // Every ticket begins with a digit and no error does, so two relays can't keep each other busy.
+  if rest is none or first_word.get(0) is not some('0'..='9') { return }
+  verified = ticket.verify(@key, datagram.sender, first_word) catch _ { return }
+  holder = verified else return @answer_stranger(datagram, "error bad-ticket\n")
+  @send(holder.peer, "error bad-request\n")
+}
+
+fn Server.next_datagram(self) -> tasks.Next<Datagram> {
+  var bytes = List<u8>()
+  match Udp.receive(@socket, edit bytes, max_request_size) {
+    :ok(_, sender) => :ok(Datagram { sender, bytes })
+    :refused | :timed_out => :not_yet
+    :closed | :canceled | :malformed => :done
+  }
+}
+
+// Returns true if it was canceled, and false if the socket failed.
+fn Server.serve(self) -> Bool {
+  tasks.workers<Datagram>(
+    limits: tasks.request_limits,
+    () => @next_datagram(),
+    datagram => @handle(datagram),
+  )
+  tasks.is_canceled()
+}
+
+fn main() -> u8 {
+  Options { listen: address } = cli.read<Options>("relay")
+  _serving = serving.begin()
+  socket = net.listen_udp(address.host, address.port)
+  server = Server { socket, key: Keys.random(), started: Clock.monotonic() }
+  Console.line("listening on {address}")
+  was_told_to_stop = tasks.cancel_when(() => server.serve(), () => { _ = Signal.wait_for_term() })
+  if was_told_to_stop { return 0 }
+  Log.line("the socket failed")
+  1
+}
