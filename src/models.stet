@@ -1,0 +1,19 @@
+// The teacher's latest phrases, which are numbered from 1. A reply names the one that it answers,
+// since on a slow link the teacher may have moved on by the time it arrives.
+import ./phrase { Phrase }
+
+const max_kept = 16
+
+pub type Models { kept: List<Frozen<Phrase>> = [], pub readonly latest: Int = 0 }
+
+pub fn Models.new() -> Models { Models {} }
+
+pub fn Models.add(edit self, take model: Phrase) {
+  if @kept.size == max_kept { _ = @kept.remove(0) }
+  @kept.push(Frozen.of(model))
+  @latest += 1
+}
+
+pub fn Models.get(self, number: Int) -> Frozen<Phrase>? {
+  @kept.get(@kept.size - 1 - (@latest - number))
+}

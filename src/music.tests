@@ -1,0 +1,37 @@
+// Music for the other tests.
+import ./phrase { Note, Phrase }
+
+// Each note is a start and a pitch.
+pub type Tune = List<(Int, Int)>
+
+// A bar of 6/8 and a bar of 3/4, as in a son jalisciense.
+pub const son: Tune = [
+  (0, 67),
+  (200, 71),
+  (400, 74),
+  (600, 74),
+  (800, 74),
+  (1000, 71),
+  (1200, 72),
+  (1600, 69),
+  (2000, 66),
+]
+
+pub fn notes_of(tune: Tune, first_number: Int = 0, answers: Int = 0) -> List<Note> {
+  List.filled_by(tune.size, i => {
+    (start, pitch) = tune[i]
+    Note { number: first_number + i, start, length: 150, pitch, velocity: 90, answers }
+  })
+}
+
+pub fn phrase_of(tune: Tune) -> Phrase {
+  notes = notes_of(tune)
+  var whole = Phrase(notes[0])
+  for note in notes[1..] { expect whole.add(note) is none }
+  whole
+}
+
+// The same tune from `start`, taking `percent` as long.
+pub fn echo(tune: Tune, start: Int, percent: Int = 100, octaves: Int = 0) -> Tune {
+  tune.map(((at, pitch)) => (start + at * percent / 100, pitch + 12 * octaves))
+}
