@@ -1,0 +1,84 @@
+import ./music { Tune, echo, notes_of, phrase_of, son }
+
+// Describes each phrase by its number of notes. The notes at the indexes in `lost` never come.
+fn cut(notes: [Note], model: Tune = [], lost: [Int] = []) -> List<Text> {
+  var cutter = Cutter(), models = Models(), endings = List<Ending?>()
+  if not model.is_empty() { models.add(phrase_of(model)) }
+  for i, note in notes {
+    if lost.has(i) {
+      cutter.lose(note.start + note.length, models)
+    } else {
+      endings.push(cutter.add(note, models))
+    }
+  }
+
+  endings.push(cutter.pass_time(1 << 40, models))
+  endings.filter_map(ending => match try ending {
+    :whole(whole) => "{whole.notes.size}"
+    :spoiled(fault) => copy fault.word
+  })
+}
+
+test "two seconds of silence end a phrase" {
+  expect cut(notes_of([(0, 60), (2149, 62)])) == ["2"]
+  expect cut(notes_of([(0, 60), (2150, 62)])) == ["1", "1"]
+
+  var cutter = Cutter()
+  _ = cutter.add(notes_of([(0, 60)])[0], Models())
+  expect cutter.pass_time(2149, Models()) is none
+  expect cutter.pass_time(2150, Models()) is some(:whole(_))
+  expect cutter.pass_time(9000, Models()) is none
+}
+
+test "a held note isn't silence" {
+  var notes = notes_of([(0, 43), (10, 67), (5000, 69)])
+  notes[0].length = 4000
+  expect cut(notes) == ["3"]
+}
+
+const with_pause: Tune = [(0, 60), (300, 62), (2200, 64), (2500, 65)]
+
+test "a slow reply isn't cut at its long rests" {
+  reply = echo(with_pause, 0, percent: each(100, 200, 400), octaves: each(-1, 0))
+  expect cut(notes_of(reply, answers: 1), model: with_pause) == ["4"]
+}
+
+test "a slow reply with an added note isn't cut before its last" {
+  model: Tune = [(0, 60), (300, 62), (2200, 64)]
+  expect cut(notes_of([(0, 60), (300, 61), (600, 62), (4400, 64)], answers: 1), model) == ["4"]
+}
+
+test "a reply that has reached the model's end needs only the usual rest" {
+  twice = with_pause + echo(with_pause, 4650)
+  expect cut(notes_of(twice, answers: 1), model: with_pause) == ["4", "4"]
+}
+
+test "a lost note spoils each phrase that it might belong to, and no other" {
+  notes = notes_of(son + echo(son, 5000) + echo(son, 10_000))
+  expect cut(notes, lost: [each(0..9)]) == ["lost-notes", "9", "9"]
+  expect cut(notes, lost: [each(10..18)]) == ["9", "lost-notes", "9"]
+  expect cut(notes, lost: [9]) == ["lost-notes", "9"]
+}
+
+test "what follows a lost note in a slow reply doesn't pass for a phrase" {
+  notes = notes_of(echo(with_pause, 0, percent: 400), answers: 1)
+  expect cut(notes, model: with_pause, lost: [each(0..4)]).all(ending => ending == "lost-notes")
+}
+
+test "a clock that goes backward spoils its phrase" {
+  expect cut(notes_of([(500, 60), (400, 62), (600, 64), (5000, 65)])) == ["bad-times", "1"]
+}
+
+test "a note from within a phrase that has ended doesn't begin another" {
+  var cutter = Cutter()
+  notes = notes_of([(0, 60), (300, 62)])
+  _ = cutter.add(notes[0], Models())
+  _ = cutter.pass_time(3000, Models())
+  _ = cutter.add(notes[1], Models())
+  expect cutter.pass_time(6000, Models()) == :spoiled(:bad_times)
+}
+
+test "a phrase that's too long is refused as a whole" {
+  expect cut(notes_of(List.filled_by(512, i => (i * 100, 60)))) == ["512"]
+  expect cut(notes_of(List.filled_by(520, i => (i * 100, 60)))) == ["too-long"]
+}
