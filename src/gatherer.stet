@@ -1,0 +1,111 @@
+// Puts one instrument's notes back in order, and asks again for those that are missing.
+import ./cutter { Cutter, Ending }
+import ./models { Models }
+import ./phrase { Count, Note, Time }
+
+const window = 1024  // Notes that are further ahead than this are asked for later.
+const ask_interval = 200ms
+const max_asks = 40
+const max_numbers_per_ask = 64
+
+// An instrument's report that at `time` nothing was sounding, and it had played `count` notes.
+pub data Quiet { count: Count, time: Time }
+
+data Gap { asks: Int = 0, ended_by: Time? = none }
+type Slot = arrived(Note) | missing(Gap)
+type Step = note(Note) | lost(ended_by: Time) | silence(until: Time)
+
+pub type Gatherer {
+  pub readonly next: Int = 0,  // Every note before this has been passed on, or given up.
+  slots: List<Slot> = [],
+  latest_quiet: Quiet? = none,
+  next_ask: Duration = 0s,
+}
+  claim every i in 0..@slots.size {
+    if @slots[i] is :arrived(note) { note.number == @next + i }
+  }
+
+pub fn Gatherer.new() -> Gatherer { Gatherer {} }
+
+fn Gatherer.expect_notes(edit self, count: Int) {
+  while @slots.size < min(count - @next, window) { @slots.push(:missing(Gap {})) }
+}
+
+pub fn Gatherer.receive(edit self, note: Note) {
+  @expect_notes(note.number + 1)
+  index = note.number - @next
+  if @slots.get(index) is some(:missing(_)) { @slots[index] = :arrived(note) }
+}
+
+pub fn Gatherer.receive_quiet(edit self, quiet: Quiet) {
+  @expect_notes(quiet.count)
+  for i in 0..min(quiet.count - @next, @slots.size) {
+    :missing(gap) = @slots[i] else continue
+    @slots[i] = :missing(Gap { ..gap, ended_by: min(gap.ended_by else quiet.time, quiet.time) })
+  }
+
+  if quiet.time >= (@latest_quiet?.time else 0) { @latest_quiet = quiet }
+}
+
+// Returns the numbers of the notes to ask for now. Call it only on hearing from the instrument, so
+// that a link that's down doesn't use up a note's chances.
+pub fn Gatherer.ask(edit self, now: Duration) -> List<Int> {
+  var numbers = List<Int>()
+  if now < @next_ask { return numbers }
+  for i in 0..@slots.size {
+    if numbers.size == max_numbers_per_ask { break }
+    :missing(gap) = @slots[i] else continue
+    @slots[i] = :missing(Gap { ..gap, asks: gap.asks + 1 })
+    numbers.push(@next + i)
+  }
+
+  if not numbers.is_empty() { @next_ask = now + ask_interval }
+  numbers
+}
+
+fn Gatherer.pop(edit self) -> Step? {
+  // Notes leave in order, and none is skipped without being called lost.
+  claim if result is some(:note(note)) { note.number == old @next }
+  claim @next == old @next + if result is some(:note(_) | :lost(_)) { 1 } else { 0 }
+
+  // Silence counts only once every note before it has been accounted for.
+  claim if result is some(:silence(until)) {
+    (old @latest_quiet) is some(quiet) and quiet.count == @next and quiet.time == until
+  }
+
+  if @latest_quiet is some(quiet) and quiet.count == @next {
+    @latest_quiet = none
+    return :silence(quiet.time)
+  }
+
+  step: Step = match try @slots.first() {
+    :arrived(note) => :note(note)
+    :missing(gap) if gap.asks > max_asks => :lost(try gap.ended_by)
+    :missing(_) => return none
+  }
+
+  _ = @slots.remove(0)
+  @next += 1
+  step
+}
+
+// Gives `cutter` all that's now in order, and returns the phrases that have ended.
+pub fn Gatherer.feed(edit self, edit cutter: Cutter, models: Models) -> List<Ending> {
+  var endings = List<Ending>()
+  while @pop() is some(step) {
+    ended = match step {
+      :note(note) => cutter.add(note, models)
+      :silence(until) => cutter.pass_time(until, models)
+      :lost(ended_by) => {
+        cutter.lose(ended_by, models)
+        continue
+      }
+    }
+
+    if ended is some(ending) { endings.push(ending) }
+  }
+
+  endings
+}
+
+pub fn Gatherer.is_waiting(self) -> Bool { not @slots.is_empty() }
