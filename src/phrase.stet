@@ -6,6 +6,7 @@ pub const max_span = 3_600_000  // from a phrase's first note to its last
 
 pub type Count = Int where 0 <= it <= 1 << 48
 pub type Time = Int where 0 <= it <= 1 << 48
+pub type Offset = Int where 0 <= it <= max_span
 pub type Length = Int where 0 <= it <= 600_000
 pub type Midi = Int where 0 <= it <= 127
 
@@ -53,14 +54,13 @@ pub fn Phrase.add(edit self, note: Note) -> Fault? {
 }
 
 // How long after the first note the one at `index` began.
-pub fn Phrase.offset(self, index: Int) -> Int {
+pub fn Phrase.offset(self, index: Int) -> Offset {
   require 0 <= index < @notes.size
-  claim 0 <= result <= max_span
 
   @notes[index].start - @notes[0].start
 }
 
-pub fn Phrase.span(self) -> Int { @offset(@notes.size - 1) }
+pub fn Phrase.span(self) -> Offset { @offset(@notes.size - 1) }
 
 pub fn Phrase.longest_gap(self) -> Int {
   var longest = 0

@@ -1,0 +1,78 @@
+// The steady tempo that a reply is measured against.
+import ./phrase { Offset, max_span }
+
+// A note is on time within this many milliseconds. That grows as the tempo slows, up to a limit.
+pub const base_tolerance = 50
+pub const max_tolerance = 200
+
+const max_anchors = 12
+
+type Span = Int where 1 <= it <= max_span
+
+// Where one note falls in the teacher's phrase, and where in the pupil's.
+pub data Point { model: Offset, reply: Offset }
+
+// A line through `anchor`, on which the pupil takes `reply_span` to play the teacher's
+// `model_span`.
+pub data Tempo { anchor: Point, model_span: Span = 1, reply_span: Span = 1 }
+
+// Two notes of one chord show no tempo, and then it's taken to be the teacher's.
+pub fn Tempo.through(first: Point, last: Point) -> Tempo {
+  if last.model <= first.model or last.reply <= first.reply { return Tempo { anchor: first } }
+  Tempo {
+    anchor: first,
+    model_span: last.model - first.model,
+    reply_span: last.reply - first.reply,
+  }
+}
+
+// When the note at this offset in the model is due in the reply.
+pub fn Tempo.due(self, model: Offset) -> Int {
+  @anchor.reply + ((model - @anchor.model) * @reply_span).floor_div(@model_span)
+}
+
+pub fn Tempo.lateness(self, point: Point) -> Int { point.reply - @due(point.model) }
+
+pub fn Tempo.tolerance(self) -> Int {
+  claim base_tolerance <= result <= max_tolerance
+
+  (base_tolerance * @reply_span / @model_span).clamp(base_tolerance, max_tolerance)
+}
+
+// 100 is the teacher's tempo, and 50 is half of it.
+pub fn Tempo.percent(self) -> Int { (100 * @model_span + @reply_span / 2) / @reply_span }
+
+// Less is better. It puts fewer notes out of time, then the rest closer, and then it's nearer to
+// the teacher's tempo.
+fn Tempo.misfit(self, points: [Point]) -> (Int, Int, Int) {
+  tolerance = @tolerance()
+  var out_of_time = 0, total_error = 0
+  for point in points {
+    error = @lateness(point).abs()
+    if error > tolerance { out_of_time += 1 } else { total_error += error }
+  }
+
+  (out_of_time, total_error, (@percent() - 100).abs())
+}
+
+// Finds the tempo that most of the notes keep, among lines through two of them. An average would
+// let one late note pull the line away from those that were right.
+pub fn Tempo.fit(points: [Point]) -> Tempo? {
+  var best = Tempo { anchor: try points.first() }
+  var least = best.misfit(points)
+  count = min(points.size, max_anchors)
+  for a in 0..count {
+    for b in a + 1..count {
+      first = points[a * (points.size - 1) / (count - 1)]
+      last = points[b * (points.size - 1) / (count - 1)]
+      tempo = Tempo.through(first, last)
+      misfit = tempo.misfit(points)
+      if misfit < least {
+        best = tempo
+        least = misfit
+      }
+    }
+  }
+
+  best
+}
