@@ -1,0 +1,58 @@
+// Grades a reply against the teacher's phrase. It tries a few tempos, and keeps the reading that
+// gives the pupil the fewest mistakes.
+import ./marks { Alignment, Grade }
+import ./pairing
+import ./phrase { Phrase }
+import ./tempo { Point, Tempo }
+
+pub fn grade(model: Phrase, reply: Phrase) -> Grade uses nothing {
+  first_reading = note_for_note(model, reply)
+  if first_reading.verdict() == :correct { first_reading } else { search(model, reply) }
+}
+
+// The tempo at which both phrases begin and end together.
+fn overall_tempo(model: Phrase, reply: Phrase) -> Tempo {
+  Tempo.through(Point { model: 0, reply: 0 }, Point { model: model.span(), reply: reply.span() })
+}
+
+// Pairs the teacher's note i with the pupil's note i + shift, whatever their pitches.
+fn in_step(model: Phrase, reply: Phrase, shift: Int) -> List<Int?> {
+  List.filled_by(model.notes.size, i => {
+    if 0 <= i + shift < reply.notes.size { i + shift } else { none }
+  })
+}
+
+fn note_for_note(model: Phrase, reply: Phrase) -> Grade {
+  octaves = (reply.notes[0].pitch - model.notes[0].pitch) / 12
+  partners = in_step(model, reply, 0)
+  marks.mark(model, reply, Alignment { partners, octaves, tempo: overall_tempo(model, reply) })
+}
+
+fn fit_tempo(model: Phrase, reply: Phrase, partners: [Int?]) -> Tempo {
+  var points = List<Point>()
+  for i, partner in partners {
+    if partner is some(j) {
+      points.push(Point { model: model.offset(i), reply: reply.offset(j) })
+    }
+  }
+
+  Tempo.fit(points) else overall_tempo(model, reply)
+}
+
+// Pairing needs a tempo and a tempo needs pairs, so this starts from guesses and refines each. One
+// missed or added note leaves the two phrases in step either before it or after it.
+fn search(model: Phrase, reply: Phrase) -> Grade {
+  octaves = pairing.likeliest_octaves(model, reply)
+  guesses = [
+    fit_tempo(model, reply, in_step(model, reply, 0)),
+    fit_tempo(model, reply, in_step(model, reply, reply.notes.size - model.notes.size)),
+    overall_tempo(model, reply),
+  ]
+  readings = guesses.map(guess => {
+    tempo = fit_tempo(model, reply, pairing.find_partners(model, reply, octaves, guess))
+    Alignment { partners: pairing.find_partners(model, reply, octaves, tempo), octaves, tempo }
+  })
+
+  best = readings.min_by(reading => marks.mark(model, reply, reading).mistake_count())
+  marks.mark(model, reply, best else panic("there are guesses"))
+}

@@ -1,0 +1,120 @@
+import random
+import ./music { Tune, echo, phrase_of, son }
+
+fn graded(model: Tune, reply: Tune) -> Grade { grade(phrase_of(model), phrase_of(reply)) }
+
+fn mistakes(model: Tune, reply: Tune) -> List<Text> {
+  outcome = graded(model, reply)
+  var found = List<Text>()
+  for i, mark in outcome.marks {
+    match mark {
+      :missed => found.push("missed {i}")
+      :played(_, timing, _) => if timing != :on_time { found.push("{timing.name} {i}") }
+    }
+  }
+
+  found + outcome.added.map(j => "added {j}")
+}
+
+type Percent = Int where 100 <= it <= 400
+type Octaves = Int where -3 <= it <= 3
+
+// From 6 to 40 notes on a few pitches, or on just one, so that many repeat.
+fn random_tune(edit rng: random.Rng) -> Tune {
+  pitch_count = rng.between(1, 7)
+  var tune: Tune = [], start = 0
+  for _ in 0..rng.between(6, 40) {
+    tune.push((start, 60 + 2 * rng.below(pitch_count)))
+    start += 200 * rng.between(1, 3)
+  }
+
+  tune
+}
+
+test "a faithful reply is correct at any slower tempo and in any octave" (
+  seed: u64,
+  percent: Percent,
+  octaves: Octaves,
+) {
+  var rng = random.new(seed)
+  model = random_tune(edit rng)
+  reply =
+    echo(model, 9000, percent, octaves).map(((at, pitch)) => (at + rng.between(-20, 20), pitch))
+  outcome = graded(model, reply)
+  expect outcome.verdict() == :correct and outcome.octaves == octaves
+}
+
+test "one slip is one mistake, of its own kind" (seed: u64, percent: Percent, octaves: Octaves) {
+  var rng = random.new(seed)
+  model = random_tune(edit rng)
+  faithful = echo(model, 9000, percent, octaves)
+  at = rng.between(1, model.size - 2)
+  (start, pitch) = faithful[at]
+  before = copy faithful[..at]
+  after = copy faithful[at + 1..]
+  expect mistakes(model, before + after) == ["missed {at}"]
+  expect mistakes(model, before + [(start + percent, pitch)] + after) == ["late {at}"]
+  expect mistakes(model, before + [(start - percent, pitch)] + after) == ["early {at}"]
+  expect mistakes(model, before + [(start, pitch + 1)] + after) == ["missed {at}", "added {at}"]
+  expect mistakes(model, before + [(start, pitch), (start + percent, pitch)] + after)
+    == ["added {at + 1}"]
+}
+
+test "a reply may lack either end, or have a false start" {
+  slow = echo(son, 1000, percent: 150)
+  expect mistakes(son, copy slow[1..]) == ["missed 0"]
+  expect mistakes(son, copy slow[..6]) == ["missed 6", "missed 7", "missed 8"]
+  expect mistakes(son, [(0, 67), (300, 70)] + slow) == ["added 0", "added 1"]
+}
+
+test "the notes after a hesitation are late" {
+  reply = copy son[..6] + echo(copy son[6..], 700)
+  expect mistakes(son, reply) == ["late 6", "late 7", "late 8"]
+}
+
+test "playing the 3/4 bar as 6/8 isn't correct" {
+  reply = copy son[..7] + [(1400, 69), (1600, 66)]
+  expect mistakes(son, reply) == ["early 7", "early 8"]
+}
+
+test "another key isn't another octave, and nor is one note's leap" {
+  expect graded(son, son.map(((at, pitch)) => (at, pitch + 1))).verdict() == :mistakes
+  expect mistakes(son, [(0, 79)] + copy son[1..]) == ["missed 0", "added 0"]
+}
+
+test "a faster reply is rushed, with no note marked wrong" {
+  outcome = graded(son, echo(son, 0, percent: 50))
+  expect outcome.verdict() == :rushed and outcome.tempo.percent() == 200
+}
+
+test "strums are correct with their strings in either order" {
+  down: Tune = List.filled_by(24, i => (i / 4 * 300 + i % 4 * 8, 55 + 4 * (i % 4)))
+  up: Tune = List.filled_by(24, i => (i / 4 * 450 + i % 4 * 8, 67 - 4 * (i % 4)))
+  expect graded(down, up).verdict() == :correct
+}
+
+test "a single note or chord can be echoed" {
+  expect graded([(0, 60)], [(500, 72)]).verdict() == :correct
+  expect graded([(0, 60), (0, 64)], [(500, 64), (520, 60)]).verdict() == :correct
+  expect mistakes([(0, 60), (0, 64)], [(500, 60), (900, 64)]) == ["late 1"]
+}
+
+type Step = Int where 0 <= it <= 3000
+type Pitch = Int where 58 <= it <= 62
+
+fn tune_from(steps: [(Step, Pitch)]) -> Tune {
+  var tune: Tune = [(0, 60)]
+  for (gap, pitch) in steps.first_items(511) { tune.push((tune[tune.size - 1].0 + gap, pitch)) }
+  tune
+}
+
+test "every note of any two phrases is marked once" (
+  a: List<(Step, Pitch)>,
+  b: List<(Step, Pitch)>,
+) {
+  (model, reply) = (tune_from(a), tune_from(b))
+  outcome = graded(model, reply)
+  echoes = outcome.marks.filter_map(mark => if mark is :played(j, _, _) { j } else { none })
+  expect outcome.marks.size == model.size
+  expect (echoes + outcome.added).sorted() == List.filled_by(reply.size, j => j)
+}
