@@ -1,0 +1,122 @@
+// The protocol's words: what a ticket's holder may ask, and the lines that the relay tells it.
+import ./gatherer { Quiet }
+import ./marks { Grade, Verdict }
+import ./phrase { Count, Fault, Length, Midi, Note, Phrase, Time }
+
+pub type Role = teacher | pupil
+
+pub fn Role.other(self) -> Role {
+  if self == :teacher { :pupil } else { :teacher }
+}
+
+pub type Request = teach(secret: Text) | learn(code: Text) | report(Report)
+
+// What an instrument says once it has joined a lesson.
+pub type Report = note(Note) | quiet(Quiet) | got(Count)
+
+const hex_digits = ascii_set("0123456789abcdef")
+
+fn is_128_bits(word: Str) -> Bool { word.size == 32 and word.skip(0, hex_digits) == 32 }
+
+fn number_in(word: Str) -> Int? { word.parse_digits(10) }
+
+fn parse_note(words: [Str]) -> Note? {
+  [number, start, length, pitch, velocity, answers] = words else return none
+  Note {
+    number: try Count.of(try number_in(number)),
+    start: try Time.of(try number_in(start)),
+    length: try Length.of(try number_in(length)),
+    pitch: try Midi.of(try number_in(pitch)),
+    velocity: try Midi.of(try number_in(velocity)),
+    answers: try Count.of(try number_in(answers)),
+  }
+}
+
+fn parse_quiet(count: Str, time: Str) -> Quiet? {
+  Quiet { count: try Count.of(try number_in(count)), time: try Time.of(try number_in(time)) }
+}
+
+pub fn parse_request(text: Str) -> Request? {
+  words = text.words().list()
+  match words {
+    ["teach", secret] if is_128_bits(secret) => :teach(secret)
+    ["learn", code] if is_128_bits(code) => :learn(code)
+    ["note", ..] => :report(:note(try parse_note(words[1..])))
+    ["quiet", count, time] => :report(:quiet(try parse_quiet(count, time)))
+    ["got", count] => :report(:got(try Count.of(try number_in(count))))
+    else => none
+  }
+}
+
+pub type Line =
+  | joined(Role, code: Text)
+  | present(Role)
+  | absent(Role)
+  | phrase(number: Int, note_count: Int)
+  | reply(answers: Int, note_count: Int)
+  | note(offset: Int, length: Int, pitch: Int, velocity: Int)
+  | taught(number: Int, note_count: Int)
+  | dropped(Role, Fault)
+  | ungraded(answers: Int)
+  | grade(answers: Int, Verdict, tempo: Int, octaves: Int, mistake_count: Int)
+  | missed(index: Int, pitch: Int)
+  | added(index: Int, pitch: Int)
+  | early(index: Int, pitch: Int, ms: Int)
+  | late(index: Int, pitch: Int, ms: Int)
+
+pub fn Line.encode(self) -> Text {
+  match self {
+    :joined(role, code) => "joined {role.name} {code}"
+    :present(role) => "present {role.name}"
+    :absent(role) => "absent {role.name}"
+    :phrase(number, count) => "phrase {number} {count}"
+    :reply(answers, count) => "reply {answers} {count}"
+    :note(offset, length, pitch, velocity) => "note {offset} {length} {pitch} {velocity}"
+    :taught(number, count) => "taught {number} {count}"
+    :dropped(role, fault) => "dropped {role.name} {fault.word}"
+    :ungraded(answers) => "ungraded {answers}"
+    :grade(answers, verdict, tempo, octaves, count) =>
+      "grade {answers} {verdict.name} {tempo} {octaves} {count}"
+    :missed(index, pitch) => "missed {index} {pitch}"
+    :added(index, pitch) => "added {index} {pitch}"
+    :early(index, pitch, ms) => "early {index} {pitch} {ms}"
+    :late(index, pitch, ms) => "late {index} {pitch} {ms}"
+  }
+}
+
+pub fn note_lines(whole: Phrase) -> List<Line> {
+  // Every note is delivered as it was played, and the gaps between them are exact.
+  claim result.size == whole.notes.size
+  claim every i in 0..result.size {
+    result[i] is :note(offset, length, pitch, velocity)
+      and offset == whole.notes[i].start - whole.notes[0].start
+      and length == whole.notes[i].length
+      and pitch == whole.notes[i].pitch
+      and velocity == whole.notes[i].velocity
+  }
+
+  List.filled_by(whole.notes.size, i => {
+    note = whole.notes[i]
+    :note(whole.offset(i), note.length, note.pitch, note.velocity)
+  })
+}
+
+// The verdict, and then a line for each mistake.
+pub fn grade_lines(model: Phrase, reply: Phrase, grade: Grade) -> List<Line> {
+  answers = reply.notes[0].answers
+  var lines: List<Line> = [
+    :grade(answers, grade.verdict(), grade.tempo.percent(), grade.octaves, grade.mistake_count()),
+  ]
+  for i, mark in grade.marks {
+    pitch = model.notes[i].pitch
+    match mark {
+      :missed => lines.push(:missed(i, pitch))
+      :played(_, :early, lateness) => lines.push(:early(i, pitch, -lateness))
+      :played(_, :late, lateness) => lines.push(:late(i, pitch, lateness))
+      :played(_, :on_time, _) => {}
+    }
+  }
+
+  for j in grade.added { lines.push(:added(j, reply.notes[j].pitch)) }
+  lines
+}
