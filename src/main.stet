@@ -6,8 +6,11 @@ import cli
 import keys
 import net
 import serving
+import shared_state
 import tasks
-import ./ticket
+import ./relay { Shared }
+import ./ticket { Ticket }
+import ./wire
 
 const max_request_size = 256
 
@@ -38,10 +41,33 @@ fn Server.handle(self, datagram: Datagram) {
   }
 
   // Every ticket begins with a digit and no error does, so two relays can't keep each other busy.
-  if rest is none or first_word.get(0) is not some('0'..='9') { return }
+  request = rest else return
+  if first_word.get(0) is not some('0'..='9') { return }
   verified = ticket.verify(@key, datagram.sender, first_word) catch _ { return }
   holder = verified else return @answer_stranger(datagram, "error bad-ticket\n")
-  @send(holder.peer, "error bad-request\n")
+  @handle_request(holder, request)
+}
+
+fn Server.handle_request(self, holder: Ticket, text: Str) {
+  request = wire.parse_request(text) else return @send(holder.peer, "error bad-request\n")
+  now = @now()
+  outgoing = shared_state.change(
+    Shared,
+    (state, _) => state.handle(holder, request, now),
+  ) catch refusal {
+    return @send(holder.peer, "error {refusal.word}\n")
+  }
+
+  for datagram in outgoing { @send(datagram.peer, datagram.text) }
+}
+
+fn Server.sweep_each_second(self) {
+  while tasks.sleep(1s) is :woke {
+    now = @now()
+    tasks.isolated(() => shared_state.change(Shared, (state, _) => state.sweep(now))) catch why {
+      Log.line("a sweep failed: {why}")
+    }
+  }
 }
 
 fn Server.next_datagram(self) -> tasks.Next<Datagram> {
@@ -69,8 +95,14 @@ fn main() -> u8 {
   socket = net.listen_udp(address.host, address.port)
   server = Server { socket, key: Keys.random(), started: Clock.monotonic() }
   Console.line("listening on {address}")
-  was_told_to_stop = tasks.cancel_when(() => server.serve(), () => { _ = Signal.wait_for_term() })
-  if was_told_to_stop { return 0 }
+  with Shared = relay.new() {
+    was_told_to_stop = tasks.cancel_when(
+      () => tasks.cancel_when(() => server.serve(), () => server.sweep_each_second()),
+      () => { _ = Signal.wait_for_term() },
+    )
+    if was_told_to_stop { return 0 }
+  }
+
   Log.line("the socket failed")
   1
 }

@@ -1,6 +1,7 @@
 // Anyone can forge the sender of a datagram. So an instrument first asks for a ticket, and shows it
 // in every later datagram to prove that it can receive at its address. The relay stores nothing
 // until then.
+import addr
 import codec
 import keys
 import net
@@ -8,9 +9,14 @@ import net
 // Stands for one run of one instrument. `issued` is the time since the relay started.
 pub type Ticket { pub readonly peer: net.Peer, pub readonly issued: Duration }
 
+fn endpoint_of(peer: net.Peer) -> addr.Endpoint {
+  peer.endpoint() else panic("a UDP sender has an address")
+}
+
+pub fn Ticket.address(self) -> addr.Addr { endpoint_of(@peer).address.unmapped() }
+
 fn signed_part(peer: net.Peer, issued_ms: Int) -> keys.Message {
-  endpoint = peer.endpoint() else panic("a UDP sender has an address")
-  address: Text = "{endpoint}"
+  address: Text = "{endpoint_of(peer)}"
   "ticket {address} {issued_ms}"
 }
 

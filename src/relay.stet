@@ -1,0 +1,106 @@
+// All the lessons, and who sits where. A request that's refused, or that panics, changes nothing.
+import addr
+import codec
+import sha256
+import shared_state { SharedState, Table, Visitor }
+import ./lesson { Lesson, Outgoing }
+import ./ticket { Ticket }
+import ./wire { Report, Request, Role }
+
+const max_seats = 2000
+const max_seats_per_network = 128
+
+// A seat outlasts its ticket's time to join, so a late copy of a join can't begin a second run.
+const time_to_join = 20s
+const silence_limit = 30s
+
+pub table Refusal | word: Str {
+  stale_ticket    | "stale-ticket"
+  not_joined      | "not-joined"
+  full            | "full"
+}
+
+data Place { code: Text, role: Role, heard_at: Duration }
+
+pub shared port Shared = SharedState<Relay>
+
+pub type Relay { lessons: Table<Text, Lesson> = Table(), places: Table<Ticket, Place> = Table() }
+
+fn Relay.visit_tables(edit self, edit visitor: Visitor) {
+  @lessons.visit_with_rows(edit visitor, Lesson.visit_tables)
+  @places.visit(edit visitor)
+}
+
+pub fn new() -> SharedState<Relay> { shared_state.new(Relay {}, Relay.visit_tables) }
+
+// The pupil's code is a hash of the teacher's secret, so it doesn't lead to the teacher's seat, and
+// the relay needn't remember either between lessons.
+fn code_for(secret: Str) -> Text { codec.hex(sha256.sha256(secret)[..16]) }
+
+pub fn Relay.handle(edit self, ticket: Ticket, request: Request, now: Duration) -> List<Outgoing>
+    fails Refusal {
+  match request {
+    :teach(secret) => @join(ticket, code_for(secret), :teacher, now)
+    :learn(code) => @join(ticket, code, :pupil, now)
+    :report(report) => @hear(ticket, report, now)
+  }
+}
+
+fn Relay.join(edit self, ticket: Ticket, code: Str, role: Role, now: Duration) -> List<Outgoing>
+    fails Refusal {
+  if @places.get(ticket) is some(place) {
+    if place.code != code or place.role != role { fail :stale_ticket }
+    return @lessons.at_to_edit(code).take_datagrams(role, now)
+  }
+
+  if now - ticket.issued > time_to_join { fail :stale_ticket }
+
+  // An instrument that has restarted, or changed its address, takes over from its earlier run.
+  if @lessons.get(code) is some(lesson) and lesson.holder(role) is some(holder) {
+    if holder.issued >= ticket.issued { fail :stale_ticket }
+    @unseat(holder)
+  }
+
+  if not @has_room_for(ticket) { fail :full }
+  @places.put(ticket, Place { code, role, heard_at: now })
+  edit joined = @lessons.get_or_insert(code, Lesson())
+  joined.join(role, ticket, code)
+  joined.take_datagrams(role, now)
+}
+
+// One IPv4 address, or one IPv6 /48, since a client often has many addresses in that.
+fn network_of(address: addr.Addr) -> addr.Addr {
+  if address is :v6(high, _) { :v6(high >> 16 << 16, 0) } else { address }
+}
+
+fn Relay.has_room_for(self, ticket: Ticket) -> Bool {
+  if @places.size() >= max_seats { return false }
+  if ticket.address().scope() is not :public { return true }
+  network = network_of(ticket.address())
+  @places.count((other, _) => network_of(other.address()) == network) < max_seats_per_network
+}
+
+fn Relay.hear(edit self, ticket: Ticket, report: Report, now: Duration) -> List<Outgoing>
+    fails Refusal {
+  edit place = @places.get_to_edit(ticket) else fail :not_joined
+  place.heard_at = now
+  @lessons.at_to_edit(place.code).hear(place.role, report, now)
+}
+
+// The lesson stays, even if it's now empty.
+fn Relay.unseat(edit self, ticket: Ticket) {
+  place = @places.at(ticket)
+  @lessons.at_to_edit(place.code).leave(place.role)
+  @places.remove(ticket)
+}
+
+// Frees the seats of instruments that have gone silent or stopped confirming lines. Their partners
+// hear of it when they next report.
+pub fn Relay.sweep(edit self, now: Duration) {
+  gone = @places.keys_where((_, place) => {
+    now - place.heard_at > silence_limit or @lessons.at(place.code).is_too_far_behind(place.role)
+  })
+
+  for ticket in gone { @unseat(ticket) }
+  @lessons.retain((_, lesson) => not lesson.is_empty())
+}
