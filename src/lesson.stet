@@ -1,15 +1,24 @@
 // One lesson, with a seat for the teacher and one for the pupil.
 import net
 import shared_state { Visitor }
+import ./cutter { Cutter, Ending }
+import ./gatherer { Gatherer }
+import ./models { Models }
 import ./outbox { Outbox }
+import ./phrase { Phrase }
 import ./ticket { Ticket }
 import ./wire { Line, Report, Role }
 
 pub data Outgoing { peer: net.Peer, text: Text }
 
-type Seat { ticket: Ticket, outbox: Outbox = Outbox() }
+type Seat {
+  ticket: Ticket,
+  gatherer: Gatherer = Gatherer(),
+  cutter: Cutter = Cutter(),
+  outbox: Outbox = Outbox(),
+}
 
-pub type Lesson { teacher: Seat? = none, pupil: Seat? = none }
+pub type Lesson { teacher: Seat? = none, pupil: Seat? = none, models: Models = Models() }
 
 pub fn Lesson.new() -> Lesson { Lesson {} }
 
@@ -40,6 +49,10 @@ fn Lesson.tell(edit self, role: Role, lines: [Line]) {
   for line in lines { seat.outbox.push(line.encode()) }
 }
 
+fn Lesson.tell_both(edit self, lines: [Line]) {
+  for role in Role.all { @tell(role, lines) }
+}
+
 pub fn Lesson.join(edit self, role: Role, ticket: Ticket, code: Str) {
   require @holder(role) is none
 
@@ -47,18 +60,64 @@ pub fn Lesson.join(edit self, role: Role, ticket: Ticket, code: Str) {
   @tell(role, [:joined(role, code)])
   if @holder(role.other()) is not none { @tell(role, [:present(role.other())]) }
   @tell(role.other(), [:present(role)])
+  if role == :pupil { @deliver_latest_model() }
 }
 
 pub fn Lesson.leave(edit self, role: Role) {
+  if @seat(role) is some(seat) and (seat.cutter.is_in_phrase() or seat.gatherer.is_waiting()) {
+    @tell(role.other(), [:dropped(role, :lost_notes)])
+  }
+
   @set_seat(role, none)
   @tell(role.other(), [:absent(role)])
 }
 
+fn Lesson.deliver_latest_model(edit self) {
+  model = @models.get(@models.latest) else return
+  @tell(:pupil, [:phrase(@models.latest, model.notes.size)])
+  @tell(:pupil, wire.note_lines(model.value))
+}
+
+fn Lesson.pass_on_model(edit self, model: Phrase) {
+  @models.add(model)
+  @tell(:teacher, [:taught(@models.latest, model.notes.size)])
+  @deliver_latest_model()
+}
+
+fn Lesson.pass_on_reply(edit self, reply: Phrase) {
+  @tell(:teacher, [:reply(reply.notes[0].answers, reply.notes.size)])
+  @tell(:teacher, wire.note_lines(reply))
+}
+
+fn Lesson.pass_on(edit self, role: Role, ending: Ending) {
+  match ending {
+    :whole(whole) => if role == :teacher { @pass_on_model(whole) } else { @pass_on_reply(whole) }
+    :spoiled(fault) => @tell_both([:dropped(role, fault)])
+  }
+}
+
 // Takes in a report, and returns the datagrams that it calls for.
 pub fn Lesson.hear(edit self, role: Role, report: Report, now: Duration) -> List<Outgoing> {
+  answerable = if role == :pupil { copy @models } else { Models() }
   edit seat = @seat(role) else panic("a report comes from a seat's holder")
-  if report is :got(count) { seat.outbox.confirm(count) }
-  @take_datagrams(role, now)
+  match report {
+    :note(note) => seat.gatherer.receive(note)
+    :quiet(quiet) => seat.gatherer.receive_quiet(quiet)
+    :got(count) => seat.outbox.confirm(count)
+  }
+
+  endings = seat.gatherer.feed(edit seat.cutter, answerable)
+  missing = seat.gatherer.ask(now)
+  var outgoing = List<Outgoing>()
+  if report is :quiet(_) or not missing.is_empty() {
+    outgoing.push(Outgoing {
+      peer: seat.ticket.peer,
+      text: wire.receipt(seat.gatherer.next, missing),
+    })
+  }
+
+  for ending in endings { @pass_on(role, ending) }
+  outgoing + @take_datagrams(role, now)
 }
 
 // Returns the lines that are due to both seats. `heard` is the one that has just sent something.

@@ -1,5 +1,7 @@
 // These tests run the real main on a simulated network and clock.
 import server/scenarios { checkpoint, send_sigterm, udp_connect_to, wait, write_bytes }
+import ./music { Tune, echo, notes_of, son }
+import ./phrase { Note }
 
 with scenarios
 
@@ -54,7 +56,13 @@ const secret = "00112233445566778899aabbccddeeff"
 const code = "5947d7c33d783f94b3b4c1a96ebc8991"
 
 // An instrument, which keeps the lines that it's sent in order and confirms them.
-type Player { name: Text, ticket: Text, lines: List<Text> = [], lines_read: Int = 0 }
+type Player {
+  name: Text,
+  ticket: Text,
+  lines: List<Text> = [],
+  lines_read: Int = 0,
+  played: List<Note> = [],
+}
 
 fn Player.new(name: Str) -> Player { Player { name, ticket: ticket_for(name) } }
 
@@ -157,5 +165,95 @@ test "of pupils who join at once, just one has the seat" {
     var seated = List<Bool>()
     for edit pupil in pupils { seated.push(not pupil.say("got 0").has("error not-joined")) }
     expect seated == [false, false, true]
+  })
+}
+
+fn Player.send_note(edit self, index: Int) -> List<Text> {
+  Note { number, start, length, pitch, velocity, answers } = @played[index]
+  @say("note {number} {start} {length} {pitch} {velocity} {answers}")
+}
+
+// Plays a tune. The link loses the notes whose numbers are in `lost`.
+fn Player.play(edit self, tune: Tune, answers: Int = 0, lost: [Int] = []) {
+  for note in notes_of(tune, @played.size, answers) {
+    @played.push(note)
+    if not lost.has(note.number) { _ = @send_note(note.number) }
+  }
+}
+
+// Reports silence, this many milliseconds after the last note began.
+fn Player.rest(edit self, ms: Int = 2500) -> List<Text> {
+  @say("quiet {@played.size} {@played[@played.size - 1].start + ms}")
+}
+
+fn note_lines(tune: Tune) -> List<Text> {
+  tune.map(((start, pitch)) => "note {start} 150 {pitch} 90")
+}
+
+test "a phrase is delivered whole and in its own timing, despite a long stall" {
+  with_server(() => {
+    var (teacher, pupil) = lesson_of_two()
+    teacher.play(echo(copy son[..4], 70_000))
+    wait(12s)
+    expect pupil.news() == []
+    teacher.play(echo(copy son[4..], 70_000))
+    expect teacher.rest(2149) == ["have 9"] and pupil.news() == []
+    _ = teacher.rest(2150)
+    expect pupil.news() == ["phrase 1 9"] + note_lines(son)
+    expect teacher.news() == ["taught 1 9"]
+  })
+}
+
+test "missing notes are asked for, and the phrase waits for them" {
+  with_server(() => {
+    var (teacher, pupil) = lesson_of_two()
+    teacher.play(son, lost: [3, 8])
+    wait(1s)
+    expect teacher.rest() == ["have 3 resend 3 8"]
+    _ = teacher.send_note(8)
+    expect pupil.news() == []
+    _ = teacher.send_note(3)
+    expect pupil.news() == ["phrase 1 9"] + note_lines(son)
+  })
+}
+
+fn Player.rest_until_given_up(edit self) {
+  for beat in 0..45 {
+    wait(250ms)
+    _ = @rest(250 + 250 * beat)
+  }
+}
+
+test "a phrase whose note never comes isn't delivered, and the next one is" {
+  with_server(() => {
+    var (teacher, pupil) = lesson_of_two()
+    teacher.play(son, lost: [each(0, 4, 8)])
+    teacher.rest_until_given_up()
+    expect teacher.news() == ["dropped teacher lost-notes"]
+    expect pupil.news() == ["dropped teacher lost-notes"]
+
+    teacher.play(echo(son, 20_000))
+    expect teacher.rest() == ["have 18"]
+    expect pupil.news() == ["phrase 1 9"] + note_lines(son)
+  })
+}
+
+test "a pupil who comes late gets the latest phrase, and other lessons get nothing" {
+  with_server(() => {
+    var teacher = joined("teacher", "teach {secret}"), other = joined("other", "learn {secret}")
+    teacher.play([(0, 60)] + echo(son, 5000))
+    _ = teacher.rest()
+    var pupil = joined("pupil", "learn {code}")
+    expect pupil.news()[2..] == ["phrase 2 9"] + note_lines(son)
+    expect other.news() == ["joined pupil {secret}"]
+  })
+}
+
+test "a phrase that's cut off by a restart is dropped" {
+  with_server(() => {
+    var (teacher, pupil) = lesson_of_two()
+    pupil.play(son)
+    _ = joined("restarted", "learn {code}")
+    expect teacher.news() == ["dropped pupil lost-notes", "absent pupil", "present pupil"]
   })
 }

@@ -48,6 +48,12 @@ pub fn parse_request(text: Str) -> Request? {
   }
 }
 
+// Tells an instrument how many of its notes it may forget, and which to send again.
+pub fn receipt(count: Int, missing: [Int]) -> Text {
+  if missing.is_empty() { return "have {count}\n" }
+  "have {count} resend {missing.map(number => "{number}").join(" ")}\n"
+}
+
 pub type Line =
   | joined(Role, code: Text)
   | present(Role)
