@@ -3,6 +3,7 @@ import net
 import shared_state { Visitor }
 import ./cutter { Cutter, Ending }
 import ./gatherer { Gatherer }
+import ./grading
 import ./models { Models }
 import ./outbox { Outbox }
 import ./phrase { Phrase }
@@ -85,8 +86,11 @@ fn Lesson.pass_on_model(edit self, model: Phrase) {
 }
 
 fn Lesson.pass_on_reply(edit self, reply: Phrase) {
-  @tell(:teacher, [:reply(reply.notes[0].answers, reply.notes.size)])
+  answers = reply.notes[0].answers
+  @tell(:teacher, [:reply(answers, reply.notes.size)])
   @tell(:teacher, wire.note_lines(reply))
+  model = @models.get(answers) else return @tell_both([:ungraded(answers)])
+  @tell_both(wire.grade_lines(model.value, reply, grading.grade(model.value, reply)))
 }
 
 fn Lesson.pass_on(edit self, role: Role, ending: Ending) {

@@ -82,6 +82,7 @@ fn Server.next_datagram(self) -> tasks.Next<Datagram> {
 // Returns true if it was canceled, and false if the socket failed.
 fn Server.serve(self) -> Bool {
   tasks.workers<Datagram>(
+    max_tasks: 1,  // With more, one's lines could overtake another's, and have to be sent again.
     limits: tasks.request_limits,
     () => @next_datagram(),
     datagram => @handle(datagram),

@@ -1,4 +1,5 @@
 // These tests run the real main on a simulated network and clock.
+import random
 import server/scenarios { checkpoint, send_sigterm, udp_connect_to, wait, write_bytes }
 import ./music { Tune, echo, notes_of, son }
 import ./phrase { Note }
@@ -255,5 +256,143 @@ test "a phrase that's cut off by a restart is dropped" {
     pupil.play(son)
     _ = joined("restarted", "learn {code}")
     expect teacher.news() == ["dropped pupil lost-notes", "absent pupil", "present pupil"]
+  })
+}
+
+// A lesson in which the teacher has played `model` as phrase 1.
+fn lesson_on(model: Tune) -> (Player, Player) {
+  var (teacher, pupil) = lesson_of_two()
+  teacher.play(model)
+  _ = teacher.rest()
+  expect teacher.news() == ["taught 1 {model.size}"]
+  expect pupil.news() == ["phrase 1 {model.size}"] + note_lines(model)
+  (teacher, pupil)
+}
+
+test "a faithful reply at half the tempo is correct, with its long rest and an octave down" {
+  with_server(() => {
+    var (teacher, pupil) = lesson_on([(0, 67), (300, 71), (2200, 74)])
+    pupil.play([(500, 55), (1100, 59)], answers: 1)
+    _ = pupil.rest(3700)
+    pupil.play([(4900, 62)], answers: 1)
+    _ = pupil.rest()
+    expect pupil.news() == ["grade 1 correct 50 -1 0"]
+    expect teacher.news()
+      == ["reply 1 3"] + note_lines([(0, 55), (600, 59), (4400, 62)]) + ["grade 1 correct 50 -1 0"]
+  })
+}
+
+test "a delayed reply is graded against the phrase that the pupil heard" {
+  with_server(() => {
+    var (teacher, pupil) = lesson_on(son)
+    teacher.play([(9000, 40), (9500, 41)])
+    _ = teacher.rest()
+    _ = pupil.news()
+    pupil.play(son, answers: 1)
+    _ = pupil.rest()
+    expect pupil.news() == ["grade 1 correct 100 0 0"]
+  })
+}
+
+test "a reply with a lost note isn't graded, and the pupil can try again" {
+  with_server(() => {
+    var (teacher, pupil) = lesson_on(son)
+    pupil.play(son, answers: 1, lost: [each(0, 4, 8)])
+    pupil.rest_until_given_up()
+    expect pupil.news() == ["dropped pupil lost-notes"]
+    expect teacher.news() == ["dropped pupil lost-notes"]
+
+    pupil.play(echo(son, 20_000), answers: 1)
+    _ = pupil.rest()
+    expect pupil.news() == ["grade 1 correct 100 0 0"]
+  })
+}
+
+test "playing that answers no phrase is passed on without a grade" {
+  with_server(() => {
+    var (teacher, pupil) = lesson_on(son)
+    answers = each(0, 2)
+    pupil.play([(0, 60)], answers)
+    _ = pupil.rest()
+    expect pupil.news() == ["ungraded {answers}"]
+    expect teacher.news() == ["reply {answers} 1", "note 0 150 60 90", "ungraded {answers}"]
+  })
+}
+
+test "players who finish at the same moment each get whole messages" {
+  with_server(() => {
+    var (teacher, pupil) = lesson_on(son)
+    teacher.play(echo(son, 9000))
+    pupil.play(son, answers: 1)
+    var players = [teacher, pupil]
+    simulate(only: [], () => tasks.each(edit players, (_, player) => { _ = player.rest() }))
+    next_phrase = ["phrase 2 9"] + note_lines(son)
+    grade: List<Text> = ["grade 1 correct 100 0 0"]
+    news = players[1].news()
+    expect news == next_phrase + grade or news == grade + next_phrase
+  })
+}
+
+// Plays a tune over a link that loses, delays and reorders notes and reports.
+fn Player.play_badly_linked(edit self, tune: Tune, answers: Int, edit rng: random.Rng) {
+  @played = notes_of(tune, 0, answers)
+  var wanted = List.filled_by(tune.size, i => i)
+  for _ in 0..100 {
+    rng.shuffle(edit wanted)
+    for number in wanted {
+      wait(Duration.from_ms(rng.below(400)))
+      if rng.below(3) != 0 { _ = @send_note(number) }
+    }
+
+    wait(250ms)
+    [receipt] = @rest() else panic("a report gets one receipt")
+    if receipt == "have {tune.size}" { return }
+    wanted = receipt.words().list()[2..].filter_map(word => word.to_int())
+  }
+
+  panic("the notes never got through")
+}
+
+test "both see the same marks, whatever the link does" {
+  with_server(() => {
+    var rng = random.new(u64(each(0..20))), (teacher, pupil) = lesson_of_two()
+    teacher.play_badly_linked(son, 0, edit rng)
+    expect pupil.news() == ["phrase 1 9"] + note_lines(son)
+    expect teacher.news() == ["taught 1 9"]
+
+    reply: Tune = [
+      (0, 67),
+      (300, 71),
+      (600, 74),
+      (1200, 74),
+      (1380, 71),
+      (1800, 72),
+      (2100, 73),
+      (2550, 69),
+    ] + [(3000, 66)]
+    pupil.play_badly_linked(echo(reply, 31_007), 1, edit rng)
+    marks: List<Text> = [
+      "grade 1 mistakes 67 0 4",
+      "missed 3 74",
+      "early 5 71 120",
+      "late 7 69 150",
+      "added 6 73",
+    ]
+    expect pupil.news() == marks
+    expect teacher.news() == ["reply 1 9"] + note_lines(reply) + marks
+  })
+}
+
+test "an instrument that never confirms its lines loses its seat" {
+  with_server(() => {
+    var (teacher, pupil) = lesson_on(List.filled_by(500, i => (i * 100, 60)))
+    for attempt in 0..10 {
+      pupil.play([(attempt * 5000, 60)], answers: 1)
+      _ = pupil.rest()
+      expect pupil.news().size >= 500
+    }
+
+    wait(1s)
+    expect teacher.say("got 0") == ["error not-joined"]
   })
 }
