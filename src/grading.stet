@@ -6,6 +6,9 @@ import ./phrase { Phrase }
 import ./tempo { Point, Tempo }
 
 pub fn grade(model: Phrase, reply: Phrase) -> Grade uses nothing {
+  // Nobody is told that they were right when they weren't.
+  claim if result.verdict() == :correct { marks.is_note_perfect(model, reply, result) }
+
   first_reading = note_for_note(model, reply)
   if first_reading.verdict() == :correct { first_reading } else { search(model, reply) }
 }

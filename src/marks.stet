@@ -41,12 +41,56 @@ fn is_rushed(model: Phrase, tempo: Tempo) -> Bool {
   tempo.due(model.span()) - tempo.due(0) + base_tolerance < model.span() * 9 / 10
 }
 
+// The pupil's note `j` has the pitch of the teacher's note `i`, and is in time.
+pub spec fn echoes(
+  model: Phrase,
+  i: Int,
+  reply: Phrase,
+  j: Int,
+  octaves: Int,
+  tempo: Tempo,
+) -> Bool {
+  0 <= i < model.notes.size
+    and 0 <= j < reply.notes.size
+    and reply.notes[j].pitch == model.notes[i].pitch + 12 * octaves
+    and (reply.offset(j) - tempo.due(model.offset(i))).abs() <= tempo.tolerance()
+}
+
+// Each of the teacher's notes is echoed by a note of its own, and the pupil played no others.
+pub spec fn is_note_perfect(model: Phrase, reply: Phrase, grade: Grade) -> Bool {
+  model.notes.size == reply.notes.size
+    and grade.marks.size == model.notes.size
+    and (every i in 0..grade.marks.size {
+      grade.marks[i] is :played(j, _, _) and echoes(model, i, reply, j, grade.octaves, grade.tempo)
+    })
+    and has_no_shared_note(grade.marks)
+}
+
+spec fn has_no_shared_note(marks: [Mark]) -> Bool {
+  every i in 0..marks.size, k in 0..i {
+    if marks[i] is :played(a, _, _) and marks[k] is :played(b, _, _) { a != b }
+  }
+}
+
 pub fn mark(model: Phrase, reply: Phrase, alignment: Alignment) -> Grade {
   require alignment.partners.size == model.notes.size
+  claim if result.verdict() == :correct { is_note_perfect(model, reply, result) }
 
   Alignment { partners, octaves, tempo } = alignment
   var marks = List<Mark>(), is_used = List.filled(reply.notes.size, false)
   for i, partner in partners {
+    invariant marks.size == i and is_used.size == reply.notes.size
+    invariant every k in 0..i {
+      if marks[k] is :played(j, _, _) { 0 <= j < is_used.size and is_used[j] }
+    }
+
+    invariant every k in 0..i {
+      if marks[k] is :played(j, :on_time, _) { echoes(model, k, reply, j, octaves, tempo) }
+    }
+
+    invariant has_no_shared_note(marks)
+    invariant is_used.count(used => used) == marks.count(each => each is :played(_, _, _))
+
     pitch = model.notes[i].pitch + 12 * octaves
     if partner is some(j) and not is_used[j] and reply.notes[j].pitch == pitch {
       lateness = tempo.lateness(Point { model: model.offset(i), reply: reply.offset(j) })
@@ -59,6 +103,8 @@ pub fn mark(model: Phrase, reply: Phrase, alignment: Alignment) -> Grade {
 
   var added = List<Int>()
   for j, used in is_used {
+    invariant added.size + is_used[..j].count(each => each) == j
+
     if not used { added.push(j) }
   }
 
