@@ -1,5 +1,7 @@
 // Grades a reply against the teacher's phrase. It tries a few tempos, and keeps the reading that
 // gives the pupil the fewest mistakes.
+part faithful
+
 import ./marks { Alignment, Grade }
 import ./pairing
 import ./phrase { Phrase }
@@ -8,6 +10,7 @@ import ./tempo { Point, Tempo }
 pub fn grade(model: Phrase, reply: Phrase) -> Grade uses nothing {
   // Nobody is told that they were right when they weren't.
   claim if result.verdict() == :correct { marks.is_note_perfect(model, reply, result) }
+  claim if keeps_overall_tempo(model, reply) { result.verdict() == :correct }
 
   first_reading = note_for_note(model, reply)
   if first_reading.verdict() == :correct { first_reading } else { search(model, reply) }

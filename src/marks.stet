@@ -37,7 +37,7 @@ fn timing_of(lateness: Int, tolerance: Int) -> Timing {
 }
 
 // Whether the whole of `model` would be over a tenth shorter at this tempo.
-fn is_rushed(model: Phrase, tempo: Tempo) -> Bool {
+pub fn is_rushed(model: Phrase, tempo: Tempo) -> Bool {
   tempo.due(model.span()) - tempo.due(0) + base_tolerance < model.span() * 9 / 10
 }
 
@@ -72,9 +72,21 @@ spec fn has_no_shared_note(marks: [Mark]) -> Bool {
   }
 }
 
+// The proposal pairs the phrases note for note, and each pair is right.
+pub spec fn is_in_step(model: Phrase, reply: Phrase, alignment: Alignment) -> Bool {
+  model.notes.size == reply.notes.size
+    and alignment.partners.size == model.notes.size
+    and every i in 0..model.notes.size {
+      alignment.partners[i] == i and echoes(model, i, reply, i, alignment.octaves, alignment.tempo)
+    }
+}
+
 pub fn mark(model: Phrase, reply: Phrase, alignment: Alignment) -> Grade {
   require alignment.partners.size == model.notes.size
   claim if result.verdict() == :correct { is_note_perfect(model, reply, result) }
+  claim if is_in_step(model, reply, alignment) and not is_rushed(model, alignment.tempo) {
+    result.verdict() == :correct
+  }
 
   Alignment { partners, octaves, tempo } = alignment
   var marks = List<Mark>(), is_used = List.filled(reply.notes.size, false)
@@ -86,6 +98,11 @@ pub fn mark(model: Phrase, reply: Phrase, alignment: Alignment) -> Grade {
 
     invariant every k in 0..i {
       if marks[k] is :played(j, :on_time, _) { echoes(model, k, reply, j, octaves, tempo) }
+    }
+
+    invariant if is_in_step(model, reply, alignment) {
+      (every k in 0..i { marks[k] is :played(_, :on_time, _) })
+        and every j in 0..is_used.size { is_used[j] == (j < i) }
     }
 
     invariant has_no_shared_note(marks)
