@@ -1,0 +1,97 @@
+// Runs the built relay on real sockets, with many lessons open and the longest phrases.
+import exec
+import net
+import settings
+import tasks
+
+const lesson_count = 50
+const note_count = 512
+
+type Player { socket: net.Socket, ticket: Text, lines: List<Text> = [] }
+
+fn receive(socket: net.Socket) -> Text {
+  var bytes = List<u8>()
+  received = tasks.limit_waits(20s, () => Udp.receive(socket, edit bytes, 1200))
+  if received is not :ok(_, _) { panic("the relay didn't answer") }
+  bytes.utf8_lossy()
+}
+
+fn join(port: net.Port, request: Str) -> Player {
+  :ok(socket) = Udp.connect("127.0.0.1", port) else panic("no socket")
+  _ = Udp.write(socket, "hello".pad_end(100))
+  ticket: Text = receive(socket).trim().trim_prefix("ticket ")
+  var player = Player { socket, ticket }
+  player.send(request)
+  player.read_lines(1)
+  player
+}
+
+fn Player.send(self, request: Str) { _ = Udp.write(@socket, "{@ticket} {request}") }
+
+// Reads one datagram, and returns its first line.
+fn Player.read(edit self) -> Text {
+  datagram = receive(@socket)
+  parts = datagram.lines()
+  if parts[0].strip_prefix("lines ")?.to_int() is some(first) {
+    for i, line in parts[1..] {
+      if first + i == @lines.size { @lines.push(line) }
+    }
+
+    @send("got {@lines.size}")
+  }
+
+  parts[0]
+}
+
+fn Player.read_lines(edit self, count: Int) {
+  while @lines.size < count { _ = @read() }
+}
+
+// Waits for a receipt now and then, so that the socket's buffer loses nothing.
+fn Player.play(edit self, gap: Int, pitch_of: fn(Int) -> Int, answers: Int) {
+  for i in 0..note_count {
+    @send("note {i} {i * gap} 50 {pitch_of(i)} 90 {answers}")
+    if i % 64 == 63 {
+      @send("quiet {i + 1} {i * gap + 50}")
+      while @read() != "have {i + 1}" {}
+    }
+  }
+
+  @send("quiet {note_count} {note_count * gap + 5000}")
+}
+
+fn melody(index: Int) -> Int { 60 + index * index % 7 }
+
+fn run_lesson(edit teacher: Player, edit pupil: Player) {
+  teacher.play(100, melody, 0)
+  pupil.read_lines(3 + note_count)
+  expected = List.filled_by(note_count, i => "note {i * 100} 50 {melody(i)} 90")
+  if pupil.lines[3..] != expected { panic("the phrase changed on its way") }
+
+  pupil.play(150, i => if i == 300 { 30 } else { melody(i) - 12 }, 1)
+  marks: List<Text> = ["grade 1 mistakes 67 -1 2", "missed 300 {melody(300)}", "added 300 30"]
+  pupil.read_lines(6 + note_count)
+  teacher.read_lines(7 + note_count)
+  if pupil.lines.last_items(3) != marks or teacher.lines.last_items(3) != marks {
+    panic("the marks are wrong")
+  }
+}
+
+fn main() {
+  program = Env.get("PROGRAM") else panic("PROGRAM isn't set")
+  port = settings.port("PORT") else panic("PORT isn't set")
+  command = exec.any_program(program, ["--listen", "127.0.0.1:{port}"])
+  :started(server) = exec.start(command, exec.Start { output: :pipe, error: :inherit })
+    else panic("the server didn't start")
+  if Exec.stream(server, :output)?.next() is none { panic("the server didn't start") }
+
+  var lessons = List<(Player, Player)>()
+  for number in 0..lesson_count {
+    teacher = join(port, "teach {number.hex(32)}")
+    pupil = join(port, "learn {teacher.lines[0].trim_prefix("joined teacher ")}")
+    lessons.push((teacher, pupil))
+  }
+
+  for edit lesson in lessons { run_lesson(edit lesson.0, edit lesson.1) }
+  if exec.stop(server, :term, 10s) is not :exited(0) { panic("the server didn't stop cleanly") }
+}
