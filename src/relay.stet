@@ -61,7 +61,8 @@ fn Relay.join(edit self, ticket: Ticket, code: Str, role: Role, now: Duration) -
     @unseat(holder)
   }
 
-  if not @has_room_for(ticket) { fail :full }
+  seated = @places.keys().map(other => other.address())
+  if not has_room(seated, ticket.address()) { fail :full }
   @places.put(ticket, Place { code, role, heard_at: now })
   edit joined = @lessons.get_or_insert(code, Lesson())
   joined.join(role, ticket, code)
@@ -73,11 +74,10 @@ fn network_of(address: addr.Addr) -> addr.Addr {
   if address is :v6(high, _) { :v6(high >> 16 << 16, 0) } else { address }
 }
 
-fn Relay.has_room_for(self, ticket: Ticket) -> Bool {
-  if @places.size() >= max_seats { return false }
-  if ticket.address().scope() is not :public { return true }
-  network = network_of(ticket.address())
-  @places.count((other, _) => network_of(other.address()) == network) < max_seats_per_network
+fn has_room(seated: [addr.Addr], newcomer: addr.Addr) -> Bool {
+  if seated.size >= max_seats { return false }
+  newcomer.scope() is not :public
+    or seated.count(other => network_of(other) == network_of(newcomer)) < max_seats_per_network
 }
 
 fn Relay.hear(edit self, ticket: Ticket, report: Report, now: Duration) -> List<Outgoing>
