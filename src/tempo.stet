@@ -28,6 +28,11 @@ pub fn Tempo.through(first: Point, last: Point) -> Tempo {
 
 // When the note at this offset in the model is due in the reply.
 pub fn Tempo.due(self, model: Offset) -> Int {
+  // It's on the line, to within a millisecond.
+  claim 0
+    <= (model - @anchor.model) * @reply_span - (result - @anchor.reply) * @model_span
+    < @model_span
+
   @anchor.reply + ((model - @anchor.model) * @reply_span).floor_div(@model_span)
 }
 
