@@ -20,3 +20,25 @@
 6. My teacher and I see the same marks.
 7. Nobody without our lesson's code can hear it or play into it, and the code doesn't make anyone
    the teacher.
+
+## Other rules
+- A reply is unfinished until it has as many notes as the model and ends on the model's last pitch,
+  in any octave. Till then it takes a silence of five times the model's longest gap to end it, or
+  two seconds if that's longer.
+- A reply answers the phrase that its first note names. A lesson keeps the teacher's last 16.
+- A reply is marked at the tempo that most of its notes keep. So after a hesitation, the shorter
+  side of it is late or early as a whole.
+- The notes of a chord may come in any order. The whole reply has to be in one octave.
+- A missing note is asked for at most five times a second, and only when its instrument is heard
+  from. It's given up after some 40 asks, which take at least eight seconds, and later phrases
+  wait till then.
+- A lost note spoils each phrase that it might belong to, so one that's lost between two phrases
+  may spoil both. What follows is dropped too, until a rest that would end an unfinished reply.
+- A phrase has at most 512 notes, which begin within an hour. A note lasts at most ten minutes, and
+  a time or a count is at most 2^48.
+- A ticket works from one address, for one seat, and has to join within 20 seconds. A newer ticket
+  takes the seat from an older one, and any phrase in progress is dropped.
+- A seat is freed after 30 seconds without a `note`, `quiet` or `got`, or once more than 4,096 lines
+  are unconfirmed. A lesson's phrases are forgotten when both seats are free.
+- A pupil who joins is sent the teacher's latest phrase. Nothing else is kept for an absent player.
+- There are 2,000 seats. One public IPv4 address, or IPv6 /48, may hold 128 of them.

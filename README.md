@@ -1,3 +1,102 @@
 # Play It Back to Me
 
-A UDP relay for music lessons. SPEC.md says what it's for.
+A UDP relay for music lessons over a jittery link. The teacher plays a phrase, and the relay finds
+where it ends, gathers any missing notes, and passes it on whole in its original timing. It does the
+same with the pupil's reply, aligns that with the teacher's phrase at any slower tempo and in any
+octave, and shows both players which notes were missed, added, early or late.
+
+    stet build
+    tmp/main --listen 127.0.0.1:9000
+
+It keeps nothing on disk. Datagrams aren't encrypted, so anyone who can read them can join the lesson.
+
+## Try it
+With the relay running, this plays both instruments in bash. The pupil answers at half the tempo and
+an octave down, and comes in late on the third note.
+
+```bash
+exec 3<>/dev/udp/127.0.0.1/9000 4<>/dev/udp/127.0.0.1/9000
+hear() { timeout 0.2 cat <&"$1"; }
+ticket() { printf '%-100s' hello >&"$1"; hear "$1" | cut -d' ' -f2; }
+T=$(ticket 3) P=$(ticket 4)
+teacher() { for request; do echo "$T $request" >&3; done; }
+pupil() { for request; do echo "$P $request" >&4; done; }
+
+teacher "teach $(od -An -N16 -tx1 /dev/urandom | tr -d ' ')"
+pupil "learn $(hear 3 | awk '/^joined/ { print $3 }')" "got 2"
+teacher "note 0 0 250 67 90 0" "note 1 300 250 71 90 0" "note 2 600 250 74 90 0" \
+  "note 3 900 500 79 90 0" "quiet 4 4000"
+pupil "got 7" "note 0 5000 500 55 80 1" "note 1 5600 500 59 80 1" "note 2 6380 400 62 80 1" \
+  "note 3 6800 900 67 80 1" "quiet 4 10000"
+hear 4 | grep -Ev '^(lines|have|joined)'
+```
+```
+present teacher
+phrase 1 4
+note 0 250 67 90
+note 300 250 71 90
+note 600 250 74 90
+note 900 500 79 90
+grade 1 mistakes 50 -1 1
+late 2 74 180
+```
+
+## The protocol
+Datagrams are text. Times are milliseconds on the sender's own clock, which needn't agree with any
+other. Pitches and velocities are MIDI's, from 0 to 127.
+
+### What an instrument sends
+It begins with `hello`, padded with spaces to 100 bytes, and gets `ticket TICKET`. Every later
+datagram is the ticket, a space and one request, in at most 256 bytes. Repeating one is harmless.
+
+| Request | Meaning |
+|-|-|
+| `teach SECRET` | Take the teacher's seat. SECRET is 32 random hex digits, in lower case. Repeat it until `joined` gives the lesson's CODE, which is always the same for that secret. |
+| `learn CODE` | Take the pupil's seat. Repeat it until `joined` comes. |
+| `note NUMBER START LENGTH PITCH VELOCITY ANSWERS` | A note that has ended. Number and send them in the order that they began, from 0. ANSWERS is the teacher's phrase that the pupil had last heard, and is 0 for a teacher or if there's been none since joining. |
+| `quiet COUNT TIME` | At TIME nothing was sounding, and COUNT notes had been played. Send it four times a second. While a note sounds, repeat the previous one. |
+| `got COUNT` | The first COUNT numbered lines have arrived. |
+
+An instrument that joins again in the middle of a phrase has to leave out the rest of that phrase.
+
+### What the relay sends
+| Datagram | Meaning |
+|-|-|
+| `have COUNT`, `have COUNT resend NUMBER…` | The first COUNT notes can be forgotten, and those listed have to be sent again. |
+| `lines FIRST`, and then some lines | Lines are numbered from 0, and these begin at FIRST. Take each once and in order, and answer with `got`. They're sent again until then. |
+| `error bad-request` | It was misshapen, or a number was out of range. |
+| `error bad-ticket`, `stale-ticket`, `not-joined` or `full` | Start again from `hello`. |
+
+| Line | To | Meaning |
+|-|-|-|
+| `joined ROLE CODE` | either | You have the seat. |
+| `present ROLE`, `absent ROLE` | either | Your partner has come or gone. |
+| `taught PHRASE COUNT` | teacher | Your phrase has this number, and COUNT notes. |
+| `phrase PHRASE COUNT` | pupil | COUNT `note` lines follow. Play them once they've all come. |
+| `reply PHRASE COUNT` | teacher | The same, for the pupil's answer to that phrase. |
+| `note OFFSET LENGTH PITCH VELOCITY` | either | OFFSET counts from the phrase's first note. |
+| `grade PHRASE VERDICT TEMPO OCTAVES COUNT` | both | VERDICT is `correct`, `rushed` or `mistakes`, and TEMPO is a percentage of the teacher's. COUNT mistakes follow. |
+| `missed INDEX PITCH`, `early INDEX PITCH MS`, `late INDEX PITCH MS` | both | A note of the teacher's phrase, counted from 0. |
+| `added INDEX PITCH` | both | A note of the reply. A wrong pitch is one note missed and one added. |
+| `ungraded PHRASE` | both | The reply answers no phrase that the relay has. |
+| `dropped ROLE REASON` | both | A phrase was neither delivered nor graded, for `lost-notes`, `bad-times` or being `too-long`. |
+
+Two seconds of silence end a phrase, and an unfinished reply may be given longer. A note is on time
+within 50 ms, which stretches with a slower tempo up to 200 ms. NOTES.md has the finer rules.
+
+## What's proved
+- A phrase that's delivered or graded has every note from its first to its last, once and in order.
+  That a lost first or last note spoils it too is only tested.
+- A phrase's `note` lines have exactly the gaps, lengths, pitches and velocities that were received.
+  Reading and writing them as text is only tested.
+- A reply is graded `correct` if it has the teacher's notes in their order, in any one octave, each
+  within 20 ms of any steady tempo that's no faster than the teacher's. That a slow reply isn't cut
+  short at its rests is only tested, down to a quarter of the tempo.
+- A reply that's graded `correct` has each of the teacher's notes and no others, all in one octave
+  and on time for one steady tempo.
+- Grading sees only the two phrases, and can't read a clock or the network.
+
+The rest is only tested: where phrases end, asking again and resending over a bad link, which
+mistakes a flawed reply is given, that both players see the same marks, and who may take a seat.
+Indexes and arithmetic that the compiler doesn't prove are checked at run time, where a failure
+drops just that datagram.
