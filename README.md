@@ -99,4 +99,4 @@ within 50 ms, which stretches with a slower tempo up to 200 ms. NOTES.md has the
 The rest is only tested: where phrases end, asking again and resending over a bad link, which
 mistakes a flawed reply is given, that both players see the same marks, and who may take a seat.
 Indexes and arithmetic that the compiler doesn't prove are checked at run time, where a failure
-drops just that datagram.
+drops just that datagram. The proofs speak of the calls that don't fail so.
