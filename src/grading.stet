@@ -1,5 +1,5 @@
 // Grades a reply against the teacher's phrase. It tries a few tempos, and keeps the reading that
-// gives the pupil the fewest mistakes.
+// gives the pupil the fewest mistakes, or of two such, the closer fit.
 part faithful
 
 import ./marks { Alignment, Grade }
@@ -59,6 +59,10 @@ fn search(model: Phrase, reply: Phrase) -> Grade {
     Alignment { partners: pairing.find_partners(model, reply, octaves, tempo), octaves, tempo }
   })
 
-  best = readings.min_by(reading => marks.mark(model, reply, reading).mistake_count())
+  best = readings.min_by(reading => {
+    marked = marks.mark(model, reply, reading)
+    (marked.mistake_count(), marked.total_error())
+  })
+
   marks.mark(model, reply, best else panic("there are guesses"))
 }

@@ -60,6 +60,12 @@ test "one slip is one mistake, of its own kind" (seed: u64, percent: Percent, oc
     == ["added {at + 1}"]
 }
 
+// At five sixths of the tempo, it would also pass for the first six notes, loosely played.
+test "of two readings with one mistake each, the exact one wins" {
+  model: Tune = [(0, 60), (200, 60), (400, 60), (1000, 60), (1200, 60), (1400, 60), (1600, 60)]
+  expect mistakes(model, copy model[..3] + copy model[4..]) == ["missed 3"]
+}
+
 test "a reply may lack either end, or have a false start" {
   slow = echo(son, 1000, percent: 150)
   expect mistakes(son, copy slow[1..]) == ["missed 0"]

@@ -27,6 +27,11 @@ pub fn Grade.mistake_count(self) -> Int {
   @added.size + @marks.count(mark => not mark.is_on_time())
 }
 
+// How many milliseconds the notes that were played are out by, in all.
+pub fn Grade.total_error(self) -> Int {
+  @marks.sum(mark => if mark is :played(_, _, lateness) { lateness.abs() } else { 0 })
+}
+
 pub fn Grade.verdict(self) -> Verdict {
   if not @added.is_empty() or not @marks.all(mark => mark.is_on_time()) { return :mistakes }
   if @is_rushed { :rushed } else { :correct }
