@@ -33,7 +33,8 @@
   from. It's given up after some 40 asks, which take at least eight seconds, and later phrases
   wait till then.
 - A lost note spoils each phrase that it might belong to, so one that's lost between two phrases
-  may spoil both. What follows is dropped too, until a rest that would end an unfinished reply.
+  may spoil both. What follows is dropped too, until a rest that would end an unfinished reply to
+  any phrase that the lost note might have answered.
 - A phrase has at most 512 notes, which begin within an hour. A note lasts at most ten minutes, and
   a time or a count is at most 2^48.
 - A ticket works from one address, for one seat, and has to join within 20 seconds. A newer ticket

@@ -18,8 +18,9 @@ data Doubt { fault: Fault, rest: Int }
 pub type Cutter {
   open: Ending? = none,  // what the phrase in progress would be if it ended now
   doubt: Doubt? = none,
-  silent_from: Int = 0,  // when all the notes so far had ended, at the latest
-  ended_at: Int = 0,     // when the previous phrase was found to be over
+  silent_from: Int = 0,   // when all the notes so far had ended, at the latest
+  ended_at: Int = 0,      // when the previous phrase was found to be over
+  last_answers: Int = 0,  // the model that was named by the latest note to arrive
 }
 
 pub fn Cutter.new() -> Cutter { Cutter {} }
@@ -28,6 +29,16 @@ pub fn Cutter.new() -> Cutter { Cutter {} }
 fn longest_rest(models: Models, answers: Int) -> Int {
   model = models.get(answers) else return ending_rest
   max(ending_rest, max_stretch * model.longest_gap())
+}
+
+// The same, for a reply to any of the models from `first` to `last`.
+fn longest_rest_among(models: Models, first: Int, last: Int) -> Int {
+  var longest = ending_rest
+  for number in max(first, models.earliest())..min(last, models.latest) + 1 {
+    longest = max(longest, longest_rest(models, number))
+  }
+
+  longest
 }
 
 fn has_reached_end(reply: Phrase, model: Phrase) -> Bool {
@@ -63,12 +74,15 @@ fn Cutter.spoil(edit self, fault: Fault, models: Models) {
 pub fn Cutter.add(edit self, note: Note, models: Models) -> Ending? {
   ended = @pass_time(note.start, models)
   if @doubt is some(doubt) {
-    rest = max(doubt.rest, longest_rest(models, note.answers))
+    // A lost note may have begun a reply to any model that the pupil has heard since the last note.
+    heard_from = min(@last_answers, note.answers)
+    rest = max(doubt.rest, longest_rest_among(models, heard_from, note.answers))
     @doubt = if note.start < @silent_from + rest { Doubt { ..doubt, rest } } else { none }
   }
 
   if @place(note) is some(fault) { @spoil(fault, models) }
   @silent_from = max(@silent_from, note.start + note.length)
+  @last_answers = note.answers
   ended
 }
 

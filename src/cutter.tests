@@ -65,6 +65,18 @@ test "what follows a lost note in a slow reply doesn't pass for a phrase" {
   expect cut(notes, model: with_pause, lost: [each(0..4)]).all(ending => ending == "lost-notes")
 }
 
+test "a lost first note may have answered an earlier phrase than the notes after it" {
+  var cutter = Cutter(), models = Models()
+  models.add(phrase_of(with_pause))
+  models.add(phrase_of(son))
+
+  // Had it come, a note at 0 that answered phrase 1 would have made one reply with these.
+  cutter.lose(150, models)
+  notes = notes_of([(4000, 64), (4600, 65)], first_number: 1, answers: 2)
+  endings = notes.map(note => cutter.add(note, models)) + [cutter.pass_time(1 << 40, models)]
+  expect endings.all(ending => ending is not some(:whole(_)))
+}
+
 test "a clock that goes backward spoils its phrase" {
   expect cut(notes_of([(500, 60), (400, 62), (600, 64), (5000, 65)])) == ["bad-times", "1"]
 }

@@ -1,7 +1,15 @@
 import random
-import ./music { echo, notes_of, son }
+import ./music { echo, notes_of, son, whole_of }
+import ./plain
 
-type Rig { gatherer: Gatherer = Gatherer(), cutter: Cutter = Cutter(), endings: List<Ending> = [] }
+type Rig {
+  gatherer: Gatherer = Gatherer(),
+  cutter: Cutter = Cutter(),
+  models: Models = Models(),
+  endings: List<Ending> = [],
+  now: Duration = 0s,
+}
+
 type Packet = note(Note) | quiet(Quiet)
 
 fn Rig.deliver(edit self, packet: Packet) {
@@ -10,7 +18,7 @@ fn Rig.deliver(edit self, packet: Packet) {
     :quiet(quiet) => @gatherer.receive_quiet(quiet)
   }
 
-  @endings.append(@gatherer.feed(edit @cutter, Models()))
+  @endings.append(@gatherer.feed(edit @cutter, @models))
 }
 
 fn Rig.whole_phrases(self) -> List<List<Note>> {
@@ -76,4 +84,92 @@ test "a note far ahead takes up no more than the window" {
   rig.deliver(:quiet(Quiet { count: 1 << 48, time: 1 << 48 }))
   expect rig.gatherer.slots.size == window and rig.endings.is_empty()
   expect rig.gatherer.ask(0s).size == max_numbers_per_ask
+}
+
+// Asks until the notes that are missing have had all their chances.
+fn Rig.give_up(edit self) {
+  for _ in 0..=max_asks {
+    @now += ask_interval
+    _ = @gatherer.ask(@now)
+  }
+}
+
+// A teacher's phrases, and what a pupil plays after them. With no phrases, it's as for a teacher.
+data Playing { taught: List<List<Note>>, played: List<Note> }
+
+fn draw_playing(edit rng: random.Rng) -> Playing {
+  taught = plain.phrases_in(plain.draw_notes(edit rng, rng.below(12)))
+  Playing { taught, played: plain.draw_notes(edit rng, rng.between(1, 25), taught.size) }
+}
+
+fn Playing.rig(self) -> Rig {
+  var rig = Rig {}
+  for model in @taught { rig.models.add(whole_of(model)) }
+  rig
+}
+
+fn Playing.last_report(self) -> Packet {
+  :quiet(Quiet { count: @played.size, time: plain.end_of(@played) + 100_000 })
+}
+
+// The notes, and reports from the start, the end or any moment of the silences between them. Some
+// come twice, and each is overtaken by a few others or by many.
+fn Playing.arrivals(self, edit rng: random.Rng) -> List<Packet> {
+  var sent = List<Packet>()
+  for count, note in @played {
+    silent_from = plain.end_of(@played[..count])
+    if silent_from <= note.start {
+      times = [silent_from, rng.between(silent_from, note.start), note.start]
+      for time in rng.sample(times, rng.below(4)) { sent.push(:quiet(Quiet { count, time })) }
+    }
+
+    sent.push(:note(note))
+  }
+
+  jitter = plain.pick(edit rng, [1, 5, 100])
+  var timed = List<(Int, Packet)>()
+  for at, packet in sent {
+    for _ in 0..plain.pick(edit rng, [1, 1, 2]) { timed.push((at + rng.below(jitter), packet)) }
+  }
+
+  timed.sorted_by(((at, _)) => at).map(((_, packet)) => packet)
+}
+
+test "any playing makes the same phrases on any link" (seed: u64) {
+  var rng = random.new(seed)
+  for _ in 0..20 {
+    playing = draw_playing(edit rng)
+    var rig = playing.rig()
+    for packet in playing.arrivals(edit rng) + [playing.last_report()] { rig.deliver(packet) }
+    expect rig.whole_phrases() == plain.phrases_in(playing.played, playing.taught)
+    expect rig.endings.all(ending => ending is :whole(_))
+  }
+}
+
+test "whichever notes are lost, no part of a phrase passes for a whole one" (seed: u64) {
+  var rng = random.new(seed)
+  for _ in 0..20 {
+    playing = draw_playing(edit rng)
+    lost = rng.sample(playing.played, rng.between(1, min(4, playing.played.size)))
+    var rig = playing.rig()
+    for packet in playing.arrivals(edit rng) + [playing.last_report()] {
+      if rng.below(8) == 0 { rig.give_up() }  // even on notes that are only late
+      if packet is :note(note) and lost.has(note) { continue }
+      rig.deliver(packet)
+    }
+
+    rig.give_up()
+    rig.deliver(playing.last_report())
+    intact = plain.phrases_in(playing.played, playing.taught)
+      .filter(phrase => not phrase.any(note => lost.has(note)))
+    whole = rig.whole_phrases()
+    expect whole == intact.filter(phrase => whole.has(phrase))
+
+    // The losses are reported, and playing that comes after a long rest isn't held against them.
+    start = plain.end_of(playing.played) + 1_000_000
+    again = notes_of([(start, 60)], playing.played.size, playing.taught.size)
+    rig.deliver(:note(again[0]))
+    rig.deliver(:quiet(Quiet { count: playing.played.size + 1, time: start + 100_000 }))
+    expect rig.endings.has(:spoiled(:lost_notes)) and rig.whole_phrases() == whole + [again]
+  }
 }

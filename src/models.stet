@@ -14,6 +14,9 @@ pub fn Models.add(edit self, take model: Phrase) {
   @latest += 1
 }
 
+// The number of the oldest phrase that's kept.
+pub fn Models.earliest(self) -> Int { @latest - @kept.size + 1 }
+
 pub fn Models.get(self, number: Int) -> Frozen<Phrase>? {
   @kept.get(@kept.size - 1 - (@latest - number))
 }

@@ -24,8 +24,9 @@ pub fn notes_of(tune: Tune, first_number: Int = 0, answers: Int = 0) -> List<Not
   })
 }
 
-pub fn phrase_of(tune: Tune) -> Phrase {
-  notes = notes_of(tune)
+pub fn phrase_of(tune: Tune) -> Phrase { whole_of(notes_of(tune)) }
+
+pub fn whole_of(notes: [Note]) -> Phrase {
   var whole = Phrase(notes[0])
   for note in notes[1..] { expect whole.add(note) is none }
   whole

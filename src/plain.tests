@@ -1,0 +1,46 @@
+// Drawn playing, and a slow, plain account of where its phrases end. That's written from NOTES.md,
+// sees all the notes at once, and shares no code with the cutter.
+import random
+import ./phrase { Note }
+
+pub fn pick(edit rng: random.Rng, choices: [Int]) -> Int { choices[rng.below(choices.size)] }
+
+// When all of these notes have ended.
+pub fn end_of(notes: [Note]) -> Int { notes.map(note => note.start + note.length).max() else 0 }
+
+// `taught` has the teacher's phrases, from phrase 1.
+fn rest_after(reply: [Note], taught: [List<Note>]) -> Int {
+  model = taught.get(reply[0].answers - 1) else return 2000
+  is_on_last_pitch = (reply[reply.size - 1].pitch - model[model.size - 1].pitch) % 12 == 0
+  if reply.size >= model.size and is_on_last_pitch { return 2000 }
+  gaps = List.filled_by(model.size - 1, i => model[i + 1].start - model[i].start)
+  max(2000, 5 * (gaps.max() else 0))
+}
+
+pub fn phrases_in(notes: [Note], taught: [List<Note>] = []) -> List<List<Note>> {
+  var phrases = List<List<Note>>()
+  for i, note in notes {
+    if phrases.last() is some(open) and note.start < end_of(notes[..i]) + rest_after(open, taught) {
+      phrases[phrases.size - 1].push(note)
+    } else {
+      phrases.push([note])
+    }
+  }
+
+  phrases
+}
+
+// Notes on a few pitches, with chords, held notes and rests on either side of those that end a
+// phrase. As they go on they name later phrases, up to `latest`, even in the middle of a reply.
+pub fn draw_notes(edit rng: random.Rng, count: Int, latest: Int = 0) -> List<Note> {
+  var notes = List<Note>(), start = rng.below(100_000), answers = 0
+  for number in 0..count {
+    if answers < latest and rng.below(4) == 0 { answers = rng.between(answers + 1, latest) }
+    length = pick(edit rng, [0, 100, 100, 100, 700, 3000])
+    pitch = pick(edit rng, [60, 62, 64, 72])
+    notes.push(Note { number, start, length, pitch, velocity: rng.below(128), answers })
+    start += pick(edit rng, [0, 300, 300, 300, 900, 1900, 2099, 2100, 4599, 4600, 9600, 30_000])
+  }
+
+  notes
+}
