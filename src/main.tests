@@ -3,6 +3,8 @@ import random
 import server/scenarios { checkpoint, send_sigterm, udp_connect_to, wait, write_bytes }
 import ./music { Tune, echo, notes_of, son }
 import ./phrase { Note }
+import ./plain
+import ./script { Script, Transcript }
 
 with scenarios
 
@@ -169,10 +171,12 @@ test "of pupils who join at once, just one has the seat" {
   })
 }
 
-fn Player.send_note(edit self, index: Int) -> List<Text> {
-  Note { number, start, length, pitch, velocity, answers } = @played[index]
-  @say("note {number} {start} {length} {pitch} {velocity} {answers}")
+fn note_request(note: Note) -> Text {
+  Note { number, start, length, pitch, velocity, answers } = note
+  "note {number} {start} {length} {pitch} {velocity} {answers}"
 }
+
+fn Player.send_note(edit self, index: Int) -> List<Text> { @say(note_request(@played[index])) }
 
 // Plays a tune. The link loses the notes whose numbers are in `lost`.
 fn Player.play(edit self, tune: Tune, answers: Int = 0, lost: [Int] = []) {
@@ -394,5 +398,112 @@ test "an instrument that never confirms its lines loses its seat" {
 
     wait(1s)
     expect teacher.say("got 0") == ["error not-joined"]
+  })
+}
+
+// One direction of a link that loses, repeats and reorders datagrams.
+type Link { in_flight: List<Text> = [] }
+
+fn Link.arrivals(edit self, edit rng: random.Rng) -> List<Text> {
+  var arrived = List<Text>()
+  rng.shuffle(edit @in_flight)
+  for datagram in replace(edit @in_flight, []) {
+    match rng.below(8) {
+      0 => {}
+      1 | 2 => @in_flight.push(datagram)
+      3 => {
+        @in_flight.push(datagram)
+        arrived.push(datagram)
+      }
+      else => arrived.push(datagram)
+    }
+  }
+
+  arrived
+}
+
+// A player who follows the protocol over such a link, and has `part` to play.
+type Performer { player: Player, part: List<Note>, up: Link = Link {}, down: Link = Link {} }
+
+// Plays the next note, unless it answers a phrase that has yet to come. Reports a silence, if any.
+fn Performer.play_on(edit self, edit rng: random.Rng) {
+  heard = @player.lines.count(line => line.starts_with("phrase "))
+  if @part.get(@player.played.size) is some(note) and note.answers <= heard {
+    @player.played.push(note)
+    @up.in_flight.push(note_request(note))
+  }
+
+  count = @player.played.size
+  silent_from = plain.end_of(@player.played)
+  until = @part.get(count)?.start else (silent_from + 200_000)
+  if silent_from <= until {
+    time = plain.pick(edit rng, [rng.between(silent_from, until), until])
+    @up.in_flight.push("quiet {count} {time}")
+  }
+}
+
+fn Performer.take_turn(edit self, edit rng: random.Rng) {
+  @play_on(edit rng)
+  @up.in_flight.push("got {@player.lines.size}")
+  for request in @up.arrivals(edit rng) {
+    var datagram = write_bytes(@player.name, "{@player.ticket} {request}", 1ms).bytes()
+    while not datagram.is_empty() {
+      @down.in_flight.push(datagram.utf8_lossy())
+      datagram = write_bytes(@player.name, "", 1ms).bytes()
+    }
+  }
+
+  for datagram in @down.arrivals(edit rng) {
+    receipt = @player.take_in(datagram) else continue
+    expect receipt.starts_with("have ")
+    for number in receipt.words().list()[2..].filter_map(word => word.to_int()) {
+      @up.in_flight.push(note_request(@player.played[number]))
+    }
+  }
+}
+
+fn Performer.transcript(self) -> Transcript { Transcript.of(@player.lines[@player.lines_read..]) }
+
+type Duet { teacher: Performer, pupil: Performer, expected: (Transcript, Transcript) }
+
+fn Duet.new(number: Int, parts: Script) -> Duet {
+  var teacher = joined("teacher-{number}", "teach {number.hex(32)}")
+  var pupil = joined("pupil-{number}", "learn {teacher.lines[0].trim_prefix("joined teacher ")}")
+  expect teacher.news().size == 2 and pupil.news().size == 2
+  Duet {
+    teacher: Performer { player: teacher, part: parts.teacher },
+    pupil: Performer { player: pupil, part: parts.pupil },
+    expected: parts.transcripts(),
+  }
+}
+
+fn Duet.transcripts(self) -> (Transcript, Transcript) {
+  (@teacher.transcript(), @pupil.transcript())
+}
+
+// Runs until everyone has what's expected, and then a little longer in case more comes.
+fn perform(edit duets: List<Duet>, edit rng: random.Rng) {
+  var turns_left = 5
+  for _ in 0..200 {
+    for edit duet in duets {
+      duet.teacher.take_turn(edit rng)
+      duet.pupil.take_turn(edit rng)
+    }
+
+    wait(250ms)
+    if duets.all(duet => duet.transcripts() == duet.expected) { turns_left -= 1 }
+    if turns_left == 0 { return }
+  }
+}
+
+test "a lesson's phrases and marks depend on its own playing, and on no link or other lesson" (
+  seed: u64,
+) {
+  set_time_limit(120s)
+  with_server(() => {
+    var rng = random.new(seed), duets = List<Duet>()
+    for number in 0..2 { duets.push(Duet(number, script.draw(edit rng))) }
+    perform(edit duets, edit rng)
+    for duet in duets { expect duet.transcripts() == duet.expected }
   })
 }
