@@ -39,6 +39,8 @@
   a time or a count is at most 2^48.
 - A ticket works from one address, for one seat, and has to join within 20 seconds. A newer ticket
   takes the seat from an older one, and any phrase in progress is dropped.
+- An address and port hold one seat at a time. Joining with a newer ticket gives up the earlier seat,
+  even in another lesson.
 - A seat is freed after 30 seconds without a `note`, `quiet` or `got`, or once more than 4,096 lines
   are unconfirmed. A lesson's phrases are forgotten when both seats are free.
 - A pupil who joins is sent the teacher's latest phrase. Nothing else is kept for an absent player.

@@ -58,6 +58,7 @@ datagram is the ticket, a space and one request, in at most 256 bytes. Repeating
 | `got COUNT` | The first COUNT numbered lines have arrived. |
 
 An instrument that joins again in the middle of a phrase has to leave out the rest of that phrase.
+It should use a new port too, or it may take lines that were already on their way for new ones.
 
 ### What the relay sends
 | Datagram | Meaning |

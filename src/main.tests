@@ -254,6 +254,22 @@ test "a pupil who comes late gets the latest phrase, and other lessons get nothi
   })
 }
 
+test "an instrument that moves to another lesson hears no more of the first" {
+  with_server(() => {
+    var (teacher, pupil) = lesson_of_two()
+    var moved = joined("pupil", "learn {secret}")
+    teacher.play(son)
+    _ = teacher.rest()
+    expect exchange("pupil", "") == ""
+    expect teacher.news() == ["absent pupil", "taught 1 9"]
+
+    // Late datagrams from its first run can neither play into the new lesson nor take it back.
+    expect pupil.say("note 0 0 100 60 90 0") == ["error not-joined"]
+    expect pupil.say("learn {code}") == ["error stale-ticket"]
+    expect moved.news() == ["joined pupil {secret}"] and teacher.news() == []
+  })
+}
+
 test "a phrase that's cut off by a restart is dropped" {
   with_server(() => {
     var (teacher, pupil) = lesson_of_two()

@@ -13,7 +13,7 @@ fn endpoint_of(peer: net.Peer) -> addr.Endpoint {
   peer.endpoint() else panic("a UDP sender has an address")
 }
 
-pub fn Ticket.address(self) -> addr.Addr { endpoint_of(@peer).address.unmapped() }
+pub fn address_of(peer: net.Peer) -> addr.Addr { endpoint_of(peer).address.unmapped() }
 
 fn signed_part(peer: net.Peer, issued_ms: Int) -> keys.Message {
   address: Text = "{endpoint_of(peer)}"
