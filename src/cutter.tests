@@ -1,4 +1,6 @@
+import random
 import ./music { Tune, echo, notes_of, phrase_of, son }
+import ./plain
 
 // Describes each phrase by its number of notes. The notes at the indexes in `lost` never come.
 fn cut(notes: [Note], model: Tune = [], lost: [Int] = []) -> List<Text> {
@@ -41,6 +43,15 @@ const with_pause: Tune = [(0, 60), (300, 62), (2200, 64), (2500, 65)]
 test "a slow reply isn't cut at its long rests" {
   reply = echo(with_pause, 0, percent: each(100, 200, 400), octaves: each(-1, 0))
   expect cut(notes_of(reply, answers: 1), model: with_pause) == ["4"]
+}
+
+test "no faithful reply is cut, down to a quarter of the tempo" (seed: u64) {
+  var rng = random.new(seed)
+  model = plain.draw_chords(edit rng)
+  percent = plain.pick(edit rng, [100, rng.between(100, 400), 400])
+  var notes = notes_of(plain.draw_echo(edit rng, model, percent, rng.between(-2, 2)), answers: 1)
+  for edit note in notes { note.length = plain.pick(edit rng, [0, 150]) }
+  expect cut(notes, model) == ["{model.size}"]
 }
 
 test "a slow reply with an added note isn't cut before its last" {

@@ -1,12 +1,10 @@
 // The proof that a faithful reply is marked correct.
 part of grading
 
-spec fn keeps_overall_tempo(model: Phrase, reply: Phrase) -> Bool {
+spec fn keeps_overall_tempo(model: Phrase, reply: Phrase, matching: Matching) -> Bool {
   tempo = overall_tempo(model, reply)
-  octaves = (reply.notes[0].pitch - model.notes[0].pitch) / 12
-  model.notes.size == reply.notes.size
+  pairing.is_timely(model, reply, overall_octaves(model, reply), tempo, matching)
     and not marks.is_rushed(model, tempo)
-    and every i in 0..model.notes.size { marks.echoes(model, i, reply, i, octaves, tempo) }
 }
 
 // Whether `played` is within 20 ms of `due * slow / fast`.
@@ -15,49 +13,107 @@ spec fn is_close(played: Int, due: Int, slow: Int, fast: Int) -> Bool {
 }
 
 // The pupil plays the teacher's notes from any `start`, in any octave, taking `slow / fast` times
-// as long, and each note may be 20 ms out.
+// as long. Each note may be 20 ms out, so those of a chord may change places.
 pub proof fn a_faithful_reply_is_correct(
   model: Phrase,
   reply: Phrase,
+  matching: Matching,
   octaves: Int,
   start: Int,
   slow: Int,
   fast: Int,
 ) {
   require 1 <= fast <= slow
-  require reply.notes.size == model.notes.size
+  require pairing.has_same_notes(model, reply, octaves, matching)
   require every i in 0..model.notes.size {
-    reply.notes[i].pitch == model.notes[i].pitch + 12 * octaves
-      and is_close(
-        reply.notes[i].start - start,
-        model.notes[i].start - model.notes[0].start,
-        slow,
-        fast,
-      )
+    is_close(
+      reply.notes[matching.echo[i]].start - start,
+      model.notes[i].start - model.notes[0].start,
+      slow,
+      fast,
+    )
   }
 
-  claim grade(model, reply).verdict() == :correct
+  claim if grade(model, reply) returns marked { marked.verdict() == :correct }
 
+  // The reply begins and ends on time, whichever of a chord's notes does that.
   lead = reply.notes[0].start - start
+  last = model.notes.size - 1
+  prove is_close(lead, 0, slow, fast) by {
+    between(
+      lead,
+      0,
+      lead,
+      model.offset(matching.source[0]),
+      lead + reply.offset(matching.echo[0]),
+      0,
+      slow,
+      fast,
+    )
+  }
+
+  prove is_close(lead + reply.span(), model.span(), slow, fast) by {
+    between(
+      lead + reply.span(),
+      model.span(),
+      lead + reply.offset(matching.echo[last]),
+      model.span(),
+      lead + reply.span(),
+      model.offset(matching.source[last]),
+      slow,
+      fast,
+    )
+  }
+
   tempo = overall_tempo(model, reply)
   prove every i in 0..model.notes.size {
-    (reply.offset(i) - tempo.due(model.offset(i))).abs() <= 41
+    marks.echoes(model, i, reply, matching.echo[i], octaves, tempo)
   } by {
     near_overall_tempo(
       lead,
-      model.offset(i),
-      reply.offset(i),
-      model.span(),
-      reply.span(),
+      Point { model: model.offset(i), reply: reply.offset(matching.echo[i]) },
+      Point { model: model.span(), reply: reply.span() },
       slow,
       fast,
     )
   }
 
   not_shorter(lead, model.span(), reply.span(), slow, fast)
+  same_octaves(model, reply, octaves, matching)
 
   // So `grade` accepts its first reading, and the search plays no part.
-  prove keeps_overall_tempo(model, reply)
+  prove keeps_overall_tempo(model, reply, matching)
+}
+
+proof fn between(
+  played: Int,
+  due: Int,
+  a: Int,
+  a_due: Int,
+  b: Int,
+  b_due: Int,
+  slow: Int,
+  fast: Int,
+) {
+  require 1 <= fast <= slow
+  require is_close(a, a_due, slow, fast) and a <= played and due <= a_due
+  require is_close(b, b_due, slow, fast) and played <= b and b_due <= due
+  claim is_close(played, due, slow, fast)
+}
+
+proof fn same_octaves(model: Phrase, reply: Phrase, octaves: Int, matching: Matching) {
+  require pairing.has_same_notes(model, reply, octaves, matching)
+  claim overall_octaves(model, reply) == octaves
+
+  prove every i in 0..model.notes.size {
+    reply.lowest_pitch() <= reply.notes[matching.echo[i]].pitch
+  }
+
+  prove every j in 0..reply.notes.size {
+    reply.notes[j].pitch == model.notes[matching.source[j]].pitch + 12 * octaves
+  }
+
+  prove reply.lowest_pitch() == model.lowest_pitch() + 12 * octaves
 }
 
 proof fn not_shorter(lead: Int, model: Int, reply: Int, slow: Int, fast: Int) {
@@ -68,7 +124,18 @@ proof fn not_shorter(lead: Int, model: Int, reply: Int, slow: Int, fast: Int) {
 }
 
 // A note is within 20 ms of the true line, and so is the line through the first and last notes.
-proof fn near_overall_tempo(
+proof fn near_overall_tempo(lead: Int, note: Point, last: Point, slow: Int, fast: Int) {
+  require 1 <= fast <= slow and note.model <= last.model and note.reply <= last.reply
+  require is_close(lead, 0, slow, fast)
+  require is_close(lead + note.reply, note.model, slow, fast)
+  require is_close(lead + last.reply, last.model, slow, fast)
+  claim Tempo.through(Point { model: 0, reply: 0 }, last).lateness(note).abs() <= 41
+
+  not_shorter(lead, last.model, last.reply, slow, fast)
+  near_line(lead, note.model, note.reply, last.model, last.reply, slow, fast)
+}
+
+proof fn near_line(
   lead: Int,
   model: Int,
   reply: Int,

@@ -3,16 +3,18 @@
 part faithful
 
 import ./marks { Alignment, Grade }
-import ./pairing
+import ./pairing { Matching }
 import ./phrase { Phrase }
 import ./tempo { Point, Tempo }
 
 pub fn grade(model: Phrase, reply: Phrase) -> Grade uses nothing {
   // Nobody is told that they were right when they weren't.
   claim if result.verdict() == :correct { marks.is_note_perfect(model, reply, result) }
-  claim if keeps_overall_tempo(model, reply) { result.verdict() == :correct }
+  claim every matching: Matching {
+    if keeps_overall_tempo(model, reply, matching) { result.verdict() == :correct }
+  }
 
-  first_reading = note_for_note(model, reply)
+  first_reading = read_as_faithful(model, reply)
   if first_reading.verdict() == :correct { first_reading } else { search(model, reply) }
 }
 
@@ -21,17 +23,29 @@ fn overall_tempo(model: Phrase, reply: Phrase) -> Tempo {
   Tempo.through(Point { model: 0, reply: 0 }, Point { model: model.span(), reply: reply.span() })
 }
 
+// The shift that takes the teacher's lowest note to the pupil's.
+fn overall_octaves(model: Phrase, reply: Phrase) -> Int {
+  (reply.lowest_pitch() - model.lowest_pitch()) / 12
+}
+
+// Supposes that nothing was missed or added, which settles the tempo and the octave.
+fn read_as_faithful(model: Phrase, reply: Phrase) -> Grade {
+  claim if result.verdict() == :correct { marks.is_note_perfect(model, reply, result) }
+  claim every matching: Matching {
+    if keeps_overall_tempo(model, reply, matching) { result.verdict() == :correct }
+  }
+
+  tempo = overall_tempo(model, reply)
+  octaves = overall_octaves(model, reply)
+  partners = pairing.pair_in_time(model, reply, octaves, tempo)
+  marks.mark(model, reply, Alignment { partners, octaves, tempo })
+}
+
 // Pairs the teacher's note i with the pupil's note i + shift, whatever their pitches.
 fn in_step(model: Phrase, reply: Phrase, shift: Int) -> List<Int?> {
   List.filled_by(model.notes.size, i => {
     if 0 <= i + shift < reply.notes.size { i + shift } else { none }
   })
-}
-
-fn note_for_note(model: Phrase, reply: Phrase) -> Grade {
-  octaves = (reply.notes[0].pitch - model.notes[0].pitch) / 12
-  partners = in_step(model, reply, 0)
-  marks.mark(model, reply, Alignment { partners, octaves, tempo: overall_tempo(model, reply) })
 }
 
 fn fit_tempo(model: Phrase, reply: Phrase, partners: [Int?]) -> Tempo {

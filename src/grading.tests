@@ -1,5 +1,6 @@
 import random
 import ./music { Tune, echo, phrase_of, son }
+import ./plain
 
 fn graded(model: Tune, reply: Tune) -> Grade { grade(phrase_of(model), phrase_of(reply)) }
 
@@ -42,6 +43,24 @@ test "a faithful reply is correct at any slower tempo and in any octave" (
     echo(model, 9000, percent, octaves).map(((at, pitch)) => (at + rng.between(-20, 20), pitch))
   outcome = graded(model, reply)
   expect outcome.verdict() == :correct and outcome.octaves == octaves
+}
+
+test "a faithful reply is correct with its chords in any order" (seed: u64, octaves: Octaves) {
+  var rng = random.new(seed)
+  for _ in 0..20 {
+    model = plain.draw_chords(edit rng)
+    percent = plain.pick(edit rng, [100, 101, rng.between(100, 1000)])
+    reply = plain.draw_echo(edit rng, model, percent, octaves)
+    outcome = graded(model, reply)
+    expect outcome.verdict() == :correct and outcome.octaves == octaves
+  }
+}
+
+// Most of its notes lie closest to a faster tempo.
+test "a quick figure isn't called rushed because a chord's notes changed places" {
+  model: Tune = [(0, 64), (47, 62), (47, 71), (47, 67), (47, 64), (97, 67)]
+  reply: Tune = [(20, 64), (43, 71), (66, 64), (67, 62), (67, 67), (78, 67)]
+  expect graded(model, reply).verdict() == :correct
 }
 
 test "one slip is one mistake, of its own kind" (seed: u64, percent: Percent, octaves: Octaves) {

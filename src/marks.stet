@@ -77,19 +77,20 @@ spec fn has_no_shared_note(marks: [Mark]) -> Bool {
   }
 }
 
-// The proposal pairs the phrases note for note, and each pair is right.
-pub spec fn is_in_step(model: Phrase, reply: Phrase, alignment: Alignment) -> Bool {
+// The proposal pairs off all the notes of both phrases, and each pair is right.
+pub spec fn pairs_all(model: Phrase, reply: Phrase, alignment: Alignment) -> Bool {
+  Alignment { partners, octaves, tempo } = alignment
   model.notes.size == reply.notes.size
-    and alignment.partners.size == model.notes.size
-    and every i in 0..model.notes.size {
-      alignment.partners[i] == i and echoes(model, i, reply, i, alignment.octaves, alignment.tempo)
-    }
+    and (every i in 0..partners.size {
+      partners[i] is some(j) and echoes(model, i, reply, j, octaves, tempo)
+    })
+    and every i in 0..partners.size, k in 0..i { partners[k] != partners[i] }
 }
 
 pub fn mark(model: Phrase, reply: Phrase, alignment: Alignment) -> Grade {
   require alignment.partners.size == model.notes.size
   claim if result.verdict() == :correct { is_note_perfect(model, reply, result) }
-  claim if is_in_step(model, reply, alignment) and not is_rushed(model, alignment.tempo) {
+  claim if pairs_all(model, reply, alignment) and not is_rushed(model, alignment.tempo) {
     result.verdict() == :correct
   }
 
@@ -105,9 +106,9 @@ pub fn mark(model: Phrase, reply: Phrase, alignment: Alignment) -> Grade {
       if marks[k] is :played(j, :on_time, _) { echoes(model, k, reply, j, octaves, tempo) }
     }
 
-    invariant if is_in_step(model, reply, alignment) {
+    invariant if pairs_all(model, reply, alignment) {
       (every k in 0..i { marks[k] is :played(_, :on_time, _) })
-        and every j in 0..is_used.size { is_used[j] == (j < i) }
+        and every k in i..partners.size { partners[k] is some(j) and not is_used[j] }
     }
 
     invariant has_no_shared_note(marks)

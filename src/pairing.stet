@@ -1,4 +1,5 @@
 // Works out which of the pupil's notes echo which of the teacher's, at a given tempo.
+import ./marks
 import ./phrase { Phrase }
 import ./tempo { Tempo }
 
@@ -34,38 +35,130 @@ fn pitch_counts(phrase: Phrase) -> Map<Int, Int> {
   counts
 }
 
-// Returns the index of the pupil's note for each of the teacher's.
-pub fn find_partners(model: Phrase, reply: Phrase, octaves: Int, tempo: Tempo) -> List<Int?> {
-  wanted = List.filled_by(model.notes.size, i => {
+fn wanted_onsets(model: Phrase, octaves: Int, tempo: Tempo) -> List<Onset> {
+  List.filled_by(model.notes.size, i => {
     Onset { pitch: model.notes[i].pitch + 12 * octaves, time: tempo.due(model.offset(i)) }
   })
+}
 
-  played = List.filled_by(reply.notes.size, j => {
-    Onset { pitch: reply.notes[j].pitch, time: reply.offset(j) }
+fn played_onsets(reply: Phrase) -> List<Onset> {
+  List.filled_by(reply.notes.size, j => Onset {
+    pitch: reply.notes[j].pitch,
+    time: reply.offset(j),
   })
+}
 
-  var partners = pair_in_time(wanted, played, tempo.tolerance())
-  pair_in_order(wanted, played, edit partners)
+// Returns the index of the pupil's note for each of the teacher's.
+pub fn find_partners(model: Phrase, reply: Phrase, octaves: Int, tempo: Tempo) -> List<Int?> {
+  claim result.size == model.notes.size
+
+  var partners = pair_in_time(model, reply, octaves, tempo)
+  pair_in_order(wanted_onsets(model, octaves, tempo), played_onsets(reply), edit partners)
   partners
 }
 
-// Order doesn't matter here, since the notes of a chord are never struck in the same order twice.
-fn pair_in_time(wanted: [Onset], played: [Onset], tolerance: Int) -> List<Int?> {
+// The index of the pupil's note for each of the teacher's, and the other way round.
+pub spec data Matching { echo: List<Int>, source: List<Int> }
+
+// The pupil played each of the teacher's notes in this octave, and no others. Notes may have
+// changed places, unless they have the same pitch.
+pub spec fn has_same_notes(model: Phrase, reply: Phrase, octaves: Int, matching: Matching) -> Bool {
+  Matching { echo, source } = matching
+  size = model.notes.size
+  reply.notes.size == size
+    and echo.size == size
+    and source.size == size
+    and (every i in 0..size { 0 <= echo[i] < size and source[echo[i]] == i })
+    and (every j in 0..size { 0 <= source[j] < size and echo[source[j]] == j })
+    and (every i in 0..size {
+      reply.notes[echo[i]].pitch == model.notes[i].pitch + 12 * octaves
+    })
+    and every i in 0..size, k in 0..i {
+      if model.notes[k].pitch == model.notes[i].pitch { echo[k] < echo[i] }
+    }
+}
+
+// And each was on time.
+pub spec fn is_timely(
+  model: Phrase,
+  reply: Phrase,
+  octaves: Int,
+  tempo: Tempo,
+  matching: Matching,
+) -> Bool {
+  has_same_notes(model, reply, octaves, matching) and every i in 0..model.notes.size {
+    marks.echoes(model, i, reply, matching.echo[i], octaves, tempo)
+  }
+}
+
+// Pairs only the notes that are on time. Order doesn't matter here, since the notes of a chord are
+// never struck in the same order twice.
+pub fn pair_in_time(model: Phrase, reply: Phrase, octaves: Int, tempo: Tempo) -> List<Int?> {
+  claim result.size == model.notes.size
+  claim every matching: Matching {
+    if is_timely(model, reply, octaves, tempo, matching) {
+      every i in 0..result.size { result[i] is some(j) and j == matching.echo[i] }
+    }
+  }
+
+  played = played_onsets(reply)
   var partners = List<Int?>(), is_used = List.filled(played.size, false)
-  for note in wanted {
-    var partner: Int? = none
-    for j in played.partition_point(other => other.time < note.time - tolerance)..played.size {
-      if played[j].time > note.time + tolerance { break }
-      if is_used[j] or played[j].pitch != note.pitch { continue }
-      partner = j
-      is_used[j] = true
-      break
+  for i, note in wanted_onsets(model, octaves, tempo) {
+    invariant partners.size == i and is_used.size == played.size
+    invariant every matching: Matching {
+      if is_timely(model, reply, octaves, tempo, matching) {
+        (every k in 0..i { partners[k] is some(j) and j == matching.echo[k] })
+          and every j in 0..is_used.size { is_used[j] == (matching.source[j] < i) }
+      }
     }
 
+    partner = first_in_time(note, played, is_used, tempo.tolerance())
+    prove every matching: Matching {
+      if is_timely(model, reply, octaves, tempo, matching) {
+        partner is some(j) and j == matching.echo[i]
+      }
+    } by {
+      prove is_free_and_near(note, played, is_used, tempo.tolerance(), matching.echo[i])
+    }
+
+    if partner is some(j) { is_used[j] = true }
     partners.push(partner)
   }
 
   partners
+}
+
+spec fn is_free_and_near(
+  note: Onset,
+  played: [Onset],
+  is_used: [Bool],
+  tolerance: Int,
+  j: Int,
+) -> Bool {
+  0 <= j < played.size
+    and j < is_used.size
+    and not is_used[j]
+    and played[j].pitch == note.pitch
+    and (played[j].time - note.time).abs() <= tolerance
+}
+
+fn first_in_time(note: Onset, played: [Onset], is_used: [Bool], tolerance: Int) -> Int? {
+  proved require every j in 0..played.size, k in 0..j { played[k].time <= played[j].time }
+  claim if result is some(j) { is_free_and_near(note, played, is_used, tolerance, j) }
+  claim every k in 0..(result else played.size) {
+    not is_free_and_near(note, played, is_used, tolerance, k)
+  }
+
+  first = played.partition_point(other => other.time < note.time - tolerance)
+  prove every j in first..played.size { played[j].time >= note.time - tolerance }
+  for j in first..played.size {
+    invariant every k in 0..j { not is_free_and_near(note, played, is_used, tolerance, k) }
+
+    if played[j].time > note.time + tolerance { break }
+    if not is_used[j] and played[j].pitch == note.pitch { return j }
+  }
+
+  none
 }
 
 // Pairs the notes that are left, however early or late, where that keeps the melody's order. It's

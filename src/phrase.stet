@@ -67,3 +67,10 @@ pub fn Phrase.longest_gap(self) -> Int {
   for i in 1..@notes.size { longest = max(longest, @offset(i) - @offset(i - 1)) }
   longest
 }
+
+pub fn Phrase.lowest_pitch(self) -> Int {
+  claim every note in @notes { result <= note.pitch }
+  claim any note in @notes { result == note.pitch }
+
+  @notes.min_by(note => note.pitch)?.pitch else panic("a phrase has notes")
+}

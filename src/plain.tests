@@ -1,6 +1,7 @@
 // Drawn playing, and a slow, plain account of where its phrases end. That's written from NOTES.md,
 // sees all the notes at once, and shares no code with the cutter.
 import random
+import ./music { Tune }
 import ./phrase { Note }
 
 pub fn pick(edit rng: random.Rng, choices: [Int]) -> Int { choices[rng.below(choices.size)] }
@@ -43,4 +44,33 @@ pub fn draw_notes(edit rng: random.Rng, count: Int, latest: Int = 0) -> List<Not
   }
 
   notes
+}
+
+// From 1 to 12 beats, each a note or a chord, of a quick figure or a slow one.
+pub fn draw_chords(edit rng: random.Rng) -> Tune {
+  var tune: Tune = [], start = 0
+  longest_gap = pick(edit rng, [60, 150, 500, 6000])
+  for _ in 0..rng.between(1, pick(edit rng, [3, 12])) {
+    for pitch in rng.sample([55, 59, 62, 64, 67, 71], rng.between(1, 4)) {
+      tune.push((start, pitch))
+      start += pick(edit rng, [0, 0, 3, 10])
+    }
+
+    start += rng.between(longest_gap / 2, longest_gap)
+  }
+
+  tune
+}
+
+// The tune taking `percent` as long, with each note up to 20 ms out. That's enough to change the
+// order of a chord's notes.
+pub fn draw_echo(edit rng: random.Rng, tune: Tune, percent: Int, octaves: Int) -> Tune {
+  var echo: Tune = []
+  for (start, pitch) in tune {
+    wobble = pick(edit rng, [-19, 20, rng.between(-19, 20)])  // The division may take 1 more.
+    echo.push((9000 + start * percent / 100 + wobble, pitch + 12 * octaves))
+  }
+
+  rng.shuffle(edit echo)
+  echo.sorted_by(((start, _)) => start)
 }
