@@ -4,8 +4,9 @@
 - **How slow may a reply be?** Grading takes any steady slower tempo. But a relay can't tell a very
   long rest from the end of a reply, so it's only sure to wait for a pupil who plays at a quarter of
   the teacher's tempo or faster.
-- **Is a faster reply correct?** The spec only allows for a slower one. A reply that's more than a
-  tenth shorter than the model is called `rushed`, and its notes are marked at its own tempo.
+- **Is a faster reply correct?** The spec only allows for a slower one. A reply whose tempo makes
+  it shorter than the model by more than a tenth, and 50 ms besides, is called `rushed`. Its notes
+  are marked at its own tempo.
 - **Are a note's length and loudness graded?** The spec names missed, added, early and late notes,
   so they're delivered but not graded.
 - **What happens to a phrase whose lost notes never come?** It's neither delivered nor graded, and

@@ -1,15 +1,18 @@
 // Grades a reply against the teacher's phrase. It tries a few tempos, and keeps the reading that
 // gives the pupil the fewest mistakes, or of two such, the closer fit.
-part faithful
+part faithful, unhurried
 
 import ./marks { Alignment, Grade }
 import ./pairing { Matching }
-import ./phrase { Phrase }
+import ./phrase { Offset, Phrase }
 import ./tempo { Point, Tempo }
 
 pub fn grade(model: Phrase, reply: Phrase) -> Grade uses nothing {
+  claim marks.is_truthful(model, reply, result)
+
   // Nobody is told that they were right when they weren't.
-  claim if result.verdict() == :correct { marks.is_note_perfect(model, reply, result) }
+  claim if result.verdict() != :mistakes { marks.is_note_perfect(model, reply, result) }
+  claim if result.verdict() == :correct { not marks.is_rushed(model, result.tempo) }
   claim every matching: Matching {
     if keeps_overall_tempo(model, reply, matching) { result.verdict() == :correct }
   }
@@ -30,7 +33,9 @@ fn overall_octaves(model: Phrase, reply: Phrase) -> Int {
 
 // Supposes that nothing was missed or added, which settles the tempo and the octave.
 fn read_as_faithful(model: Phrase, reply: Phrase) -> Grade {
-  claim if result.verdict() == :correct { marks.is_note_perfect(model, reply, result) }
+  claim marks.is_truthful(model, reply, result)
+  claim if result.verdict() != :mistakes { marks.is_note_perfect(model, reply, result) }
+  claim if result.verdict() == :correct { not marks.is_rushed(model, result.tempo) }
   claim every matching: Matching {
     if keeps_overall_tempo(model, reply, matching) { result.verdict() == :correct }
   }

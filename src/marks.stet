@@ -77,6 +77,40 @@ spec fn has_no_shared_note(marks: [Mark]) -> Bool {
   }
 }
 
+// Each mark is true of the note that it names, and `added` has just the notes that no mark names.
+pub spec fn is_truthful(model: Phrase, reply: Phrase, grade: Grade) -> Bool {
+  grade.marks.size == model.notes.size
+    and (every i in 0..grade.marks.size {
+      is_true_of(model, i, reply, grade.marks[i], grade.octaves, grade.tempo)
+    })
+    and has_no_shared_note(grade.marks)
+    and (every j in grade.added { 0 <= j < reply.notes.size })
+    and every j in 0..reply.notes.size {
+      grade.added.count_of(j) == if names(grade.marks, j) { 0 } else { 1 }
+    }
+}
+
+spec fn is_true_of(
+  model: Phrase,
+  i: Int,
+  reply: Phrase,
+  mark: Mark,
+  octaves: Int,
+  tempo: Tempo,
+) -> Bool {
+  :played(j, timing, lateness) = mark else return true
+  0 <= i < model.notes.size
+    and 0 <= j < reply.notes.size
+    and reply.notes[j].pitch == model.notes[i].pitch + 12 * octaves
+    and lateness == reply.offset(j) - tempo.due(model.offset(i))
+    and (timing == :late) == (lateness > tempo.tolerance())
+    and (timing == :early) == (lateness < -tempo.tolerance())
+}
+
+spec fn names(marks: [Mark], j: Int) -> Bool {
+  any mark in marks { mark is :played(index, _, _) and index == j }
+}
+
 // The proposal pairs off all the notes of both phrases, and each pair is right.
 pub spec fn pairs_all(model: Phrase, reply: Phrase, alignment: Alignment) -> Bool {
   Alignment { partners, octaves, tempo } = alignment
@@ -89,7 +123,9 @@ pub spec fn pairs_all(model: Phrase, reply: Phrase, alignment: Alignment) -> Boo
 
 pub fn mark(model: Phrase, reply: Phrase, alignment: Alignment) -> Grade {
   require alignment.partners.size == model.notes.size
-  claim if result.verdict() == :correct { is_note_perfect(model, reply, result) }
+  claim is_truthful(model, reply, result)
+  claim if result.verdict() != :mistakes { is_note_perfect(model, reply, result) }
+  claim result.is_rushed == is_rushed(model, result.tempo)
   claim if pairs_all(model, reply, alignment) and not is_rushed(model, alignment.tempo) {
     result.verdict() == :correct
   }
@@ -98,14 +134,8 @@ pub fn mark(model: Phrase, reply: Phrase, alignment: Alignment) -> Grade {
   var marks = List<Mark>(), is_used = List.filled(reply.notes.size, false)
   for i, partner in partners {
     invariant marks.size == i and is_used.size == reply.notes.size
-    invariant every k in 0..i {
-      if marks[k] is :played(j, _, _) { 0 <= j < is_used.size and is_used[j] }
-    }
-
-    invariant every k in 0..i {
-      if marks[k] is :played(j, :on_time, _) { echoes(model, k, reply, j, octaves, tempo) }
-    }
-
+    invariant every j in 0..is_used.size { is_used[j] == names(marks, j) }
+    invariant every k in 0..i { is_true_of(model, k, reply, marks[k], octaves, tempo) }
     invariant if pairs_all(model, reply, alignment) {
       (every k in 0..i { marks[k] is :played(_, :on_time, _) })
         and every k in i..partners.size { partners[k] is some(j) and not is_used[j] }
@@ -127,6 +157,10 @@ pub fn mark(model: Phrase, reply: Phrase, alignment: Alignment) -> Grade {
   var added = List<Int>()
   for j, used in is_used {
     invariant added.size + is_used[..j].count(each => each) == j
+    invariant every k in added { 0 <= k < j }
+    invariant every k in 0..j {
+      added.count_of(k) == if is_used[k] { 0 } else { 1 }
+    }
 
     if not used { added.push(j) }
   }

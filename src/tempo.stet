@@ -40,6 +40,7 @@ pub fn Tempo.lateness(self, point: Point) -> Int { point.reply - @due(point.mode
 
 pub fn Tempo.tolerance(self) -> Int {
   claim base_tolerance <= result <= max_tolerance
+  claim result * @model_span <= base_tolerance * max(@model_span, @reply_span)
 
   (base_tolerance * @reply_span / @model_span).clamp(base_tolerance, max_tolerance)
 }

@@ -1,0 +1,35 @@
+// The proof that a hurried reply isn't marked correct, in terms of the notes alone.
+part of grading
+
+// Of the 150 ms, 50 are the grace that `is_rushed` gives, and 50 are each end's tolerance.
+pub proof fn a_correct_reply_is_not_hurried(model: Phrase, reply: Phrase) {
+  claim if grade(model, reply) returns marked {
+    if marked.verdict() == :correct {
+      reply.last().start - reply.notes[0].start
+        >= (model.last().start - model.notes[0].start) * 9 / 10 - 150
+    }
+  }
+
+  if grade(model, reply) returns marked {
+    if marked.verdict() == :correct { spans_agree(model, reply, marked) }
+  }
+}
+
+proof fn spans_agree(model: Phrase, reply: Phrase, marked: Grade) {
+  require marks.is_note_perfect(model, reply, marked) and not marks.is_rushed(model, marked.tempo)
+  claim reply.span() >= model.span() * 9 / 10 - 150
+
+  tempo = marked.tempo
+  prove marked.marks[0] is :played(_, _, _)
+    and marked.marks[model.notes.size - 1] is :played(_, _, _)
+  prove reply.span() >= tempo.due(model.span()) - tempo.due(0) - 2 * tempo.tolerance()
+  slower_tempo_outgrows_tolerance(tempo, model.span())
+}
+
+// A slower tempo has a wider tolerance, but it lengthens the phrase by more than that.
+proof fn slower_tempo_outgrows_tolerance(tempo: Tempo, span: Offset) {
+  claim if tempo.reply_span <= tempo.model_span { tempo.tolerance() == 50 }
+  claim if tempo.reply_span > tempo.model_span and span >= 100 {
+    tempo.due(span) - tempo.due(0) - 2 * tempo.tolerance() >= span - 101
+  }
+}
