@@ -1,6 +1,6 @@
 // The protocol's words: what a ticket's holder may ask, and the lines that the relay tells it.
 import ./gatherer { Quiet }
-import ./marks { Grade, Verdict }
+import ./marks { Grade, Mark, Verdict }
 import ./phrase { Count, Fault, Length, Midi, Note, Phrase, Time }
 
 pub type Role = teacher | pupil
@@ -107,13 +107,66 @@ pub fn note_lines(whole: Phrase) -> List<Line> {
   })
 }
 
+// Whether `line` is the one for this mark of the teacher's note `i`.
+spec fn reports_mark(line: Line, i: Int, pitch: Int, mark: Mark) -> Bool {
+  match line {
+    :missed(index, said) => index == i and said == pitch and mark is :missed
+    :early(index, said, ms) =>
+      index == i and said == pitch and mark is :played(_, :early, lateness) and ms == -lateness
+    :late(index, said, ms) =>
+      index == i and said == pitch and mark is :played(_, :late, lateness) and ms == lateness
+    else => false
+  }
+}
+
+spec fn is_mistake(mark: Mark) -> Bool { mark is not :played(_, :on_time, _) }
+
 // The verdict, and then a line for each mistake.
 pub fn grade_lines(model: Phrase, reply: Phrase, grade: Grade) -> List<Line> {
+  proved require marks.is_truthful(model, reply, grade)
+
+  // The players read the grade's verdict, and the number of lines that follow.
+  claim result.first() is some(:grade(answers, verdict, percent, octaves, count))
+    and answers == reply.notes[0].answers
+    and verdict == grade.verdict()
+    and percent == grade.tempo.percent()
+    and octaves == grade.octaves
+    and count == result.size - 1
+    and (count > 0) == (verdict == :mistakes)
+
+  // Those are the grade's mistakes in order, with none left out or made up.
+  claim result.size == 1 + grade.marks.count(is_mistake) + grade.added.size
+  claim every i, mark in grade.marks {
+    if is_mistake(mark) {
+      reports_mark(result[1 + grade.marks[..i].count(is_mistake)], i, model.notes[i].pitch, mark)
+    }
+  }
+
+  claim every k, j in grade.added {
+    result[result.size - grade.added.size + k] is :added(index, pitch)
+      and index == j
+      and pitch == reply.notes[j].pitch
+  }
+
   answers = reply.notes[0].answers
   var lines: List<Line> = [
     :grade(answers, grade.verdict(), grade.tempo.percent(), grade.octaves, grade.mistake_count()),
   ]
+  spec heading = lines[0]
   for i, mark in grade.marks {
+    invariant lines.size == 1 + grade.marks[..i].count(is_mistake) and lines[0] == heading
+    invariant every k in 0..i {
+      if is_mistake(grade.marks[k]) {
+        1 + grade.marks[..k].count(is_mistake) < lines.size
+          and reports_mark(
+            lines[1 + grade.marks[..k].count(is_mistake)],
+            k,
+            model.notes[k].pitch,
+            grade.marks[k],
+          )
+      }
+    }
+
     pitch = model.notes[i].pitch
     match mark {
       :missed => lines.push(:missed(i, pitch))
@@ -123,6 +176,6 @@ pub fn grade_lines(model: Phrase, reply: Phrase, grade: Grade) -> List<Line> {
     }
   }
 
-  for j in grade.added { lines.push(:added(j, reply.notes[j].pitch)) }
-  lines
+  added: List<Line> = grade.added.map(j => :added(j, reply.notes[j].pitch))
+  lines + added
 }

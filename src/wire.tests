@@ -1,5 +1,5 @@
 import ./grading
-import ./music { phrase_of, son }
+import ./music { echo, phrase_of, son }
 
 test "any note reads back as it was sent" (note: Note) {
   Note { number, start, length, pitch, velocity, answers } = note
@@ -42,4 +42,10 @@ test "a grade lists each mistake" {
   )
   expect grade_lines(model, reply, grading.grade(model, reply)).map(line => line.encode())
     == ["grade 0 mistakes 50 -1 4", "missed 3 74", "early 5 71 150", "late 7 69 200", "added 6 61"]
+}
+
+test "a rushed reply is called that, with no mistakes to follow" {
+  (model, reply) = (phrase_of(son), phrase_of(echo(son, 0, percent: 50, octaves: 1)))
+  expect grade_lines(model, reply, grading.grade(model, reply)).map(line => line.encode())
+    == ["grade 0 rushed 200 1 0"]
 }
