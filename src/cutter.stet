@@ -1,7 +1,8 @@
 // Finds where phrases end in one instrument's notes, which it's given in order. It goes only by the
 // instrument's clock, so a stall on the link never looks like a rest.
 import ./models { Models }
-import ./phrase { Fault, Note, Phrase, Time }
+import ./performance { Performance }
+import ./phrase { Count, Fault, Note, Phrase, Time }
 
 // This much silence ends a phrase, unless it's an unfinished reply.
 pub const ending_rest = 2000
@@ -18,21 +19,48 @@ data Doubt { fault: Fault, rest: Int }
 pub type Cutter {
   open: Ending? = none,  // what the phrase in progress would be if it ended now
   doubt: Doubt? = none,
-  silent_from: Int = 0,   // when all the notes so far had ended, at the latest
-  ended_at: Int = 0,      // when the previous phrase was found to be over
-  last_answers: Int = 0,  // the model that was named by the latest note to arrive
+  silent_from: Int = 0,     // when all the notes so far had ended, at the latest
+  ended_at: Int = 0,        // when the previous phrase was found to be over
+  last_answers: Count = 0,  // the model that was named by the latest note to arrive
 }
 
 pub fn Cutter.new() -> Cutter { Cutter {} }
 
+// What's true of a cutter that has been given, or told that it has lost, the first `count` notes.
+pub spec fn Cutter.follows(self, real: Performance, count: Int) -> Bool {
+  first = real.phrase_start(count)
+  real.is_orderly()
+    and 0 <= count <= real.notes.size
+    and (every i in count..real.notes.size { @last_answers <= real.notes[i].answers })
+    and match @doubt {
+      some(doubt) => count > 0
+        and @open is not some(:whole(_))
+        and @silent_from >= real.silent_from(count)
+        and (doubt.rest >= real.longest_rest(first) or @last_answers <= real.notes[first].answers)
+      none => @is_exact(real, count)
+    }
+}
+
+spec fn Cutter.is_exact(self, real: Performance, count: Int) -> Bool {
+  @silent_from == real.silent_from(count) and match @open {
+    some(:whole(open)) =>
+      0 < count <= real.notes.size and open.notes == real.notes[real.phrase_start(count)..count]
+    some(:spoiled(_)) => false
+    none => real.breaks_at(count)
+  }
+}
+
 // The silence that ends a reply to the model numbered `answers`, however little has been played.
-fn longest_rest(models: Models, answers: Int) -> Int {
+fn longest_rest(models: Models, answers: Count) -> Int {
   model = models.get(answers) else return ending_rest
   max(ending_rest, max_stretch * model.longest_gap())
 }
 
 // The same, for a reply to any of the models from `first` to `last`.
-fn longest_rest_among(models: Models, first: Int, last: Int) -> Int {
+fn longest_rest_among(models: Models, first: Count, last: Count) -> Int {
+  claim every number in first..=last { longest_rest(models, number) <= result }
+  claim result >= ending_rest
+
   var longest = ending_rest
   for number in max(first, models.earliest())..min(last, models.latest) + 1 {
     longest = max(longest, longest_rest(models, number))
@@ -57,6 +85,17 @@ fn rest_that_ends(open: Ending, models: Models) -> Int {
 
 // Call this when no other note began before `time`. Returns the phrase that ended, if one did.
 pub fn Cutter.pass_time(edit self, time: Time, models: Models) -> Ending? {
+  claim every real: Performance, count: Int {
+    if (old self).follows(real, count)
+        and real.can_look_up(models, count, count)
+        and (if real.notes.get(count) is some(next) { time <= next.start }) {
+      @follows(real, count) and if result is some(:whole(whole)) { real.has_phrase(whole) }
+    }
+  }
+
+  // In doubt, the usual rest ends what's spoiled.
+  claim if (old @open) is some(:spoiled(_)) and time >= @silent_from + ending_rest { @open is none }
+
   end = @silent_from + rest_that_ends(try @open, models)
   if time < end { return none }
   @ended_at = end
@@ -72,18 +111,57 @@ fn Cutter.spoil(edit self, fault: Fault, models: Models) {
 
 // Takes the next note, and returns the phrase that had ended before it, if one had.
 pub fn Cutter.add(edit self, note: Note, models: Models) -> Ending? {
-  ended = @pass_time(note.start, models)
-  if @doubt is some(doubt) {
-    // A lost note may have begun a reply to any model that the pupil has heard since the last note.
-    heard_from = min(@last_answers, note.answers)
-    rest = max(doubt.rest, longest_rest_among(models, heard_from, note.answers))
-    @doubt = if note.start < @silent_from + rest { Doubt { ..doubt, rest } } else { none }
+  claim every real: Performance {
+    if (old self).follows(real, note.number)
+        and real.can_look_up(models, note.number, note.number + 1)
+        and real.notes.get(note.number) == note {
+      @follows(real, note.number + 1)
+        and if result is some(:whole(whole)) { real.has_phrase(whole) }
+    }
   }
 
+  ended = @pass_time(note.start, models)
+  @review_doubt(note, models)
   if @place(note) is some(fault) { @spoil(fault, models) }
   @silent_from = max(@silent_from, note.start + note.length)
   @last_answers = note.answers
   ended
+}
+
+// Ends the doubt if the rest before `note` would have ended any reply that's in doubt.
+fn Cutter.review_doubt(edit self, note: Note, models: Models) {
+  claim identical(self, Cutter { ..old self, doubt: @doubt })
+  claim if (old @doubt) is none { @doubt is none }
+  claim if (old @doubt) is not none and @doubt is none { note.start >= @silent_from + ending_rest }
+  claim every real: Performance {
+    if (old self).follows(real, note.number)
+        and real.can_look_up(models, note.number, note.number + 1)
+        and real.notes.get(note.number) == note
+        and (old @doubt) is not none {
+      match @doubt {
+        some(doubt) => doubt.rest >= real.longest_rest(real.phrase_start(note.number))
+        none => real.breaks_at(note.number)
+      }
+    }
+  }
+
+  doubt = @doubt else return
+
+  // A lost note may have begun a reply to any model that the pupil has heard since the last note.
+  heard_from = min(@last_answers, note.answers)
+  rest = max(doubt.rest, longest_rest_among(models, heard_from, note.answers))
+  prove every real: Performance {
+    if @follows(real, note.number)
+        and real.can_look_up(models, note.number, note.number + 1)
+        and real.notes.get(note.number) == note {
+      rest >= real.longest_rest(real.phrase_start(note.number))
+    }
+  } by {
+    first = real.phrase_start(note.number)
+    prove longest_rest(models, real.notes[first].answers) == real.longest_rest(first)
+  }
+
+  @doubt = if note.start < @silent_from + rest { Doubt { ..doubt, rest } } else { none }
 }
 
 // Puts the note in the open phrase or begins one with it, or else says what's wrong.
@@ -98,6 +176,15 @@ fn Cutter.place(edit self, note: Note) -> Fault? {
 // Takes the place of `add` for a note that will never come. All that's known of it is that it was
 // over by `ended_by`, so it may belong to the phrase before it, the one after it, or both.
 pub fn Cutter.lose(edit self, ended_by: Time, models: Models) {
+  claim every real: Performance, count: Int {
+    if (old self).follows(real, count)
+        and real.can_look_up(models, count, count)
+        and real.notes.get(count) is some(lost)
+        and lost.start + lost.length <= ended_by {
+      @follows(real, count + 1)
+    }
+  }
+
   @spoil(:lost_notes, models)
   @silent_from = max(@silent_from, ended_by)
 }

@@ -5,6 +5,7 @@ import ./phrase { Phrase }
 const max_kept = 16
 
 pub type Models { kept: List<Frozen<Phrase>> = [], pub readonly latest: Int = 0 }
+  claim @kept.size == min(@latest, max_kept)
 
 pub fn Models.new() -> Models { Models {} }
 
