@@ -1,6 +1,7 @@
 // Puts one instrument's notes back in order, and asks again for those that are missing.
 import ./cutter { Cutter, Ending }
 import ./models { Models }
+import ./performance { Performance }
 import ./phrase { Count, Note, Time }
 
 const window = 1024  // Notes that are further ahead than this are asked for later.
@@ -27,19 +28,56 @@ pub type Gatherer {
 
 pub fn Gatherer.new() -> Gatherer { Gatherer {} }
 
+// How many notes it knows to have been played.
+pub spec fn Gatherer.known(self) -> Int { @next + @slots.size }
+
+// All that it holds is true of what was really played.
+pub spec fn Gatherer.follows(self, real: Performance) -> Bool {
+  real.is_orderly()
+    and 0 <= @next
+    and @known() <= real.notes.size
+    and (every i in 0..@slots.size { is_true_of(@slots[i], real.notes[@next + i]) })
+    and if @latest_quiet is some(quiet) { real.was_quiet(quiet.count, quiet.time) }
+}
+
+spec fn is_true_of(slot: Slot, real: Note) -> Bool {
+  match slot {
+    :arrived(note) => note == real
+    :missing(gap) => if gap.ended_by is some(time) { real.start + real.length <= time }
+  }
+}
+
 fn Gatherer.expect_notes(edit self, count: Int) {
+  claim @next == old @next and @latest_quiet == old @latest_quiet
+  claim @slots.size == max(old @slots.size, min(count - @next, window))
+  claim every i, slot in @slots { slot == ((old @slots).get(i) else :missing(Gap {})) }
+
   while @slots.size < min(count - @next, window) { @slots.push(:missing(Gap {})) }
 }
 
 pub fn Gatherer.receive(edit self, note: Note) {
+  claim @next == old @next
+  claim every real: Performance {
+    if (old self).follows(real) and real.notes.get(note.number) == note { @follows(real) }
+  }
+
   @expect_notes(note.number + 1)
   index = note.number - @next
   if @slots.get(index) is some(:missing(_)) { @slots[index] = :arrived(note) }
 }
 
 pub fn Gatherer.receive_quiet(edit self, quiet: Quiet) {
+  claim @next == old @next
+  claim every real: Performance {
+    if (old self).follows(real) and real.was_quiet(quiet.count, quiet.time) { @follows(real) }
+  }
+
   @expect_notes(quiet.count)
   for i in 0..min(quiet.count - @next, @slots.size) {
+    invariant every real: Performance {
+      if (old self).follows(real) and real.was_quiet(quiet.count, quiet.time) { @follows(real) }
+    }
+
     :missing(gap) = @slots[i] else continue
     @slots[i] = :missing(Gap { ..gap, ended_by: min(gap.ended_by else quiet.time, quiet.time) })
   }
@@ -50,9 +88,18 @@ pub fn Gatherer.receive_quiet(edit self, quiet: Quiet) {
 // Returns the numbers of the notes to ask for now. Call it only on hearing from the instrument, so
 // that a link that's down doesn't use up a note's chances.
 pub fn Gatherer.ask(edit self, now: Duration) -> List<Int> {
+  claim @next == old @next
+  claim every real: Performance {
+    if (old self).follows(real) { @follows(real) }
+  }
+
   var numbers = List<Int>()
   if now < @next_ask { return numbers }
   for i in 0..@slots.size {
+    invariant every real: Performance {
+      if (old self).follows(real) { @follows(real) }
+    }
+
     if numbers.size == max_numbers_per_ask { break }
     :missing(gap) = @slots[i] else continue
     @slots[i] = :missing(Gap { ..gap, asks: gap.asks + 1 })
@@ -73,6 +120,19 @@ fn Gatherer.pop(edit self) -> Step? {
     (old @latest_quiet) is some(quiet) and quiet.count == @next and quiet.time == until
   }
 
+  claim @known() == (old self).known()
+  claim every real: Performance {
+    if (old self).follows(real) {
+      @follows(real) and match result {
+        some(:note(note)) => real.notes.get(note.number) == note
+        some(:lost(time)) =>
+          real.notes.get(old @next) is some(lost) and lost.start + lost.length <= time
+        some(:silence(time)) => real.was_quiet(@next, time)
+        none => true
+      }
+    }
+  }
+
   if @latest_quiet is some(quiet) and quiet.count == @next {
     @latest_quiet = none
     return :silence(quiet.time)
@@ -89,10 +149,34 @@ fn Gatherer.pop(edit self) -> Step? {
   step
 }
 
+spec fn Gatherer.can_feed(self, cutter: Cutter, models: Models, real: Performance) -> Bool {
+  @follows(real) and cutter.follows(real, @next) and real.can_look_up(models, @next, @known())
+}
+
+pub spec fn are_real(endings: [Ending], real: Performance) -> Bool {
+  every ending in endings {
+    if ending is :whole(whole) { real.has_phrase(whole) }
+  }
+}
+
 // Gives `cutter` all that's now in order, and returns the phrases that have ended.
 pub fn Gatherer.feed(edit self, edit cutter: Cutter, models: Models) -> List<Ending> {
+  claim @known() == (old self).known()
+  claim every real: Performance {
+    if (old self).can_feed(old cutter, models, real) {
+      @follows(real) and cutter.follows(real, @next) and are_real(result, real)
+    }
+  }
+
   var endings = List<Ending>()
   while @pop() is some(step) {
+    invariant @known() == (old self).known() and @next >= old @next
+    invariant every real: Performance {
+      if (old self).can_feed(old cutter, models, real) {
+        @can_feed(cutter, models, real) and are_real(endings, real)
+      }
+    }
+
     ended = match step {
       :note(note) => cutter.add(note, models)
       :silence(until) => cutter.pass_time(until, models)

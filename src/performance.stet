@@ -21,6 +21,13 @@ pub spec fn Performance.silent_from(self, count: Int) -> Int {
   max(@silent_from(count - 1), note.start + note.length)
 }
 
+// At `time` nothing was sounding, and `count` notes had been played.
+pub spec fn Performance.was_quiet(self, count: Int, time: Int) -> Bool {
+  count <= @notes.size
+    and (every i in 0..count { @notes[i].start + @notes[i].length <= time })
+    and if @notes.get(count) is some(next) { time <= next.start }
+}
+
 // The silence that ends a phrase that begins with note `first`, however little has been played.
 pub spec fn Performance.longest_rest(self, first: Int) -> Int {
   claim result >= 2000
@@ -77,4 +84,9 @@ pub spec fn Performance.can_look_up(self, models: Models, count: Int, end: Int) 
       none => @models[i] is none
     }
   }
+}
+
+pub proof fn phrases_come_in_order(real: Performance, count: Int, later: Int) {
+  require count <= later
+  claim real.phrase_start(count) <= real.phrase_start(later)
 }
