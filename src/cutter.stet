@@ -31,7 +31,9 @@ pub spec fn Cutter.follows(self, real: Performance, count: Int) -> Bool {
   first = real.phrase_start(count)
   real.is_orderly()
     and 0 <= count <= real.notes.size
-    and (every i in count..real.notes.size { @last_answers <= real.notes[i].answers })
+    and (every i in count..real.notes.size {
+      @last_answers <= real.notes[i].answers and @ended_at <= real.notes[i].start
+    })
     and match @doubt {
       some(doubt) => count > 0
         and @open is not some(:whole(_))
@@ -47,6 +49,23 @@ spec fn Cutter.is_exact(self, real: Performance, count: Int) -> Bool {
       0 < count <= real.notes.size and open.notes == real.notes[real.phrase_start(count)..count]
     some(:spoiled(_)) => false
     none => real.breaks_at(count)
+  }
+}
+
+// Nothing that it has been given is spoiled, or in doubt.
+pub spec fn Cutter.is_clear(self) -> Bool { @doubt is none and @open is not some(:spoiled(_)) }
+
+// How many notes it's keeping for the phrase in progress.
+pub spec fn Cutter.held(self) -> Int {
+  if @open is some(:whole(open)) { open.notes.size } else { 0 }
+}
+
+// `ended` has the notes `first..end`, or is none if there are none.
+pub spec fn hands_on(ended: Ending?, first: Int, end: Int) -> Bool {
+  match ended {
+    some(:whole(whole)) => whole.notes[0].number == first and whole.notes.size == end - first
+    some(:spoiled(_)) => false
+    none => first == end
   }
 }
 
@@ -93,6 +112,15 @@ pub fn Cutter.pass_time(edit self, time: Time, models: Models) -> Ending? {
     }
   }
 
+  // If all is clear, the phrase is handed on as soon as its rest is over.
+  claim if (old self).is_clear() { @is_clear() }
+  claim every real: Performance, count: Int {
+    if (old self).follows(real, count) and (old self).is_clear() {
+      hands_on(result, count - (old self).held(), count - @held())
+        and if real.can_look_up(models, count, count) and real.is_over(count, time) { @held() == 0 }
+    }
+  }
+
   // In doubt, the usual rest ends what's spoiled.
   claim if (old @open) is some(:spoiled(_)) and time >= @silent_from + ending_rest { @open is none }
 
@@ -116,7 +144,11 @@ pub fn Cutter.add(edit self, note: Note, models: Models) -> Ending? {
         and real.can_look_up(models, note.number, note.number + 1)
         and real.notes.get(note.number) == note {
       @follows(real, note.number + 1)
-        and if result is some(:whole(whole)) { real.has_phrase(whole) }
+        and (if result is some(:whole(whole)) { real.has_phrase(whole) })
+        and if (old self).is_clear() and real.is_within_limits() {
+          @is_clear()
+            and hands_on(result, note.number - (old self).held(), note.number + 1 - @held())
+        }
     }
   }
 

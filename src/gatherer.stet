@@ -56,6 +56,10 @@ fn Gatherer.expect_notes(edit self, count: Int) {
 }
 
 pub fn Gatherer.receive(edit self, note: Note) {
+  claim if @next <= note.number < @next + window {
+    @slots.get(note.number - @next) is some(:arrived(_))
+  }
+
   claim @next == old @next
   claim every real: Performance {
     if (old self).follows(real) and real.notes.get(note.number) == note { @follows(real) }
@@ -120,6 +124,12 @@ fn Gatherer.pop(edit self) -> Step? {
     (old @latest_quiet) is some(quiet) and quiet.count == @next and quiet.time == until
   }
 
+  claim if (old self).is_patient() { @is_patient() and result is not some(:lost(_)) }
+  claim if result is none {
+    @slots.first() is not some(:arrived(_)) and @latest_quiet?.count != @next
+  }
+
+  claim @latest_quiet == if result is some(:silence(_)) { none } else { old @latest_quiet }
   claim @known() == (old self).known()
   claim every real: Performance {
     if (old self).follows(real) {
@@ -159,6 +169,27 @@ pub spec fn are_real(endings: [Ending], real: Performance) -> Bool {
   }
 }
 
+// No note is about to be given up, or has been lately.
+pub spec fn Gatherer.is_clear(self, cutter: Cutter) -> Bool { cutter.is_clear() and @is_patient() }
+
+spec fn Gatherer.is_patient(self) -> Bool {
+  every slot in @slots {
+    if slot is :missing(gap) { gap.asks <= max_asks }
+  }
+}
+
+// `endings` are whole phrases, which have the notes `first..end` between them, in order.
+pub spec fn cover(endings: [Ending], first: Int, end: Int) -> Bool {
+  last = endings.last() else return first == end
+  last is :whole(whole)
+    and whole.notes[0].number + whole.notes.size == end
+    and cover(endings[..endings.size - 1], first, whole.notes[0].number)
+}
+
+spec fn is_closed_by(report: Quiet?, count: Int, real: Performance) -> Bool {
+  report is some(quiet) and quiet.count == count and real.is_over(count, quiet.time)
+}
+
 // Gives `cutter` all that's now in order, and returns the phrases that have ended.
 pub fn Gatherer.feed(edit self, edit cutter: Cutter, models: Models) -> List<Ending> {
   claim @known() == (old self).known()
@@ -168,12 +199,45 @@ pub fn Gatherer.feed(edit self, edit cutter: Cutter, models: Models) -> List<End
     }
   }
 
+  // Unless a note is given up or a phrase is too long, nothing is spoiled, skipped or repeated.
+  claim @slots.first() is not some(:arrived(_))
+  claim every real: Performance {
+    if (old self).can_feed(old cutter, models, real)
+        and (old self).is_clear(old cutter)
+        and real.is_within_limits() {
+      @is_clear(cutter) and cover(result, old @next - (old cutter).held(), @next - cutter.held())
+    }
+  }
+
+  // A phrase waits no longer than for its notes and a report that its rest is over.
+  claim every real: Performance {
+    if (old self).can_feed(old cutter, models, real)
+        and (old self).is_clear(old cutter)
+        and real.is_within_limits() {
+      if is_closed_by(old @latest_quiet, @next, real) { cutter.held() == 0 }
+    }
+  }
+
   var endings = List<Ending>()
   while @pop() is some(step) {
     invariant @known() == (old self).known() and @next >= old @next
+    invariant @latest_quiet == old @latest_quiet
+      or (@latest_quiet is none and (old @latest_quiet) is some(used) and used.count <= @next)
     invariant every real: Performance {
       if (old self).can_feed(old cutter, models, real) {
         @can_feed(cutter, models, real) and are_real(endings, real)
+      }
+    }
+
+    invariant every real: Performance {
+      if (old self).can_feed(old cutter, models, real)
+          and (old self).is_clear(old cutter)
+          and real.is_within_limits() {
+        @is_clear(cutter)
+          and cover(endings, old @next - (old cutter).held(), @next - cutter.held())
+          and if @latest_quiet is none and is_closed_by(old @latest_quiet, @next, real) {
+            cutter.held() == 0
+          }
       }
     }
 

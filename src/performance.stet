@@ -60,9 +60,22 @@ spec fn Performance.breaks_before(self, next: Int, first: Int) -> Bool {
   note.start >= @silent_from(next) + @rest(first, next)
 }
 
+// By `time`, the silence after the first `count` notes is long enough to end their last phrase.
+pub spec fn Performance.is_over(self, count: Int, time: Int) -> Bool {
+  time >= @silent_from(count) + @rest(@phrase_start(count), count)
+}
+
 // No phrase goes on from the first `count` notes into the next.
 pub spec fn Performance.breaks_at(self, count: Int) -> Bool {
   count == 0 or @breaks_before(count, @phrase_start(count))
+}
+
+// No phrase has more than 512 notes, or goes on for more than an hour.
+pub spec fn Performance.is_within_limits(self) -> Bool {
+  every i in 0..@notes.size {
+    first = @phrase_start(i + 1)
+    i - first < 512 and @notes[i].start - @notes[first].start <= 3_600_000
+  }
 }
 
 // `whole` has exactly the notes of one phrase, from its real first note to its real last.
