@@ -8,33 +8,33 @@ spec fn keeps_overall_tempo(model: Phrase, reply: Phrase, matching: Matching) ->
 }
 
 // Whether `played` is within 20 ms of `due * slow / fast`.
-spec fn is_close(played: Int, due: Int, slow: Int, fast: Int) -> Bool {
+pub spec fn is_close(played: Int, due: Int, slow: Int, fast: Int) -> Bool {
   -20 * fast <= played * fast - due * slow <= 20 * fast
 }
 
 // The pupil plays the teacher's notes from any `start`, in any octave, taking `slow / fast` times
-// as long. Each note may be 20 ms out, so those of a chord may change places.
-pub proof fn a_faithful_reply_is_correct(
-  model: Phrase,
-  reply: Phrase,
-  matching: Matching,
-  octaves: Int,
-  start: Int,
-  slow: Int,
-  fast: Int,
-) {
-  require 1 <= fast <= slow
-  require pairing.has_same_notes(model, reply, octaves, matching)
-  require every i in 0..model.notes.size {
-    is_close(
-      reply.notes[matching.echo[i]].start - start,
-      model.notes[i].start - model.notes[0].start,
-      slow,
-      fast,
-    )
-  }
+// as long.
+pub spec data Echo { matching: Matching, octaves: Int, start: Int, slow: Int, fast: Int }
 
+// Each note may be 20 ms out, so those of a chord may change places.
+pub spec fn is_faithful(model: Phrase, reply: Phrase, how: Echo) -> Bool {
+  1 <= how.fast <= how.slow
+    and pairing.has_same_notes(model, reply, how.octaves, how.matching)
+    and every i in 0..model.notes.size {
+      is_close(
+        reply.notes[how.matching.echo[i]].start - how.start,
+        model.notes[i].start - model.notes[0].start,
+        how.slow,
+        how.fast,
+      )
+    }
+}
+
+pub proof fn a_faithful_reply_is_correct(model: Phrase, reply: Phrase, how: Echo) {
+  require is_faithful(model, reply, how)
   claim if grade(model, reply) returns marked { marked.verdict() == :correct }
+
+  Echo { matching, octaves, start, slow, fast } = how
 
   // The reply begins and ends on time, whichever of a chord's notes does that.
   lead = reply.notes[0].start - start

@@ -1,5 +1,8 @@
 // For proofs: all that an instrument really plays, and where its phrases really begin and end.
 // Nothing here depends on what reaches the relay, or when.
+part uncut
+
+import ./grading { Echo, is_close }
 import ./models { Models }
 import ./phrase { Note, Phrase }
 
