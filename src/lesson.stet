@@ -17,6 +17,17 @@ type Seat {
   gatherer: Gatherer = Gatherer(),
   cutter: Cutter = Cutter(),
   outbox: Outbox = Outbox(),
+  told: ProofOnly<List<Line>> = proof_only([]),  // every line that has gone into the outbox
+}
+
+fn Seat.tell(edit self, lines: [Line]) {
+  claim identical(self, Seat { ..old self, outbox: @outbox, told: @told })
+  claim @told == old @told + lines
+  claim Outbox.push.calls.size == lines.size
+  claim before Outbox.push(_, text) { text == lines[Outbox.push.calls.size].encode() }
+
+  for line in lines { @outbox.push(line.encode()) }
+  @told = proof_only(@told + lines)
 }
 
 pub type Lesson { teacher: Seat? = none, pupil: Seat? = none, models: Models = Models() }
@@ -45,13 +56,29 @@ pub fn Lesson.is_too_far_behind(self, role: Role) -> Bool {
   @seat(role) is some(seat) and seat.outbox.has_overflowed
 }
 
+// Whoever has this seat has been told just `lines` since `before`, and it's otherwise as it was.
+spec fn Lesson.has_told(self, before: Lesson, role: Role, lines: [Line]) -> Bool {
+  earlier = before.seat(role) else return @seat(role) is none
+  @seat(role) is some(seat)
+    and seat.told == earlier.told + lines
+    and identical(seat, Seat { ..earlier, outbox: seat.outbox, told: seat.told })
+}
+
 fn Lesson.tell(edit self, role: Role, lines: [Line]) {
-  edit seat = @seat(role) else return
-  for line in lines { seat.outbox.push(line.encode()) }
+  // Marks can only be told to both players.
+  proved require every line in lines { not line.is_mark() }
+  claim @has_told(old self, role, lines) and @has_told(old self, role.other(), [])
+  claim identical(@models, old @models)
+
+  if edit @seat(role) is some(seat) { seat.tell(lines) }
 }
 
 fn Lesson.tell_both(edit self, lines: [Line]) {
-  for role in Role.all { @tell(role, lines) }
+  claim @has_told(old self, :teacher, lines) and @has_told(old self, :pupil, lines)
+  claim identical(@models, old @models)
+
+  if edit @teacher is some(seat) { seat.tell(lines) }
+  if edit @pupil is some(seat) { seat.tell(lines) }
 }
 
 pub fn Lesson.join(edit self, role: Role, ticket: Ticket, code: Str) {
@@ -80,12 +107,35 @@ fn Lesson.deliver_latest_model(edit self) {
 }
 
 fn Lesson.pass_on_model(edit self, model: Phrase) {
+  // The pupil is sent this phrase, under the number by which replies are graded against it.
+  claim @models.latest == old @models.latest + 1
+  claim @models.get(@models.latest) is some(kept) and identical(kept.value, model)
+  claim @has_told(old self, :teacher, [:taught(@models.latest, model.notes.size)])
+  claim @has_told(
+    old self,
+    :pupil,
+    [:phrase(@models.latest, model.notes.size)] + wire.note_lines(model),
+  )
+
   @models.add(model)
   @tell(:teacher, [:taught(@models.latest, model.notes.size)])
   @deliver_latest_model()
 }
 
 fn Lesson.pass_on_reply(edit self, reply: Phrase) {
+  // The teacher is sent the reply, and both get its grade against the phrase that it names.
+  spec named = reply.notes[0].answers
+  spec heard = [Line.reply(named, reply.notes.size)] + wire.note_lines(reply)
+  claim identical(@models, old @models)
+  claim match @models.get(named) {
+    some(model) => {
+      marks = wire.grade_lines(model.value, reply, grading.grade(model.value, reply))
+      @has_told(old self, :teacher, heard + marks) and @has_told(old self, :pupil, marks)
+    }
+    none => @has_told(old self, :teacher, heard + [:ungraded(named)])
+      and @has_told(old self, :pupil, [:ungraded(named)])
+  }
+
   answers = reply.notes[0].answers
   @tell(:teacher, [:reply(answers, reply.notes.size)])
   @tell(:teacher, wire.note_lines(reply))
@@ -94,6 +144,18 @@ fn Lesson.pass_on_reply(edit self, reply: Phrase) {
 }
 
 fn Lesson.pass_on(edit self, role: Role, ending: Ending) {
+  // Of a spoiled phrase, nothing is delivered, graded or kept to grade against.
+  claim if ending is :spoiled(fault) {
+    identical(@models, old @models)
+      and @has_told(old self, :teacher, [:dropped(role, fault)])
+      and @has_told(old self, :pupil, [:dropped(role, fault)])
+  }
+
+  claim before Lesson.pass_on_model(_, model) { role == :teacher and ending == :whole(model) }
+  claim before Lesson.pass_on_reply(_, reply) { role == :pupil and ending == :whole(reply) }
+  claim Lesson.pass_on_model.calls.size + Lesson.pass_on_reply.calls.size
+    == if ending is :whole(_) { 1 } else { 0 }
+
   match ending {
     :whole(whole) => if role == :teacher { @pass_on_model(whole) } else { @pass_on_reply(whole) }
     :spoiled(fault) => @tell_both([:dropped(role, fault)])

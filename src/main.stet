@@ -8,9 +8,15 @@ import net
 import serving
 import shared_state
 import tasks
+import ./lesson
+import ./outbox
 import ./relay { Shared }
 import ./ticket { Ticket }
 import ./wire
+
+// Lines reach an outbox only by the two methods whose claims say who is told what.
+claim never uses outbox.Outbox.push except [lesson.Seat.tell]
+claim never uses lesson.Seat.tell except [lesson.Lesson.tell, lesson.Lesson.tell_both]
 
 const max_request_size = 256
 

@@ -10,6 +10,13 @@ pub type Models { kept: List<Frozen<Phrase>> = [], pub readonly latest: Int = 0 
 pub fn Models.new() -> Models { Models {} }
 
 pub fn Models.add(edit self, take model: Phrase) {
+  // A number never comes to mean another phrase, and only the oldest is forgotten.
+  claim @latest == old @latest + 1
+  claim @get(@latest) is some(newest) and identical(newest.value, old model)
+  claim every number in 0..@latest {
+    identical(@get(number), if number > @latest - 16 { (old self).get(number) } else { none })
+  }
+
   if @kept.size == max_kept { _ = @kept.remove(0) }
   @kept.push(Frozen.of(model))
   @latest += 1

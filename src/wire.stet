@@ -70,6 +70,15 @@ pub type Line =
   | early(index: Int, pitch: Int, ms: Int)
   | late(index: Int, pitch: Int, ms: Int)
 
+pub spec fn Line.is_mark(self) -> Bool {
+  self is :grade(_, _, _, _, _)
+    | :missed(_, _)
+    | :added(_, _)
+    | :early(_, _, _)
+    | :late(_, _, _)
+    | :ungraded(_)
+}
+
 pub fn Line.encode(self) -> Text {
   match self {
     :joined(role, code) => "joined {role.name} {code}"
