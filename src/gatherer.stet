@@ -60,7 +60,7 @@ pub fn Gatherer.receive(edit self, note: Note) {
     @slots.get(note.number - @next) is some(:arrived(_))
   }
 
-  claim @next == old @next
+  claim @next == old @next and if (old self).is_patient() { @is_patient() }
   claim every real: Performance {
     if (old self).follows(real) and real.notes.get(note.number) == note { @follows(real) }
   }
@@ -71,7 +71,7 @@ pub fn Gatherer.receive(edit self, note: Note) {
 }
 
 pub fn Gatherer.receive_quiet(edit self, quiet: Quiet) {
-  claim @next == old @next
+  claim @next == old @next and if (old self).is_patient() { @is_patient() }
   claim every real: Performance {
     if (old self).follows(real) and real.was_quiet(quiet.count, quiet.time) { @follows(real) }
   }
@@ -92,7 +92,7 @@ pub fn Gatherer.receive_quiet(edit self, quiet: Quiet) {
 // Returns the numbers of the notes to ask for now. Call it only on hearing from the instrument, so
 // that a link that's down doesn't use up a note's chances.
 pub fn Gatherer.ask(edit self, now: Duration) -> List<Int> {
-  claim @next == old @next
+  claim @next == old @next and @known() == (old self).known()
   claim every real: Performance {
     if (old self).follows(real) { @follows(real) }
   }

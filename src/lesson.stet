@@ -6,6 +6,7 @@ import ./gatherer { Gatherer }
 import ./grading
 import ./models { Models }
 import ./outbox { Outbox }
+import ./performance { Performance }
 import ./phrase { Phrase }
 import ./ticket { Ticket }
 import ./wire { Line, Report, Role }
@@ -19,6 +20,53 @@ type Seat {
   outbox: Outbox = Outbox(),
   told: ProofOnly<List<Line>> = proof_only([]),  // every line that has gone into the outbox
 }
+
+// Its gatherer and cutter hold only what's true of `real`.
+spec fn Seat.follows(self, real: Performance) -> Bool {
+  @gatherer.follows(real) and @cutter.follows(real, @gatherer.next)
+}
+
+spec fn is_true_of(report: Report, real: Performance) -> Bool {
+  match report {
+    :note(note) => real.notes.get(note.number) == note
+    :quiet(quiet) => real.was_quiet(quiet.count, quiet.time)
+    :got(_) => true
+  }
+}
+
+// Returns the phrases that the report shows to have ended.
+fn Seat.take_in(edit self, report: Report, models: Models) -> List<Ending> {
+  // Whichever true reports arrive, in whatever order, a whole phrase is one that was really played.
+  claim @ticket == old @ticket and @told == old @told
+  claim every real: Performance {
+    if (old self).follows(real)
+        and is_true_of(report, real)
+        and real.can_look_up(models, old @gatherer.next, @gatherer.known()) {
+      @follows(real) and gatherer.are_real(result, real)
+    }
+  }
+
+  // And until a note is given up, those come one after another, with none spoiled or left out.
+  claim every real: Performance {
+    if (old self).follows(real)
+        and is_true_of(report, real)
+        and real.can_look_up(models, old @gatherer.next, @gatherer.known())
+        and (old @gatherer).is_clear(old @cutter)
+        and real.is_within_limits() {
+      @gatherer.is_clear(@cutter) and gatherer.cover(result, (old self).handed_on(), @handed_on())
+    }
+  }
+
+  match report {
+    :note(note) => @gatherer.receive(note)
+    :quiet(quiet) => @gatherer.receive_quiet(quiet)
+    :got(count) => @outbox.confirm(count)
+  }
+
+  @gatherer.feed(edit @cutter, models)
+}
+
+spec fn Seat.handed_on(self) -> Int { @gatherer.next - @cutter.held() }
 
 fn Seat.tell(edit self, lines: [Line]) {
   claim identical(self, Seat { ..old self, outbox: @outbox, told: @told })
@@ -58,10 +106,21 @@ pub fn Lesson.is_too_far_behind(self, role: Role) -> Bool {
 
 // Whoever has this seat has been told just `lines` since `before`, and it's otherwise as it was.
 spec fn Lesson.has_told(self, before: Lesson, role: Role, lines: [Line]) -> Bool {
+  @keeps(before, role)
+    and if before.seat(role) is some(earlier) and @seat(role) is some(seat) {
+      seat.told == earlier.told + lines
+    }
+}
+
+// The seat has the same holder as `before`, and nothing more of their playing.
+spec fn Lesson.keeps(self, before: Lesson, role: Role) -> Bool {
   earlier = before.seat(role) else return @seat(role) is none
   @seat(role) is some(seat)
-    and seat.told == earlier.told + lines
     and identical(seat, Seat { ..earlier, outbox: seat.outbox, told: seat.told })
+}
+
+spec fn Lesson.follows(self, role: Role, real: Performance) -> Bool {
+  @seat(role) is some(seat) and seat.follows(real)
 }
 
 fn Lesson.tell(edit self, role: Role, lines: [Line]) {
@@ -83,6 +142,10 @@ fn Lesson.tell_both(edit self, lines: [Line]) {
 
 pub fn Lesson.join(edit self, role: Role, ticket: Ticket, code: Str) {
   require @holder(role) is none
+  claim @holder(role) == ticket and @keeps(old self, role.other())
+  claim every real: Performance {
+    if real.is_orderly() { @follows(role, real) }
+  }
 
   @set_seat(role, Seat { ticket })
   @tell(role, [:joined(role, code)])
@@ -92,6 +155,8 @@ pub fn Lesson.join(edit self, role: Role, ticket: Ticket, code: Str) {
 }
 
 pub fn Lesson.leave(edit self, role: Role) {
+  claim @holder(role) is none and @keeps(old self, role.other())
+
   if @seat(role) is some(seat) and (seat.cutter.is_in_phrase() or seat.gatherer.is_waiting()) {
     @tell(role.other(), [:dropped(role, :lost_notes)])
   }
@@ -101,6 +166,16 @@ pub fn Lesson.leave(edit self, role: Role) {
 }
 
 fn Lesson.deliver_latest_model(edit self) {
+  claim identical(@models, old @models) and @has_told(old self, :teacher, [])
+  claim match @models.get(@models.latest) {
+    some(model) => @has_told(
+      old self,
+      :pupil,
+      [:phrase(@models.latest, model.notes.size)] + wire.note_lines(model.value),
+    )
+    none => @has_told(old self, :pupil, [])
+  }
+
   model = @models.get(@models.latest) else return
   @tell(:pupil, [:phrase(@models.latest, model.notes.size)])
   @tell(:pupil, wire.note_lines(model.value))
@@ -144,6 +219,8 @@ fn Lesson.pass_on_reply(edit self, reply: Phrase) {
 }
 
 fn Lesson.pass_on(edit self, role: Role, ending: Ending) {
+  claim @keeps(old self, :teacher) and @keeps(old self, :pupil)
+
   // Of a spoiled phrase, nothing is delivered, graded or kept to grade against.
   claim if ending is :spoiled(fault) {
     identical(@models, old @models)
@@ -162,17 +239,46 @@ fn Lesson.pass_on(edit self, role: Role, ending: Ending) {
   }
 }
 
+fn Lesson.answerable_by(self, role: Role) -> Models {
+  if role == :pupil { @models } else { Models() }
+}
+
 // Takes in a report, and returns the datagrams that it calls for.
 pub fn Lesson.hear(edit self, role: Role, report: Report, now: Duration) -> List<Outgoing> {
-  answerable = if role == :pupil { copy @models } else { Models() }
-  edit seat = @seat(role) else panic("a report comes from a seat's holder")
-  match report {
-    :note(note) => seat.gatherer.receive(note)
-    :quiet(quiet) => seat.gatherer.receive_quiet(quiet)
-    :got(count) => seat.outbox.confirm(count)
+  claim @holder(role) == (old self).holder(role) and @keeps(old self, role.other())
+
+  // The report is taken in once, and what's passed on is just what that returned, in order.
+  claim Seat.take_in.calls.size == 1
+  claim before Seat.take_in(seat, taken, models) {
+    identical((old self).seat(role), seat)
+      and taken == report
+      and identical(models, (old self).answerable_by(role))
   }
 
-  endings = seat.gatherer.feed(edit seat.cutter, answerable)
+  claim before Lesson.pass_on(_, player, ending) {
+    player == role
+      and last Seat.take_in returned ended
+      and ended.get(Lesson.pass_on.calls.size) == ending
+  }
+
+  claim last Seat.take_in returned ended and Lesson.pass_on.calls.size == ended.size
+  claim every real: Performance {
+    if (old self).follows(role, real)
+        and is_true_of(report, real)
+        and (old self).seat(role) is some(earlier)
+        and @seat(role) is some(later)
+        and real.can_look_up(
+          (old self).answerable_by(role),
+          earlier.gatherer.next,
+          later.gatherer.known(),
+        ) {
+      @follows(role, real)
+    }
+  }
+
+  answerable = @answerable_by(role)
+  edit seat = @seat(role) else panic("a report comes from a seat's holder")
+  endings = seat.take_in(report, answerable)
   missing = seat.gatherer.ask(now)
   var outgoing = List<Outgoing>()
   if report is :quiet(_) or not missing.is_empty() {
@@ -182,14 +288,25 @@ pub fn Lesson.hear(edit self, role: Role, report: Report, now: Duration) -> List
     })
   }
 
-  for ending in endings { @pass_on(role, ending) }
+  spec taken_in = self
+  for i, ending in endings {
+    invariant @keeps(taken_in, :teacher) and @keeps(taken_in, :pupil)
+    invariant Lesson.pass_on.calls.size == i
+
+    @pass_on(role, ending)
+  }
+
   outgoing + @take_datagrams(role, now)
 }
 
 // Returns the lines that are due to both seats. `heard` is the one that has just sent something.
 pub fn Lesson.take_datagrams(edit self, heard: Role?, now: Duration) -> List<Outgoing> {
+  claim @keeps(old self, :teacher) and @keeps(old self, :pupil)
+
   var outgoing = List<Outgoing>()
   for role in Role.all {
+    invariant @keeps(old self, :teacher) and @keeps(old self, :pupil)
+
     edit seat = @seat(role) else continue
     for text in seat.outbox.take_datagrams(now, heard == role) {
       outgoing.push(Outgoing { peer: seat.ticket.peer, text })
