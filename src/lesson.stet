@@ -98,6 +98,13 @@ fn Lesson.set_seat(edit self, role: Role, take seat: Seat?) {
 
 pub fn Lesson.holder(self, role: Role) -> Ticket? { @seat(role)?.ticket }
 
+// Each datagram is for someone who has a seat here.
+pub spec fn Lesson.is_audience_of(self, outgoing: [Outgoing]) -> Bool {
+  every datagram in outgoing {
+    @holder(:teacher)?.peer == datagram.peer or @holder(:pupil)?.peer == datagram.peer
+  }
+}
+
 pub fn Lesson.is_empty(self) -> Bool { @teacher is none and @pupil is none }
 
 pub fn Lesson.is_too_far_behind(self, role: Role) -> Bool {
@@ -246,6 +253,7 @@ fn Lesson.answerable_by(self, role: Role) -> Models {
 // Takes in a report, and returns the datagrams that it calls for.
 pub fn Lesson.hear(edit self, role: Role, report: Report, now: Duration) -> List<Outgoing> {
   claim @holder(role) == (old self).holder(role) and @keeps(old self, role.other())
+  claim @is_audience_of(result)
 
   // The report is taken in once, and what's passed on is just what that returned, in order.
   claim Seat.take_in.calls.size == 1
@@ -302,13 +310,17 @@ pub fn Lesson.hear(edit self, role: Role, report: Report, now: Duration) -> List
 // Returns the lines that are due to both seats. `heard` is the one that has just sent something.
 pub fn Lesson.take_datagrams(edit self, heard: Role?, now: Duration) -> List<Outgoing> {
   claim @keeps(old self, :teacher) and @keeps(old self, :pupil)
+  claim @is_audience_of(result)
 
   var outgoing = List<Outgoing>()
   for role in Role.all {
     invariant @keeps(old self, :teacher) and @keeps(old self, :pupil)
+    invariant (old self).is_audience_of(outgoing)
 
     edit seat = @seat(role) else continue
     for text in seat.outbox.take_datagrams(now, heard == role) {
+      invariant (old self).is_audience_of(outgoing)
+
       outgoing.push(Outgoing { peer: seat.ticket.peer, text })
     }
   }

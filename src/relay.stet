@@ -28,6 +28,36 @@ pub shared port Shared = SharedState<Relay>
 // A peer has at most one place, since a datagram doesn't say which seat its lines are for.
 pub type Relay { lessons: Table<Text, Lesson> = Table(), places: Table<net.Peer, Place> = Table() }
 
+spec fn Relay.holder(self, code: Str, role: Role) -> Ticket? { @lessons.get(code)?.holder(role) }
+
+// Each seat's holder is placed there, and each place is a seat that its peer holds.
+spec fn Relay.is_consistent(self) -> Bool {
+  (every code: Text, role: Role {
+    if @holder(code, role) is some(holder) {
+      @places.get(holder.peer) is some(place)
+        and place.ticket == holder
+        and place.code == code
+        and place.role == role
+    }
+  })
+    and every peer: net.Peer {
+      if @places.get(peer) is some(place) {
+        place.ticket.peer == peer and @holder(place.code, place.role) == place.ticket
+      }
+    }
+}
+
+// Since `before`, nobody has gained a seat or a place.
+spec fn Relay.has_only_lost_seats(self, before: Relay) -> Bool {
+  (if before.is_consistent() { @is_consistent() })
+    and (every peer: net.Peer {
+      if @places.has(peer) { before.places.has(peer) }
+    })
+    and every code: Text, role: Role {
+      @holder(code, role) is none or @holder(code, role) == before.holder(code, role)
+    }
+}
+
 fn Relay.visit_tables(edit self, edit visitor: Visitor) {
   @lessons.visit_with_rows(edit visitor, Lesson.visit_tables)
   @places.visit(edit visitor)
@@ -41,6 +71,38 @@ fn code_for(secret: Str) -> Text { codec.hex(sha256.sha256(secret)[..16]) }
 
 pub fn Relay.handle(edit self, ticket: Ticket, request: Request, now: Duration) -> List<Outgoing>
     fails Refusal {
+  claim if succeeds and (old self).is_consistent() { @is_consistent() }
+
+  // Whatever a request causes to be sent goes only to those in the sender's own lesson.
+  claim if succeeds and (old self).is_consistent() {
+    @places.get(ticket.peer) is some(own)
+      and own.ticket == ticket
+      and every datagram in result { @places.get(datagram.peer)?.code == own.code }
+  }
+
+  // The only way into a pupil's seat is the code, and the only way into a teacher's is a secret
+  // whose hash is the code.
+  claim every code: Text, role: Role {
+    if succeeds
+        and @holder(code, role) is some(holder)
+        and (old self).holder(code, role) != holder {
+      holder == ticket and match request {
+        :teach(secret) => role == :teacher and code == code_for(secret)
+        :learn(given) => role == :pupil and code == given
+        :report(_) => false
+      }
+    }
+  }
+
+  // Playing changes no lesson but the one in which the ticket has a seat.
+  claim every code: Text {
+    if succeeds
+        and request is :report(_)
+        and not identical(@lessons.get(code), (old @lessons).get(code)) {
+      (old @places).get(ticket.peer) is some(own) and own.ticket == ticket and own.code == code
+    }
+  }
+
   match request {
     :teach(secret) => @join(ticket, code_for(secret), :teacher, now)
     :learn(code) => @join(ticket, code, :pupil, now)
@@ -50,6 +112,21 @@ pub fn Relay.handle(edit self, ticket: Ticket, request: Request, now: Duration) 
 
 fn Relay.join(edit self, ticket: Ticket, code: Str, role: Role, now: Duration) -> List<Outgoing>
     fails Refusal {
+  claim if succeeds and (old self).is_consistent() {
+    @is_consistent()
+      and @holder(code, role) == ticket
+      and @lessons.get(code) is some(lesson)
+      and lesson.is_audience_of(result)
+  }
+
+  claim every other: Text, seat: Role {
+    if succeeds
+        and @holder(other, seat) is some(holder)
+        and (old self).holder(other, seat) != holder {
+      holder == ticket and other == code and seat == role
+    }
+  }
+
   if @places.get(ticket.peer) is some(place) and place.ticket == ticket {
     if place.code != code or place.role != role { fail :stale_ticket }
     return @lessons.at_to_edit(code).take_datagrams(role, now)
@@ -64,6 +141,18 @@ fn Relay.join(edit self, ticket: Ticket, code: Str, role: Role, now: Duration) -
 
   seated = @places.keys().map(peer => address_of(peer))
   if not has_room(seated, address_of(ticket.peer)) { fail :full }
+  @seat(ticket, code, role, now)
+}
+
+fn Relay.seat(edit self, ticket: Ticket, code: Str, role: Role, now: Duration) -> List<Outgoing> {
+  claim if (old self).is_consistent() and not (old @places).has(ticket.peer) { @is_consistent() }
+  claim @lessons.get(code) is some(lesson) and lesson.is_audience_of(result)
+  claim (old self).holder(code, role) is none
+  claim every other: Text, seat: Role {
+    @holder(other, seat)
+      == if other == code and seat == role { ticket } else { (old self).holder(other, seat) }
+  }
+
   @places.put(ticket.peer, Place { ticket, code, role, heard_at: now })
   edit joined = @lessons.get_or_insert(code, Lesson())
   joined.join(role, ticket, code)
@@ -71,6 +160,10 @@ fn Relay.join(edit self, ticket: Ticket, code: Str, role: Role, now: Duration) -
 }
 
 fn Relay.take_over(edit self, earlier: Ticket, ticket: Ticket) fails Refusal {
+  claim if succeeds {
+    @has_only_lost_seats(old self) and not @places.has(earlier.peer)
+  }
+
   if earlier.issued >= ticket.issued { fail :stale_ticket }
   @unseat(earlier.peer)
 }
@@ -96,6 +189,8 @@ fn Relay.hear(edit self, ticket: Ticket, report: Report, now: Duration) -> List<
 
 // The lesson stays, even if it's now empty.
 fn Relay.unseat(edit self, peer: net.Peer) {
+  claim @has_only_lost_seats(old self) and not @places.has(peer)
+
   place = @places.at(peer)
   @lessons.at_to_edit(place.code).leave(place.role)
   @places.remove(peer)
@@ -104,10 +199,25 @@ fn Relay.unseat(edit self, peer: net.Peer) {
 // Frees the seats of instruments that have gone silent or stopped confirming lines. Their partners
 // hear of it when they next report.
 pub fn Relay.sweep(edit self, now: Duration) {
+  claim @has_only_lost_seats(old self)
+
   gone = @places.keys_where((_, place) => {
     now - place.heard_at > silence_limit or @lessons.at(place.code).is_too_far_behind(place.role)
   })
 
-  for peer in gone { @unseat(peer) }
-  @lessons.retain((_, lesson) => not lesson.is_empty())
+  for peer in gone {
+    invariant @has_only_lost_seats(old self)
+
+    @unseat(peer)
+  }
+
+  spec unseated = self
+  for code in @lessons.keys() {
+    invariant identical(@places, unseated.places)
+    invariant every other: Text, role: Role { @holder(other, role) == unseated.holder(other, role) }
+
+    if @lessons.at(code).is_empty() { @lessons.remove(code) }
+  }
 }
+
+pub proof fn starts_consistent() { claim (Relay {}).is_consistent() }
