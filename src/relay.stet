@@ -1,4 +1,6 @@
 // All the lessons, and who sits where. A request that's refused, or that panics, changes nothing.
+part apart
+
 import addr
 import codec
 import net
