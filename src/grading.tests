@@ -143,3 +143,16 @@ test "every note of any two phrases is marked once" (
   expect outcome.marks.size == model.size
   expect (echoes + outcome.added).sorted() == List.filled_by(reply.size, j => j)
 }
+
+// A panic would drop the datagram that ends the reply, and then each of its repeats.
+test "phrases at the limits of time, pitch and size are graded" {
+  extremes: List<Tune> = [
+    [(0, 0)],
+    [(0, 127), (1, 0)],
+    [(0, 0), (0, 127), (1, 0), (3_600_000, 127)],
+    List.filled(512, (1 << 48, 60)),
+    List.filled_by(512, i => (i * 3_600_000 / 511, i % 128)),
+  ]
+  (model, reply) = (each(0..5), each(0..5))
+  expect (graded(extremes[model], extremes[reply]).verdict() == :correct) == (model == reply)
+}

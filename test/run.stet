@@ -1,10 +1,12 @@
-// Runs the built relay on real sockets, with many lessons open and the longest phrases.
+// Runs the built relay on real sockets, with many lessons open and the longest phrases, and then
+// with every seat taken.
 import exec
 import net
 import settings
 import tasks
 
 const lesson_count = 50
+const seat_count = 2000
 const note_count = 512
 
 type Player { socket: net.Socket, ticket: Text, lines: List<Text> = [] }
@@ -16,11 +18,15 @@ fn receive(socket: net.Socket) -> Text {
   bytes.utf8_lossy()
 }
 
-fn join(port: net.Port, request: Str) -> Player {
+fn connect(port: net.Port) -> Player {
   :ok(socket) = Udp.connect("127.0.0.1", port) else panic("no socket")
   _ = Udp.write(socket, "hello".pad_end(100))
   ticket: Text = receive(socket).trim().trim_prefix("ticket ")
-  var player = Player { socket, ticket }
+  Player { socket, ticket }
+}
+
+fn join(port: net.Port, request: Str) -> Player {
+  var player = connect(port)
   player.send(request)
   player.read_lines(1)
   player
@@ -77,6 +83,25 @@ fn run_lesson(edit teacher: Player, edit pupil: Player) {
   }
 }
 
+// A port that's used twice gives up its first seat, so this can take more joins than there are
+// seats.
+fn fill_seats(port: net.Port) {
+  for seated in 2 * lesson_count..4 * seat_count {
+    var newcomer = connect(port)
+    newcomer.send("teach {seated.hex(32)}")
+    answer = newcomer.read()
+    if answer == "lines 0" { continue }
+    if answer != "error full" or seated < seat_count { panic("a newcomer was wrongly refused") }
+
+    // There's still room for an instrument to take its own seat back.
+    newcomer.send("teach {(seated - 1).hex(32)}")
+    if newcomer.read() != "lines 0" { panic("a restarted instrument was refused") }
+    return
+  }
+
+  panic("the relay never filled up")
+}
+
 fn main() {
   program = Env.get("PROGRAM") else panic("PROGRAM isn't set")
   port = settings.port("PORT") else panic("PORT isn't set")
@@ -93,5 +118,6 @@ fn main() {
   }
 
   for edit lesson in lessons { run_lesson(edit lesson.0, edit lesson.1) }
+  fill_seats(port)
   if exec.stop(server, :term, 10s) is not :exited(0) { panic("the server didn't stop cleanly") }
 }
