@@ -71,6 +71,7 @@ pub fn Gatherer.receive(edit self, note: Note) {
 }
 
 pub fn Gatherer.receive_quiet(edit self, quiet: Quiet) {
+  claim if quiet.time >= ((old @latest_quiet)?.time else 0) { @latest_quiet == quiet }
   claim @next == old @next and if (old self).is_patient() { @is_patient() }
   claim every real: Performance {
     if (old self).follows(real) and real.was_quiet(quiet.count, quiet.time) { @follows(real) }

@@ -8,8 +8,12 @@ import net
 import serving
 import shared_state
 import tasks
+import ./cutter
+import ./grading
 import ./lesson
+import ./models
 import ./outbox
+import ./phrase
 import ./relay { Shared }
 import ./ticket { Ticket }
 import ./wire
@@ -17,6 +21,11 @@ import ./wire
 // Lines reach an outbox only by the two methods whose claims say who is told what.
 claim never uses outbox.Outbox.push except [lesson.Seat.tell]
 claim never uses lesson.Seat.tell except [lesson.Lesson.tell, lesson.Lesson.tell_both]
+
+// Only the cutter makes phrases, and only what it hands on is graded or kept to grade against.
+claim never uses phrase.Phrase.new except [cutter.Cutter.place]
+claim never uses grading.grade except [lesson.Lesson.pass_on]
+claim never uses models.Models.add except [lesson.Lesson.pass_on]
 
 const max_request_size = 256
 

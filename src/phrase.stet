@@ -65,6 +65,7 @@ pub fn Phrase.span(self) -> Offset { @offset(@notes.size - 1) }
 pub fn Phrase.longest_gap(self) -> Int {
   claim 0 <= result <= max_span
   claim every i in 1..@notes.size { @notes[i].start - @notes[i - 1].start <= result }
+  claim result == 0 or any i in 1..@notes.size { @notes[i].start - @notes[i - 1].start == result }
 
   var longest = 0
   for i in 1..@notes.size { longest = max(longest, @offset(i) - @offset(i - 1)) }

@@ -183,6 +183,11 @@ fn has_room(seated: [addr.Addr], newcomer: addr.Addr) -> Bool {
 
 fn Relay.hear(edit self, ticket: Ticket, report: Report, now: Duration) -> List<Outgoing>
     fails Refusal {
+  // A report counts only for the seat that its ticket holds, so a pupil can't play as the teacher.
+  claim before Lesson.hear(lesson, role, heard, _) {
+    heard == report and if (old self).is_consistent() { lesson.holder(role) == ticket }
+  }
+
   edit place = @places.get_to_edit(ticket.peer) else fail :not_joined
   if place.ticket != ticket { fail :not_joined }
   place.heard_at = now
