@@ -26,49 +26,6 @@ pub type Cutter {
 
 pub fn Cutter.new() -> Cutter { Cutter {} }
 
-// What's true of a cutter that has been given, or told that it has lost, the first `count` notes.
-pub spec fn Cutter.follows(self, real: Performance, count: Int) -> Bool {
-  first = real.phrase_start(count)
-  real.is_orderly()
-    and 0 <= count <= real.notes.size
-    and (every i in count..real.notes.size {
-      @last_answers <= real.notes[i].answers and @ended_at <= real.notes[i].start
-    })
-    and match @doubt {
-      some(doubt) => count > 0
-        and @open is not some(:whole(_))
-        and @silent_from >= real.silent_from(count)
-        and (doubt.rest >= real.longest_rest(first) or @last_answers <= real.notes[first].answers)
-      none => @is_exact(real, count)
-    }
-}
-
-spec fn Cutter.is_exact(self, real: Performance, count: Int) -> Bool {
-  @silent_from == real.silent_from(count) and match @open {
-    some(:whole(open)) =>
-      0 < count <= real.notes.size and open.notes == real.notes[real.phrase_start(count)..count]
-    some(:spoiled(_)) => false
-    none => real.breaks_at(count)
-  }
-}
-
-// Nothing that it has been given is spoiled, or in doubt.
-pub spec fn Cutter.is_clear(self) -> Bool { @doubt is none and @open is not some(:spoiled(_)) }
-
-// How many notes it's keeping for the phrase in progress.
-pub spec fn Cutter.held(self) -> Int {
-  if @open is some(:whole(open)) { open.notes.size } else { 0 }
-}
-
-// `ended` has the notes `first..end`, or is none if there are none.
-pub spec fn hands_on(ended: Ending?, first: Int, end: Int) -> Bool {
-  match ended {
-    some(:whole(whole)) => whole.notes[0].number == first and whole.notes.size == end - first
-    some(:spoiled(_)) => false
-    none => first == end
-  }
-}
-
 // The silence that ends a reply to the model numbered `answers`, however little has been played.
 fn longest_rest(models: Models, answers: Count) -> Int {
   model = models.get(answers) else return ending_rest
@@ -104,6 +61,7 @@ fn rest_that_ends(open: Ending, models: Models) -> Int {
 
 // Call this when no other note began before `time`. Returns the phrase that ended, if one did.
 pub fn Cutter.pass_time(edit self, time: Time, models: Models) -> Ending? {
+  // A phrase that's called whole has really ended, and lacks no note.
   claim every real: Performance, count: Int {
     if (old self).follows(real, count)
         and real.can_look_up(models, count, count)
@@ -222,3 +180,49 @@ pub fn Cutter.lose(edit self, ended_by: Time, models: Models) {
 }
 
 pub fn Cutter.is_in_phrase(self) -> Bool { @open is not none }
+
+// The rest of this file defines terms for the claims above.
+
+// What's true of a cutter that has been given, or told that it has lost, the first `count` notes.
+pub spec fn Cutter.follows(self, real: Performance, count: Int) -> Bool {
+  first = real.phrase_start(count)
+  real.is_orderly()
+    and 0 <= count <= real.notes.size
+    and (every i in count..real.notes.size {
+      @last_answers <= real.notes[i].answers and @ended_at <= real.notes[i].start
+    })
+    and match @doubt {
+      // The doubt's rest covers the real phrase's, or will at the next note, if its first was lost.
+      some(doubt) => count > 0
+        and @open is not some(:whole(_))
+        and @silent_from >= real.silent_from(count)
+        and (doubt.rest >= real.longest_rest(first) or @last_answers <= real.notes[first].answers)
+      none => @is_exact(real, count)
+    }
+}
+
+spec fn Cutter.is_exact(self, real: Performance, count: Int) -> Bool {
+  @silent_from == real.silent_from(count) and match @open {
+    some(:whole(open)) =>
+      0 < count <= real.notes.size and open.notes == real.notes[real.phrase_start(count)..count]
+    some(:spoiled(_)) => false
+    none => real.breaks_at(count)
+  }
+}
+
+// Nothing that it has been given is spoiled, or in doubt.
+pub spec fn Cutter.is_clear(self) -> Bool { @doubt is none and @open is not some(:spoiled(_)) }
+
+// How many notes it's keeping for the phrase in progress.
+pub spec fn Cutter.held(self) -> Int {
+  if @open is some(:whole(open)) { open.notes.size } else { 0 }
+}
+
+// `ended` has the notes `first..end`, or is none if there are none.
+pub spec fn hands_on(ended: Ending?, first: Int, end: Int) -> Bool {
+  match ended {
+    some(:whole(whole)) => whole.notes[0].number == first and whole.notes.size == end - first
+    some(:spoiled(_)) => false
+    none => first == end
+  }
+}

@@ -28,25 +28,6 @@ pub type Gatherer {
 
 pub fn Gatherer.new() -> Gatherer { Gatherer {} }
 
-// How many notes it knows to have been played.
-pub spec fn Gatherer.known(self) -> Int { @next + @slots.size }
-
-// All that it holds is true of what was really played.
-pub spec fn Gatherer.follows(self, real: Performance) -> Bool {
-  real.is_orderly()
-    and 0 <= @next
-    and @known() <= real.notes.size
-    and (every i in 0..@slots.size { is_true_of(@slots[i], real.notes[@next + i]) })
-    and if @latest_quiet is some(quiet) { real.was_quiet(quiet.count, quiet.time) }
-}
-
-spec fn is_true_of(slot: Slot, real: Note) -> Bool {
-  match slot {
-    :arrived(note) => note == real
-    :missing(gap) => if gap.ended_by is some(time) { real.start + real.length <= time }
-  }
-}
-
 fn Gatherer.expect_notes(edit self, count: Int) {
   claim @next == old @next and @latest_quiet == old @latest_quiet
   claim @slots.size == max(old @slots.size, min(count - @next, window))
@@ -160,40 +141,11 @@ fn Gatherer.pop(edit self) -> Step? {
   step
 }
 
-spec fn Gatherer.can_feed(self, cutter: Cutter, models: Models, real: Performance) -> Bool {
-  @follows(real) and cutter.follows(real, @next) and real.can_look_up(models, @next, @known())
-}
-
-pub spec fn are_real(endings: [Ending], real: Performance) -> Bool {
-  every ending in endings {
-    if ending is :whole(whole) { real.has_phrase(whole) }
-  }
-}
-
-// No note is about to be given up, or has been lately.
-pub spec fn Gatherer.is_clear(self, cutter: Cutter) -> Bool { cutter.is_clear() and @is_patient() }
-
-spec fn Gatherer.is_patient(self) -> Bool {
-  every slot in @slots {
-    if slot is :missing(gap) { gap.asks <= max_asks }
-  }
-}
-
-// `endings` are whole phrases, which have the notes `first..end` between them, in order.
-pub spec fn cover(endings: [Ending], first: Int, end: Int) -> Bool {
-  last = endings.last() else return first == end
-  last is :whole(whole)
-    and whole.notes[0].number + whole.notes.size == end
-    and cover(endings[..endings.size - 1], first, whole.notes[0].number)
-}
-
-spec fn is_closed_by(report: Quiet?, count: Int, real: Performance) -> Bool {
-  report is some(quiet) and quiet.count == count and real.is_over(count, quiet.time)
-}
-
 // Gives `cutter` all that's now in order, and returns the phrases that have ended.
 pub fn Gatherer.feed(edit self, edit cutter: Cutter, models: Models) -> List<Ending> {
   claim @known() == (old self).known()
+
+  // Whichever notes are lost, what's called whole is all of a phrase that was really played.
   claim every real: Performance {
     if (old self).can_feed(old cutter, models, real) {
       @follows(real) and cutter.follows(real, @next) and are_real(result, real)
@@ -201,7 +153,6 @@ pub fn Gatherer.feed(edit self, edit cutter: Cutter, models: Models) -> List<End
   }
 
   // Unless a note is given up or a phrase is too long, nothing is spoiled, skipped or repeated.
-  claim @slots.first() is not some(:arrived(_))
   claim every real: Performance {
     if (old self).can_feed(old cutter, models, real)
         and (old self).is_clear(old cutter)
@@ -211,6 +162,7 @@ pub fn Gatherer.feed(edit self, edit cutter: Cutter, models: Models) -> List<End
   }
 
   // A phrase waits no longer than for its notes and a report that its rest is over.
+  claim @slots.first() is not some(:arrived(_))
   claim every real: Performance {
     if (old self).can_feed(old cutter, models, real)
         and (old self).is_clear(old cutter)
@@ -258,3 +210,56 @@ pub fn Gatherer.feed(edit self, edit cutter: Cutter, models: Models) -> List<End
 }
 
 pub fn Gatherer.is_waiting(self) -> Bool { not @slots.is_empty() }
+
+// The rest of this file defines terms for the claims above.
+
+// How many notes it knows to have been played.
+pub spec fn Gatherer.known(self) -> Int { @next + @slots.size }
+
+// All that it holds is true of what was really played.
+pub spec fn Gatherer.follows(self, real: Performance) -> Bool {
+  real.is_orderly()
+    and 0 <= @next
+    and @known() <= real.notes.size
+    and (every i in 0..@slots.size { is_true_of(@slots[i], real.notes[@next + i]) })
+    and if @latest_quiet is some(quiet) { real.was_quiet(quiet.count, quiet.time) }
+}
+
+spec fn is_true_of(slot: Slot, real: Note) -> Bool {
+  match slot {
+    :arrived(note) => note == real
+    :missing(gap) => if gap.ended_by is some(time) { real.start + real.length <= time }
+  }
+}
+
+spec fn Gatherer.can_feed(self, cutter: Cutter, models: Models, real: Performance) -> Bool {
+  @follows(real) and cutter.follows(real, @next) and real.can_look_up(models, @next, @known())
+}
+
+pub spec fn are_real(endings: [Ending], real: Performance) -> Bool {
+  every ending in endings {
+    if ending is :whole(whole) { real.has_phrase(whole) }
+  }
+}
+
+// No note is about to be given up, or has been lately.
+pub spec fn Gatherer.is_clear(self, cutter: Cutter) -> Bool { cutter.is_clear() and @is_patient() }
+
+spec fn Gatherer.is_patient(self) -> Bool {
+  every slot in @slots {
+    if slot is :missing(gap) { gap.asks <= max_asks }
+  }
+}
+
+// `endings` are whole phrases, which have the notes `first..end` between them, in order.
+pub spec fn cover(endings: [Ending], first: Int, end: Int) -> Bool {
+  last = endings.last() else return first == end
+  last is :whole(whole)
+    and whole.notes[0].number + whole.notes.size == end
+    and cover(endings[..endings.size - 1], first, whole.notes[0].number)
+}
+
+// The report shows that the phrase which the first `count` notes end with is over.
+spec fn is_closed_by(report: Quiet?, count: Int, real: Performance) -> Bool {
+  report is some(quiet) and quiet.count == count and real.is_over(count, quiet.time)
+}

@@ -21,23 +21,11 @@ type Seat {
   told: ProofOnly<List<Line>> = proof_only([]),  // every line that has gone into the outbox
 }
 
-// Its gatherer and cutter hold only what's true of `real`.
-spec fn Seat.follows(self, real: Performance) -> Bool {
-  @gatherer.follows(real) and @cutter.follows(real, @gatherer.next)
-}
-
-spec fn is_true_of(report: Report, real: Performance) -> Bool {
-  match report {
-    :note(note) => real.notes.get(note.number) == note
-    :quiet(quiet) => real.was_quiet(quiet.count, quiet.time)
-    :got(_) => true
-  }
-}
-
 // Returns the phrases that the report shows to have ended.
 fn Seat.take_in(edit self, report: Report, models: Models) -> List<Ending> {
-  // Whichever true reports arrive, in whatever order, a whole phrase is one that was really played.
   claim @ticket == old @ticket and @told == old @told
+
+  // Whichever true reports arrive, in whatever order, a whole phrase is one that was really played.
   claim every real: Performance {
     if (old self).follows(real)
         and is_true_of(report, real)
@@ -65,8 +53,6 @@ fn Seat.take_in(edit self, report: Report, models: Models) -> List<Ending> {
 
   @gatherer.feed(edit @cutter, models)
 }
-
-spec fn Seat.handed_on(self) -> Int { @gatherer.next - @cutter.held() }
 
 fn Seat.tell(edit self, lines: [Line]) {
   claim identical(self, Seat { ..old self, outbox: @outbox, told: @told })
@@ -98,36 +84,10 @@ fn Lesson.set_seat(edit self, role: Role, take seat: Seat?) {
 
 pub fn Lesson.holder(self, role: Role) -> Ticket? { @seat(role)?.ticket }
 
-// Each datagram is for someone who has a seat here.
-pub spec fn Lesson.is_audience_of(self, outgoing: [Outgoing]) -> Bool {
-  every datagram in outgoing {
-    @holder(:teacher)?.peer == datagram.peer or @holder(:pupil)?.peer == datagram.peer
-  }
-}
-
 pub fn Lesson.is_empty(self) -> Bool { @teacher is none and @pupil is none }
 
 pub fn Lesson.is_too_far_behind(self, role: Role) -> Bool {
   @seat(role) is some(seat) and seat.outbox.has_overflowed
-}
-
-// Whoever has this seat has been told just `lines` since `before`, and it's otherwise as it was.
-spec fn Lesson.has_told(self, before: Lesson, role: Role, lines: [Line]) -> Bool {
-  @keeps(before, role)
-    and if before.seat(role) is some(earlier) and @seat(role) is some(seat) {
-      seat.told == earlier.told + lines
-    }
-}
-
-// The seat has the same holder as `before`, and nothing more of their playing.
-spec fn Lesson.keeps(self, before: Lesson, role: Role) -> Bool {
-  earlier = before.seat(role) else return @seat(role) is none
-  @seat(role) is some(seat)
-    and identical(seat, Seat { ..earlier, outbox: seat.outbox, told: seat.told })
-}
-
-spec fn Lesson.follows(self, role: Role, real: Performance) -> Bool {
-  @seat(role) is some(seat) and seat.follows(real)
 }
 
 fn Lesson.tell(edit self, role: Role, lines: [Line]) {
@@ -326,4 +286,47 @@ pub fn Lesson.take_datagrams(edit self, heard: Role?, now: Duration) -> List<Out
   }
 
   outgoing
+}
+
+// The rest of this file defines terms for the claims above.
+
+// Its gatherer and cutter hold only what's true of `real`.
+spec fn Seat.follows(self, real: Performance) -> Bool {
+  @gatherer.follows(real) and @cutter.follows(real, @gatherer.next)
+}
+
+spec fn is_true_of(report: Report, real: Performance) -> Bool {
+  match report {
+    :note(note) => real.notes.get(note.number) == note
+    :quiet(quiet) => real.was_quiet(quiet.count, quiet.time)
+    :got(_) => true
+  }
+}
+
+spec fn Seat.handed_on(self) -> Int { @gatherer.next - @cutter.held() }
+
+// Each datagram is for someone who has a seat here.
+pub spec fn Lesson.is_audience_of(self, outgoing: [Outgoing]) -> Bool {
+  every datagram in outgoing {
+    @holder(:teacher)?.peer == datagram.peer or @holder(:pupil)?.peer == datagram.peer
+  }
+}
+
+// Whoever has this seat has been told just `lines` since `before`, and it's otherwise as it was.
+spec fn Lesson.has_told(self, before: Lesson, role: Role, lines: [Line]) -> Bool {
+  @keeps(before, role)
+    and if before.seat(role) is some(earlier) and @seat(role) is some(seat) {
+      seat.told == earlier.told + lines
+    }
+}
+
+// The seat has the same holder as `before`, and nothing more of their playing.
+spec fn Lesson.keeps(self, before: Lesson, role: Role) -> Bool {
+  earlier = before.seat(role) else return @seat(role) is none
+  @seat(role) is some(seat)
+    and identical(seat, Seat { ..earlier, outbox: seat.outbox, told: seat.told })
+}
+
+spec fn Lesson.follows(self, role: Role, real: Performance) -> Bool {
+  @seat(role) is some(seat) and seat.follows(real)
 }

@@ -30,36 +30,6 @@ pub shared port Shared = SharedState<Relay>
 // A peer has at most one place, since a datagram doesn't say which seat its lines are for.
 pub type Relay { lessons: Table<Text, Lesson> = Table(), places: Table<net.Peer, Place> = Table() }
 
-spec fn Relay.holder(self, code: Str, role: Role) -> Ticket? { @lessons.get(code)?.holder(role) }
-
-// Each seat's holder is placed there, and each place is a seat that its peer holds.
-spec fn Relay.is_consistent(self) -> Bool {
-  (every code: Text, role: Role {
-    if @holder(code, role) is some(holder) {
-      @places.get(holder.peer) is some(place)
-        and place.ticket == holder
-        and place.code == code
-        and place.role == role
-    }
-  })
-    and every peer: net.Peer {
-      if @places.get(peer) is some(place) {
-        place.ticket.peer == peer and @holder(place.code, place.role) == place.ticket
-      }
-    }
-}
-
-// Since `before`, nobody has gained a seat or a place.
-spec fn Relay.has_only_lost_seats(self, before: Relay) -> Bool {
-  (if before.is_consistent() { @is_consistent() })
-    and (every peer: net.Peer {
-      if @places.has(peer) { before.places.has(peer) }
-    })
-    and every code: Text, role: Role {
-      @holder(code, role) is none or @holder(code, role) == before.holder(code, role)
-    }
-}
-
 fn Relay.visit_tables(edit self, edit visitor: Visitor) {
   @lessons.visit_with_rows(edit visitor, Lesson.visit_tables)
   @places.visit(edit visitor)
@@ -227,4 +197,36 @@ pub fn Relay.sweep(edit self, now: Duration) {
   }
 }
 
-pub proof fn starts_consistent() { claim (Relay {}).is_consistent() }
+// The rest of this file defines terms for the claims above.
+
+spec fn Relay.holder(self, code: Str, role: Role) -> Ticket? { @lessons.get(code)?.holder(role) }
+
+// Each seat's holder is placed there, and each place is a seat that its peer holds.
+spec fn Relay.is_consistent(self) -> Bool {
+  (every code: Text, role: Role {
+    if @holder(code, role) is some(holder) {
+      @places.get(holder.peer) is some(place)
+        and place.ticket == holder
+        and place.code == code
+        and place.role == role
+    }
+  })
+    and every peer: net.Peer {
+      if @places.get(peer) is some(place) {
+        place.ticket.peer == peer and @holder(place.code, place.role) == place.ticket
+      }
+    }
+}
+
+// Since `before`, nobody has gained a seat or a place.
+spec fn Relay.has_only_lost_seats(self, before: Relay) -> Bool {
+  (if before.is_consistent() { @is_consistent() })
+    and (every peer: net.Peer {
+      if @places.has(peer) { before.places.has(peer) }
+    })
+    and every code: Text, role: Role {
+      @holder(code, role) is none or @holder(code, role) == before.holder(code, role)
+    }
+}
+
+pub proof fn a_new_relay_is_consistent() { claim (Relay {}).is_consistent() }
