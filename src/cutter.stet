@@ -140,17 +140,6 @@ fn Cutter.review_doubt(edit self, note: Note, models: Models) {
   // A lost note may have begun a reply to any model that the pupil has heard since the last note.
   heard_from = min(@last_answers, note.answers)
   rest = max(doubt.rest, longest_rest_among(models, heard_from, note.answers))
-  prove every real: Performance {
-    if @follows(real, note.number)
-        and real.can_look_up(models, note.number, note.number + 1)
-        and real.notes.get(note.number) == note {
-      rest >= real.longest_rest(real.phrase_start(note.number))
-    }
-  } by {
-    first = real.phrase_start(note.number)
-    prove longest_rest(models, real.notes[first].answers) == real.longest_rest(first)
-  }
-
   @doubt = if note.start < @silent_from + rest { Doubt { ..doubt, rest } } else { none }
 }
 

@@ -38,32 +38,8 @@ pub proof fn a_faithful_reply_is_correct(model: Phrase, reply: Phrase, how: Echo
 
   // The reply begins and ends on time, whichever of a chord's notes does that.
   lead = reply.notes[0].start - start
-  last = model.notes.size - 1
-  prove is_close(lead, 0, slow, fast) by {
-    between(
-      lead,
-      0,
-      lead,
-      model.offset(matching.source[0]),
-      lead + reply.offset(matching.echo[0]),
-      0,
-      slow,
-      fast,
-    )
-  }
-
-  prove is_close(lead + reply.span(), model.span(), slow, fast) by {
-    between(
-      lead + reply.span(),
-      model.span(),
-      lead + reply.offset(matching.echo[last]),
-      model.span(),
-      lead + reply.span(),
-      model.offset(matching.source[last]),
-      slow,
-      fast,
-    )
-  }
+  prove is_close(lead, 0, slow, fast)
+  prove is_close(lead + reply.span(), model.span(), slow, fast)
 
   tempo = overall_tempo(model, reply)
   prove every i in 0..model.notes.size {
@@ -85,35 +61,9 @@ pub proof fn a_faithful_reply_is_correct(model: Phrase, reply: Phrase, how: Echo
   prove keeps_overall_tempo(model, reply, matching)
 }
 
-proof fn between(
-  played: Int,
-  due: Int,
-  a: Int,
-  a_due: Int,
-  b: Int,
-  b_due: Int,
-  slow: Int,
-  fast: Int,
-) {
-  require 1 <= fast <= slow
-  require is_close(a, a_due, slow, fast) and a <= played and due <= a_due
-  require is_close(b, b_due, slow, fast) and played <= b and b_due <= due
-  claim is_close(played, due, slow, fast)
-}
-
 proof fn same_octaves(model: Phrase, reply: Phrase, octaves: Int, matching: Matching) {
   require pairing.has_same_notes(model, reply, octaves, matching)
   claim overall_octaves(model, reply) == octaves
-
-  prove every i in 0..model.notes.size {
-    reply.lowest_pitch() <= reply.notes[matching.echo[i]].pitch
-  }
-
-  prove every j in 0..reply.notes.size {
-    reply.notes[j].pitch == model.notes[matching.source[j]].pitch + 12 * octaves
-  }
-
-  prove reply.lowest_pitch() == model.lowest_pitch() + 12 * octaves
 }
 
 proof fn not_shorter(lead: Int, model: Int, reply: Int, slow: Int, fast: Int) {
@@ -131,7 +81,6 @@ proof fn near_overall_tempo(lead: Int, note: Point, last: Point, slow: Int, fast
   require is_close(lead + last.reply, last.model, slow, fast)
   claim Tempo.through(Point { model: 0, reply: 0 }, last).lateness(note).abs() <= 41
 
-  not_shorter(lead, last.model, last.reply, slow, fast)
   near_line(lead, note.model, note.reply, last.model, last.reply, slow, fast)
 }
 

@@ -60,10 +60,6 @@ pub fn Gatherer.receive_quiet(edit self, quiet: Quiet) {
 
   @expect_notes(quiet.count)
   for i in 0..min(quiet.count - @next, @slots.size) {
-    invariant every real: Performance {
-      if (old self).follows(real) and real.was_quiet(quiet.count, quiet.time) { @follows(real) }
-    }
-
     :missing(gap) = @slots[i] else continue
     @slots[i] = :missing(Gap { ..gap, ended_by: min(gap.ended_by else quiet.time, quiet.time) })
   }
@@ -82,10 +78,6 @@ pub fn Gatherer.ask(edit self, now: Duration) -> List<Int> {
   var numbers = List<Int>()
   if now < @next_ask { return numbers }
   for i in 0..@slots.size {
-    invariant every real: Performance {
-      if (old self).follows(real) { @follows(real) }
-    }
-
     if numbers.size == max_numbers_per_ask { break }
     :missing(gap) = @slots[i] else continue
     @slots[i] = :missing(Gap { ..gap, asks: gap.asks + 1 })

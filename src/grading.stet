@@ -4,7 +4,7 @@ part faithful, unhurried
 
 import ./marks { Alignment, Grade }
 import ./pairing { Matching }
-import ./phrase { Offset, Phrase }
+import ./phrase { Phrase }
 import ./tempo { Point, Tempo }
 
 pub fn grade(model: Phrase, reply: Phrase) -> Grade uses nothing {

@@ -256,14 +256,7 @@ pub fn Lesson.hear(edit self, role: Role, report: Report, now: Duration) -> List
     })
   }
 
-  spec taken_in = self
-  for i, ending in endings {
-    invariant @keeps(taken_in, :teacher) and @keeps(taken_in, :pupil)
-    invariant Lesson.pass_on.calls.size == i
-
-    @pass_on(role, ending)
-  }
-
+  for ending in endings { @pass_on(role, ending) }
   outgoing + @take_datagrams(role, now)
 }
 
@@ -274,13 +267,10 @@ pub fn Lesson.take_datagrams(edit self, heard: Role?, now: Duration) -> List<Out
 
   var outgoing = List<Outgoing>()
   for role in Role.all {
-    invariant @keeps(old self, :teacher) and @keeps(old self, :pupil)
     invariant (old self).is_audience_of(outgoing)
 
     edit seat = @seat(role) else continue
     for text in seat.outbox.take_datagrams(now, heard == role) {
-      invariant (old self).is_audience_of(outgoing)
-
       outgoing.push(Outgoing { peer: seat.ticket.peer, text })
     }
   }

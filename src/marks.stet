@@ -158,9 +158,6 @@ pub fn mark(model: Phrase, reply: Phrase, alignment: Alignment) -> Grade {
   for j, used in is_used {
     invariant added.size + is_used[..j].count(each => each) == j
     invariant every k in added { 0 <= k < j }
-    invariant every k in 0..j {
-      added.count_of(k) == if is_used[k] { 0 } else { 1 }
-    }
 
     if not used { added.push(j) }
   }

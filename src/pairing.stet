@@ -104,7 +104,6 @@ pub fn pair_in_time(model: Phrase, reply: Phrase, octaves: Int, tempo: Tempo) ->
   played = played_onsets(reply)
   var partners = List<Int?>(), is_used = List.filled(played.size, false)
   for i, note in wanted_onsets(model, octaves, tempo) {
-    invariant partners.size == i and is_used.size == played.size
     invariant every matching: Matching {
       if is_timely(model, reply, octaves, tempo, matching) {
         (every k in 0..i { partners[k] is some(j) and j == matching.echo[k] })
@@ -152,8 +151,6 @@ fn first_in_time(note: Onset, played: [Onset], is_used: [Bool], tolerance: Int) 
   first = played.partition_point(other => other.time < note.time - tolerance)
   prove every j in first..played.size { played[j].time >= note.time - tolerance }
   for j in first..played.size {
-    invariant every k in 0..j { not is_free_and_near(note, played, is_used, tolerance, k) }
-
     if played[j].time > note.time + tolerance { break }
     if not is_used[j] and played[j].pitch == note.pitch { return j }
   }

@@ -101,8 +101,3 @@ pub spec fn Performance.can_look_up(self, models: Models, count: Int, end: Int) 
     }
   }
 }
-
-pub proof fn phrases_come_in_order(real: Performance, count: Int, later: Int) {
-  require count <= later
-  claim real.phrase_start(count) <= real.phrase_start(later)
-}

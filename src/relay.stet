@@ -190,7 +190,6 @@ pub fn Relay.sweep(edit self, now: Duration) {
 
   spec unseated = self
   for code in @lessons.keys() {
-    invariant identical(@places, unseated.places)
     invariant every other: Text, role: Role { @holder(other, role) == unseated.holder(other, role) }
 
     if @lessons.at(code).is_empty() { @lessons.remove(code) }

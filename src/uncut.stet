@@ -36,11 +36,6 @@ proof fn holds_together(
   if count > 1 {
     holds_together(real, first, model, reply, how, count - 1)
     gaps_are_short(model, reply, how, count - 1)
-    next = first + count - 1
-    prove real.notes[next] == reply.notes[count - 1]
-      and real.notes[next - 1] == reply.notes[count - 2]
-    prove real.silent_from(next) >= real.notes[next - 1].start
-    prove real.rest(first, next) == max(2000, 5 * model.longest_gap())
   }
 }
 
