@@ -10,6 +10,9 @@ pub const ending_rest = 2000
 // A reply at a quarter of the tempo has gaps four times as long. The fifth is for its wobble.
 const max_stretch = 5
 
+// Notes that are each 20 ms out can change places if they're this close.
+const chord_spread = 40
+
 pub type Ending = whole(Phrase) | spoiled(Fault)
 
 // A lost note may have been part of a slow reply, so the notes after it are spoiled too, until a
@@ -46,7 +49,9 @@ fn longest_rest_among(models: Models, first: Count, last: Count) -> Int {
 }
 
 fn has_reached_end(reply: Phrase, model: Phrase) -> Bool {
-  reply.notes.size >= model.notes.size and reply.last().pitch % 12 == model.last().pitch % 12
+  reply.notes.size >= model.notes.size and model.notes.any(note => {
+    note.start >= model.last().start - chord_spread and note.pitch % 12 == reply.last().pitch % 12
+  })
 }
 
 fn rest_that_ends(open: Ending, models: Models) -> Int {

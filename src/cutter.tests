@@ -64,6 +64,12 @@ test "a reply that has reached the model's end needs only the usual rest" {
   expect cut(notes_of(twice, answers: 1), model: with_pause) == ["4", "4"]
 }
 
+test "so does one whose last chord is strummed the other way" {
+  model: Tune = [(0, 60), (1500, 55), (1510, 59), (1520, 62)]
+  reply: Tune = [(0, 60), (1500, 62), (1510, 59), (1520, 55)]
+  expect cut(notes_of(reply + echo(reply, 3670), answers: 1), model) == ["4", "4"]
+}
+
 test "a lost note spoils each phrase that it might belong to, and no other" {
   notes = notes_of(son + echo(son, 5000) + echo(son, 10_000))
   expect cut(notes, lost: [each(0..9)]) == ["lost-notes", "9", "9"]

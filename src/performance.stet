@@ -45,7 +45,10 @@ pub spec fn Performance.rest(self, first: Int, end: Int) -> Int {
   is_finished = @models.get(first) is some(some(model))
     and @notes.get(end - 1) is some(last)
     and end - first >= model.notes.size
-    and last.pitch % 12 == model.last().pitch % 12
+    and any note in model.notes {
+      model.last().start - note.start <= 40 and note.pitch % 12 == last.pitch % 12
+    }
+
   if is_finished { 2000 } else { @longest_rest(first) }
 }
 

@@ -12,7 +12,8 @@ pub fn end_of(notes: [Note]) -> Int { notes.map(note => note.start + note.length
 // `taught` has the teacher's phrases, from phrase 1.
 fn rest_after(reply: [Note], taught: [List<Note>]) -> Int {
   model = taught.get(reply[0].answers - 1) else return 2000
-  is_on_last_pitch = (reply[reply.size - 1].pitch - model[model.size - 1].pitch) % 12 == 0
+  last_chord = model.filter(note => model[model.size - 1].start - note.start <= 40)
+  is_on_last_pitch = last_chord.any(note => (reply[reply.size - 1].pitch - note.pitch) % 12 == 0)
   if reply.size >= model.size and is_on_last_pitch { return 2000 }
   gaps = List.filled_by(model.size - 1, i => model[i + 1].start - model[i].start)
   max(2000, 5 * (gaps.max() else 0))
@@ -40,7 +41,7 @@ pub fn draw_notes(edit rng: random.Rng, count: Int, latest: Int = 0) -> List<Not
     length = pick(edit rng, [0, 100, 100, 100, 700, 3000])
     pitch = pick(edit rng, [60, 62, 64, 72])
     notes.push(Note { number, start, length, pitch, velocity: rng.below(128), answers })
-    start += pick(edit rng, [0, 300, 300, 300, 900, 1900, 2099, 2100, 4599, 4600, 9600, 30_000])
+    start += pick(edit rng, [0, 40, 41, 300, 300, 900, 1900, 2099, 2100, 4599, 4600, 9600, 30_000])
   }
 
   notes

@@ -1,4 +1,4 @@
-// The proof that a faithful reply isn't cut short, down to a quarter of the tempo.
+// The proof that a faithful reply is one phrase, down to a quarter of the tempo.
 part of performance
 
 // The pupil begins a phrase at note `first`, and plays `reply` in answer to `model`.
@@ -15,7 +15,32 @@ pub proof fn a_faithful_reply_is_one_phrase(
   require grading.is_faithful(model, reply, how) and how.slow <= 4 * how.fast
   claim real.phrase_start(first + reply.notes.size) == first
 
+  // And two seconds of silence end it, so it's handed on just as it is.
+  spec end = first + reply.notes.size
+  claim if real.was_quiet(end, real.silent_from(end) + 2000) { real.has_phrase(reply) }
+  claim real.is_over(end, real.silent_from(end) + 2000)
+
   holds_together(real, first, model, reply, how, reply.notes.size)
+  ends_on_last_chord(model, reply, how)
+  prove real.notes[end - 1] == reply.last() and real.notes[first] == reply.notes[0]
+  prove real.rest(first, end) == 2000
+}
+
+proof fn ends_on_last_chord(model: Phrase, reply: Phrase, how: Echo) {
+  require grading.is_faithful(model, reply, how) and how.slow <= 4 * how.fast
+
+  spec echoed = model.notes[how.matching.source[reply.notes.size - 1]]
+  claim model.last().start - echoed.start <= 40 and echoed.pitch % 12 == reply.last().pitch % 12
+
+  last = model.notes.size - 1
+  stay_near(
+    reply.last().start - how.start,
+    model.offset(how.matching.source[last]),
+    reply.notes[how.matching.echo[last]].start - how.start,
+    model.span(),
+    how.slow,
+    how.fast,
+  )
 }
 
 proof fn holds_together(
@@ -74,5 +99,5 @@ proof fn same_side(model: Phrase, reply: Phrase, how: Echo, j: Int, i: Int) {
 proof fn stay_near(a: Int, a_due: Int, b: Int, b_due: Int, slow: Int, fast: Int) {
   require 1 <= fast <= slow <= 4 * fast and a_due <= b_due
   require is_close(a, a_due, slow, fast) and is_close(b, b_due, slow, fast)
-  claim -40 <= b - a <= 4 * (b_due - a_due) + 40
+  claim b_due - a_due - 40 <= b - a <= 4 * (b_due - a_due) + 40
 }
