@@ -110,6 +110,7 @@ fn Lesson.tell_both(edit self, lines: [Line]) {
 pub fn Lesson.join(edit self, role: Role, ticket: Ticket, code: Str) {
   require @holder(role) is none
   claim @holder(role) == ticket and @keeps(old self, role.other())
+  claim identical(@models, old @models)
   claim every real: Performance {
     if real.is_orderly() { @follows(role, real) }
   }
@@ -123,6 +124,7 @@ pub fn Lesson.join(edit self, role: Role, ticket: Ticket, code: Str) {
 
 pub fn Lesson.leave(edit self, role: Role) {
   claim @holder(role) is none and @keeps(old self, role.other())
+  claim identical(@models, old @models)
 
   if @seat(role) is some(seat) and (seat.cutter.is_in_phrase() or seat.gatherer.is_waiting()) {
     @tell(role.other(), [:dropped(role, :lost_notes)])
@@ -150,7 +152,7 @@ fn Lesson.deliver_latest_model(edit self) {
 
 fn Lesson.pass_on_model(edit self, model: Phrase) {
   // The pupil is sent this phrase, under the number by which replies are graded against it.
-  claim @models.latest == old @models.latest + 1
+  claim @models.latest == old @models.latest + 1 and @models.continues(old @models)
   claim @models.get(@models.latest) is some(kept) and identical(kept.value, model)
   claim @has_told(old self, :teacher, [:taught(@models.latest, model.notes.size)])
   claim @has_told(
@@ -187,6 +189,7 @@ fn Lesson.pass_on_reply(edit self, reply: Phrase) {
 
 fn Lesson.pass_on(edit self, role: Role, ending: Ending) {
   claim @keeps(old self, :teacher) and @keeps(old self, :pupil)
+  claim @models.continues(old @models)
 
   // Of a spoiled phrase, nothing is delivered, graded or kept to grade against.
   claim if ending is :spoiled(fault) {
@@ -213,7 +216,7 @@ fn Lesson.answerable_by(self, role: Role) -> Models {
 // Takes in a report, and returns the datagrams that it calls for.
 pub fn Lesson.hear(edit self, role: Role, report: Report, now: Duration) -> List<Outgoing> {
   claim @holder(role) == (old self).holder(role) and @keeps(old self, role.other())
-  claim @is_audience_of(result)
+  claim @models.continues(old @models) and @is_audience_of(result)
 
   // The report is taken in once, and what's passed on is just what that returned, in order.
   claim Seat.take_in.calls.size == 1
@@ -263,7 +266,7 @@ pub fn Lesson.hear(edit self, role: Role, report: Report, now: Duration) -> List
 // Returns the lines that are due to both seats. `heard` is the one that has just sent something.
 pub fn Lesson.take_datagrams(edit self, heard: Role?, now: Duration) -> List<Outgoing> {
   claim @keeps(old self, :teacher) and @keeps(old self, :pupil)
-  claim @is_audience_of(result)
+  claim identical(@models, old @models) and @is_audience_of(result)
 
   var outgoing = List<Outgoing>()
   for role in Role.all {

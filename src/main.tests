@@ -314,6 +314,19 @@ test "a delayed reply is graded against the phrase that the pupil heard" {
   })
 }
 
+test "a reply is graded against the phrase that the pupil heard, though the teacher has restarted" {
+  with_server(() => {
+    var (_, pupil) = lesson_on(son)
+    var restarted = joined("restarted", "teach {secret}")
+    restarted.play([(0, 40)])
+    _ = restarted.rest()
+    expect pupil.news() == ["absent teacher", "present teacher", "phrase 2 1", "note 0 150 40 90"]
+    pupil.play(son, answers: 1)
+    _ = pupil.rest()
+    expect pupil.news() == ["grade 1 correct 100 0 0"]
+  })
+}
+
 test "a reply with a lost note isn't graded, and the pupil can try again" {
   with_server(() => {
     var (teacher, pupil) = lesson_on(son)

@@ -28,3 +28,10 @@ pub fn Models.earliest(self) -> Int { @latest - @kept.size + 1 }
 pub fn Models.get(self, number: Int) -> Frozen<Phrase>? {
   @kept.get(@kept.size - 1 - (@latest - number))
 }
+
+// No number that was given out by `before` has come to mean another phrase.
+pub spec fn Models.continues(self, before: Models) -> Bool {
+  @latest >= before.latest and every number in 0..=before.latest {
+    @get(number) is none or identical(@get(number), before.get(number))
+  }
+}

@@ -153,6 +153,8 @@ fn has_room(seated: [addr.Addr], newcomer: addr.Addr) -> Bool {
 
 fn Relay.hear(edit self, ticket: Ticket, report: Report, now: Duration) -> List<Outgoing>
     fails Refusal {
+  claim if succeeds { Lesson.hear.calls.size == 1 }
+
   // A report counts only for the seat that its ticket holds, so a pupil can't play as the teacher.
   claim before Lesson.hear(lesson, role, heard, _) {
     heard == report and if (old self).is_consistent() { lesson.holder(role) == ticket }
