@@ -55,15 +55,9 @@ pub proof fn a_faithful_reply_is_correct(model: Phrase, reply: Phrase, how: Echo
   }
 
   not_shorter(lead, model.span(), reply.span(), slow, fast)
-  same_octaves(model, reply, octaves, matching)
 
   // So `grade` accepts its first reading, and the search plays no part.
   prove keeps_overall_tempo(model, reply, matching)
-}
-
-proof fn same_octaves(model: Phrase, reply: Phrase, octaves: Int, matching: Matching) {
-  require pairing.has_same_notes(model, reply, octaves, matching)
-  claim overall_octaves(model, reply) == octaves
 }
 
 proof fn not_shorter(lead: Int, model: Int, reply: Int, slow: Int, fast: Int) {

@@ -19,7 +19,8 @@ proof fn spans_agree(model: Phrase, reply: Phrase, marked: Grade) {
   require marks.is_note_perfect(model, reply, marked) and not marks.is_rushed(model, marked.tempo)
   claim reply.span() >= model.span() * 9 / 10 - 150
 
-  // A slower tempo has a wider tolerance, but it lengthens the phrase by more than that.
   tempo = marked.tempo
+
+  // A slower tempo has a wider tolerance, but it lengthens the phrase by more than that.
   prove reply.span() >= tempo.due(model.span()) - tempo.due(0) - 2 * tempo.tolerance()
 }
