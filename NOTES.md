@@ -7,6 +7,8 @@
 - **Is a faster reply correct?** The spec only allows for a slower one. A reply whose tempo makes
   it shorter than the model by more than a tenth, and 50 ms besides, is called `rushed`. Its notes
   are marked at its own tempo.
+- **Can two notes be out of time?** Any two notes keep some steady tempo, so a reply to a phrase of
+  two is correct however far apart they're played, unless it's rushed or they were exactly together.
 - **Are a note's length and loudness graded?** The spec names missed, added, early and late notes,
   so they're delivered but not graded.
 - **What happens to a phrase whose lost notes never come?** It's neither delivered nor graded, and

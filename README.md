@@ -86,18 +86,51 @@ Two seconds of silence end a phrase, and an unfinished reply may be given longer
 within 50 ms, which stretches with a slower tempo up to 200 ms. NOTES.md has the finer rules.
 
 ## What's proved
-- A phrase that's delivered or graded has every note from its first to its last, once and in order.
-  That a lost first or last note spoils it too is only tested.
-- A phrase's `note` lines have exactly the gaps, lengths, pitches and velocities that were received.
-  Reading and writing them as text is only tested.
-- A reply is graded `correct` if it has the teacher's notes in their order, in any one octave, each
-  within 20 ms of any steady tempo that's no faster than the teacher's. That a slow reply isn't cut
-  short at its rests is only tested, down to a quarter of the tempo.
-- A reply that's graded `correct` has each of the teacher's notes and no others, all in one octave
-  and on time for one steady tempo.
-- Grading sees only the two phrases, and can't read a clock or the network.
+The proofs start at a request that has been read and whose ticket has been checked. They stop at the
+lines that are queued for each player, and at whom each datagram is addressed to.
 
-The rest is only tested: where phrases end, asking again and resending over a bad link, which
-mistakes a flawed reply is given, that both players see the same marks, and who may take a seat.
+**Phrases.** These suppose that an instrument reports truly, as the protocol says, and that the
+teacher's phrase that a reply names is among the last 16. src/performance.stet says where phrases
+really begin and end, from the playing alone.
+- However reports are delayed, reordered, repeated or lost, a phrase that's delivered or graded has
+  exactly the notes of one that was played, from its first to its last. So no part of a phrase is
+  graded, and nothing is graded against one.
+- So long as no note has been given up and no phrase is too long, phrases are passed on in order,
+  and none is dropped, skipped or repeated. How long a missing note is waited for is only tested,
+  and so is that later phrases get through once it's given up.
+- A phrase's `note` lines have exactly the gaps, lengths, pitches and velocities that were played.
+- A faithful reply that begins a phrase isn't cut short, down to a quarter of the tempo, and two
+  seconds of silence after it end it. If the phrase before it hasn't ended, the two run together.
+
+**Marks.** A faithful reply has the teacher's notes and no others, in any one octave, each within
+20 ms of a steady tempo that's no faster than the teacher's. Notes of different pitches may change
+places, as a chord's do.
+- A faithful reply is graded `correct`, however slow it is.
+- A reply that's graded `correct` or `rushed` has each of the teacher's notes and no others, all in
+  one octave and on time for one steady tempo. From first note to last, a `correct` one takes at
+  least nine tenths as long as the teacher's phrase, less 150 ms.
+- Each of the teacher's notes is marked missed or is paired with its own note of the right pitch,
+  and the pupil's other notes are marked added. A note is marked early or late just when it's out
+  at the grade's tempo. Finding a fair pairing and tempo for a flawed reply is only tested.
+- The `grade` line has that verdict, and is followed by just those mistakes. The same lines are
+  queued for both players, if both have their seats.
+- A reply is graded against the phrase that the pupil was sent under the number that it names.
+  Grading sees only those two phrases, and can't read a clock or the network.
+
+**Lessons.**
+- A pupil's seat is taken only with the lesson's code, and a teacher's only with a secret that the
+  code is made from. That the secret can't be worked out from the code rests on SHA-256.
+- A report counts only for the seat that its ticket holds, and changes no other lesson.
+- All that an accepted request causes to be sent goes to players in the sender's lesson. What a
+  report causes to be sent, or its refusal, depends on no other lesson. The time that it takes
+  isn't covered, and `error full` does show that other lessons have the seats.
+
+The rest is only tested: reading and writing datagrams as text, tickets, that a valid request is
+accepted, asking again for notes, sending lines again until they're confirmed, the seat quotas, and
+when a seat is freed. Drawn lessons run side by side through the whole relay, on links that are bad
+in both directions, and each player's lines are compared with a plain account of the playing.
+
 Indexes and arithmetic that the compiler doesn't prove are checked at run time, where a failure
-drops just that datagram. The proofs speak of the calls that don't fail so.
+drops just that datagram. The proofs speak of the calls that don't fail so. They also take it that
+the library that holds the relay's state keeps it unchanged between requests, and undoes a refused
+one.
