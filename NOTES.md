@@ -40,8 +40,9 @@
   any phrase that the lost note might have answered.
 - A phrase has at most 512 notes, which begin within an hour. A note lasts at most ten minutes, and
   a time or a count is at most 2^48.
-- A ticket works from one address, for one seat, and has to join within 20 seconds. A newer ticket
-  takes the seat from an older one, and any phrase in progress is dropped.
+- A ticket works from one address, for one seat, and has to join within 20 seconds. A ticket that's
+  newer by a millisecond or more takes the seat from an older one, and any phrase in progress is
+  dropped.
 - An address and port hold one seat at a time. Joining with a newer ticket gives up the earlier seat,
   even in another lesson.
 - A seat is freed after 30 seconds without a `note`, `quiet` or `got`, or once more than 4,096 lines

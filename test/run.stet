@@ -87,6 +87,8 @@ fn run_lesson(edit teacher: Player, edit pupil: Player) {
 // seats.
 fn fill_seats(port: net.Port) {
   for seated in 2 * lesson_count..4 * seat_count {
+    // Of two tickets from the same millisecond, neither is newer, so neither takes a seat over.
+    _ = tasks.sleep(1ms)
     var newcomer = connect(port)
     newcomer.send("teach {seated.hex(32)}")
     answer = newcomer.read()
