@@ -118,6 +118,16 @@ test "strums are correct with their strings in either order" {
   expect graded(down, up).verdict() == :correct
 }
 
+test "a chord's notes that are out of time are early or late, in whatever order they come" {
+  opening: Tune = [(0, 55), (500, 57)]
+  close: Tune = [(1500, 59), (2000, 55)]
+  model = opening + [(1000, 60), (1005, 64), (1010, 67)] + close
+  expect mistakes(model, opening + [(1150, 67), (1155, 64), (1160, 60)] + close)
+    == ["late 2", "late 3", "late 4"]
+  expect mistakes(model, opening + [(1005, 64), (1010, 67), (1100, 60)] + close) == ["late 2"]
+  expect mistakes(model, opening + [(900, 67), (1000, 60), (1005, 64)] + close) == ["early 4"]
+}
+
 test "a single note or chord can be echoed" {
   expect graded([(0, 60)], [(500, 72)]).verdict() == :correct
   expect graded([(0, 60), (0, 64)], [(500, 64), (520, 60)]).verdict() == :correct
