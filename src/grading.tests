@@ -79,6 +79,38 @@ test "one slip is one mistake, of its own kind" (seed: u64, percent: Percent, oc
     == ["added {at + 1}"]
 }
 
+// From 9 to 20 beats, each a note or a chord, on a few pitches.
+fn random_beats(edit rng: random.Rng) -> List<Tune> {
+  var beats = List<Tune>(), start = 0
+  for _ in 0..rng.between(9, 20) {
+    pitches = rng.sample([55, 59, 62, 64, 67, 71], rng.between(1, 4))
+    beats.push(List.filled_by(pitches.size, i => (start + 3 * i, pitches[i])))
+    start += 200 * rng.between(2, 4)
+  }
+
+  beats
+}
+
+test "notes that were played out of time are marked as just that, in any chords" (
+  seed: u64,
+  percent: Percent,
+) {
+  var rng = random.new(seed), model: Tune = [], reply: Tune = [], expected = List<Text>()
+  for number, beat in random_beats(edit rng) {
+    for (start, pitch) in beat {
+      slip = if number % 4 == 2 { plain.pick(edit rng, [-160, 0, 160]) } else { 0 }
+      if slip != 0 {
+        expected.push("{if slip < 0 { "early" } else { "late" }} {model.size}")
+      }
+
+      model.push((start, pitch))
+      reply.push((start + slip + rng.below(10), pitch))  // enough to change a chord's order
+    }
+  }
+
+  expect mistakes(model, echo(reply.sorted(), 9000, percent)) == expected
+}
+
 // At five sixths of the tempo, it would also pass for the first six notes, loosely played.
 test "of two readings with one mistake each, the exact one wins" {
   model: Tune = [(0, 60), (200, 60), (400, 60), (1000, 60), (1200, 60), (1400, 60), (1600, 60)]
