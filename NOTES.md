@@ -31,7 +31,9 @@
 - A reply answers the phrase that its first note names. A lesson keeps the teacher's last 16.
 - A reply is marked at the tempo that most of its notes keep. So after a hesitation, the shorter
   side of it is late or early as a whole.
-- The notes of a chord may come in any order. The whole reply has to be in one octave.
+- The notes of a chord may come in any order, even when they're early or late. A note that comes
+  after a later note or chord of the melody, or before an earlier one, is missed and added.
+- The whole reply has to be in one octave.
 - A missing note is asked for at most five times a second, and only when its instrument is heard
   from. It's given up after some 40 asks, which take at least eight seconds, and later phrases
   wait till then.

@@ -11,6 +11,10 @@ const max_tie_break = 1 << 20
 // A note's pitch and time, both as the pupil should play them or did.
 data Onset { pitch: Int, time: Int }
 
+// An onset with its place in its phrase. Notes that follow each other within the tolerance make one
+// chord, and chords are numbered in order.
+data ChordNote { index: Int, chord: Int, pitch: Int, time: Int }
+
 type Move = pair | skip_wanted | skip_played
 
 // The shift, in octaves, that gives the two phrases the most pitches in common. A tie goes to the
@@ -48,12 +52,25 @@ fn played_onsets(reply: Phrase) -> List<Onset> {
   })
 }
 
+fn in_chords(onsets: [Onset], tolerance: Int) -> List<ChordNote> {
+  var notes = List<ChordNote>(), chord = 0
+  for index, onset in onsets {
+    if index > 0 and onset.time - onsets[index - 1].time > tolerance { chord += 1 }
+    notes.push(ChordNote { index, chord, pitch: onset.pitch, time: onset.time })
+  }
+
+  notes
+}
+
 // Returns the index of the pupil's note for each of the teacher's.
 pub fn find_partners(model: Phrase, reply: Phrase, octaves: Int, tempo: Tempo) -> List<Int?> {
   claim result.size == model.notes.size
 
+  wanted = in_chords(wanted_onsets(model, octaves, tempo), tempo.tolerance())
+  played = in_chords(played_onsets(reply), tempo.tolerance())
   var partners = pair_in_time(model, reply, octaves, tempo)
-  pair_in_order(wanted_onsets(model, octaves, tempo), played_onsets(reply), edit partners)
+  pair_in_order(by_pitch_within_chords(wanted), by_pitch_within_chords(played), edit partners)
+  pair_strays(wanted, played, edit partners)
   partners
 }
 
@@ -158,19 +175,30 @@ fn first_in_time(note: Onset, played: [Onset], is_used: [Bool], tolerance: Int) 
   none
 }
 
+// The order of a chord's notes means nothing, so this gives both phrases the same one.
+fn by_pitch_within_chords(notes: [ChordNote]) -> List<ChordNote> {
+  notes.sorted_by(note => (note.chord, note.pitch))
+}
+
+// Which of the pupil's `count` notes have a partner.
+fn used_by(partners: [Int?], count: Int) -> List<Bool> {
+  var is_used = List.filled(count, false)
+  for j in partners.filter_map(partner => partner) { is_used[j] = true }
+  is_used
+}
+
 // Pairs the notes that are left, however early or late, where that keeps the melody's order. It's
 // a weighted longest common subsequence, in which the pairs already made are the landmarks.
-fn pair_in_order(wanted: [Onset], played: [Onset], edit partners: List<Int?>) {
-  var is_used = List.filled(played.size, false)
-  for j in partners.filter_map(partner => partner) { is_used[j] = true }
-
+fn pair_in_order(wanted: [ChordNote], played: [ChordNote], edit partners: List<Int?>) {
+  is_used = used_by(partners, played.size)
   var moves = List<Move>(), best = List.filled(played.size + 1, 0)
-  for i, note in wanted {
+  for note in wanted {
+    partner = partners[note.index]
     var diagonal = 0
     for j, other in played {
-      gain = if partners[i] == j {
+      gain = if partner == other.index {
         2 * saved_mistake
-      } else if other.pitch == note.pitch and partners[i] is none and not is_used[j] {
+      } else if other.pitch == note.pitch and partner is none and not is_used[other.index] {
         saved_mistake - min((other.time - note.time).abs(), max_tie_break)
       } else {
         0
@@ -189,8 +217,33 @@ fn pair_in_order(wanted: [Onset], played: [Onset], edit partners: List<Int?>) {
   var row = wanted.size - 1, column = played.size - 1
   while row >= 0 and column >= 0 {
     move = moves[row * played.size + column]
-    if move == :pair { partners[row] = column }
+    if move == :pair { partners[wanted[row].index] = played[column].index }
     if move != :skip_played { row -= 1 }
     if move != :skip_wanted { column -= 1 }
+  }
+}
+
+// Pairs the notes that have strayed from their chords. Such a note may pass the others of its own
+// chord, but not those of another.
+fn pair_strays(wanted: [ChordNote], played: [ChordNote], edit partners: List<Int?>) {
+  var is_used = used_by(partners, played.size)
+  for i, note in wanted {
+    if partners[i] is not none { continue }
+    var first_chord = 0, last_chord = played.size
+    for k, other in wanted {
+      j = partners[k] else continue
+      if other.chord < note.chord { first_chord = max(first_chord, played[j].chord) }
+      if other.chord > note.chord { last_chord = min(last_chord, played[j].chord) }
+    }
+
+    strays = played.filter(other => {
+      other.pitch == note.pitch
+        and not is_used[other.index]
+        and first_chord <= other.chord <= last_chord
+    })
+
+    nearest = strays.min_by(other => (other.time - note.time).abs()) else continue
+    partners[i] = nearest.index
+    is_used[nearest.index] = true
   }
 }
