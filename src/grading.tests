@@ -129,6 +129,11 @@ test "the notes after a hesitation are late" {
   expect mistakes(son, reply) == ["late 6", "late 7", "late 8"]
 }
 
+test "so are those that happen to land on a later note of the same pitch" {
+  turn: Tune = [(2400, 72), (2600, 67), (2800, 72)]
+  expect mistakes(son + turn, son + echo(turn, 400)) == ["late 9", "late 10", "late 11"]
+}
+
 test "playing the 3/4 bar as 6/8 isn't correct" {
   reply = copy son[..7] + [(1400, 69), (1600, 66)]
   expect mistakes(son, reply) == ["early 7", "early 8"]
