@@ -111,6 +111,22 @@ test "notes that were played out of time are marked as just that, in any chords"
   expect mistakes(model, echo(reply.sorted(), 9000, percent)) == expected
 }
 
+// Another reading may be kinder, as when a repeated note passes for its neighbor.
+test "a pupil who hesitates gets no more mistakes than the notes that came late" (
+  seed: u64,
+  percent: Percent,
+) {
+  var rng = random.new(seed)
+  for _ in 0..10 {
+    beats = random_beats(edit rng)
+    at = rng.between(beats.size * 2 / 3, beats.size - 1)
+    (before, after) = (beats[..at].join([]), beats[at..].join([]))
+    played = before + echo(after, 100 * rng.between(2, 16))
+    reply = played.map(((start, pitch)) => (start + rng.below(10), pitch)).sorted()
+    expect graded(before + after, echo(reply, 9000, percent)).mistake_count() <= after.size
+  }
+}
+
 // At five sixths of the tempo, it would also pass for the first six notes, loosely played.
 test "of two readings with one mistake each, the exact one wins" {
   model: Tune = [(0, 60), (200, 60), (400, 60), (1000, 60), (1200, 60), (1400, 60), (1600, 60)]
