@@ -30,7 +30,7 @@
   it takes a silence of five times the model's longest gap to end it, or two seconds if that's longer.
 - A reply answers the phrase that its first note names. A lesson keeps the teacher's last 16.
 - A reply is marked at the tempo that most of its notes keep. So after a hesitation, the shorter
-  side of it is late or early as a whole.
+  side of it is late or early as a whole, unless another reading has no more mistakes.
 - The notes of a chord may come in any order, even when they're early or late. A note that comes
   after a later note or chord of the melody, or before an earlier one, is missed and added.
 - The whole reply has to be in one octave.

@@ -66,12 +66,35 @@ fn in_chords(onsets: [Onset], tolerance: Int) -> List<ChordNote> {
 pub fn find_partners(model: Phrase, reply: Phrase, octaves: Int, tempo: Tempo) -> List<Int?> {
   claim result.size == model.notes.size
 
-  wanted = in_chords(wanted_onsets(model, octaves, tempo), tempo.tolerance())
-  played = in_chords(played_onsets(reply), tempo.tolerance())
-  var partners = pair_in_time(model, reply, octaves, tempo)
-  pair_in_order(by_pitch_within_chords(wanted), by_pitch_within_chords(played), edit partners)
-  pair_strays(wanted, played, edit partners)
-  partners
+  tolerance = tempo.tolerance()
+  wanted = in_chords(wanted_onsets(model, octaves, tempo), tolerance)
+  played = in_chords(played_onsets(reply), tolerance)
+
+  // Timing alone is misled by a late note that lands on another of its pitch, and order alone by
+  // quick notes that have changed places.
+  var by_time = pair_in_time(model, reply, octaves, tempo)
+  var by_order = pair_in_order(wanted, played, tolerance)
+  pair_strays(wanted, played, edit by_time)
+  pair_strays(wanted, played, edit by_order)
+  is_order_better =
+    total_gain(wanted, played, by_order, tolerance) > total_gain(wanted, played, by_time, tolerance)
+  if is_order_better { by_order } else { by_time }
+}
+
+// What a pair is worth, or 0 if the two notes can't be one.
+fn gain_of(note: ChordNote, other: ChordNote, tolerance: Int) -> Int {
+  if other.pitch != note.pitch { return 0 }
+  error = (other.time - note.time).abs()
+  (if error <= tolerance { 2 * saved_mistake } else { saved_mistake }) - min(error, max_tie_break)
+}
+
+fn total_gain(wanted: [ChordNote], played: [ChordNote], partners: [Int?], tolerance: Int) -> Int {
+  var total = 0
+  for i, partner in partners {
+    if partner is some(j) { total += gain_of(wanted[i], played[j], tolerance) }
+  }
+
+  total
 }
 
 // The index of the pupil's note for each of the teacher's, and the other way round.
@@ -175,35 +198,17 @@ fn first_in_time(note: Onset, played: [Onset], is_used: [Bool], tolerance: Int) 
   none
 }
 
-// The order of a chord's notes means nothing, so this gives both phrases the same one.
-fn by_pitch_within_chords(notes: [ChordNote]) -> List<ChordNote> {
-  notes.sorted_by(note => (note.chord, note.pitch))
-}
-
-// Which of the pupil's `count` notes have a partner.
-fn used_by(partners: [Int?], count: Int) -> List<Bool> {
-  var is_used = List.filled(count, false)
-  for j in partners.filter_map(partner => partner) { is_used[j] = true }
-  is_used
-}
-
-// Pairs the notes that are left, however early or late, where that keeps the melody's order. It's
-// a weighted longest common subsequence, in which the pairs already made are the landmarks.
-fn pair_in_order(wanted: [ChordNote], played: [ChordNote], edit partners: List<Int?>) {
-  is_used = used_by(partners, played.size)
-  var moves = List<Move>(), best = List.filled(played.size + 1, 0)
-  for note in wanted {
-    partner = partners[note.index]
+// Pairs notes, however early or late, where that keeps the melody's order. It's a weighted longest
+// common subsequence.
+fn pair_in_order(wanted: [ChordNote], played: [ChordNote], tolerance: Int) -> List<Int?> {
+  // The order of a chord's notes means nothing, so both phrases are given the same one.
+  rows = wanted.sorted_by(note => (note.chord, note.pitch))
+  columns = played.sorted_by(note => (note.chord, note.pitch))
+  var moves = List<Move>(), best = List.filled(columns.size + 1, 0)
+  for note in rows {
     var diagonal = 0
-    for j, other in played {
-      gain = if partner == other.index {
-        2 * saved_mistake
-      } else if other.pitch == note.pitch and partner is none and not is_used[other.index] {
-        saved_mistake - min((other.time - note.time).abs(), max_tie_break)
-      } else {
-        0
-      }
-
+    for j, other in columns {
+      gain = gain_of(note, other, tolerance)
       above = best[j + 1]
       best[j + 1] = max(diagonal + gain, max(above, best[j]))
       is_pair = gain > 0 and best[j + 1] == diagonal + gain
@@ -214,36 +219,44 @@ fn pair_in_order(wanted: [ChordNote], played: [ChordNote], edit partners: List<I
     }
   }
 
-  var row = wanted.size - 1, column = played.size - 1
+  var partners: List<Int?> = List.filled(rows.size, none)
+  var row = rows.size - 1, column = columns.size - 1
   while row >= 0 and column >= 0 {
-    move = moves[row * played.size + column]
-    if move == :pair { partners[wanted[row].index] = played[column].index }
+    move = moves[row * columns.size + column]
+    if move == :pair { partners[rows[row].index] = columns[column].index }
     if move != :skip_played { row -= 1 }
     if move != :skip_wanted { column -= 1 }
   }
+
+  partners
 }
 
-// Pairs the notes that have strayed from their chords. Such a note may pass the others of its own
-// chord, but not those of another.
+// Pairs the notes that are left, each with the nearest that's free. A note may pass the others of
+// its own chord, but not those of another.
 fn pair_strays(wanted: [ChordNote], played: [ChordNote], edit partners: List<Int?>) {
-  var is_used = used_by(partners, played.size)
+  // For each of the pupil's notes, the teacher's chord that it echoes.
+  var echoed: List<Int?> = List.filled(played.size, none)
+  for i, partner in partners {
+    if partner is some(j) { echoed[j] = wanted[i].chord }
+  }
+
   for i, note in wanted {
     if partners[i] is not none { continue }
     var first_chord = 0, last_chord = played.size
-    for k, other in wanted {
-      j = partners[k] else continue
-      if other.chord < note.chord { first_chord = max(first_chord, played[j].chord) }
-      if other.chord > note.chord { last_chord = min(last_chord, played[j].chord) }
+    for j, other in played {
+      chord = echoed[j] else continue
+      if chord < note.chord { first_chord = max(first_chord, other.chord) }
+      if chord > note.chord { last_chord = min(last_chord, other.chord) }
     }
 
     strays = played.filter(other => {
       other.pitch == note.pitch
-        and not is_used[other.index]
+        and echoed[other.index] is none
         and first_chord <= other.chord <= last_chord
     })
 
     nearest = strays.min_by(other => (other.time - note.time).abs()) else continue
     partners[i] = nearest.index
-    is_used[nearest.index] = true
+    echoed[nearest.index] = note.chord
   }
 }
