@@ -140,6 +140,11 @@ test "a reply may lack either end, or have a false start" {
   expect mistakes(son, [(0, 67), (300, 70)] + slow) == ["added 0", "added 1"]
 }
 
+test "a reply that lacks its first note and a later one has just those mistakes" {
+  model: Tune = [(0, 57), (200, 69), (400, 69), (800, 72), (1000, 65)]
+  expect mistakes(model, [(200, 69), (400, 69), (1000, 65)]) == ["missed 0", "missed 3"]
+}
+
 test "the notes after a hesitation are late" {
   reply = copy son[..6] + echo(copy son[6..], 700)
   expect mistakes(son, reply) == ["late 6", "late 7", "late 8"]
