@@ -79,6 +79,19 @@ test "one slip is one mistake, of its own kind" (seed: u64, percent: Percent, oc
     == ["added {at + 1}"]
 }
 
+test "a pupil who leaves out a few notes, from anywhere, has just that many mistakes" (
+  seed: u64,
+  percent: Percent,
+) {
+  var rng = random.new(seed)
+  for _ in 0..20 {
+    model = copy random_tune(edit rng).first_items(rng.between(5, 10))
+    count = rng.between(1, 3)
+    reply = rng.sample(model, model.size - count).sorted()
+    expect graded(model, echo(reply, 9000, percent)).mistake_count() == count
+  }
+}
+
 // From 9 to 20 beats, each a note or a chord, on a few pitches.
 fn random_beats(edit rng: random.Rng) -> List<Tune> {
   var beats = List<Tune>(), start = 0
