@@ -7,6 +7,9 @@ import ./pairing { Matching }
 import ./phrase { Phrase }
 import ./tempo { Point, Tempo }
 
+// How many notes near each end of the model are tried as the one that a reply begins or ends on.
+const max_end_candidates = 4
+
 pub fn grade(model: Phrase, reply: Phrase) -> Grade uses nothing {
   claim marks.is_truthful(model, reply, result)
 
@@ -64,15 +67,45 @@ fn fit_tempo(model: Phrase, reply: Phrase, partners: [Int?]) -> Tempo {
   Tempo.fit(points) else overall_tempo(model, reply)
 }
 
+// Takes the pupil's first and last notes for any of their pitch near the ends of the model, and
+// returns the tempo that then puts the most notes in time.
+fn tempo_by_ends(model: Phrase, reply: Phrase, octaves: Int) -> Tempo? {
+  firsts = points_for(model, reply, 0, octaves)
+  lasts = points_for(model, reply, reply.notes.size - 1, octaves)
+  var tempos = List<Tempo>()
+  for first in firsts.first_items(max_end_candidates) {
+    for last in lasts.last_items(max_end_candidates) { tempos.push(Tempo.through(first, last)) }
+  }
+
+  tempos.max_by(tempo => {
+    pairing.pair_in_time(model, reply, octaves, tempo).count(partner => partner is not none)
+  })
+}
+
+// The pupil's note `j`, against each of the teacher's that has its pitch.
+fn points_for(model: Phrase, reply: Phrase, j: Int, octaves: Int) -> List<Point> {
+  var points = List<Point>()
+  for i, note in model.notes {
+    if note.pitch + 12 * octaves == reply.notes[j].pitch {
+      points.push(Point { model: model.offset(i), reply: reply.offset(j) })
+    }
+  }
+
+  points
+}
+
 // Pairing needs a tempo and a tempo needs pairs, so this starts from guesses and refines each. One
-// missed or added note leaves the two phrases in step either before it or after it.
+// missed or added note leaves the two phrases in step either before it or after it, but
+// several may not.
 fn search(model: Phrase, reply: Phrase) -> Grade {
   octaves = pairing.likeliest_octaves(model, reply)
-  guesses = [
+  var guesses: List<Tempo> = [
     fit_tempo(model, reply, in_step(model, reply, 0)),
     fit_tempo(model, reply, in_step(model, reply, reply.notes.size - model.notes.size)),
     overall_tempo(model, reply),
   ]
+  if tempo_by_ends(model, reply, octaves) is some(guess) { guesses.push_unique(guess) }
+
   readings = guesses.map(guess => {
     tempo = fit_tempo(model, reply, pairing.find_partners(model, reply, octaves, guess))
     Alignment { partners: pairing.find_partners(model, reply, octaves, tempo), octaves, tempo }
