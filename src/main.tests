@@ -327,6 +327,19 @@ test "a reply is graded against the phrase that the pupil heard, though the teac
   })
 }
 
+test "a faithful reply is correct, though the pupil left the phrase before it unfinished" {
+  with_server(() => {
+    var (teacher, pupil) = lesson_on([(0, 60), (400, 64), (2300, 67), (2700, 72)])
+    pupil.play([(0, 60), (400, 64), (2300, 67)], answers: 1)
+    teacher.play(echo(son, 9000))
+    _ = teacher.rest()
+    expect pupil.news() == ["phrase 2 9"] + note_lines(son)
+    pupil.play(echo(son, 9000), answers: 2)
+    _ = pupil.rest(30_000)
+    expect pupil.news() == ["grade 1 mistakes 100 0 1", "missed 3 72", "grade 2 correct 100 0 0"]
+  })
+}
+
 test "a reply with a lost note isn't graded, and the pupil can try again" {
   with_server(() => {
     var (teacher, pupil) = lesson_on(son)
