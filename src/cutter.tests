@@ -3,9 +3,10 @@ import ./music { Tune, echo, notes_of, phrase_of, son }
 import ./plain
 
 // Describes each phrase by its number of notes. The notes at the indexes in `lost` never come.
-fn cut(notes: [Note], model: Tune = [], lost: [Int] = []) -> List<Text> {
+fn cut(notes: [Note], model: Tune = [], lost: [Int] = [], next_model: Tune = []) -> List<Text> {
   var cutter = Cutter(), models = Models(), endings = List<Ending?>()
   if not model.is_empty() { models.add(phrase_of(model)) }
+  if not next_model.is_empty() { models.add(phrase_of(next_model)) }
   for i, note in notes {
     if lost.has(i) {
       cutter.lose(note.start + note.length, models)
@@ -52,6 +53,37 @@ test "no faithful reply is cut, down to a quarter of the tempo" (seed: u64) {
   var notes = notes_of(plain.draw_echo(edit rng, model, percent, rng.between(-2, 2)), answers: 1)
   for edit note in notes { note.length = plain.pick(edit rng, [0, 150]) }
   expect cut(notes, model) == ["{model.size}"]
+}
+
+test "nor is one during which the teacher's next phrase comes" (seed: u64) {
+  var rng = random.new(seed)
+  model = plain.draw_chords(edit rng)
+  percent = plain.pick(edit rng, [100, rng.between(100, 400), 400])
+  var notes = notes_of(plain.draw_echo(edit rng, model, percent, rng.between(-2, 2)), answers: 1)
+  for edit note in notes[rng.between(1, notes.size)..] { note.answers = 2 }
+  expect cut(notes, model, next_model: son) == ["{model.size}"]
+}
+
+// The next phrase is a semitone up, so that nobody could take it for more of the first.
+test "a reply to the next phrase stands alone, whatever was played to the one before" (seed: u64) {
+  var rng = random.new(seed)
+  model = plain.draw_chords(edit rng)
+  next_model = plain.draw_chords(edit rng).map(((start, pitch)) => (start, pitch + 1))
+  slips = rng.sample(model, rng.below(min(3, model.size)))
+  attempt = notes_of(
+    rng.sample(model + slips, rng.between(1, model.size + slips.size)).sorted(),
+    answers: 1,
+  )
+  start = plain.end_of(attempt) + plain.pick(edit rng, [2000, 5000, 20_000])
+  reply = notes_of(echo(next_model, start, rng.between(100, 400)), attempt.size, answers: 2)
+  expect cut(attempt + reply, model, next_model: next_model)
+    == cut(attempt, model) + ["{next_model.size}"]
+}
+
+test "so does one that begins on the note that the last reply lacked, but too late for it" {
+  attempt = notes_of(copy with_pause[..3], answers: 1)
+  reply = notes_of([(4350, 65), (4650, 60)], attempt.size, answers: 2)
+  expect cut(attempt + reply, with_pause, next_model: [(0, 65), (300, 60)]) == ["3", "2"]
 }
 
 test "a slow reply with an added note isn't cut before its last" {

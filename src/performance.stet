@@ -63,7 +63,22 @@ pub spec fn Performance.phrase_start(self, count: Int) -> Int {
 
 spec fn Performance.breaks_before(self, next: Int, first: Int) -> Bool {
   note = @notes.get(next) else return true
-  note.start >= @silent_from(next) + @rest(first, next)
+  has_moved_on = @notes.get(first)?.answers != note.answers and not @is_due_next(first, next)
+  note.start >= @silent_from(next) + if has_moved_on { 2000 } else { @rest(first, next) }
+}
+
+// By its pitch and the gap before it, note `next` could go on with a slow echo that began at
+// `first`.
+spec fn Performance.is_due_next(self, first: Int, next: Int) -> Bool {
+  @models.get(first) is some(some(model))
+    and model.notes.get(next - first) is some(due)
+    and model.notes.get(next - first - 1) is some(before_due)
+    and @notes.get(next) is some(played)
+    and @notes.get(next - 1) is some(before_played)
+    and played.start - before_played.start <= 5 * (due.start - before_due.start)
+    and any note in model.notes {
+      -40 <= note.start - due.start <= 40 and note.pitch % 12 == played.pitch % 12
+    }
 }
 
 // By `time`, the silence after the first `count` notes is long enough to end their last phrase.

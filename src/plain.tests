@@ -9,9 +9,18 @@ pub fn pick(edit rng: random.Rng, choices: [Int]) -> Int { choices[rng.below(cho
 // When all of these notes have ended.
 pub fn end_of(notes: [Note]) -> Int { notes.map(note => note.start + note.length).max() else 0 }
 
+fn could_go_on(reply: [Note], next: Note, model: [Note]) -> Bool {
+  if reply.size >= model.size { return false }
+  due = model[reply.size].start
+  chord = model.filter(note => (note.start - due).abs() <= 40)
+  chord.any(note => (next.pitch - note.pitch) % 12 == 0)
+    and next.start <= reply[reply.size - 1].start + 5 * (due - model[reply.size - 1].start)
+}
+
 // `taught` has the teacher's phrases, from phrase 1.
-fn rest_after(reply: [Note], taught: [List<Note>]) -> Int {
+fn rest_between(reply: [Note], next: Note, taught: [List<Note>]) -> Int {
   model = taught.get(reply[0].answers - 1) else return 2000
+  if next.answers > reply[0].answers and not could_go_on(reply, next, model) { return 2000 }
   last_chord = model.filter(note => model[model.size - 1].start - note.start <= 40)
   is_on_last_pitch = last_chord.any(note => (reply[reply.size - 1].pitch - note.pitch) % 12 == 0)
   if reply.size >= model.size and is_on_last_pitch { return 2000 }
@@ -22,7 +31,8 @@ fn rest_after(reply: [Note], taught: [List<Note>]) -> Int {
 pub fn phrases_in(notes: [Note], taught: [List<Note>] = []) -> List<List<Note>> {
   var phrases = List<List<Note>>()
   for i, note in notes {
-    if phrases.last() is some(open) and note.start < end_of(notes[..i]) + rest_after(open, taught) {
+    if phrases.last() is some(open)
+        and note.start < end_of(notes[..i]) + rest_between(open, note, taught) {
       phrases[phrases.size - 1].push(note)
     } else {
       phrases.push([note])
