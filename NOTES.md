@@ -28,6 +28,9 @@
 - A reply is unfinished until it has as many notes as the model and ends on a pitch of the model's
   last chord, in any octave. That chord is the notes that begin within 40 ms of the last. Till then
   it takes a silence of five times the model's longest gap to end it, or two seconds if that's longer.
+- But after two seconds of silence, a note that names a later phrase begins a new reply, unless the
+  unfinished one could go on with it. That is, it has a pitch of the model's next note or chord, in
+  any octave, and comes within five times the model's gap before that note.
 - A reply answers the phrase that its first note names. A lesson keeps the teacher's last 16.
 - A reply is marked at the tempo that most of its notes keep. So after a hesitation, the shorter
   side of it is late or early as a whole, unless another reading has no more mistakes.

@@ -100,7 +100,8 @@ really begin and end, from the playing alone.
   and so is that later phrases get through once it's given up.
 - A phrase's `note` lines have exactly the gaps, lengths, pitches and velocities that were played.
 - A faithful reply that begins a phrase isn't cut short, down to a quarter of the tempo, and two
-  seconds of silence after it end it. If the phrase before it hasn't ended, the two run together.
+  seconds of silence after it end it. That holds even if the teacher's next phrase comes meanwhile.
+  If the reply before it hasn't ended, by the rules in NOTES.md, the two run together.
 
 **Marks.** A faithful reply has the teacher's notes and no others, in any one octave, each within
 20 ms of a steady tempo that's no faster than the teacher's. Notes of different pitches may change

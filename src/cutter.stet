@@ -54,6 +54,15 @@ fn has_reached_end(reply: Phrase, model: Phrase) -> Bool {
   })
 }
 
+// Whether `note` has the pitch of the model's next note or chord, and comes soon enough to echo it.
+fn could_continue(reply: Phrase, note: Note, model: Phrase) -> Bool {
+  due = model.notes.get(reply.notes.size) else return false
+  gap = due.start - model.notes[reply.notes.size - 1].start
+  note.start - reply.last().start <= max_stretch * gap and model.notes.any(other => {
+    (other.start - due.start).abs() <= chord_spread and other.pitch % 12 == note.pitch % 12
+  })
+}
+
 fn rest_that_ends(open: Ending, models: Models) -> Int {
   :whole(reply) = open else return ending_rest
   answers = reply.notes[0].answers
@@ -115,12 +124,24 @@ pub fn Cutter.add(edit self, note: Note, models: Models) -> Ending? {
     }
   }
 
-  ended = @pass_time(note.start, models)
+  ended = @pass_time(note.start, models) else @move_on(note, models)
   @review_doubt(note, models)
   if @place(note) is some(fault) { @spoil(fault, models) }
   @silent_from = max(@silent_from, note.start + note.length)
   @last_answers = note.answers
   ended
+}
+
+// Ends an unfinished reply after the usual rest, if the pupil has gone on to another phrase. Having
+// heard one isn't enough to show that, since it may arrive in the middle of a slow reply.
+fn Cutter.move_on(edit self, note: Note, models: Models) -> Ending? {
+  some(:whole(reply)) = @open else return none
+  answers = reply.notes[0].answers
+  end = @silent_from + ending_rest
+  if note.answers == answers or note.start < end { return none }
+  if models.get(answers) is some(model) and could_continue(reply, note, model.value) { return none }
+  @ended_at = end
+  @open.take()
 }
 
 // Ends the doubt if the rest before `note` would have ended any reply that's in doubt.

@@ -21,14 +21,7 @@ pub proof fn a_faithful_reply_is_one_phrase(
   claim real.is_over(end, real.silent_from(end) + 2000)
 
   holds_together(real, first, model, reply, how, reply.notes.size)
-  ends_on_last_chord(model, reply, how)
-}
-
-proof fn ends_on_last_chord(model: Phrase, reply: Phrase, how: Echo) {
-  require grading.is_faithful(model, reply, how) and how.slow <= 4 * how.fast
-
-  spec echoed = model.notes[how.matching.source[reply.notes.size - 1]]
-  claim model.last().start - echoed.start <= 40 and echoed.pitch % 12 == reply.last().pitch % 12
+  keeps_its_place(model, reply, how, reply.notes.size - 1)
 }
 
 proof fn holds_together(
@@ -48,39 +41,64 @@ proof fn holds_together(
 
   if count > 1 {
     holds_together(real, first, model, reply, how, count - 1)
-    gaps_are_short(model, reply, how, count - 1)
+    follows_on(model, reply, how, count - 1)
   }
 }
 
-// If the gap before the pupil's note `j` were longer, no two neighbors in the model could be echoed
-// on its two sides. Then all the notes would be on one side.
-proof fn gaps_are_short(model: Phrase, reply: Phrase, how: Echo, j: Int) {
+// The pupil's note `j` comes after no longer a gap than the teacher's, slowed down, and has a pitch
+// of that note's chord.
+proof fn follows_on(model: Phrase, reply: Phrase, how: Echo, j: Int) {
   require grading.is_faithful(model, reply, how) and how.slow <= 4 * how.fast
   require 1 <= j < reply.notes.size
-  claim reply.notes[j].start - reply.notes[j - 1].start <= 4 * model.longest_gap() + 40
+  claim reply.notes[j].start - reply.notes[j - 1].start
+    <= 4 * (model.notes[j].start - model.notes[j - 1].start) + 40
+  claim is_in_chord(model, reply, how, j)
 
-  if reply.notes[j].start - reply.notes[j - 1].start > 4 * model.longest_gap() + 40 {
-    same_side(model, reply, how, j, how.matching.source[j - 1])
-    same_side(model, reply, how, j, how.matching.source[j])
-  }
+  keeps_its_place(model, reply, how, j - 1)
+  keeps_its_place(model, reply, how, j)
+  stay_near(
+    reply.notes[j - 1].start - how.start,
+    model.offset(j - 1),
+    reply.notes[j].start - how.start,
+    model.offset(j),
+    how.slow,
+    how.fast,
+  )
 }
 
-proof fn same_side(model: Phrase, reply: Phrase, how: Echo, j: Int, i: Int) {
-  require grading.is_faithful(model, reply, how) and how.slow <= 4 * how.fast
-  require 1 <= j < reply.notes.size and 0 <= i < model.notes.size
-  require reply.notes[j].start - reply.notes[j - 1].start > 4 * model.longest_gap() + 40
-  claim (how.matching.echo[i] < j) == (how.matching.echo[0] < j)
+spec fn is_in_chord(model: Phrase, reply: Phrase, how: Echo, j: Int) -> Bool {
+  how.matching.source.get(j) is some(i)
+    and model.notes.get(i) is some(echoed)
+    and model.notes.get(j) is some(due)
+    and reply.notes.get(j) is some(played)
+    and -40 <= echoed.start - due.start <= 40
+    and echoed.pitch % 12 == played.pitch % 12
+}
 
-  if i > 0 {
-    same_side(model, reply, how, j, i - 1)
-    stay_near(
-      reply.notes[how.matching.echo[i - 1]].start - how.start,
-      model.offset(i - 1),
-      reply.notes[how.matching.echo[i]].start - how.start,
-      model.offset(i),
-      how.slow,
-      how.fast,
-    )
+// Whichever notes have changed places, the pupil's note `j` comes when the teacher's note `j` is
+// due.
+proof fn keeps_its_place(model: Phrase, reply: Phrase, how: Echo, j: Int) {
+  require grading.is_faithful(model, reply, how) and 0 <= j < reply.notes.size
+  claim is_close(
+    reply.notes[j].start - how.start,
+    model.notes[j].start - model.notes[0].start,
+    how.slow,
+    how.fast,
+  )
+  claim is_in_chord(model, reply, how, j)
+
+  one_reaches(how.matching.echo, j)
+  one_reaches(how.matching.source, j)
+}
+
+// Of the first `j + 1` of some different indexes, one is at least `j`.
+proof fn one_reaches(indexes: [Int], j: Int) {
+  require 0 <= j < indexes.size and every index in indexes { index >= 0 }
+  require every i in 0..indexes.size, k in 0..i { indexes[k] != indexes[i] }
+  claim any i in 0..=j { indexes[i] >= j }
+
+  if every i in 0..=j { indexes[i] < j } {
+    pigeonhole_in_range(indexes[..j + 1], index => index, 0, j)
   }
 }
 
