@@ -95,9 +95,10 @@ really begin and end, from the playing alone.
 - However reports are delayed, reordered, repeated or lost, a phrase that's delivered or graded has
   exactly the notes of one that was played, from its first to its last. So no part of a phrase is
   graded, and nothing is graded against one.
-- So long as no note has been given up and no phrase is too long, phrases are passed on in order,
-  and none is dropped, skipped or repeated. How long a missing note is waited for is only tested,
-  and so is that later phrases get through once it's given up.
+- So long as the player keeps the seat, no note has been given up and no phrase is too long, phrases
+  are passed on in order, and none is dropped, skipped or repeated. One waits only for its notes and
+  a new report that its rest is over. How long a missing note is waited for is only tested, and so
+  is that later phrases get through once it's given up.
 - A phrase's `note` lines have exactly the gaps, lengths, pitches and velocities that were played.
 - A faithful reply that begins a phrase isn't cut short, down to a quarter of the tempo, and two
   seconds of silence after it end it. That holds even if the teacher's next phrase comes meanwhile.

@@ -42,6 +42,7 @@ pub fn Gatherer.receive(edit self, note: Note) {
   }
 
   claim @next == old @next and if (old self).is_patient() { @is_patient() }
+  claim @keeps_notes(old self)
   claim every real: Performance {
     if (old self).follows(real) and real.notes.get(note.number) == note { @follows(real) }
   }
@@ -54,6 +55,7 @@ pub fn Gatherer.receive(edit self, note: Note) {
 pub fn Gatherer.receive_quiet(edit self, quiet: Quiet) {
   claim if quiet.time >= ((old @latest_quiet)?.time else 0) { @latest_quiet == quiet }
   claim @next == old @next and if (old self).is_patient() { @is_patient() }
+  claim @keeps_notes(old self)
   claim every real: Performance {
     if (old self).follows(real) and real.was_quiet(quiet.count, quiet.time) { @follows(real) }
   }
@@ -70,7 +72,7 @@ pub fn Gatherer.receive_quiet(edit self, quiet: Quiet) {
 // Returns the numbers of the notes to ask for now. Call it only on hearing from the instrument, so
 // that a link that's down doesn't use up a note's chances.
 pub fn Gatherer.ask(edit self, now: Duration) -> List<Int> {
-  claim @next == old @next and @known() == (old self).known()
+  claim @next == old @next and @known() == (old self).known() and @keeps_notes(old self)
   claim every real: Performance {
     if (old self).follows(real) { @follows(real) }
   }
@@ -104,7 +106,7 @@ fn Gatherer.pop(edit self) -> Step? {
   }
 
   claim @latest_quiet == if result is some(:silence(_)) { none } else { old @latest_quiet }
-  claim @known() == (old self).known()
+  claim @known() == (old self).known() and @keeps_notes(old self)
   claim every real: Performance {
     if (old self).follows(real) {
       @follows(real) and match result {
@@ -135,7 +137,7 @@ fn Gatherer.pop(edit self) -> Step? {
 
 // Gives `cutter` all that's now in order, and returns the phrases that have ended.
 pub fn Gatherer.feed(edit self, edit cutter: Cutter, models: Models) -> List<Ending> {
-  claim @known() == (old self).known()
+  claim @known() == (old self).known() and @keeps_notes(old self)
 
   // Whichever notes are lost, what's called whole is all of a phrase that was really played.
   claim every real: Performance {
@@ -165,7 +167,7 @@ pub fn Gatherer.feed(edit self, edit cutter: Cutter, models: Models) -> List<End
 
   var endings = List<Ending>()
   while @pop() is some(step) {
-    invariant @known() == (old self).known() and @next >= old @next
+    invariant @known() == (old self).known() and @next >= old @next and @keeps_notes(old self)
     invariant @latest_quiet == old @latest_quiet
       or (@latest_quiet is none and (old @latest_quiet) is some(used) and used.count <= @next)
     invariant every real: Performance {
@@ -207,6 +209,23 @@ pub fn Gatherer.is_waiting(self) -> Bool { not @slots.is_empty() }
 
 // How many notes it knows to have been played.
 pub spec fn Gatherer.known(self) -> Int { @next + @slots.size }
+
+// The note has arrived, or has been given up.
+pub spec fn Gatherer.accounts_for(self, number: Int) -> Bool {
+  number < @next or @slots.get(number - @next) is some(:arrived(_))
+}
+
+// It holds no later report.
+pub spec fn Gatherer.is_news(self, quiet: Quiet) -> Bool {
+  quiet.time >= (@latest_quiet?.time else 0)
+}
+
+// It has forgotten no note since `before`.
+pub spec fn Gatherer.keeps_notes(self, before: Gatherer) -> Bool {
+  every number: Int {
+    if before.accounts_for(number) { @accounts_for(number) }
+  }
+}
 
 // All that it holds is true of what was really played.
 pub spec fn Gatherer.follows(self, real: Performance) -> Bool {

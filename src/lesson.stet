@@ -45,6 +45,28 @@ fn Seat.take_in(edit self, report: Report, models: Models) -> List<Ending> {
     }
   }
 
+  // No note is ignored, unless it's far ahead, and one waits only for those before it.
+  claim if report is :note(note) and note.number < old @gatherer.next + 1024 {
+    @gatherer.accounts_for(note.number)
+  }
+
+  claim @gatherer.keeps_notes(old @gatherer) and not @gatherer.accounts_for(@gatherer.next)
+
+  // Once a phrase's notes are in, a new report that its rest is over hands it on.
+  claim every real: Performance {
+    if (old self).follows(real)
+        and is_true_of(report, real)
+        and real.can_look_up(models, old @gatherer.next, @gatherer.known())
+        and (old @gatherer).is_clear(old @cutter)
+        and real.is_within_limits()
+        and report is :quiet(quiet)
+        and (old @gatherer).is_news(quiet)
+        and quiet.count == @gatherer.next
+        and real.is_over(quiet.count, quiet.time) {
+      @handed_on() == quiet.count
+    }
+  }
+
   match report {
     :note(note) => @gatherer.receive(note)
     :quiet(quiet) => @gatherer.receive_quiet(quiet)
