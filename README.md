@@ -113,9 +113,10 @@ places, as a chord's do.
   least nine tenths as long as the teacher's phrase, less 150 ms.
 - Each of the teacher's notes is marked missed or is paired with its own note of the right pitch,
   and the pupil's other notes are marked added. A note is marked early or late just when it's out
-  at the grade's tempo. Finding a fair pairing and tempo for a flawed reply is only tested.
-- The `grade` line has that verdict, and is followed by just those mistakes. The same lines are
-  queued for both players, if both have their seats.
+  at the grade's tempo, by more than the 50 to 200 ms given above. Finding a fair pairing and tempo
+  for a flawed reply is only tested.
+- The `grade` line has that verdict and tempo, and is followed by just those mistakes. The same
+  lines go to both players' queues, if both have their seats.
 - A reply is graded against the phrase that the pupil was sent under the number that it names.
   Grading sees only those two phrases, and can't read a clock or the network.
 

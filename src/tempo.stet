@@ -39,14 +39,20 @@ pub fn Tempo.due(self, model: Offset) -> Int {
 pub fn Tempo.lateness(self, point: Point) -> Int { point.reply - @due(point.model) }
 
 pub fn Tempo.tolerance(self) -> Int {
-  claim base_tolerance <= result <= max_tolerance
-  claim result * @model_span <= base_tolerance * max(@model_span, @reply_span)
+  // These are the numbers that players are promised, so they don't use the constants.
+  claim 50 <= result <= 200
+  claim result * @model_span <= 50 * max(@model_span, @reply_span)
+  claim result == 200 or (result + 1) * @model_span > 50 * @reply_span
 
   (base_tolerance * @reply_span / @model_span).clamp(base_tolerance, max_tolerance)
 }
 
 // 100 is the teacher's tempo, and 50 is half of it.
-pub fn Tempo.percent(self) -> Int { (100 * @model_span + @reply_span / 2) / @reply_span }
+pub fn Tempo.percent(self) -> Int {
+  claim 2 * (result * @reply_span - 100 * @model_span).abs() <= @reply_span
+
+  (100 * @model_span + @reply_span / 2) / @reply_span
+}
 
 // Less is better. It puts fewer notes out of time, then the rest closer, and then it's nearer to
 // the teacher's tempo.
