@@ -56,14 +56,6 @@ proof fn follows_on(model: Phrase, reply: Phrase, how: Echo, j: Int) {
 
   keeps_its_place(model, reply, how, j - 1)
   keeps_its_place(model, reply, how, j)
-  stay_near(
-    reply.notes[j - 1].start - how.start,
-    model.offset(j - 1),
-    reply.notes[j].start - how.start,
-    model.offset(j),
-    how.slow,
-    how.fast,
-  )
 }
 
 spec fn is_in_chord(model: Phrase, reply: Phrase, how: Echo, j: Int) -> Bool {
@@ -100,10 +92,4 @@ proof fn one_reaches(indexes: [Int], j: Int) {
   if every i in 0..=j { indexes[i] < j } {
     pigeonhole_in_range(indexes[..j + 1], index => index, 0, j)
   }
-}
-
-proof fn stay_near(a: Int, a_due: Int, b: Int, b_due: Int, slow: Int, fast: Int) {
-  require 1 <= fast <= slow <= 4 * fast and a_due <= b_due
-  require is_close(a, a_due, slow, fast) and is_close(b, b_due, slow, fast)
-  claim b_due - a_due - 40 <= b - a <= 4 * (b_due - a_due) + 40
 }
