@@ -3,16 +3,34 @@
 ## Open questions about the spec
 - **How slow may a reply be?** Grading takes any steady slower tempo. But a relay can't tell a very
   long rest from the end of a reply, so it's only sure to wait for a pupil who plays at a quarter of
-  the teacher's tempo or faster.
+  the teacher's tempo or faster, and misses no note. At a third of the tempo, one missed note can
+  leave a gap that ends the reply, and then each half gets a grade. Waiting longer would mend that,
+  but would hold back the marks of a pupil who has stopped.
+- **Is starting again a new reply?** Not until the first attempt has ended, by the rules below. So a
+  pupil who breaks off, and then plays the phrase faithfully, may be marked for the false start.
+  Ending a reply at two seconds before any note that isn't due would cut slow replies with a slip.
+- **How steady does a reply have to be?** Notes within 20 ms of a steady tempo are always correct.
+  Further out it depends, since a reply is marked at a tempo through two of its own notes: with some
+  notes 30 ms early and others 30 ms late, one may be marked. A tempo that split the difference would
+  pass those, but also a single note that's up to 100 ms out.
 - **Is a faster reply correct?** The spec only allows for a slower one. A reply whose tempo makes
   it shorter than the model by more than a tenth, and 50 ms besides, is called `rushed`. Its notes
   are marked at its own tempo.
 - **Can two notes be out of time?** Any two notes keep some steady tempo, so a reply to a phrase of
   two is correct however far apart they're played, unless it's rushed or they were exactly together.
+  So is a single chord that the teacher strummed in 16 ms and the pupil picks out over two seconds,
+  at a tempo of 1. A slowest tempo would mend both, but the spec gives none.
 - **Are a note's length and loudness graded?** The spec names missed, added, early and late notes,
   so they're delivered but not graded.
 - **What happens to a phrase whose lost notes never come?** It's neither delivered nor graded, and
   both players are told.
+- **How long may a lost note hold up a lesson?** Nothing says where its reply ended, so whole replies
+  after it are dropped too, even to later phrases, until the pupil takes a long enough rest. After a
+  phrase with a three-second note that's 15 seconds. Less would risk grading part of a reply.
+- **May the protocol change, to make joining again safer?** The relay's datagrams don't name their
+  ticket, and nothing marks a phrase's first note. So an instrument that joins again on the same port
+  can take old lines for new ones, and one that sends the rest of a phrase has that graded. README.md
+  tells instruments to do neither.
 
 ## Rules that must always hold
 1. I hear a phrase whole, and the gaps between its notes are exactly those that were played.
@@ -32,10 +50,11 @@
   unfinished one could go on with it. That is, it has a pitch of the model's next note or chord, in
   any octave, and comes within five times the model's gap before that note.
 - A reply answers the phrase that its first note names. A lesson keeps the teacher's last 16.
-- A reply is marked at the tempo that most of its notes keep. So after a hesitation, the shorter
-  side of it is late or early as a whole, unless another reading has no more mistakes.
+- A reply is marked at the tempo that most of its notes keep, of those through two of them. So after
+  a hesitation, the shorter side of it is late or early as a whole, unless another reading has no
+  more mistakes.
 - The notes of a chord may come in any order, even when they're early or late. A note that comes
-  after a later note or chord of the melody, or before an earlier one, is missed and added.
+  out of time after a later note or chord, or before an earlier one, is missed and added.
 - The whole reply has to be in one octave.
 - A missing note is asked for at most five times a second, and only when its instrument is heard
   from. It's given up after some 40 asks, which take at least eight seconds, and later phrases

@@ -58,7 +58,7 @@ datagram is the ticket, a space and one request, in at most 256 bytes. Repeating
 | `got COUNT` | The first COUNT numbered lines have arrived. |
 
 An instrument that joins again in the middle of a phrase has to leave out the rest of that phrase.
-It should use a new port too, or it may take lines that were already on their way for new ones.
+It has to use a new port too, or it may take lines that were already on their way for new ones.
 
 ### What the relay sends
 | Datagram | Meaning |
@@ -83,15 +83,16 @@ It should use a new port too, or it may take lines that were already on their wa
 | `dropped ROLE REASON` | both | A phrase was neither delivered nor graded, for `lost-notes`, `bad-times` or being `too-long`. |
 
 Two seconds of silence end a phrase, and an unfinished reply may be given longer. A note is on time
-within 50 ms, which stretches with a slower tempo up to 200 ms. NOTES.md has the finer rules.
+within 50 ms of the tempo that's found for the reply, and that stretches with a slower tempo up to
+200 ms. NOTES.md has the finer rules.
 
 ## What's proved
 The proofs start at a request that has been read and whose ticket has been checked. They stop at the
-lines that are queued for each player, and at whom each datagram is addressed to.
+lines that are handed to each player's queue, and at which lesson each datagram's addressee is in.
 
-**Phrases.** These suppose that an instrument reports truly, as the protocol says, and that the
-teacher's phrase that a reply names is among the last 16. src/performance.stet says where phrases
-really begin and end, from the playing alone.
+**Phrases.** These suppose that an instrument reports truly, as the protocol says, that a pupil's
+notes never go back to naming an earlier phrase, and that the one named is among the last 16.
+src/performance.stet says where phrases really begin and end, from the playing alone.
 - However reports are delayed, reordered, repeated or lost, a phrase that's delivered or graded has
   exactly the notes of one that was played, from its first to its last. So no part of a phrase is
   graded, and nothing is graded against one.
@@ -129,9 +130,11 @@ places, as a chord's do.
   isn't covered, and `error full` does show that other lessons have the seats.
 
 The rest is only tested: reading and writing datagrams as text, tickets, that a valid request is
-accepted, asking again for notes, sending lines again until they're confirmed, the seat quotas, and
-when a seat is freed. Drawn lessons run side by side through the whole relay, on links that are bad
-in both directions, and each player's lines are compared with a plain account of the playing.
+accepted, asking again for notes, that a queue's lines go to its own player and are sent until
+they're confirmed, the seat quotas, and when a seat is freed. Drawn lessons run side by side through
+the whole relay, on links that are bad in both directions, and each player's lines are compared with
+a plain account of the playing. Drawn replies with missed notes, hesitations and chords out of time
+get no more mistakes than were made.
 
 Indexes and arithmetic that the compiler doesn't prove are checked at run time, where a failure
 drops just that datagram. The proofs speak of the calls that don't fail so. They also take it that
