@@ -180,7 +180,11 @@ fn Player.send_note(edit self, index: Int) -> List<Text> { @say(note_request(@pl
 
 // Plays a tune. The link loses the notes whose numbers are in `lost`.
 fn Player.play(edit self, tune: Tune, answers: Int = 0, lost: [Int] = []) {
-  for note in notes_of(tune, @played.size, answers) {
+  @play_notes(notes_of(tune, @played.size, answers), lost)
+}
+
+fn Player.play_notes(edit self, notes: [Note], lost: [Int] = []) {
+  for note in notes {
     @played.push(note)
     if not lost.has(note.number) { _ = @send_note(note.number) }
   }
@@ -351,6 +355,79 @@ test "a reply with a lost note isn't graded, and the pupil can try again" {
     pupil.play(echo(son, 20_000), answers: 1)
     _ = pupil.rest()
     expect pupil.news() == ["grade 1 correct 100 0 0"]
+  })
+}
+
+const short: Tune = [(0, 62), (300, 64), (600, 66), (900, 67)]
+
+// A phrase with a three-second note, so that a slow reply to it may have a long rest.
+fn held_notes(starts: [Int] = [0, 500, 1000, 4100, 4600], answers: Int = 0) -> List<Note> {
+  var notes = notes_of(List.filled_by(5, i => (starts[i], [67, 71, 74, 72, 71][i])), 0, answers)
+  for i, length in [400, 400, 3000, 400, 2000] { notes[i].length = length }
+  notes
+}
+
+fn lesson_on_held() -> (Player, Player) {
+  var (teacher, pupil) = lesson_of_two()
+  teacher.play_notes(held_notes())
+  _ = teacher.rest(4000)
+  expect teacher.news() == ["taught 1 5"] and pupil.news().size == 6
+  (teacher, pupil)
+}
+
+// Plays a reply to that phrase, and reports its silences until its note 1 is given up.
+fn Player.play_and_lose(edit self, notes: [Note]) {
+  for note in notes {
+    @play_notes([note], lost: [1])
+    _ = @rest(note.length)
+  }
+
+  for beat in 0..45 {
+    wait(250ms)
+    _ = @rest(2000 + 100 * beat)
+  }
+}
+
+fn teach(edit teacher: Player, edit pupil: Player, tune: Tune, number: Int) {
+  teacher.play(echo(tune, 10_000 * number))
+  _ = teacher.rest()
+  expect teacher.news() == ["taught {number} {tune.size}"]
+  expect pupil.news() == ["phrase {number} {tune.size}"] + note_lines(tune)
+}
+
+test "after a lost note, replies to later phrases are graded unless they could be more of it" {
+  with_server(() => {
+    var (teacher, pupil) = lesson_on_held()
+    dropped: List<Text> = ["dropped pupil lost-notes"]
+    pupil.play_and_lose(held_notes(answers: 1))
+    expect teacher.news() == dropped and pupil.news() == dropped
+
+    opening = each(62, 60)  // A 60 could be the held phrase's 72, played slowly.
+    for number in 2..=7 {
+      tune = if number == 2 { [(0, opening)] + copy short[1..] } else { short }
+      teach(edit teacher, edit pupil, tune, number)
+      pupil.play(echo(tune, plain.end_of(pupil.played) + 8000), answers: number)
+      _ = pupil.rest()
+      if tune[0].1 == 60 {
+        expect teacher.news() == dropped and pupil.news() == dropped
+      } else {
+        grade: List<Text> = ["grade {number} correct 100 0 0"]
+        expect pupil.news() == grade
+        expect teacher.news() == ["reply {number} 4"] + note_lines(tune) + grade
+      }
+    }
+  })
+}
+
+test "the end of a slow reply with a lost note isn't graded, though it names the next phrase" {
+  with_server(() => {
+    var (teacher, pupil) = lesson_on_held()
+    teach(edit teacher, edit pupil, short, 2)
+    var notes = held_notes([0, 1000, 2000, 8200, 9200], answers: 1)
+    for edit note in notes[3..] { note.answers = 2 }
+    pupil.play_and_lose(notes)
+    dropped: List<Text> = ["dropped pupil lost-notes", "dropped pupil lost-notes"]
+    expect teacher.news() == dropped and pupil.news() == dropped
   })
 }
 
