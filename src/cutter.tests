@@ -1,5 +1,5 @@
 import random
-import ./music { Tune, echo, notes_of, phrase_of, son }
+import ./music { Tune, echo, notes_of, phrase_of, son, whole_of }
 import ./plain
 
 // Describes each phrase by its number of notes. The notes at the indexes in `lost` never come.
@@ -124,6 +124,54 @@ test "a lost first note may have answered an earlier phrase than the notes after
   notes = notes_of([(4000, 64), (4600, 65)], first_number: 1, answers: 2)
   endings = notes.map(note => cutter.add(note, models)) + [cutter.pass_time(1 << 40, models)]
   expect endings.all(ending => ending is not some(:whole(_)))
+}
+
+// The teacher's phrases have long notes and chords. The pupil goes on to later ones often, and may
+// skip one, after rests on either side of those that matter.
+fn draw_lossy(edit rng: random.Rng) -> plain.Lossy {
+  var taught = List<List<Note>>(), notes = List<Note>(), start = 0, answers = 0
+  for _ in 0..8 {
+    var tune: Tune = [], at = 0
+    for _ in 0..rng.between(1, 5) {
+      tune.push((at, plain.pick(edit rng, [60, 62, 64, 65, 67, 72])))
+      at += plain.pick(edit rng, [0, 40, 41, 300, 430, 1000, 3000])
+    }
+
+    taught.push(notes_of(tune))
+  }
+
+  for number in 0..rng.between(2, 16) {
+    answers = min(taught.size, answers + plain.pick(edit rng, [0, 0, 0, 1, 1, 2]))
+    notes.append(notes_of([(start, plain.pick(edit rng, [48, 62, 64, 65, 67]))], number, answers))
+    start += plain.pick(edit rng, [0, 300, 2149, 2150, 2151, 5000, 5001, 15_000, 15_001, 15_150])
+  }
+
+  plain.Lossy { notes, lost: List.filled_by(rng.between(1, 3), _ => rng.below(notes.size)), taught }
+}
+
+test "whichever notes are lost, just the replies that might be part of theirs are dropped" (
+  seed: u64,
+) {
+  var rng = random.new(seed)
+  for _ in 0..50 {
+    lossy = draw_lossy(edit rng)
+    var cutter = Cutter(), models = Models(), endings = List<Ending?>()
+    for model in lossy.taught { models.add(whole_of(model)) }
+    for note in lossy.notes {
+      if lossy.lost.has(note.number) {
+        cutter.lose(note.start + note.length, models)
+      } else {
+        endings.push(cutter.add(note, models))
+      }
+    }
+
+    endings.push(cutter.pass_time(1 << 40, models))
+    passed = endings.filter_map(ending => {
+      if ending is some(:whole(whole)) { copy whole.notes } else { none }
+    })
+
+    expect passed == lossy.phrases()
+  }
 }
 
 test "a clock that goes backward spoils its phrase" {

@@ -24,6 +24,10 @@ fn rest_between(reply: [Note], next: Note, taught: [List<Note>]) -> Int {
   last_chord = model.filter(note => model[model.size - 1].start - note.start <= 40)
   is_on_last_pitch = last_chord.any(note => (reply[reply.size - 1].pitch - note.pitch) % 12 == 0)
   if reply.size >= model.size and is_on_last_pitch { return 2000 }
+  longest_rest(model)
+}
+
+fn longest_rest(model: [Note]) -> Int {
   gaps = List.filled_by(model.size - 1, i => model[i + 1].start - model[i].start)
   max(2000, 5 * (gaps.max() else 0))
 }
@@ -40,6 +44,73 @@ pub fn phrases_in(notes: [Note], taught: [List<Note>] = []) -> List<List<Note>> 
   }
 
   phrases
+}
+
+// Playing in which the notes numbered in `lost` never come. It's known when each of those ended,
+// but not when it began, so one that begins a phrase spoils the one before it too.
+pub data Lossy { notes: List<Note>, lost: List<Int>, taught: List<List<Note>> }
+
+// The first note that's spoiled, and the first that was lost.
+data Loss { from: Int, gone: Int }
+
+// The phrase that a note named, or those that it might have if it's lost.
+fn Lossy.might_name(self, number: Int) -> List<Int> {
+  arrived = @notes.filter(note => not @lost.has(note.number))
+  first = arrived.last_where(note => note.number <= number)?.answers else 0
+  last = arrived.first_where(note => note.number >= number)?.answers else first
+  List.filled_by(last - first + 1, i => first + i)
+}
+
+fn could_go_on_anywhere(before: Note, next: Note, model: [Note]) -> Bool {
+  for i in 1..model.size {
+    chord = model.filter(note => (note.start - model[i].start).abs() <= 40)
+    if chord.any(note => (next.pitch - note.pitch) % 12 == 0)
+        and next.start <= before.start + 5 * (model[i].start - model[i - 1].start) {
+      return true
+    }
+  }
+
+  false
+}
+
+fn Lossy.has_gone_on(self, loss: Loss, next: Note) -> Bool {
+  before = @notes[next.number - 1]
+  answered = @might_name(loss.from)
+    + @notes[loss.gone..next.number].flat_map(note => @might_name(note.number))
+  next.start >= end_of(@notes[..next.number]) + 2000
+    and not @lost.has(before.number)
+    and before.answers < next.answers
+    and not answered.any(number => {
+      @taught.get(number - 1) is some(model) and could_go_on_anywhere(before, next, model)
+    })
+}
+
+fn Lossy.has_rested(self, loss: Loss, next: Note) -> Bool {
+  var rest = 2000
+  for i, model in @taught {
+    is_heard_since = @might_name(loss.gone)[0] <= i + 1 <= next.answers
+    if is_heard_since or @might_name(loss.from).has(i + 1) { rest = max(rest, longest_rest(model)) }
+  }
+
+  next.start >= end_of(@notes[..next.number]) + rest
+}
+
+// The phrases that get through.
+pub fn Lossy.phrases(self) -> List<List<Note>> {
+  var kept = List<List<Note>>(), latest: Loss? = none
+  for phrase in phrases_in(@notes, @taught) {
+    first = phrase[0]
+    if latest is some(loss) {
+      if @lost.has(first.number) { continue }
+      if not @has_gone_on(loss, first) and not @has_rested(loss, first) { continue }
+    }
+
+    gone = @lost.filter(number => first.number <= number <= first.number + phrase.size).min()
+    latest = gone.map(number => Loss { from: first.number, gone: number })
+    if latest is none { kept.push(phrase) }
+  }
+
+  kept
 }
 
 // Notes on a few pitches, with chords, held notes and rests on either side of those that end a
