@@ -24,9 +24,6 @@
   so they're delivered but not graded.
 - **What happens to a phrase whose lost notes never come?** It's neither delivered nor graded, and
   both players are told.
-- **How long may a lost note hold up a lesson?** Nothing says where its reply ended, so whole replies
-  after it are dropped too, even to later phrases, until the pupil takes a long enough rest. After a
-  phrase with a three-second note that's 15 seconds. Less would risk grading part of a reply.
 - **May the protocol change, to make joining again safer?** The relay's datagrams don't name their
   ticket, and nothing marks a phrase's first note. So an instrument that joins again on the same port
   can take old lines for new ones, and one that sends the rest of a phrase has that graded. README.md
@@ -36,11 +33,13 @@
 1. I hear a phrase whole, and the gaps between its notes are exactly those that were played.
 2. Network delay never counts against me. My marks depend only on what my teacher and I played.
 3. If I echo the phrase faithfully at a steady slower tempo, in any octave, I'm marked correct.
-4. A phrase with lost notes is never graded, and nothing is graded against one.
+4. No part of a phrase with lost notes is ever graded, and nothing is graded against one.
 5. I'm never told that I was correct when I missed a note, added one or was out of time.
 6. My teacher and I see the same marks.
 7. Nobody without our lesson's code can hear it or play into it, and the code doesn't make anyone
    the teacher.
+8. After a lost note, my whole reply to a later phrase is graded whenever the rule below says that
+   it's new.
 
 ## Other rules
 - A reply is unfinished until it has as many notes as the model and ends on a pitch of the model's
@@ -61,7 +60,17 @@
   wait till then.
 - A lost note spoils each phrase that it might belong to, so one that's lost between two phrases
   may spoil both. What follows is dropped too, until a rest that would end an unfinished reply to
-  any phrase that the lost note might have answered.
+  any phrase that the lost note might have answered, or until a note is new by the next rule.
+- After spoiled notes, whatever spoiled them, a note begins a new reply if all of these hold:
+  - It follows two seconds that are known to have been silent. A lost note is taken to have sounded
+    until the earliest `quiet` that counts it.
+  - The note just before it arrived, and named an earlier phrase than it does.
+  - It couldn't go on with any phrase that the spoiled notes might have answered. It could if any
+    note of such a phrase, or that note's chord, has its pitch in some octave, and it comes within
+    five times the gap before that note.
+- The spoiled notes might have answered the phrase of the reply that was in progress, and any that's
+  named from then on. A lost note might have named any from the one that was named before it, or
+  from the first if there's none, to the one that's named after it.
 - A phrase has at most 512 notes, which begin within an hour. A note lasts at most ten minutes, and
   a time or a count is at most 2^48.
 - A ticket works from one address, for one seat, and has to join within 20 seconds. A ticket that's

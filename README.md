@@ -84,7 +84,13 @@ It has to use a new port too, or it may take lines that were already on their wa
 
 Two seconds of silence end a phrase, and an unfinished reply may be given longer. A note is on time
 within 50 ms of the tempo that's found for the reply, and that stretches with a slower tempo up to
-200 ms. NOTES.md has the finer rules.
+200 ms.
+
+After a lost note, and until the pupil takes a long rest, a whole reply may still be dropped if it's
+next to a lost note, follows less than two seconds of known silence, names no later phrase than the
+note before it, or begins on a note that could be more of a spoiled reply, played slowly.
+
+NOTES.md has the finer rules.
 
 ## What's proved
 The proofs start at a request that has been read and whose ticket has been checked. They stop at the
@@ -99,7 +105,7 @@ src/performance.stet says where phrases really begin and end, from the playing a
 - So long as the player keeps the seat, no note has been given up and no phrase is too long, phrases
   are passed on in order, and none is dropped, skipped or repeated. One waits only for its notes and
   a new report that its rest is over. How long a missing note is waited for is only tested, and so
-  is that later phrases get through once it's given up.
+  is which later phrases get through once it's given up.
 - A phrase's `note` lines have exactly the gaps, lengths, pitches and velocities that were played.
 - A faithful reply that begins a phrase isn't cut short, down to a quarter of the tempo, and two
   seconds of silence after it end it. That holds even if the teacher's next phrase comes meanwhile.
@@ -133,8 +139,8 @@ The rest is only tested: reading and writing datagrams as text, tickets, that a 
 accepted, asking again for notes, that a queue's lines go to its own player and are sent until
 they're confirmed, the seat quotas, and when a seat is freed. Drawn lessons run side by side through
 the whole relay, on links that are bad in both directions, and each player's lines are compared with
-a plain account of the playing. Drawn replies with missed notes, hesitations and chords out of time
-get no more mistakes than were made.
+a plain account of the playing. So are the replies that get through when drawn notes are lost. Drawn
+replies with missed notes, hesitations and chords out of time get no more mistakes than were made.
 
 Indexes and arithmetic that the compiler doesn't prove are checked at run time, where a failure
 drops just that datagram. The proofs speak of the calls that don't fail so. They also take it that

@@ -3,28 +3,31 @@
 import ./models { Models }
 import ./performance { Performance }
 import ./phrase { Count, Fault, Note, Phrase, Time }
+import ./reach { Reach }
 
 // This much silence ends a phrase, unless it's an unfinished reply.
 pub const ending_rest = 2000
 
 // A reply at a quarter of the tempo has gaps four times as long. The fifth is for its wobble.
-const max_stretch = 5
+pub const max_stretch = 5
 
 // Notes that are each 20 ms out can change places if they're this close.
-const chord_spread = 40
+pub const chord_spread = 40
 
 pub type Ending = whole(Phrase) | spoiled(Fault)
 
 // A lost note may have been part of a slow reply, so the notes after it are spoiled too, until a
-// `rest` that would have ended any such reply.
-data Doubt { fault: Fault, rest: Int }
+// `rest` that would have ended any such reply, or the pupil goes on to a later phrase with a note
+// that's out of `reach` of them all.
+data Doubt { fault: Fault, rest: Int, reach: Reach }
 
 pub type Cutter {
   open: Ending? = none,  // what the phrase in progress would be if it ended now
   doubt: Doubt? = none,
-  silent_from: Int = 0,     // when all the notes so far had ended, at the latest
-  ended_at: Int = 0,        // when the previous phrase was found to be over
-  last_answers: Count = 0,  // the model that was named by the latest note to arrive
+  silent_from: Int = 0,      // when all the notes so far had ended, at the latest
+  ended_at: Int = 0,         // when the previous phrase was found to be over
+  last_answers: Count = 0,   // the model that was named by the latest note to arrive
+  last_start: Time? = none,  // when the latest note began, unless it was lost
 }
 
 pub fn Cutter.new() -> Cutter { Cutter {} }
@@ -103,9 +106,14 @@ pub fn Cutter.pass_time(edit self, time: Time, models: Models) -> Ending? {
 }
 
 fn Cutter.spoil(edit self, fault: Fault, models: Models) {
-  var rest = @doubt?.rest else ending_rest
-  if @open is some(:whole(reply)) { rest = longest_rest(models, reply.notes[0].answers) }
-  @doubt = Doubt { fault, rest }
+  var rest = @doubt?.rest else ending_rest, reach = @doubt?.reach else Reach()
+  if @open is some(:whole(reply)) {
+    answers = reply.notes[0].answers
+    rest = longest_rest(models, answers)
+    reach.add_among(models, answers, answers)
+  }
+
+  @doubt = Doubt { fault, rest, reach }
   @open = :spoiled(fault)
 }
 
@@ -127,8 +135,10 @@ pub fn Cutter.add(edit self, note: Note, models: Models) -> Ending? {
   ended = @pass_time(note.start, models) else @move_on(note, models)
   @review_doubt(note, models)
   if @place(note) is some(fault) { @spoil(fault, models) }
+  @widen_doubt(note, models)
   @silent_from = max(@silent_from, note.start + note.length)
   @last_answers = note.answers
+  @last_start = note.start
   ended
 }
 
@@ -144,7 +154,7 @@ fn Cutter.move_on(edit self, note: Note, models: Models) -> Ending? {
   @open.take()
 }
 
-// Ends the doubt if the rest before `note` would have ended any reply that's in doubt.
+// Ends the doubt if any reply that's in doubt would have ended before `note`.
 fn Cutter.review_doubt(edit self, note: Note, models: Models) {
   claim identical(self, Cutter { ..old self, doubt: @doubt })
   claim if (old @doubt) is none { @doubt is none }
@@ -162,11 +172,31 @@ fn Cutter.review_doubt(edit self, note: Note, models: Models) {
   }
 
   doubt = @doubt else return
+  if @has_gone_on(note, doubt) {
+    @doubt = none
+    return
+  }
 
   // A lost note may have begun a reply to any model that the pupil has heard since the last note.
   heard_from = min(@last_answers, note.answers)
   rest = max(doubt.rest, longest_rest_among(models, heard_from, note.answers))
   @doubt = if note.start < @silent_from + rest { Doubt { ..doubt, rest } } else { none }
+}
+
+// As in `move_on`, but for spoiled notes, where it isn't known which note was due.
+fn Cutter.has_gone_on(self, note: Note, doubt: Doubt) -> Bool {
+  last_start = @last_start else return false
+  note.start >= @silent_from + ending_rest
+    and @last_answers < note.answers
+    and not doubt.reach.allows(note.pitch, note.start - last_start)
+}
+
+// A spoiled note might have answered the model that it names, and lost ones just before it any that
+// the pupil has heard since the last to arrive.
+fn Cutter.widen_doubt(edit self, note: Note, models: Models) {
+  edit doubt = @doubt else return
+  heard_from = if @last_start is none { min(@last_answers, note.answers) } else { note.answers }
+  doubt.reach.add_among(models, heard_from, note.answers)
 }
 
 // Puts the note in the open phrase or begins one with it, or else says what's wrong.
@@ -192,6 +222,7 @@ pub fn Cutter.lose(edit self, ended_by: Time, models: Models) {
 
   @spoil(:lost_notes, models)
   @silent_from = max(@silent_from, ended_by)
+  @last_start = none
 }
 
 pub fn Cutter.is_in_phrase(self) -> Bool { @open is not none }
@@ -206,14 +237,25 @@ pub spec fn Cutter.follows(self, real: Performance, count: Int) -> Bool {
     and (every i in count..real.notes.size {
       @last_answers <= real.notes[i].answers and @ended_at <= real.notes[i].start
     })
+    and (if @last_start is some(start) {
+      real.notes.get(count - 1) is some(last)
+        and last.start == start
+        and last.answers == @last_answers
+    })
     and match @doubt {
-      // The doubt's rest covers the real phrase's, or will at the next note, if its first was lost.
+      // The doubt covers the real phrase, or will at the next note, if its first was lost.
       some(doubt) => count > 0
         and @open is not some(:whole(_))
         and @silent_from >= real.silent_from(count)
         and (doubt.rest >= real.longest_rest(first) or @last_answers <= real.notes[first].answers)
+        and (doubt.covers(real, first)
+          or (@last_start is none and @last_answers <= real.notes[first].answers))
       none => @is_exact(real, count)
     }
+}
+
+spec fn Doubt.covers(self, real: Performance, first: Int) -> Bool {
+  if real.models.get(first) is some(some(model)) { @reach.covers(model) }
 }
 
 spec fn Cutter.is_exact(self, real: Performance, count: Int) -> Bool {

@@ -126,6 +126,37 @@ test "a lost first note may have answered an earlier phrase than the notes after
   expect endings.all(ending => ending is not some(:whole(_)))
 }
 
+// A reply to phrase 1 whose second note is lost, and then one note that names `answers`. Returns
+// whether that note is a whole reply.
+fn is_new_after_loss(start: Int, pitch: Int, answers: Int = 2, ended_by: Int = 450) -> Bool {
+  var cutter = Cutter(), models = Models()
+  models.add(phrase_of(with_pause))
+  notes = notes_of([(0, 60), (300, 62), (2200, 64)], answers: 1)
+  _ = cutter.add(notes[0], models)
+  cutter.lose(ended_by, models)
+  _ = cutter.add(notes[2], models)
+  for _ in 2..=answers { models.add(phrase_of(son)) }
+  _ = cutter.add(notes_of([(start, pitch)], 3, answers)[0], models)
+  cutter.pass_time(1 << 40, models) is some(:whole(_))
+}
+
+test "the silence before a new reply has to be known, though a lost note may have been held" {
+  expect is_new_after_loss(5000, 67, ended_by: 3000)
+  expect not is_new_after_loss(5000, 67, ended_by: 3001)
+}
+
+test "a spoiled reply could go on just as before, once the lesson has forgotten its phrase" {
+  answers = each(2, 20)
+  expect not is_new_after_loss(11_700, 76, answers)
+  expect is_new_after_loss(11_701, 76, answers) and is_new_after_loss(5000, 67, answers)
+}
+
+test "going on to the next phrase ends a reply with bad times too" {
+  attempt = notes_of([(500, 60), (400, 62)], answers: 1)
+  reply = notes_of(echo(son, 2650), attempt.size, answers: 2)
+  expect cut(attempt + reply, with_pause, next_model: son) == ["bad-times", "9"]
+}
+
 // The teacher's phrases have long notes and chords. The pupil goes on to later ones often, and may
 // skip one, after rests on either side of those that matter.
 fn draw_lossy(edit rng: random.Rng) -> plain.Lossy {
