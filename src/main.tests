@@ -306,6 +306,41 @@ test "a faithful reply at half the tempo is correct, with its long rest and an o
   })
 }
 
+// The marks that both players get, when the pitches 60, 64 and 67 are played at these times.
+fn expect_chord_marks(taught: [Int], played: [Int], marks: List<Text>) {
+  with_server(() => {
+    var (teacher, pupil) =
+      lesson_on(List.filled_by(taught.size, i => (taught[i], 60 + [0, 4, 7][i])))
+    reply: Tune = List.filled_by(played.size, i => (played[i], 60 + [0, 4, 7][i]))
+    pupil.play(reply, answers: 1)
+    _ = pupil.rest()
+    expect pupil.news() == marks
+    expect teacher.news() == ["reply 1 {reply.size}"] + note_lines(reply) + marks
+  })
+}
+
+test "a chord with one note far behind isn't correct" {
+  expect_chord_marks([0, 10, 20], [0, 10, 420], ["grade 1 mistakes 100 0 1", "late 2 67 400"])
+}
+
+test "a chord that's picked apart isn't correct" {
+  marks: List<Text> = ["grade 1 mistakes 100 0 2", "late 1 64 690", "late 2 67 1380"]
+  expect_chord_marks([0, 10, 20], [0, 700, 1400], marks)
+}
+
+test "a chord is correct at a quarter of the tempo, or within 20 ms of it" {
+  gap = each(80, 100)
+  expect_chord_marks([0, 20, 40], [0, gap, 2 * gap], ["grade 1 correct 25 0 0"])
+}
+
+test "two notes within 100 ms are a chord" {
+  expect_chord_marks([0, 100], [0, 1500], ["grade 1 mistakes 100 0 1", "late 1 64 1400"])
+}
+
+test "two notes that are further apart have no slowest tempo" {
+  expect_chord_marks([0, 101], [0, 1500], ["grade 1 correct 7 0 0"])
+}
+
 test "a delayed reply is graded against the phrase that the pupil heard" {
   with_server(() => {
     var (teacher, pupil) = lesson_on(son)
