@@ -1,6 +1,6 @@
 // Grades a reply against the teacher's phrase. It tries a few tempos, and keeps the reading that
 // gives the pupil the fewest mistakes, or of two such, the closer fit.
-part faithful, unhurried
+part faithful, unhurried, unscattered
 
 import ./marks { Alignment, Grade }
 import ./pairing { Matching }
@@ -18,6 +18,11 @@ pub fn grade(model: Phrase, reply: Phrase) -> Grade uses nothing {
   claim if result.verdict() == :correct { not marks.is_rushed(model, result.tempo) }
   claim every matching: Matching {
     if keeps_overall_tempo(model, reply, matching) { result.verdict() == :correct }
+  }
+
+  // One chord is never marked at less than a quarter of the tempo.
+  claim if model.last().start - model.notes[0].start <= 100 {
+    result.tempo.reply_span <= 4 * result.tempo.model_span and result.tempo.percent() >= 25
   }
 
   first_reading = read_as_faithful(model, reply)

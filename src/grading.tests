@@ -205,6 +205,58 @@ test "a single note or chord can be echoed" {
   expect mistakes([(0, 60), (0, 64)], [(500, 60), (900, 64)]) == ["late 1"]
 }
 
+// From 2 to 6 notes, in order and all within 100 ms. A pitch may be doubled, as on two strings.
+fn random_chord(edit rng: random.Rng) -> Tune {
+  span = plain.pick(edit rng, [0, 1, 20, rng.below(100), 100])
+  starts = [0, span] + List.filled_by(rng.below(5), _ => rng.between(0, span))
+  pitches = rng.sample([55, 59, 62, 62, 64, 67, 71], starts.size)
+  List.filled_by(starts.size, i => (starts.sorted()[i], pitches[i]))
+}
+
+test "a chord that's spread out more slowly than a quarter of the tempo isn't correct" (seed: u64) {
+  var rng = random.new(seed)
+  for _ in 0..20 {
+    model = random_chord(edit rng)
+    var reply = echo(model, 0, percent: 400), delay = 0
+    for edit note in reply[1..] {
+      delay += plain.pick(edit rng, [51, rng.between(51, 200), rng.between(51, 1500)])
+      note.0 += delay
+    }
+
+    expect graded(model, reply).verdict() == :mistakes
+  }
+}
+
+test "a chord's notes are at worst early or late, whenever and in whatever order they come" (
+  seed: u64,
+) {
+  var rng = random.new(seed)
+  for _ in 0..20 {
+    model = random_chord(edit rng)
+    spread = plain.pick(edit rng, [100, 500, 3000])
+    reply = model.map(((_, pitch)) => (rng.below(spread), pitch)).sorted()
+    outcome = graded(model, reply)
+    expect outcome.tempo.percent() >= 25 and outcome.mistake_count() < model.size
+    expect outcome.added.is_empty() and not outcome.marks.has(:missed)
+  }
+}
+
+test "a faithful chord is correct down to a quarter of the tempo, and one stray is one mistake" (
+  seed: u64,
+  octaves: Octaves,
+) {
+  var rng = random.new(seed)
+  for _ in 0..20 {
+    model = random_chord(edit rng)
+    percent = plain.pick(edit rng, [100, rng.between(100, 400), 400])
+    var reply = plain.draw_echo(edit rng, model, percent, octaves)
+    expect graded(model, reply).verdict() == :correct
+
+    reply[rng.below(reply.size)].0 += plain.pick(edit rng, [-1, 1]) * rng.between(1300, 2000)
+    expect graded(model, reply.sorted()).mistake_count() == 1
+  }
+}
+
 type Step = Int where 0 <= it <= 3000
 type Pitch = Int where 58 <= it <= 62
 
