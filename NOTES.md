@@ -1,6 +1,10 @@
 # Notes
 
 ## Open questions about the spec
+- **Should one chord have a narrower tolerance?** It has the usual one, which is 200 ms at a quarter
+  of the tempo. So a loose chord can pass if two of its notes show that tempo: against a strum at 0,
+  10 and 20 ms, a reply at 0, 40 and 270 is correct, though one at 0, 200 and 400 isn't. A correct
+  reply can last 400 ms more than four times the strum. A fixed 50 ms would be stricter.
 - **How slow may a reply be?** Grading takes any steady slower tempo. But a relay can't tell a very
   long rest from the end of a reply, so it's only sure to wait for a pupil who plays at a quarter of
   the teacher's tempo or faster, and misses no note. At a third of the tempo, one missed note can
@@ -16,10 +20,6 @@
 - **Is a faster reply correct?** The spec only allows for a slower one. A reply whose tempo makes
   it shorter than the model by more than a tenth, and 50 ms besides, is called `rushed`. Its notes
   are marked at its own tempo.
-- **Can two notes be out of time?** Any two notes keep some steady tempo, so a reply to a phrase of
-  two is correct however far apart they're played, unless it's rushed or they were exactly together.
-  So is a single chord that the teacher strummed in 16 ms and the pupil picks out over two seconds,
-  at a tempo of 1. A slowest tempo would mend both, but the spec gives none.
 - **Are a note's length and loudness graded?** The spec names missed, added, early and late notes,
   so they're delivered but not graded.
 - **What happens to a phrase whose lost notes never come?** It's neither delivered nor graded, and
@@ -32,9 +32,11 @@
 ## Rules that must always hold
 1. I hear a phrase whole, and the gaps between its notes are exactly those that were played.
 2. Network delay never counts against me. My marks depend only on what my teacher and I played.
-3. If I echo the phrase faithfully at a steady slower tempo, in any octave, I'm marked correct.
+3. If I echo the phrase faithfully at a steady slower tempo, in any octave, I'm marked correct. For
+   a phrase that's one chord, that holds down to a quarter of the tempo.
 4. No part of a phrase with lost notes is ever graded, and nothing is graded against one.
-5. I'm never told that I was correct when I missed a note, added one or was out of time.
+5. I'm never told that I was correct when I missed a note, added one, was out of time or scattered a
+   chord.
 6. My teacher and I see the same marks.
 7. Nobody without our lesson's code can hear it or play into it, and the code doesn't make anyone
    the teacher.
@@ -52,8 +54,13 @@
 - A reply is marked at the tempo that most of its notes keep, of those through two of them. So after
   a hesitation, the shorter side of it is late or early as a whole, unless another reading has no
   more mistakes.
+- In a reply to one chord, two notes that are too far apart for a quarter of the tempo count as a
+  quarter if they're within 40 ms of it, and otherwise as the teacher's own tempo. So a chord that's
+  picked apart is marked at a TEMPO of 100.
+- Two notes that are more than 100 ms apart keep some tempo, however far apart they're echoed.
 - The notes of a chord may come in any order, even when they're early or late. A note that comes
-  out of time after a later note or chord, or before an earlier one, is missed and added.
+  out of time after a later note or chord, or before an earlier one, is missed and added. A
+  stray note that passes another of its own pitch may get them both marked.
 - The whole reply has to be in one octave.
 - A missing note is asked for at most five times a second, and only when its instrument is heard
   from. It's given up after some 40 asks, which take at least eight seconds, and later phrases

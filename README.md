@@ -2,7 +2,7 @@
 
 A UDP relay for music lessons over a jittery link. The teacher plays a phrase, and the relay finds
 where it ends, gathers any missing notes, and passes it on whole in its original timing. It does the
-same with the pupil's reply, aligns that with the teacher's phrase at any slower tempo and in any
+same with the pupil's reply, aligns that with the teacher's phrase at a slower tempo and in any
 octave, and shows both players which notes were missed, added, early or late.
 
     stet build
@@ -84,7 +84,8 @@ It has to use a new port too, or it may take lines that were already on their wa
 
 Two seconds of silence end a phrase, and an unfinished reply may be given longer. A note is on time
 within 50 ms of the tempo that's found for the reply, and that stretches with a slower tempo up to
-200 ms.
+200 ms. A teacher's phrase whose notes all begin within 100 ms of its first is one chord, and a reply
+to it is never marked at less than a quarter of the tempo. A longer phrase has no slowest tempo.
 
 After a lost note, and until the pupil takes a long rest, a whole reply may still be dropped if it's
 next to a lost note, follows less than two seconds of known silence, names no later phrase than the
@@ -114,7 +115,11 @@ src/performance.stet says where phrases really begin and end, from the playing a
 **Marks.** A faithful reply has the teacher's notes and no others, in any one octave, each within
 20 ms of a steady tempo that's no faster than the teacher's. Notes of different pitches may change
 places, as a chord's do.
-- A faithful reply is graded `correct`, however slow it is.
+- A faithful reply is graded `correct`, however slow it is, or for one chord, down to a quarter of
+  the tempo.
+- A reply to one chord has a TEMPO of at least 25. From first note to last, a `correct` or `rushed`
+  one takes at most four times as long as the teacher's, plus 400 ms. That a chord which is spread
+  out by less than that is marked, and that its notes are early or late and not missed, is only tested.
 - A reply that's graded `correct` or `rushed` has each of the teacher's notes and no others, all in
   one octave and on time for one steady tempo. From first note to last, a `correct` one takes at
   least nine tenths as long as the teacher's phrase, less 150 ms.

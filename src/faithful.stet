@@ -32,6 +32,9 @@ pub spec fn is_faithful(model: Phrase, reply: Phrase, how: Echo) -> Bool {
 
 pub proof fn a_faithful_reply_is_correct(model: Phrase, reply: Phrase, how: Echo) {
   require is_faithful(model, reply, how)
+
+  // Only one chord has a slowest tempo.
+  require if model.last().start - model.notes[0].start <= 100 { how.slow <= 4 * how.fast }
   claim if grade(model, reply) returns marked { marked.verdict() == :correct }
 
   Echo { matching, octaves, start, slow, fast } = how
@@ -51,6 +54,7 @@ pub proof fn a_faithful_reply_is_correct(model: Phrase, reply: Phrase, how: Echo
       Point { model: model.span(), reply: reply.span() },
       slow,
       fast,
+      model.is_one_chord(),
     )
   }
 
@@ -68,14 +72,37 @@ proof fn not_shorter(lead: Int, model: Int, reply: Int, slow: Int, fast: Int) {
 }
 
 // A note is within 20 ms of the true line, and so is the line through the first and last notes.
-proof fn near_overall_tempo(lead: Int, note: Point, last: Point, slow: Int, fast: Int) {
+// Where a chord's line is too slow, a quarter of the tempo is within 40 ms of that.
+proof fn near_overall_tempo(
+  lead: Int,
+  note: Point,
+  last: Point,
+  slow: Int,
+  fast: Int,
+  is_one_chord: Bool,
+) {
+  require if is_one_chord { slow <= 4 * fast }
   require 1 <= fast <= slow and note.model <= last.model and note.reply <= last.reply
   require is_close(lead, 0, slow, fast)
   require is_close(lead + note.reply, note.model, slow, fast)
   require is_close(lead + last.reply, last.model, slow, fast)
-  claim Tempo.through(Point { model: 0, reply: 0 }, last).lateness(note).abs() <= 41
+
+  spec tempo = Tempo.through(Point { model: 0, reply: 0 }, last, is_one_chord)
+  claim tempo.lateness(note).abs() <= tempo.tolerance()
 
   near_line(lead, note.model, note.reply, last.model, last.reply, slow, fast)
+  if is_one_chord and last.reply > 4 * last.model > 0 {
+    near_quarter_tempo(note.model, last.model, last.reply)
+    prove tempo.due(note.model) == 4 * note.model and tempo.tolerance() == 200
+  } else {
+    prove tempo == Tempo.through(Point { model: 0, reply: 0 }, last)
+    prove tempo.lateness(note).abs() <= 41
+  }
+}
+
+proof fn near_quarter_tempo(model: Int, model_span: Int, reply_span: Int) {
+  require 0 <= model <= model_span and 0 < 4 * model_span < reply_span <= 4 * model_span + 40
+  claim 0 <= (model * reply_span).floor_div(model_span) - 4 * model <= 40
 }
 
 proof fn near_line(

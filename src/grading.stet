@@ -4,7 +4,7 @@ part faithful, unhurried, unscattered
 
 import ./marks { Alignment, Grade }
 import ./pairing { Matching }
-import ./phrase { Phrase }
+import ./phrase { Offset, Phrase }
 import ./tempo { Point, Tempo }
 
 // How many notes near each end of the model are tried as the one that a reply begins or ends on.
@@ -22,16 +22,17 @@ pub fn grade(model: Phrase, reply: Phrase) -> Grade uses nothing {
 
   // One chord is never marked at less than a quarter of the tempo.
   claim if model.last().start - model.notes[0].start <= 100 {
-    result.tempo.reply_span <= 4 * result.tempo.model_span and result.tempo.percent() >= 25
+    result.tempo.suits_chord() and result.tempo.percent() >= 25
   }
 
   first_reading = read_as_faithful(model, reply)
   if first_reading.verdict() == :correct { first_reading } else { search(model, reply) }
 }
 
-// The tempo at which both phrases begin and end together.
+// The tempo at which both phrases begin and end together, unless that's too slow for one chord.
 fn overall_tempo(model: Phrase, reply: Phrase) -> Tempo {
-  Tempo.through(Point { model: 0, reply: 0 }, Point { model: model.span(), reply: reply.span() })
+  last = Point { model: model.span(), reply: reply.span() }
+  Tempo.through(Point { model: 0, reply: 0 }, last, model.is_one_chord())
 }
 
 // The shift that takes the teacher's lowest note to the pupil's.
@@ -62,6 +63,8 @@ fn in_step(model: Phrase, reply: Phrase, shift: Int) -> List<Int?> {
 }
 
 fn fit_tempo(model: Phrase, reply: Phrase, partners: [Int?]) -> Tempo {
+  claim if model.is_one_chord() { result.suits_chord() }
+
   var points = List<Point>()
   for i, partner in partners {
     if partner is some(j) {
@@ -69,7 +72,7 @@ fn fit_tempo(model: Phrase, reply: Phrase, partners: [Int?]) -> Tempo {
     }
   }
 
-  Tempo.fit(points) else overall_tempo(model, reply)
+  Tempo.fit(points, model.is_one_chord()) else overall_tempo(model, reply)
 }
 
 // Takes the pupil's first and last notes for any of their pitch near the ends of the model, and
@@ -79,7 +82,9 @@ fn tempo_by_ends(model: Phrase, reply: Phrase, octaves: Int) -> Tempo? {
   lasts = points_for(model, reply, reply.notes.size - 1, octaves)
   var tempos = List<Tempo>()
   for first in firsts.first_items(max_end_candidates) {
-    for last in lasts.last_items(max_end_candidates) { tempos.push(Tempo.through(first, last)) }
+    for last in lasts.last_items(max_end_candidates) {
+      tempos.push(Tempo.through(first, last, model.is_one_chord()))
+    }
   }
 
   tempos.max_by(tempo => {
@@ -103,6 +108,11 @@ fn points_for(model: Phrase, reply: Phrase, j: Int, octaves: Int) -> List<Point>
 // missed or added note leaves the two phrases in step either before it or after it, but
 // several may not.
 fn search(model: Phrase, reply: Phrase) -> Grade {
+  claim marks.is_truthful(model, reply, result)
+  claim if result.verdict() != :mistakes { marks.is_note_perfect(model, reply, result) }
+  claim if result.verdict() == :correct { not marks.is_rushed(model, result.tempo) }
+  claim if model.is_one_chord() { result.tempo.suits_chord() }
+
   octaves = pairing.likeliest_octaves(model, reply)
   var guesses: List<Tempo> = [
     fit_tempo(model, reply, in_step(model, reply, 0)),

@@ -125,7 +125,7 @@ pub fn mark(model: Phrase, reply: Phrase, alignment: Alignment) -> Grade {
   require alignment.partners.size == model.notes.size
   claim is_truthful(model, reply, result)
   claim if result.verdict() != :mistakes { is_note_perfect(model, reply, result) }
-  claim result.is_rushed == is_rushed(model, result.tempo)
+  claim result.tempo == alignment.tempo and result.is_rushed == is_rushed(model, result.tempo)
   claim if pairs_all(model, reply, alignment) and not is_rushed(model, alignment.tempo) {
     result.verdict() == :correct
   }

@@ -67,7 +67,11 @@ pub fn find_partners(model: Phrase, reply: Phrase, octaves: Int, tempo: Tempo) -
   claim result.size == model.notes.size
 
   tolerance = tempo.tolerance()
-  wanted = in_chords(wanted_onsets(model, octaves, tempo), tolerance)
+  var wanted = in_chords(wanted_onsets(model, octaves, tempo), tolerance)
+  if model.is_one_chord() {
+    for edit note in wanted { note.chord = 0 }
+  }
+
   played = in_chords(played_onsets(reply), tolerance)
 
   // Timing alone is misled by a late note that lands on another of its pitch, and order alone by

@@ -5,6 +5,12 @@ import ./phrase { Offset, max_span }
 pub const base_tolerance = 50
 pub const max_tolerance = 200
 
+// A phrase that's one chord may take at most this many times as long.
+const max_chord_stretch = 4
+
+// Two notes that are each 20 ms out may be this much further apart than their tempo puts them.
+const max_wobble = 40
+
 const max_anchors = 12
 
 type Span = Int where 1 <= it <= max_span
@@ -16,15 +22,22 @@ pub data Point { model: Offset, reply: Offset }
 // `model_span`.
 pub data Tempo { anchor: Point, model_span: Span = 1, reply_span: Span = 1 }
 
-// Two notes of one chord show no tempo, and then it's taken to be the teacher's.
-pub fn Tempo.through(first: Point, last: Point) -> Tempo {
-  if last.model <= first.model or last.reply <= first.reply { return Tempo { anchor: first } }
-  Tempo {
-    anchor: first,
-    model_span: last.model - first.model,
-    reply_span: last.reply - first.reply,
-  }
+// Two notes that are together or have changed places show no tempo, and then it's taken to be the
+// teacher's. Nor do two that are too far apart for a phrase that's one chord. Giving those the
+// slowest tempo would give them its wide tolerance too, and a scattered chord could pass.
+pub fn Tempo.through(first: Point, last: Point, is_one_chord: Bool = false) -> Tempo {
+  claim if is_one_chord { result.suits_chord() }
+
+  model_span = last.model - first.model
+  reply_span = last.reply - first.reply
+  if model_span <= 0 or reply_span <= 0 { return Tempo { anchor: first } }
+  longest = if is_one_chord { max_chord_stretch * model_span } else { reply_span }
+  if reply_span > longest + max_wobble { return Tempo { anchor: first } }
+  Tempo { anchor: first, model_span, reply_span: min(reply_span, longest) }
 }
+
+// It's at least a quarter of the teacher's.
+pub spec fn Tempo.suits_chord(self) -> Bool { @reply_span <= 4 * @model_span }
 
 // When the note at this offset in the model is due in the reply.
 pub fn Tempo.due(self, model: Offset) -> Int {
@@ -69,7 +82,9 @@ fn Tempo.misfit(self, points: [Point]) -> (Int, Int, Int) {
 
 // Finds the tempo that most of the notes keep, among lines through two of them. An average would
 // let one late note pull the line away from those that were right.
-pub fn Tempo.fit(points: [Point]) -> Tempo? {
+pub fn Tempo.fit(points: [Point], is_one_chord: Bool = false) -> Tempo? {
+  claim if is_one_chord and result is some(tempo) { tempo.suits_chord() }
+
   var best = Tempo { anchor: try points.first() }
   var least = best.misfit(points)
   count = min(points.size, max_anchors)
@@ -77,7 +92,7 @@ pub fn Tempo.fit(points: [Point]) -> Tempo? {
     for b in a + 1..count {
       first = points[a * (points.size - 1) / (count - 1)]
       last = points[b * (points.size - 1) / (count - 1)]
-      tempo = Tempo.through(first, last)
+      tempo = Tempo.through(first, last, is_one_chord)
       misfit = tempo.misfit(points)
       if misfit < least {
         best = tempo

@@ -9,4 +9,28 @@ pub proof fn a_correct_chord_is_not_scattered(model: Phrase, reply: Phrase) {
       reply.last().start - reply.notes[0].start <= 4 * strum + 400
     }
   }
+
+  if strum <= 100 and grade(model, reply) returns marked {
+    if marked.verdict() != :mistakes { keeps_together(model, reply, marked) }
+  }
+}
+
+proof fn keeps_together(model: Phrase, reply: Phrase, marked: Grade) {
+  require marks.is_truthful(model, reply, marked) and marked.verdict() != :mistakes
+  require marked.tempo.suits_chord()
+  claim reply.span() <= 4 * model.span() + 400
+
+  // The reply's first and last notes each echo some note of the chord.
+  tempo = marked.tempo
+  prove marked.added.count_of(0) == 0 and marked.added.count_of(reply.notes.size - 1) == 0
+  prove every i in 0..model.notes.size {
+    tempo.due(0) <= tempo.due(model.offset(i)) <= tempo.due(0) + 4 * model.span()
+  } by {
+    is_due_soon(tempo, model.offset(i))
+  }
+}
+
+proof fn is_due_soon(tempo: Tempo, offset: Offset) {
+  require tempo.suits_chord()
+  claim tempo.due(0) <= tempo.due(offset) <= tempo.due(0) + 4 * offset
 }
