@@ -5,29 +5,6 @@
   of the tempo. So a loose chord can pass if two of its notes show that tempo: against a strum at 0,
   10 and 20 ms, a reply at 0, 40 and 270 is correct, though one at 0, 200 and 400 isn't. A correct
   reply can last 400 ms more than four times the strum. A fixed 50 ms would be stricter.
-- **How slow may a reply be?** Grading takes any steady slower tempo. But a relay can't tell a very
-  long rest from the end of a reply, so it's only sure to wait for a pupil who plays at a quarter of
-  the teacher's tempo or faster, and misses no note. At a third of the tempo, one missed note can
-  leave a gap that ends the reply, and then each half gets a grade. Waiting longer would mend that,
-  but would hold back the marks of a pupil who has stopped.
-- **Is starting again a new reply?** Not until the first attempt has ended, by the rules below. So a
-  pupil who breaks off, and then plays the phrase faithfully, may be marked for the false start.
-  Ending a reply at two seconds before any note that isn't due would cut slow replies with a slip.
-- **How steady does a reply have to be?** Notes within 20 ms of a steady tempo are always correct.
-  Further out it depends, since a reply is marked at a tempo through two of its own notes: with some
-  notes 30 ms early and others 30 ms late, one may be marked. A tempo that split the difference would
-  pass those, but also a single note that's up to 100 ms out.
-- **Is a faster reply correct?** The spec only allows for a slower one. A reply whose tempo makes
-  it shorter than the model by more than a tenth, and 50 ms besides, is called `rushed`. Its notes
-  are marked at its own tempo.
-- **Are a note's length and loudness graded?** The spec names missed, added, early and late notes,
-  so they're delivered but not graded.
-- **What happens to a phrase whose lost notes never come?** It's neither delivered nor graded, and
-  both players are told.
-- **May the protocol change, to make joining again safer?** The relay's datagrams don't name their
-  ticket, and nothing marks a phrase's first note. So an instrument that joins again on the same port
-  can take old lines for new ones, and one that sends the rest of a phrase has that graded. README.md
-  tells instruments to do neither.
 
 ## Rules that must always hold
 1. I hear a phrase whole, and the gaps between its notes are exactly those that were played.
@@ -50,10 +27,18 @@
 - But after two seconds of silence, a note that names a later phrase begins a new reply, unless the
   unfinished one could go on with it. That is, it has a pitch of the model's next note or chord, in
   any octave, and comes within five times the model's gap before that note.
+- So the relay is sure to wait only for a reply at a quarter of the tempo or faster that misses no
+  note. A missed note in a slow reply can leave a gap that ends it, and then each half gets a grade.
+- Starting again before the first attempt has ended is part of that attempt.
 - A reply answers the phrase that its first note names. A lesson keeps the teacher's last 16.
 - A reply is marked at the tempo that most of its notes keep, of those through two of them. So after
   a hesitation, the shorter side of it is late or early as a whole, unless another reading has no
   more mistakes.
+- Only notes within 20 ms of a steady tempo are sure to be correct. With some notes 30 ms early and
+  others 30 ms late, one may be marked.
+- A reply whose tempo makes it shorter than the model by more than a tenth, and 50 ms besides, is
+  `rushed`. Its notes are marked at its own tempo.
+- A note's length and loudness are delivered, but aren't graded.
 - In a reply to one chord, two notes that are too far apart for a quarter of the tempo count as a
   quarter if they're within 40 ms of it, and otherwise as the teacher's own tempo. So a chord that's
   picked apart is marked at a TEMPO of 100.
@@ -65,6 +50,7 @@
 - A missing note is asked for at most five times a second, and only when its instrument is heard
   from. It's given up after some 40 asks, which take at least eight seconds, and later phrases
   wait till then.
+- A phrase whose lost notes never come is neither delivered nor graded, and both players are told.
 - A lost note spoils each phrase that it might belong to, so one that's lost between two phrases
   may spoil both. What follows is dropped too, until a rest that would end an unfinished reply to
   any phrase that the lost note might have answered, or until a note is new by the next rule.
@@ -83,6 +69,8 @@
 - A ticket works from one address, for one seat, and has to join within 20 seconds. A ticket that's
   newer by a millisecond or more takes the seat from an older one, and any phrase in progress is
   dropped.
+- An instrument that joins again has to use a new port, and leave out the rest of a phrase. Otherwise
+  it can take old lines for new ones, or have that rest graded.
 - An address and port hold one seat at a time. Joining with a newer ticket gives up the earlier seat,
   even in another lesson.
 - A seat is freed after 30 seconds without a `note`, `quiet` or `got`, or once more than 4,096 lines
