@@ -119,7 +119,8 @@ places, as a chord's do.
   the tempo.
 - A reply to one chord has a TEMPO of at least 25. From first note to last, a `correct` or `rushed`
   one takes at most four times as long as the teacher's, plus 400 ms. That a chord which is spread
-  out by less than that is marked, and that its notes are early or late and not missed, is only tested.
+  out by less than that is marked, and that its notes are early or late and not missed, is only
+  tested.
 - A reply that's graded `correct` or `rushed` has each of the teacher's notes and no others, all in
   one octave and on time for one steady tempo. From first note to last, a `correct` one takes at
   least nine tenths as long as the teacher's phrase, less 150 ms.

@@ -94,9 +94,6 @@ proof fn near_overall_tempo(
   if is_one_chord and last.reply > 4 * last.model > 0 {
     near_quarter_tempo(note.model, last.model, last.reply)
     prove tempo.due(note.model) == 4 * note.model and tempo.tolerance() == 200
-  } else {
-    prove tempo == Tempo.through(Point { model: 0, reply: 0 }, last)
-    prove tempo.lateness(note).abs() <= 41
   }
 }
 

@@ -4,7 +4,7 @@ part faithful, unhurried, unscattered
 
 import ./marks { Alignment, Grade }
 import ./pairing { Matching }
-import ./phrase { Offset, Phrase }
+import ./phrase { Phrase }
 import ./tempo { Point, Tempo }
 
 // How many notes near each end of the model are tried as the one that a reply begins or ends on.

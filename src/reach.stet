@@ -29,6 +29,7 @@ fn Reach.add(edit self, model: Phrase) {
 
   var chord_start = 0, longest = 0
   for i in 1..model.notes.size {
+    // The notes so far are covered, and the two variables describe the chord that's in progress.
     invariant @includes(old self) and @covers_until(model, i)
     invariant every k in 1..i {
       if gap_before(model, k) > 40 and model.notes[i - 1].start - model.notes[k].start <= 40 {

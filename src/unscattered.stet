@@ -25,12 +25,5 @@ proof fn keeps_together(model: Phrase, reply: Phrase, marked: Grade) {
   prove marked.added.count_of(0) == 0 and marked.added.count_of(reply.notes.size - 1) == 0
   prove every i in 0..model.notes.size {
     tempo.due(0) <= tempo.due(model.offset(i)) <= tempo.due(0) + 4 * model.span()
-  } by {
-    is_due_soon(tempo, model.offset(i))
   }
-}
-
-proof fn is_due_soon(tempo: Tempo, offset: Offset) {
-  require tempo.suits_chord()
-  claim tempo.due(0) <= tempo.due(offset) <= tempo.due(0) + 4 * offset
 }
