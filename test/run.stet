@@ -83,10 +83,23 @@ fn run_lesson(edit teacher: Player, edit pupil: Player) {
   }
 }
 
+// The longest phrase that's one chord, with every note at once, is picked apart.
+fn run_chord_lesson(edit teacher: Player, edit pupil: Player) {
+  teacher.play(0, melody, 0)
+  pupil.read_lines(3 + note_count)
+  pupil.play(100, melody, 1)
+  pupil.read_lines(3 + 2 * note_count)
+  marks = pupil.lines[3 + note_count..]
+  if marks[0] != "grade 1 mistakes 100 0 {note_count - 1}"
+      or not marks[1..].all(mark => mark.starts_with("early ") or mark.starts_with("late ")) {
+    panic("the chord's marks are wrong")
+  }
+}
+
 // A port that's used twice gives up its first seat, so this can take more joins than there are
 // seats.
 fn fill_seats(port: net.Port) {
-  for seated in 2 * lesson_count..4 * seat_count {
+  for seated in 2 * (lesson_count + 1)..4 * seat_count {
     // Of two tickets from the same millisecond, neither is newer, so neither takes a seat over.
     _ = tasks.sleep(1ms)
     var newcomer = connect(port)
@@ -120,6 +133,9 @@ fn main() {
   }
 
   for edit lesson in lessons { run_lesson(edit lesson.0, edit lesson.1) }
+  var teacher = join(port, "teach {"c".repeat(32)}")
+  var pupil = join(port, "learn {teacher.lines[0].trim_prefix("joined teacher ")}")
+  run_chord_lesson(edit teacher, edit pupil)
   fill_seats(port)
   if exec.stop(server, :term, 10s) is not :exited(0) { panic("the server didn't stop cleanly") }
 }
