@@ -40,8 +40,8 @@
   `rushed`. Its notes are marked at its own tempo.
 - A note's length and loudness are delivered, but aren't graded.
 - In a reply to one chord, two notes that are too far apart for a quarter of the tempo count as a
-  quarter if they're within 40 ms of it, and otherwise as the teacher's own tempo. So a chord that's
-  picked apart is marked at a TEMPO of 100.
+  quarter if they're within 40 ms of it, and otherwise as the teacher's own tempo. So a chord whose
+  notes are all far apart is marked at a TEMPO of 100.
 - Two notes that are more than 100 ms apart keep some tempo, however far apart they're echoed.
 - The notes of a chord may come in any order, even when they're early or late. A note that comes
   out of time after a later note or chord, or before an earlier one, is missed and added. A

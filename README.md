@@ -118,9 +118,9 @@ places, as a chord's do.
 - A faithful reply is graded `correct`, however slow it is, or for one chord, down to a quarter of
   the tempo.
 - A reply to one chord has a TEMPO of at least 25. From first note to last, a `correct` or `rushed`
-  one takes at most four times as long as the teacher's, plus 400 ms. That a chord which is spread
-  out by less than that is marked, and that its notes are early or late and not missed, is only
-  tested.
+  one takes at most four times as long as the teacher's, plus 400 ms. A looser chord than the
+  teacher's may pass within that, as NOTES.md says. Which of those are marked is only tested, and so
+  is that a chord's stray notes are called early or late, and not missed.
 - A reply that's graded `correct` or `rushed` has each of the teacher's notes and no others, all in
   one octave and on time for one steady tempo. From first note to last, a `correct` one takes at
   least nine tenths as long as the teacher's phrase, less 150 ms.

@@ -206,6 +206,13 @@ test "a single note or chord can be echoed" {
   expect mistakes([(0, 60), (0, 64)], [(500, 60), (900, 64)]) == ["late 1"]
 }
 
+test "a chord has the tolerance of a quarter of the tempo only if two of its notes show that" {
+  strum: Tune = [(0, 60), (10, 64), (20, 67)]
+  expect mistakes(strum, [(0, 60), (200, 64), (400, 67)]) == ["late 1", "late 2"]
+  expect graded(strum, [(0, 60), (40, 64), (270, 67)]).verdict() == :correct
+  expect mistakes(strum, [(0, 60), (40, 64), (281, 67)]) == ["late 2"]
+}
+
 // From 2 to 6 notes, in order and all within 100 ms. A pitch may be doubled, as on two strings.
 fn random_chord(edit rng: random.Rng) -> Tune {
   span = plain.pick(edit rng, [0, 1, 20, rng.below(100), 100])
