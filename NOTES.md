@@ -1,10 +1,13 @@
 # Notes
 
 ## Open questions about the spec
-- **Should one chord have a narrower tolerance?** It has the usual one, which is 200 ms at a quarter
-  of the tempo. So a loose chord can pass if two of its notes show that tempo: against a strum at 0,
-  10 and 20 ms, a reply at 0, 40 and 270 is correct, though one at 0, 200 and 400 isn't. A correct
-  reply can last 400 ms more than four times the strum. A fixed 50 ms would be stricter.
+- **What does a closing do in the middle of ordinary notes?** The ticket says that one that follows
+  no take "does nothing else", and also that the note after a closing begins a new phrase. Here it
+  brings no line, and the phrase before it still waits for its rest, but the next note begins a new
+  one. If the phrase went on, a closing that clears all doubt could get half of one graded.
+- **Should an ordinary note inside a take be dropped with it?** Here it makes the take a bad one, and
+  then stands on its own, as the second take does in the ticket's case 8. So it's delivered or
+  graded, even if the bad take goes on after it or is scrapped.
 
 ## Rules that must always hold
 1. I hear a phrase whole, and the gaps between its notes are exactly those that were played.
@@ -19,8 +22,16 @@
    the teacher.
 8. After a lost note, my whole reply to a later phrase is graded whenever the rule below says that
    it's new.
+9. What's heard or graded of my take is exactly the notes that I marked, all of them or nothing,
+   however the link delays, reorders, repeats or loses what I send.
+10. Nobody ever hears a take that I scrapped, and it's never graded or graded against.
+11. A take that I kept, within the limits, gets through if all of it arrives, whatever was lost
+    around it.
 
 ## Other rules
+The rules on where a reply ends, and on what follows a lost note, are for ordinary notes. Those for
+takes come last.
+
 - A reply is unfinished until it has as many notes as the model and ends on a pitch of the model's
   last chord, in any octave. That chord is the notes that begin within 40 ms of the last. Till then
   it takes a silence of five times the model's longest gap to end it, or two seconds if that's longer.
@@ -42,14 +53,18 @@
 - In a reply to one chord, two notes that are too far apart for a quarter of the tempo count as a
   quarter if they're within 40 ms of it, and otherwise as the teacher's own tempo. So a chord whose
   notes are all far apart is marked at a TEMPO of 100.
+- One chord has the usual tolerance, which is 200 ms at a quarter of the tempo. So a loose chord can
+  pass if two of its notes show that tempo: against a strum at 0, 10 and 20 ms, a reply at 0, 40 and
+  270 is correct, though one at 0, 200 and 400 isn't. A correct reply can last 400 ms more than four
+  times the strum.
 - Two notes that are more than 100 ms apart keep some tempo, however far apart they're echoed.
 - The notes of a chord may come in any order, even when they're early or late. A note that comes
   out of time after a later note or chord, or before an earlier one, is missed and added. A
   stray note that passes another of its own pitch may get them both marked.
 - The whole reply has to be in one octave.
-- A missing note is asked for at most five times a second, and only when its instrument is heard
-  from. It's given up after some 40 asks, which take at least eight seconds, and later phrases
-  wait till then.
+- A missing note or closing is asked for at most five times a second, and only when its instrument
+  is heard from. It's given up after some 40 asks, which take at least eight seconds, once a `quiet`
+  has counted it or a later closing has arrived. Later phrases wait till then.
 - A phrase whose lost notes never come is neither delivered nor graded, and both players are told.
 - A lost note spoils each phrase that it might belong to, so one that's lost between two phrases
   may spoil both. What follows is dropped too, until a rest that would end an unfinished reply to
@@ -73,7 +88,18 @@
   it can take old lines for new ones, or have that rest graded.
 - An address and port hold one seat at a time. Joining with a newer ticket gives up the earlier seat,
   even in another lesson.
-- A seat is freed after 30 seconds without a `note`, `quiet` or `got`, or once more than 4,096 lines
-  are unconfirmed. A lesson's phrases are forgotten when both seats are free.
+- A seat is freed after 30 seconds without a note, a closing, a `quiet` or a `got`, or once more
+  than 4,096 lines are unconfirmed. A lesson's phrases are forgotten when both seats are free.
 - A pupil who joins is sent the teacher's latest phrase. Nothing else is kept for an absent player.
 - There are 2,000 seats. One public IPv4 address, or IPv6 /48, may hold 128 of them.
+- A take is dropped as soon as it's found to be spoiled, and not at its closing. The first fault is
+  the one that's reported, but later losses may each bring `lost-notes` too. If it's then scrapped,
+  both players get `scrapped` as well, unless none of its notes arrived.
+- A take has `bad-times` if one of its notes begins before the one before it. Its times aren't
+  compared with those of earlier phrases.
+- Any note with a FIRST ends the ordinary phrase in progress, even if its take is a bad one. A bad
+  take that goes on after an ordinary note is reported again.
+- A lost number might have been an ordinary note. So a take's lost first note spoils an ordinary
+  phrase that's still in progress, and its lost closing spoils the ordinary notes that follow, by
+  the rules above. No doubt from before a take's note or a closing carries past it.
+- A lost number that no `quiet` has counted is taken to have sounded until the next take or closing.
