@@ -14,7 +14,7 @@ pub const max_stretch = 5
 // Notes that are each 20 ms out can change places if they're this close.
 pub const chord_spread = 40
 
-pub type Ending = whole(Phrase) | spoiled(Fault)
+pub type Ending = whole(Phrase) | spoiled(Fault) | scrapped
 
 // A lost note may have been part of a slow reply, so the notes after it are spoiled too, until a
 // `rest` that would have ended any such reply, or the pupil goes on to a later phrase with a note
@@ -262,13 +262,13 @@ spec fn Cutter.is_exact(self, real: Performance, count: Int) -> Bool {
   @silent_from == real.silent_from(count) and match @open {
     some(:whole(open)) =>
       0 < count <= real.notes.size and open.notes == real.notes[real.phrase_start(count)..count]
-    some(:spoiled(_)) => false
+    some(:spoiled(_) | :scrapped) => false
     none => real.breaks_at(count)
   }
 }
 
 // Nothing that it has been given is spoiled, or in doubt.
-pub spec fn Cutter.is_clear(self) -> Bool { @doubt is none and @open is not some(:spoiled(_)) }
+pub spec fn Cutter.is_clear(self) -> Bool { @doubt is none and @open is none | some(:whole(_)) }
 
 // How many notes it's keeping for the phrase in progress.
 pub spec fn Cutter.held(self) -> Int {
@@ -279,7 +279,7 @@ pub spec fn Cutter.held(self) -> Int {
 pub spec fn hands_on(ended: Ending?, first: Int, end: Int) -> Bool {
   match ended {
     some(:whole(whole)) => whole.notes[0].number == first and whole.notes.size == end - first
-    some(:spoiled(_)) => false
+    some(:spoiled(_) | :scrapped) => false
     none => first == end
   }
 }

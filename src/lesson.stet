@@ -220,6 +220,13 @@ fn Lesson.pass_on(edit self, role: Role, ending: Ending) {
       and @has_told(old self, :pupil, [:dropped(role, fault)])
   }
 
+  // Nor of a scrapped take, which so uses no phrase number.
+  claim if ending is :scrapped {
+    identical(@models, old @models)
+      and @has_told(old self, :teacher, [:scrapped(role)])
+      and @has_told(old self, :pupil, [:scrapped(role)])
+  }
+
   claim before Lesson.pass_on_model(_, model) { role == :teacher and ending == :whole(model) }
   claim before Lesson.pass_on_reply(_, reply) { role == :pupil and ending == :whole(reply) }
   claim Lesson.pass_on_model.calls.size + Lesson.pass_on_reply.calls.size
@@ -228,6 +235,7 @@ fn Lesson.pass_on(edit self, role: Role, ending: Ending) {
   match ending {
     :whole(whole) => if role == :teacher { @pass_on_model(whole) } else { @pass_on_reply(whole) }
     :spoiled(fault) => @tell_both([:dropped(role, fault)])
+    :scrapped => @tell_both([:scrapped(role)])
   }
 }
 

@@ -1,5 +1,6 @@
 // Music for the other tests.
-import ./phrase { Note, Phrase }
+import ./cutter { Ending }
+import ./phrase { Entry, Note, Phrase }
 
 // Each note is a start and a pitch.
 pub type Tune = List<(Int, Int)>
@@ -35,4 +36,29 @@ pub fn whole_of(notes: [Note]) -> Phrase {
 // The same tune from `start`, taking `percent` as long.
 pub fn echo(tune: Tune, start: Int, percent: Int = 100, octaves: Int = 0) -> Tune {
   tune.map(((at, pitch)) => (start + at * percent / 100, pitch + 12 * octaves))
+}
+
+// A sequence in shorthand, with a word for each number. That's `o` for an ordinary note, a FIRST
+// for a take's, `keep`, `scrap`, or `?` for a number that's lost. The notes are `gap` apart.
+pub fn entries_of(shorthand: Str, gap: Int = 300) -> List<Entry?> {
+  words = shorthand.words().list()
+  List.filled_by(words.size, number => {
+    note = notes_of([(number * gap, 60)], number)[0]
+    match words[number] {
+      "?" => none
+      "o" => :ordinary(note)
+      "keep" => :keep(number)
+      "scrap" => :scrap(number)
+      else => :marked(note, words[number].to_int() else panic("not shorthand: {shorthand}"))
+    }
+  })
+}
+
+// A whole phrase is described by the numbers of its first and last notes.
+pub fn describe(ending: Ending) -> Text {
+  match ending {
+    :whole(whole) => "{whole.notes[0].number}-{whole.last().number}"
+    :spoiled(fault) => copy fault.word
+    :scrapped => "scrapped"
+  }
 }

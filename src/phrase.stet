@@ -12,7 +12,7 @@ pub type Length = Int where 0 <= it <= 600_000
 pub type Midi = Int where 0 <= it <= 127
 
 pub data Note {
-  number: Count,  // how many notes the instrument had begun before this one
+  number: Count,  // how many notes and closings came before this one
   start: Time,
   length: Length,
   pitch: Midi,
@@ -20,11 +20,22 @@ pub data Note {
   answers: Count = 0,  // the teacher's phrase that a pupil last heard, or 0
 }
 
+// What an instrument numbers, all in one sequence. `keep` and `scrap` are a take's closings.
+pub type Entry = ordinary(Note) | marked(Note, first: Count) | keep(Count) | scrap(Count)
+
+pub fn Entry.number(self) -> Count {
+  match self {
+    :ordinary(note) | :marked(note, _) => note.number
+    :keep(number) | :scrap(number) => number
+  }
+}
+
 // Why some notes don't make a Phrase.
 pub table Fault | word: Str {
   lost_notes    | "lost-notes"
   bad_times     | "bad-times"
   too_long      | "too-long"
+  bad_take      | "bad-take"
 }
 
 // Only a Phrase can be delivered or graded.

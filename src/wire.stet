@@ -63,6 +63,7 @@ pub type Line =
   | note(offset: Int, length: Int, pitch: Int, velocity: Int)
   | taught(number: Int, note_count: Int)
   | dropped(Role, Fault)
+  | scrapped(Role)
   | ungraded(answers: Int)
   | grade(answers: Int, Verdict, tempo: Int, octaves: Int, mistake_count: Int)
   | missed(index: Int, pitch: Int)
@@ -89,6 +90,7 @@ pub fn Line.encode(self) -> Text {
     :note(offset, length, pitch, velocity) => "note {offset} {length} {pitch} {velocity}"
     :taught(number, count) => "taught {number} {count}"
     :dropped(role, fault) => "dropped {role.name} {fault.word}"
+    :scrapped(role) => "scrapped {role.name}"
     :ungraded(answers) => "ungraded {answers}"
     :grade(answers, verdict, tempo, octaves, count) =>
       "grade {answers} {verdict.name} {tempo} {octaves} {count}"

@@ -1,0 +1,53 @@
+// Collects one instrument's takes from its entries, which it's given in order. It goes only by
+// their numbers, so no silence ends a take.
+import ./cutter { Ending }
+import ./phrase { Count, Entry, Fault, Note, Phrase }
+
+// A take is reported as soon as it's spoiled, since a number that's lost may have been its closing.
+// The rest of it is then `skipping`.
+type State = idle | recording(Phrase) | skipping
+
+pub type Recorder {
+  state: State = :idle,
+  lost_from: Int = 0,  // No entry from this number on has arrived.
+}
+
+pub fn Recorder.new() -> Recorder { Recorder {} }
+
+// Takes the next entry, and returns what it has made of a take, if it has ended one.
+pub fn Recorder.add(edit self, entry: Entry) -> Ending? {
+  ended: Ending? = match entry {
+    :marked(note, first) => @record(note, first)
+    :ordinary(_) => @break_off(:bad_take, :idle)
+    :keep(_) => if replace(edit @state, :idle) is :recording(kept) { :whole(kept) } else { none }
+    :scrap(_) => if replace(edit @state, :idle) is :idle { none } else { :scrapped }
+  }
+
+  @lost_from = entry.number() + 1
+  ended
+}
+
+fn Recorder.record(edit self, note: Note, first: Count) -> Ending? {
+  if first == note.number { return @break_off(:bad_take, :recording(Phrase(note))) }
+  if edit @state is :recording(playing) {
+    fault = if first == playing.notes[0].number { try playing.add(note) } else { Fault.bad_take }
+    return @break_off(fault, :skipping)
+  }
+
+  // If the take's earlier notes were all lost, that loss is what gets reported.
+  is_bad = @state is :idle and first < @lost_from
+  @state = :skipping
+  if is_bad { :spoiled(:bad_take) } else { none }
+}
+
+// Takes the place of `add` for an entry that will never come.
+pub fn Recorder.lose(edit self) -> Ending? {
+  if @is_recording() { @break_off(:lost_notes, :skipping) } else { none }
+}
+
+// Goes on to `next`, and drops the take that was being recorded, if there was one.
+fn Recorder.break_off(edit self, fault: Fault, take next: State) -> Ending? {
+  if replace(edit @state, next) is :recording(_) { :spoiled(fault) } else { none }
+}
+
+pub fn Recorder.is_recording(self) -> Bool { @state is :recording(_) }
