@@ -1,8 +1,8 @@
-// Finds where phrases end in one instrument's notes, which it's given in order. It goes only by the
-// instrument's clock, so a stall on the link never looks like a rest.
+// Finds where phrases end in one instrument's ordinary notes, which it's given in order. It goes
+// only by the instrument's clock, so a stall on the link never looks like a rest.
 import ./models { Models }
 import ./performance { Performance }
-import ./phrase { Count, Fault, Note, Phrase, Time }
+import ./phrase { Count, Entry, Fault, Note, Phrase, Time }
 import ./reach { Reach }
 
 // This much silence ends a phrase, unless it's an unfinished reply.
@@ -99,10 +99,15 @@ pub fn Cutter.pass_time(edit self, time: Time, models: Models) -> Ending? {
   // In doubt, the usual rest ends what's spoiled.
   claim if (old @open) is some(:spoiled(_)) and time >= @silent_from + ending_rest { @open is none }
 
-  end = @silent_from + rest_that_ends(try @open, models)
+  end = try @rest_ends_at(models)
   if time < end { return none }
   @ended_at = end
   @open.take()
+}
+
+// When the phrase in progress will be over, if no other note begins.
+pub fn Cutter.rest_ends_at(self, models: Models) -> Int? {
+  @silent_from + rest_that_ends(try @open, models)
 }
 
 fn Cutter.spoil(edit self, fault: Fault, models: Models) {
@@ -223,6 +228,21 @@ pub fn Cutter.lose(edit self, ended_by: Time, models: Models) {
   @spoil(:lost_notes, models)
   @silent_from = max(@silent_from, ended_by)
   @last_start = none
+}
+
+// Takes the place of `add` for a take's note or a closing, which no ordinary phrase goes on past.
+// Returns the phrase that was in progress.
+pub fn Cutter.cut(edit self, entry: Entry) -> Ending? {
+  if entry is :marked(note, _) { @last_answers = note.answers }
+  @last_start = none
+  @doubt = none
+  @silent_from = 0  // After a loss it's only a bound, which may be later than the notes to come.
+  @open.take()
+}
+
+// The latest loss has been reported already. What follows it is still in doubt.
+pub fn Cutter.dismiss_loss(edit self) {
+  if @doubt is not none { @open = none }
 }
 
 pub fn Cutter.is_in_phrase(self) -> Bool { @open is not none }
