@@ -1,29 +1,31 @@
-// Puts one instrument's notes back in order, and asks again for those that are missing.
-import ./cutter { Cutter, Ending }
+// Puts one instrument's notes and closings back in order, and asks again for those that are
+// missing.
+import ./cutter { Ending }
 import ./models { Models }
 import ./performance { Performance }
-import ./phrase { Count, Note, Time }
+import ./phrase { Count, Entry, Time }
+import ./phraser { Phraser }
 
 const window = 1024  // Notes that are further ahead than this are asked for later.
 const ask_interval = 200ms
 const max_asks = 40
 const max_numbers_per_ask = 64
 
-// An instrument's report that at `time` nothing was sounding, and it had played `count` notes.
+// An instrument's report that at `time` nothing was sounding, and it had sent `count` entries.
 pub data Quiet { count: Count, time: Time }
 
 data Gap { asks: Int = 0, ended_by: Time? = none }
-type Slot = arrived(Note) | missing(Gap)
-type Step = note(Note) | lost(ended_by: Time) | silence(until: Time)
+type Slot = arrived(Entry) | missing(Gap)
+type Step = entry(Entry) | lost(ended_by: Time) | silence(until: Time)
 
 pub type Gatherer {
-  pub readonly next: Int = 0,  // Every note before this has been passed on, or given up.
+  pub readonly next: Int = 0,  // Every entry before this has been passed on, or given up.
   slots: List<Slot> = [],
   latest_quiet: Quiet? = none,
   next_ask: Duration = 0s,
 }
   claim every i in 0..@slots.size {
-    if @slots[i] is :arrived(note) { note.number == @next + i }
+    if @slots[i] is :arrived(entry) { entry.number() == @next + i }
   }
 
 pub fn Gatherer.new() -> Gatherer { Gatherer {} }
@@ -36,20 +38,20 @@ fn Gatherer.expect_notes(edit self, count: Int) {
   while @slots.size < min(count - @next, window) { @slots.push(:missing(Gap {})) }
 }
 
-pub fn Gatherer.receive(edit self, note: Note) {
-  claim if @next <= note.number < @next + window {
-    @slots.get(note.number - @next) is some(:arrived(_))
+pub fn Gatherer.receive(edit self, entry: Entry) {
+  claim if @next <= entry.number() < @next + window {
+    @slots.get(entry.number() - @next) is some(:arrived(_))
   }
 
   claim @next == old @next and if (old self).is_patient() { @is_patient() }
   claim @keeps_notes(old self)
   claim every real: Performance {
-    if (old self).follows(real) and real.notes.get(note.number) == note { @follows(real) }
+    if (old self).follows(real) and real.has_entry(entry) { @follows(real) }
   }
 
-  @expect_notes(note.number + 1)
-  index = note.number - @next
-  if @slots.get(index) is some(:missing(_)) { @slots[index] = :arrived(note) }
+  @expect_notes(entry.number() + 1)
+  index = entry.number() - @next
+  if @slots.get(index) is some(:missing(_)) { @slots[index] = :arrived(entry) }
 }
 
 pub fn Gatherer.receive_quiet(edit self, quiet: Quiet) {
@@ -92,8 +94,8 @@ pub fn Gatherer.ask(edit self, now: Duration) -> List<Int> {
 
 fn Gatherer.pop(edit self) -> Step? {
   // Notes leave in order, and none is skipped without being called lost.
-  claim if result is some(:note(note)) { note.number == old @next }
-  claim @next == old @next + if result is some(:note(_) | :lost(_)) { 1 } else { 0 }
+  claim if result is some(:entry(entry)) { entry.number() == old @next }
+  claim @next == old @next + if result is some(:entry(_) | :lost(_)) { 1 } else { 0 }
 
   // Silence counts only once every note before it has been accounted for.
   claim if result is some(:silence(until)) {
@@ -110,9 +112,8 @@ fn Gatherer.pop(edit self) -> Step? {
   claim every real: Performance {
     if (old self).follows(real) {
       @follows(real) and match result {
-        some(:note(note)) => real.notes.get(note.number) == note
-        some(:lost(time)) =>
-          real.notes.get(old @next) is some(lost) and lost.start + lost.length <= time
+        some(:entry(entry)) => real.has_entry(entry)
+        some(:lost(time)) => real.is_ended_by(old @next, time)
         some(:silence(time)) => real.was_quiet(@next, time)
         none => true
       }
@@ -125,7 +126,7 @@ fn Gatherer.pop(edit self) -> Step? {
   }
 
   step: Step = match try @slots.first() {
-    :arrived(note) => :note(note)
+    :arrived(entry) => :entry(entry)
     :missing(gap) if gap.asks > max_asks => :lost(try gap.ended_by)
     :missing(_) => return none
   }
@@ -135,33 +136,33 @@ fn Gatherer.pop(edit self) -> Step? {
   step
 }
 
-// Gives `cutter` all that's now in order, and returns the phrases that have ended.
-pub fn Gatherer.feed(edit self, edit cutter: Cutter, models: Models) -> List<Ending> {
+// Gives `phraser` all that's now in order, and returns the phrases that have ended.
+pub fn Gatherer.feed(edit self, edit phraser: Phraser, models: Models) -> List<Ending> {
   claim @known() == (old self).known() and @keeps_notes(old self)
 
   // Whichever notes are lost, what's called whole is all of a phrase that was really played.
   claim every real: Performance {
-    if (old self).can_feed(old cutter, models, real) {
-      @follows(real) and cutter.follows(real, @next) and are_real(result, real)
+    if (old self).can_feed(old phraser, models, real) {
+      @follows(real) and phraser.follows(real, @next) and are_real(result, real)
     }
   }
 
   // Unless a note is given up or a phrase is too long, nothing is spoiled, skipped or repeated.
   claim every real: Performance {
-    if (old self).can_feed(old cutter, models, real)
-        and (old self).is_clear(old cutter)
+    if (old self).can_feed(old phraser, models, real)
+        and (old self).is_clear(old phraser)
         and real.is_within_limits() {
-      @is_clear(cutter) and cover(result, old @next - (old cutter).held(), @next - cutter.held())
+      @is_clear(phraser) and cover(result, old @next - (old phraser).held(), @next - phraser.held())
     }
   }
 
   // A phrase waits no longer than for its notes and a report that its rest is over.
   claim @slots.first() is not some(:arrived(_))
   claim every real: Performance {
-    if (old self).can_feed(old cutter, models, real)
-        and (old self).is_clear(old cutter)
+    if (old self).can_feed(old phraser, models, real)
+        and (old self).is_clear(old phraser)
         and real.is_within_limits() {
-      if is_closed_by(old @latest_quiet, @next, real) { cutter.held() == 0 }
+      if is_closed_by(old @latest_quiet, @next, real) { phraser.held() == 0 }
     }
   }
 
@@ -171,33 +172,28 @@ pub fn Gatherer.feed(edit self, edit cutter: Cutter, models: Models) -> List<End
     invariant @latest_quiet == old @latest_quiet
       or (@latest_quiet is none and (old @latest_quiet) is some(used) and used.count <= @next)
     invariant every real: Performance {
-      if (old self).can_feed(old cutter, models, real) {
-        @can_feed(cutter, models, real) and are_real(endings, real)
+      if (old self).can_feed(old phraser, models, real) {
+        @can_feed(phraser, models, real) and are_real(endings, real)
       }
     }
 
     invariant every real: Performance {
-      if (old self).can_feed(old cutter, models, real)
-          and (old self).is_clear(old cutter)
+      if (old self).can_feed(old phraser, models, real)
+          and (old self).is_clear(old phraser)
           and real.is_within_limits() {
-        @is_clear(cutter)
-          and cover(endings, old @next - (old cutter).held(), @next - cutter.held())
+        @is_clear(phraser)
+          and cover(endings, old @next - (old phraser).held(), @next - phraser.held())
           and if @latest_quiet is none and is_closed_by(old @latest_quiet, @next, real) {
-            cutter.held() == 0
+            phraser.held() == 0
           }
       }
     }
 
-    ended = match step {
-      :note(note) => cutter.add(note, models)
-      :silence(until) => cutter.pass_time(until, models)
-      :lost(ended_by) => {
-        cutter.lose(ended_by, models)
-        continue
-      }
-    }
-
-    if ended is some(ending) { endings.push(ending) }
+    endings.append(match step {
+      :entry(entry) => phraser.add(entry, models)
+      :silence(until) => phraser.pass_time(until, models)
+      :lost(ended_by) => phraser.lose(ended_by, models)
+    })
   }
 
   endings
@@ -232,19 +228,19 @@ pub spec fn Gatherer.follows(self, real: Performance) -> Bool {
   real.is_orderly()
     and 0 <= @next
     and @known() <= real.notes.size
-    and (every i in 0..@slots.size { is_true_of(@slots[i], real.notes[@next + i]) })
+    and (every i in 0..@slots.size { is_true_of(@slots[i], real, @next + i) })
     and if @latest_quiet is some(quiet) { real.was_quiet(quiet.count, quiet.time) }
 }
 
-spec fn is_true_of(slot: Slot, real: Note) -> Bool {
+spec fn is_true_of(slot: Slot, real: Performance, number: Int) -> Bool {
   match slot {
-    :arrived(note) => note == real
-    :missing(gap) => if gap.ended_by is some(time) { real.start + real.length <= time }
+    :arrived(entry) => real.has_entry(entry)
+    :missing(gap) => if gap.ended_by is some(time) { real.is_ended_by(number, time) }
   }
 }
 
-spec fn Gatherer.can_feed(self, cutter: Cutter, models: Models, real: Performance) -> Bool {
-  @follows(real) and cutter.follows(real, @next) and real.can_look_up(models, @next, @known())
+spec fn Gatherer.can_feed(self, phraser: Phraser, models: Models, real: Performance) -> Bool {
+  @follows(real) and phraser.follows(real, @next) and real.can_look_up(models, @next, @known())
 }
 
 pub spec fn are_real(endings: [Ending], real: Performance) -> Bool {
@@ -254,7 +250,9 @@ pub spec fn are_real(endings: [Ending], real: Performance) -> Bool {
 }
 
 // No note is about to be given up, or has been lately.
-pub spec fn Gatherer.is_clear(self, cutter: Cutter) -> Bool { cutter.is_clear() and @is_patient() }
+pub spec fn Gatherer.is_clear(self, phraser: Phraser) -> Bool {
+  phraser.is_clear() and @is_patient()
+}
 
 spec fn Gatherer.is_patient(self) -> Bool {
   every slot in @slots {

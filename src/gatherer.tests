@@ -1,10 +1,11 @@
 import random
 import ./music { echo, notes_of, son, whole_of }
+import ./phrase { Note }
 import ./plain
 
 type Rig {
   gatherer: Gatherer = Gatherer(),
-  cutter: Cutter = Cutter(),
+  phraser: Phraser = Phraser(),
   models: Models = Models(),
   endings: List<Ending> = [],
   now: Duration = 0s,
@@ -14,11 +15,11 @@ type Packet = note(Note) | quiet(Quiet)
 
 fn Rig.deliver(edit self, packet: Packet) {
   match packet {
-    :note(note) => @gatherer.receive(note)
+    :note(note) => @gatherer.receive(:ordinary(note))
     :quiet(quiet) => @gatherer.receive_quiet(quiet)
   }
 
-  @endings.append(@gatherer.feed(edit @cutter, @models))
+  @endings.append(@gatherer.feed(edit @phraser, @models))
 }
 
 fn Rig.whole_phrases(self) -> List<List<Note>> {

@@ -1,13 +1,14 @@
 // One lesson, with a seat for the teacher and one for the pupil.
 import net
 import shared_state { Visitor }
-import ./cutter { Cutter, Ending }
+import ./cutter { Ending }
 import ./gatherer { Gatherer }
 import ./grading
 import ./models { Models }
 import ./outbox { Outbox }
 import ./performance { Performance }
 import ./phrase { Phrase }
+import ./phraser { Phraser }
 import ./ticket { Ticket }
 import ./wire { Line, Report, Role }
 
@@ -16,7 +17,7 @@ pub data Outgoing { peer: net.Peer, text: Text }
 type Seat {
   ticket: Ticket,
   gatherer: Gatherer = Gatherer(),
-  cutter: Cutter = Cutter(),
+  phraser: Phraser = Phraser(),
   outbox: Outbox = Outbox(),
   told: ProofOnly<List<Line>> = proof_only([]),  // every line that has gone into the outbox
 }
@@ -39,15 +40,15 @@ fn Seat.take_in(edit self, report: Report, models: Models) -> List<Ending> {
     if (old self).follows(real)
         and is_true_of(report, real)
         and real.can_look_up(models, old @gatherer.next, @gatherer.known())
-        and (old @gatherer).is_clear(old @cutter)
+        and (old @gatherer).is_clear(old @phraser)
         and real.is_within_limits() {
-      @gatherer.is_clear(@cutter) and gatherer.cover(result, (old self).handed_on(), @handed_on())
+      @gatherer.is_clear(@phraser) and gatherer.cover(result, (old self).handed_on(), @handed_on())
     }
   }
 
-  // No note is ignored, unless it's far ahead, and one waits only for those before it.
-  claim if report is :note(note) and note.number < old @gatherer.next + 1024 {
-    @gatherer.accounts_for(note.number)
+  // No entry is ignored, unless it's far ahead, and one waits only for those before it.
+  claim if report is :entry(entry) and entry.number() < old @gatherer.next + 1024 {
+    @gatherer.accounts_for(entry.number())
   }
 
   claim @gatherer.keeps_notes(old @gatherer) and not @gatherer.accounts_for(@gatherer.next)
@@ -57,7 +58,7 @@ fn Seat.take_in(edit self, report: Report, models: Models) -> List<Ending> {
     if (old self).follows(real)
         and is_true_of(report, real)
         and real.can_look_up(models, old @gatherer.next, @gatherer.known())
-        and (old @gatherer).is_clear(old @cutter)
+        and (old @gatherer).is_clear(old @phraser)
         and real.is_within_limits()
         and report is :quiet(quiet)
         and (old @gatherer).is_news(quiet)
@@ -68,12 +69,12 @@ fn Seat.take_in(edit self, report: Report, models: Models) -> List<Ending> {
   }
 
   match report {
-    :note(note) => @gatherer.receive(note)
+    :entry(entry) => @gatherer.receive(entry)
     :quiet(quiet) => @gatherer.receive_quiet(quiet)
     :got(count) => @outbox.confirm(count)
   }
 
-  @gatherer.feed(edit @cutter, models)
+  @gatherer.feed(edit @phraser, models)
 }
 
 fn Seat.tell(edit self, lines: [Line]) {
@@ -148,7 +149,7 @@ pub fn Lesson.leave(edit self, role: Role) {
   claim @holder(role) is none and @keeps(old self, role.other())
   claim identical(@models, old @models)
 
-  if @seat(role) is some(seat) and (seat.cutter.is_in_phrase() or seat.gatherer.is_waiting()) {
+  if @seat(role) is some(seat) and (seat.phraser.is_in_phrase() or seat.gatherer.is_waiting()) {
     @tell(role.other(), [:dropped(role, :lost_notes)])
   }
 
@@ -313,20 +314,20 @@ pub fn Lesson.take_datagrams(edit self, heard: Role?, now: Duration) -> List<Out
 
 // The rest of this file defines terms for the claims above.
 
-// Its gatherer and cutter hold only what's true of `real`.
+// Its gatherer and phraser hold only what's true of `real`.
 spec fn Seat.follows(self, real: Performance) -> Bool {
-  @gatherer.follows(real) and @cutter.follows(real, @gatherer.next)
+  @gatherer.follows(real) and @phraser.follows(real, @gatherer.next)
 }
 
 spec fn is_true_of(report: Report, real: Performance) -> Bool {
   match report {
-    :note(note) => real.notes.get(note.number) == note
+    :entry(entry) => real.has_entry(entry)
     :quiet(quiet) => real.was_quiet(quiet.count, quiet.time)
     :got(_) => true
   }
 }
 
-spec fn Seat.handed_on(self) -> Int { @gatherer.next - @cutter.held() }
+spec fn Seat.handed_on(self) -> Int { @gatherer.next - @phraser.held() }
 
 // Each datagram is for someone who has a seat here.
 pub spec fn Lesson.is_audience_of(self, outgoing: [Outgoing]) -> Bool {

@@ -14,6 +14,7 @@ import ./lesson
 import ./models
 import ./outbox
 import ./phrase
+import ./recorder
 import ./relay { Shared }
 import ./ticket { Ticket }
 import ./wire
@@ -22,8 +23,9 @@ import ./wire
 claim never uses outbox.Outbox.push except [lesson.Seat.tell]
 claim never uses lesson.Seat.tell except [lesson.Lesson.tell, lesson.Lesson.tell_both]
 
-// Only the cutter makes phrases, and only what it hands on is graded or kept to grade against.
-claim never uses phrase.Phrase.new except [cutter.Cutter.place]
+// Only the cutter and the recorder make phrases, and only what they hand on is graded or kept to
+// grade against.
+claim never uses phrase.Phrase.new except [cutter.Cutter.place, recorder.Recorder.record]
 claim never uses grading.grade except [lesson.Lesson.pass_on]
 claim never uses models.Models.add except [lesson.Lesson.pass_on]
 

@@ -4,7 +4,7 @@ part uncut
 
 import ./grading { Echo, is_close }
 import ./models { Models }
-import ./phrase { Note, Phrase }
+import ./phrase { Entry, Note, Phrase }
 
 // `models` has the teacher's phrase that each note names, if there is one.
 pub spec data Performance { notes: List<Note>, models: List<Phrase?> }
@@ -16,6 +16,15 @@ pub spec fn Performance.is_orderly(self) -> Bool {
     and every i in 0..@notes.size, k in 0..i {
       @notes[k].start <= @notes[i].start and @notes[k].answers <= @notes[i].answers
     }
+}
+
+// The instrument really sent this.
+pub spec fn Performance.has_entry(self, entry: Entry) -> Bool {
+  entry is :ordinary(note) and @notes.get(note.number) == note
+}
+
+pub spec fn Performance.is_ended_by(self, number: Int, time: Int) -> Bool {
+  @notes.get(number) is some(note) and note.start + note.length <= time
 }
 
 // When the first `count` notes have all ended.

@@ -2,6 +2,7 @@
 // ordinary notes, and the recorder the takes.
 import ./cutter { Cutter, Ending }
 import ./models { Models }
+import ./performance { Performance }
 import ./phrase { Entry, Phrase, Time }
 import ./recorder { Recorder }
 
@@ -67,3 +68,15 @@ fn listed(take ended: Ending?) -> List<Ending> {
   ending = ended else return []
   [ending]
 }
+
+// The rest of this file defines terms for claims.
+
+pub spec fn Phraser.follows(self, real: Performance, count: Int) -> Bool {
+  @cutter.follows(real, count)
+}
+
+// Nothing that it has been given is spoiled, or in doubt.
+pub spec fn Phraser.is_clear(self) -> Bool { @cutter.is_clear() }
+
+// How many notes it's keeping for an ordinary phrase in progress.
+pub spec fn Phraser.held(self) -> Int { @cutter.held() }

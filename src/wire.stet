@@ -1,7 +1,7 @@
 // The protocol's words: what a ticket's holder may ask, and the lines that the relay tells it.
 import ./gatherer { Quiet }
 import ./marks { Grade, Mark, Verdict }
-import ./phrase { Count, Fault, Length, Midi, Note, Phrase, Time }
+import ./phrase { Count, Entry, Fault, Length, Midi, Note, Phrase, Time }
 
 pub type Role = teacher | pupil
 
@@ -12,7 +12,7 @@ pub fn Role.other(self) -> Role {
 pub type Request = teach(secret: Text) | learn(code: Text) | report(Report)
 
 // What an instrument says once it has joined a lesson.
-pub type Report = note(Note) | quiet(Quiet) | got(Count)
+pub type Report = entry(Entry) | quiet(Quiet) | got(Count)
 
 const hex_digits = ascii_set("0123456789abcdef")
 
@@ -32,6 +32,20 @@ fn parse_note(words: [Str]) -> Note? {
   }
 }
 
+fn parse_entry(words: [Str]) -> Entry? {
+  match words {
+    ["keep", number] => :keep(try Count.of(try number_in(number)))
+    ["scrap", number] => :scrap(try Count.of(try number_in(number)))
+    ["note", _, _, _, _, _, _, last_word] => {
+      note = try parse_note(words[1..7])
+      first = try Count.of(try number_in(last_word))
+      if first <= note.number { :marked(note, first) } else { none }
+    }
+    ["note", ..] => :ordinary(try parse_note(words[1..]))
+    else => none
+  }
+}
+
 fn parse_quiet(count: Str, time: Str) -> Quiet? {
   Quiet { count: try Count.of(try number_in(count)), time: try Time.of(try number_in(time)) }
 }
@@ -41,14 +55,13 @@ pub fn parse_request(text: Str) -> Request? {
   match words {
     ["teach", secret] if is_128_bits(secret) => :teach(secret)
     ["learn", code] if is_128_bits(code) => :learn(code)
-    ["note", ..] => :report(:note(try parse_note(words[1..])))
     ["quiet", count, time] => :report(:quiet(try parse_quiet(count, time)))
     ["got", count] => :report(:got(try Count.of(try number_in(count))))
-    else => none
+    else => :report(:entry(try parse_entry(words)))
   }
 }
 
-// Tells an instrument how many of its notes it may forget, and which to send again.
+// Tells an instrument how many of its entries it may forget, and which to send again.
 pub fn receipt(count: Int, missing: [Int]) -> Text {
   if missing.is_empty() { return "have {count}\n" }
   "have {count} resend {missing.map(number => "{number}").join(" ")}\n"

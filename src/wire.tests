@@ -4,7 +4,15 @@ import ./music { echo, phrase_of, son }
 test "any note reads back as it was sent" (note: Note) {
   Note { number, start, length, pitch, velocity, answers } = note
   text = "note {number} {start} {length} {pitch} {velocity} {answers}\n"
-  expect parse_request(text) == :report(:note(note))
+  expect parse_request(text) == :report(:entry(:ordinary(note)))
+}
+
+test "a take's note gives a FIRST that's no later than itself" (note: Note) {
+  Note { number, start, length, pitch, velocity, answers } = note
+  text = "note {number} {start} {length} {pitch} {velocity} {answers}"
+  first = each(0, number / 2, number)
+  expect parse_request("{text} {first}") == :report(:entry(:marked(note, first)))
+  expect parse_request("{text} {number + 1}") is none
 }
 
 test "the other requests are read" {
@@ -12,6 +20,8 @@ test "the other requests are read" {
   expect parse_request("teach {key}") == :teach(key)
   expect parse_request("learn {key}") == :learn(key)
   expect parse_request("quiet 3 4000") == :report(:quiet(Quiet { count: 3, time: 4000 }))
+  expect parse_request("keep 5") == :report(:entry(:keep(5)))
+  expect parse_request("scrap 6") == :report(:entry(:scrap(6)))
   expect parse_request("got 7") == :report(:got(7))
 }
 
@@ -23,6 +33,11 @@ test "a request that's out of range or misshapen is refused" {
     "note 0 -1 100 60 90 0",
     "note 0 0 600001 60 90 0",
     "note 0 0 100 60 90",
+    "note 1 0 100 60 90 0 -1",
+    "note 1 0 100 60 90 0 0 0",
+    "keep",
+    "keep 1 0",
+    "scrap 281474976710657",
     "quiet 1 281474976710657",
     "got 99999999999999999999999",
   )
