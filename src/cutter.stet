@@ -215,7 +215,7 @@ fn Cutter.place(edit self, note: Note) -> Fault? {
 
 // Takes the place of `add` for a note that will never come. All that's known of it is that it was
 // over by `ended_by`, so it may belong to the phrase before it, the one after it, or both.
-pub fn Cutter.lose(edit self, ended_by: Time, models: Models) {
+pub fn Cutter.lose(edit self, ended_by: Int, models: Models) {
   claim every real: Performance, count: Int {
     if (old self).follows(real, count)
         and real.can_look_up(models, count, count)

@@ -3,7 +3,7 @@
 import ./cutter { Ending }
 import ./models { Models }
 import ./performance { Performance }
-import ./phrase { Count, Entry, Time }
+import ./phrase { Count, Entry, Time, latest_end }
 import ./phraser { Phraser }
 
 const window = 1024  // Notes that are further ahead than this are asked for later.
@@ -16,7 +16,7 @@ pub data Quiet { count: Count, time: Time }
 
 data Gap { asks: Int = 0, ended_by: Time? = none }
 type Slot = arrived(Entry) | missing(Gap)
-type Step = entry(Entry) | lost(ended_by: Time) | silence(until: Time)
+type Step = entry(Entry) | lost(ended_by: Int) | silence(until: Time)
 
 pub type Gatherer {
   pub readonly next: Int = 0,  // Every entry before this has been passed on, or given up.
@@ -127,13 +127,20 @@ fn Gatherer.pop(edit self) -> Step? {
 
   step: Step = match try @slots.first() {
     :arrived(entry) => :entry(entry)
-    :missing(gap) if gap.asks > max_asks => :lost(try gap.ended_by)
+    :missing(gap) if gap.asks > max_asks => :lost(try @give_up_time(gap))
     :missing(_) => return none
   }
 
   _ = @slots.remove(0)
   @next += 1
   step
+}
+
+// When a missing note had ended, or none if it has to wait for a `quiet` to say. A take mustn't
+// wait for one, and once a closing has come the worst can be supposed, since that clears all doubt.
+fn Gatherer.give_up_time(self, gap: Gap) -> Int? {
+  if gap.ended_by is some(time) { return time }
+  if @slots.any(slot => slot is :arrived(:keep(_) | :scrap(_))) { latest_end } else { none }
 }
 
 // Gives `phraser` all that's now in order, and returns the phrases that have ended.

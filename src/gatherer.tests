@@ -95,6 +95,18 @@ fn Rig.give_up(edit self) {
   }
 }
 
+test "a note that no quiet has counted is given up only for a closing, and may have been long" {
+  var rig = Rig {}
+  for note in notes[1..] { rig.deliver(:note(note)) }
+  rig.give_up()
+  rig.deliver(:note(notes[1]))
+  expect rig.gatherer.next == 0
+
+  rig.gatherer.receive(each(Entry.keep(27), Entry.scrap(27)))
+  rig.deliver(:note(notes[1]))
+  expect rig.gatherer.next == 28 and rig.endings == [:spoiled(:lost_notes)]
+}
+
 // A teacher's phrases, and what a pupil plays after them. With no phrases, it's as for a teacher.
 data Playing { taught: List<List<Note>>, played: List<Note> }
 

@@ -698,6 +698,49 @@ test "an open take is dropped when its player loses the seat" {
   })
 }
 
+// Sends `requests`, which are numbered from 0, except for the one that's `lost`. Then sends
+// `report` four times a second, until that one has been asked for and given up.
+fn Player.say_but_lose(edit self, requests: [Text], lost: Int, report: Str) {
+  @say_all(requests[..lost] + requests[lost + 1..])
+  wait(250ms)
+  expect @say(report) == ["have {lost} resend {lost}"]
+  for _ in 0..45 {
+    wait(250ms)
+    _ = @say(report)
+  }
+}
+
+test "a take that loses a note or its closing is dropped, and the one beside it is graded" {
+  with_server(() => {
+    var (teacher, pupil) = lesson_on_held()
+    notes = held_notes(answers: 1)
+    lost = each(0..12)
+    pupil.say_but_lose(take_of(notes, 0) + take_of(notes, 6, from: 7100), lost, "quiet 12 13700")
+    dropped: List<Text> = ["dropped pupil lost-notes"]
+    reply = ["reply 1 5"] + lines_of(notes) + correct
+    expect pupil.news() == if lost < 6 { dropped + correct } else { correct + dropped }
+    expect teacher.news() == if lost < 6 { dropped + reply } else { reply + dropped }
+  })
+}
+
+test "an ordinary reply is graded just after a take that lost a note" {
+  with_server(() => {
+    var (_, pupil) = lesson_on_held()
+    notes = held_notes(answers: 1)
+    pupil.say_but_lose(take_of(notes, 0) + ordinary(notes, 6, from: 7100), 1, "quiet 11 15700")
+    expect pupil.news() == ["dropped pupil lost-notes"] + correct
+  })
+}
+
+test "a take gets past an earlier loss, even if every quiet is lost too" {
+  with_server(() => {
+    var (_, pupil) = lesson_on(short)
+    notes = notes_of(short, answers: 1)
+    pupil.say_but_lose(ordinary(notes, 0) + take_of(notes, 4, from: 1250), each(0..4), "keep 8")
+    expect pupil.news() == ["dropped pupil lost-notes"] + correct
+  })
+}
+
 // One direction of a link that loses, repeats and reorders datagrams.
 type Link { in_flight: List<Text> = [] }
 

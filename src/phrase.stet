@@ -11,6 +11,9 @@ pub type Offset = Int where 0 <= it <= max_span
 pub type Length = Int where 0 <= it <= 600_000
 pub type Midi = Int where 0 <= it <= 127
 
+// No note can end later than this.
+pub const latest_end = (1 << 48) + 600_000
+
 pub data Note {
   number: Count,  // how many notes and closings came before this one
   start: Time,

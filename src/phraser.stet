@@ -53,7 +53,7 @@ pub fn Phraser.pass_time(edit self, time: Time, models: Models) -> List<Ending> 
 
 // Takes the place of `add` for an entry that will never come. If it was a note, it was over by
 // `ended_by`. Even in a take it may have been an ordinary one, so the cutter is always told.
-pub fn Phraser.lose(edit self, ended_by: Time, models: Models) -> List<Ending> {
+pub fn Phraser.lose(edit self, ended_by: Int, models: Models) -> List<Ending> {
   @cutter.lose(ended_by, models)
   dropped = @recorder.lose()
   if dropped is not none { @cutter.dismiss_loss() }
