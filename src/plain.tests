@@ -2,7 +2,7 @@
 // sees all the notes at once, and shares no code with the cutter.
 import random
 import ./music { Tune }
-import ./phrase { Note }
+import ./phrase { Entry, Note }
 
 pub fn pick(edit rng: random.Rng, choices: [Int]) -> Int { choices[rng.below(choices.size)] }
 
@@ -44,6 +44,38 @@ pub fn phrases_in(notes: [Note], taught: [List<Note>] = []) -> List<List<Note>> 
   }
 
   phrases
+}
+
+// The notes among these entries.
+pub fn notes_in(entries: [Entry]) -> List<Note> {
+  entries.filter_map(entry => if entry is :ordinary(note) | :marked(note, _) { note } else { none })
+}
+
+// An ordinary phrase, or a take with its closing.
+pub data Turn { notes: List<Note>, closing: Entry? = none }
+
+// The turns in playing that has no bad take.
+pub fn turns_in(entries: [Entry], taught: [List<Note>] = []) -> List<Turn> {
+  var turns = List<Turn>()
+  for run in entries.split_where(entry => entry is not :ordinary(_)) {
+    turns.append(phrases_in(notes_in(run), taught).map(notes => Turn { notes }))
+  }
+
+  for start in 0..entries.size {
+    notes = notes_in(entries.filter(entry => entry is :marked(_, first) and first == start))
+    if not notes.is_empty() {
+      turns.push(Turn { notes, closing: entries[start + notes.size] })
+    }
+  }
+
+  turns.sorted_by(turn => turn.notes[0].number)
+}
+
+pub fn Turn.is_scrapped(self) -> Bool { @closing is some(:scrap(_)) }
+
+// The phrases that are passed on.
+pub fn heard_in(turns: [Turn]) -> List<List<Note>> {
+  turns.filter(turn => not turn.is_scrapped()).map(turn => turn.notes)
 }
 
 // Playing in which the notes numbered in `lost` never come. It's known when each of those ended,
@@ -127,6 +159,33 @@ pub fn draw_notes(edit rng: random.Rng, count: Int, latest: Int = 0) -> List<Not
 
   notes
 }
+
+// The same playing, with some stretches kept or scrapped as takes, and some closings that follow no
+// take. What comes after a closing is put off until the notes before it have ended.
+pub fn draw_takes(edit rng: random.Rng, notes: [Note]) -> List<Entry> {
+  var entries = List<Entry>(), done = 0, delay = 0
+  while done < notes.size {
+    stretch = notes[done..].first_items(rng.between(1, 5))
+    first = entries.size
+    is_take = rng.below(3) != 0
+    for note in stretch {
+      played = Note { ..note, number: entries.size, start: note.start + delay }
+      entries.push(if is_take { :marked(played, first) } else { :ordinary(played) })
+    }
+
+    done += stretch.size
+    for _ in 0..pick(edit rng, if is_take { [1, 1, 1, 2] } else { [0, 0, 0, 1] }) {
+      entries.push(if rng.below(3) == 0 { :scrap(entries.size) } else { :keep(entries.size) })
+      if notes.get(done) is some(next) {
+        delay = max(delay, end_of(notes_in(entries)) - next.start)
+      }
+    }
+  }
+
+  entries
+}
+
+pub fn without_takes(notes: [Note]) -> List<Entry> { notes.map(note => :ordinary(note)) }
 
 // From 1 to 12 beats, each a note or a chord, of a quick figure or a slow one.
 pub fn draw_chords(edit rng: random.Rng) -> Tune {
