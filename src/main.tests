@@ -2,7 +2,7 @@
 import random
 import server/scenarios { checkpoint, send_sigterm, udp_connect_to, wait, write_bytes }
 import ./music { Tune, echo, notes_of, son }
-import ./phrase { Note }
+import ./phrase { Entry, Note }
 import ./plain
 import ./script { Script, Transcript }
 
@@ -763,19 +763,35 @@ fn Link.arrivals(edit self, edit rng: random.Rng) -> List<Text> {
 }
 
 // A player who follows the protocol over such a link, and has `part` to play.
-type Performer { player: Player, part: List<Note>, up: Link = Link {}, down: Link = Link {} }
+type Performer {
+  player: Player,
+  part: List<Entry>,
+  played: Int = 0,
+  up: Link = Link {},
+  down: Link = Link {},
+}
 
-// Plays the next note, unless it answers a phrase that has yet to come. Reports a silence, if any.
+fn entry_request(entry: Entry) -> Text {
+  match entry {
+    :ordinary(note) => note_request(note)
+    :marked(note, first) => "{note_request(note)} {first}"
+    :keep(number) => "keep {number}"
+    :scrap(number) => "scrap {number}"
+  }
+}
+
+// Plays the next entry, unless it answers a phrase that has yet to come. Reports a silence, if any.
 fn Performer.play_on(edit self, edit rng: random.Rng) {
   heard = @player.lines.count(line => line.starts_with("phrase "))
-  if @part.get(@player.played.size) is some(note) and note.answers <= heard {
-    @player.played.push(note)
-    @up.in_flight.push(note_request(note))
+  if @part.get(@played) is some(entry)
+      and plain.notes_in([entry]).all(note => note.answers <= heard) {
+    @played += 1
+    @up.in_flight.push(entry_request(entry))
   }
 
-  count = @player.played.size
-  silent_from = plain.end_of(@player.played)
-  until = @part.get(count)?.start else (silent_from + 200_000)
+  count = @played
+  silent_from = plain.end_of(plain.notes_in(@part[..count]))
+  until = plain.notes_in(@part[count..]).first()?.start else (silent_from + 200_000)
   if silent_from <= until {
     time = plain.pick(edit rng, [rng.between(silent_from, until), until])
     @up.in_flight.push("quiet {count} {time}")
@@ -797,7 +813,7 @@ fn Performer.take_turn(edit self, edit rng: random.Rng) {
     receipt = @player.take_in(datagram) else continue
     expect receipt.starts_with("have ")
     for number in receipt.words().list()[2..].filter_map(word => word.to_int()) {
-      @up.in_flight.push(note_request(@player.played[number]))
+      @up.in_flight.push(entry_request(@part[number]))
     }
   }
 }
@@ -836,14 +852,23 @@ fn perform(edit duets: List<Duet>, edit rng: random.Rng) {
   }
 }
 
+fn expect_drawn_lessons(seed: u64, has_takes: Bool) {
+  with_server(() => {
+    var rng = random.new(seed), duets = List<Duet>()
+    for number in 0..2 { duets.push(Duet(number, script.draw(edit rng, has_takes))) }
+    perform(edit duets, edit rng)
+    for duet in duets { expect duet.transcripts() == duet.expected }
+  })
+}
+
 test "a lesson's phrases and marks depend on its own playing, and on no link or other lesson" (
   seed: u64,
 ) {
   set_time_limit(120s)
-  with_server(() => {
-    var rng = random.new(seed), duets = List<Duet>()
-    for number in 0..2 { duets.push(Duet(number, script.draw(edit rng))) }
-    perform(edit duets, edit rng)
-    for duet in duets { expect duet.transcripts() == duet.expected }
-  })
+  expect_drawn_lessons(seed, has_takes: false)
+}
+
+test "so do those of a lesson in which both players keep and scrap takes" (seed: u64) {
+  set_time_limit(120s)
+  expect_drawn_lessons(seed, has_takes: true)
 }

@@ -2,18 +2,19 @@
 import random
 import ./grading
 import ./music { whole_of }
-import ./phrase { Note }
+import ./phrase { Entry, Note }
 import ./plain
 import ./wire
 
-pub data Script { teacher: List<Note>, pupil: List<Note> }
+pub data Script { teacher: List<Entry>, pupil: List<Entry> }
 
 // The pupil tries each phrase up to twice, as slowly as a quarter of the tempo, and sometimes slips
 // or hurries on to the next attempt.
-pub fn draw(edit rng: random.Rng) -> Script {
-  teacher = plain.draw_notes(edit rng, rng.between(3, 10))
+pub fn draw(edit rng: random.Rng, has_takes: Bool) -> Script {
+  notes = plain.draw_notes(edit rng, rng.between(3, 10))
+  teacher = if has_takes { plain.draw_takes(edit rng, notes) } else { plain.without_takes(notes) }
   var pupil = List<Note>(), start = rng.below(100_000)
-  for i, model in plain.phrases_in(teacher) {
+  for i, model in plain.heard_in(plain.turns_in(teacher)) {
     for _ in 0..plain.pick(edit rng, [0, 1, 1, 2]) {
       percent = plain.pick(edit rng, [60, 100, 150, 400])
       shift = 12 * rng.between(-1, 1)
@@ -33,7 +34,10 @@ pub fn draw(edit rng: random.Rng) -> Script {
     }
   }
 
-  Script { teacher, pupil }
+  Script {
+    teacher,
+    pupil: if has_takes { plain.draw_takes(edit rng, pupil) } else { plain.without_takes(pupil) },
+  }
 }
 
 fn note_lines(notes: [Note]) -> List<Text> {
@@ -47,7 +51,10 @@ pub fn Transcript.of(lines: [Text]) -> Transcript {
   var transcript = Transcript {}, is_teaching = false
   for line in lines {
     word = line.cut(' ').0
-    if word != "note" { is_teaching = word == "taught" or word == "phrase" }
+    if word != "note" {
+      is_teaching = word == "taught" or word == "phrase" or line == "scrapped teacher"
+    }
+
     edit kind = if is_teaching { transcript.of_teaching } else { transcript.of_replies }
     kind.push(line)
   }
@@ -58,13 +65,27 @@ pub fn Transcript.of(lines: [Text]) -> Transcript {
 // What the teacher should be told, and what the pupil should.
 pub fn Script.transcripts(self) -> (Transcript, Transcript) {
   var teacher = Transcript {}, pupil = Transcript {}
-  taught = plain.phrases_in(@teacher)
-  for i, model in taught {
-    teacher.of_teaching.push("taught {i + 1} {model.size}")
-    pupil.of_teaching.append(["phrase {i + 1} {model.size}"] + note_lines(model))
+  var taught = List<List<Note>>()
+  for turn in plain.turns_in(@teacher) {
+    if turn.is_scrapped() {
+      teacher.of_teaching.push("scrapped teacher")
+      pupil.of_teaching.push("scrapped teacher")
+      continue
+    }
+
+    taught.push(turn.notes)
+    teacher.of_teaching.push("taught {taught.size} {turn.notes.size}")
+    pupil.of_teaching.append(["phrase {taught.size} {turn.notes.size}"] + note_lines(turn.notes))
   }
 
-  for notes in plain.phrases_in(@pupil, taught) {
+  for turn in plain.turns_in(@pupil, taught) {
+    if turn.is_scrapped() {
+      teacher.of_replies.push("scrapped pupil")
+      pupil.of_replies.push("scrapped pupil")
+      continue
+    }
+
+    notes = turn.notes
     answers = notes[0].answers
     (model, reply) = (whole_of(taught[answers - 1]), whole_of(notes))
     marks = wire.grade_lines(model, reply, grading.grade(model, reply)).map(line => line.encode())
