@@ -127,10 +127,10 @@ pub fn Cutter.add(edit self, note: Note, models: Models) -> Ending? {
   claim every real: Performance {
     if (old self).follows(real, note.number)
         and real.can_look_up(models, note.number, note.number + 1)
-        and real.notes.get(note.number) == note {
+        and real.has_entry(:ordinary(note)) {
       @follows(real, note.number + 1)
         and (if result is some(:whole(whole)) { real.has_phrase(whole) })
-        and if (old self).is_clear() and real.is_within_limits() {
+        and if (old self).is_clear() and real.is_plain() {
           @is_clear()
             and hands_on(result, note.number - (old self).held(), note.number + 1 - @held())
         }
@@ -167,7 +167,7 @@ fn Cutter.review_doubt(edit self, note: Note, models: Models) {
   claim every real: Performance {
     if (old self).follows(real, note.number)
         and real.can_look_up(models, note.number, note.number + 1)
-        and real.notes.get(note.number) == note
+        and real.has_entry(:ordinary(note))
         and (old @doubt) is not none {
       match @doubt {
         some(doubt) => doubt.rest >= real.longest_rest(real.phrase_start(note.number))
@@ -233,6 +233,16 @@ pub fn Cutter.lose(edit self, ended_by: Int, models: Models) {
 // Takes the place of `add` for a take's note or a closing, which no ordinary phrase goes on past.
 // Returns the phrase that was in progress.
 pub fn Cutter.cut(edit self, entry: Entry) -> Ending? {
+  claim result == old @open and @is_clear() and @held() == 0
+  claim every real: Performance {
+    if (old self).follows(real, entry.number())
+        and real.has_entry(entry)
+        and entry is not :ordinary(_) {
+      @follows(real, entry.number() + 1)
+        and if result is some(:whole(whole)) { real.has_phrase(whole) }
+    }
+  }
+
   if entry is :marked(note, _) { @last_answers = note.answers }
   @last_start = none
   @doubt = none
@@ -242,6 +252,10 @@ pub fn Cutter.cut(edit self, entry: Entry) -> Ending? {
 
 // The latest loss has been reported already. What follows it is still in doubt.
 pub fn Cutter.dismiss_loss(edit self) {
+  claim every real: Performance, count: Int {
+    if (old self).follows(real, count) { @follows(real, count) }
+  }
+
   if @doubt is not none { @open = none }
 }
 
@@ -280,8 +294,9 @@ spec fn Doubt.covers(self, real: Performance, first: Int) -> Bool {
 
 spec fn Cutter.is_exact(self, real: Performance, count: Int) -> Bool {
   @silent_from == real.silent_from(count) and match @open {
-    some(:whole(open)) =>
-      0 < count <= real.notes.size and open.notes == real.notes[real.phrase_start(count)..count]
+    some(:whole(open)) => 0 < count <= real.notes.size
+      and open.notes == real.notes[real.phrase_start(count)..count]
+      and every i in real.phrase_start(count)..count { real.is_ordinary(i) }
     some(:spoiled(_) | :scrapped) => false
     none => real.breaks_at(count)
   }

@@ -4,7 +4,7 @@ import ./cutter { Ending }
 import ./models { Models }
 import ./performance { Performance }
 import ./phrase { Count, Entry, Time, latest_end }
-import ./phraser { Phraser }
+import ./phraser { Phraser, are_real }
 
 const window = 1024  // Notes that are further ahead than this are asked for later.
 const ask_interval = 200ms
@@ -154,11 +154,12 @@ pub fn Gatherer.feed(edit self, edit phraser: Phraser, models: Models) -> List<E
     }
   }
 
-  // Unless a note is given up or a phrase is too long, nothing is spoiled, skipped or repeated.
+  // Without takes, unless a note is given up or a phrase is too long, nothing is spoiled, skipped
+  // or repeated.
   claim every real: Performance {
     if (old self).can_feed(old phraser, models, real)
         and (old self).is_clear(old phraser)
-        and real.is_within_limits() {
+        and real.is_plain() {
       @is_clear(phraser) and cover(result, old @next - (old phraser).held(), @next - phraser.held())
     }
   }
@@ -168,7 +169,7 @@ pub fn Gatherer.feed(edit self, edit phraser: Phraser, models: Models) -> List<E
   claim every real: Performance {
     if (old self).can_feed(old phraser, models, real)
         and (old self).is_clear(old phraser)
-        and real.is_within_limits() {
+        and real.is_plain() {
       if is_closed_by(old @latest_quiet, @next, real) { phraser.held() == 0 }
     }
   }
@@ -187,7 +188,7 @@ pub fn Gatherer.feed(edit self, edit phraser: Phraser, models: Models) -> List<E
     invariant every real: Performance {
       if (old self).can_feed(old phraser, models, real)
           and (old self).is_clear(old phraser)
-          and real.is_within_limits() {
+          and real.is_plain() {
         @is_clear(phraser)
           and cover(endings, old @next - (old phraser).held(), @next - phraser.held())
           and if @latest_quiet is none and is_closed_by(old @latest_quiet, @next, real) {
@@ -248,12 +249,6 @@ spec fn is_true_of(slot: Slot, real: Performance, number: Int) -> Bool {
 
 spec fn Gatherer.can_feed(self, phraser: Phraser, models: Models, real: Performance) -> Bool {
   @follows(real) and phraser.follows(real, @next) and real.can_look_up(models, @next, @known())
-}
-
-pub spec fn are_real(endings: [Ending], real: Performance) -> Bool {
-  every ending in endings {
-    if ending is :whole(whole) { real.has_phrase(whole) }
-  }
 }
 
 // No note is about to be given up, or has been lately.

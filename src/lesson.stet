@@ -31,17 +31,18 @@ fn Seat.take_in(edit self, report: Report, models: Models) -> List<Ending> {
     if (old self).follows(real)
         and is_true_of(report, real)
         and real.can_look_up(models, old @gatherer.next, @gatherer.known()) {
-      @follows(real) and gatherer.are_real(result, real)
+      @follows(real) and phraser.are_real(result, real)
     }
   }
 
-  // And until a note is given up, those come one after another, with none spoiled or left out.
+  // Without takes, and until a note is given up, those come one after another, with none spoiled or
+  // left out.
   claim every real: Performance {
     if (old self).follows(real)
         and is_true_of(report, real)
         and real.can_look_up(models, old @gatherer.next, @gatherer.known())
         and (old @gatherer).is_clear(old @phraser)
-        and real.is_within_limits() {
+        and real.is_plain() {
       @gatherer.is_clear(@phraser) and gatherer.cover(result, (old self).handed_on(), @handed_on())
     }
   }
@@ -59,7 +60,7 @@ fn Seat.take_in(edit self, report: Report, models: Models) -> List<Ending> {
         and is_true_of(report, real)
         and real.can_look_up(models, old @gatherer.next, @gatherer.known())
         and (old @gatherer).is_clear(old @phraser)
-        and real.is_within_limits()
+        and real.is_plain()
         and report is :quiet(quiet)
         and (old @gatherer).is_news(quiet)
         and quiet.count == @gatherer.next

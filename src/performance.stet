@@ -6,8 +6,12 @@ import ./grading { Echo, is_close }
 import ./models { Models }
 import ./phrase { Entry, Note, Phrase }
 
-// `models` has the teacher's phrase that each note names, if there is one.
-pub spec data Performance { notes: List<Note>, models: List<Phrase?> }
+pub spec type Kind = ordinary | marked(first: Int) | keep | scrap
+
+// Each list has an item for every number. `models` has the teacher's phrase that each note names,
+// if there is one. In `notes`, a closing stands as a note of no length, at the time that it was
+// sent.
+pub spec data Performance { notes: List<Note>, kinds: List<Kind>, models: List<Phrase?> }
 
 // The notes are numbered as they begin, and a pupil hears the teacher's phrases in order.
 pub spec fn Performance.is_orderly(self) -> Bool {
@@ -20,16 +24,30 @@ pub spec fn Performance.is_orderly(self) -> Bool {
 
 // The instrument really sent this.
 pub spec fn Performance.has_entry(self, entry: Entry) -> Bool {
-  entry is :ordinary(note) and @notes.get(note.number) == note
+  match entry {
+    :ordinary(note) => @notes.get(note.number) == note and @is_ordinary(note.number)
+    :marked(note, first) => @notes.get(note.number) == note and @is_marked(note.number, first)
+    :keep(number) => number < @notes.size and @kinds.get(number) is some(:keep)
+    :scrap(number) => number < @notes.size and @kinds.get(number) is some(:scrap)
+  }
+}
+
+pub spec fn Performance.is_ordinary(self, number: Int) -> Bool {
+  @kinds.get(number) is some(:ordinary)
+}
+
+pub spec fn Performance.is_marked(self, number: Int, first: Int) -> Bool {
+  @kinds.get(number) is some(:marked(given)) and given == first
 }
 
 pub spec fn Performance.is_ended_by(self, number: Int, time: Int) -> Bool {
   @notes.get(number) is some(note) and note.start + note.length <= time
 }
 
-// When the first `count` notes have all ended.
+// When the first `count` notes have all ended, of those since the last take or closing.
 pub spec fn Performance.silent_from(self, count: Int) -> Int {
   note = @notes.get(count - 1) else return 0
+  if not @is_ordinary(count - 1) { return 0 }
   max(@silent_from(count - 1), note.start + note.length)
 }
 
@@ -61,7 +79,8 @@ pub spec fn Performance.rest(self, first: Int, end: Int) -> Int {
   if is_finished { 2000 } else { @longest_rest(first) }
 }
 
-// The first note of the phrase that has the last of the first `count` notes.
+// The first note of the ordinary phrase that has the last of the first `count` notes. Here, and in
+// `breaks_at`, a take's note or a closing stands alone.
 pub spec fn Performance.phrase_start(self, count: Int) -> Int {
   claim 0 <= result < max(count, 1)
 
@@ -72,6 +91,7 @@ pub spec fn Performance.phrase_start(self, count: Int) -> Int {
 
 spec fn Performance.breaks_before(self, next: Int, first: Int) -> Bool {
   note = @notes.get(next) else return true
+  if not @is_ordinary(next - 1) or not @is_ordinary(next) { return true }
   has_moved_on = @notes.get(first)?.answers != note.answers and not @is_due_next(first, next)
   note.start >= @silent_from(next) + if has_moved_on { 2000 } else { @rest(first, next) }
 }
@@ -100,22 +120,55 @@ pub spec fn Performance.breaks_at(self, count: Int) -> Bool {
   count == 0 or @breaks_before(count, @phrase_start(count))
 }
 
-// No phrase has more than 512 notes, or goes on for more than an hour.
-pub spec fn Performance.is_within_limits(self) -> Bool {
+// There are no takes, and no phrase has more than 512 notes or goes on for more than an hour.
+pub spec fn Performance.is_plain(self) -> Bool {
   every i in 0..@notes.size {
     first = @phrase_start(i + 1)
-    i - first < 512 and @notes[i].start - @notes[first].start <= 3_600_000
+    @is_ordinary(i) and i - first < 512 and @notes[i].start - @notes[first].start <= 3_600_000
   }
 }
 
-// `whole` has exactly the notes of one phrase, from its real first note to its real last.
+// `whole` has exactly the notes of one ordinary phrase, from its real first note to its real last.
 pub spec fn Performance.has_phrase(self, whole: Phrase) -> Bool {
   first = whole.notes[0].number
   end = first + whole.notes.size
   end <= @notes.size
     and whole.notes == @notes[first..end]
+    and (every i in first..end { @is_ordinary(i) })
     and @phrase_start(end) == first
     and @breaks_at(end)
+}
+
+// The notes `first..end` are marked as one take, or as much of it as there is so far.
+pub spec fn Performance.is_take(self, first: Int, end: Int) -> Bool {
+  0 <= first < end <= @notes.size and every i in first..end { @is_marked(i, first) }
+}
+
+pub spec fn Performance.is_kept(self, first: Int, end: Int) -> Bool {
+  @is_take(first, end) and @kinds.get(end) is some(:keep)
+}
+
+// `whole` has exactly the notes of a take that was kept.
+pub spec fn Performance.has_take(self, whole: Phrase) -> Bool {
+  first = whole.notes[0].number
+  end = first + whole.notes.size
+  @is_kept(first, end) and whole.notes == @notes[first..end]
+}
+
+pub spec fn Performance.has_whole(self, whole: Phrase) -> Bool {
+  @has_phrase(whole) or @has_take(whole)
+}
+
+// A phrase that has any note of a closed take has just that take's notes, and it wasn't scrapped.
+pub proof fn a_take_is_heard_whole_or_not_at_all(
+  real: Performance,
+  whole: Phrase,
+  first: Int,
+  end: Int,
+) {
+  require real.is_take(first, end) and real.kinds.get(end) is some(:keep | :scrap)
+  require real.has_whole(whole) and any note in whole.notes { first <= note.number < end }
+  claim whole.notes == real.notes[first..end] and real.kinds[end] is not :scrap
 }
 
 // The relay has the models that were named from the phrase in progress after `count` notes, up to

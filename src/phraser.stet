@@ -20,6 +20,19 @@ pub fn Phraser.new() -> Phraser { Phraser {} }
 
 // Takes the next entry, and returns the phrases that it ends, in the order that they were played.
 pub fn Phraser.add(edit self, entry: Entry, models: Models) -> List<Ending> {
+  spec number = entry.number()
+  claim every real: Performance {
+    if (old self).follows(real, number)
+        and real.can_look_up(models, number, number + 1)
+        and real.has_entry(entry) {
+      @follows(real, number + 1)
+        and are_real(result, real)
+        and if (old self).is_clear() and real.is_plain() {
+          @is_clear() and hands_on(result, number - (old self).held(), number + 1 - @held())
+        }
+    }
+  }
+
   recorded = listed(@recorder.add(entry))
   match entry {
     :ordinary(note) => @end_rest() + recorded + listed(@cutter.add(note, models))
@@ -47,6 +60,20 @@ fn Phraser.end_rest(edit self) -> List<Ending> {
 
 // Call this when no other note began before `time`.
 pub fn Phraser.pass_time(edit self, time: Time, models: Models) -> List<Ending> {
+  claim every real: Performance, count: Int {
+    if (old self).follows(real, count)
+        and real.can_look_up(models, count, count)
+        and real.was_quiet(count, time) {
+      @follows(real, count)
+        and are_real(result, real)
+        and if (old self).is_clear() {
+          @is_clear()
+            and hands_on(result, count - (old self).held(), count - @held())
+            and if real.is_over(count, time) { @held() == 0 }
+        }
+    }
+  }
+
   rested = if @resting is some(resting) and time >= resting.until { @end_rest() } else { [] }
   rested + listed(@cutter.pass_time(time, models))
 }
@@ -54,6 +81,14 @@ pub fn Phraser.pass_time(edit self, time: Time, models: Models) -> List<Ending> 
 // Takes the place of `add` for an entry that will never come. If it was a note, it was over by
 // `ended_by`. Even in a take it may have been an ordinary one, so the cutter is always told.
 pub fn Phraser.lose(edit self, ended_by: Int, models: Models) -> List<Ending> {
+  claim every real: Performance, count: Int {
+    if (old self).follows(real, count)
+        and real.can_look_up(models, count, count)
+        and real.is_ended_by(count, ended_by) {
+      @follows(real, count + 1) and are_real(result, real)
+    }
+  }
+
   @cutter.lose(ended_by, models)
   dropped = @recorder.lose()
   if dropped is not none { @cutter.dismiss_loss() }
@@ -69,14 +104,29 @@ fn listed(take ended: Ending?) -> List<Ending> {
   [ending]
 }
 
-// The rest of this file defines terms for claims.
+// The rest of this file defines terms for the claims above.
 
 pub spec fn Phraser.follows(self, real: Performance, count: Int) -> Bool {
   @cutter.follows(real, count)
+    and @recorder.follows(real, count)
+    and if @resting is some(resting) { real.has_phrase(resting.phrase) }
 }
 
-// Nothing that it has been given is spoiled, or in doubt.
-pub spec fn Phraser.is_clear(self) -> Bool { @cutter.is_clear() }
+// Nothing that it has been given is spoiled or in doubt, and the cutter has all that it holds.
+pub spec fn Phraser.is_clear(self) -> Bool {
+  @cutter.is_clear() and not @recorder.is_recording() and @resting is none
+}
 
 // How many notes it's keeping for an ordinary phrase in progress.
 pub spec fn Phraser.held(self) -> Int { @cutter.held() }
+
+pub spec fn are_real(endings: [Ending], real: Performance) -> Bool {
+  every ending in endings {
+    if ending is :whole(whole) { real.has_whole(whole) }
+  }
+}
+
+// `endings` is one phrase with the notes `first..end`, or is empty if there are none.
+spec fn hands_on(endings: [Ending], first: Int, end: Int) -> Bool {
+  endings.size <= 1 and cutter.hands_on(endings.first(), first, end)
+}

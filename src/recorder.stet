@@ -1,6 +1,7 @@
 // Collects one instrument's takes from its entries, which it's given in order. It goes only by
 // their numbers, so no silence ends a take.
 import ./cutter { Ending }
+import ./performance { Performance }
 import ./phrase { Count, Entry, Fault, Note, Phrase }
 
 // A take is reported as soon as it's spoiled, since a number that's lost may have been its closing.
@@ -16,6 +17,18 @@ pub fn Recorder.new() -> Recorder { Recorder {} }
 
 // Takes the next entry, and returns what it has made of a take, if it has ended one.
 pub fn Recorder.add(edit self, entry: Entry) -> Ending? {
+  // What's called whole is exactly a take that was kept.
+  claim every real: Performance {
+    if (old self).follows(real, entry.number()) and real.has_entry(entry) {
+      @follows(real, entry.number() + 1)
+        and if result is some(:whole(whole)) { real.has_take(whole) }
+    }
+  }
+
+  claim if entry is :ordinary(_) and not (old self).is_recording() {
+    result is none and not @is_recording()
+  }
+
   ended: Ending? = match entry {
     :marked(note, first) => @record(note, first)
     :ordinary(_) => @break_off(:bad_take, :idle)
@@ -42,6 +55,9 @@ fn Recorder.record(edit self, note: Note, first: Count) -> Ending? {
 
 // Takes the place of `add` for an entry that will never come.
 pub fn Recorder.lose(edit self) -> Ending? {
+  claim not @is_recording()
+  claim result == if (old self).is_recording() { :spoiled(:lost_notes) } else { none }
+
   if @is_recording() { @break_off(:lost_notes, :skipping) } else { none }
 }
 
@@ -51,3 +67,14 @@ fn Recorder.break_off(edit self, fault: Fault, take next: State) -> Ending? {
 }
 
 pub fn Recorder.is_recording(self) -> Bool { @state is :recording(_) }
+
+// The rest of this file defines terms for the claims above.
+
+// What's true of a recorder that has been given, or told that it has lost, the first `count`
+// entries.
+pub spec fn Recorder.follows(self, real: Performance, count: Int) -> Bool {
+  if @state is :recording(playing) {
+    first = playing.notes[0].number
+    real.is_take(first, count) and playing.notes == real.notes[first..count]
+  }
+}

@@ -1,4 +1,4 @@
-// The proof that a faithful reply is one phrase, down to a quarter of the tempo.
+// The proof that a faithful reply in ordinary notes is one phrase, down to a quarter of the tempo.
 part of performance
 
 // The pupil begins a phrase at note `first`, and plays `reply` in answer to `model`.
@@ -11,6 +11,7 @@ pub proof fn a_faithful_reply_is_one_phrase(
 ) {
   require real.is_orderly() and 0 <= first <= real.notes.size - reply.notes.size
   require real.breaks_at(first) and real.notes[first..first + reply.notes.size] == reply.notes
+  require every i in first..first + reply.notes.size { real.is_ordinary(i) }
   require real.models[first] is some(named) and identical(named, model)
   require grading.is_faithful(model, reply, how) and how.slow <= 4 * how.fast
   claim real.phrase_start(first + reply.notes.size) == first
@@ -34,6 +35,7 @@ proof fn holds_together(
 ) {
   require real.is_orderly() and 0 <= first <= real.notes.size - reply.notes.size
   require real.breaks_at(first) and real.notes[first..first + reply.notes.size] == reply.notes
+  require every i in first..first + reply.notes.size { real.is_ordinary(i) }
   require real.models[first] is some(named) and identical(named, model)
   require grading.is_faithful(model, reply, how) and how.slow <= 4 * how.fast
   require 1 <= count <= reply.notes.size
