@@ -4,7 +4,7 @@ import ./cutter { Ending }
 import ./models { Models }
 import ./performance { Performance }
 import ./phrase { Count, Entry, Time, latest_end }
-import ./phraser { Phraser, are_real }
+import ./phraser { Phraser, are_real, includes }
 
 const window = 1024  // Notes that are further ahead than this are asked for later.
 const ask_interval = 200ms
@@ -44,7 +44,7 @@ pub fn Gatherer.receive(edit self, entry: Entry) {
   }
 
   claim @next == old @next and if (old self).is_patient() { @is_patient() }
-  claim @keeps_notes(old self)
+  claim @keeps_notes(old self) and @keeps_waiting(old self)
   claim every real: Performance {
     if (old self).follows(real) and real.has_entry(entry) { @follows(real) }
   }
@@ -57,7 +57,7 @@ pub fn Gatherer.receive(edit self, entry: Entry) {
 pub fn Gatherer.receive_quiet(edit self, quiet: Quiet) {
   claim if quiet.time >= ((old @latest_quiet)?.time else 0) { @latest_quiet == quiet }
   claim @next == old @next and if (old self).is_patient() { @is_patient() }
-  claim @keeps_notes(old self)
+  claim @keeps_notes(old self) and @keeps_waiting(old self)
   claim every real: Performance {
     if (old self).follows(real) and real.was_quiet(quiet.count, quiet.time) { @follows(real) }
   }
@@ -107,6 +107,8 @@ fn Gatherer.pop(edit self) -> Step? {
     @slots.first() is not some(:arrived(_)) and @latest_quiet?.count != @next
   }
 
+  claim @keeps_waiting(old self)
+    and if result is some(:lost(_)) { (old self).is_out_of_asks(old @next) }
   claim @latest_quiet == if result is some(:silence(_)) { none } else { old @latest_quiet }
   claim @known() == (old self).known() and @keeps_notes(old self)
   claim every real: Performance {
@@ -174,6 +176,15 @@ pub fn Gatherer.feed(edit self, edit phraser: Phraser, models: Models) -> List<E
     }
   }
 
+  // A kept take is handed on with its closing, unless one of its own numbers is given up.
+  claim every real: Performance, first: Int, end: Int {
+    if (old self).can_feed(old phraser, models, real)
+        and real.is_kept_within_limits(first, end)
+        and (old self).awaits(old phraser, first, end) {
+      @awaits(phraser, first, end) or includes(result, first, end)
+    }
+  }
+
   var endings = List<Ending>()
   while @pop() is some(step) {
     invariant @known() == (old self).known() and @next >= old @next and @keeps_notes(old self)
@@ -194,6 +205,14 @@ pub fn Gatherer.feed(edit self, edit phraser: Phraser, models: Models) -> List<E
           and if @latest_quiet is none and is_closed_by(old @latest_quiet, @next, real) {
             phraser.held() == 0
           }
+      }
+    }
+
+    invariant every real: Performance, first: Int, end: Int {
+      if (old self).can_feed(old phraser, models, real)
+          and real.is_kept_within_limits(first, end)
+          and (old self).awaits(old phraser, first, end) {
+        @awaits(phraser, first, end) or includes(endings, first, end)
       }
     }
 
@@ -259,6 +278,25 @@ pub spec fn Gatherer.is_clear(self, phraser: Phraser) -> Bool {
 spec fn Gatherer.is_patient(self) -> Bool {
   every slot in @slots {
     if slot is :missing(gap) { gap.asks <= max_asks }
+  }
+}
+
+// The closing `end` has yet to be reached, and no number of its take has been given up or is about
+// to be.
+pub spec fn Gatherer.awaits(self, phraser: Phraser, first: Int, end: Int) -> Bool {
+  @next <= end
+    and phraser.has_kept_up(first, @next)
+    and every number in first..=end { not @is_out_of_asks(number) }
+}
+
+spec fn Gatherer.is_out_of_asks(self, number: Int) -> Bool {
+  @slots.get(number - @next) is some(:missing(gap)) and gap.asks > max_asks
+}
+
+// No number has run out of asks since `before`.
+pub spec fn Gatherer.keeps_waiting(self, before: Gatherer) -> Bool {
+  every number: Int {
+    if @is_out_of_asks(number) { before.is_out_of_asks(number) }
   }
 }
 

@@ -47,6 +47,17 @@ fn Seat.take_in(edit self, report: Report, models: Models) -> List<Ending> {
     }
   }
 
+  // A kept take is handed on with its closing, whatever is lost that isn't part of it.
+  claim every real: Performance, first: Int, end: Int {
+    if (old self).follows(real)
+        and is_true_of(report, real)
+        and real.can_look_up(models, old @gatherer.next, @gatherer.known())
+        and real.is_kept_within_limits(first, end)
+        and (old @gatherer).awaits(old @phraser, first, end) {
+      @gatherer.awaits(@phraser, first, end) or phraser.includes(result, first, end)
+    }
+  }
+
   // No entry is ignored, unless it's far ahead, and one waits only for those before it.
   claim if report is :entry(entry) and entry.number() < old @gatherer.next + 1024 {
     @gatherer.accounts_for(entry.number())

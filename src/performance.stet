@@ -148,6 +148,13 @@ pub spec fn Performance.is_kept(self, first: Int, end: Int) -> Bool {
   @is_take(first, end) and @kinds.get(end) is some(:keep)
 }
 
+// The take was kept, and has at most 512 notes, which begin within an hour.
+pub spec fn Performance.is_kept_within_limits(self, first: Int, end: Int) -> Bool {
+  @is_kept(first, end)
+    and end - first <= 512
+    and @notes[end - 1].start - @notes[first].start <= 3_600_000
+}
+
 // `whole` has exactly the notes of a take that was kept.
 pub spec fn Performance.has_take(self, whole: Phrase) -> Bool {
   first = whole.notes[0].number

@@ -33,6 +33,16 @@ pub fn Phraser.add(edit self, entry: Entry, models: Models) -> List<Ending> {
     }
   }
 
+  claim every real: Performance, first: Int, end: Int {
+    if (old self).follows(real, number)
+        and real.has_entry(entry)
+        and real.is_kept_within_limits(first, end)
+        and (old self).has_kept_up(first, number) {
+      (if number < end { @has_kept_up(first, number + 1) })
+        and if number == end { includes(result, first, end) }
+    }
+  }
+
   recorded = listed(@recorder.add(entry))
   match entry {
     :ordinary(note) => @end_rest() + recorded + listed(@cutter.add(note, models))
@@ -60,6 +70,7 @@ fn Phraser.end_rest(edit self) -> List<Ending> {
 
 // Call this when no other note began before `time`.
 pub fn Phraser.pass_time(edit self, time: Time, models: Models) -> List<Ending> {
+  claim identical(@recorder, old @recorder)
   claim every real: Performance, count: Int {
     if (old self).follows(real, count)
         and real.can_look_up(models, count, count)
@@ -129,4 +140,13 @@ pub spec fn are_real(endings: [Ending], real: Performance) -> Bool {
 // `endings` is one phrase with the notes `first..end`, or is empty if there are none.
 spec fn hands_on(endings: [Ending], first: Int, end: Int) -> Bool {
   endings.size <= 1 and cutter.hands_on(endings.first(), first, end)
+}
+
+pub spec fn Phraser.has_kept_up(self, first: Int, count: Int) -> Bool {
+  @recorder.has_kept_up(first, count)
+}
+
+// One of `endings` is a whole phrase with the notes `first..end`.
+pub spec fn includes(endings: [Ending], first: Int, end: Int) -> Bool {
+  any ending in endings { recorder.is_phrase_of(ending, first, end) }
 }

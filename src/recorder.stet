@@ -25,6 +25,18 @@ pub fn Recorder.add(edit self, entry: Entry) -> Ending? {
     }
   }
 
+  // Nothing that came before a take's first note keeps it from being passed on at its closing.
+  claim every real: Performance, first: Int, end: Int {
+    if (old self).follows(real, entry.number())
+        and real.is_orderly()
+        and real.has_entry(entry)
+        and real.is_kept_within_limits(first, end)
+        and (old self).has_kept_up(first, entry.number()) {
+      (if entry.number() < end { @has_kept_up(first, entry.number() + 1) })
+        and if entry.number() == end { result is some(ending) and is_phrase_of(ending, first, end) }
+    }
+  }
+
   claim if entry is :ordinary(_) and not (old self).is_recording() {
     result is none and not @is_recording()
   }
@@ -77,4 +89,13 @@ pub spec fn Recorder.follows(self, real: Performance, count: Int) -> Bool {
     first = playing.notes[0].number
     real.is_take(first, count) and playing.notes == real.notes[first..count]
   }
+}
+
+// It has all of the take from `first` that there is among the first `count` entries.
+pub spec fn Recorder.has_kept_up(self, first: Int, count: Int) -> Bool {
+  count <= first or (@state is :recording(playing) and playing.notes[0].number == first)
+}
+
+pub spec fn is_phrase_of(ending: Ending, first: Int, end: Int) -> Bool {
+  ending is :whole(whole) and whole.notes[0].number == first and whole.notes.size == end - first
 }
