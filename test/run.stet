@@ -32,6 +32,13 @@ fn join(port: net.Port, request: Str) -> Player {
   player
 }
 
+// Returns the teacher and the pupil.
+fn open_lesson(port: net.Port, secret: Str) -> (Player, Player) {
+  teacher = join(port, "teach {secret}")
+  pupil = join(port, "learn {teacher.lines[0].trim_prefix("joined teacher ")}")
+  (teacher, pupil)
+}
+
 fn Player.send(self, request: Str) { _ = Udp.write(@socket, "{@ticket} {request}") }
 
 // Reads one datagram, and returns its first line.
@@ -96,10 +103,39 @@ fn run_chord_lesson(edit teacher: Player, edit pupil: Player) {
   }
 }
 
+// Plays the longest take, and waits for receipts as `play` does.
+fn Player.play_take(edit self, first: Int, gap: Int, answers: Int, closing: Str) {
+  from = first * gap
+  for i in 0..note_count {
+    @send("note {first + i} {from + i * gap} 50 {melody(i)} 90 {answers} {first}")
+    if i % 64 == 63 {
+      @send("quiet {first + i + 1} {from + i * gap + 50}")
+      while @read() != "have {first + i + 1}" {}
+    }
+  }
+
+  @send("{closing} {first + note_count}")
+}
+
+// The pupil scraps one echo of the longest take, and keeps another that lasts nearly an hour.
+fn run_take_lesson(edit teacher: Player, edit pupil: Player) {
+  teacher.play_take(0, 3500, 0, "keep")
+  pupil.read_lines(3 + note_count)
+  expected = List.filled_by(note_count, i => "note {i * 3500} 50 {melody(i)} 90")
+  if pupil.lines[3..] != expected { panic("the take changed on its way") }
+
+  pupil.play_take(0, 100, 1, "scrap")
+  pupil.play_take(note_count + 1, 7000, 1, "keep")
+  pupil.read_lines(5 + note_count)
+  if pupil.lines[3 + note_count..] != ["scrapped pupil", "grade 1 correct 50 0 0"] {
+    panic("the takes' marks are wrong")
+  }
+}
+
 // A port that's used twice gives up its first seat, so this can take more joins than there are
 // seats.
 fn fill_seats(port: net.Port) {
-  for seated in 2 * (lesson_count + 1)..4 * seat_count {
+  for seated in 2 * (lesson_count + 2)..4 * seat_count {
     // Of two tickets from the same millisecond, neither is newer, so neither takes a seat over.
     _ = tasks.sleep(1ms)
     var newcomer = connect(port)
@@ -126,16 +162,11 @@ fn main() {
   if Exec.stream(server, :output)?.next() is none { panic("the server didn't start") }
 
   var lessons = List<(Player, Player)>()
-  for number in 0..lesson_count {
-    teacher = join(port, "teach {number.hex(32)}")
-    pupil = join(port, "learn {teacher.lines[0].trim_prefix("joined teacher ")}")
-    lessons.push((teacher, pupil))
-  }
-
+  for number in 0..lesson_count { lessons.push(open_lesson(port, number.hex(32))) }
   for edit lesson in lessons { run_lesson(edit lesson.0, edit lesson.1) }
-  var teacher = join(port, "teach {"c".repeat(32)}")
-  var pupil = join(port, "learn {teacher.lines[0].trim_prefix("joined teacher ")}")
-  run_chord_lesson(edit teacher, edit pupil)
+  var on_chord = open_lesson(port, "c".repeat(32)), on_take = open_lesson(port, "d".repeat(32))
+  run_chord_lesson(edit on_chord.0, edit on_chord.1)
+  run_take_lesson(edit on_take.0, edit on_take.1)
   fill_seats(port)
   if exec.stop(server, :term, 10s) is not :exited(0) { panic("the server didn't stop cleanly") }
 }
