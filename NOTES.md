@@ -5,8 +5,8 @@
   no take "does nothing else", and also that the note after a closing begins a new phrase. Here it
   brings no line, and the phrase before it still waits for its rest, but the next note begins a new
   one. If the phrase went on, a closing that clears all doubt could get half of one graded.
-- **Should an ordinary note inside a take be dropped with it?** Here it makes the take a bad one, and
-  then stands on its own, as the second take does in the ticket's case 8. So it's delivered or
+- **Should an ordinary note inside a take be dropped with it?** Here it makes the take a bad one,
+  and then stands on its own, as the second take does in the ticket's case 8. So it's delivered or
   graded, even if the bad take goes on after it or is scrapped.
 
 ## Rules that must always hold
@@ -94,7 +94,8 @@ takes come last.
 - There are 2,000 seats. One public IPv4 address, or IPv6 /48, may hold 128 of them.
 - A take is dropped as soon as it's found to be spoiled, and not at its closing. The first fault is
   the one that's reported, but later losses may each bring `lost-notes` too. If it's then scrapped,
-  both players get `scrapped` as well, unless none of its notes arrived.
+  both players get `scrapped` as well, unless none of its notes arrived or an ordinary one has ended
+  it.
 - A take has `bad-times` if one of its notes begins before the one before it. Its times aren't
   compared with those of earlier phrases.
 - Any note with a FIRST ends the ordinary phrase in progress, even if its take is a bad one. A bad

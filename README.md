@@ -3,7 +3,8 @@
 A UDP relay for music lessons over a jittery link. The teacher plays a phrase, and the relay finds
 where it ends, gathers any missing notes, and passes it on whole in its original timing. It does the
 same with the pupil's reply, aligns that with the teacher's phrase at a slower tempo and in any
-octave, and shows both players which notes were missed, added, early or late.
+octave, and shows both players which notes were missed, added, early or late. Either player
+can also mark a phrase with a pedal, and then keep it or scrap it.
 
     stet build
     tmp/main --listen 127.0.0.1:9000
@@ -41,6 +42,47 @@ grade 1 mistakes 50 -1 1
 late 2 74 180
 ```
 
+## Takes
+The relay has to guess where a phrase ends, from its silences. To say so yourself, mark the phrase
+with a pedal. It's then a *take*, and no rest can split it, however long. When its notes have ended,
+close it in one of two ways:
+- **Keep it,** and it's passed on at once. It's a phrase like any other, with the same numbers,
+  limits and marks. Your reply answers the phrase that you had last heard when you began it.
+- **Scrap it,** and nobody hears it or grades it. You both see that it was scrapped.
+
+You can mix takes with ordinary playing, and answer either with either. Beginning a take ends the
+phrase that you were playing, and the note after a take begins a new one. If the link loses any of a
+take for good, all of it is dropped, and you're both told. A take that arrives whole gets through,
+whatever was lost around it.
+
+In this lesson, the teacher keeps a phrase with a bar's rest in it. The pupil stumbles, scraps that
+try, and keeps the next. The last number on each note is that of its take's first note.
+
+```bash
+exec 3<>/dev/udp/127.0.0.1/9000 4<>/dev/udp/127.0.0.1/9000
+hear() { timeout 0.2 cat <&"$1"; }
+ticket() { printf '%-100s' hello >&"$1"; hear "$1" | cut -d' ' -f2; }
+T=$(ticket 3) P=$(ticket 4)
+teacher() { for request; do echo "$T $request" >&3; done; }
+pupil() { for request; do echo "$P $request" >&4; done; }
+
+teacher "teach $(od -An -N16 -tx1 /dev/urandom | tr -d ' ')"
+pupil "learn $(hear 3 | awk '/^joined/ { print $3 }')" "got 2"
+teacher "note 0 0 700 67 90 0 0" "note 1 750 700 71 90 0 0" "note 2 4500 700 72 90 0 0" "keep 3"
+pupil "got 6" "note 0 9000 700 67 80 1 0" "note 1 9750 300 70 80 1 0" "scrap 2" \
+  "note 3 11000 700 67 80 1 3" "note 4 11750 700 71 80 1 3" "note 5 15500 700 72 80 1 3" "keep 6"
+hear 4 | grep -Ev '^(lines|have|joined)'
+```
+```
+present teacher
+phrase 1 3
+note 0 700 67 90
+note 750 700 71 90
+note 4500 700 72 90
+scrapped pupil
+grade 1 correct 100 0 0
+```
+
 ## The protocol
 Datagrams are text. Times are milliseconds on the sender's own clock, which needn't agree with any
 other. Pitches and velocities are MIDI's, from 0 to 127.
@@ -53,9 +95,14 @@ datagram is the ticket, a space and one request, in at most 256 bytes. Repeating
 |-|-|
 | `teach SECRET` | Take the teacher's seat. SECRET is 32 random hex digits, in lower case. Repeat it until `joined` gives the lesson's CODE, which is always the same for that secret. |
 | `learn CODE` | Take the pupil's seat. Repeat it until `joined` comes. |
-| `note NUMBER START LENGTH PITCH VELOCITY ANSWERS` | A note that has ended. Number and send them in the order that they began, from 0. ANSWERS is the teacher's phrase that the pupil had last heard, and is 0 for a teacher or if there's been none since joining. |
-| `quiet COUNT TIME` | At TIME nothing was sounding, and COUNT notes had been played. Send it four times a second. While a note sounds, repeat the previous one. |
+| `note NUMBER START LENGTH PITCH VELOCITY ANSWERS` | An *ordinary* note that has ended. Number and send them in the order that they began, from 0. ANSWERS is the teacher's phrase that the pupil had last heard, and is 0 for a teacher or if there's been none since joining. |
+| `note NUMBER START LENGTH PITCH VELOCITY ANSWERS FIRST` | A note of a take. FIRST is the NUMBER of the take's first note, and can't be above NUMBER. |
+| `keep NUMBER`, `scrap NUMBER` | A *closing*, which passes the take on or throws it away. Send it once the take's notes have ended, with the next number in the notes' own sequence. |
+| `quiet COUNT TIME` | At TIME nothing was sounding, and COUNT notes and closings had been sent. Send it four times a second. While a note sounds, repeat the previous one. |
 | `got COUNT` | The first COUNT numbered lines have arrived. |
+
+Every number from FIRST up to the closing has to be a note that gives that FIRST, or it's a
+`bad-take`. A closing that follows no take brings no line, but the next note begins a new phrase.
 
 An instrument that joins again in the middle of a phrase has to leave out the rest of that phrase.
 It has to use a new port too, or it may take lines that were already on their way for new ones.
@@ -63,7 +110,7 @@ It has to use a new port too, or it may take lines that were already on their wa
 ### What the relay sends
 | Datagram | Meaning |
 |-|-|
-| `have COUNT`, `have COUNT resend NUMBER…` | The first COUNT notes can be forgotten, and those listed have to be sent again. |
+| `have COUNT`, `have COUNT resend NUMBER…` | The first COUNT notes and closings can be forgotten, and those listed have to be sent again. |
 | `lines FIRST`, and then some lines | Lines are numbered from 0, and these begin at FIRST. Take each once and in order, and answer with `got`. They're sent again until then. |
 | `error bad-request` | It was misshapen, or a number was out of range. |
 | `error bad-ticket`, `stale-ticket`, `not-joined` or `full` | Start again from `hello`. |
@@ -80,16 +127,20 @@ It has to use a new port too, or it may take lines that were already on their wa
 | `missed INDEX PITCH`, `early INDEX PITCH MS`, `late INDEX PITCH MS` | both | A note of the teacher's phrase, counted from 0. |
 | `added INDEX PITCH` | both | A note of the reply. A wrong pitch is one note missed and one added. |
 | `ungraded PHRASE` | both | The reply answers no phrase that the relay has. |
-| `dropped ROLE REASON` | both | A phrase was neither delivered nor graded, for `lost-notes`, `bad-times` or being `too-long`. |
+| `dropped ROLE REASON` | both | A phrase was neither delivered nor graded, for `lost-notes`, `bad-times`, being `too-long` or being a `bad-take`. One phrase may bring several of these. |
+| `scrapped ROLE` | both | A take was thrown away. If it was spoiled too, `dropped` may come as well, or instead. |
 
-Two seconds of silence end a phrase, and an unfinished reply may be given longer. A note is on time
-within 50 ms of the tempo that's found for the reply, and that stretches with a slower tempo up to
-200 ms. A teacher's phrase whose notes all begin within 100 ms of its first is one chord, and a reply
-to it is never marked at less than a quarter of the tempo. A longer phrase has no slowest tempo.
+Two seconds of silence end an ordinary phrase, and an unfinished reply may be given longer. A note
+is on time within 50 ms of the tempo that's found for the reply, and that stretches with a slower
+tempo up to 200 ms. A teacher's phrase whose notes all begin within 100 ms of its first is one
+chord, and a reply to it is never marked at less than a quarter of the tempo. A longer phrase has no
+slowest tempo. One chord has the usual tolerance, so a loose one may pass: against a strum at 0, 10
+and 20 ms, a reply at 0, 40 and 270 is correct.
 
-After a lost note, and until the pupil takes a long rest, a whole reply may still be dropped if it's
-next to a lost note, follows less than two seconds of known silence, names no later phrase than the
-note before it, or begins on a note that could be more of a spoiled reply, played slowly.
+After a lost note, and until a closing arrives or the pupil takes a long rest, a whole reply in
+ordinary notes may still be dropped if it's next to a lost note, follows less than two seconds of
+known silence, names no later phrase than the note before it, or begins on a note that could be more
+of a spoiled reply, played slowly.
 
 NOTES.md has the finer rules.
 
@@ -103,14 +154,22 @@ src/performance.stet says where phrases really begin and end, from the playing a
 - However reports are delayed, reordered, repeated or lost, a phrase that's delivered or graded has
   exactly the notes of one that was played, from its first to its last. So no part of a phrase is
   graded, and nothing is graded against one.
-- So long as the player keeps the seat, no note has been given up and no phrase is too long, phrases
-  are passed on in order, and none is dropped, skipped or repeated. One waits only for its notes and
-  a new report that its rest is over. How long a missing note is waited for is only tested, and so
-  is which later phrases get through once it's given up.
+- That goes for takes too. A phrase that has any note of a take has all of that take's notes and no
+  others, and the take was kept. So a scrapped take is never delivered, graded or graded against.
+- So long as the player keeps the seat, a kept take that's within the limits is passed on unless one
+  of its own notes or its closing is given up. It waits only for those, and for earlier numbers to
+  arrive or be given up. That it's passed on just once and in its turn is only tested, and so is
+  when `scrapped` and `dropped` are sent.
+- So long as the player keeps the seat and sends no takes or closings, no note has been given up and
+  no phrase is too long, phrases are passed on in order, and none is dropped, skipped or repeated.
+  One waits only for its notes and a new report that its rest is over. The same is only tested for
+  ordinary phrases beside takes. So is how long a missing number is waited for, and which later
+  ordinary phrases get through once it's given up.
 - A phrase's `note` lines have exactly the gaps, lengths, pitches and velocities that were played.
-- A faithful reply that begins a phrase isn't cut short, down to a quarter of the tempo, and two
-  seconds of silence after it end it. That holds even if the teacher's next phrase comes meanwhile.
-  If the reply before it hasn't ended, by the rules in NOTES.md, the two run together.
+- A faithful reply in ordinary notes that begins a phrase isn't cut short, down to a quarter of the
+  tempo, and two seconds of silence after it end it. That holds even if the teacher's next phrase
+  comes meanwhile. If the reply before it hasn't ended, by the rules in NOTES.md, the two run
+  together.
 
 **Marks.** A faithful reply has the teacher's notes and no others, in any one octave, each within
 20 ms of a steady tempo that's no faster than the teacher's. Notes of different pitches may change
@@ -143,10 +202,11 @@ places, as a chord's do.
 
 The rest is only tested: reading and writing datagrams as text, tickets, that a valid request is
 accepted, asking again for notes, that a queue's lines go to its own player and are sent until
-they're confirmed, the seat quotas, and when a seat is freed. Drawn lessons run side by side through
-the whole relay, on links that are bad in both directions, and each player's lines are compared with
-a plain account of the playing. So are the replies that get through when drawn notes are lost. Drawn
-replies with missed notes, hesitations and chords out of time get no more mistakes than were made.
+they're confirmed, the seat quotas, and when a seat is freed. Drawn lessons, with and without takes,
+run side by side through the whole relay, on links that are bad in both directions, and each
+player's lines are compared with a plain account of the playing. So are the replies and takes that
+get through when drawn notes are lost. Drawn replies with missed notes, hesitations and chords out
+of time get no more mistakes than were made.
 
 Indexes and arithmetic that the compiler doesn't prove are checked at run time, where a failure
 drops just that datagram. The proofs speak of the calls that don't fail so. They also take it that
