@@ -1,13 +1,15 @@
 # Notes
 
 ## Open questions about the spec
-- **What does a closing do in the middle of ordinary notes?** The ticket says that one that follows
-  no take "does nothing else", and also that the note after a closing begins a new phrase. Here it
-  brings no line, and the phrase before it still waits for its rest, but the next note begins a new
-  one. If the phrase went on, a closing that clears all doubt could get half of one graded.
-- **Should an ordinary note inside a take be dropped with it?** Here it makes the take a bad one,
-  and then stands on its own, as the second take does in the ticket's case 8. So it's delivered or
-  graded, even if the bad take goes on after it or is scrapped.
+- **Should a new leeway apply to a phrase that's already taught?** Here it doesn't. A reply is
+  marked with the leeway that its phrase was taught with, so the teacher plays the phrase again to
+  ease it. A reply names only its phrase, and the relay can't tell a new one from one that was held
+  up. With the latest leeway, a slow link would decide the marks, against rule 2. To ease a second
+  try at the same phrase, a pupil's notes would have to name the leeway too.
+- **Are two quick notes that have changed places wrong notes?** Here they are, even if each is
+  within the leeway of its time. So notes may change places only as they may with a leeway of 50.
+  Otherwise a leeway of 150 would call C E D F a correct echo of C D E F in sixteenths, against
+  rule 14.
 
 ## Rules that must always hold
 1. I hear a phrase whole, and the gaps between its notes are exactly those that were played.
@@ -27,10 +29,13 @@
 10. Nobody ever hears a take that I scrapped, and it's never graded or graded against.
 11. A take that I kept, within the limits, gets through if all of it arrives, whatever was lost
     around it.
+12. A lesson in which the leeway is never set is marked exactly as it was before there was one.
+13. Only my teacher can change my leeway.
+14. No leeway forgives a missed, added or wrong note.
 
 ## Other rules
 The rules on where a reply ends, and on what follows a lost note, are for ordinary notes. Those for
-takes come last.
+takes and the leeway come last.
 
 - A reply is unfinished until it has as many notes as the model and ends on a pitch of the model's
   last chord, in any octave. That chord is the notes that begin within 40 ms of the last. Till then
@@ -45,26 +50,26 @@ takes come last.
 - A reply is marked at the tempo that most of its notes keep, of those through two of them. So after
   a hesitation, the shorter side of it is late or early as a whole, unless another reading has no
   more mistakes.
-- Only notes within 20 ms of a steady tempo are sure to be correct. With some notes 30 ms early and
-  others 30 ms late, one may be marked.
+- Only notes within 20 ms of a steady tempo are sure to be correct. With a leeway of 50, and some
+  notes 30 ms early and others 30 ms late, one may be marked.
 - A reply whose tempo makes it shorter than the model by more than a tenth, and 50 ms besides, is
-  `rushed`. Its notes are marked at its own tempo.
+  `rushed`, whatever the leeway. Its notes are marked at its own tempo.
 - A note's length and loudness are delivered, but aren't graded.
 - In a reply to one chord, two notes that are too far apart for a quarter of the tempo count as a
   quarter if they're within 40 ms of it, and otherwise as the teacher's own tempo. So a chord whose
   notes are all far apart is marked at a TEMPO of 100.
 - One chord has the usual tolerance, which is 200 ms at a quarter of the tempo. So a loose chord can
   pass if two of its notes show that tempo: against a strum at 0, 10 and 20 ms, a reply at 0, 40 and
-  270 is correct, though one at 0, 200 and 400 isn't. A correct reply can last 400 ms more than four
-  times the strum.
+  270 is correct, though one at 0, 200 and 400 isn't. With a leeway of 150, so is one at 0, 160 and
+  320. With any leeway, a correct reply can last at most 400 ms more than four times the strum.
 - Two notes that are more than 100 ms apart keep some tempo, however far apart they're echoed.
 - The notes of a chord may come in any order, even when they're early or late. A note that comes
-  out of time after a later note or chord, or before an earlier one, is missed and added. A
-  stray note that passes another of its own pitch may get them both marked.
+  after a later note or chord, or before an earlier one, is missed and added if it's out of time for
+  a leeway of 50. A stray note that passes another of its own pitch may get them both marked.
 - The whole reply has to be in one octave.
-- A missing note or closing is asked for at most five times a second, and only when its instrument
-  is heard from. It's given up after some 40 asks, which take at least eight seconds, once a `quiet`
-  has counted it or a later closing has arrived. Later phrases wait till then.
+- A missing number is asked for at most five times a second, and only when its instrument is heard
+  from. It's given up after some 40 asks, which take at least eight seconds, once a `quiet` has
+  counted it or a later closing or leeway has arrived. Later phrases wait till then.
 - A phrase whose lost notes never come is neither delivered nor graded, and both players are told.
 - A lost note spoils each phrase that it might belong to, so one that's lost between two phrases
   may spoil both. What follows is dropped too, until a rest that would end an unfinished reply to
@@ -88,9 +93,11 @@ takes come last.
   it can take old lines for new ones, or have that rest graded.
 - An address and port hold one seat at a time. Joining with a newer ticket gives up the earlier seat,
   even in another lesson.
-- A seat is freed after 30 seconds without a note, a closing, a `quiet` or a `got`, or once more
-  than 4,096 lines are unconfirmed. A lesson's phrases are forgotten when both seats are free.
-- A pupil who joins is sent the teacher's latest phrase. Nothing else is kept for an absent player.
+- A seat is freed after 30 seconds without a note, a closing, a leeway, a `quiet` or a `got`, or
+  once more than 4,096 lines are unconfirmed. A lesson's phrases and leeway are forgotten when both
+  seats are free. A seat that's taken over is never free.
+- A pupil who joins is sent the teacher's latest phrase. Only that and the leeway are kept for an
+  absent player.
 - There are 2,000 seats. One public IPv4 address, or IPv6 /48, may hold 128 of them.
 - A take is dropped as soon as it's found to be spoiled, and not at its closing. The first fault is
   the one that's reported, but later losses may each bring `lost-notes` too. If it's then scrapped,
@@ -98,9 +105,20 @@ takes come last.
   it.
 - A take has `bad-times` if one of its notes begins before the one before it. Its times aren't
   compared with those of earlier phrases.
+- A closing amid ordinary notes brings no line, and the phrase before it still waits for its rest,
+  but the next note begins a new one.
+- An ordinary note inside a take makes it a bad one, and then stands on its own. So it's delivered
+  or graded, even if the bad take goes on after it or is scrapped.
 - Any note with a FIRST ends the ordinary phrase in progress, even if its take is a bad one. A bad
   take that goes on after an ordinary note is reported again.
 - A lost number might have been an ordinary note. So a take's lost first note spoils an ordinary
   phrase that's still in progress, and its lost closing spoils the ordinary notes that follow, by
-  the rules above. No doubt from before a take's note or a closing carries past it.
-- A lost number that no `quiet` has counted is taken to have sounded until the next take or closing.
+  the rules above. No doubt from before a take's note, a closing or a leeway carries past it.
+- A lost number that no `quiet` has counted is taken to have sounded until the next take, closing or
+  leeway.
+- A reply that's `correct` or `rushed` with a leeway of 50 gets that same grade with any other, and
+  no reply has more mistakes than it would with 50.
+- A player who joins is told the latest leeway, though the latest phrase may have an earlier one.
+- A leeway that's given up is like any lost number. Both players get `lost-notes`, the ordinary
+  notes beside it may be spoiled, and the leeway stays as it was.
+- A take with a leeway inside it is reported once, even if it goes on.
