@@ -1,6 +1,9 @@
+import codec
 import random
+import sha256
 import ./music { Tune, echo, phrase_of, son }
 import ./plain
+import ./wire
 
 fn graded(model: Tune, reply: Tune) -> Grade { grade(phrase_of(model), phrase_of(reply)) }
 
@@ -303,4 +306,36 @@ test "phrases at the limits of time, pitch and size are graded" {
   ]
   (model, reply) = (each(0..5), each(0..5))
   expect (graded(extremes[model], extremes[reply]).verdict() == :correct) == (model == reply)
+}
+
+// An echo that wobbles, at any tempo, and may lack notes or have wrong or added ones.
+fn draw_flawed(edit rng: random.Rng) -> (Tune, Tune) {
+  model = if rng.below(2) == 0 { random_tune(edit rng) } else { plain.draw_chords(edit rng) }
+  percent = plain.pick(edit rng, [70, 88, 100, 100, 150, 400])
+  wobble = plain.pick(edit rng, [10, 30, 60, 150])
+  rarity = plain.pick(edit rng, [10, 40, 1000])
+  var reply: Tune = []
+  for (start, pitch) in echo(model, 9000, percent, rng.between(-1, 1)) {
+    at = start + rng.between(-wobble, wobble)
+    match rng.below(rarity) {
+      0 if not reply.is_empty() => {}
+      1 => reply.push((at, pitch + 2))
+      2 => reply.append([(at, pitch), (at + 100, pitch)])
+      else => reply.push((at, pitch))
+    }
+  }
+
+  (model, reply.sorted())
+}
+
+// The hash is of what the relay said before it had a leeway.
+test "with no leeway set, drawn replies get the marks that they always did" {
+  var rng = random.new(1), said = ""
+  for _ in 0..1000 {
+    (taught, played) = draw_flawed(edit rng)
+    lines = wire.grade_lines(phrase_of(taught), phrase_of(played), graded(taught, played))
+    for line in lines { said.add("{line.encode()}\n") }
+  }
+
+  expect codec.hex(sha256.sha256(said)[..8]) == "31b96bab7ec4ef16"
 }
