@@ -30,12 +30,12 @@ pub spec fn is_faithful(model: Phrase, reply: Phrase, how: Echo) -> Bool {
     }
 }
 
-pub proof fn a_faithful_reply_is_correct(model: Phrase, reply: Phrase, how: Echo) {
+pub proof fn a_faithful_reply_is_correct(model: Phrase, reply: Phrase, how: Echo, leeway: Leeway) {
   require is_faithful(model, reply, how)
 
   // Only one chord has a slowest tempo.
   require if model.last().start - model.notes[0].start <= 100 { how.slow <= 4 * how.fast }
-  claim if grade(model, reply) returns marked { marked.verdict() == :correct }
+  claim if grade(model, reply, leeway) returns marked { marked.verdict() == :correct }
 
   Echo { matching, octaves, start, slow, fast } = how
 
@@ -46,7 +46,7 @@ pub proof fn a_faithful_reply_is_correct(model: Phrase, reply: Phrase, how: Echo
 
   tempo = overall_tempo(model, reply)
   prove every i in 0..model.notes.size {
-    marks.echoes(model, i, reply, matching.echo[i], octaves, tempo)
+    marks.echoes(model, i, reply, matching.echo[i], octaves, tempo, usual_leeway)
   } by {
     near_overall_tempo(
       lead,
@@ -88,12 +88,12 @@ proof fn near_overall_tempo(
   require is_close(lead + last.reply, last.model, slow, fast)
 
   spec tempo = Tempo.through(Point { model: 0, reply: 0 }, last, is_one_chord)
-  claim tempo.lateness(note).abs() <= tempo.tolerance()
+  claim tempo.lateness(note).abs() <= tempo.tolerance(usual_leeway)
 
   near_line(lead, note.model, note.reply, last.model, last.reply, slow, fast)
   if is_one_chord and last.reply > 4 * last.model > 0 {
     near_quarter_tempo(note.model, last.model, last.reply)
-    prove tempo.due(note.model) == 4 * note.model and tempo.tolerance() == 200
+    prove tempo.due(note.model) == 4 * note.model and tempo.tolerance(usual_leeway) == 200
   }
 }
 

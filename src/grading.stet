@@ -4,14 +4,14 @@ part faithful, unhurried, unscattered
 
 import ./marks { Alignment, Grade }
 import ./pairing { Matching }
-import ./phrase { Phrase }
+import ./phrase { Leeway, Phrase, usual_leeway }
 import ./tempo { Point, Tempo }
 
 // How many notes near each end of the model are tried as the one that a reply begins or ends on.
 const max_end_candidates = 4
 
-pub fn grade(model: Phrase, reply: Phrase) -> Grade uses nothing {
-  claim marks.is_truthful(model, reply, result)
+pub fn grade(model: Phrase, reply: Phrase, leeway: Leeway) -> Grade uses nothing {
+  claim marks.is_truthful(model, reply, result) and result.leeway == leeway
 
   // Nobody is told that they were right when they weren't.
   claim if result.verdict() != :mistakes { marks.is_note_perfect(model, reply, result) }
@@ -25,8 +25,35 @@ pub fn grade(model: Phrase, reply: Phrase) -> Grade uses nothing {
     result.tempo.suits_chord() and result.tempo.percent() >= 25
   }
 
+  usual = grade_as_usual(model, reply)
+  if leeway == usual_leeway { return usual }
+
+  // With more leeway other tempos fit too, and one might turn `correct` into `rushed`, or back.
+  if usual.verdict() != :mistakes { return Grade { ..usual, leeway } }
+  grade_again(model, reply, usual, leeway)
+}
+
+fn grade_as_usual(model: Phrase, reply: Phrase) -> Grade {
   first_reading = read_as_faithful(model, reply)
-  if first_reading.verdict() == :correct { first_reading } else { search(model, reply) }
+  if first_reading.verdict() == :correct {
+    first_reading
+  } else {
+    search(model, reply, usual_leeway)
+  }
+}
+
+// Grades a reply that has mistakes by its `usual` grade, with more leeway.
+fn grade_again(model: Phrase, reply: Phrase, usual: Grade, leeway: Leeway) -> Grade {
+  tempo = overall_tempo(model, reply)
+  octaves = overall_octaves(model, reply)
+  partners = pairing.find_partners(model, reply, octaves, tempo, leeway)
+  first_reading = marks.mark(model, reply, Alignment { partners, octaves, tempo, leeway })
+  if first_reading.verdict() == :correct { return first_reading }
+
+  // The search starts from other guesses now, and may not find the usual reading again.
+  found = search(model, reply, leeway)
+  kept = marks.mark(model, reply, usual.alignment_with(leeway))
+  if kept.mistake_count() < found.mistake_count() { kept } else { found }
 }
 
 // The tempo at which both phrases begin and end together, unless that's too slow for one chord.
@@ -52,7 +79,7 @@ fn read_as_faithful(model: Phrase, reply: Phrase) -> Grade {
   tempo = overall_tempo(model, reply)
   octaves = overall_octaves(model, reply)
   partners = pairing.pair_in_time(model, reply, octaves, tempo)
-  marks.mark(model, reply, Alignment { partners, octaves, tempo })
+  marks.mark(model, reply, Alignment { partners, octaves, tempo, leeway: usual_leeway })
 }
 
 // Pairs the teacher's note i with the pupil's note i + shift, whatever their pitches.
@@ -62,7 +89,7 @@ fn in_step(model: Phrase, reply: Phrase, shift: Int) -> List<Int?> {
   })
 }
 
-fn fit_tempo(model: Phrase, reply: Phrase, partners: [Int?]) -> Tempo {
+fn fit_tempo(model: Phrase, reply: Phrase, partners: [Int?], leeway: Leeway) -> Tempo {
   claim if model.is_one_chord() { result.suits_chord() }
 
   var points = List<Point>()
@@ -72,7 +99,7 @@ fn fit_tempo(model: Phrase, reply: Phrase, partners: [Int?]) -> Tempo {
     }
   }
 
-  Tempo.fit(points, model.is_one_chord()) else overall_tempo(model, reply)
+  Tempo.fit(points, leeway, model.is_one_chord()) else overall_tempo(model, reply)
 }
 
 // Takes the pupil's first and last notes for any of their pitch near the ends of the model, and
@@ -107,23 +134,25 @@ fn points_for(model: Phrase, reply: Phrase, j: Int, octaves: Int) -> List<Point>
 // Pairing needs a tempo and a tempo needs pairs, so this starts from guesses and refines each. One
 // missed or added note leaves the two phrases in step either before it or after it, but
 // several may not.
-fn search(model: Phrase, reply: Phrase) -> Grade {
-  claim marks.is_truthful(model, reply, result)
+fn search(model: Phrase, reply: Phrase, leeway: Leeway) -> Grade {
+  claim marks.is_truthful(model, reply, result) and result.leeway == leeway
   claim if result.verdict() != :mistakes { marks.is_note_perfect(model, reply, result) }
   claim if result.verdict() == :correct { not marks.is_rushed(model, result.tempo) }
   claim if model.is_one_chord() { result.tempo.suits_chord() }
 
   octaves = pairing.likeliest_octaves(model, reply)
   var guesses: List<Tempo> = [
-    fit_tempo(model, reply, in_step(model, reply, 0)),
-    fit_tempo(model, reply, in_step(model, reply, reply.notes.size - model.notes.size)),
+    fit_tempo(model, reply, in_step(model, reply, 0), leeway),
+    fit_tempo(model, reply, in_step(model, reply, reply.notes.size - model.notes.size), leeway),
     overall_tempo(model, reply),
   ]
   if tempo_by_ends(model, reply, octaves) is some(guess) { guesses.push_unique(guess) }
 
   readings = guesses.map(guess => {
-    tempo = fit_tempo(model, reply, pairing.find_partners(model, reply, octaves, guess))
-    Alignment { partners: pairing.find_partners(model, reply, octaves, tempo), octaves, tempo }
+    guessed = pairing.find_partners(model, reply, octaves, guess, leeway)
+    tempo = fit_tempo(model, reply, guessed, leeway)
+    partners = pairing.find_partners(model, reply, octaves, tempo, leeway)
+    Alignment { partners, octaves, tempo, leeway }
   })
 
   best = readings.min_by(reading => {

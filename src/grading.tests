@@ -5,10 +5,12 @@ import ./music { Tune, echo, phrase_of, son }
 import ./plain
 import ./wire
 
-fn graded(model: Tune, reply: Tune) -> Grade { grade(phrase_of(model), phrase_of(reply)) }
+fn graded(model: Tune, reply: Tune, leeway: Leeway = 50) -> Grade {
+  grade(phrase_of(model), phrase_of(reply), leeway)
+}
 
-fn mistakes(model: Tune, reply: Tune) -> List<Text> {
-  outcome = graded(model, reply)
+fn mistakes(model: Tune, reply: Tune, leeway: Leeway = 50) -> List<Text> {
+  outcome = graded(model, reply, leeway)
   var found = List<Text>()
   for i, mark in outcome.marks {
     match mark {
@@ -287,9 +289,10 @@ fn tune_from(steps: [(Step, Pitch)]) -> Tune {
 test "every note of any two phrases is marked once" (
   a: List<(Step, Pitch)>,
   b: List<(Step, Pitch)>,
+  leeway: Leeway,
 ) {
   (model, reply) = (tune_from(a), tune_from(b))
-  outcome = graded(model, reply)
+  outcome = graded(model, reply, each(50, leeway))
   echoes = outcome.marks.filter_map(mark => if mark is :played(j, _, _) { j } else { none })
   expect outcome.marks.size == model.size
   expect (echoes + outcome.added).sorted() == List.filled_by(reply.size, j => j)
@@ -305,7 +308,8 @@ test "phrases at the limits of time, pitch and size are graded" {
     List.filled_by(512, i => (i * 3_600_000 / 511, i % 128)),
   ]
   (model, reply) = (each(0..5), each(0..5))
-  expect (graded(extremes[model], extremes[reply]).verdict() == :correct) == (model == reply)
+  outcome = graded(extremes[model], extremes[reply], leeway: each(50, 150))
+  expect (outcome.verdict() == :correct) == (model == reply)
 }
 
 // An echo that wobbles, at any tempo, and may lack notes or have wrong or added ones.
@@ -338,4 +342,88 @@ test "with no leeway set, drawn replies get the marks that they always did" {
   }
 
   expect codec.hex(sha256.sha256(said)[..8]) == "31b96bab7ec4ef16"
+}
+
+test "a note is on time within the leeway, which stretches up to 200 ms" (leeway: Leeway) {
+  model: Tune = List.filled_by(6, i => (400 * i, 60 + i))
+  percent = each(100, 150, 200, 400)
+  sign = each(-1, 1)
+  var reply = echo(model, 9000, percent)
+  reply[2].0 += sign * min(leeway * percent / 100, 200)
+  expect graded(model, reply, leeway).verdict() == :correct
+
+  reply[2].0 += sign
+  expect mistakes(model, reply, leeway) == [if sign < 0 { "early 2" } else { "late 2" }]
+}
+
+test "a reply that's within half the leeway of a steady tempo is correct" (
+  seed: u64,
+  percent: Percent,
+  leeway: Leeway,
+) {
+  var rng = random.new(seed)
+  model = if rng.below(2) == 0 { random_tune(edit rng) } else { random_beats(edit rng).join([]) }
+  wobble = leeway / 2 - 1
+  reply =
+    echo(model, 9000, percent).map(((at, pitch)) => (at + rng.between(-wobble, wobble), pitch))
+  expect graded(model, reply.sorted(), leeway).verdict() == :correct
+}
+
+test "repeated notes that are within the leeway aren't taken for their neighbors" {
+  repeated: Tune = List.filled_by(4, i => (2400 + 140 * i, 60))
+  model = son + repeated + echo(son, 3400)
+  reply = son + echo(repeated, 120) + echo(son, 3400)
+  expect mistakes(model, reply) == ["missed 9", "added 12"]
+  expect mistakes(model, reply, leeway: 120) == []
+}
+
+test "no leeway forgives a missed, added or wrong note" (seed: u64, leeway: Leeway) {
+  var rng = random.new(seed)
+  gap = plain.pick(edit rng, [60, 100, 125, 400])
+  model: Tune = List.filled_by(12, i => (gap * i, 60 + i))
+  at = rng.between(1, 9)
+  (start, pitch) = model[at]
+  (before, after) = (copy model[..at], copy model[at + 1..])
+  expect mistakes(model, before + after, leeway) == ["missed {at}"]
+  expect mistakes(model, before + [(start, pitch), (start + 30, pitch)] + after, leeway)
+    == ["added {at + 1}"]
+  expect mistakes(model, before + [(start, pitch + 1)] + after, leeway)
+    == ["missed {at}", "added {at}"]
+
+  // Each of two notes that change places may be within the leeway of its own time.
+  swapped = before + [(start, pitch + 1), (start + gap, pitch)] + copy after[1..]
+  outcome = graded(model, swapped, leeway)
+  expect outcome.marks.has(:missed) and outcome.added.size == 1
+}
+
+test "no leeway adds a mistake, or changes a grade that has none" (seed: u64, leeway: Leeway) {
+  var rng = random.new(seed)
+  for _ in 0..10 {
+    (model, reply) = draw_flawed(edit rng)
+    (usual, eased) = (graded(model, reply), graded(model, reply, leeway))
+    expect eased.mistake_count() <= usual.mistake_count()
+    if usual.verdict() != :mistakes { expect eased == Grade { ..usual, leeway } }
+  }
+}
+
+test "the usual reading is kept if the search finds only worse ones with more leeway" {
+  model: Tune = [(0, 62), (0, 71), (10, 59), (112, 55)]
+  reply: Tune = [(0, 59), (107, 55), (162, 62), (196, 71)]
+  expect graded(model, reply, leeway: 100).mistake_count() <= graded(model, reply).mistake_count()
+}
+
+test "the leeway doesn't move the line between correct and rushed" (leeway: Leeway) {
+  model: Tune = [(0, 60), (500, 62), (1000, 64)]
+  expect graded(model, [(0, 60), (425, 62), (850, 64)], leeway).verdict() == :correct
+  expect graded(model, [(0, 60), (424, 62), (848, 64)], leeway).verdict() == :rushed
+
+  var uneven = echo(son, 0, percent: 80)
+  uneven[4].0 += leeway
+  expect graded(son, uneven, leeway).verdict() == :rushed
+}
+
+test "a chord has the leeway too, but isn't correct when it's picked apart" {
+  strum: Tune = [(0, 60), (10, 64), (20, 67)]
+  expect graded(strum, [(0, 60), (160, 64), (320, 67)], leeway: 150).verdict() == :correct
+  expect mistakes(strum, [(0, 60), (200, 64), (400, 67)], leeway: 150) == ["late 1", "late 2"]
 }

@@ -7,7 +7,7 @@ import ./grading
 import ./models { Models }
 import ./outbox { Outbox }
 import ./performance { Performance }
-import ./phrase { Phrase }
+import ./phrase { Phrase, usual_leeway }
 import ./phraser { Phraser }
 import ./ticket { Ticket }
 import ./wire { Line, Report, Role }
@@ -208,7 +208,7 @@ fn Lesson.pass_on_reply(edit self, reply: Phrase) {
   claim identical(@models, old @models)
   claim match @models.get(named) {
     some(model) => {
-      marks = wire.grade_lines(model.value, reply, grading.grade(model.value, reply))
+      marks = wire.grade_lines(model.value, reply, grading.grade(model.value, reply, usual_leeway))
       @has_told(old self, :teacher, heard + marks) and @has_told(old self, :pupil, marks)
     }
     none => @has_told(old self, :teacher, heard + [:ungraded(named)])
@@ -219,7 +219,7 @@ fn Lesson.pass_on_reply(edit self, reply: Phrase) {
   @tell(:teacher, [:reply(answers, reply.notes.size)])
   @tell(:teacher, wire.note_lines(reply))
   model = @models.get(answers) else return @tell_both([:ungraded(answers)])
-  @tell_both(wire.grade_lines(model.value, reply, grading.grade(model.value, reply)))
+  @tell_both(wire.grade_lines(model.value, reply, grading.grade(model.value, reply, usual_leeway)))
 }
 
 fn Lesson.pass_on(edit self, role: Role, ending: Ending) {

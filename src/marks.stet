@@ -1,12 +1,16 @@
 // Marks a reply, given a proposal of which of its notes echo which of the teacher's. A poor
 // proposal can cost a pupil marks, but can't earn any.
-import ./phrase { Phrase }
-import ./tempo { Point, Tempo, base_tolerance }
+import ./phrase { Leeway, Phrase }
+import ./tempo { Point, Tempo }
+
+// A reply may be this much more than a tenth shorter than the model, whatever the leeway.
+const rushing_grace = 50
 
 pub data Alignment {
   partners: List<Int?>,  // for each of the teacher's notes, the index of the pupil's
   octaves: Int,
   tempo: Tempo,
+  leeway: Leeway,
 }
 
 pub type Timing = on_time | early | late
@@ -18,6 +22,7 @@ pub data Grade {
   added: List<Int>,   // the indexes of the pupil's notes that echo nothing
   octaves: Int,
   tempo: Tempo,
+  leeway: Leeway,
   is_rushed: Bool,
 }
 
@@ -37,13 +42,19 @@ pub fn Grade.verdict(self) -> Verdict {
   if @is_rushed { :rushed } else { :correct }
 }
 
+// The same pairs and tempo, to be marked with another leeway.
+pub fn Grade.alignment_with(self, leeway: Leeway) -> Alignment {
+  partners: List<Int?> = @marks.map(mark => if mark is :played(j, _, _) { j } else { none })
+  Alignment { partners, octaves: @octaves, tempo: @tempo, leeway }
+}
+
 fn timing_of(lateness: Int, tolerance: Int) -> Timing {
   if lateness > tolerance { :late } else if lateness < -tolerance { :early } else { :on_time }
 }
 
 // Whether the whole of `model` would be over a tenth shorter at this tempo.
 pub fn is_rushed(model: Phrase, tempo: Tempo) -> Bool {
-  tempo.due(model.span()) - tempo.due(0) + base_tolerance < model.span() * 9 / 10
+  tempo.due(model.span()) - tempo.due(0) + rushing_grace < model.span() * 9 / 10
 }
 
 // The pupil's note `j` has the pitch of the teacher's note `i`, and is in time.
@@ -54,11 +65,12 @@ pub spec fn echoes(
   j: Int,
   octaves: Int,
   tempo: Tempo,
+  leeway: Leeway,
 ) -> Bool {
   0 <= i < model.notes.size
     and 0 <= j < reply.notes.size
     and reply.notes[j].pitch == model.notes[i].pitch + 12 * octaves
-    and (reply.offset(j) - tempo.due(model.offset(i))).abs() <= tempo.tolerance()
+    and (reply.offset(j) - tempo.due(model.offset(i))).abs() <= tempo.tolerance(leeway)
 }
 
 // Each of the teacher's notes is echoed by a note of its own, and the pupil played no others.
@@ -66,7 +78,8 @@ pub spec fn is_note_perfect(model: Phrase, reply: Phrase, grade: Grade) -> Bool 
   model.notes.size == reply.notes.size
     and grade.marks.size == model.notes.size
     and (every i in 0..grade.marks.size {
-      grade.marks[i] is :played(j, _, _) and echoes(model, i, reply, j, grade.octaves, grade.tempo)
+      grade.marks[i] is :played(j, _, _)
+        and echoes(model, i, reply, j, grade.octaves, grade.tempo, grade.leeway)
     })
     and has_no_shared_note(grade.marks)
 }
@@ -81,7 +94,7 @@ spec fn has_no_shared_note(marks: [Mark]) -> Bool {
 pub spec fn is_truthful(model: Phrase, reply: Phrase, grade: Grade) -> Bool {
   grade.marks.size == model.notes.size
     and (every i in 0..grade.marks.size {
-      is_true_of(model, i, reply, grade.marks[i], grade.octaves, grade.tempo)
+      is_true_of(model, i, reply, grade.marks[i], grade.octaves, grade.tempo, grade.leeway)
     })
     and has_no_shared_note(grade.marks)
     and (every j in grade.added { 0 <= j < reply.notes.size })
@@ -97,14 +110,15 @@ spec fn is_true_of(
   mark: Mark,
   octaves: Int,
   tempo: Tempo,
+  leeway: Leeway,
 ) -> Bool {
   :played(j, timing, lateness) = mark else return true
   0 <= i < model.notes.size
     and 0 <= j < reply.notes.size
     and reply.notes[j].pitch == model.notes[i].pitch + 12 * octaves
     and lateness == reply.offset(j) - tempo.due(model.offset(i))
-    and (timing == :late) == (lateness > tempo.tolerance())
-    and (timing == :early) == (lateness < -tempo.tolerance())
+    and (timing == :late) == (lateness > tempo.tolerance(leeway))
+    and (timing == :early) == (lateness < -tempo.tolerance(leeway))
 }
 
 spec fn names(marks: [Mark], j: Int) -> Bool {
@@ -113,10 +127,10 @@ spec fn names(marks: [Mark], j: Int) -> Bool {
 
 // The proposal pairs off all the notes of both phrases, and each pair is right.
 pub spec fn pairs_all(model: Phrase, reply: Phrase, alignment: Alignment) -> Bool {
-  Alignment { partners, octaves, tempo } = alignment
+  Alignment { partners, octaves, tempo, leeway } = alignment
   model.notes.size == reply.notes.size
     and (every i in 0..partners.size {
-      partners[i] is some(j) and echoes(model, i, reply, j, octaves, tempo)
+      partners[i] is some(j) and echoes(model, i, reply, j, octaves, tempo, leeway)
     })
     and every i in 0..partners.size, k in 0..i { partners[k] != partners[i] }
 }
@@ -125,17 +139,21 @@ pub fn mark(model: Phrase, reply: Phrase, alignment: Alignment) -> Grade {
   require alignment.partners.size == model.notes.size
   claim is_truthful(model, reply, result)
   claim if result.verdict() != :mistakes { is_note_perfect(model, reply, result) }
-  claim result.tempo == alignment.tempo and result.is_rushed == is_rushed(model, result.tempo)
+  claim result.tempo == alignment.tempo and result.leeway == alignment.leeway
+  claim result.is_rushed == is_rushed(model, result.tempo)
   claim if pairs_all(model, reply, alignment) and not is_rushed(model, alignment.tempo) {
     result.verdict() == :correct
   }
 
-  Alignment { partners, octaves, tempo } = alignment
+  Alignment { partners, octaves, tempo, leeway } = alignment
   var marks = List<Mark>(), is_used = List.filled(reply.notes.size, false)
   for i, partner in partners {
     invariant marks.size == i and is_used.size == reply.notes.size
     invariant every j in 0..is_used.size { is_used[j] == names(marks, j) }
-    invariant every k in 0..i { is_true_of(model, k, reply, marks[k], octaves, tempo) }
+    invariant every k in 0..i {
+      is_true_of(model, k, reply, marks[k], octaves, tempo, leeway)
+    }
+
     invariant if pairs_all(model, reply, alignment) {
       (every k in 0..i { marks[k] is :played(_, :on_time, _) })
         and every k in i..partners.size { partners[k] is some(j) and not is_used[j] }
@@ -147,7 +165,7 @@ pub fn mark(model: Phrase, reply: Phrase, alignment: Alignment) -> Grade {
     pitch = model.notes[i].pitch + 12 * octaves
     if partner is some(j) and not is_used[j] and reply.notes[j].pitch == pitch {
       lateness = tempo.lateness(Point { model: model.offset(i), reply: reply.offset(j) })
-      marks.push(:played(j, timing_of(lateness, tempo.tolerance()), lateness))
+      marks.push(:played(j, timing_of(lateness, tempo.tolerance(leeway)), lateness))
       is_used[j] = true
     } else {
       marks.push(:missed)
@@ -162,5 +180,5 @@ pub fn mark(model: Phrase, reply: Phrase, alignment: Alignment) -> Grade {
     if not used { added.push(j) }
   }
 
-  Grade { marks, added, octaves, tempo, is_rushed: is_rushed(model, tempo) }
+  Grade { marks, added, octaves, tempo, leeway, is_rushed: is_rushed(model, tempo) }
 }

@@ -4,7 +4,7 @@ const scale: Tune = [(0, 60), (500, 62), (1000, 64)]
 
 fn marked(reply: Tune, partners: List<Int?>, reply_span: Int = 1000) -> Grade {
   tempo = Tempo { anchor: Point { model: 0, reply: 0 }, model_span: 1000, reply_span }
-  mark(phrase_of(scale), phrase_of(reply), Alignment { partners, octaves: 0, tempo })
+  mark(phrase_of(scale), phrase_of(reply), Alignment { partners, octaves: 0, tempo, leeway: 50 })
 }
 
 test "a note is on time within 50 ms" {

@@ -1,6 +1,6 @@
 // Works out which of the pupil's notes echo which of the teacher's, at a given tempo.
 import ./marks
-import ./phrase { Phrase }
+import ./phrase { Leeway, Phrase, usual_leeway }
 import ./tempo { Tempo }
 
 // A pair in time saves two mistakes, a missed note and an added one, and a pair out of time saves
@@ -11,8 +11,8 @@ const max_tie_break = 1 << 20
 // A note's pitch and time, both as the pupil should play them or did.
 data Onset { pitch: Int, time: Int }
 
-// An onset with its place in its phrase. Notes that follow each other within the tolerance make one
-// chord, and chords are numbered in order.
+// An onset with its place in its phrase. Notes that follow each other within the usual tolerance
+// make one chord, and chords are numbered in order.
 data ChordNote { index: Int, chord: Int, pitch: Int, time: Int }
 
 type Move = pair | skip_wanted | skip_played
@@ -62,17 +62,26 @@ fn in_chords(onsets: [Onset], tolerance: Int) -> List<ChordNote> {
   notes
 }
 
-// Returns the index of the pupil's note for each of the teacher's.
-pub fn find_partners(model: Phrase, reply: Phrase, octaves: Int, tempo: Tempo) -> List<Int?> {
+// Returns the index of the pupil's note for each of the teacher's. The leeway says only what a pair
+// is worth. If it said which notes may change places too, it would forgive wrong notes in a quick
+// run.
+pub fn find_partners(
+  model: Phrase,
+  reply: Phrase,
+  octaves: Int,
+  tempo: Tempo,
+  leeway: Leeway,
+) -> List<Int?> {
   claim result.size == model.notes.size
 
-  tolerance = tempo.tolerance()
-  var wanted = in_chords(wanted_onsets(model, octaves, tempo), tolerance)
+  tolerance = tempo.tolerance(leeway)
+  usual_tolerance = tempo.tolerance(usual_leeway)
+  var wanted = in_chords(wanted_onsets(model, octaves, tempo), usual_tolerance)
   if model.is_one_chord() {
     for edit note in wanted { note.chord = 0 }
   }
 
-  played = in_chords(played_onsets(reply), tolerance)
+  played = in_chords(played_onsets(reply), usual_tolerance)
 
   // Timing alone is misled by a late note that lands on another of its pitch, and order alone by
   // quick notes that have changed places.
@@ -122,7 +131,7 @@ pub spec fn has_same_notes(model: Phrase, reply: Phrase, octaves: Int, matching:
     }
 }
 
-// And each was on time.
+// And each was on time, with the usual leeway.
 pub spec fn is_timely(
   model: Phrase,
   reply: Phrase,
@@ -131,12 +140,12 @@ pub spec fn is_timely(
   matching: Matching,
 ) -> Bool {
   has_same_notes(model, reply, octaves, matching) and every i in 0..model.notes.size {
-    marks.echoes(model, i, reply, matching.echo[i], octaves, tempo)
+    marks.echoes(model, i, reply, matching.echo[i], octaves, tempo, usual_leeway)
   }
 }
 
-// Pairs only the notes that are on time. Order doesn't matter here, since the notes of a chord are
-// never struck in the same order twice.
+// Pairs only the notes that are on time with the usual leeway. Order doesn't matter here, since the
+// notes of a chord are never struck in the same order twice.
 pub fn pair_in_time(model: Phrase, reply: Phrase, octaves: Int, tempo: Tempo) -> List<Int?> {
   claim result.size == model.notes.size
   claim every matching: Matching {
@@ -155,13 +164,13 @@ pub fn pair_in_time(model: Phrase, reply: Phrase, octaves: Int, tempo: Tempo) ->
       }
     }
 
-    partner = first_in_time(note, played, is_used, tempo.tolerance())
+    partner = first_in_time(note, played, is_used, tempo.tolerance(usual_leeway))
     prove every matching: Matching {
       if is_timely(model, reply, octaves, tempo, matching) {
         partner is some(j) and j == matching.echo[i]
       }
     } by {
-      prove is_free_and_near(note, played, is_used, tempo.tolerance(), matching.echo[i])
+      prove is_free_and_near(note, played, is_used, tempo.tolerance(usual_leeway), matching.echo[i])
     }
 
     if partner is some(j) { is_used[j] = true }

@@ -3,7 +3,7 @@ import ./tempo { Point }
 
 fn partners_of(model: Tune, reply: Tune) -> List<Int?> {
   tempo = Tempo { anchor: Point { model: 0, reply: 0 } }
-  find_partners(phrase_of(model), phrase_of(reply), 0, tempo)
+  find_partners(phrase_of(model), phrase_of(reply), 0, tempo, usual_leeway)
 }
 
 test "the octave is the one that most notes are in" {

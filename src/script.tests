@@ -88,7 +88,8 @@ pub fn Script.transcripts(self) -> (Transcript, Transcript) {
     notes = turn.notes
     answers = notes[0].answers
     (model, reply) = (whole_of(taught[answers - 1]), whole_of(notes))
-    marks = wire.grade_lines(model, reply, grading.grade(model, reply)).map(line => line.encode())
+    marks =
+      wire.grade_lines(model, reply, grading.grade(model, reply, 50)).map(line => line.encode())
     teacher.of_replies.append(["reply {answers} {notes.size}"] + note_lines(notes) + marks)
     pupil.of_replies.append(marks)
   }

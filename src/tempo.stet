@@ -1,8 +1,7 @@
 // The steady tempo that a reply is measured against.
-import ./phrase { Offset, max_span }
+import ./phrase { Leeway, Offset, max_span, usual_leeway }
 
-// A note is on time within this many milliseconds. That grows as the tempo slows, up to a limit.
-pub const base_tolerance = 50
+// A note is on time within the leeway. That grows as the tempo slows, up to this limit.
 pub const max_tolerance = 200
 
 // A phrase that's one chord may take at most this many times as long.
@@ -51,13 +50,13 @@ pub fn Tempo.due(self, model: Offset) -> Int {
 
 pub fn Tempo.lateness(self, point: Point) -> Int { point.reply - @due(point.model) }
 
-pub fn Tempo.tolerance(self) -> Int {
+pub fn Tempo.tolerance(self, leeway: Leeway) -> Int {
   // These are the numbers that players are promised, so they don't use the constants.
-  claim 50 <= result <= 200
-  claim result * @model_span <= 50 * max(@model_span, @reply_span)
-  claim result == 200 or (result + 1) * @model_span > 50 * @reply_span
+  claim leeway <= result <= 200
+  claim result * @model_span <= leeway * max(@model_span, @reply_span)
+  claim result == 200 or (result + 1) * @model_span > leeway * @reply_span
 
-  (base_tolerance * @reply_span / @model_span).clamp(base_tolerance, max_tolerance)
+  (leeway * @reply_span / @model_span).clamp(leeway, max_tolerance)
 }
 
 // 100 is the teacher's tempo, and 50 is half of it.
@@ -69,8 +68,8 @@ pub fn Tempo.percent(self) -> Int {
 
 // Less is better. It puts fewer notes out of time, then the rest closer, and then it's nearer to
 // the teacher's tempo.
-fn Tempo.misfit(self, points: [Point]) -> (Int, Int, Int) {
-  tolerance = @tolerance()
+fn Tempo.misfit(self, points: [Point], leeway: Leeway) -> (Int, Int, Int) {
+  tolerance = @tolerance(leeway)
   var out_of_time = 0, total_error = 0
   for point in points {
     error = @lateness(point).abs()
@@ -82,18 +81,18 @@ fn Tempo.misfit(self, points: [Point]) -> (Int, Int, Int) {
 
 // Finds the tempo that most of the notes keep, among lines through two of them. An average would
 // let one late note pull the line away from those that were right.
-pub fn Tempo.fit(points: [Point], is_one_chord: Bool = false) -> Tempo? {
+pub fn Tempo.fit(points: [Point], leeway: Leeway, is_one_chord: Bool = false) -> Tempo? {
   claim if is_one_chord and result is some(tempo) { tempo.suits_chord() }
 
   var best = Tempo { anchor: try points.first() }
-  var least = best.misfit(points)
+  var least = best.misfit(points, leeway)
   count = min(points.size, max_anchors)
   for a in 0..count {
     for b in a + 1..count {
       first = points[a * (points.size - 1) / (count - 1)]
       last = points[b * (points.size - 1) / (count - 1)]
       tempo = Tempo.through(first, last, is_one_chord)
-      misfit = tempo.misfit(points)
+      misfit = tempo.misfit(points, leeway)
       if misfit < least {
         best = tempo
         least = misfit

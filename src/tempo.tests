@@ -1,7 +1,7 @@
 // The lateness of each note of a reply to notes that are 500 ms apart.
 fn lateness_of(reply: [Int]) -> List<Int> {
   points = List.filled_by(reply.size, i => Point { model: 500 * i, reply: reply[i] })
-  tempo = Tempo.fit(points) else panic("there are points")
+  tempo = Tempo.fit(points, usual_leeway) else panic("there are points")
   points.map(point => tempo.lateness(point))
 }
 
@@ -19,10 +19,12 @@ test "when three notes disagree, the teacher's tempo decides" {
 test "a slower tempo is given more room, and a faster one no less" {
   start = Point { model: 0, reply: 0 }
   tempos = [500, 1000, 2000, 9000].map(reply => Tempo.through(start, Point { model: 1000, reply }))
-  expect tempos.map(tempo => tempo.tolerance()) == [50, 50, 100, 200]
+  expect tempos.map(tempo => tempo.tolerance(50)) == [50, 50, 100, 200]
+  expect tempos.map(tempo => tempo.tolerance(80)) == [80, 80, 160, 200]
+  expect tempos.map(tempo => tempo.tolerance(150)) == [150, 150, 200, 200]
   expect tempos.map(tempo => tempo.percent()) == [200, 100, 50, 11]
 }
 
-test "any notes have a tempo" (points: List<Point>) {
-  expect (Tempo.fit(points) is none) == points.is_empty()
+test "any notes have a tempo" (points: List<Point>, leeway: Leeway) {
+  expect (Tempo.fit(points, leeway) is none) == points.is_empty()
 }

@@ -2,15 +2,15 @@
 part of grading
 
 // The 400 ms are each end's tolerance at a quarter of the tempo.
-pub proof fn a_correct_chord_is_not_scattered(model: Phrase, reply: Phrase) {
+pub proof fn a_correct_chord_is_not_scattered(model: Phrase, reply: Phrase, leeway: Leeway) {
   spec strum = model.last().start - model.notes[0].start
-  claim if strum <= 100 and grade(model, reply) returns marked {
+  claim if strum <= 100 and grade(model, reply, leeway) returns marked {
     if marked.verdict() != :mistakes {
       reply.last().start - reply.notes[0].start <= 4 * strum + 400
     }
   }
 
-  if strum <= 100 and grade(model, reply) returns marked {
+  if strum <= 100 and grade(model, reply, leeway) returns marked {
     if marked.verdict() != :mistakes { keeps_together(model, reply, marked) }
   }
 }

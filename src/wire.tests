@@ -55,12 +55,12 @@ test "a grade lists each mistake" {
     [(0, 55), (400, 59), (800, 62), (1600, 62), (1850, 59), (2400, 60), (2800, 61), (3400, 57)]
       + [(4000, 54)]
   )
-  expect grade_lines(model, reply, grading.grade(model, reply)).map(line => line.encode())
+  expect grade_lines(model, reply, grading.grade(model, reply, 50)).map(line => line.encode())
     == ["grade 0 mistakes 50 -1 4", "missed 3 74", "early 5 71 150", "late 7 69 200", "added 6 61"]
 }
 
 test "a rushed reply is called that, with no mistakes to follow" {
   (model, reply) = (phrase_of(son), phrase_of(echo(son, 0, percent: 50, octaves: 1)))
-  expect grade_lines(model, reply, grading.grade(model, reply)).map(line => line.encode())
+  expect grade_lines(model, reply, grading.grade(model, reply, 50)).map(line => line.encode())
     == ["grade 0 rushed 200 1 0"]
 }
