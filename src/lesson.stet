@@ -7,7 +7,7 @@ import ./grading
 import ./models { Models }
 import ./outbox { Outbox }
 import ./performance { Performance }
-import ./phrase { Phrase, usual_leeway }
+import ./phrase { Phrase }
 import ./phraser { Phraser }
 import ./ticket { Ticket }
 import ./wire { Line, Report, Role }
@@ -189,6 +189,7 @@ fn Lesson.pass_on_model(edit self, model: Phrase) {
   // The pupil is sent this phrase, under the number by which replies are graded against it.
   claim @models.latest == old @models.latest + 1 and @models.continues(old @models)
   claim @models.get(@models.latest) is some(kept) and identical(kept.value, model)
+  claim @models.leeway == old @models.leeway and @models.leeway_of(@models.latest) == @models.leeway
   claim @has_told(old self, :teacher, [:taught(@models.latest, model.notes.size)])
   claim @has_told(
     old self,
@@ -202,13 +203,15 @@ fn Lesson.pass_on_model(edit self, model: Phrase) {
 }
 
 fn Lesson.pass_on_reply(edit self, reply: Phrase) {
-  // The teacher is sent the reply, and both get its grade against the phrase that it names.
+  // The teacher is sent the reply, and both get its grade against the phrase that it names, with
+  // that phrase's leeway.
   spec named = reply.notes[0].answers
   spec heard = [Line.reply(named, reply.notes.size)] + wire.note_lines(reply)
   claim identical(@models, old @models)
   claim match @models.get(named) {
     some(model) => {
-      marks = wire.grade_lines(model.value, reply, grading.grade(model.value, reply, usual_leeway))
+      grade = grading.grade(model.value, reply, @models.leeway_of(named))
+      marks = wire.grade_lines(model.value, reply, grade)
       @has_told(old self, :teacher, heard + marks) and @has_told(old self, :pupil, marks)
     }
     none => @has_told(old self, :teacher, heard + [:ungraded(named)])
@@ -219,7 +222,8 @@ fn Lesson.pass_on_reply(edit self, reply: Phrase) {
   @tell(:teacher, [:reply(answers, reply.notes.size)])
   @tell(:teacher, wire.note_lines(reply))
   model = @models.get(answers) else return @tell_both([:ungraded(answers)])
-  @tell_both(wire.grade_lines(model.value, reply, grading.grade(model.value, reply, usual_leeway)))
+  grade = grading.grade(model.value, reply, @models.leeway_of(answers))
+  @tell_both(wire.grade_lines(model.value, reply, grade))
 }
 
 fn Lesson.pass_on(edit self, role: Role, ending: Ending) {

@@ -9,3 +9,16 @@ test "the latest phrases are found by their numbers" {
     expect pitch == if 5 <= number <= 20 { number } else { none }
   }
 }
+
+test "a phrase keeps the leeway that it was taught with" {
+  var models = Models()
+  models.add(phrase_of([(0, 60)]))
+  expect models.leeway_of(1) == 50
+  for number in 2..=20 {
+    models.set_leeway(100 + number)
+    models.add(phrase_of([(0, 60)]))
+  }
+
+  models.set_leeway(50)
+  for number in 5..=20 { expect models.leeway_of(number) == 100 + number }
+}
