@@ -2,7 +2,7 @@
 // only by the instrument's clock, so a stall on the link never looks like a rest.
 import ./models { Models }
 import ./performance { Performance }
-import ./phrase { Count, Entry, Fault, Note, Phrase, Time }
+import ./phrase { Count, Entry, Fault, Leeway, Note, Phrase, Time }
 import ./reach { Reach }
 
 // This much silence ends a phrase, unless it's an unfinished reply.
@@ -14,7 +14,8 @@ pub const max_stretch = 5
 // Notes that are each 20 ms out can change places if they're this close.
 pub const chord_spread = 40
 
-pub type Ending = whole(Phrase) | spoiled(Fault) | scrapped
+// What a lesson is handed, in the order that it was played. A new leeway has its place among them.
+pub type Ending = whole(Phrase) | spoiled(Fault) | scrapped | leeway(Leeway)
 
 // A lost note may have been part of a slow reply, so the notes after it are spoiled too, until a
 // `rest` that would have ended any such reply, or the pupil goes on to a later phrase with a note
@@ -230,8 +231,8 @@ pub fn Cutter.lose(edit self, ended_by: Int, models: Models) {
   @last_start = none
 }
 
-// Takes the place of `add` for a take's note or a closing, which no ordinary phrase goes on past.
-// Returns the phrase that was in progress.
+// Takes the place of `add` for a take's note, a closing or a leeway, which no ordinary phrase goes
+// on past. Returns the phrase that was in progress.
 pub fn Cutter.cut(edit self, entry: Entry) -> Ending? {
   claim result == old @open and @is_clear() and @held() == 0
   claim every real: Performance {
@@ -297,7 +298,7 @@ spec fn Cutter.is_exact(self, real: Performance, count: Int) -> Bool {
     some(:whole(open)) => 0 < count <= real.notes.size
       and open.notes == real.notes[real.phrase_start(count)..count]
       and every i in real.phrase_start(count)..count { real.is_ordinary(i) }
-    some(:spoiled(_) | :scrapped) => false
+    some(:spoiled(_) | :scrapped | :leeway(_)) => false
     none => real.breaks_at(count)
   }
 }
@@ -314,7 +315,7 @@ pub spec fn Cutter.held(self) -> Int {
 pub spec fn hands_on(ended: Ending?, first: Int, end: Int) -> Bool {
   match ended {
     some(:whole(whole)) => whole.notes[0].number == first and whole.notes.size == end - first
-    some(:spoiled(_) | :scrapped) => false
+    some(:spoiled(_) | :scrapped | :leeway(_)) => false
     none => first == end
   }
 }

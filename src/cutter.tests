@@ -19,7 +19,7 @@ fn cut(notes: [Note], model: Tune = [], lost: [Int] = [], next_model: Tune = [])
   endings.filter_map(ending => match try ending {
     :whole(whole) => "{whole.notes.size}"
     :spoiled(fault) => copy fault.word
-    :scrapped => panic("only a take is scrapped")
+    :scrapped | :leeway(_) => panic("ordinary notes make only phrases")
   })
 }
 

@@ -1,5 +1,5 @@
-// Puts one instrument's notes and closings back in order, and asks again for those that are
-// missing.
+// Puts one instrument's notes, closings and leeways back in order, and asks again for those that
+// are missing.
 import ./cutter { Ending }
 import ./models { Models }
 import ./performance { Performance }
@@ -139,10 +139,15 @@ fn Gatherer.pop(edit self) -> Step? {
 }
 
 // When a missing note had ended, or none if it has to wait for a `quiet` to say. A take mustn't
-// wait for one, and once a closing has come the worst can be supposed, since that clears all doubt.
+// wait for one, and once a closing or a leeway has come the worst can be supposed, since those
+// clear all doubt.
 fn Gatherer.give_up_time(self, gap: Gap) -> Int? {
   if gap.ended_by is some(time) { return time }
-  if @slots.any(slot => slot is :arrived(:keep(_) | :scrap(_))) { latest_end } else { none }
+  if @slots.any(slot => slot is :arrived(:keep(_) | :scrap(_) | :leeway(_, _))) {
+    latest_end
+  } else {
+    none
+  }
 }
 
 // Gives `phraser` all that's now in order, and returns the phrases that have ended.

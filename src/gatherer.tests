@@ -101,7 +101,7 @@ fn Rig.give_up(edit self) {
   }
 }
 
-test "a note that no quiet has counted is given up only for a closing, and may have been long" {
+test "a note that no quiet has counted is given up for a closing, and may have been long" {
   var rig = Rig {}
   for note in notes[1..] { rig.deliver(:entry(:ordinary(note))) }
   rig.give_up()
@@ -110,6 +110,15 @@ test "a note that no quiet has counted is given up only for a closing, and may h
 
   rig.deliver(:entry(each(Entry.keep(27), Entry.scrap(27))))
   expect rig.gatherer.next == 28 and rig.endings == [:spoiled(:lost_notes)]
+}
+
+test "a leeway doesn't wait for a quiet either" {
+  var rig = Rig {}
+  rig.deliver(:entry(:leeway(1, 100)))
+  expect rig.endings.is_empty()
+  rig.give_up()
+  rig.deliver(:entry(:leeway(1, 100)))
+  expect rig.endings == [:spoiled(:lost_notes), :leeway(100)]
 }
 
 // A teacher's phrases, and what a pupil plays after them. With no phrases, it's as for a teacher.

@@ -7,7 +7,7 @@ import ./grading
 import ./models { Models }
 import ./outbox { Outbox }
 import ./performance { Performance }
-import ./phrase { Phrase }
+import ./phrase { Leeway, Phrase }
 import ./phraser { Phraser }
 import ./ticket { Ticket }
 import ./wire { Line, Report, Role }
@@ -226,6 +226,13 @@ fn Lesson.pass_on_reply(edit self, reply: Phrase) {
   @tell_both(wire.grade_lines(model.value, reply, grade))
 }
 
+fn Lesson.set_leeway(edit self, role: Role, leeway: Leeway) {
+  require role == :teacher  // The relay refuses a pupil's before it's counted.
+
+  @models.set_leeway(leeway)
+  @tell_both([:leeway(leeway)])
+}
+
 fn Lesson.pass_on(edit self, role: Role, ending: Ending) {
   claim @keeps(old self, :teacher) and @keeps(old self, :pupil)
   claim @models.continues(old @models)
@@ -253,6 +260,7 @@ fn Lesson.pass_on(edit self, role: Role, ending: Ending) {
     :whole(whole) => if role == :teacher { @pass_on_model(whole) } else { @pass_on_reply(whole) }
     :spoiled(fault) => @tell_both([:dropped(role, fault)])
     :scrapped => @tell_both([:scrapped(role)])
+    :leeway(leeway) => @set_leeway(role, leeway)
   }
 }
 

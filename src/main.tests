@@ -777,6 +777,7 @@ fn entry_request(entry: Entry) -> Text {
     :marked(note, first) => "{note_request(note)} {first}"
     :keep(number) => "keep {number}"
     :scrap(number) => "scrap {number}"
+    :leeway(number, ms) => "leeway {number} {ms}"
   }
 }
 

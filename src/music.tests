@@ -39,7 +39,8 @@ pub fn echo(tune: Tune, start: Int, percent: Int = 100, octaves: Int = 0) -> Tun
 }
 
 // A sequence in shorthand, with a word for each number. That's `o` for an ordinary note, a FIRST
-// for a take's, `keep`, `scrap`, or `?` for a number that's lost. The notes are `gap` apart.
+// for a take's, `keep`, `scrap`, `leeway`, or `?` for a number that's lost. The notes are `gap`
+// apart.
 pub fn entries_of(shorthand: Str, gap: Int = 300) -> List<Entry?> {
   words = shorthand.words().list()
   List.filled_by(words.size, number => {
@@ -49,6 +50,7 @@ pub fn entries_of(shorthand: Str, gap: Int = 300) -> List<Entry?> {
       "o" => :ordinary(note)
       "keep" => :keep(number)
       "scrap" => :scrap(number)
+      "leeway" => :leeway(number, 100)
       else => :marked(note, words[number].to_int() else panic("not shorthand: {shorthand}"))
     }
   })
@@ -60,5 +62,6 @@ pub fn describe(ending: Ending) -> Text {
     :whole(whole) => "{whole.notes[0].number}-{whole.last().number}"
     :spoiled(fault) => copy fault.word
     :scrapped => "scrapped"
+    :leeway(_) => "leeway"
   }
 }

@@ -6,11 +6,11 @@ import ./grading { Echo, is_close }
 import ./models { Models }
 import ./phrase { Entry, Note, Phrase }
 
-pub spec type Kind = ordinary | marked(first: Int) | keep | scrap
+pub spec type Kind = ordinary | marked(first: Int) | keep | scrap | leeway(ms: Int)
 
 // Each list has an item for every number. `models` has the teacher's phrase that each note names,
-// if there is one. In `notes`, a closing stands as a note of no length, at the time that it was
-// sent.
+// if there is one. In `notes`, a closing or a leeway stands as a note of no length, at the time
+// that it was sent.
 pub spec data Performance { notes: List<Note>, kinds: List<Kind>, models: List<Phrase?> }
 
 // The notes are numbered as they begin, and a pupil hears the teacher's phrases in order.
@@ -29,6 +29,8 @@ pub spec fn Performance.has_entry(self, entry: Entry) -> Bool {
     :marked(note, first) => @notes.get(note.number) == note and @is_marked(note.number, first)
     :keep(number) => number < @notes.size and @kinds.get(number) is some(:keep)
     :scrap(number) => number < @notes.size and @kinds.get(number) is some(:scrap)
+    :leeway(number, sent) =>
+      number < @notes.size and @kinds.get(number) is some(:leeway(ms)) and ms == sent
   }
 }
 
@@ -44,7 +46,7 @@ pub spec fn Performance.is_ended_by(self, number: Int, time: Int) -> Bool {
   @notes.get(number) is some(note) and note.start + note.length <= time
 }
 
-// When the first `count` notes have all ended, of those since the last take or closing.
+// When the first `count` notes have all ended, of those since the last take, closing or leeway.
 pub spec fn Performance.silent_from(self, count: Int) -> Int {
   note = @notes.get(count - 1) else return 0
   if not @is_ordinary(count - 1) { return 0 }
@@ -80,7 +82,7 @@ pub spec fn Performance.rest(self, first: Int, end: Int) -> Int {
 }
 
 // The first note of the ordinary phrase that has the last of the first `count` notes. Here, and in
-// `breaks_at`, a take's note or a closing stands alone.
+// `breaks_at`, a take's note, a closing or a leeway stands alone.
 pub spec fn Performance.phrase_start(self, count: Int) -> Int {
   claim 0 <= result < max(count, 1)
 
@@ -120,7 +122,7 @@ pub spec fn Performance.breaks_at(self, count: Int) -> Bool {
   count == 0 or @breaks_before(count, @phrase_start(count))
 }
 
-// There are no takes, and no phrase has more than 512 notes or goes on for more than an hour.
+// There are only ordinary notes, and no phrase has more than 512 or goes on for more than an hour.
 pub spec fn Performance.is_plain(self) -> Bool {
   every i in 0..@notes.size {
     first = @phrase_start(i + 1)

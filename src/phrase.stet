@@ -19,7 +19,7 @@ pub const usual_leeway: Leeway = 50
 pub const latest_end = (1 << 48) + 600_000
 
 pub data Note {
-  number: Count,  // how many notes and closings came before this one
+  number: Count,  // how many entries came before this one
   start: Time,
   length: Length,
   pitch: Midi,
@@ -28,12 +28,17 @@ pub data Note {
 }
 
 // What an instrument numbers, all in one sequence. `keep` and `scrap` are a take's closings.
-pub type Entry = ordinary(Note) | marked(Note, first: Count) | keep(Count) | scrap(Count)
+pub type Entry =
+  | ordinary(Note)
+  | marked(Note, first: Count)
+  | keep(Count)
+  | scrap(Count)
+  | leeway(Count, Leeway)
 
 pub fn Entry.number(self) -> Count {
   match self {
     :ordinary(note) | :marked(note, _) => note.number
-    :keep(number) | :scrap(number) => number
+    :keep(number) | :scrap(number) | :leeway(number, _) => number
   }
 }
 

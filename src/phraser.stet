@@ -48,6 +48,7 @@ pub fn Phraser.add(edit self, entry: Entry, models: Models) -> List<Ending> {
     :ordinary(note) => @end_rest() + recorded + listed(@cutter.add(note, models))
     :marked(_, _) => @end_rest() + listed(@cutter.cut(entry)) + recorded
     :keep(_) | :scrap(_) => listed(@close(entry, models)) + recorded
+    :leeway(_, leeway) => @end_rest() + listed(@cutter.cut(entry)) + recorded + [:leeway(leeway)]
   }
 }
 

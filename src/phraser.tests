@@ -68,3 +68,21 @@ test "ordinary notes stand on their own beside a bad take" {
   expect phrases("o o 0 keep") == "0-1 bad-take rest"
   expect phrases("0 o 0 scrap") == "bad-take 1-1 bad-take scrapped rest"
 }
+
+test "a leeway ends an ordinary phrase at once, and comes after it" {
+  expect phrases("o o leeway o o") == "0-1 leeway rest 3-4"
+  expect phrases("o o keep leeway") == "0-1 leeway rest"
+  expect phrases("leeway 1 1 keep leeway leeway keep scrap") == "leeway 1-2 leeway leeway rest"
+}
+
+test "a leeway inside a take makes it bad, just once, and still takes effect" {
+  expect phrases(each("0 0 leeway keep", "0 leeway 0 keep")) == "bad-take leeway rest"
+  expect phrases("0 leeway leeway 0 scrap") == "bad-take leeway leeway scrapped rest"
+  expect phrases("0 leeway 2 keep") == "bad-take leeway 2-2 rest"
+  expect phrases("leeway 0 keep") == "leeway bad-take rest"
+}
+
+test "a leeway clears all doubt, and no loss spoils it" {
+  expect phrases("o ? leeway o o") == "lost-notes leeway rest 3-4"
+  expect phrases("0 ? leeway 0 keep") == "lost-notes leeway rest"
+}

@@ -46,6 +46,7 @@ pub fn Recorder.add(edit self, entry: Entry) -> Ending? {
     :ordinary(_) => @break_off(:bad_take, :idle)
     :keep(_) => if replace(edit @state, :idle) is :recording(kept) { :whole(kept) } else { none }
     :scrap(_) => if replace(edit @state, :idle) is :idle { none } else { :scrapped }
+    :leeway(_, _) => if @is_recording() { @break_off(:bad_take, :skipping) } else { none }
   }
 
   @lost_from = entry.number() + 1

@@ -77,6 +77,7 @@ pub type Line =
   | taught(number: Int, note_count: Int)
   | dropped(Role, Fault)
   | scrapped(Role)
+  | leeway(ms: Int)
   | ungraded(answers: Int)
   | grade(answers: Int, Verdict, tempo: Int, octaves: Int, mistake_count: Int)
   | missed(index: Int, pitch: Int)
@@ -104,6 +105,7 @@ pub fn Line.encode(self) -> Text {
     :taught(number, count) => "taught {number} {count}"
     :dropped(role, fault) => "dropped {role.name} {fault.word}"
     :scrapped(role) => "scrapped {role.name}"
+    :leeway(ms) => "leeway {ms}"
     :ungraded(answers) => "ungraded {answers}"
     :grade(answers, verdict, tempo, octaves, count) =>
       "grade {answers} {verdict.name} {tempo} {octaves} {count}"
