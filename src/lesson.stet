@@ -7,7 +7,7 @@ import ./grading
 import ./models { Models }
 import ./outbox { Outbox }
 import ./performance { Performance }
-import ./phrase { Leeway, Phrase }
+import ./phrase { Leeway, Phrase, usual_leeway }
 import ./phraser { Phraser }
 import ./ticket { Ticket }
 import ./wire { Line, Report, Role }
@@ -152,6 +152,7 @@ pub fn Lesson.join(edit self, role: Role, ticket: Ticket, code: Str) {
 
   @set_seat(role, Seat { ticket })
   @tell(role, [:joined(role, code)])
+  if @models.leeway != usual_leeway { @tell(role, [:leeway(@models.leeway)]) }
   if @holder(role.other()) is not none { @tell(role, [:present(role.other())]) }
   @tell(role.other(), [:present(role)])
   if role == :pupil { @deliver_latest_model() }

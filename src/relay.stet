@@ -18,6 +18,7 @@ const time_to_join = 20s
 const silence_limit = 30s
 
 pub table Refusal | word: Str {
+  bad_request     | "bad-request"
   stale_ticket    | "stale-ticket"
   not_joined      | "not-joined"
   full            | "full"
@@ -162,6 +163,7 @@ fn Relay.hear(edit self, ticket: Ticket, report: Report, now: Duration) -> List<
 
   edit place = @places.get_to_edit(ticket.peer) else fail :not_joined
   if place.ticket != ticket { fail :not_joined }
+  if report is :entry(:leeway(_, _)) and place.role != :teacher { fail :bad_request }
   place.heard_at = now
   @lessons.at_to_edit(place.code).hear(place.role, report, now)
 }

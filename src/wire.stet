@@ -1,7 +1,7 @@
 // The protocol's words: what a ticket's holder may ask, and the lines that the relay tells it.
 import ./gatherer { Quiet }
 import ./marks { Grade, Mark, Verdict }
-import ./phrase { Count, Entry, Fault, Length, Midi, Note, Phrase, Time }
+import ./phrase { Count, Entry, Fault, Leeway, Length, Midi, Note, Phrase, Time }
 
 pub type Role = teacher | pupil
 
@@ -36,6 +36,8 @@ fn parse_entry(words: [Str]) -> Entry? {
   match words {
     ["keep", number] => :keep(try Count.of(try number_in(number)))
     ["scrap", number] => :scrap(try Count.of(try number_in(number)))
+    ["leeway", number, ms] =>
+      :leeway(try Count.of(try number_in(number)), try Leeway.of(try number_in(ms)))
     ["note", _, _, _, _, _, _, last_word] => {
       note = try parse_note(words[1..7])
       first = try Count.of(try number_in(last_word))

@@ -22,6 +22,8 @@ test "the other requests are read" {
   expect parse_request("quiet 3 4000") == :report(:quiet(Quiet { count: 3, time: 4000 }))
   expect parse_request("keep 5") == :report(:entry(:keep(5)))
   expect parse_request("scrap 6") == :report(:entry(:scrap(6)))
+  expect parse_request("leeway 8 50") == :report(:entry(:leeway(8, 50)))
+  expect parse_request("leeway 9 150") == :report(:entry(:leeway(9, 150)))
   expect parse_request("got 7") == :report(:got(7))
 }
 
@@ -38,6 +40,10 @@ test "a request that's out of range or misshapen is refused" {
     "keep",
     "keep 1 0",
     "scrap 281474976710657",
+    "leeway 0 -100",
+    "leeway 0 100.5",
+    "leeway 0 100 0",
+    "leeway 281474976710657 100",
     "quiet 1 281474976710657",
     "got 99999999999999999999999",
   )
