@@ -922,6 +922,40 @@ test "another lesson's teacher can't change the leeway, and nor can one who has 
   })
 }
 
+test "the leeway outlasts either player, and a restart of one who's alone" {
+  with_server(() => {
+    var practice = Practice()
+    practice.set_leeway(100)
+    wait(25s)
+    expect practice.pupil.news() == []
+    wait(7s)
+    expect practice.pupil.news() == ["absent teacher"]
+    var restarted = joined("restarted", "learn {code}")
+    expect restarted.news() == ["joined pupil {code}", "leeway 100"]
+    var teacher = joined("returned", "teach {secret}")
+    expect teacher.news() == ["joined teacher {code}", "leeway 100", "present pupil"]
+  })
+}
+
+test "a player who joins isn't told a leeway that's back at 50" {
+  with_server(() => {
+    var teacher = joined("teacher", "teach {secret}")
+    teacher.say_all(["leeway 0 100", "leeway 1 50"])
+    var pupil = joined("pupil", "learn {code}")
+    expect pupil.news() == ["joined pupil {code}", "present teacher"]
+  })
+}
+
+test "the leeway is forgotten as soon as both seats are free" {
+  with_server(() => {
+    var teacher = joined("teacher", "teach {secret}")
+    teacher.say_all(["leeway 0 100"] + take_of(notes_of(even), 1))
+    if each(true, false) { wait(32s) } else { _ = joined("teacher", "teach {code}") }
+    var pupil = joined("pupil", "learn {code}")
+    expect pupil.news() == ["joined pupil {code}"]
+  })
+}
+
 // One direction of a link that loses, repeats and reorders datagrams.
 type Link { in_flight: List<Text> = [] }
 

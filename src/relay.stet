@@ -107,6 +107,9 @@ fn Relay.join(edit self, ticket: Ticket, code: Str, role: Role, now: Duration) -
 
   if now - ticket.issued > time_to_join { fail :stale_ticket }
 
+  // A lesson whose last player has just moved to another is over, though no sweep has removed it.
+  if @lessons.get(code)?.is_empty() == true { @lessons.remove(code) }
+
   // An instrument that has restarted, or changed its address or its lesson, takes over from its
   // earlier run.
   if @places.get(ticket.peer)?.ticket is some(earlier) { @take_over(earlier, ticket) }
