@@ -210,24 +210,32 @@ fn long_after(entries: [Entry], ms: Int = 1_000_000) -> Packet {
   :quiet(Quiet { count: entries.size, time: plain.end_of(plain.notes_in(entries)) + ms })
 }
 
-test "any playing with takes makes the same phrases on any link" (seed: u64) {
+test "any playing with takes makes the same phrases on any link" (seed: u64, has_leeways: Bool) {
   var rng = random.new(seed)
   for _ in 0..20 {
     playing = draw_playing(edit rng)
-    entries = plain.draw_takes(edit rng, playing.played)
+    entries = plain.draw_takes(edit rng, playing.played, has_leeways)
     var rig = playing.rig()
     for packet in draw_arrivals(edit rng, entries) + [long_after(entries)] { rig.deliver(packet) }
-    expected: List<Ending> = plain.turns_in(entries, playing.taught)
-      .map(turn => if turn.is_scrapped() { :scrapped } else { :whole(whole_of(turn.notes)) })
-    expect rig.endings == expected
+    var expected = List<(Int, Ending)>()
+    for (number, ms) in plain.leeways_in(entries) { expected.push((number, :leeway(ms))) }
+    for turn in plain.turns_in(entries, playing.taught) {
+      ending: Ending = if turn.is_scrapped() { :scrapped } else { :whole(whole_of(turn.notes)) }
+      expected.push((turn.notes[0].number, ending))
+    }
+
+    expect rig.endings == expected.sorted_by(((number, _)) => number).map(((_, ending)) => ending)
   }
 }
 
-test "whatever is lost, a kept take gets through just if all of it arrives" (seed: u64) {
+test "whatever is lost, a kept take or a leeway gets through just if all of it arrives" (
+  seed: u64,
+  has_leeways: Bool,
+) {
   var rng = random.new(seed)
   for _ in 0..20 {
     playing = draw_playing(edit rng)
-    entries = plain.draw_takes(edit rng, playing.played)
+    entries = plain.draw_takes(edit rng, playing.played, has_leeways)
     lost = rng.sample(entries, rng.between(1, min(4, entries.size)))
     var rig = playing.rig()
     for packet in draw_arrivals(edit rng, entries) + [long_after(entries)] {
@@ -240,14 +248,19 @@ test "whatever is lost, a kept take gets through just if all of it arrives" (see
     expect rig.endings.has(:spoiled(:lost_notes))
     expect rig.endings.all(ending => ending is not :spoiled(:bad_take | :bad_times | :too_long))
 
-    // An ordinary phrase may be spoiled too, but only by a loss since the last closing to arrive.
+    set = rig.endings.filter_map(ending => if ending is :leeway(ms) { ms } else { none })
+    expect set
+      == plain.leeways_in(entries.filter(entry => not lost.has(entry))).map(((_, ms)) => ms)
+
+    // An ordinary phrase may be spoiled too, but only by a loss since the last closing or leeway to
+    // arrive.
     whole = rig.whole_phrases()
     var expected = List<List<Note>>()
     for turn in plain.turns_in(entries, playing.taught).filter(turn => not turn.is_scrapped()) {
       first = turn.notes[0].number
       end = first + turn.notes.size
       since = entries[..first].find_last_where(entry => {
-        entry is :keep(_) | :scrap(_) and not lost.has(entry)
+        entry is :keep(_) | :scrap(_) | :leeway(_, _) and not lost.has(entry)
       }) else 0
 
       is_any_lost = lost.any(entry => first <= entry.number() < end or turn.closing == entry)

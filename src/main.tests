@@ -1068,10 +1068,13 @@ fn perform(edit duets: List<Duet>, edit rng: random.Rng) {
   }
 }
 
-fn expect_drawn_lessons(seed: u64, has_takes: Bool) {
+fn expect_drawn_lessons(seed: u64, has_takes: Bool, has_leeways: Bool = false) {
   with_server(() => {
     var rng = random.new(seed), duets = List<Duet>()
-    for number in 0..2 { duets.push(Duet(number, script.draw(edit rng, has_takes))) }
+    for number in 0..2 {
+      duets.push(Duet(number, script.draw(edit rng, has_takes, has_leeways)))
+    }
+
     perform(edit duets, edit rng)
     for duet in duets { expect duet.transcripts() == duet.expected }
   })
@@ -1087,4 +1090,11 @@ test "a lesson's phrases and marks depend on its own playing, and on no link or 
 test "so do those of a lesson in which both players keep and scrap takes" (seed: u64) {
   set_time_limit(120s)
   expect_drawn_lessons(seed, has_takes: true)
+}
+
+test "so do those of a lesson in which the teacher changes the leeway as the pupil plays" (
+  seed: u64,
+) {
+  set_time_limit(120s)
+  expect_drawn_lessons(seed, has_takes: true, has_leeways: true)
 }

@@ -2,7 +2,7 @@
 // sees all the notes at once, and shares no code with the cutter.
 import random
 import ./music { Tune }
-import ./phrase { Entry, Note }
+import ./phrase { Entry, Leeway, Note }
 
 pub fn pick(edit rng: random.Rng, choices: [Int]) -> Int { choices[rng.below(choices.size)] }
 
@@ -76,6 +76,16 @@ pub fn Turn.is_scrapped(self) -> Bool { @closing is some(:scrap(_)) }
 // The phrases that are passed on.
 pub fn heard_in(turns: [Turn]) -> List<List<Note>> {
   turns.filter(turn => not turn.is_scrapped()).map(turn => turn.notes)
+}
+
+// Each leeway among these entries, with its number.
+pub fn leeways_in(entries: [Entry]) -> List<(Int, Leeway)> {
+  entries.filter_map(entry => if entry is :leeway(number, ms) { (Int(number), ms) } else { none })
+}
+
+// The leeway for replies to the teacher's phrase that has these notes.
+pub fn leeway_for(model: [Note], teacher: [Entry]) -> Leeway {
+  leeways_in(teacher[..model[0].number]).last()?.1 else 50
 }
 
 // Playing in which the notes numbered in `lost` never come. It's known when each of those ended,
@@ -161,8 +171,9 @@ pub fn draw_notes(edit rng: random.Rng, count: Int, latest: Int = 0) -> List<Not
 }
 
 // The same playing, with some stretches kept or scrapped as takes, and some closings that follow no
-// take. What comes after a closing is put off until the notes before it have ended.
-pub fn draw_takes(edit rng: random.Rng, notes: [Note]) -> List<Entry> {
+// take. There may be leeways between the stretches. What comes after a closing or a leeway is put
+// off until the notes before it have ended.
+pub fn draw_takes(edit rng: random.Rng, notes: [Note], has_leeways: Bool = false) -> List<Entry> {
   var entries = List<Entry>(), done = 0, delay = 0
   while done < notes.size {
     stretch = notes[done..].first_items(rng.between(1, 5))
@@ -176,9 +187,14 @@ pub fn draw_takes(edit rng: random.Rng, notes: [Note]) -> List<Entry> {
     done += stretch.size
     for _ in 0..pick(edit rng, if is_take { [1, 1, 1, 2] } else { [0, 0, 0, 1] }) {
       entries.push(if rng.below(3) == 0 { :scrap(entries.size) } else { :keep(entries.size) })
-      if notes.get(done) is some(next) {
-        delay = max(delay, end_of(notes_in(entries)) - next.start)
-      }
+    }
+
+    while has_leeways and rng.below(2) == 0 {
+      entries.push(:leeway(entries.size, pick(edit rng, [50, 100, 150])))
+    }
+
+    if entries.size > first + stretch.size and notes.get(done) is some(next) {
+      delay = max(delay, end_of(notes_in(entries)) - next.start)
     }
   }
 

@@ -10,9 +10,14 @@ pub data Script { teacher: List<Entry>, pupil: List<Entry> }
 
 // The pupil tries each phrase up to twice, as slowly as a quarter of the tempo, and sometimes slips
 // or hurries on to the next attempt.
-pub fn draw(edit rng: random.Rng, has_takes: Bool) -> Script {
+pub fn draw(edit rng: random.Rng, has_takes: Bool, has_leeways: Bool) -> Script {
   notes = plain.draw_notes(edit rng, rng.between(3, 10))
-  teacher = if has_takes { plain.draw_takes(edit rng, notes) } else { plain.without_takes(notes) }
+  teacher = if has_takes {
+    plain.draw_takes(edit rng, notes, has_leeways)
+  } else {
+    plain.without_takes(notes)
+  }
+
   var pupil = List<Note>(), start = rng.below(100_000)
   for i, model in plain.heard_in(plain.turns_in(teacher)) {
     for _ in 0..plain.pick(edit rng, [0, 1, 1, 2]) {
@@ -24,7 +29,10 @@ pub fn draw(edit rng: random.Rng, has_takes: Bool) -> Script {
         pupil.push(Note {
           ..note,
           number: pupil.size,
-          start: max(due + plain.pick(edit rng, [0, 0, 0, 15, 250]), pupil.last()?.start else 0),
+          start: max(
+            due + plain.pick(edit rng, [0, 0, 0, 15, 90, 250]),
+            pupil.last()?.start else 0,
+          ),
           pitch: note.pitch + shift + plain.pick(edit rng, [0, 0, 0, 0, 0, 0, 0, 1]),
           answers: i + 1,
         })
@@ -52,7 +60,7 @@ pub fn Transcript.of(lines: [Text]) -> Transcript {
   for line in lines {
     word = line.cut(' ').0
     if word != "note" {
-      is_teaching = word == "taught" or word == "phrase" or line == "scrapped teacher"
+      is_teaching = word is "taught" | "phrase" | "leeway" or line == "scrapped teacher"
     }
 
     edit kind = if is_teaching { transcript.of_teaching } else { transcript.of_replies }
@@ -66,7 +74,14 @@ pub fn Transcript.of(lines: [Text]) -> Transcript {
 pub fn Script.transcripts(self) -> (Transcript, Transcript) {
   var teacher = Transcript {}, pupil = Transcript {}
   var taught = List<List<Note>>()
-  for turn in plain.turns_in(@teacher) {
+  turns = plain.turns_in(@teacher)
+  for entry in @teacher {
+    if entry is :leeway(_, ms) {
+      teacher.of_teaching.push("leeway {ms}")
+      pupil.of_teaching.push("leeway {ms}")
+    }
+
+    turn = turns.first_where(turn => turn.notes[0].number == entry.number()) else continue
     if turn.is_scrapped() {
       teacher.of_teaching.push("scrapped teacher")
       pupil.of_teaching.push("scrapped teacher")
@@ -88,8 +103,8 @@ pub fn Script.transcripts(self) -> (Transcript, Transcript) {
     notes = turn.notes
     answers = notes[0].answers
     (model, reply) = (whole_of(taught[answers - 1]), whole_of(notes))
-    marks =
-      wire.grade_lines(model, reply, grading.grade(model, reply, 50)).map(line => line.encode())
+    grade = grading.grade(model, reply, plain.leeway_for(model.notes, @teacher))
+    marks = wire.grade_lines(model, reply, grade).map(line => line.encode())
     teacher.of_replies.append(["reply {answers} {notes.size}"] + note_lines(notes) + marks)
     pupil.of_replies.append(marks)
   }
