@@ -280,7 +280,7 @@ pub spec fn Cutter.follows(self, real: Performance, count: Int) -> Bool {
     and match @doubt {
       // The doubt covers the real phrase, or will at the next note, if its first was lost.
       some(doubt) => count > 0
-        and @open is not some(:whole(_))
+        and @open is none | some(:spoiled(_))
         and @silent_from >= real.silent_from(count)
         and (doubt.rest >= real.longest_rest(first) or @last_answers <= real.notes[first].answers)
         and (doubt.covers(real, first)

@@ -25,10 +25,16 @@ pub fn grade(model: Phrase, reply: Phrase, leeway: Leeway) -> Grade uses nothing
     result.tempo.suits_chord() and result.tempo.percent() >= 25
   }
 
+  // A grade that has no mistakes is the same with any leeway.
+  claim if grade_as_usual(model, reply) returns strict {
+    if leeway == 50 or strict.verdict() != :mistakes { result == Grade { ..strict, leeway } }
+  }
+
   usual = grade_as_usual(model, reply)
   if leeway == usual_leeway { return usual }
 
   // With more leeway other tempos fit too, and one might turn `correct` into `rushed`, or back.
+  proof tempo.leeway_only_widens(usual.tempo, leeway)
   if usual.verdict() != :mistakes { return Grade { ..usual, leeway } }
   grade_again(model, reply, usual, leeway)
 }

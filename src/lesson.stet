@@ -229,6 +229,9 @@ fn Lesson.pass_on_reply(edit self, reply: Phrase) {
 
 fn Lesson.set_leeway(edit self, role: Role, leeway: Leeway) {
   require role == :teacher  // The relay refuses a pupil's before it's counted.
+  claim @models.leeway == leeway and @models.continues(old @models)
+  claim @has_told(old self, :teacher, [:leeway(leeway)])
+    and @has_told(old self, :pupil, [:leeway(leeway)])
 
   @models.set_leeway(leeway)
   @tell_both([:leeway(leeway)])
@@ -252,6 +255,15 @@ fn Lesson.pass_on(edit self, role: Role, ending: Ending) {
       and @has_told(old self, :pupil, [:scrapped(role)])
   }
 
+  // The leeway changes only when the teacher sets it, and then both are told.
+  claim @models.leeway == if ending is :leeway(ms) { ms } else { old @models.leeway }
+  claim if ending is :leeway(ms) {
+    role == :teacher
+      and @has_told(old self, :teacher, [:leeway(ms)])
+      and @has_told(old self, :pupil, [:leeway(ms)])
+  }
+
+  claim if role == :pupil { identical(@models, old @models) }
   claim before Lesson.pass_on_model(_, model) { role == :teacher and ending == :whole(model) }
   claim before Lesson.pass_on_reply(_, reply) { role == :pupil and ending == :whole(reply) }
   claim Lesson.pass_on_model.calls.size + Lesson.pass_on_reply.calls.size
@@ -273,6 +285,7 @@ fn Lesson.answerable_by(self, role: Role) -> Models {
 pub fn Lesson.hear(edit self, role: Role, report: Report, now: Duration) -> List<Outgoing> {
   claim @holder(role) == (old self).holder(role) and @keeps(old self, role.other())
   claim @models.continues(old @models) and @is_audience_of(result)
+  claim if role == :pupil { identical(@models, old @models) }
 
   // The report is taken in once, and what's passed on is just what that returned, in order.
   claim Seat.take_in.calls.size == 1
@@ -299,7 +312,7 @@ pub fn Lesson.hear(edit self, role: Role, report: Report, now: Duration) -> List
           earlier.gatherer.next,
           later.gatherer.known(),
         ) {
-      @follows(role, real)
+      @follows(role, real) and (@leeway() == (old self).leeway() or real.has_leeway(@leeway()))
     }
   }
 
@@ -353,6 +366,8 @@ spec fn is_true_of(report: Report, real: Performance) -> Bool {
 }
 
 spec fn Seat.handed_on(self) -> Int { @gatherer.next - @phraser.held() }
+
+pub spec fn Lesson.leeway(self) -> Int { @models.leeway }
 
 // Each datagram is for someone who has a seat here.
 pub spec fn Lesson.is_audience_of(self, outgoing: [Outgoing]) -> Bool {

@@ -28,6 +28,7 @@ claim never uses lesson.Seat.tell except [lesson.Lesson.tell, lesson.Lesson.tell
 claim never uses phrase.Phrase.new except [cutter.Cutter.place, recorder.Recorder.record]
 claim never uses grading.grade except [lesson.Lesson.pass_on]
 claim never uses models.Models.add except [lesson.Lesson.pass_on]
+claim never uses models.Models.set_leeway except [lesson.Lesson.pass_on]
 
 const max_request_size = 256
 

@@ -42,6 +42,10 @@ pub spec fn Performance.is_marked(self, number: Int, first: Int) -> Bool {
   @kinds.get(number) is some(:marked(given)) and given == first
 }
 
+pub spec fn Performance.has_leeway(self, leeway: Int) -> Bool {
+  any kind in @kinds { kind is :leeway(ms) and ms == leeway }
+}
+
 pub spec fn Performance.is_ended_by(self, number: Int, time: Int) -> Bool {
   @notes.get(number) is some(note) and note.start + note.length <= time
 }

@@ -134,7 +134,11 @@ pub spec fn Phraser.held(self) -> Int { @cutter.held() }
 
 pub spec fn are_real(endings: [Ending], real: Performance) -> Bool {
   every ending in endings {
-    if ending is :whole(whole) { real.has_whole(whole) }
+    match ending {
+      :whole(whole) => real.has_whole(whole)
+      :leeway(ms) => real.has_leeway(ms)
+      :spoiled(_) | :scrapped => true
+    }
   }
 }
 

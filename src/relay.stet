@@ -76,6 +76,17 @@ pub fn Relay.handle(edit self, ticket: Ticket, request: Request, now: Duration) 
     }
   }
 
+  // A lesson begins with a leeway of 50, and while it lasts only its teacher can change that.
+  claim every code: Text {
+    if succeeds
+        and (old self).is_consistent()
+        and @is_in_session(code)
+        and @leeway(code)
+          != if (old self).is_in_session(code) { (old self).leeway(code) } else { 50 } {
+      request is :report(_) and (old self).holder(code, :teacher) == ticket
+    }
+  }
+
   match request {
     :teach(secret) => @join(ticket, code_for(secret), :teacher, now)
     :learn(code) => @join(ticket, code, :pupil, now)
@@ -97,6 +108,12 @@ fn Relay.join(edit self, ticket: Ticket, code: Str, role: Role, now: Duration) -
         and @holder(other, seat) is some(holder)
         and (old self).holder(other, seat) != holder {
       holder == ticket and other == code and seat == role
+    }
+  }
+
+  claim every other: Text {
+    if succeeds and @is_in_session(other) {
+      @leeway(other) == if (old self).is_in_session(other) { (old self).leeway(other) } else { 50 }
     }
   }
 
@@ -129,6 +146,8 @@ fn Relay.seat(edit self, ticket: Ticket, code: Str, role: Role, now: Duration) -
       == if other == code and seat == role { ticket } else { (old self).holder(other, seat) }
   }
 
+  claim every other: Text { @leeway(other) == (old self).leeway(other) }
+
   @places.put(ticket.peer, Place { ticket, code, role, heard_at: now })
   edit joined = @lessons.get_or_insert(code, Lesson())
   joined.join(role, ticket, code)
@@ -137,7 +156,9 @@ fn Relay.seat(edit self, ticket: Ticket, code: Str, role: Role, now: Duration) -
 
 fn Relay.take_over(edit self, earlier: Ticket, ticket: Ticket) fails Refusal {
   claim if succeeds {
-    @has_only_lost_seats(old self) and not @places.has(earlier.peer)
+    @has_only_lost_seats(old self)
+      and not @places.has(earlier.peer)
+      and every code: Text { @leeway(code) == (old self).leeway(code) }
   }
 
   if earlier.issued >= ticket.issued { fail :stale_ticket }
@@ -164,6 +185,11 @@ fn Relay.hear(edit self, ticket: Ticket, report: Report, now: Duration) -> List<
     heard == report and if (old self).is_consistent() { lesson.holder(role) == ticket }
   }
 
+  // A pupil's leeway is refused before it can use a number.
+  claim before Lesson.hear(_, role, heard, _) {
+    if heard is :entry(:leeway(_, _)) { role == :teacher }
+  }
+
   edit place = @places.get_to_edit(ticket.peer) else fail :not_joined
   if place.ticket != ticket { fail :not_joined }
   if report is :entry(:leeway(_, _)) and place.role != :teacher { fail :bad_request }
@@ -174,6 +200,7 @@ fn Relay.hear(edit self, ticket: Ticket, report: Report, now: Duration) -> List<
 // The lesson stays, even if it's now empty.
 fn Relay.unseat(edit self, peer: net.Peer) {
   claim @has_only_lost_seats(old self) and not @places.has(peer)
+  claim every code: Text { @leeway(code) == (old self).leeway(code) }
 
   place = @places.at(peer)
   @lessons.at_to_edit(place.code).leave(place.role)
@@ -184,6 +211,9 @@ fn Relay.unseat(edit self, peer: net.Peer) {
 // hear of it when they next report.
 pub fn Relay.sweep(edit self, now: Duration) {
   claim @has_only_lost_seats(old self)
+  claim every code: Text {
+    if @is_in_session(code) { @leeway(code) == (old self).leeway(code) }
+  }
 
   gone = @places.keys_where((_, place) => {
     now - place.heard_at > silence_limit or @lessons.at(place.code).is_too_far_behind(place.role)
@@ -206,6 +236,12 @@ pub fn Relay.sweep(edit self, now: Duration) {
 // The rest of this file defines terms for the claims above.
 
 spec fn Relay.holder(self, code: Str, role: Role) -> Ticket? { @lessons.get(code)?.holder(role) }
+
+spec fn Relay.is_in_session(self, code: Str) -> Bool {
+  @holder(code, :teacher) is not none or @holder(code, :pupil) is not none
+}
+
+spec fn Relay.leeway(self, code: Str) -> Int { @lessons.get(code)?.leeway() else 50 }
 
 // Each seat's holder is placed there, and each place is a seat that its peer holds.
 spec fn Relay.is_consistent(self) -> Bool {

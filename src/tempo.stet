@@ -59,6 +59,11 @@ pub fn Tempo.tolerance(self, leeway: Leeway) -> Int {
   (leeway * @reply_span / @model_span).clamp(leeway, max_tolerance)
 }
 
+// A note that's on time with the usual leeway is on time with any.
+pub proof fn leeway_only_widens(tempo: Tempo, leeway: Leeway) {
+  claim tempo.tolerance(leeway) >= tempo.tolerance(usual_leeway)
+}
+
 // 100 is the teacher's tempo, and 50 is half of it.
 pub fn Tempo.percent(self) -> Int {
   claim 2 * (result * @reply_span - 100 * @model_span).abs() <= @reply_span
