@@ -60,14 +60,16 @@ fn Player.read_lines(edit self, count: Int) {
   while @lines.size < count { _ = @read() }
 }
 
+fn Player.await_receipt(edit self, count: Int, time: Int) {
+  @send("quiet {count} {time}")
+  while @read() != "have {count}" {}
+}
+
 // Waits for a receipt now and then, so that the socket's buffer loses nothing.
 fn Player.play(edit self, gap: Int, pitch_of: fn(Int) -> Int, answers: Int) {
   for i in 0..note_count {
     @send("note {i} {i * gap} 50 {pitch_of(i)} 90 {answers}")
-    if i % 64 == 63 {
-      @send("quiet {i + 1} {i * gap + 50}")
-      while @read() != "have {i + 1}" {}
-    }
+    if i % 64 == 63 { @await_receipt(i + 1, i * gap + 50) }
   }
 
   @send("quiet {note_count} {note_count * gap + 5000}")
@@ -108,10 +110,7 @@ fn Player.play_take(edit self, first: Int, gap: Int, answers: Int, closing: Str)
   from = first * gap
   for i in 0..note_count {
     @send("note {first + i} {from + i * gap} 50 {melody(i)} 90 {answers} {first}")
-    if i % 64 == 63 {
-      @send("quiet {first + i + 1} {from + i * gap + 50}")
-      while @read() != "have {first + i + 1}" {}
-    }
+    if i % 64 == 63 { @await_receipt(first + i + 1, from + i * gap + 50) }
   }
 
   @send("{closing} {first + note_count}")
@@ -132,10 +131,29 @@ fn run_take_lesson(edit teacher: Player, edit pupil: Player) {
   }
 }
 
+// With the most leeway, the longest reply has every fifth note 140 ms late, and one wrong note.
+fn run_leeway_lesson(edit teacher: Player, edit pupil: Player) {
+  teacher.send("leeway 0 150")
+  teacher.play_take(1, 400, 0, "keep")
+  pupil.read_lines(4 + note_count)
+  if pupil.lines[2] != "leeway 150" { panic("the pupil wasn't told the leeway") }
+
+  for i in 0..note_count {
+    start = i * 400 + if i % 5 == 2 { 140 } else { 0 }
+    pupil.send("note {i} {start} 50 {if i == 300 { 30 } else { melody(i) }} 90 1 0")
+    if i % 64 == 63 { pupil.await_receipt(i + 1, start + 50) }
+  }
+
+  pupil.send("keep {note_count}")
+  pupil.read_lines(7 + note_count)
+  marks: List<Text> = ["grade 1 mistakes 100 0 2", "missed 300 {melody(300)}", "added 300 30"]
+  if pupil.lines[4 + note_count..] != marks { panic("the marks with a leeway are wrong") }
+}
+
 // A port that's used twice gives up its first seat, so this can take more joins than there are
 // seats.
 fn fill_seats(port: net.Port) {
-  for seated in 2 * (lesson_count + 2)..4 * seat_count {
+  for seated in 2 * (lesson_count + 3)..4 * seat_count {
     // Of two tickets from the same millisecond, neither is newer, so neither takes a seat over.
     _ = tasks.sleep(1ms)
     var newcomer = connect(port)
@@ -167,6 +185,8 @@ fn main() {
   var on_chord = open_lesson(port, "c".repeat(32)), on_take = open_lesson(port, "d".repeat(32))
   run_chord_lesson(edit on_chord.0, edit on_chord.1)
   run_take_lesson(edit on_take.0, edit on_take.1)
+  var eased = open_lesson(port, "e".repeat(32))
+  run_leeway_lesson(edit eased.0, edit eased.1)
   fill_seats(port)
   if exec.stop(server, :term, 10s) is not :exited(0) { panic("the server didn't stop cleanly") }
 }
