@@ -118,6 +118,9 @@ takes and the leeway come last.
   leeway.
 - A reply that's `correct` or `rushed` with a leeway of 50 gets that same grade with any other, and
   no reply has more mistakes than it would with 50.
+- Notes that are missed and added with a leeway of 50 are paired with a wider one only if the whole
+  reply is then in the teacher's order, apart from notes within 50 ms of each other. So repeated
+  notes that are all a little late can be on time, and aren't taken for their neighbors.
 - A player who joins is told the latest leeway, though the latest phrase may have an earlier one.
 - A leeway that's given up is like any lost number. Both players get `lost-notes`, the ordinary
   notes beside it may be spoiled, and the leeway stays as it was.

@@ -30,6 +30,11 @@ pub fn grade(model: Phrase, reply: Phrase, leeway: Leeway) -> Grade uses nothing
     if leeway == 50 or strict.verdict() != :mistakes { result == Grade { ..strict, leeway } }
   }
 
+  // If a note is added with the usual leeway, a wider one passes only notes in the teacher's order.
+  claim if grade_as_usual(model, reply) returns strict {
+    if not strict.added.is_empty() and result.verdict() != :mistakes { result.keeps_order(model) }
+  }
+
   usual = grade_as_usual(model, reply)
   if leeway == usual_leeway { return usual }
 
@@ -50,16 +55,30 @@ fn grade_as_usual(model: Phrase, reply: Phrase) -> Grade {
 
 // Grades a reply that has mistakes by its `usual` grade, with more leeway.
 fn grade_again(model: Phrase, reply: Phrase, usual: Grade, leeway: Leeway) -> Grade {
+  proved require marks.is_truthful(model, reply, usual)
+  claim if not usual.added.is_empty() and result.verdict() != :mistakes {
+    result.keeps_order(model)
+  }
+
   tempo = overall_tempo(model, reply)
   octaves = overall_octaves(model, reply)
   partners = pairing.find_partners(model, reply, octaves, tempo, leeway)
   first_reading = marks.mark(model, reply, Alignment { partners, octaves, tempo, leeway })
-  if first_reading.verdict() == :correct { return first_reading }
+  found = if first_reading.verdict() == :correct {
+    first_reading
+  } else {
+    search(model, reply, leeway)
+  }
 
-  // The search starts from other guesses now, and may not find the usual reading again.
-  found = search(model, reply, leeway)
+  // A new reading may be worse than the usual one, or have a tempo at which two wrong notes pass
+  // for a chord.
   kept = marks.mark(model, reply, usual.alignment_with(leeway))
-  if kept.mistake_count() < found.mistake_count() { kept } else { found }
+  prove if not usual.added.is_empty() { kept.added.count_of(usual.added[0]) == 1 } by {
+    count_of_positive(usual.added, usual.added[0])
+  }
+
+  forgives_notes = found.added.size < usual.added.size and not found.keeps_order(model)
+  if forgives_notes or kept.mistake_count() < found.mistake_count() { kept } else { found }
 }
 
 // The tempo at which both phrases begin and end together, unless that's too slow for one chord.

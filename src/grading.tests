@@ -396,6 +396,34 @@ test "no leeway forgives a missed, added or wrong note" (seed: u64, leeway: Leew
   expect outcome.marks.has(:missed) and outcome.added.size == 1
 }
 
+// At 60% of the tempo, the last two notes would be close enough for a chord.
+test "no leeway finds a tempo that forgives notes in the wrong order" (leeway: Leeway) {
+  model: Tune = [(0, 69), (250, 68), (320, 63)]
+  outcome = graded(model, [(0, 69), (332, 63), (415, 68)], leeway)
+  expect outcome.marks.has(:missed) and outcome.added.size == 1
+}
+
+test "notes in the wrong order that are marked with a leeway of 50 are marked with any" (
+  seed: u64,
+) {
+  var rng = random.new(seed)
+  for _ in 0..20 {
+    var model: Tune = [], start = 0
+    for pitch in rng.sample([55, 57, 59, 60, 62, 64, 66], rng.between(2, 7)) {
+      model.push((start, pitch))
+      start += plain.pick(edit rng, [70, 100, 125, 250])
+    }
+
+    at = rng.below(model.size - 1)
+    var reply = plain.draw_echo(edit rng, model, plain.pick(edit rng, [100, 130, 200]), 0)
+    reply[at].1 = model[at + 1].1
+    reply[at + 1].1 = model[at].1
+    if graded(model, reply).marks.has(:missed) {
+      expect graded(model, reply, leeway: 150).marks.has(:missed)
+    }
+  }
+}
+
 test "no leeway adds a mistake, or changes a grade that has none" (seed: u64, leeway: Leeway) {
   var rng = random.new(seed)
   for _ in 0..10 {

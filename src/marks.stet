@@ -1,6 +1,6 @@
 // Marks a reply, given a proposal of which of its notes echo which of the teacher's. A poor
 // proposal can cost a pupil marks, but can't earn any.
-import ./phrase { Leeway, Phrase }
+import ./phrase { Leeway, Phrase, usual_leeway }
 import ./tempo { Point, Tempo }
 
 // A reply may be this much more than a tenth shorter than the model, whatever the leeway.
@@ -44,8 +44,34 @@ pub fn Grade.verdict(self) -> Verdict {
 
 // The same pairs and tempo, to be marked with another leeway.
 pub fn Grade.alignment_with(self, leeway: Leeway) -> Alignment {
+  claim result.partners.size == @marks.size
+  claim every i, partner in result.partners {
+    if partner is some(j) { @marks[i] is :played(index, _, _) and index == j }
+  }
+
   partners: List<Int?> = @marks.map(mark => if mark is :played(j, _, _) { j } else { none })
   Alignment { partners, octaves: @octaves, tempo: @tempo, leeway }
+}
+
+// The notes that were played are in the teacher's order, apart from those that the teacher began
+// within 50 ms of each other.
+pub fn Grade.keeps_order(self, model: Phrase) -> Bool {
+  require @marks.size == model.notes.size
+  claim result == every i in 0..@marks.size, k in 0..i {
+    if @marks[k] is :played(a, _, _) and @marks[i] is :played(b, _, _) {
+      a <= b or model.notes[i].start - model.notes[k].start <= 50
+    }
+  }
+
+  for i, later in @marks {
+    :played(b, _, _) = later else continue
+    for k, earlier in @marks[..i] {
+      :played(a, _, _) = earlier else continue
+      if a > b and model.offset(i) - model.offset(k) > usual_leeway { return false }
+    }
+  }
+
+  true
 }
 
 fn timing_of(lateness: Int, tolerance: Int) -> Timing {
@@ -140,6 +166,10 @@ pub fn mark(model: Phrase, reply: Phrase, alignment: Alignment) -> Grade {
   claim is_truthful(model, reply, result)
   claim if result.verdict() != :mistakes { is_note_perfect(model, reply, result) }
   claim result.tempo == alignment.tempo and result.leeway == alignment.leeway
+  claim every i, each in result.marks {
+    if each is :played(j, _, _) { alignment.partners[i] == j }
+  }
+
   claim result.is_rushed == is_rushed(model, result.tempo)
   claim if pairs_all(model, reply, alignment) and not is_rushed(model, alignment.tempo) {
     result.verdict() == :correct
