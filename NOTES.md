@@ -39,7 +39,8 @@ takes and the leeway come last.
 
 - A reply is unfinished until it has as many notes as the model and ends on a pitch of the model's
   last chord, in any octave. That chord is the notes that begin within 40 ms of the last. Till then
-  it takes a silence of five times the model's longest gap to end it, or two seconds if that's longer.
+  it takes a silence of five times the model's longest gap to end it, or two seconds if that's
+  longer.
 - But after two seconds of silence, a note that names a later phrase begins a new reply, unless the
   unfinished one could go on with it. That is, it has a pitch of the model's next note or chord, in
   any octave, and comes within five times the model's gap before that note.
@@ -89,10 +90,10 @@ takes and the leeway come last.
 - A ticket works from one address, for one seat, and has to join within 20 seconds. A ticket that's
   newer by a millisecond or more takes the seat from an older one, and any phrase in progress is
   dropped.
-- An instrument that joins again has to use a new port, and leave out the rest of a phrase. Otherwise
-  it can take old lines for new ones, or have that rest graded.
-- An address and port hold one seat at a time. Joining with a newer ticket gives up the earlier seat,
-  even in another lesson.
+- An instrument that joins again has to use a new port, and leave out the rest of a phrase.
+  Otherwise it can take old lines for new ones, or have that rest graded.
+- An address and port hold one seat at a time. Joining with a newer ticket gives up the earlier
+  seat, even in another lesson.
 - A seat is freed after 30 seconds without a note, a closing, a leeway, a `quiet` or a `got`, or
   once more than 4,096 lines are unconfirmed. A lesson's phrases and leeway are forgotten when both
   seats are free. A seat that's taken over is never free.

@@ -4,12 +4,14 @@ A UDP relay for music lessons over a jittery link. The teacher plays a phrase, a
 where it ends, gathers any missing notes, and passes it on whole in its original timing. It does the
 same with the pupil's reply, aligns that with the teacher's phrase at a slower tempo and in any
 octave, and shows both players which notes were missed, added, early or late. Either player
-can also mark a phrase with a pedal, and then keep it or scrap it.
+can also mark a phrase with a pedal, and then keep it or scrap it. The teacher can give a beginner
+more leeway.
 
     stet build
     tmp/main --listen 127.0.0.1:9000
 
-It keeps nothing on disk. Datagrams aren't encrypted, so anyone who can read them can join the lesson.
+It keeps nothing on disk. Datagrams aren't encrypted, so anyone who can read them can join the
+lesson.
 
 ## Try it
 With the relay running, this plays both instruments in bash. The pupil answers at half the tempo and
@@ -83,6 +85,52 @@ scrapped pupil
 grade 1 correct 100 0 0
 ```
 
+## Leeway
+A note is on time if it's within 50 ms, which can dishearten a beginner. The teacher can set that
+*leeway* to anything from 50 to 150 ms, and tighten it again as the pupil improves. You're both told
+each time. It lasts until the teacher changes it, or you've both left.
+- **Set it, and then play the phrase.** A reply is marked with the leeway that its phrase was taught
+  with, so a slow link can't change your marks. To ease a phrase that you've already played, set the
+  leeway and play it again.
+- **Set it between phrases.** It ends the phrase that you were playing, and spoils an open take.
+- **It's only for timing.** A missed, added or wrong note is still a mistake, and so are quick notes
+  in the wrong order. The test for `rushed` is the same.
+- **It stretches with a slower tempo,** up to 200 ms. So a leeway of 80 allows 160 ms at half the
+  tempo.
+
+In this lesson, the pupil's third note is 90 ms late. The teacher allows 100 ms and plays the phrase
+again, and then the same echo is correct.
+
+```bash
+exec 3<>/dev/udp/127.0.0.1/9000 4<>/dev/udp/127.0.0.1/9000
+hear() { timeout 0.2 cat <&"$1"; }
+ticket() { printf '%-100s' hello >&"$1"; hear "$1" | cut -d' ' -f2; }
+T=$(ticket 3) P=$(ticket 4)
+teacher() { for request; do echo "$T $request" >&3; done; }
+pupil() { for request; do echo "$P $request" >&4; done; }
+
+teacher "teach $(od -An -N16 -tx1 /dev/urandom | tr -d ' ')"
+pupil "learn $(hear 3 | awk '/^joined/ { print $3 }')" "got 2"
+teacher "note 0 0 150 60 90 0" "note 1 400 150 62 90 0" "note 2 800 150 64 90 0" \
+  "note 3 1200 150 65 90 0" "quiet 4 4000"
+pupil "got 7" "note 0 5000 150 60 80 1" "note 1 5400 150 62 80 1" "note 2 5890 150 64 80 1" \
+  "note 3 6200 150 65 80 1" "quiet 4 9000" "got 9"
+teacher "leeway 4 100" "note 5 10000 150 60 90 0" "note 6 10400 150 62 90 0" \
+  "note 7 10800 150 64 90 0" "note 8 11200 150 65 90 0" "quiet 9 14000"
+pupil "got 15" "note 4 15000 150 60 80 2" "note 5 15400 150 62 80 2" "note 6 15890 150 64 80 2" \
+  "note 7 16200 150 65 80 2" "quiet 8 19000"
+hear 4 | grep -Ev '^(lines|have|joined|note)'
+```
+```
+present teacher
+phrase 1 4
+grade 1 mistakes 100 0 1
+late 2 64 90
+leeway 100
+phrase 2 4
+grade 2 correct 100 0 0
+```
+
 ## The protocol
 Datagrams are text. Times are milliseconds on the sender's own clock, which needn't agree with any
 other. Pitches and velocities are MIDI's, from 0 to 127.
@@ -98,11 +146,14 @@ datagram is the ticket, a space and one request, in at most 256 bytes. Repeating
 | `note NUMBER START LENGTH PITCH VELOCITY ANSWERS` | An *ordinary* note that has ended. Number and send them in the order that they began, from 0. ANSWERS is the teacher's phrase that the pupil had last heard, and is 0 for a teacher or if there's been none since joining. |
 | `note NUMBER START LENGTH PITCH VELOCITY ANSWERS FIRST` | A note of a take. FIRST is the NUMBER of the take's first note, and can't be above NUMBER. |
 | `keep NUMBER`, `scrap NUMBER` | A *closing*, which passes the take on or throws it away. Send it once the take's notes have ended, with the next number in the notes' own sequence. |
-| `quiet COUNT TIME` | At TIME nothing was sounding, and COUNT notes and closings had been sent. Send it four times a second. While a note sounds, repeat the previous one. |
+| `leeway NUMBER MS` | From the teacher only. Sets the leeway for the phrases that follow to MS, from 50 to 150. It has the next number in the same sequence. |
+| `quiet COUNT TIME` | At TIME nothing was sounding, and COUNT notes, closings and leeways had been sent. Send it four times a second. While a note sounds, repeat the previous one. |
 | `got COUNT` | The first COUNT numbered lines have arrived. |
 
 Every number from FIRST up to the closing has to be a note that gives that FIRST, or it's a
-`bad-take`. A closing that follows no take brings no line, but the next note begins a new phrase.
+`bad-take`. A closing that follows no take brings no line, but the next note begins a new phrase. A
+`leeway` ends an ordinary phrase at once. Inside a take, it makes that a `bad-take`, and still takes
+effect.
 
 An instrument that joins again in the middle of a phrase has to leave out the rest of that phrase.
 It has to use a new port too, or it may take lines that were already on their way for new ones.
@@ -110,14 +161,15 @@ It has to use a new port too, or it may take lines that were already on their wa
 ### What the relay sends
 | Datagram | Meaning |
 |-|-|
-| `have COUNT`, `have COUNT resend NUMBER…` | The first COUNT notes and closings can be forgotten, and those listed have to be sent again. |
+| `have COUNT`, `have COUNT resend NUMBER…` | The first COUNT notes, closings and leeways can be forgotten, and those listed have to be sent again. |
 | `lines FIRST`, and then some lines | Lines are numbered from 0, and these begin at FIRST. Take each once and in order, and answer with `got`. They're sent again until then. |
-| `error bad-request` | It was misshapen, or a number was out of range. |
+| `error bad-request` | It was misshapen, a number was out of range, or it was a pupil's `leeway`. It uses no NUMBER. |
 | `error bad-ticket`, `stale-ticket`, `not-joined` or `full` | Start again from `hello`. |
 
 | Line | To | Meaning |
 |-|-|-|
 | `joined ROLE CODE` | either | You have the seat. |
+| `leeway MS` | both | The teacher has set the leeway. It also comes straight after `joined`, unless it's 50. |
 | `present ROLE`, `absent ROLE` | either | Your partner has come or gone. |
 | `taught PHRASE COUNT` | teacher | Your phrase has this number, and COUNT notes. |
 | `phrase PHRASE COUNT` | pupil | COUNT `note` lines follow. Play them once they've all come. |
@@ -131,11 +183,11 @@ It has to use a new port too, or it may take lines that were already on their wa
 | `scrapped ROLE` | both | A take was thrown away. If it was spoiled too, `dropped` may come as well, or instead. |
 
 Two seconds of silence end an ordinary phrase, and an unfinished reply may be given longer. A note
-is on time within 50 ms of the tempo that's found for the reply, and that stretches with a slower
-tempo up to 200 ms. A teacher's phrase whose notes all begin within 100 ms of its first is one
-chord, and a reply to it is never marked at less than a quarter of the tempo. A longer phrase has no
-slowest tempo. One chord has the usual tolerance, so a loose one may pass: against a strum at 0, 10
-and 20 ms, a reply at 0, 40 and 270 is correct.
+is on time within the leeway of the tempo that's found for the reply, and that stretches with a
+slower tempo up to 200 ms. A teacher's phrase whose notes all begin within 100 ms of its first is
+one chord, and a reply to it is never marked at less than a quarter of the tempo. A longer phrase
+has no slowest tempo. One chord has the usual tolerance, so a loose one may pass: against a strum at
+0, 10 and 20 ms, a reply at 0, 40 and 270 is correct.
 
 After a lost note, and until a closing arrives or the pupil takes a long rest, a whole reply in
 ordinary notes may still be dropped if it's next to a lost note, follows less than two seconds of
@@ -160,11 +212,11 @@ src/performance.stet says where phrases really begin and end, from the playing a
   of its own notes or its closing is given up. It waits only for those, and for earlier numbers to
   arrive or be given up. That it's passed on just once and in its turn is only tested, and so is
   when `scrapped` and `dropped` are sent.
-- So long as the player keeps the seat and sends no takes or closings, no note has been given up and
+- So long as the player keeps the seat and sends only ordinary notes, no note has been given up and
   no phrase is too long, phrases are passed on in order, and none is dropped, skipped or repeated.
   One waits only for its notes and a new report that its rest is over. The same is only tested for
-  ordinary phrases beside takes. So is how long a missing number is waited for, and which later
-  ordinary phrases get through once it's given up.
+  ordinary phrases beside takes and leeways. So is how long a missing number is waited for, and
+  which later ordinary phrases get through once it's given up.
 - A phrase's `note` lines have exactly the gaps, lengths, pitches and velocities that were played.
 - A faithful reply in ordinary notes that begins a phrase isn't cut short, down to a quarter of the
   tempo, and two seconds of silence after it end it. That holds even if the teacher's next phrase
@@ -173,7 +225,7 @@ src/performance.stet says where phrases really begin and end, from the playing a
 
 **Marks.** A faithful reply has the teacher's notes and no others, in any one octave, each within
 20 ms of a steady tempo that's no faster than the teacher's. Notes of different pitches may change
-places, as a chord's do.
+places, as a chord's do. All of these hold with any leeway.
 - A faithful reply is graded `correct`, however slow it is, or for one chord, down to a quarter of
   the tempo.
 - A reply to one chord has a TEMPO of at least 25. From first note to last, a `correct` or `rushed`
@@ -182,15 +234,30 @@ places, as a chord's do.
   is that a chord's stray notes are called early or late, and not missed.
 - A reply that's graded `correct` or `rushed` has each of the teacher's notes and no others, all in
   one octave and on time for one steady tempo. From first note to last, a `correct` one takes at
-  least nine tenths as long as the teacher's phrase, less 150 ms.
+  least nine tenths as long as the teacher's phrase, less 50 ms and twice the leeway.
 - Each of the teacher's notes is marked missed or is paired with its own note of the right pitch,
   and the pupil's other notes are marked added. A note is marked early or late just when it's out
-  at the grade's tempo, by more than the 50 to 200 ms given above. Finding a fair pairing and tempo
-  for a flawed reply is only tested.
+  at the grade's tempo, by more than the leeway, stretched as above. Finding a fair pairing and
+  tempo for a flawed reply is only tested.
 - The `grade` line has that verdict and tempo, and is followed by just those mistakes. The same
   lines go to both players' queues, if both have their seats.
 - A reply is graded against the phrase that the pupil was sent under the number that it names.
-  Grading sees only those two phrases, and can't read a clock or the network.
+  Grading sees only those two phrases and the leeway that the first was taught with, and can't read
+  a clock or the network.
+
+**Leeway.**
+- A lesson begins with a leeway of 50. While anyone has a seat in it, only a report from its teacher
+  changes that, and to a leeway that the teacher really sent, on the suppositions under Phrases.
+  Both players are then told. A pupil's `leeway` is refused before it's counted.
+- No leeway makes a reply `correct` or `rushed` if it lacks one of the teacher's notes or has any
+  other.
+- If a note is marked added with a leeway of 50, a wider one passes the reply only if all its notes
+  are in the teacher's order, apart from those that the teacher began within 50 ms of each other.
+  That's checked on every such reply.
+- A reply that's `correct` or `rushed` with a leeway of 50 gets the same grade with any.
+- It's only tested that a leeway takes effect once and in its turn, that it never adds to a reply's
+  mistakes, that a wobbly reply within it is found correct, and that a player who joins is told it.
+  That a leeway of 50 gives the marks from before there was one is tested on 1,000 drawn replies.
 
 **Lessons.**
 - A pupil's seat is taken only with the lesson's code, and a teacher's only with a secret that the
@@ -202,11 +269,11 @@ places, as a chord's do.
 
 The rest is only tested: reading and writing datagrams as text, tickets, that a valid request is
 accepted, asking again for notes, that a queue's lines go to its own player and are sent until
-they're confirmed, the seat quotas, and when a seat is freed. Drawn lessons, with and without takes,
-run side by side through the whole relay, on links that are bad in both directions, and each
-player's lines are compared with a plain account of the playing. So are the replies and takes that
-get through when drawn notes are lost. Drawn replies with missed notes, hesitations and chords out
-of time get no more mistakes than were made.
+they're confirmed, the seat quotas, and when a seat is freed. Drawn lessons, with and without takes
+and leeways, run side by side through the whole relay, on links that are bad in both directions, and
+each player's lines are compared with a plain account of the playing. So are the replies and takes
+that get through when drawn notes are lost. Drawn replies with missed notes, hesitations and chords
+out of time get no more mistakes than were made.
 
 Indexes and arithmetic that the compiler doesn't prove are checked at run time, where a failure
 drops just that datagram. The proofs speak of the calls that don't fail so. They also take it that
