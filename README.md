@@ -226,19 +226,21 @@ src/performance.stet says where phrases really begin and end, from the playing a
 **Marks.** A faithful reply has the teacher's notes and no others, in any one octave, each within
 20 ms of a steady tempo that's no faster than the teacher's. Notes of different pitches may change
 places, as a chord's do. All of these hold with any leeway.
-- A faithful reply is graded `correct`, however slow it is, or for one chord, down to a quarter of
-  the tempo.
+- A faithful reply that's passed on whole is graded `correct`, however slow it is, or for one chord,
+  down to a quarter of the tempo. Below a quarter, play it as a take, since ordinary notes may be
+  cut into several replies, each with missed notes.
 - A reply to one chord has a TEMPO of at least 25. From first note to last, a `correct` or `rushed`
   one takes at most four times as long as the teacher's, plus 400 ms. A looser chord than the
   teacher's may pass within that, as NOTES.md says. Which of those are marked is only tested, and so
   is that a chord's stray notes are called early or late, and not missed.
 - A reply that's graded `correct` or `rushed` has each of the teacher's notes and no others, all in
-  one octave and on time for one steady tempo. From first note to last, a `correct` one takes at
-  least nine tenths as long as the teacher's phrase, less 50 ms and twice the leeway.
+  one octave and on time for one steady tempo. Quick notes may be on time and yet out of order.
+- From first note to last, a `correct` reply takes at least nine tenths as long as the teacher's
+  phrase, less 50 ms and twice the leeway.
 - Each of the teacher's notes is marked missed or is paired with its own note of the right pitch,
   and the pupil's other notes are marked added. A note is marked early or late just when it's out
   at the grade's tempo, by more than the leeway, stretched as above. Finding a fair pairing and
-  tempo for a flawed reply is only tested.
+  tempo for a flawed reply is only tested, and among repeated notes it can fail (REVIEWS.md, bug 2).
 - The `grade` line has that verdict and tempo, and is followed by just those mistakes. The same
   lines go to both players' queues, if both have their seats.
 - A reply is graded against the phrase that the pupil was sent under the number that it names.
@@ -251,13 +253,17 @@ places, as a chord's do. All of these hold with any leeway.
   Both players are then told. A pupil's `leeway` is refused before it's counted.
 - No leeway makes a reply `correct` or `rushed` if it lacks one of the teacher's notes or has any
   other.
-- If a note is marked added with a leeway of 50, a wider one passes the reply only if all its notes
-  are in the teacher's order, apart from those that the teacher began within 50 ms of each other.
-  That's checked on every such reply.
-- A reply that's `correct` or `rushed` with a leeway of 50 gets the same grade with any.
-- It's only tested that a leeway takes effect once and in its turn, that it never adds to a reply's
-  mistakes, that a wobbly reply within it is found correct, and that a player who joins is told it.
-  That a leeway of 50 gives the marks from before there was one is tested on 1,000 drawn replies.
+- No leeway should forgive notes in the wrong order, but only part of that is proved. A reply that
+  has an `added` note with a leeway of 50 passes with a wider one only if it's in the teacher's
+  order, apart from notes that the teacher began within 50 ms of each other. That's checked on every
+  such reply. Swapped notes that 50 calls just `early` or `late` can pass today (REVIEWS.md, bug 1).
+- A reply that's `correct` or `rushed` with a leeway of 50 gets the same grade with any. That no
+  reply has more mistakes than with 50 is only tested. Between two wider leeways, the wider can give
+  the worse grade (REVIEWS.md, bug 3).
+- It's only tested that a reply within half the leeway of a steady tempo is `correct`. One that
+  wobbles by more may be marked, even if it's all within the leeway.
+- It's only tested that a leeway takes effect once and in its turn, and that a player who joins is
+  told it. That 50 gives the marks from before there was a leeway is tested on 1,000 drawn replies.
 
 **Lessons.**
 - A pupil's seat is taken only with the lesson's code, and a teacher's only with a secret that the
@@ -272,8 +278,8 @@ accepted, asking again for notes, that a queue's lines go to its own player and 
 they're confirmed, the seat quotas, and when a seat is freed. Drawn lessons, with and without takes
 and leeways, run side by side through the whole relay, on links that are bad in both directions, and
 each player's lines are compared with a plain account of the playing. So are the replies and takes
-that get through when drawn notes are lost. Drawn replies with missed notes, hesitations and chords
-out of time get no more mistakes than were made.
+that get through when drawn notes are lost. Drawn replies with one kind of slip (missed notes, a
+hesitation or chords out of time) get no more mistakes than were made.
 
 Indexes and arithmetic that the compiler doesn't prove are checked at run time, where a failure
 drops just that datagram. The proofs speak of the calls that don't fail so. They also take it that
