@@ -77,3 +77,76 @@ README.md or NOTES.md allows each of these. I saw each happen, and each could hu
   and with 150 so is 0, 160 and 320. Against one at 0, 50 and 101, so is 0, 5000 and 10100.
 - **A teacher who's cut off for 30 seconds never sees the replies and marks from the time away.**
 - **Part of a phrase is graded** if an instrument joins again and sends the rest of it.
+
+## 2027-01-09, a second look, at f8d3711
+I looked where the review above didn't, and found two more bugs, both in the marks. They're numbered
+on from its three, and notes are written in the same way. Each example below of a reply's marks is
+the same in takes and in ordinary notes.
+
+Tried, over UDP: about 317,000 drawn replies with known slips, to melodies, arpeggios, thirds,
+octaves, strums and phrases of up to 120 notes. They include replies in other octaves, and ones that
+stop early, begin late, start again, skip ahead or play it all twice. Also 950,000 replies within
+half the leeway, mostly to quick and repeated notes.
+
+I found nothing wrong with these:
+- With no leeway set, 65,000 drawn replies got the same marks as from a build of c95719a, which is
+  from before there was one.
+- 1,000 lessons at once, a newcomer and a restart when they had every seat, and their seats being
+  freed. Memory stayed under 6 MB, then and after 6,000 takeovers.
+- IPv6, an empty datagram, and forged tickets.
+- A stranger who sends 3,000 datagrams a second, in bursts of one-note replies to 512 notes. Another
+  lesson waited at most a quarter of a second. The costliest single datagram took 0.3 seconds.
+
+### Bugs
+**4. A flawed reply in another octave can be read in the wrong one, so its right notes are called
+missed and added.**
+- Input: the usual leeway. The teacher goes up five notes, and comes down an octave higher:
+  `48@0 50@400 52@800 53@1200 55@1600 67@2000 65@2400 64@2800 62@3200 60@3600`. The pupil plays the
+  first half exactly, an octave up, and stops: `60@0 62@400 64@800 65@1200 67@1600`.
+- Right: `grade 1 mistakes 100 1 5`, with notes 5 to 9 missed. SPEC.md has the reply aligned
+  "allowing for a slower tempo or another octave". The relay gives just those five mistakes for the
+  same reply in the teacher's octave, or an octave down.
+- Got: `grade 1 mistakes 100 0 13`. Nine of the teacher's ten notes are missed, including all five
+  that were played, and four of the pupil's five are added. Two octaves up gets 13 as well.
+- One slip is enough in a short phrase. Against `43@0 67@400 55@800`, the reply `43@0 55@800` gets
+  just `missed 1 67`. An octave up, it gets `missed 0 43`, `missed 2 55` and `added 0 55`, and isn't
+  told of the note that it did miss.
+- About one in 15 drawn replies that played only the start or the end of an arpeggio got more
+  mistakes than were made.
+
+**5. With a wider leeway, the right notes in the right order, all within half of it, can be called
+missed and added.**
+- Input: a leeway of 150. The teacher plays `60@0 65@500 64@625 64@750 64@1000`, and the pupil
+  `60@0 65@500 64@550 64@640 64@1015`.
+- Right: `correct`. Each note is within 70 ms of the teacher's own tempo, begun 40 ms earlier.
+  README.md says that a reply within half the leeway of a steady tempo is `correct`, and NOTES.md
+  that with a leeway, repeated notes aren't taken for their neighbors. Bug 2 is another case, since
+  this reply has no slip at all.
+- Got: `grade 1 mistakes 99 0 2`, `missed 3 64` and `added 2 64`.
+- With 100, `60@0 65@100 65@200 65@300 60@400 67@800` echoed within 45 ms, as
+  `60@0 65@100 65@260 65@370 60@400 67@805`, gets `missed 2 65` and `added 3 65`.
+- It can give a false tempo instead. With 150, `64@0 64@125 64@250 60@375` echoed within 70 ms, as
+  `64@0 64@240 64@360 60@390`, gets `grade 1 mistakes 167 0 1` and `early 0 64 165`.
+- It's rare: 166 of 912,000 drawn replies that were in order. In each, the teacher's beat was 150 ms
+  or less.
+
+### For the owner to decide
+I saw each of these happen. The documents allow them, or they need unusual luck.
+- **In a slow reply to several chords, every chord may be picked apart,** despite rule 5. Against
+  `60@0 64@5 67@10 62@1000 65@1005 69@1010`, the reply `60@0 64@200 67@400 62@4000 65@4200 69@4400`
+  is `correct`. NOTES.md says that a lone chord at 0, 200 and 400 isn't.
+- **Striking all of a tune's keys at once gets no note marked.** Against six notes 400 ms apart,
+  `60 62 64 65 67 69`, the reply `64@0 69@5 60@10 67@15 62@20 65@25` gets
+  `grade 1 rushed 32000 0 0`, though it has neither the order nor the rhythm.
+- **A short reply within half the leeway may be `rushed`.** With 100, `62@0 60@400` echoed as
+  `62@0 60@302` is. The ticket leaves that test alone, but README.md's sentence on half the leeway
+  makes no exception for it.
+- **Two instruments with one code throw each other out without end,** if each starts again on
+  `error not-joined`, as README.md says to. Neither is told that the seat was taken.
+- **A mistyped code gets `joined`,** in an empty lesson. It looks the same as an absent teacher.
+- **A stall of ten seconds toward the pupil can cost a take.** If one note is lost meanwhile, the
+  pupil's own `quiet`s use up the asks, though none has reached the pupil. The take is dropped, even
+  if the note is sent again as soon as the link is back.
+- **A late copy of a join can leave a player deaf, with no error.** If a queue overflows within 20
+  seconds of the ticket, a repeat of `learn` takes the seat again, and its lines begin again from 0.
+  The instrument takes those for repeats, and so misses the next phrases.
