@@ -1,7 +1,7 @@
 import codec
 import random
 import sha256
-import ./music { Tune, echo, phrase_of, son }
+import ./music { Tune, echo, phrase_of, son, tune_of }
 import ./plain
 import ./wire
 
@@ -20,6 +20,12 @@ fn mistakes(model: Tune, reply: Tune, leeway: Leeway = 50) -> List<Text> {
   }
 
   found + outcome.added.map(j => "added {j}")
+}
+
+// The lines that both players get.
+fn said(model: Tune, reply: Tune, leeway: Leeway = 50) -> List<Text> {
+  lines = wire.grade_lines(phrase_of(model), phrase_of(reply), graded(model, reply, leeway))
+  lines.map(line => line.encode())
 }
 
 type Percent = Int where 100 <= it <= 400
@@ -334,14 +340,13 @@ fn draw_flawed(edit rng: random.Rng) -> (Tune, Tune) {
 
 // The hash is of what the relay said before it had a leeway.
 test "with no leeway set, drawn replies get the marks that they always did" {
-  var rng = random.new(1), said = ""
+  var rng = random.new(1), text = ""
   for _ in 0..1000 {
     (taught, played) = draw_flawed(edit rng)
-    lines = wire.grade_lines(phrase_of(taught), phrase_of(played), graded(taught, played))
-    for line in lines { said.add("{line.encode()}\n") }
+    for line in said(taught, played) { text.add("{line}\n") }
   }
 
-  expect codec.hex(sha256.sha256(said)[..8]) == "31b96bab7ec4ef16"
+  expect codec.hex(sha256.sha256(text)[..8]) == "31b96bab7ec4ef16"
 }
 
 test "a note is on time within the leeway, which stretches up to 200 ms" (leeway: Leeway) {
@@ -422,6 +427,29 @@ test "notes in the wrong order that are marked with a leeway of 50 are marked wi
       expect graded(model, reply, leeway: 150).marks.has(:missed)
     }
   }
+}
+
+// The reply has one or two mistakes, and only these pitches are named.
+fn expect_blame(model: Str, reply: Str, leeway: Leeway, pitches: [Text]) {
+  marks = said(tune_of(model), tune_of(reply), leeway)[1..]
+  expect 1 <= marks.size <= 2
+  expect marks.all(mark => pitches.has(mark.words().list()[2]))
+}
+
+test "two notes that have changed places are marked, though each is within the leeway" {
+  leeway = each(50..=150)
+  expect_blame("60@0 62@125 64@250 65@375", "60@0 64@165 62@210 65@375", leeway, ["62", "64"])
+  expect_blame("60@0 62@250 64@500 65@750 67@1000", "60@0 62@250 65@600 64@650 67@1000", leeway, [
+    "64", "65",
+  ])
+}
+
+test "a leeway still passes notes that stay in order, and a chord that's struck the other way" {
+  run = tune_of("60@0 62@125 64@250 65@375")
+  expect graded(run, tune_of("60@0 62@200 64@260 65@375"), 100).verdict() == :correct
+
+  strum = tune_of("60@0 64@20 67@40 72@500 76@1000")
+  expect graded(strum, tune_of("67@0 64@20 60@40 72@590 76@1000"), 100).verdict() == :correct
 }
 
 test "no leeway adds a mistake, or changes a grade that has none" (seed: u64, leeway: Leeway) {

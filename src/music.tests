@@ -18,6 +18,15 @@ pub const son: Tune = [
   (2000, 66),
 ]
 
+// Reads notes that are written PITCH@START.
+pub fn tune_of(text: Str) -> Tune {
+  text.words().map(word => {
+    [pitch, start] = word.split('@').filter_map(part => part.to_int())
+      else panic("not a note: {word}")
+    (start, pitch)
+  })
+}
+
 pub fn notes_of(tune: Tune, first_number: Int = 0, answers: Int = 0) -> List<Note> {
   List.filled_by(tune.size, i => {
     (start, pitch) = tune[i]
