@@ -30,9 +30,9 @@ pub fn grade(model: Phrase, reply: Phrase, leeway: Leeway) -> Grade uses nothing
     if leeway == 50 or strict.verdict() != :mistakes { result == Grade { ..strict, leeway } }
   }
 
-  // If a note is added with the usual leeway, a wider one passes only notes in the teacher's order.
+  // If the usual leeway finds any mistake, a wider one passes only notes in the teacher's order.
   claim if grade_as_usual(model, reply) returns strict {
-    if not strict.added.is_empty() and result.verdict() != :mistakes { result.keeps_order(model) }
+    if strict.verdict() == :mistakes and result.verdict() != :mistakes { result.keeps_order(model) }
   }
 
   usual = grade_as_usual(model, reply)

@@ -452,6 +452,53 @@ test "a leeway still passes notes that stay in order, and a chord that's struck 
   expect graded(strum, tune_of("67@0 64@20 60@40 72@590 76@1000"), 100).verdict() == :correct
 }
 
+// From 3 to 8 quick notes, some of them chords, that all have different pitches.
+fn random_run(edit rng: random.Rng) -> Tune {
+  var tune: Tune = [], start = 0
+  for pitch in rng.sample([55, 57, 59, 60, 62, 64, 66, 67], rng.between(3, 8)) {
+    tune.push((start, pitch))
+    start += plain.pick(edit rng, [20, 50, 51, 70, 100, 125, 250])
+  }
+
+  tune
+}
+
+// The tune with each note up to `wobble` out, so that some may change places.
+fn wobbled(edit rng: random.Rng, tune: Tune, wobble: Int) -> Tune {
+  tune.map(((at, pitch)) => (at + rng.between(-wobble, wobble), pitch)).sorted_by(note => note.0)
+}
+
+// The notes of a run that the reply has on the wrong side of one that's over 50 ms from them.
+fn swapped_in(run: Tune, reply: Tune) -> List<Int> {
+  places = run.map(note => reply.find_where(other => other.1 == note.1) else panic("it's played"))
+  all = List.filled_by(run.size, i => i)
+  all.filter(i => {
+    all.any(k => (run[i].0 - run[k].0).abs() > 50 and (i < k) != (places[i] < places[k]))
+  })
+}
+
+test "no leeway passes a wrong order that 50 marks, or blames another note for it" (
+  seed: u64,
+  leeway: Leeway,
+) {
+  var rng = random.new(seed)
+  for _ in 0..20 {
+    model = random_run(edit rng)
+    reply = wobbled(edit rng, echo(model, 9000, plain.pick(edit rng, [80, 100, 200])), leeway)
+    swapped = swapped_in(model, reply)
+    outcome = graded(model, reply, leeway)
+    if not swapped.is_empty() and graded(model, reply).verdict() == :mistakes {
+      expect outcome.verdict() == :mistakes
+    }
+
+    for i, mark in outcome.marks {
+      if mark is :played(_, :early | :late, lateness) and not swapped.has(i) {
+        expect lateness.abs() > leeway
+      }
+    }
+  }
+}
+
 test "no leeway adds a mistake, or changes a grade that has none" (seed: u64, leeway: Leeway) {
   var rng = random.new(seed)
   for _ in 0..10 {
