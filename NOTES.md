@@ -1,15 +1,7 @@
 # Notes
 
 ## Open questions about the spec
-- **Should a new leeway apply to a phrase that's already taught?** Here it doesn't. A reply is
-  marked with the leeway that its phrase was taught with, so the teacher plays the phrase again to
-  ease it. A reply names only its phrase, and the relay can't tell a new one from one that was held
-  up. With the latest leeway, a slow link would decide the marks, against rule 2. To ease a second
-  try at the same phrase, a pupil's notes would have to name the leeway too.
-- **Are two quick notes that have changed places wrong notes?** Here they are, even if each is
-  within the leeway of its time. So notes may change places only as they may with a leeway of 50.
-  Otherwise a leeway of 150 would call C E D F a correct echo of C D E F in sixteenths, against
-  rule 14.
+None.
 
 ## Rules that must always hold
 1. I hear a phrase whole, and the gaps between its notes are exactly those that were played.
@@ -32,6 +24,7 @@
 12. A lesson in which the leeway is never set is marked exactly as it was before there was one.
 13. Only my teacher can change my leeway.
 14. No leeway forgives a missed, added or wrong note.
+15. More leeway never passes a wrong order that 50 marks.
 
 ## Other rules
 The rules on where a reply ends, and on what follows a lost note, are for ordinary notes. Those for

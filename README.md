@@ -93,8 +93,13 @@ each time. It lasts until the teacher changes it, or you've both left.
   with, so a slow link can't change your marks. To ease a phrase that you've already played, set the
   leeway and play it again.
 - **Set it between phrases.** It ends the phrase that you were playing, and spoils an open take.
-- **It's only for timing.** A missed, added or wrong note is still a mistake, and so are quick notes
-  in the wrong order. The test for `rushed` is the same.
+- **It's only for timing.** A missed, added or wrong note is still a mistake. The test for `rushed`
+  is the same.
+- **It doesn't forgive the wrong order.** A reply that has mistakes with 50 passes with more only if
+  it's in the teacher's order, apart from notes that the teacher began within 50 ms of each other.
+  Notes that changed places are marked missed and added, or early or late as with a leeway of 50, so
+  that may be by less than your leeway. If that would leave no mistake, the one of them that's
+  furthest out is marked early or late, however little it's out by.
 - **It stretches with a slower tempo,** up to 200 ms. So a leeway of 80 allows 160 ms at half the
   tempo.
 
@@ -239,8 +244,9 @@ places, as a chord's do. All of these hold with any leeway.
   phrase, less 50 ms and twice the leeway.
 - Each of the teacher's notes is marked missed or is paired with its own note of the right pitch,
   and the pupil's other notes are marked added. A note is marked early or late just when it's out
-  at the grade's tempo, by more than the leeway, stretched as above. Finding a fair pairing and
-  tempo for a flawed reply is only tested, and among repeated notes it can fail (REVIEWS.md, bug 2).
+  at the grade's tempo, by more than the leeway, stretched as above. With a leeway above 50, one
+  that changed places may be marked for less. Finding a fair pairing and tempo for a flawed reply is
+  only tested, and among repeated notes it can fail (REVIEWS.md, bug 2).
 - The `grade` line has that verdict and tempo, and is followed by just those mistakes. The same
   lines go to both players' queues, if both have their seats.
 - A reply is graded against the phrase that the pupil was sent under the number that it names.
@@ -253,10 +259,9 @@ places, as a chord's do. All of these hold with any leeway.
   Both players are then told. A pupil's `leeway` is refused before it's counted.
 - No leeway makes a reply `correct` or `rushed` if it lacks one of the teacher's notes or has any
   other.
-- No leeway should forgive notes in the wrong order, but only part of that is proved. A reply that
-  has an `added` note with a leeway of 50 passes with a wider one only if it's in the teacher's
-  order, apart from notes that the teacher began within 50 ms of each other. That's checked on every
-  such reply. Swapped notes that 50 calls just `early` or `late` can pass today (REVIEWS.md, bug 1).
+- A reply that has mistakes with a leeway of 50 passes with a wider one only if it's in the
+  teacher's order, apart from notes that the teacher began within 50 ms of each other. Which notes
+  are then marked is only tested.
 - A reply that's `correct` or `rushed` with a leeway of 50 gets the same grade with any. That no
   reply has more mistakes than with 50 is only tested. Between two wider leeways, the wider can give
   the worse grade (REVIEWS.md, bug 3).

@@ -44,7 +44,17 @@ pub fn grade(model: Phrase, reply: Phrase, leeway: Leeway) -> Grade uses nothing
   grade_again(model, reply, usual, leeway)
 }
 
+// Its marks are true, and one chord has at least a quarter of the tempo.
+spec fn is_sound(model: Phrase, reply: Phrase, marked: Grade) -> Bool {
+  marks.is_truthful(model, reply, marked) and if model.is_one_chord() { marked.tempo.suits_chord() }
+}
+
 fn grade_as_usual(model: Phrase, reply: Phrase) -> Grade {
+  claim is_sound(model, reply, result) and result.leeway == usual_leeway
+  claim every matching: Matching {
+    if keeps_overall_tempo(model, reply, matching) { result.verdict() == :correct }
+  }
+
   first_reading = read_as_faithful(model, reply)
   if first_reading.verdict() == :correct {
     first_reading
@@ -55,10 +65,9 @@ fn grade_as_usual(model: Phrase, reply: Phrase) -> Grade {
 
 // Grades a reply that has mistakes by its `usual` grade, with more leeway.
 fn grade_again(model: Phrase, reply: Phrase, usual: Grade, leeway: Leeway) -> Grade {
-  proved require marks.is_truthful(model, reply, usual)
-  claim if not usual.added.is_empty() and result.verdict() != :mistakes {
-    result.keeps_order(model)
-  }
+  proved require is_sound(model, reply, usual) and leeway > 50
+  claim is_sound(model, reply, result) and result.leeway == leeway
+  claim if result.verdict() != :mistakes { result.keeps_order(model) }
 
   tempo = overall_tempo(model, reply)
   octaves = overall_octaves(model, reply)
@@ -72,13 +81,10 @@ fn grade_again(model: Phrase, reply: Phrase, usual: Grade, leeway: Leeway) -> Gr
 
   // A new reading may be worse than the usual one, or have a tempo at which two wrong notes pass
   // for a chord.
-  kept = marks.mark(model, reply, usual.alignment_with(leeway))
-  prove if not usual.added.is_empty() { kept.added.count_of(usual.added[0]) == 1 } by {
-    count_of_positive(usual.added, usual.added[0])
-  }
-
+  kept = marks.ease(model, reply, usual, leeway)
+  eased = marks.ease(model, reply, found, leeway)
   forgives_notes = found.added.size < usual.added.size and not found.keeps_order(model)
-  if forgives_notes or kept.mistake_count() < found.mistake_count() { kept } else { found }
+  if forgives_notes or kept.mistake_count() < eased.mistake_count() { kept } else { eased }
 }
 
 // The tempo at which both phrases begin and end together, unless that's too slow for one chord.
@@ -94,9 +100,7 @@ fn overall_octaves(model: Phrase, reply: Phrase) -> Int {
 
 // Supposes that nothing was missed or added, which settles the tempo and the octave.
 fn read_as_faithful(model: Phrase, reply: Phrase) -> Grade {
-  claim marks.is_truthful(model, reply, result)
-  claim if result.verdict() != :mistakes { marks.is_note_perfect(model, reply, result) }
-  claim if result.verdict() == :correct { not marks.is_rushed(model, result.tempo) }
+  claim is_sound(model, reply, result)
   claim every matching: Matching {
     if keeps_overall_tempo(model, reply, matching) { result.verdict() == :correct }
   }
@@ -160,10 +164,7 @@ fn points_for(model: Phrase, reply: Phrase, j: Int, octaves: Int) -> List<Point>
 // missed or added note leaves the two phrases in step either before it or after it, but
 // several may not.
 fn search(model: Phrase, reply: Phrase, leeway: Leeway) -> Grade {
-  claim marks.is_truthful(model, reply, result) and result.leeway == leeway
-  claim if result.verdict() != :mistakes { marks.is_note_perfect(model, reply, result) }
-  claim if result.verdict() == :correct { not marks.is_rushed(model, result.tempo) }
-  claim if model.is_one_chord() { result.tempo.suits_chord() }
+  claim is_sound(model, reply, result) and result.leeway == leeway
 
   octaves = pairing.likeliest_octaves(model, reply)
   var guesses: List<Tempo> = [

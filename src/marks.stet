@@ -28,54 +28,85 @@ pub data Grade {
 
 fn Mark.is_on_time(self) -> Bool { self is :played(_, :on_time, _) }
 
+fn Mark.error(self) -> Int {
+  if self is :played(_, _, lateness) { lateness.abs() } else { 0 }
+}
+
 pub fn Grade.mistake_count(self) -> Int {
   @added.size + @marks.count(mark => not mark.is_on_time())
 }
 
 // How many milliseconds the notes that were played are out by, in all.
-pub fn Grade.total_error(self) -> Int {
-  @marks.sum(mark => if mark is :played(_, _, lateness) { lateness.abs() } else { 0 })
-}
+pub fn Grade.total_error(self) -> Int { @marks.sum(mark => mark.error()) }
 
 pub fn Grade.verdict(self) -> Verdict {
   if not @added.is_empty() or not @marks.all(mark => mark.is_on_time()) { return :mistakes }
   if @is_rushed { :rushed } else { :correct }
 }
 
-// The same pairs and tempo, to be marked with another leeway.
-pub fn Grade.alignment_with(self, leeway: Leeway) -> Alignment {
-  claim result.partners.size == @marks.size
-  claim every i, partner in result.partners {
-    if partner is some(j) { @marks[i] is :played(index, _, _) and index == j }
-  }
-
-  partners: List<Int?> = @marks.map(mark => if mark is :played(j, _, _) { j } else { none })
-  Alignment { partners, octaves: @octaves, tempo: @tempo, leeway }
-}
-
 // The notes that were played are in the teacher's order, apart from those that the teacher began
 // within 50 ms of each other.
 pub fn Grade.keeps_order(self, model: Phrase) -> Bool {
   require @marks.size == model.notes.size
-  claim result == every i in 0..@marks.size, k in 0..i {
-    if @marks[k] is :played(a, _, _) and @marks[i] is :played(b, _, _) {
-      a <= b or model.notes[i].start - model.notes[k].start <= 50
-    }
-  }
+  claim result == every i in 0..@marks.size, k in 0..i { not are_swapped(model, @marks, k, i) }
 
-  for i, later in @marks {
-    :played(b, _, _) = later else continue
-    for k, earlier in @marks[..i] {
-      :played(a, _, _) = earlier else continue
-      if a > b and model.offset(i) - model.offset(k) > usual_leeway { return false }
-    }
+  for i in 0..@marks.size {
+    if @has_swapped(model, i) { return false }
   }
 
   true
 }
 
+// Whether the teacher's note `i` has changed places with another.
+fn Grade.has_swapped(self, model: Phrase, i: Int) -> Bool {
+  require 0 <= i < @marks.size == model.notes.size
+  claim result == is_swapped(model, @marks, i)
+
+  :played(own, _, _) = @marks[i] else return false
+  for k, mark in @marks {
+    :played(other, _, _) = mark else continue
+    gap = model.offset(k) - model.offset(i)
+    if (gap > usual_leeway and other < own) or (gap < -usual_leeway and other > own) { return true }
+  }
+
+  false
+}
+
 fn timing_of(lateness: Int, tolerance: Int) -> Timing {
   if lateness > tolerance { :late } else if lateness < -tolerance { :early } else { :on_time }
+}
+
+fn Mark.within(self, tolerance: Int) -> Mark {
+  :played(j, _, lateness) = self else return :missed
+  :played(j, timing_of(lateness, tolerance), lateness)
+}
+
+// Marks the same pairs at the same tempo, with a leeway that's wider than the usual one. Notes that
+// have changed places don't get it. If that leaves no mistake, the one of them that's furthest out
+// is marked anyway. Marking them all could give a reply more mistakes than the usual leeway does.
+pub fn ease(model: Phrase, reply: Phrase, grade: Grade, leeway: Leeway) -> Grade {
+  proved require is_truthful(model, reply, grade) and leeway > 50
+  claim is_truthful(model, reply, result)
+  claim result == Grade { ..grade, marks: result.marks, leeway }
+  claim if result.verdict() != :mistakes { result.keeps_order(model) }
+
+  swapped = List.filled_by(grade.marks.size, i => grade.has_swapped(model, i))
+  marks = List.filled_by(grade.marks.size, i => {
+    grade.marks[i].within(grade.tempo.tolerance(if swapped[i] { usual_leeway } else { leeway }))
+  })
+
+  var eased = Grade { ..grade, marks, leeway }
+  if eased.verdict() != :mistakes and swapped.has(true) {
+    furthest = List
+        .filled_by(marks.size, i => i)
+        .filter(i => swapped[i])
+        .max_by(i => marks[i].error())
+      else panic("a note has changed places")
+    :played(j, _, lateness) = marks[furthest] else panic("that note was played")
+    eased.marks[furthest] = :played(j, if lateness < 0 { :early } else { :late }, lateness)
+  }
+
+  eased
 }
 
 // Whether the whole of `model` would be over a tenth shorter at this tempo.
@@ -116,13 +147,36 @@ spec fn has_no_shared_note(marks: [Mark]) -> Bool {
   }
 }
 
+// The pupil played the teacher's note `later` before the note `earlier`, and they aren't a chord.
+spec fn are_swapped(model: Phrase, marks: [Mark], earlier: Int, later: Int) -> Bool {
+  0 <= earlier < later < marks.size
+    and later < model.notes.size
+    and model.notes[later].start - model.notes[earlier].start > 50
+    and marks[earlier] is :played(a, _, _)
+    and marks[later] is :played(b, _, _)
+    and b < a
+}
+
+spec fn is_swapped(model: Phrase, marks: [Mark], i: Int) -> Bool {
+  any k in 0..marks.size {
+    are_swapped(model, marks, k, i) or are_swapped(model, marks, i, k)
+  }
+}
+
 // Each mark is true of the note that it names, and `added` has just the notes that no mark names.
+// Only a note that has changed places is early or late within the leeway, and never with 50.
 pub spec fn is_truthful(model: Phrase, reply: Phrase, grade: Grade) -> Bool {
   grade.marks.size == model.notes.size
     and (every i in 0..grade.marks.size {
       is_true_of(model, i, reply, grade.marks[i], grade.octaves, grade.tempo, grade.leeway)
+        and (is_lenient(grade.marks[i], grade.tempo, grade.leeway)
+          or (grade.leeway > 50 and is_swapped(model, grade.marks, i)))
     })
     and has_no_shared_note(grade.marks)
+    and grade.is_rushed == is_rushed(model, grade.tempo)
+    and (if grade.added.is_empty() and not grade.marks.has(:missed) {
+      model.notes.size == reply.notes.size
+    })
     and (every j in grade.added { 0 <= j < reply.notes.size })
     and every j in 0..reply.notes.size {
       grade.added.count_of(j) == if names(grade.marks, j) { 0 } else { 1 }
@@ -143,8 +197,16 @@ spec fn is_true_of(
     and 0 <= j < reply.notes.size
     and reply.notes[j].pitch == model.notes[i].pitch + 12 * octaves
     and lateness == reply.offset(j) - tempo.due(model.offset(i))
-    and (timing == :late) == (lateness > tempo.tolerance(leeway))
-    and (timing == :early) == (lateness < -tempo.tolerance(leeway))
+    and match timing {
+      :on_time => lateness.abs() <= tempo.tolerance(leeway)
+      :early => lateness < 0
+      :late => lateness >= 0
+    }
+}
+
+// It isn't early or late by just the leeway or less.
+spec fn is_lenient(mark: Mark, tempo: Tempo, leeway: Leeway) -> Bool {
+  if mark is :played(_, :early | :late, lateness) { lateness.abs() > tempo.tolerance(leeway) }
 }
 
 spec fn names(marks: [Mark], j: Int) -> Bool {
@@ -166,11 +228,6 @@ pub fn mark(model: Phrase, reply: Phrase, alignment: Alignment) -> Grade {
   claim is_truthful(model, reply, result)
   claim if result.verdict() != :mistakes { is_note_perfect(model, reply, result) }
   claim result.tempo == alignment.tempo and result.leeway == alignment.leeway
-  claim every i, each in result.marks {
-    if each is :played(j, _, _) { alignment.partners[i] == j }
-  }
-
-  claim result.is_rushed == is_rushed(model, result.tempo)
   claim if pairs_all(model, reply, alignment) and not is_rushed(model, alignment.tempo) {
     result.verdict() == :correct
   }
@@ -182,6 +239,7 @@ pub fn mark(model: Phrase, reply: Phrase, alignment: Alignment) -> Grade {
     invariant every j in 0..is_used.size { is_used[j] == names(marks, j) }
     invariant every k in 0..i {
       is_true_of(model, k, reply, marks[k], octaves, tempo, leeway)
+        and is_lenient(marks[k], tempo, leeway)
     }
 
     invariant if pairs_all(model, reply, alignment) {

@@ -21,8 +21,8 @@ pub const son: Tune = [
 // Reads notes that are written PITCH@START.
 pub fn tune_of(text: Str) -> Tune {
   text.words().map(word => {
-    [pitch, start] = word.split('@').filter_map(part => part.to_int())
-      else panic("not a note: {word}")
+    [pitch, start] =
+      word.split('@').filter_map(part => part.to_int()) else panic("not a note: {word}")
     (start, pitch)
   })
 }
