@@ -190,6 +190,24 @@ test "another key isn't another octave, and nor is one note's leap" {
   expect mistakes(son, [(0, 79)] + copy son[1..]) == ["missed 0", "added 0"]
 }
 
+test "half a phrase is read in the octave that it was played in" {
+  model = tune_of("48@0 50@400 52@800 53@1200 55@1600 67@2000 65@2400 64@2800 62@3200 60@3600")
+  octaves = each(0, 1, 2)
+  expect said(model, echo(copy model[..5], 0, octaves: octaves)) == [
+    "grade 0 mistakes 100 {octaves} 5",
+    "missed 5 67",
+    "missed 6 65",
+    "missed 7 64",
+    "missed 8 62",
+    "missed 9 60",
+  ]
+}
+
+test "so are two notes of three, though another octave has both their pitches" {
+  expect said(tune_of("43@0 67@400 55@800"), tune_of("55@0 67@800"))
+    == ["grade 0 mistakes 100 1 1", "missed 1 67"]
+}
+
 test "a faster reply is rushed, with no note marked wrong" {
   outcome = graded(son, echo(son, 0, percent: 50))
   expect outcome.verdict() == :rushed and outcome.tempo.percent() == 200
