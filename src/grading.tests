@@ -208,6 +208,32 @@ test "so are two notes of three, though another octave has both their pitches" {
     == ["grade 0 mistakes 100 1 1", "missed 1 67"]
 }
 
+// A wobbly part of a tune whose pitches come again in other octaves.
+fn draw_fragment(edit rng: random.Rng) -> (Tune, Tune) {
+  var model: Tune = [], start = 0
+  for _ in 0..rng.between(3, 12) {
+    model.push((start, plain.pick(edit rng, [48, 52, 55]) + 12 * rng.below(3)))
+    start += 200 * rng.between(1, 3)
+  }
+
+  part = rng.sample(model, rng.between(1, model.size / 2 + 1)).sorted()
+  (model, wobbled(edit rng, echo(part, 9000), plain.pick(edit rng, [0, 60, 150])))
+}
+
+test "a reply has as many mistakes in one octave as in any other" (seed: u64, leeway: Leeway) {
+  var rng = random.new(seed)
+  for _ in 0..10 {
+    (model, reply) = draw_fragment(edit rng)
+    for allowed in [50, leeway] {
+      counts = [-4, -1, 0, 1, 4].map(octaves => {
+        graded(model, echo(reply, 0, octaves: octaves), allowed).mistake_count()
+      })
+
+      expect counts.min() == counts.max()
+    }
+  }
+}
+
 test "a faster reply is rushed, with no note marked wrong" {
   outcome = graded(son, echo(son, 0, percent: 50))
   expect outcome.verdict() == :rushed and outcome.tempo.percent() == 200
