@@ -21,10 +21,11 @@ None.
 10. Nobody ever hears a take that I scrapped, and it's never graded or graded against.
 11. A take that I kept, within the limits, gets through if all of it arrives, whatever was lost
     around it.
-12. A lesson in which the leeway is never set is marked exactly as it was before there was one.
+12. With a leeway of 50, a new version changes my marks only if it gives me fewer mistakes.
 13. Only my teacher can change my leeway.
 14. No leeway forgives a missed, added or wrong note.
 15. More leeway never passes a wrong order that 50 marks.
+16. I get as many mistakes in one octave as in any other.
 
 ## Other rules
 The rules on where a reply ends, and on what follows a lost note, are for ordinary notes. Those for
@@ -60,7 +61,8 @@ takes and the leeway come last.
 - The notes of a chord may come in any order, even when they're early or late. A note that comes
   after a later note or chord, or before an earlier one, is missed and added if it's out of time for
   a leeway of 50. A stray note that passes another of its own pitch may get them both marked.
-- The whole reply has to be in one octave.
+- The whole reply has to be in one octave. It's read in the one that has most of its pitches. Of
+  several such, that's the one that gives the fewest mistakes, and then the nearest.
 - A missing number is asked for at most five times a second, and only when its instrument is heard
   from. It's given up after some 40 asks, which take at least eight seconds, once a `quiet` has
   counted it or a later closing or leeway has arrived. Later phrases wait till then.

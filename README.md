@@ -247,6 +247,7 @@ places, as a chord's do. All of these hold with any leeway.
   at the grade's tempo, by more than the leeway, stretched as above. With a leeway above 50, one
   that changed places may be marked for less. Finding a fair pairing and tempo for a flawed reply is
   only tested, and among repeated notes it can fail (REVIEWS.md, bug 2).
+- It's only tested that moving a whole reply by octaves leaves it with as many mistakes.
 - The `grade` line has that verdict and tempo, and is followed by just those mistakes. The same
   lines go to both players' queues, if both have their seats.
 - A reply is graded against the phrase that the pupil was sent under the number that it names.

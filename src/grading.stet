@@ -1,5 +1,5 @@
-// Grades a reply against the teacher's phrase. It tries a few tempos, and keeps the reading that
-// gives the pupil the fewest mistakes, or of two such, the closer fit.
+// Grades a reply against the teacher's phrase. It tries a few tempos and octaves, and keeps the
+// reading that gives the pupil the fewest mistakes.
 part faithful, unhurried, unscattered
 
 import ./marks { Alignment, Grade }
@@ -26,22 +26,26 @@ pub fn grade(model: Phrase, reply: Phrase, leeway: Leeway) -> Grade uses nothing
   }
 
   // A grade that has no mistakes is the same with any leeway.
-  claim if grade_as_usual(model, reply) returns strict {
+  claim if read_as_usual(model, reply) returns readings {
+    strict = fewest_mistakes(readings)
     if leeway == 50 or strict.verdict() != :mistakes { result == Grade { ..strict, leeway } }
   }
 
   // If the usual leeway finds any mistake, a wider one passes only notes in the teacher's order.
-  claim if grade_as_usual(model, reply) returns strict {
-    if strict.verdict() == :mistakes and result.verdict() != :mistakes { result.keeps_order(model) }
+  claim if read_as_usual(model, reply) returns readings {
+    if fewest_mistakes(readings).verdict() == :mistakes and result.verdict() != :mistakes {
+      result.keeps_order(model)
+    }
   }
 
-  usual = grade_as_usual(model, reply)
+  readings = read_as_usual(model, reply)
+  usual = fewest_mistakes(readings)
   if leeway == usual_leeway { return usual }
 
   // With more leeway other tempos fit too, and one might turn `correct` into `rushed`, or back.
   proof tempo.leeway_only_widens(usual.tempo, leeway)
   if usual.verdict() != :mistakes { return Grade { ..usual, leeway } }
-  grade_again(model, reply, usual, leeway)
+  grade_again(model, reply, readings, leeway)
 }
 
 // Its marks are true, and one chord has at least a quarter of the tempo.
@@ -49,42 +53,77 @@ spec fn is_sound(model: Phrase, reply: Phrase, marked: Grade) -> Bool {
   marks.is_truthful(model, reply, marked) and if model.is_one_chord() { marked.tempo.suits_chord() }
 }
 
-fn grade_as_usual(model: Phrase, reply: Phrase) -> Grade {
-  claim is_sound(model, reply, result) and result.leeway == usual_leeway
+// Of two with as few, it takes the one in the nearer octave, and then the first.
+fn fewest_mistakes(readings: [Grade]) -> Grade {
+  claim readings.has(result)
+
+  readings.min_by(reading => (reading.mistake_count(), reading.octaves.abs()))
+    else panic("there are readings")
+}
+
+// Its only mistakes are those that the pitches alone show, so no other reading has fewer.
+fn is_unbeatable(model: Phrase, reply: Phrase, reading: Grade) -> Bool {
+  reading.mistake_count() == pairing.count_unmatched(model, reply, reading.octaves)
+}
+
+// Reads a reply with the usual leeway, in each octave that it may be in.
+fn read_as_usual(model: Phrase, reply: Phrase) -> List<Grade> {
+  claim every reading in result {
+    is_sound(model, reply, reading) and reading.leeway == usual_leeway
+  }
+
   claim every matching: Matching {
-    if keeps_overall_tempo(model, reply, matching) { result.verdict() == :correct }
+    if keeps_overall_tempo(model, reply, matching) {
+      every reading in result { reading.verdict() == :correct }
+    }
   }
 
   first_reading = read_as_faithful(model, reply)
-  if first_reading.verdict() == :correct {
-    first_reading
-  } else {
-    search(model, reply, usual_leeway)
+  if first_reading.verdict() == :correct { return [first_reading] }
+
+  var readings = List<Grade>()
+  for octaves in pairing.likeliest_octaves(model, reply) {
+    reading = search(model, reply, octaves, usual_leeway)
+    if is_unbeatable(model, reply, reading) { return [reading] }
+    readings.push(reading)
   }
+
+  readings
 }
 
-// Grades a reply that has mistakes by its `usual` grade, with more leeway.
-fn grade_again(model: Phrase, reply: Phrase, usual: Grade, leeway: Leeway) -> Grade {
-  proved require is_sound(model, reply, usual) and leeway > 50
+// Grades a reply that has mistakes in all its `usual` readings, with more leeway.
+fn grade_again(model: Phrase, reply: Phrase, usual: [Grade], leeway: Leeway) -> Grade {
+  proved require leeway > 50 and every reading in usual { is_sound(model, reply, reading) }
   claim is_sound(model, reply, result) and result.leeway == leeway
   claim if result.verdict() != :mistakes { result.keeps_order(model) }
 
+  readings = read_again(model, reply, usual, leeway) + usual
+  fewest_mistakes(readings.map(reading => marks.ease(model, reply, reading, leeway)))
+}
+
+// Looks for a better reading than the `usual` ones, in the octave of the best.
+fn read_again(model: Phrase, reply: Phrase, usual: [Grade], leeway: Leeway) -> List<Grade> {
+  proved require every reading in usual { is_sound(model, reply, reading) }
+  claim every reading in result { is_sound(model, reply, reading) }
+
+  // A tie goes to the lowest octave. The nearest would change when the whole reply is moved.
+  best = usual.min_by(reading => (reading.mistake_count(), reading.octaves))
+    else panic("there are readings")
+  if is_unbeatable(model, reply, best) { return [] }
+
   tempo = overall_tempo(model, reply)
-  octaves = overall_octaves(model, reply)
+  octaves = best.octaves
   partners = pairing.find_partners(model, reply, octaves, tempo, leeway)
   first_reading = marks.mark(model, reply, Alignment { partners, octaves, tempo, leeway })
   found = if first_reading.verdict() == :correct {
     first_reading
   } else {
-    search(model, reply, leeway)
+    search(model, reply, octaves, leeway)
   }
 
-  // A new reading may be worse than the usual one, or have a tempo at which two wrong notes pass
-  // for a chord.
-  kept = marks.ease(model, reply, usual, leeway)
-  eased = marks.ease(model, reply, found, leeway)
-  forgives_notes = found.added.size < usual.added.size and not found.keeps_order(model)
-  if forgives_notes or kept.mistake_count() < eased.mistake_count() { kept } else { eased }
+  // A new reading may have a tempo at which two wrong notes pass for a chord.
+  forgives_notes = found.added.size < best.added.size and not found.keeps_order(model)
+  if forgives_notes { [] } else { [found] }
 }
 
 // The tempo at which both phrases begin and end together, unless that's too slow for one chord.
@@ -162,11 +201,10 @@ fn points_for(model: Phrase, reply: Phrase, j: Int, octaves: Int) -> List<Point>
 
 // Pairing needs a tempo and a tempo needs pairs, so this starts from guesses and refines each. One
 // missed or added note leaves the two phrases in step either before it or after it, but
-// several may not.
-fn search(model: Phrase, reply: Phrase, leeway: Leeway) -> Grade {
+// several may not. Of two readings with as few mistakes, it returns the closer fit.
+fn search(model: Phrase, reply: Phrase, octaves: Int, leeway: Leeway) -> Grade {
   claim is_sound(model, reply, result) and result.leeway == leeway
 
-  octaves = pairing.likeliest_octaves(model, reply)
   var guesses: List<Tempo> = [
     fit_tempo(model, reply, in_step(model, reply, 0), leeway),
     fit_tempo(model, reply, in_step(model, reply, reply.notes.size - model.notes.size), leeway),

@@ -1,6 +1,6 @@
 // Works out which of the pupil's notes echo which of the teacher's, at a given tempo.
 import ./marks
-import ./phrase { Leeway, Phrase, usual_leeway }
+import ./phrase { Leeway, Midi, Phrase, usual_leeway }
 import ./tempo { Tempo }
 
 // A pair in time saves two mistakes, a missed note and an added one, and a pair out of time saves
@@ -17,26 +17,28 @@ data ChordNote { index: Int, chord: Int, pitch: Int, time: Int }
 
 type Move = pair | skip_wanted | skip_played
 
-// The shift, in octaves, that gives the two phrases the most pitches in common. A tie goes to the
-// smallest.
-pub fn likeliest_octaves(model: Phrase, reply: Phrase) -> Int {
-  wanted = pitch_counts(model)
-  played = pitch_counts(reply)
-  shifts = List.filled_by(21, i => i - 10)
-  shifts.max_by(octaves => {
-    var shared = 0
-    for pitch, count in wanted {
-      shared += min(count, played.get(pitch + 12 * octaves) else 0)
-    }
-
-    (shared, -octaves.abs())
-  }) else panic("there are shifts")
+// The shifts, in octaves, that give the two phrases the most pitches in common, smallest first.
+pub fn likeliest_octaves(model: Phrase, reply: Phrase) -> List<Int> {
+  shifts = List.filled_by(21, i => (i - 10, count_unmatched(model, reply, i - 10)))
+  fewest = shifts.map(((_, unmatched)) => unmatched).min()
+  shifts
+    .filter_map(((octaves, unmatched)) => if unmatched == fewest { octaves } else { none })
+    .sorted_by(octaves => octaves.abs())
 }
 
-fn pitch_counts(phrase: Phrase) -> Map<Int, Int> {
-  var counts = Map<Int, Int>()
-  for note in phrase.notes { counts.increment(note.pitch) }
-  counts
+// How many notes are missed or added in this octave, however the others are paired.
+pub fn count_unmatched(model: Phrase, reply: Phrase, octaves: Int) -> Int {
+  var unplayed = [0; 128], pairs = 0
+  for note in model.notes { unplayed[note.pitch] += 1 }
+  for note in reply.notes {
+    pitch = Midi.of(note.pitch - 12 * octaves) else continue
+    if unplayed[pitch] > 0 {
+      unplayed[pitch] -= 1
+      pairs += 1
+    }
+  }
+
+  model.notes.size + reply.notes.size - 2 * pairs
 }
 
 fn wanted_onsets(model: Phrase, octaves: Int, tempo: Tempo) -> List<Onset> {

@@ -9,8 +9,13 @@ fn partners_of(model: Tune, reply: Tune) -> List<Int?> {
 test "the octave is the one that most notes are in" {
   octaves = each(-2, 0, 3)
   reply = echo(son, 0, octaves: octaves) + [(3000, 7)]
-  expect likeliest_octaves(phrase_of(son), phrase_of(reply)) == octaves
-  expect likeliest_octaves(phrase_of(son), phrase_of([(0, 61)])) == 0
+  expect likeliest_octaves(phrase_of(son), phrase_of(reply)) == [octaves]
+  expect likeliest_octaves(phrase_of(son), phrase_of([(0, 61)]))[0] == 0
+}
+
+test "octaves that have as many of the notes are all given, the nearest first" {
+  model = phrase_of([(0, 36), (100, 48), (200, 72), (300, 84)])
+  expect likeliest_octaves(model, phrase_of([(0, 60)])) == [-1, 1, -2, 2]
 }
 
 test "timing says which of three repeated notes was missed" {
