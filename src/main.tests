@@ -956,6 +956,46 @@ test "the leeway is forgotten as soon as both seats are free" {
   })
 }
 
+// The longest phrase, whose pitches go from 50 up to 69 again and again.
+fn scales() -> Tune { List.filled_by(512, i => (200 * i, 50 + i % 20)) }
+
+// What both players are told of a reply to that phrase that's a single 50.
+fn marks_for_one_note() -> List<Text> {
+  ["grade 1 mistakes 100 0 511"] + List.filled_by(511, i => "missed {i + 1} {50 + (i + 1) % 20}")
+}
+
+// Requests for this many takes of a single 50, which answer phrase 1.
+fn short_takes(count: Int) -> List<Text> {
+  note = notes_of([(0, 50)], answers: 1)
+  List.filled_by(count, i => take_of(note, 2 * i, from: 1000 * i)).join([])
+}
+
+test "takes that wait behind one delayed note are all graded, and both players keep their seats" {
+  with_server(() => {
+    var practice = Practice()
+    practice.set_leeway(100)
+    var Practice { teacher, pupil, .. } = take practice
+    teacher.say_all(take_of(notes_of(scales()), 1))
+    expect teacher.news() == ["taught 1 512"] and pupil.news().size == 513
+
+    count = each(9, 40)
+    requests = short_takes(count)
+    pupil.say_all(requests[1..] + requests[..1])
+    var to_teacher = List<Text>(), to_pupil = List<Text>()
+    for _ in 0..12 {
+      wait(250ms)
+      expect teacher.say("quiet 514 200000") == ["have 514"]
+      expect pupil.say("quiet {2 * count} 200000") == ["have {2 * count}"]
+      to_teacher.append(teacher.news())
+      to_pupil.append(pupil.news())
+    }
+
+    marks = marks_for_one_note()
+    expect to_pupil == List.filled(count, marks).join([])
+    expect to_teacher == List.filled(count, ["reply 1 1", "note 0 150 50 90"] + marks).join([])
+  })
+}
+
 // One direction of a link that loses, repeats and reorders datagrams.
 type Link { in_flight: List<Text> = [] }
 
