@@ -1138,3 +1138,60 @@ test "so do those of a lesson in which the teacher changes the leeway as the pup
   set_time_limit(120s)
   expect_drawn_lessons(seed, has_takes: true, has_leeways: true)
 }
+
+// Takes of these sizes, each naming phrase `answers`.
+fn takes_of_sizes(sizes: [Int], answers: Int) -> List<Entry> {
+  var entries = List<Entry>()
+  for size in sizes {
+    first = entries.size
+    for note in notes_of(echo(copy scales()[..size], 200 * first), first, answers) {
+      entries.push(:marked(note, first))
+    }
+
+    entries.push(:keep(entries.size))
+  }
+
+  entries
+}
+
+// Sends all that's left of the part, but the link holds back the first of it.
+fn Performer.flood(edit self) {
+  @player.say_all(@part[@played + 1..].map(entry => entry_request(entry)))
+  @played = @part.size
+}
+
+// How many lines have come since the players met.
+fn Performer.line_count(self) -> Int { @player.lines.size - @player.lines_read }
+
+fn line_count(transcript: Transcript) -> Int {
+  transcript.of_teaching.size + transcript.of_replies.size
+}
+
+test "a player who keeps confirming, however slowly, gets every line of any flood in order" {
+  set_time_limit(120s)
+  with_server(() => {
+    var rng = random.new(u64(each(0..6)))
+    taught = [512] + List.filled_by(rng.between(1, 10), _ => plain.pick(edit rng, [1, 512, 512]))
+    replies = List.filled_by(rng.between(12, 20), _ => plain.pick(edit rng, [1, 1, 3, 200]))
+    parts = Script { teacher: takes_of_sizes(taught, 0), pupil: takes_of_sizes(replies, 1) }
+    var duet = Duet(0, parts)
+    duet.teacher.player.say_all(parts.teacher[..513].map(entry => entry_request(entry)))
+    duet.teacher.played = 513
+    duet.teacher.flood()
+    duet.pupil.flood()
+
+    // A player who takes one turn in four needs more than a minute.
+    paces = [plain.pick(edit rng, [1, 4]), plain.pick(edit rng, [1, 4])]
+    for turn in 0..4000 {
+      if turn % paces[0] == 0 { duet.teacher.take_turn(edit rng) }
+      if turn % paces[1] == 0 { duet.pupil.take_turn(edit rng) }
+      wait(250ms)
+      if duet.teacher.line_count() >= line_count(duet.expected.0)
+          and duet.pupil.line_count() >= line_count(duet.expected.1) {
+        break
+      }
+    }
+
+    expect duet.transcripts() == duet.expected
+  })
+}
