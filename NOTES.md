@@ -26,6 +26,7 @@ None.
 14. No leeway forgives a missed, added or wrong note.
 15. More leeway never passes a wrong order that 50 marks.
 16. I get as many mistakes in one octave as in any other.
+17. While I keep confirming lines, I keep my seat and get every line, whatever my partner plays.
 
 ## Other rules
 The rules on where a reply ends, and on what follows a lost note, are for ordinary notes. Those for
@@ -90,8 +91,12 @@ takes and the leeway come last.
 - An address and port hold one seat at a time. Joining with a newer ticket gives up the earlier
   seat, even in another lesson.
 - A seat is freed after 30 seconds without a note, a closing, a leeway, a `quiet` or a `got`, or
-  once more than 4,096 lines are unconfirmed. A lesson's phrases and leeway are forgotten when both
-  seats are free. A seat that's taken over is never free.
+  when its player has stopped confirming, as README.md says. A lesson's phrases and leeway are
+  forgotten when both seats are free. A seat that's taken over is never free.
+- Phrases and marks that wait for a slow player go out in the order that they ended, even if their
+  player has left. `present` and `absent` don't wait, so they may come first, and a player who joins
+  gets what's still waiting. Notes that no `have` could count yet are dropped when their player
+  leaves.
 - A pupil who joins is sent the teacher's latest phrase. Only that and the leeway are kept for an
   absent player.
 - There are 2,000 seats. One public IPv4 address, or IPv6 /48, may hold 128 of them.

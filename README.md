@@ -194,6 +194,16 @@ one chord, and a reply to it is never marked at less than a quarter of the tempo
 has no slowest tempo. One chord has the usual tolerance, so a loose one may pass: against a strum at
 0, 10 and 20 ms, a reply at 0, 40 and 270 is correct.
 
+A player who keeps confirming lines keeps the seat, and gets every line in order, however much comes
+due at once. These limits bound what the relay holds:
+- While either player has 4,096 lines unconfirmed, phrases, marks and leeways wait for both. The one
+  that reaches that limit goes out whole, and may have up to 1,538 lines.
+- **A player who has 4,096 lines unconfirmed, and confirms no new one for 30 seconds, loses the
+  seat.** What was waiting then goes to the partner.
+- While 1,024 of a player's notes are waiting, `have` stops rising. The relay keeps the next 1,024
+  numbers, and asks for the rest later.
+- While a player has 8,192 lines unconfirmed, a partner who joins gets `error full`.
+
 After a lost note, and until a closing arrives or the pupil takes a long rest, a whole reply in
 ordinary notes may still be dropped if it's next to a lost note, follows less than two seconds of
 known silence, names no later phrase than the note before it, or begins on a note that could be more
@@ -207,7 +217,8 @@ lines that are handed to each player's queue, and at which lesson each datagram'
 
 **Phrases.** These suppose that an instrument reports truly, as the protocol says, that a pupil's
 notes never go back to naming an earlier phrase, and that the one named is among the last 16.
-src/performance.stet says where phrases really begin and end, from the playing alone.
+src/performance.stet says where phrases really begin and end, from the playing alone. A phrase may
+also wait for a player who's slow to confirm, as the last of these says.
 - However reports are delayed, reordered, repeated or lost, a phrase that's delivered or graded has
   exactly the notes of one that was played, from its first to its last. So no part of a phrase is
   graded, and nothing is graded against one.
@@ -227,6 +238,9 @@ src/performance.stet says where phrases really begin and end, from the playing a
   tempo, and two seconds of silence after it end it. That holds even if the teacher's next phrase
   comes meanwhile. If the reply before it hasn't ended, by the rules in NOTES.md, the two run
   together.
+- Whatever has ended is passed on once and in its order, when neither player's queue is full. While
+  1,024 of a player's notes are waiting for that, no more of them are made into phrases. That a
+  player who keeps confirming keeps the seat is only tested, and so are the limits on what's held.
 
 **Marks.** A faithful reply has the teacher's notes and no others, in any one octave, each within
 20 ms of a steady tempo that's no faster than the teacher's. Notes of different pitches may change
@@ -256,8 +270,9 @@ places, as a chord's do. All of these hold with any leeway.
 
 **Leeway.**
 - A lesson begins with a leeway of 50. While anyone has a seat in it, only a report from its teacher
-  changes that, and to a leeway that the teacher really sent, on the suppositions under Phrases.
-  Both players are then told. A pupil's `leeway` is refused before it's counted.
+  changes the leeway for the next phrase, and to one that the teacher really sent, on the
+  suppositions under Phrases. Both players are told in its turn. A pupil's `leeway` is refused
+  before it's counted.
 - No leeway makes a reply `correct` or `rushed` if it lacks one of the teacher's notes or has any
   other.
 - A reply that has mistakes with a leeway of 50 passes with a wider one only if it's in the

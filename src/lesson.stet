@@ -12,6 +12,10 @@ import ./phraser { Phraser }
 import ./ticket { Ticket }
 import ./wire { Line, Report, Role }
 
+// Once this many of a player's notes are waiting to be passed on, the rest stay in the gatherer.
+// That has a window, so the instrument has to keep whatever is beyond it.
+const max_waiting_notes = 1024
+
 pub data Outgoing { peer: net.Peer, text: Text }
 
 type Seat {
@@ -22,9 +26,11 @@ type Seat {
   told: ProofOnly<List<Line>> = proof_only([]),  // every line that has gone into the outbox
 }
 
-// Returns the phrases that the report shows to have ended.
-fn Seat.take_in(edit self, report: Report, models: Models) -> List<Ending> {
+// Returns the phrases that the report shows to have ended. If the player `is_held_up`, they're left
+// for a later report to return.
+fn Seat.take_in(edit self, report: Report, models: Models, is_held_up: Bool) -> List<Ending> {
   claim @ticket == old @ticket and @told == old @told
+  claim if is_held_up { result.is_empty() and @gatherer.next == old @gatherer.next }
 
   // Whichever true reports arrive, in whatever order, a whole phrase is one that was really played.
   claim every real: Performance {
@@ -63,7 +69,8 @@ fn Seat.take_in(edit self, report: Report, models: Models) -> List<Ending> {
     @gatherer.accounts_for(entry.number())
   }
 
-  claim @gatherer.keeps_notes(old @gatherer) and not @gatherer.accounts_for(@gatherer.next)
+  claim @gatherer.keeps_notes(old @gatherer)
+  claim is_held_up or not @gatherer.accounts_for(@gatherer.next)
 
   // Once a phrase's notes are in, a new report that its rest is over hands it on.
   claim every real: Performance {
@@ -72,6 +79,7 @@ fn Seat.take_in(edit self, report: Report, models: Models) -> List<Ending> {
         and real.can_look_up(models, old @gatherer.next, @gatherer.known())
         and (old @gatherer).is_clear(old @phraser)
         and real.is_plain()
+        and not is_held_up
         and report is :quiet(quiet)
         and (old @gatherer).is_news(quiet)
         and quiet.count == @gatherer.next
@@ -86,7 +94,7 @@ fn Seat.take_in(edit self, report: Report, models: Models) -> List<Ending> {
     :got(count) => @outbox.confirm(count)
   }
 
-  @gatherer.feed(edit @phraser, models)
+  if is_held_up { [] } else { @gatherer.feed(edit @phraser, models) }
 }
 
 fn Seat.tell(edit self, lines: [Line]) {
@@ -99,7 +107,22 @@ fn Seat.tell(edit self, lines: [Line]) {
   @told = proof_only(@told + lines)
 }
 
-pub type Lesson { teacher: Seat? = none, pupil: Seat? = none, models: Models = Models() }
+data Turn { role: Role, ending: Ending }
+
+// What has no notes counts as one.
+fn Turn.size(self) -> Int {
+  if @ending is :whole(whole) { whole.notes.size } else { 1 }
+}
+
+pub type Lesson {
+  teacher: Seat? = none,
+  pupil: Seat? = none,
+  models: Models = Models(),
+
+  // What has ended, and waits for room in the outboxes. Both players' turns are in one list, so
+  // that later phrases can't make the lesson forget the one that a waiting reply answers.
+  waiting: List<Turn> = [],
+}
 
 pub fn Lesson.new() -> Lesson { Lesson {} }
 
@@ -121,8 +144,20 @@ pub fn Lesson.holder(self, role: Role) -> Ticket? { @seat(role)?.ticket }
 
 pub fn Lesson.is_empty(self) -> Bool { @teacher is none and @pupil is none }
 
-pub fn Lesson.is_too_far_behind(self, role: Role) -> Bool {
-  @seat(role) is some(seat) and seat.outbox.has_overflowed
+pub fn Lesson.stalled_since(self, role: Role) -> Duration? { @seat(role)?.outbox.stalled_since }
+
+// Whoever has the other seat has room to be told of it.
+pub fn Lesson.can_admit(self, role: Role) -> Bool {
+  not (@seat(role.other()) is some(seat) and seat.outbox.is_at_limit())
+}
+
+fn Lesson.has_room(self) -> Bool {
+  not (@teacher is some(teacher) and teacher.outbox.is_full())
+    and not (@pupil is some(pupil) and pupil.outbox.is_full())
+}
+
+fn Lesson.is_held_up(self, role: Role) -> Bool {
+  @waiting.sum(turn => if turn.role == role { turn.size() } else { 0 }) >= max_waiting_notes
 }
 
 fn Lesson.tell(edit self, role: Role, lines: [Line]) {
@@ -145,7 +180,7 @@ fn Lesson.tell_both(edit self, lines: [Line]) {
 pub fn Lesson.join(edit self, role: Role, ticket: Ticket, code: Str) {
   require @holder(role) is none
   claim @holder(role) == ticket and @keeps(old self, role.other())
-  claim identical(@models, old @models)
+  claim identical(@models, old @models) and @waiting == old @waiting
   claim every real: Performance {
     if real.is_orderly() { @follows(role, real) }
   }
@@ -160,7 +195,7 @@ pub fn Lesson.join(edit self, role: Role, ticket: Ticket, code: Str) {
 
 pub fn Lesson.leave(edit self, role: Role) {
   claim @holder(role) is none and @keeps(old self, role.other())
-  claim identical(@models, old @models)
+  claim identical(@models, old @models) and @waiting == old @waiting
 
   if @seat(role) is some(seat) and (seat.phraser.is_in_phrase() or seat.gatherer.is_waiting()) {
     @tell(role.other(), [:dropped(role, :lost_notes)])
@@ -239,7 +274,7 @@ fn Lesson.set_leeway(edit self, role: Role, leeway: Leeway) {
 
 fn Lesson.pass_on(edit self, role: Role, ending: Ending) {
   claim @keeps(old self, :teacher) and @keeps(old self, :pupil)
-  claim @models.continues(old @models)
+  claim @models.continues(old @models) and @waiting == old @waiting
 
   // Of a spoiled phrase, nothing is delivered, graded or kept to grade against.
   claim if ending is :spoiled(fault) {
@@ -277,6 +312,32 @@ fn Lesson.pass_on(edit self, role: Role, ending: Ending) {
   }
 }
 
+// Passes on the turns that are waiting, for as long as both outboxes have room.
+fn Lesson.catch_up(edit self) {
+  claim @keeps(old self, :teacher) and @keeps(old self, :pupil)
+  claim @models.continues(old @models) and @leeway() == (old self).leeway()
+  claim if (old @waiting).all(turn => turn.role == :pupil) { identical(@models, old @models) }
+
+  // Each is passed on once and in its order, and waits only while an outbox is full.
+  claim before Lesson.pass_on(lesson, role, ending) {
+    lesson.has_room() and (old @waiting).get(Lesson.pass_on.calls.size) == Turn { role, ending }
+  }
+
+  claim Lesson.pass_on.calls.size <= old @waiting.size
+    and @waiting == (old @waiting)[Lesson.pass_on.calls.size..]
+  claim @waiting.is_empty() or not @has_room()
+
+  while not @waiting.is_empty() and @has_room() {
+    invariant @keeps(old self, :teacher) and @keeps(old self, :pupil)
+    invariant @models.continues(old @models) and @leeway() == (old self).leeway()
+    invariant Lesson.pass_on.calls.size <= old @waiting.size
+      and @waiting == (old @waiting)[Lesson.pass_on.calls.size..]
+
+    turn = @waiting.remove(0)
+    @pass_on(turn.role, turn.ending)
+  }
+}
+
 fn Lesson.answerable_by(self, role: Role) -> Models {
   if role == :pupil { @models } else { Models() }
 }
@@ -285,23 +346,26 @@ fn Lesson.answerable_by(self, role: Role) -> Models {
 pub fn Lesson.hear(edit self, role: Role, report: Report, now: Duration) -> List<Outgoing> {
   claim @holder(role) == (old self).holder(role) and @keeps(old self, role.other())
   claim @models.continues(old @models) and @is_audience_of(result)
-  claim if role == :pupil { identical(@models, old @models) }
+  claim if role == :pupil { @leeway() == (old self).leeway() }
+  claim if role == :pupil and (old @waiting).all(turn => turn.role == :pupil) {
+    identical(@models, old @models)
+  }
 
-  // The report is taken in once, and what's passed on is just what that returned, in order.
+  // The report is taken in once, and just what that returned joins the waiting turns, in order.
   claim Seat.take_in.calls.size == 1
-  claim before Seat.take_in(seat, taken, models) {
+  claim before Seat.take_in(seat, taken, models, is_held_up) {
     identical((old self).seat(role), seat)
       and taken == report
       and identical(models, (old self).answerable_by(role))
+      and is_held_up == (old self).is_held_up(role)
   }
 
-  claim before Lesson.pass_on(_, player, ending) {
-    player == role
-      and last Seat.take_in returned ended
-      and ended.get(Lesson.pass_on.calls.size) == ending
+  claim Lesson.catch_up.calls.size == 1
+  claim before Lesson.catch_up(lesson) {
+    last Seat.take_in returned ended
+      and lesson.waiting == old @waiting + ended.map(ending => Turn { role, ending })
   }
 
-  claim last Seat.take_in returned ended and Lesson.pass_on.calls.size == ended.size
   claim every real: Performance {
     if (old self).follows(role, real)
         and is_true_of(report, real)
@@ -317,8 +381,9 @@ pub fn Lesson.hear(edit self, role: Role, report: Report, now: Duration) -> List
   }
 
   answerable = @answerable_by(role)
+  is_held_up = @is_held_up(role)
   edit seat = @seat(role) else panic("a report comes from a seat's holder")
-  endings = seat.take_in(report, answerable)
+  endings = seat.take_in(report, answerable, is_held_up)
   missing = seat.gatherer.ask(now)
   var outgoing = List<Outgoing>()
   if report is :quiet(_) or not missing.is_empty() {
@@ -328,14 +393,17 @@ pub fn Lesson.hear(edit self, role: Role, report: Report, now: Duration) -> List
     })
   }
 
-  for ending in endings { @pass_on(role, ending) }
+  turns = endings.map(ending => Turn { role, ending })
+  proof later_turns_decide(@waiting, turns, @models.leeway)
+  @waiting.append(turns)
+  @catch_up()
   outgoing + @take_datagrams(role, now)
 }
 
 // Returns the lines that are due to both seats. `heard` is the one that has just sent something.
 pub fn Lesson.take_datagrams(edit self, heard: Role?, now: Duration) -> List<Outgoing> {
   claim @keeps(old self, :teacher) and @keeps(old self, :pupil)
-  claim identical(@models, old @models) and @is_audience_of(result)
+  claim identical(@models, old @models) and @waiting == old @waiting and @is_audience_of(result)
 
   var outgoing = List<Outgoing>()
   for role in Role.all {
@@ -367,7 +435,26 @@ spec fn is_true_of(report: Report, real: Performance) -> Bool {
 
 spec fn Seat.handed_on(self) -> Int { @gatherer.next - @phraser.held() }
 
-pub spec fn Lesson.leeway(self) -> Int { @models.leeway }
+// The leeway for the teacher's next phrase, which will follow all the turns that are waiting.
+pub spec fn Lesson.leeway(self) -> Int { leeway_after(@waiting, @models.leeway) }
+
+spec fn leeway_after(turns: [Turn], leeway: Int) -> Int {
+  claim result == leeway or any turn in turns {
+    turn.role == :teacher and turn.ending is :leeway(ms) and ms == result
+  }
+
+  first = turns.first() else return leeway
+  next: Int = if first.role == :teacher and first.ending is :leeway(ms) { ms } else { leeway }
+  leeway_after(turns[1..], next)
+}
+
+proof fn later_turns_decide(earlier: [Turn], later: [Turn], leeway: Int) {
+  claim leeway_after(earlier + later, leeway) == leeway_after(later, leeway_after(earlier, leeway))
+
+  if not earlier.is_empty() {
+    later_turns_decide(earlier[1..], later, leeway_after(earlier[..1], leeway))
+  }
+}
 
 // Each datagram is for someone who has a seat here.
 pub spec fn Lesson.is_audience_of(self, outgoing: [Outgoing]) -> Bool {

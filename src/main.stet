@@ -23,6 +23,9 @@ import ./wire
 claim never uses outbox.Outbox.push except [lesson.Seat.tell]
 claim never uses lesson.Seat.tell except [lesson.Lesson.tell, lesson.Lesson.tell_both]
 
+// Nothing is passed on out of its turn, or while an outbox is full.
+claim never uses lesson.Lesson.pass_on except [lesson.Lesson.catch_up]
+
 // Only the cutter and the recorder make phrases, and only what they hand on is graded or kept to
 // grade against.
 claim never uses phrase.Phrase.new except [cutter.Cutter.place, recorder.Recorder.record]

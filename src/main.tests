@@ -491,6 +491,12 @@ test "players who finish at the same moment each get whole messages" {
   })
 }
 
+// The numbers that a receipt says to send again.
+fn asked_for(receipt: Str) -> List<Int> {
+  expect receipt.starts_with("have ")
+  receipt.words().list()[2..].filter_map(word => word.to_int())
+}
+
 // Plays a tune over a link that loses, delays and reorders notes and reports.
 fn Player.play_badly_linked(edit self, tune: Tune, answers: Int, edit rng: random.Rng) {
   @played = notes_of(tune, 0, answers)
@@ -505,7 +511,7 @@ fn Player.play_badly_linked(edit self, tune: Tune, answers: Int, edit rng: rando
     wait(250ms)
     [receipt] = @rest() else panic("a report gets one receipt")
     if receipt == "have {tune.size}" { return }
-    wanted = receipt.words().list()[2..].filter_map(word => word.to_int())
+    wanted = asked_for(receipt)
   }
 
   panic("the notes never got through")
@@ -541,17 +547,24 @@ test "both see the same marks, whatever the link does" {
   })
 }
 
-test "an instrument that never confirms its lines loses its seat" {
+test "an instrument that never confirms its lines loses its seat, and its partner then goes on" {
   with_server(() => {
     var (teacher, pupil) = lesson_on(List.filled_by(500, i => (i * 100, 60)))
     for attempt in 0..10 {
       pupil.play([(attempt * 5000, 60)], answers: 1)
       _ = pupil.rest()
-      expect pupil.news().size >= 500
+      expect pupil.news().size == if attempt < 9 { 500 } else { 0 }
     }
 
-    wait(1s)
+    stalled = checkpoint().at
+    while checkpoint().at - stalled < 27_000 {
+      wait(1s)
+      expect teacher.say("got 0") == [] and pupil.news() == []
+    }
+
+    wait(4s)
     expect teacher.say("got 0") == ["error not-joined"]
+    expect pupil.news()[..2] == ["absent teacher", "grade 1 mistakes 100 0 499"]
   })
 }
 
@@ -996,6 +1009,79 @@ test "takes that wait behind one delayed note are all graded, and both players k
   })
 }
 
+// A lesson in which the pupil has kept ten short takes, and nobody has confirmed their lines. So
+// two are waiting.
+fn lesson_in_arrears() -> (Player, Player) {
+  var (teacher, pupil) = lesson_on(scales())
+  pupil.say_all(short_takes(10))
+  (teacher, pupil)
+}
+
+// Confirms this many of the lines that haven't been read, which is enough to keep the seat.
+fn Player.confirm_only(edit self, count: Int) { _ = @say("got {@lines_read + count}") }
+
+test "a reply that waits is graded, though the teacher plays on and the pupil restarts" {
+  with_server(() => {
+    var (teacher, _) = lesson_in_arrears()
+    for i in 0..20 {
+      teacher.say_all(take_of(notes_of([(0, 60)]), 512 + 2 * i, from: 200_000 + 1000 * i))
+    }
+
+    _ = joined("restarted", "learn {code}")
+    news = teacher.news()
+    expect news.count(line => line == marks_for_one_note()[0]) == 10
+    expect news.last_items(20) == List.filled_by(20, i => "taught {i + 2} 1")
+  })
+}
+
+test "the relay stops taking in a player's notes while 1,024 wait, and loses none of them" {
+  set_time_limit(120s)
+  with_server(() => {
+    var (teacher, pupil) = lesson_in_arrears()
+    requests = List.filled_by(5, i => take_of(notes_of(scales()), 512 + 513 * i)).join([])
+    for i, some_of in requests.chunks(200).list() {
+      teacher.say_all(some_of)
+      teacher.confirm_only(i + 1)
+      pupil.confirm_only(i + 1)
+    }
+
+    report = "quiet {512 + requests.size} 200000"
+    for _ in 0..45 {
+      wait(250ms)
+      expect teacher.say(report) == ["have {512 + 2 * 513}"]
+    }
+
+    var heard = List<Text>()
+    for _ in 0..20 {
+      wait(250ms)
+      for number in asked_for(teacher.say(report)[0]) { _ = teacher.say(requests[number - 512]) }
+      _ = teacher.news()
+      heard.append(pupil.news())
+    }
+
+    phrases = List.filled_by(5, i => ["phrase {i + 2} 512"] + note_lines(scales()))
+    expect heard == (List.filled(10, marks_for_one_note()) + phrases).join([])
+  })
+}
+
+test "a partner who joins again and again is refused before a player's queue passes its limit" {
+  set_time_limit(120s)
+  with_server(() => {
+    var (teacher, _) = lesson_in_arrears()
+    var joins = 0
+    loop {
+      var restarted = Player("restarted")
+      if restarted.say("learn {code}") == ["error full"] { break }
+      joins += 1
+      expect joins < 2100
+      if joins % 100 == 0 { teacher.confirm_only(joins / 100) }
+    }
+
+    expect teacher.news().count(line => line == "present pupil") == joins
+    _ = joined("restarted", "learn {code}")
+  })
+}
+
 // One direction of a link that loses, repeats and reorders datagrams.
 type Link { in_flight: List<Text> = [] }
 
@@ -1067,10 +1153,7 @@ fn Performer.take_turn(edit self, edit rng: random.Rng) {
 
   for datagram in @down.arrivals(edit rng) {
     receipt = @player.take_in(datagram) else continue
-    expect receipt.starts_with("have ")
-    for number in receipt.words().list()[2..].filter_map(word => word.to_int()) {
-      @up.in_flight.push(entry_request(@part[number]))
-    }
+    for number in asked_for(receipt) { @up.in_flight.push(entry_request(@part[number])) }
   }
 }
 
@@ -1154,40 +1237,39 @@ fn takes_of_sizes(sizes: [Int], answers: Int) -> List<Entry> {
   entries
 }
 
-// Sends all that's left of the part, but the link holds back the first of it.
-fn Performer.flood(edit self) {
-  @player.say_all(@part[@played + 1..].map(entry => entry_request(entry)))
-  @played = @part.size
+// Sends the next 60 entries backward, so that they all come due at once, and whatever is asked for.
+// It confirms no more than `pace` new lines.
+fn Performer.flood(edit self, edit confirmed: Int, pace: Int) {
+  burst = @part[@played..].first_items(60).reversed()
+  @played += burst.size
+  @player.say_all(burst.map(entry => entry_request(entry)))
+  wait(250ms)
+  asked = asked_for(@player.say("quiet {@played} {200 * @played}")[0])
+  @player.say_all(asked.map(number => entry_request(@part[number])))
+  confirmed = min(confirmed + pace, @player.lines.size)
+  _ = @player.say("got {confirmed}")
 }
 
-// How many lines have come since the players met.
-fn Performer.line_count(self) -> Int { @player.lines.size - @player.lines_read }
-
-fn line_count(transcript: Transcript) -> Int {
-  transcript.of_teaching.size + transcript.of_replies.size
+fn Performer.has_as_many(self, expected: Transcript) -> Bool {
+  @player.lines.size - @player.lines_read >= expected.of_teaching.size + expected.of_replies.size
 }
 
 test "a player who keeps confirming, however slowly, gets every line of any flood in order" {
   set_time_limit(120s)
   with_server(() => {
-    var rng = random.new(u64(each(0..6)))
-    taught = [512] + List.filled_by(rng.between(1, 10), _ => plain.pick(edit rng, [1, 512, 512]))
+    var rng = random.new(u64(each(0..4)))
+    taught = [512] + List.filled_by(rng.between(1, 8), _ => plain.pick(edit rng, [1, 512, 512]))
     replies = List.filled_by(rng.between(12, 20), _ => plain.pick(edit rng, [1, 1, 3, 200]))
     parts = Script { teacher: takes_of_sizes(taught, 0), pupil: takes_of_sizes(replies, 1) }
-    var duet = Duet(0, parts)
+    var duet = Duet(0, parts), confirmed = (0, 0)
     duet.teacher.player.say_all(parts.teacher[..513].map(entry => entry_request(entry)))
     duet.teacher.played = 513
-    duet.teacher.flood()
-    duet.pupil.flood()
 
-    // A player who takes one turn in four needs more than a minute.
-    paces = [plain.pick(edit rng, [1, 4]), plain.pick(edit rng, [1, 4])]
-    for turn in 0..4000 {
-      if turn % paces[0] == 0 { duet.teacher.take_turn(edit rng) }
-      if turn % paces[1] == 0 { duet.pupil.take_turn(edit rng) }
-      wait(250ms)
-      if duet.teacher.line_count() >= line_count(duet.expected.0)
-          and duet.pupil.line_count() >= line_count(duet.expected.1) {
+    paces = (plain.pick(edit rng, [40, 256]), plain.pick(edit rng, [40, 256]))
+    for _ in 0..1000 {
+      duet.teacher.flood(edit confirmed.0, paces.0)
+      duet.pupil.flood(edit confirmed.1, paces.1)
+      if duet.teacher.has_as_many(duet.expected.0) and duet.pupil.has_as_many(duet.expected.1) {
         break
       }
     }

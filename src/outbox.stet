@@ -4,24 +4,32 @@ import shared_state { Queue, Visitor }
 
 const max_datagram_size = 1200  // small enough that no link has to split it
 const max_in_flight = 256
-const max_unconfirmed = 4096
 const resend_interval = 500ms
+
+// With this many lines unconfirmed it's full, and phrases and marks have to wait.
+const full_size = 4096
+
+// A partner's comings and goings are told even then, so with this many, nobody may join.
+const max_size = 8192
 
 pub type Outbox {
   lines: Queue<Text> = Queue(),
   confirmed: Int = 0,  // the number of the first of `lines`
   in_flight: Int = 0,  // how many of `lines` have been sent
   resend_at: Duration = 0s,
-  pub readonly has_overflowed: Bool = false,  // Once it has, nothing more is sent.
+  // It's been full since then, with nothing confirmed.
+  pub readonly stalled_since: Duration? = none,
 }
 
 pub fn Outbox.new() -> Outbox { Outbox {} }
 
 pub fn Outbox.visit_tables(edit self, edit visitor: Visitor) { @lines.visit(edit visitor) }
 
-pub fn Outbox.push(edit self, take line: Text) {
-  if @lines.size() == max_unconfirmed { @has_overflowed = true } else { @lines.push_back(line) }
-}
+pub fn Outbox.push(edit self, take line: Text) { @lines.push_back(line) }
+
+pub fn Outbox.is_full(self) -> Bool { @lines.size() >= full_size }
+
+pub fn Outbox.is_at_limit(self) -> Bool { @lines.size() >= max_size }
 
 // The instrument has the first `count` lines. It can't confirm one that hasn't been sent.
 pub fn Outbox.confirm(edit self, count: Int) {
@@ -29,14 +37,15 @@ pub fn Outbox.confirm(edit self, count: Int) {
     @lines.pop_front()
     @confirmed += 1
     @in_flight -= 1
+    @stalled_since = none
   }
 }
 
 // Returns the datagrams to send now. Lines are sent again only if `was_just_heard`, so an
 // instrument that has gone isn't flooded.
 pub fn Outbox.take_datagrams(edit self, now: Duration, was_just_heard: Bool) -> List<Text> {
+  if @is_full() and @stalled_since is none { @stalled_since = now }
   var datagrams = List<Text>()
-  if @has_overflowed { return datagrams }
   from = if was_just_heard and now >= @resend_at { 0 } else { @in_flight }
   if from == 0 { @resend_at = now + resend_interval }
   @in_flight = min(@lines.size(), max_in_flight)

@@ -38,10 +38,19 @@ test "every line gets through a link that loses a third of everything" (seed: u6
   expect received == lines
 }
 
-test "an instrument that's too far behind gets nothing more" {
+test "a full outbox is stalled until a new line is confirmed, and drops nothing" {
   var outbox = Outbox()
-  for _ in 0..max_unconfirmed { outbox.push("a") }
-  expect not outbox.has_overflowed
-  outbox.push("b")
-  expect outbox.has_overflowed and outbox.take_datagrams(0s, true) == []
+  for _ in 1..full_size { outbox.push("a") }
+  _ = outbox.take_datagrams(1s, true)
+  expect not outbox.is_full() and outbox.stalled_since is none
+
+  for line in ["b", "c"] { outbox.push(line) }
+  _ = outbox.take_datagrams(2s, true)
+  outbox.confirm(0)
+  _ = outbox.take_datagrams(3s, true)
+  expect outbox.is_full() and outbox.stalled_since == 2s
+
+  outbox.confirm(1)
+  _ = outbox.take_datagrams(4s, true)
+  expect outbox.stalled_since == 4s and outbox.lines.get(full_size - 1) == "c"
 }

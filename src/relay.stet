@@ -16,6 +16,7 @@ const max_seats_per_network = 128
 // A seat outlasts its ticket's time to join, so a late copy of a join can't begin a second run.
 const time_to_join = 20s
 const silence_limit = 30s
+const stall_limit = 30s
 
 pub table Refusal | word: Str {
   bad_request     | "bad-request"
@@ -134,6 +135,7 @@ fn Relay.join(edit self, ticket: Ticket, code: Str, role: Role, now: Duration) -
 
   seated = @places.keys().map(peer => address_of(peer))
   if not has_room(seated, address_of(ticket.peer)) { fail :full }
+  if @lessons.get(code)?.can_admit(role) == false { fail :full }
   @seat(ticket, code, role, now)
 }
 
@@ -216,7 +218,9 @@ pub fn Relay.sweep(edit self, now: Duration) {
   }
 
   gone = @places.keys_where((_, place) => {
-    now - place.heard_at > silence_limit or @lessons.at(place.code).is_too_far_behind(place.role)
+    now - place.heard_at > silence_limit
+      or (@lessons.at(place.code).stalled_since(place.role) is some(since)
+        and now - since > stall_limit)
   })
 
   for peer in gone {
