@@ -8,6 +8,7 @@ import tasks
 const lesson_count = 50
 const seat_count = 2000
 const note_count = 512
+const take_count = 512
 
 type Player { socket: net.Socket, ticket: Text, lines: List<Text> = [] }
 
@@ -63,6 +64,13 @@ fn Player.read_lines(edit self, count: Int) {
 fn Player.await_receipt(edit self, count: Int, time: Int) {
   @send("quiet {count} {time}")
   while @read() != "have {count}" {}
+}
+
+// Waits until the relay has read all that was sent, where a receipt might be for an earlier
+// request.
+fn Player.await_relay(edit self) {
+  @send("dance")
+  while @read() != "error bad-request" {}
 }
 
 // Waits for a receipt now and then, so that the socket's buffer loses nothing.
@@ -150,10 +158,33 @@ fn run_leeway_lesson(edit teacher: Player, edit pupil: Player) {
   if pupil.lines[4 + note_count..] != marks { panic("the marks with a leeway are wrong") }
 }
 
+// As many short takes as the relay will keep wait behind one note, in answer to the longest phrase.
+fn run_flood_lesson(edit teacher: Player, edit pupil: Player) {
+  teacher.play_take(0, 200, 0, "keep")
+  pupil.read_lines(3 + note_count)
+  for i in reverse 0..take_count {
+    pupil.send("keep {2 * i + 1}")
+    pupil.send("note {2 * i} {1000 * i} 50 {melody(0)} 90 1 {2 * i}")
+    if i % 32 == 1 { pupil.await_relay() }
+  }
+
+  marks =
+    ["grade 1 mistakes 100 0 511"] + List.filled_by(511, i => "missed {i + 1} {melody(i + 1)}")
+  for i in 1..=take_count {
+    (to_pupil, to_teacher) = (3 + note_count + i * marks.size, 3 + i * (marks.size + 2))
+    pupil.read_lines(to_pupil)
+    teacher.read_lines(to_teacher)
+    if pupil.lines[..to_pupil].last_items(marks.size) != marks
+        or teacher.lines[..to_teacher].last_items(marks.size) != marks {
+      panic("the marks for a flood of takes are wrong")
+    }
+  }
+}
+
 // A port that's used twice gives up its first seat, so this can take more joins than there are
 // seats.
 fn fill_seats(port: net.Port) {
-  for seated in 2 * (lesson_count + 3)..4 * seat_count {
+  for seated in 2 * (lesson_count + 4)..4 * seat_count {
     // Of two tickets from the same millisecond, neither is newer, so neither takes a seat over.
     _ = tasks.sleep(1ms)
     var newcomer = connect(port)
@@ -187,6 +218,8 @@ fn main() {
   run_take_lesson(edit on_take.0, edit on_take.1)
   var eased = open_lesson(port, "e".repeat(32))
   run_leeway_lesson(edit eased.0, edit eased.1)
+  var flooded = open_lesson(port, "f".repeat(32))
+  run_flood_lesson(edit flooded.0, edit flooded.1)
   fill_seats(port)
   if exec.stop(server, :term, 10s) is not :exited(0) { panic("the server didn't stop cleanly") }
 }
