@@ -418,6 +418,21 @@ test "a reply that's within half the leeway of a steady tempo is correct" (
   expect graded(model, reply.sorted(), leeway).verdict() == :correct
 }
 
+fn verdict_of(model: Str, reply: Str, leeway: Leeway) -> marks.Verdict {
+  graded(tune_of(model), tune_of(reply), leeway).verdict()
+}
+
+test "so is one with quick repeated notes" {
+  expect verdict_of("60@0 65@500 64@625 64@750 64@1000", "60@0 65@500 64@550 64@640 64@1015", 150)
+    == :correct
+  expect verdict_of(
+    "60@0 65@100 65@200 65@300 60@400 67@800",
+    "60@0 65@100 65@260 65@370 60@400 67@805",
+    100,
+  ) == :correct
+  expect verdict_of("64@0 64@125 64@250 60@375", "64@0 64@240 64@360 60@390", 150) == :correct
+}
+
 test "repeated notes that are within the leeway aren't taken for their neighbors" {
   repeated: Tune = List.filled_by(4, i => (2400 + 140 * i, 60))
   model = son + repeated + echo(son, 3400)
