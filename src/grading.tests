@@ -433,6 +433,34 @@ test "so is one with quick repeated notes" {
   expect verdict_of("64@0 64@125 64@250 60@375", "64@0 64@240 64@360 60@390", 150) == :correct
 }
 
+test "the right notes in order, within half the leeway of any steady tempo, have no mistakes" (
+  seed: u64,
+  leeway: Leeway,
+) {
+  var rng = random.new(seed)
+  for allowed in [50, leeway].flat_map(ms => List.filled(15, ms)) {
+    var model: Tune = [], start = 0
+    beat = plain.pick(edit rng, [0, 10, 30, 60, 100, 125, 150, 400])
+    for _ in 0..rng.between(2, 9) {
+      model.push((start, plain.pick(edit rng, [60, 64, 64, 64, 65])))
+      start += beat * plain.pick(edit rng, [1, 1, 1, 2, 4])
+    }
+
+    // Each percentage gives whole milliseconds, and a note that would pass another is played with
+    // it.
+    slowest = if phrase_of(model).is_one_chord() { 400 } else { 1000 }
+    percent = plain.pick(edit rng, [20, 60, 80, 100, 100, 100, 200, 400, slowest])
+    most = (allowed - 1) / 2
+    var reply = echo(model, 9000, percent, rng.between(-1, 1)), latest = 0
+    for edit note in reply {
+      note.0 = max(latest, note.0 + plain.pick(edit rng, [-most, most, rng.between(-most, most)]))
+      latest = note.0
+    }
+
+    expect mistakes(model, reply, allowed) == []
+  }
+}
+
 test "repeated notes that are within the leeway aren't taken for their neighbors" {
   repeated: Tune = List.filled_by(4, i => (2400 + 140 * i, 60))
   model = son + repeated + echo(son, 3400)
