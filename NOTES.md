@@ -27,6 +27,8 @@ None.
 15. More leeway never passes a wrong order that 50 marks.
 16. I get as many mistakes in one octave as in any other.
 17. While I keep confirming lines, I keep my seat and get every line, whatever my partner plays.
+18. I get no mistakes for the right notes in the right order, each less than half the leeway from
+    one steady tempo. For one chord, that holds down to a quarter of the tempo.
 
 ## Other rules
 The rules on where a reply ends, and on what follows a lost note, are for ordinary notes. Those for
@@ -46,14 +48,15 @@ takes and the leeway come last.
 - A reply is marked at the tempo that most of its notes keep, of those through two of them. So after
   a hesitation, the shorter side of it is late or early as a whole, unless another reading has no
   more mistakes.
-- Only notes within 20 ms of a steady tempo are sure to be correct. With a leeway of 50, and some
-  notes 30 ms early and others 30 ms late, one may be marked.
+- Only notes less than half the leeway from a steady tempo are sure to be on time. With a leeway of
+  50, and some notes 30 ms early and others 30 ms late, one may be marked.
 - A reply whose tempo makes it shorter than the model by more than a tenth, and 50 ms besides, is
   `rushed`, whatever the leeway. Its notes are marked at its own tempo.
 - A note's length and loudness are delivered, but aren't graded.
 - In a reply to one chord, two notes that are too far apart for a quarter of the tempo count as a
   quarter if they're within 40 ms of it, and otherwise as the teacher's own tempo. So a chord whose
-  notes are all far apart is marked at a TEMPO of 100.
+  notes are all far apart is marked at a TEMPO of 100. But it passes at a quarter if it's in order
+  and each note is within the leeway of that, counting from the first.
 - One chord has the usual tolerance, which is 200 ms at a quarter of the tempo. So a loose chord can
   pass if two of its notes show that tempo: against a strum at 0, 10 and 20 ms, a reply at 0, 40 and
   270 is correct, though one at 0, 200 and 400 isn't. With a leeway of 150, so is one at 0, 160 and

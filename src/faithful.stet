@@ -3,7 +3,7 @@ part of grading
 
 spec fn keeps_overall_tempo(model: Phrase, reply: Phrase, matching: Matching) -> Bool {
   tempo = overall_tempo(model, reply)
-  pairing.is_timely(model, reply, overall_octaves(model, reply), tempo, matching)
+  pairing.is_timely(model, reply, overall_octaves(model, reply), tempo, usual_leeway, matching)
     and not marks.is_rushed(model, tempo)
 }
 

@@ -1,10 +1,10 @@
 // Grades a reply against the teacher's phrase. It tries a few tempos and octaves, and keeps the
 // reading that gives the pupil the fewest mistakes.
-part faithful, unhurried, unscattered
+part faithful, steady, unhurried, unscattered
 
 import ./marks { Alignment, Grade }
 import ./pairing { Matching }
-import ./phrase { Leeway, Phrase, usual_leeway }
+import ./phrase { Leeway, Phrase, max_leeway, usual_leeway }
 import ./tempo { Point, Tempo }
 
 // How many notes near each end of the model are tried as the one that a reply begins or ends on.
@@ -18,6 +18,10 @@ pub fn grade(model: Phrase, reply: Phrase, leeway: Leeway) -> Grade uses nothing
   claim if result.verdict() == :correct { not marks.is_rushed(model, result.tempo) }
   claim every matching: Matching {
     if keeps_overall_tempo(model, reply, matching) { result.verdict() == :correct }
+  }
+
+  claim every matching: Matching {
+    if keeps_nearest_tempo(model, reply, leeway, matching) { result.verdict() != :mistakes }
   }
 
   // One chord is never marked at less than a quarter of the tempo.
@@ -56,6 +60,7 @@ spec fn is_sound(model: Phrase, reply: Phrase, marked: Grade) -> Bool {
 // Of two with as few, it takes the one in the nearer octave, and then the first.
 fn fewest_mistakes(readings: [Grade]) -> Grade {
   claim readings.has(result)
+  claim every reading in readings { result.mistake_count() <= reading.mistake_count() }
 
   readings.min_by(reading => (reading.mistake_count(), reading.octaves.abs()))
     else panic("there are readings")
@@ -78,8 +83,28 @@ fn read_as_usual(model: Phrase, reply: Phrase) -> List<Grade> {
     }
   }
 
+  claim every matching: Matching {
+    if keeps_nearest_tempo(model, reply, usual_leeway, matching) {
+      any reading in result { reading.verdict() != :mistakes }
+    }
+  }
+
   first_reading = read_as_faithful(model, reply)
   if first_reading.verdict() == :correct { return [first_reading] }
+
+  readings = search_octaves(model, reply)
+  if fewest_mistakes(readings).verdict() == :mistakes
+      and read_as_steady(model, reply, usual_leeway) is some(steady) {
+    return [steady]
+  }
+
+  readings
+}
+
+fn search_octaves(model: Phrase, reply: Phrase) -> List<Grade> {
+  claim every reading in result {
+    is_sound(model, reply, reading) and reading.leeway == usual_leeway
+  }
 
   var readings = List<Grade>()
   for octaves in pairing.likeliest_octaves(model, reply) {
@@ -96,9 +121,18 @@ fn grade_again(model: Phrase, reply: Phrase, usual: [Grade], leeway: Leeway) -> 
   proved require leeway > 50 and every reading in usual { is_sound(model, reply, reading) }
   claim is_sound(model, reply, result) and result.leeway == leeway
   claim if result.verdict() != :mistakes { result.keeps_order(model) }
+  claim every matching: Matching {
+    if keeps_nearest_tempo(model, reply, leeway, matching) { result.verdict() != :mistakes }
+  }
 
-  readings = read_again(model, reply, usual, leeway) + usual
-  fewest_mistakes(readings.map(reading => marks.ease(model, reply, reading, leeway)))
+  steady = read_as_steady(model, reply, leeway)
+  if steady is some(reading) and reading.verdict() == :correct { return reading }
+
+  var readings = (read_again(model, reply, usual, leeway) + usual).map(
+    reading => marks.ease(model, reply, reading, leeway)
+  )
+  if steady is some(reading) { readings.push(reading) }
+  fewest_mistakes(readings)
 }
 
 // Looks for a better reading than the `usual` ones, in the octave of the best.
@@ -111,15 +145,7 @@ fn read_again(model: Phrase, reply: Phrase, usual: [Grade], leeway: Leeway) -> L
     else panic("there are readings")
   if is_unbeatable(model, reply, best) { return [] }
 
-  tempo = overall_tempo(model, reply)
-  octaves = best.octaves
-  partners = pairing.find_partners(model, reply, octaves, tempo, leeway)
-  first_reading = marks.mark(model, reply, Alignment { partners, octaves, tempo, leeway })
-  found = if first_reading.verdict() == :correct {
-    first_reading
-  } else {
-    search(model, reply, octaves, leeway)
-  }
+  found = search(model, reply, best.octaves, leeway)
 
   // A new reading may have a tempo at which two wrong notes pass for a chord.
   forgives_notes = found.added.size < best.added.size and not found.keeps_order(model)
@@ -146,8 +172,35 @@ fn read_as_faithful(model: Phrase, reply: Phrase) -> Grade {
 
   tempo = overall_tempo(model, reply)
   octaves = overall_octaves(model, reply)
-  partners = pairing.pair_in_time(model, reply, octaves, tempo)
+  partners = pairing.pair_in_time(model, reply, octaves, tempo, usual_leeway)
   marks.mark(model, reply, Alignment { partners, octaves, tempo, leeway: usual_leeway })
+}
+
+// Supposes the same, and returns a grade only if it has no mistakes and keeps the teacher's order.
+// It pairs the notes of each pitch in their order, where a search may pair one with its neighbor.
+// Notes within half the leeway of any line are within the leeway of the one through both ends.
+fn read_as_steady(model: Phrase, reply: Phrase, leeway: Leeway) -> Grade? {
+  claim if result is some(steady) {
+    is_sound(model, reply, steady)
+      and steady.leeway == leeway
+      and steady.verdict() != :mistakes
+      and steady.keeps_order(model)
+  }
+
+  claim every matching: Matching {
+    if keeps_nearest_tempo(model, reply, leeway, matching) { result is not none }
+  }
+
+  tempo = Tempo.nearest(model.span(), reply.span(), model.is_one_chord())
+  octaves = overall_octaves(model, reply)
+  partners = pairing.pair_in_time(model, reply, octaves, tempo, max_leeway)
+  steady = marks.mark(model, reply, Alignment { partners, octaves, tempo, leeway })
+  if steady.verdict() == :mistakes or not steady.keeps_order(model) { return none }
+
+  // A chord that's too slow to show a tempo doesn't get the slowest one's wide tolerance.
+  is_scattered =
+    tempo != overall_tempo(model, reply) and steady.marks.any(mark => mark.error() > leeway)
+  if is_scattered { none } else { steady }
 }
 
 // Pairs the teacher's note i with the pupil's note i + shift, whatever their pitches.
@@ -183,7 +236,8 @@ fn tempo_by_ends(model: Phrase, reply: Phrase, octaves: Int) -> Tempo? {
   }
 
   tempos.max_by(tempo => {
-    pairing.pair_in_time(model, reply, octaves, tempo).count(partner => partner is not none)
+    pairing.pair_in_time(model, reply, octaves, tempo, usual_leeway)
+      .count(partner => partner is not none)
   })
 }
 

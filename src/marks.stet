@@ -28,7 +28,8 @@ pub data Grade {
 
 fn Mark.is_on_time(self) -> Bool { self is :played(_, :on_time, _) }
 
-fn Mark.error(self) -> Int {
+// How many milliseconds the note is out by, if it was played.
+pub fn Mark.error(self) -> Int {
   if self is :played(_, _, lateness) { lateness.abs() } else { 0 }
 }
 
@@ -228,9 +229,12 @@ pub fn mark(model: Phrase, reply: Phrase, alignment: Alignment) -> Grade {
   claim is_truthful(model, reply, result)
   claim if result.verdict() != :mistakes { is_note_perfect(model, reply, result) }
   claim result.tempo == alignment.tempo and result.leeway == alignment.leeway
-  claim if pairs_all(model, reply, alignment) and not is_rushed(model, alignment.tempo) {
-    result.verdict() == :correct
+  claim result.octaves == alignment.octaves
+  claim every i, each in result.marks {
+    if each is :played(j, _, _) { alignment.partners[i] == j }
   }
+
+  claim if pairs_all(model, reply, alignment) { result.verdict() != :mistakes }
 
   Alignment { partners, octaves, tempo, leeway } = alignment
   var marks = List<Mark>(), is_used = List.filled(reply.notes.size, false)

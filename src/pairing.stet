@@ -87,7 +87,7 @@ pub fn find_partners(
 
   // Timing alone is misled by a late note that lands on another of its pitch, and order alone by
   // quick notes that have changed places.
-  var by_time = pair_in_time(model, reply, octaves, tempo)
+  var by_time = pair_in_time(model, reply, octaves, tempo, usual_leeway)
   var by_order = pair_in_order(wanted, played, tolerance)
   pair_strays(wanted, played, edit by_time)
   pair_strays(wanted, played, edit by_order)
@@ -133,25 +133,32 @@ pub spec fn has_same_notes(model: Phrase, reply: Phrase, octaves: Int, matching:
     }
 }
 
-// And each was on time, with the usual leeway.
+// And each was on time.
 pub spec fn is_timely(
   model: Phrase,
   reply: Phrase,
   octaves: Int,
   tempo: Tempo,
+  leeway: Leeway,
   matching: Matching,
 ) -> Bool {
   has_same_notes(model, reply, octaves, matching) and every i in 0..model.notes.size {
-    marks.echoes(model, i, reply, matching.echo[i], octaves, tempo, usual_leeway)
+    marks.echoes(model, i, reply, matching.echo[i], octaves, tempo, leeway)
   }
 }
 
-// Pairs only the notes that are on time with the usual leeway. Order doesn't matter here, since the
-// notes of a chord are never struck in the same order twice.
-pub fn pair_in_time(model: Phrase, reply: Phrase, octaves: Int, tempo: Tempo) -> List<Int?> {
+// Pairs only the notes that are on time. Order doesn't matter here, since the notes of a chord are
+// never struck in the same order twice.
+pub fn pair_in_time(
+  model: Phrase,
+  reply: Phrase,
+  octaves: Int,
+  tempo: Tempo,
+  leeway: Leeway,
+) -> List<Int?> {
   claim result.size == model.notes.size
   claim every matching: Matching {
-    if is_timely(model, reply, octaves, tempo, matching) {
+    if is_timely(model, reply, octaves, tempo, leeway, matching) {
       every i in 0..result.size { result[i] is some(j) and j == matching.echo[i] }
     }
   }
@@ -160,19 +167,19 @@ pub fn pair_in_time(model: Phrase, reply: Phrase, octaves: Int, tempo: Tempo) ->
   var partners = List<Int?>(), is_used = List.filled(played.size, false)
   for i, note in wanted_onsets(model, octaves, tempo) {
     invariant every matching: Matching {
-      if is_timely(model, reply, octaves, tempo, matching) {
+      if is_timely(model, reply, octaves, tempo, leeway, matching) {
         (every k in 0..i { partners[k] is some(j) and j == matching.echo[k] })
           and every j in 0..is_used.size { is_used[j] == (matching.source[j] < i) }
       }
     }
 
-    partner = first_in_time(note, played, is_used, tempo.tolerance(usual_leeway))
+    partner = first_in_time(note, played, is_used, tempo.tolerance(leeway))
     prove every matching: Matching {
-      if is_timely(model, reply, octaves, tempo, matching) {
+      if is_timely(model, reply, octaves, tempo, leeway, matching) {
         partner is some(j) and j == matching.echo[i]
       }
     } by {
-      prove is_free_and_near(note, played, is_used, tempo.tolerance(usual_leeway), matching.echo[i])
+      prove is_free_and_near(note, played, is_used, tempo.tolerance(leeway), matching.echo[i])
     }
 
     if partner is some(j) { is_used[j] = true }

@@ -14,6 +14,7 @@ pub type Midi = Int where 0 <= it <= 127
 // How many milliseconds a note may be out by at the teacher's tempo, and still be on time.
 pub type Leeway = Int where 50 <= it <= 150
 pub const usual_leeway: Leeway = 50
+pub const max_leeway: Leeway = 150
 
 // No note can end later than this.
 pub const latest_end = (1 << 48) + 600_000

@@ -35,6 +35,15 @@ pub fn Tempo.through(first: Point, last: Point, is_one_chord: Bool = false) -> T
   Tempo { anchor: first, model_span, reply_span: min(reply_span, longest) }
 }
 
+// The tempo that's nearest to taking `reply_span` for `model_span`, of those that a reply may have.
+pub fn Tempo.nearest(model_span: Offset, reply_span: Offset, is_one_chord: Bool) -> Tempo {
+  claim if is_one_chord { result.suits_chord() }
+
+  longest = if is_one_chord { max_chord_stretch * model_span } else { reply_span }
+  last = Point { model: model_span, reply: max(1, min(reply_span, longest)) }
+  Tempo.through(Point { model: 0, reply: 0 }, last)
+}
+
 // It's at least a quarter of the teacher's.
 pub spec fn Tempo.suits_chord(self) -> Bool { @reply_span <= 4 * @model_span }
 
