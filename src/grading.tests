@@ -596,6 +596,31 @@ test "no leeway adds a mistake, or changes a grade that has none" (seed: u64, le
   }
 }
 
+test "a reply that's correct with one leeway isn't rushed with a wider one" {
+  leeway = each(80..=150)
+  expect verdict_of("60@0 62@400 64@800 65@1200", "60@0 62@285 64@560 65@991", leeway) == :correct
+}
+
+test "nor does it gain a mistake" {
+  pitches = [69, 69, 67, 67, 69, 67, 67, 67, 69, 67, 69, 69, 67, 67, 67, 69, 67, 69, 67, 67]
+  taught =
+    "0 400 800 1000 1600 1800 2400 3000 3400 3800 4200 4400 5000 5400 6000 6600 6800 7200 7400 8000"
+  played =
+    "0 244 660 869 1519 1624 2393 2844 3277 3708 4072 4298 4936 5392 5807 6432 6675 7079 7335 7898"
+  tunes = [taught, played].map(text => {
+    starts = text.words().filter_map(word => word.to_int())
+    List.filled_by(pitches.size, i => (starts[i], pitches[i]))
+  })
+
+  expect graded(tunes[0], tunes[1], each(100..=150)).verdict() == :correct
+}
+
+test "a reply with two notes swapped has no more mistakes with 80 than with 60" {
+  model = tune_of("71@0 67@150 72@300 62@450 72@600 62@750 69@900 72@1050")
+  reply = tune_of("71@0 67@165 72@386 62@510 72@612 69@808 62@863 72@1096")
+  expect 1 <= mistakes(model, reply, 80).size <= mistakes(model, reply, 60).size
+}
+
 test "the usual reading is kept if the search finds only worse ones with more leeway" {
   model: Tune = [(0, 62), (0, 71), (10, 59), (112, 55)]
   reply: Tune = [(0, 59), (107, 55), (162, 62), (196, 71)]
