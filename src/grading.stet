@@ -1,6 +1,6 @@
 // Grades a reply against the teacher's phrase. It tries a few tempos and octaves, and keeps the
 // reading that gives the pupil the fewest mistakes.
-part faithful, steady, unhurried, unscattered
+part easing, faithful, steady, unhurried, unscattered
 
 import ./marks { Alignment, Grade }
 import ./pairing { Matching }

@@ -596,6 +596,22 @@ test "no leeway adds a mistake, or changes a grade that has none" (seed: u64, le
   }
 }
 
+test "of any two leeways, the wider never gives a worse grade" (seed: u64) {
+  var rng = random.new(seed)
+  run = random_run(edit rng)
+  loose = wobbled(edit rng, echo(run, 9000, rng.between(80, 120)), rng.between(40, 150))
+  for (model, reply) in [(run, loose), draw_flawed(edit rng), draw_fragment(edit rng)] {
+    var leeway: Leeway = 50, strict = graded(model, reply)
+    while leeway < 150 {
+      leeway = min(leeway + rng.between(1, 20), 150)
+      eased = graded(model, reply, leeway)
+      expect eased.mistake_count() <= strict.mistake_count()
+      if strict.verdict() == :correct { expect eased.verdict() == :correct }
+      strict = eased
+    }
+  }
+}
+
 test "a reply that's correct with one leeway isn't rushed with a wider one" {
   leeway = each(80..=150)
   expect verdict_of("60@0 62@400 64@800 65@1200", "60@0 62@285 64@560 65@991", leeway) == :correct
