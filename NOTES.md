@@ -24,7 +24,7 @@ None.
 12. With a leeway of 50, a new version changes my marks only if it gives me fewer mistakes.
 13. Only my teacher can change my leeway.
 14. No leeway forgives a missed, added or wrong note.
-15. More leeway never passes a wrong order that 50 marks.
+15. More leeway never passes a wrong order that 50 marks, and never makes my grade worse.
 16. I get as many mistakes in one octave as in any other.
 17. While I keep confirming lines, I keep my seat and get every line, whatever my partner plays.
 18. I get no mistakes for the right notes in the right order, each less than half the leeway from
@@ -120,8 +120,8 @@ takes and the leeway come last.
   the rules above. No doubt from before a take's note, a closing or a leeway carries past it.
 - A lost number that no `quiet` has counted is taken to have sounded until the next take, closing or
   leeway.
-- A reply that's `correct` or `rushed` with a leeway of 50 gets that same grade with any other, and
-  no reply has more mistakes than it would with 50.
+- A reply that's `correct` or `rushed` with a leeway of 50 gets that same grade with any other. One
+  that first passes as `rushed` with more may be `correct` with more still, at another tempo.
 - Notes that are missed and added with a leeway of 50 are paired with a wider one only if the whole
   reply is then in the teacher's order, apart from notes within 50 ms of each other. So repeated
   notes that are all a little late can be on time, and aren't taken for their neighbors.

@@ -100,6 +100,8 @@ each time. It lasts until the teacher changes it, or you've both left.
   Notes that changed places are marked missed and added, or early or late as with a leeway of 50, so
   that may be by less than your leeway. If that would leave no mistake, the one of them that's
   furthest out is marked early or late, however little it's out by.
+- **More is never worse.** A wider leeway never gives the same reply more mistakes, and never turns
+  `correct` into `rushed`.
 - **Half of it is sure to be enough.** The teacher's notes in the teacher's order, each less than
   half the leeway from one steady tempo, have no mistakes. The reply may still be `rushed`, and one
   chord keeps its slowest tempo, a quarter of the teacher's. A reply that wobbles by more may be
@@ -282,15 +284,16 @@ places, as a chord's do. All of these hold with any leeway.
 - A reply that has mistakes with a leeway of 50 passes with a wider one only if it's in the
   teacher's order, apart from notes that the teacher began within 50 ms of each other. Which notes
   are then marked is only tested.
-- A reply that's `correct` or `rushed` with a leeway of 50 gets the same grade with any. That no
-  reply has more mistakes than with 50 is only tested. Between two wider leeways, the wider can give
-  the worse grade (REVIEWS.md, bug 3).
+- A reply that's `correct` or `rushed` with a leeway of 50 gets the same grade with any.
+- Of any two leeways, the wider never gives a reply more mistakes, and a reply that's `correct` with
+  the narrower is `correct` with the wider.
 - A reply with just the teacher's notes, in one octave and in the teacher's order, each less than
   half the leeway from one steady tempo, has no mistakes. It may still be `rushed`, and for one
   chord that tempo has to be at least a quarter of the teacher's. The same is only tested when a
   chord's notes come in another order.
 - It's only tested that a leeway takes effect once and in its turn, and that a player who joins is
-  told it. That 50 gives the marks from before there was a leeway is tested on 1,000 drawn replies.
+  told it. That marks with 50 change only for fewer mistakes is tested on 1,000 drawn replies, none
+  of whose marks has changed since before there was a leeway.
 
 **Lessons.**
 - A pupil's seat is taken only with the lesson's code, and a teacher's only with a secret that the

@@ -10,6 +10,9 @@ import ./tempo { Point, Tempo }
 // How many notes near each end of the model are tried as the one that a reply begins or ends on.
 const max_end_candidates = 4
 
+// If two phrases have more notes than this between them, it's too slow to search at every leeway.
+const max_notes_for_every_leeway = 64
+
 pub fn grade(model: Phrase, reply: Phrase, leeway: Leeway) -> Grade uses nothing {
   claim marks.is_truthful(model, reply, result) and result.leeway == leeway
 
@@ -47,7 +50,7 @@ pub fn grade(model: Phrase, reply: Phrase, leeway: Leeway) -> Grade uses nothing
   if leeway == usual_leeway { return usual }
 
   // With more leeway other tempos fit too, and one might turn `correct` into `rushed`, or back.
-  proof tempo.leeway_only_widens(usual.tempo, leeway)
+  proof tempo.leeway_only_widens(usual.tempo, usual_leeway, leeway)
   if usual.verdict() != :mistakes { return Grade { ..usual, leeway } }
   grade_again(model, reply, readings, leeway)
 }
@@ -57,13 +60,14 @@ spec fn is_sound(model: Phrase, reply: Phrase, marked: Grade) -> Bool {
   marks.is_truthful(model, reply, marked) and if model.is_one_chord() { marked.tempo.suits_chord() }
 }
 
-// Of two with as few, it takes the one in the nearer octave, and then the first.
+// Of two with as few, it takes one that's correct, then the nearer octave, and then the first.
 fn fewest_mistakes(readings: [Grade]) -> Grade {
   claim readings.has(result)
-  claim every reading in readings { result.mistake_count() <= reading.mistake_count() }
+  claim every reading in readings { marks.is_no_worse(result, reading) }
 
-  readings.min_by(reading => (reading.mistake_count(), reading.octaves.abs()))
-    else panic("there are readings")
+  readings.min_by(
+    reading => (reading.mistake_count(), reading.verdict() != :correct, reading.octaves.abs())
+  ) else panic("there are readings")
 }
 
 // Its only mistakes are those that the pitches alone show, so no other reading has fewer.
@@ -128,14 +132,26 @@ fn grade_again(model: Phrase, reply: Phrase, usual: [Grade], leeway: Leeway) -> 
   steady = read_as_steady(model, reply, leeway)
   if steady is some(reading) and reading.verdict() == :correct { return reading }
 
-  var readings = (read_again(model, reply, usual, leeway) + usual).map(
-    reading => marks.ease(model, reply, reading, leeway)
-  )
-  if steady is some(reading) { readings.push(reading) }
-  fewest_mistakes(readings)
+  best = ease_best(model, reply, read_again(model, reply, usual, leeway), leeway)
+  if steady is some(reading) and best.verdict() == :mistakes { reading } else { best }
 }
 
-// Looks for a better reading than the `usual` ones, in the octave of the best.
+fn ease_best(model: Phrase, reply: Phrase, readings: [Grade], leeway: Leeway) -> Grade {
+  proved require leeway > 50 and every reading in readings { is_sound(model, reply, reading) }
+  claim is_sound(model, reply, result) and result.leeway == leeway
+  claim if result.verdict() != :mistakes { result.keeps_order(model) }
+  claim every reading in readings { marks.ease(model, reply, reading, leeway) returns _ }
+  claim any reading in readings { result == marks.ease(model, reply, reading, leeway) }
+  claim every reading in readings {
+    marks.is_no_worse(result, marks.ease(model, reply, reading, leeway))
+  }
+
+  fewest_mistakes(readings.map(reading => marks.ease(model, reply, reading, leeway)))
+}
+
+// Searches again in the octave of the best `usual` reading, at each step up to the leeway. So a
+// wider leeway has every reading that a narrower one has, which a single search wouldn't give it.
+// The widest comes first, and the usual ones last.
 fn read_again(model: Phrase, reply: Phrase, usual: [Grade], leeway: Leeway) -> List<Grade> {
   proved require every reading in usual { is_sound(model, reply, reading) }
   claim every reading in result { is_sound(model, reply, reading) }
@@ -143,13 +159,17 @@ fn read_again(model: Phrase, reply: Phrase, usual: [Grade], leeway: Leeway) -> L
   // A tie goes to the lowest octave. The nearest would change when the whole reply is moved.
   best = usual.min_by(reading => (reading.mistake_count(), reading.octaves))
     else panic("there are readings")
-  if is_unbeatable(model, reply, best) { return [] }
+  if is_unbeatable(model, reply, best) { return usual }
 
-  found = search(model, reply, best.octaves, leeway)
+  step = if model.notes.size + reply.notes.size <= max_notes_for_every_leeway { 1 } else { 10 }
+  steps = (leeway - usual_leeway).ceil_div(step)
+  found = List.filled_by(steps, i => {
+    search(model, reply, best.octaves, usual_leeway + (steps - i) * step)
+  })
 
   // A new reading may have a tempo at which two wrong notes pass for a chord.
-  forgives_notes = found.added.size < best.added.size and not found.keeps_order(model)
-  if forgives_notes { [] } else { [found] }
+  found.filter(reading => reading.added.size >= best.added.size or reading.keeps_order(model))
+    + usual
 }
 
 // The tempo at which both phrases begin and end together, unless that's too slow for one chord.

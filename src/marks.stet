@@ -89,7 +89,15 @@ pub fn ease(model: Phrase, reply: Phrase, grade: Grade, leeway: Leeway) -> Grade
   proved require is_truthful(model, reply, grade) and leeway > 50
   claim is_truthful(model, reply, result)
   claim result == Grade { ..grade, marks: result.marks, leeway }
-  claim if result.verdict() != :mistakes { result.keeps_order(model) }
+  claim if result.verdict() != :mistakes { result.keeps_order(model) and grade.keeps_order(model) }
+  claim every i, mark in result.marks {
+    if mark.is_on_time() { is_forgiven(model, grade, i, leeway) }
+  }
+
+  claim (result.mistake_count() == 1 and not grade.keeps_order(model))
+    or every i, mark in result.marks {
+      if is_forgiven(model, grade, i, leeway) { mark.is_on_time() }
+    }
 
   swapped = List.filled_by(grade.marks.size, i => grade.has_swapped(model, i))
   marks = List.filled_by(grade.marks.size, i => {
@@ -108,6 +116,61 @@ pub fn ease(model: Phrase, reply: Phrase, grade: Grade, leeway: Leeway) -> Grade
   }
 
   eased
+}
+
+spec fn is_forgiven(model: Phrase, grade: Grade, i: Int, leeway: Leeway) -> Bool {
+  allowed = if is_swapped(model, grade.marks, i) { usual_leeway } else { leeway }
+  grade.marks.get(i) is some(:played(_, _, lateness))
+    and lateness.abs() <= grade.tempo.tolerance(allowed)
+}
+
+pub proof fn easing_adds_no_mistake(model: Phrase, reply: Phrase, grade: Grade, leeway: Leeway) {
+  require is_truthful(model, reply, grade) and grade.leeway == 50 < leeway
+  require grade.verdict() == :mistakes
+  claim if ease(model, reply, grade, leeway) returns eased {
+    eased.mistake_count() <= grade.mistake_count()
+  }
+
+  tempo.leeway_only_widens(grade.tempo, usual_leeway, leeway)
+  if ease(model, reply, grade, leeway) returns eased { count_no_more(eased.marks, grade.marks) }
+}
+
+pub proof fn nor_does_easing_further(
+  model: Phrase,
+  reply: Phrase,
+  grade: Grade,
+  narrow: Leeway,
+  wide: Leeway,
+) {
+  require is_truthful(model, reply, grade) and 50 < narrow <= wide
+  claim if ease(model, reply, grade, narrow) returns strict
+      and ease(model, reply, grade, wide) returns eased {
+    is_no_worse(eased, strict)
+  }
+
+  tempo.leeway_only_widens(grade.tempo, narrow, wide)
+  if ease(model, reply, grade, narrow) returns strict
+      and ease(model, reply, grade, wide) returns eased {
+    count_no_more(eased.marks, strict.marks)
+  }
+}
+
+pub spec fn is_no_worse(eased: Grade, strict: Grade) -> Bool {
+  eased.mistake_count() <= strict.mistake_count()
+    and if strict.verdict() == :correct { eased.verdict() == :correct }
+}
+
+proof fn count_no_more(eased: [Mark], strict: [Mark]) {
+  require eased.size == strict.size
+  claim if every i in 0..eased.size {
+    if strict[i].is_on_time() { eased[i].is_on_time() }
+  } {
+    eased.count(mark => not mark.is_on_time()) <= strict.count(mark => not mark.is_on_time())
+  }
+
+  if not eased.is_empty() {
+    count_no_more(eased[..eased.size - 1], strict[..strict.size - 1])
+  }
 }
 
 // Whether the whole of `model` would be over a tenth shorter at this tempo.

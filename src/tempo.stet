@@ -68,9 +68,10 @@ pub fn Tempo.tolerance(self, leeway: Leeway) -> Int {
   (leeway * @reply_span / @model_span).clamp(leeway, max_tolerance)
 }
 
-// A note that's on time with the usual leeway is on time with any.
-pub proof fn leeway_only_widens(tempo: Tempo, leeway: Leeway) {
-  claim tempo.tolerance(leeway) >= tempo.tolerance(usual_leeway)
+// A note that's on time with one leeway is on time with any wider one.
+pub proof fn leeway_only_widens(tempo: Tempo, narrow: Leeway, wide: Leeway) {
+  require narrow <= wide
+  claim tempo.tolerance(narrow) <= tempo.tolerance(wide)
 }
 
 // 100 is the teacher's tempo, and 50 is half of it.
