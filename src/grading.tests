@@ -539,6 +539,11 @@ test "a leeway still passes notes that stay in order, and a chord that's struck 
   expect graded(strum, tune_of("67@0 64@20 60@40 72@590 76@1000"), 100).verdict() == :correct
 }
 
+test "two notes of one pitch can't be in the wrong order, however they're paired" {
+  model = "76@0 76@70 79@140 60@210 72@420"
+  expect verdict_of(model, "64@0 64@0 67@43 48@179 60@448", 75) == :correct
+}
+
 // From 3 to 8 quick notes, some of them chords, that all have different pitches.
 fn random_run(edit rng: random.Rng) -> Tune {
   var tune: Tune = [], start = 0

@@ -46,7 +46,7 @@ pub fn Grade.verdict(self) -> Verdict {
 }
 
 // The notes that were played are in the teacher's order, apart from those that the teacher began
-// within 50 ms of each other.
+// within 50 ms of each other. Two of one pitch sound the same in either order.
 pub fn Grade.keeps_order(self, model: Phrase) -> Bool {
   require @marks.size == model.notes.size
   claim result == every i in 0..@marks.size, k in 0..i { not are_swapped(model, @marks, k, i) }
@@ -66,6 +66,7 @@ fn Grade.has_swapped(self, model: Phrase, i: Int) -> Bool {
   :played(own, _, _) = @marks[i] else return false
   for k, mark in @marks {
     :played(other, _, _) = mark else continue
+    if model.notes[k].pitch == model.notes[i].pitch { continue }
     gap = model.offset(k) - model.offset(i)
     if (gap > usual_leeway and other < own) or (gap < -usual_leeway and other > own) { return true }
   }
@@ -211,11 +212,13 @@ spec fn has_no_shared_note(marks: [Mark]) -> Bool {
   }
 }
 
-// The pupil played the teacher's note `later` before the note `earlier`, and they aren't a chord.
+// The pupil played the teacher's note `later` before the note `earlier`. They differ in pitch, and
+// aren't a chord.
 spec fn are_swapped(model: Phrase, marks: [Mark], earlier: Int, later: Int) -> Bool {
   0 <= earlier < later < marks.size
     and later < model.notes.size
     and model.notes[later].start - model.notes[earlier].start > 50
+    and model.notes[later].pitch != model.notes[earlier].pitch
     and marks[earlier] is :played(a, _, _)
     and marks[later] is :played(b, _, _)
     and b < a
