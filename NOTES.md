@@ -41,9 +41,10 @@ takes and the leeway come last.
 - But after two seconds of silence, a note that names a later phrase begins a new reply, unless the
   unfinished one could go on with it. That is, it has a pitch of the model's next note or chord, in
   any octave, and comes within five times the model's gap before that note.
-- So the relay is sure to wait only for a reply at a quarter of the tempo or faster that misses no
-  note. A missed note in a slow reply can leave a gap that ends it, and then each half gets a grade.
-- Starting again before the first attempt has ended is part of that attempt.
+- So the relay is sure to wait only for a reply at a quarter of the tempo or faster that misses and
+  adds no note. One slip in a slow reply can end it early, and then each half gets a grade.
+- Starting again before the first attempt has ended is part of that attempt, even after a pause of
+  several seconds.
 - A reply answers the phrase that its first note names. A lesson keeps the teacher's last 16.
 - A reply is marked at the tempo that most of its notes keep, of those through two of them. So after
   a hesitation, the shorter side of it is late or early as a whole, unless another reading has no
@@ -61,6 +62,10 @@ takes and the leeway come last.
   pass if two of its notes show that tempo: against a strum at 0, 10 and 20 ms, a reply at 0, 40 and
   270 is correct, though one at 0, 200 and 400 isn't. With a leeway of 150, so is one at 0, 160 and
   320. With any leeway, a correct reply can last at most 400 ms more than four times the strum.
+- In a slow reply to several chords, each note has the stretched leeway, so every chord may be
+  picked apart over 400 ms and still be correct.
+- There's no fastest tempo, so striking all of a tune's keys at once may be just `rushed`, with no
+  note marked.
 - Two notes that are more than 100 ms apart keep some tempo, however far apart they're echoed.
 - The notes of a chord may come in any order, even when they're early or late. A note that comes
   after a later note or chord, or before an earlier one, is missed and added if it's out of time for
@@ -70,6 +75,8 @@ takes and the leeway come last.
 - A missing number is asked for at most five times a second, and only when its instrument is heard
   from. It's given up after some 40 asks, which take at least eight seconds, once a `quiet` has
   counted it or a later closing or leeway has arrived. Later phrases wait till then.
+- Asks count even if they don't arrive, so a stall of ten seconds toward an instrument can cost it a
+  phrase or a take that lost a note meanwhile.
 - A phrase whose lost notes never come is neither delivered nor graded, and both players are told.
 - A lost note spoils each phrase that it might belong to, so one that's lost between two phrases
   may spoil both. What follows is dropped too, until a rest that would end an unfinished reply to
@@ -91,6 +98,9 @@ takes and the leeway come last.
   dropped.
 - An instrument that joins again has to use a new port, and leave out the rest of a phrase.
   Otherwise it can take old lines for new ones, or have that rest graded.
+- Nobody is told that a seat was taken over, so two instruments with one code that both start again
+  on `not-joined` throw each other out without end.
+- A mistyped code gets `joined`, in an empty lesson, which looks the same as an absent teacher.
 - An address and port hold one seat at a time. Joining with a newer ticket gives up the earlier
   seat, even in another lesson.
 - A seat is freed after 30 seconds without a note, a closing, a leeway, a `quiet` or a `got`, or
@@ -101,7 +111,8 @@ takes and the leeway come last.
   gets what's still waiting. Notes that no `have` could count yet are dropped when their player
   leaves.
 - A pupil who joins is sent the teacher's latest phrase. Only that and the leeway are kept for an
-  absent player.
+  absent player, so a teacher who loses the seat never sees the replies and marks from the time
+  away.
 - There are 2,000 seats. One public IPv4 address, or IPv6 /48, may hold 128 of them.
 - A take is dropped as soon as it's found to be spoiled, and not at its closing. The first fault is
   the one that's reported, but later losses may each bring `lost-notes` too. If it's then scrapped,

@@ -266,7 +266,8 @@ places, as a chord's do. All of these hold with any leeway.
   and the pupil's other notes are marked added. A note is marked early or late just when it's out
   at the grade's tempo, by more than the leeway, stretched as above. With a leeway above 50, one
   that changed places may be marked for less. Finding a fair pairing and tempo for a flawed reply is
-  only tested, and among repeated notes it can fail (REVIEWS.md, bug 2).
+  only tested. Among repeated notes it can fail, so that two slips are marked as five, and a note
+  that was right is blamed.
 - It's only tested that moving a whole reply by octaves leaves it with as many mistakes.
 - The `grade` line has that verdict and tempo, and is followed by just those mistakes. The same
   lines go to both players' queues, if both have their seats.

@@ -1,5 +1,9 @@
 # Reviews
 
+Since these reviews, bugs 1, 3, 4 and 5 have been fixed. So has the flood that threw both players
+out, and with it the late join that left a player deaf. The owner accepts the rest as limits, and
+README.md or NOTES.md gives each.
+
 ## 2027-01-09, at 456245b
 I played the built relay over UDP, and found three bugs, all in the marks.
 
