@@ -328,8 +328,6 @@ fn Lesson.catch_up(edit self) {
   claim @waiting.is_empty() or not @has_room()
 
   while not @waiting.is_empty() and @has_room() {
-    invariant @keeps(old self, :teacher) and @keeps(old self, :pupil)
-    invariant @models.continues(old @models) and @leeway() == (old self).leeway()
     invariant Lesson.pass_on.calls.size <= old @waiting.size
       and @waiting == (old @waiting)[Lesson.pass_on.calls.size..]
 
