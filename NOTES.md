@@ -109,7 +109,8 @@ takes and the leeway come last.
 - Phrases and marks that wait for a slow player go out in the order that they ended, even if their
   player has left. `present` and `absent` don't wait, so they may come first, and a player who joins
   gets what's still waiting. Notes that no `have` could count yet are dropped when their player
-  leaves.
+  leaves. They have no place in the order yet, so 16 newer phrases can leave such a reply
+  `ungraded`.
 - A pupil who joins is sent the teacher's latest phrase. Only that and the leeway are kept for an
   absent player, so a teacher who loses the seat never sees the replies and marks from the time
   away.
