@@ -6,34 +6,26 @@ None.
 ## Rules that must always hold
 1. I hear a phrase whole, and the gaps between its notes are exactly those that were played.
 2. Network delay never counts against me. My marks depend only on what my teacher and I played.
-3. If I echo the phrase faithfully at a steady slower tempo, in any octave, I'm marked correct. For
-   a phrase that's one chord, that holds down to a quarter of the tempo.
-4. No part of a phrase with lost notes is ever graded, and nothing is graded against one.
-5. I'm never told that I was correct when I missed a note, added one, was out of time or scattered a
-   chord.
-6. My teacher and I see the same marks.
-7. Nobody without our lesson's code can hear it or play into it, and the code doesn't make anyone
-   the teacher.
-8. After a lost note, my whole reply to a later phrase is graded whenever the rule below says that
-   it's new.
-9. What's heard or graded of my take is exactly the notes that I marked, all of them or nothing,
-   however the link delays, reorders, repeats or loses what I send.
-10. Nobody ever hears a take that I scrapped, and it's never graded or graded against.
-11. A take that I kept, within the limits, gets through if all of it arrives, whatever was lost
-    around it.
-12. With a leeway of 50, a new version changes my marks only if it gives me fewer mistakes.
-13. Only my teacher can change my leeway.
-14. No leeway forgives a missed, added or wrong note.
-15. More leeway never passes a wrong order that 50 marks, and never makes my grade worse.
-16. I get as many mistakes in one octave as in any other.
-17. While I keep confirming lines, I keep my seat and get every line, whatever my partner plays.
-18. I get no mistakes for the right notes in the right order, each less than half the leeway from
-    one steady tempo. For one chord, that holds down to a quarter of the tempo.
+3. If I echo the phrase faithfully at a steady slower tempo, in any octave, I'm marked correct. The
+   right notes in the right order, each less than half the leeway from any one steady tempo, get no
+   mistakes. For a phrase that's one chord, both hold down to a quarter of the tempo.
+4. However the link delays, reorders, repeats or loses what I send, a phrase is heard and graded
+   whole or not at all, and a take has exactly the notes that I marked. A phrase with lost notes, or
+   a take that I scrapped, is never heard, graded or graded against.
+5. Whatever the leeway, I'm never told that I was correct when I missed a note, added one, played a
+   wrong one, was out of time or scattered a chord.
+6. More leeway never passes a wrong order that 50 marks, and never makes my grade worse.
+7. I get as many mistakes in one octave as in any other.
+8. My teacher and I see the same marks.
+9. A take that I kept, within the limits, gets through if all of it arrives, whatever was lost
+   around it. After a lost note, my whole reply to a later phrase is graded whenever the rule under
+   "Lost notes" says that it's new.
+10. Nobody without our lesson's code can hear it or play into it. The code doesn't make anyone the
+    teacher, and only my teacher can change my leeway.
+11. While I keep confirming lines, I keep my seat and get every line, whatever my partner plays.
 
 ## Other rules
-The rules on where a reply ends, and on what follows a lost note, are for ordinary notes. Those for
-takes and the leeway come last.
-
+### Where a reply in ordinary notes ends
 - A reply is unfinished until it has as many notes as the model and ends on a pitch of the model's
   last chord, in any octave. That chord is the notes that begin within 40 ms of the last. Till then
   it takes a silence of five times the model's longest gap to end it, or two seconds if that's
@@ -45,45 +37,22 @@ takes and the leeway come last.
   adds no note. One slip in a slow reply can end it early, and then each half gets a grade.
 - Starting again before the first attempt has ended is part of that attempt, even after a pause of
   several seconds.
-- A reply answers the phrase that its first note names. A lesson keeps the teacher's last 16.
-- A reply is marked at the tempo that most of its notes keep, of those through two of them. So after
-  a hesitation, the shorter side of it is late or early as a whole, unless another reading has no
-  more mistakes.
-- Only notes less than half the leeway from a steady tempo are sure to be on time. With a leeway of
-  50, and some notes 30 ms early and others 30 ms late, one may be marked.
-- A reply whose tempo makes it shorter than the model by more than a tenth, and 50 ms besides, is
-  `rushed`, whatever the leeway. Its notes are marked at its own tempo.
-- A note's length and loudness are delivered, but aren't graded.
-- In a reply to one chord, two notes that are too far apart for a quarter of the tempo count as a
-  quarter if they're within 40 ms of it, and otherwise as the teacher's own tempo. So a chord whose
-  notes are all far apart is marked at a TEMPO of 100. But it passes at a quarter if it's in order
-  and each note is within the leeway of that, counting from the first.
-- One chord has the usual tolerance, which is 200 ms at a quarter of the tempo. So a loose chord can
-  pass if two of its notes show that tempo: against a strum at 0, 10 and 20 ms, a reply at 0, 40 and
-  270 is correct, though one at 0, 200 and 400 isn't. With a leeway of 150, so is one at 0, 160 and
-  320. With any leeway, a correct reply can last at most 400 ms more than four times the strum.
-- In a slow reply to several chords, each note has the stretched leeway, so every chord may be
-  picked apart over 400 ms and still be correct.
-- There's no fastest tempo, so striking all of a tune's keys at once may be just `rushed`, with no
-  note marked.
-- Two notes that are more than 100 ms apart keep some tempo, however far apart they're echoed.
-- The notes of a chord may come in any order, even when they're early or late. A note that comes
-  after a later note or chord, or before an earlier one, is missed and added if it's out of time for
-  a leeway of 50. A stray note that passes another of its own pitch may get them both marked.
-- The whole reply has to be in one octave. It's read in the one that has most of its pitches. Of
-  several such, that's the one that gives the fewest mistakes, and then the nearest.
+
+### Lost notes
 - A missing number is asked for at most five times a second, and only when its instrument is heard
   from. It's given up after some 40 asks, which take at least eight seconds, once a `quiet` has
   counted it or a later closing or leeway has arrived. Later phrases wait till then.
 - Asks count even if they don't arrive, so a stall of ten seconds toward an instrument can cost it a
   phrase or a take that lost a note meanwhile.
-- A phrase whose lost notes never come is neither delivered nor graded, and both players are told.
-- A lost note spoils each phrase that it might belong to, so one that's lost between two phrases
-  may spoil both. What follows is dropped too, until a rest that would end an unfinished reply to
-  any phrase that the lost note might have answered, or until a note is new by the next rule.
-- After spoiled notes, whatever spoiled them, a note begins a new reply if all of these hold:
+- A lost note spoils each ordinary phrase that it might belong to, so one that's lost between two
+  phrases may spoil both. The ordinary notes that follow are dropped too, until a rest that would
+  end an unfinished reply to any phrase that the lost note might have answered, or until a note is
+  new by the next rule.
+- After spoiled notes, whatever spoiled them, an ordinary note begins a new reply if all of these
+  hold:
   - It follows two seconds that are known to have been silent. A lost note is taken to have sounded
-    until the earliest `quiet` that counts it.
+    until the earliest `quiet` that counts it, or if none has, until the next take, closing or
+    leeway.
   - The note just before it arrived, and named an earlier phrase than it does.
   - It couldn't go on with any phrase that the spoiled notes might have answered. It could if any
     note of such a phrase, or that note's chord, has its pitch in some octave, and it comes within
@@ -91,53 +60,81 @@ takes and the leeway come last.
 - The spoiled notes might have answered the phrase of the reply that was in progress, and any that's
   named from then on. A lost note might have named any from the one that was named before it, or
   from the first if there's none, to the one that's named after it.
-- A phrase has at most 512 notes, which begin within an hour. A note lasts at most ten minutes, and
-  a time or a count is at most 2^48.
-- A ticket works from one address, for one seat, and has to join within 20 seconds. A ticket that's
-  newer by a millisecond or more takes the seat from an older one, and any phrase in progress is
-  dropped.
-- An instrument that joins again has to use a new port, and leave out the rest of a phrase.
-  Otherwise it can take old lines for new ones, or have that rest graded.
-- Nobody is told that a seat was taken over, so two instruments with one code that both start again
-  on `not-joined` throw each other out without end.
-- A mistyped code gets `joined`, in an empty lesson, which looks the same as an absent teacher.
-- An address and port hold one seat at a time. Joining with a newer ticket gives up the earlier
-  seat, even in another lesson.
-- A seat is freed after 30 seconds without a note, a closing, a leeway, a `quiet` or a `got`, or
-  when its player has stopped confirming, as README.md says. A lesson's phrases and leeway are
-  forgotten when both seats are free. A seat that's taken over is never free.
-- Phrases and marks that wait for a slow player go out in the order that they ended, even if their
-  player has left. `present` and `absent` don't wait, so they may come first, and a player who joins
-  gets what's still waiting. Notes that no `have` could count yet are dropped when their player
-  leaves. They have no place in the order yet, so 16 newer phrases can leave such a reply
-  `ungraded`.
-- A pupil who joins is sent the teacher's latest phrase. Only that and the leeway are kept for an
-  absent player, so a teacher who loses the seat never sees the replies and marks from the time
-  away.
-- There are 2,000 seats. One public IPv4 address, or IPv6 /48, may hold 128 of them.
+- A lost number might have been an ordinary note. So a take's lost first note spoils an ordinary
+  phrase that's still in progress, and its lost closing spoils the ordinary notes that follow, by
+  the rules above. No doubt from before a take's note, a closing or a leeway carries past it.
+- A leeway that's given up is like any lost number. Both players get `lost-notes`, the ordinary
+  notes beside it may be spoiled, and the leeway stays as it was.
+
+### Takes
 - A take is dropped as soon as it's found to be spoiled, and not at its closing. The first fault is
   the one that's reported, but later losses may each bring `lost-notes` too. If it's then scrapped,
   both players get `scrapped` as well, unless none of its notes arrived or an ordinary one has ended
   it.
 - A take has `bad-times` if one of its notes begins before the one before it. Its times aren't
   compared with those of earlier phrases.
-- A closing amid ordinary notes brings no line, and the phrase before it still waits for its rest,
-  but the next note begins a new one.
+- After a closing amid ordinary notes, the phrase before it still waits for its rest, or for the
+  next note.
 - An ordinary note inside a take makes it a bad one, and then stands on its own. So it's delivered
   or graded, even if the bad take goes on after it or is scrapped.
-- Any note with a FIRST ends the ordinary phrase in progress, even if its take is a bad one. A bad
-  take that goes on after an ordinary note is reported again.
-- A lost number might have been an ordinary note. So a take's lost first note spoils an ordinary
-  phrase that's still in progress, and its lost closing spoils the ordinary notes that follow, by
-  the rules above. No doubt from before a take's note, a closing or a leeway carries past it.
-- A lost number that no `quiet` has counted is taken to have sounded until the next take, closing or
-  leeway.
-- A reply that's `correct` or `rushed` with a leeway of 50 gets that same grade with any other. One
-  that first passes as `rushed` with more may be `correct` with more still, at another tempo.
+- Any note with a FIRST ends the ordinary phrase in progress, even if its take is a bad one.
+- A bad take that goes on after an ordinary note is reported again. One that goes on after a leeway
+  isn't.
+
+### Tempo and octave
+- A reply is marked at the tempo that most of its notes keep, of those through two of them. So after
+  a hesitation, the shorter side of it is late or early as a whole, unless another reading has no
+  more mistakes.
+- A reply whose tempo makes it shorter than the model by more than a tenth, and 50 ms besides, is
+  `rushed`, whatever the leeway. Its notes are marked at its own tempo.
+- There's no fastest tempo, so striking all of a tune's keys at once may be just `rushed`, with no
+  note marked.
+- The whole reply has to be in one octave. It's read in the one that has most of its pitches. Of
+  several such, that's the one that gives the fewest mistakes, and then the nearest.
+- A note's length and loudness are delivered, but aren't graded.
+
+### Chords and order
+- In a reply to one chord, two notes that are too far apart for a quarter of the tempo count as a
+  quarter if they're within 40 ms of it, and otherwise as the teacher's own tempo. So a chord whose
+  notes are all far apart is marked at a TEMPO of 100. But it passes at a quarter if it's in order
+  and each note is within the leeway of that, counting from the first.
+- In a slow reply to several chords, each note has the stretched leeway, so every chord may be
+  picked apart over 400 ms and still be correct.
+- The notes of a chord may come in any order, even when they're early or late. A note that comes
+  after a later note or chord, or before an earlier one, is missed and added if it's out of time for
+  a leeway of 50. A stray note that passes another of its own pitch may get them both marked.
 - Notes that are missed and added with a leeway of 50 are paired with a wider one only if the whole
   reply is then in the teacher's order, apart from notes within 50 ms of each other. So repeated
   notes that are all a little late can be on time, and aren't taken for their neighbors.
+
+### Leeway
+- A reply that first passes as `rushed` with more than 50 may be `correct` with more still, at
+  another tempo.
 - A player who joins is told the latest leeway, though the latest phrase may have an earlier one.
-- A leeway that's given up is like any lost number. Both players get `lost-notes`, the ordinary
-  notes beside it may be spoiled, and the leeway stays as it was.
-- A take with a leeway inside it is reported once, even if it goes on.
+
+### Seats
+- A ticket works from one address, for one seat, and has to join within 20 seconds. A ticket that's
+  newer by a millisecond or more takes the seat from an older one, and any phrase in progress is
+  dropped.
+- Nobody is told that a seat was taken over, so two instruments with one code that both start again
+  on `not-joined` throw each other out without end.
+- A mistyped code gets `joined`, in an empty lesson, which looks the same as an absent teacher.
+- An address and port hold one seat at a time. Joining with a newer ticket gives up the earlier
+  seat, even in another lesson.
+- A seat is freed after 30 seconds without a note, a closing, a leeway, a `quiet` or a `got`. A
+  lesson's phrases and leeway are forgotten when both seats are free. A seat that's taken over is
+  never free.
+- A pupil who joins is sent the teacher's latest phrase. Only that and the leeway are kept for an
+  absent player, so a teacher who loses the seat never sees the replies and marks from the time
+  away.
+- There are 2,000 seats. One public IPv4 address, or IPv6 /48, may hold 128 of them.
+
+### What the relay holds
+- A phrase has at most 512 notes, which begin within an hour. A note lasts at most ten minutes, and
+  a time or a count is at most 2^48.
+- A reply answers the phrase that its first note names. A lesson keeps the teacher's last 16.
+- Phrases and marks that wait for a slow player go out in the order that they ended, even if their
+  player has left. `present` and `absent` don't wait, so they may come first, and a player who joins
+  gets what's still waiting.
+- Notes that no `have` could count yet are dropped when their player leaves. They have no place in
+  the order yet, so 16 newer phrases can leave such a reply `ungraded`.

@@ -197,8 +197,9 @@ Two seconds of silence end an ordinary phrase, and an unfinished reply may be gi
 is on time within the leeway of the tempo that's found for the reply, and that stretches with a
 slower tempo up to 200 ms. A teacher's phrase whose notes all begin within 100 ms of its first is
 one chord, and a reply to it is never marked at less than a quarter of the tempo. A longer phrase
-has no slowest tempo. One chord has the usual tolerance, so a loose one may pass: against a strum at
-0, 10 and 20 ms, a reply at 0, 40 and 270 is correct.
+has no slowest tempo. One chord has the usual tolerance, so a loose one may pass if two of its notes
+show a slow tempo. Against a strum at 0, 10 and 20 ms, a reply at 0, 40 and 270 is correct, though
+one at 0, 200 and 400 isn't. With a leeway of 150, one at 0, 160 and 320 is correct too.
 
 A player who keeps confirming lines keeps the seat, and gets every line in order, however much comes
 due at once. These limits bound what the relay holds:
@@ -256,7 +257,7 @@ places, as a chord's do. All of these hold with any leeway.
   cut into several replies, each with missed notes.
 - A reply to one chord has a TEMPO of at least 25. From first note to last, a `correct` or `rushed`
   one takes at most four times as long as the teacher's, plus 400 ms. A looser chord than the
-  teacher's may pass within that, as NOTES.md says. Which of those are marked is only tested, and so
+  teacher's may pass within that, as it says above. Which of those are marked is only tested, and so
   is that a chord's stray notes are called early or late, and not missed.
 - A reply that's graded `correct` or `rushed` has each of the teacher's notes and no others, all in
   one octave and on time for one steady tempo. Quick notes may be on time and yet out of order.
