@@ -1,7 +1,7 @@
 // These tests run the real main on a simulated network and clock.
 import random
 import server/scenarios { checkpoint, send_sigterm, udp_connect_to, wait, write_bytes }
-import ./music { Tune, echo, notes_of, son }
+import ./music { Tune, echo, notes_of, son, tune_of }
 import ./phrase { Entry, Note }
 import ./plain
 import ./script { Script, Transcript }
@@ -1275,5 +1275,122 @@ test "a player who keeps confirming, however slowly, gets every line of any floo
     }
 
     expect duet.transcripts() == duet.expected
+  })
+}
+
+// Notes that are written PITCH@START, and last 60 ms.
+fn brief(tune: Str, answers: Int = 0) -> List<Note> {
+  notes_of(tune_of(tune), 0, answers).map(note => Note { ..note, length: 60 })
+}
+
+const brief_even = "60@0 62@400 64@800 65@1200 67@1600 69@2000"
+const brief_late = "60@0 62@400 64@890 65@1200 67@1600 69@2000"
+
+// In a new lesson, the teacher sets the leeway and plays `model`, and both players get `marks`.
+fn expect_lesson(model: Str, reply: Str, leeway: Int, marks: List<Text>) {
+  with_server(() => {
+    var (teacher, pupil) = lesson_of_two()
+    teacher.say_all(["leeway 0 {leeway}"] + take_of(brief(model), 1))
+    _ = (teacher.news(), pupil.news())
+    notes = brief(reply, answers: 1)
+    pupil.say_all(take_of(notes, 0))
+    expect pupil.news() == marks
+    expect teacher.news() == ["reply 1 {notes.size}"] + lines_of(notes) + marks
+  })
+}
+
+test "a wider leeway forgives a late note, and then marks one of two that changed places" {
+  model = "60@0 62@400 64@470 65@900 67@1300 69@1700"
+  reply = "60@0 64@435 62@445 65@980 67@1300 69@1700"
+  (leeway, mark) = each((50, "late 3 65 80"), (100, "late 1 62 45"))
+  expect_lesson(model, reply, leeway, ["grade 1 mistakes 100 0 1", mark])
+}
+
+test "a reply that's as good in two octaves is read in the nearer one" {
+  (reply, octaves, mark) = each(("60@0", -1, "missed 0 36"), ("48@0", 1, "missed 1 72"))
+  expect_lesson("36@0 72@400", reply, 50, ["grade 1 mistakes 100 {octaves} 1", mark])
+}
+
+test "a chord that's too slow passes at a quarter of the tempo if it's within the leeway of that" {
+  expect_lesson("60@0 64@10", "60@0 64@90", 50, ["grade 1 correct 25 0 0"])
+}
+
+test "a chord that's too slow by more than the leeway is marked at the teacher's tempo" {
+  expect_lesson("60@0 64@10", "60@0 64@91", 50, ["grade 1 mistakes 100 0 1", "late 1 64 81"])
+}
+
+// Forty notes, 400 ms apart, of which the 70 is this late.
+fn long_scale(lateness: Int) -> Text {
+  List.filled_by(40, i => "{50 + i}@{400 * i + if i == 20 { lateness } else { 0 }}").join(" ")
+}
+
+test "a long phrase has just the leeway that was set, though it's searched at every tenth" {
+  if each(true, false) {
+    expect_lesson(long_scale(0), long_scale(95), 95, correct)
+  } else {
+    expect_lesson(long_scale(0), long_scale(96), 95, ["grade 1 mistakes 100 0 1", "late 20 70 96"])
+  }
+}
+
+test "a reply is ungraded once 16 newer phrases have been taught" {
+  with_server(() => {
+    var (teacher, pupil) = lesson_of_two()
+    for i in 0..17 {
+      teacher.say_all(take_of(brief(brief_even), 7 * i, from: 5000 * i))
+    }
+
+    _ = (teacher.news(), pupil.news())
+    for i, marks in [["ungraded 1"], ["grade 2 correct 100 0 0"]] {
+      notes = brief(brief_even, answers: i + 1)
+      pupil.say_all(take_of(notes, 7 * i, from: 5000 * i))
+      expect pupil.news() == [marks[0]]
+      expect teacher.news() == ["reply {i + 1} 6"] + lines_of(notes) + [marks[0]]
+    }
+  })
+}
+
+test "a pupil who joins is told the latest leeway, but is marked with the phrase's own" {
+  with_server(() => {
+    var teacher = joined("teacher", "teach {secret}")
+    teacher.say_all(take_of(brief(brief_even), 0) + ["leeway 7 150"])
+    var pupil = joined("pupil", "learn {code}")
+    expect pupil.news()
+      == ["joined pupil {code}", "leeway 150", "present teacher", "phrase 1 6"]
+        + lines_of(brief(brief_even))
+    _ = teacher.news()
+    pupil.say_all(take_of(brief(brief_late, answers: 1), 0))
+    expect pupil.news() == late_by_90
+    expect teacher.news() == ["reply 1 6"] + lines_of(brief(brief_late)) + late_by_90
+  })
+}
+
+test "a leeway waits its turn behind marks, and is in force for the phrase behind it" {
+  with_server(() => {
+    var (teacher, pupil) = lesson_of_two()
+    teacher.say_all(take_of(notes_of(scales()).map(note => Note { ..note, length: 60 }), 0))
+    _ = (teacher.news(), pupil.news())
+    for i in 0..10 {
+      pupil.say_all(take_of(brief("50@0", answers: 1), 2 * i, from: 1000 * i))
+    }
+
+    teacher.say_all(["leeway 513 100"] + take_of(brief(brief_even), 514, from: 200_000))
+
+    var to_teacher = List<Text>(), to_pupil = List<Text>()
+    for _ in 0..2 {
+      to_teacher.append(teacher.news())
+      to_pupil.append(pupil.news())
+    }
+
+    replies = List.filled(10, ["reply 1 1", "note 0 60 50 90"] + marks_for_one_note()).join([])
+    expect to_teacher == replies + ["leeway 100", "taught 2 6"]
+    expect to_pupil
+      == List.filled(10, marks_for_one_note()).join([])
+        + ["leeway 100", "phrase 2 6"]
+        + lines_of(brief(brief_even))
+
+    pupil.say_all(take_of(brief(brief_late, answers: 2), 20, from: 20_000))
+    grade: List<Text> = ["grade 2 correct 100 0 0"]
+    expect pupil.news() == grade
+    expect teacher.news() == ["reply 2 6"] + lines_of(brief(brief_late)) + grade
   })
 }
