@@ -14,8 +14,8 @@ pub proof fn more_leeway_is_never_worse(
   }
 
   if wide > 50
-      and read_as_usual(model, reply) returns usual
-      and fewest_mistakes(usual) returns best {
+      and read_with_usual_leeway(model, reply) returns usual
+      and best_reading(usual) returns best {
     if best.verdict() == :mistakes {
       if narrow == 50 {
         usual_readings_stay(model, reply, usual, best, wide)
@@ -35,7 +35,9 @@ proof fn usual_readings_stay(
 ) {
   require leeway > 50 and every reading in usual { is_sound(model, reply, reading) }
   require usual.has(best) and best.leeway == 50 and best.verdict() == :mistakes
-  claim if grade_again(model, reply, usual, leeway) returns eased { marks.is_no_worse(eased, best) }
+  claim if grade_with_wider_leeway(model, reply, usual, leeway) returns eased {
+    marks.is_no_worse(eased, best)
+  }
 
   marks.easing_adds_no_mistake(model, reply, best, leeway)
 }
@@ -48,15 +50,15 @@ proof fn all_readings_stay(
   wide: Leeway,
 ) {
   require 50 < narrow <= wide and every reading in usual { is_sound(model, reply, reading) }
-  claim if grade_again(model, reply, usual, narrow) returns strict
-      and grade_again(model, reply, usual, wide) returns eased {
+  claim if grade_with_wider_leeway(model, reply, usual, narrow) returns strict
+      and grade_with_wider_leeway(model, reply, usual, wide) returns eased {
     marks.is_no_worse(eased, strict)
   }
 
-  steady_reading_stays(model, reply, narrow, wide)
+  reading_in_order_stays(model, reply, narrow, wide)
   found_readings_stay(model, reply, usual, narrow, wide)
-  if read_again(model, reply, usual, narrow) returns few
-      and read_again(model, reply, usual, wide) returns more {
+  if search_wider_leeways(model, reply, usual, narrow) returns few
+      and search_wider_leeways(model, reply, usual, wide) returns more {
     best_only_improves(model, reply, few, more, narrow, wide)
   }
 }
@@ -71,8 +73,8 @@ proof fn best_only_improves(
 ) {
   require 50 < narrow <= wide and every reading in more { is_sound(model, reply, reading) }
   require every reading in few { more.has(reading) }
-  claim if ease_best(model, reply, few, narrow) returns strict
-      and ease_best(model, reply, more, wide) returns eased {
+  claim if best_when_eased(model, reply, few, narrow) returns strict
+      and best_when_eased(model, reply, more, wide) returns eased {
     marks.is_no_worse(eased, strict)
   }
 
@@ -94,16 +96,16 @@ proof fn found_readings_stay(
   wide: Leeway,
 ) {
   require narrow <= wide and every reading in usual { is_sound(model, reply, reading) }
-  claim if read_again(model, reply, usual, narrow) returns few
-      and read_again(model, reply, usual, wide) returns more {
+  claim if search_wider_leeways(model, reply, usual, narrow) returns few
+      and search_wider_leeways(model, reply, usual, wide) returns more {
     every reading in few { more.has(reading) }
   }
 }
 
-proof fn steady_reading_stays(model: Phrase, reply: Phrase, narrow: Leeway, wide: Leeway) {
+proof fn reading_in_order_stays(model: Phrase, reply: Phrase, narrow: Leeway, wide: Leeway) {
   require narrow <= wide
-  claim if read_as_steady(model, reply, narrow) returns strict
-      and read_as_steady(model, reply, wide) returns eased {
+  claim if read_in_order(model, reply, narrow) returns strict
+      and read_in_order(model, reply, wide) returns eased {
     if strict is some(passed) { eased is some(again) and again.verdict() == passed.verdict() }
   }
 

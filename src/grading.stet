@@ -1,14 +1,11 @@
 // Grades a reply against the teacher's phrase. It tries a few tempos and octaves, and keeps the
 // reading that gives the pupil the fewest mistakes.
-part easing, faithful, steady, unhurried, unscattered
+part easing, faithful, search, steady, unhurried, unscattered
 
 import ./marks { Alignment, Grade }
 import ./pairing { Matching }
 import ./phrase { Leeway, Phrase, max_leeway, usual_leeway }
 import ./tempo { Point, Tempo }
-
-// How many notes near each end of the model are tried as the one that a reply begins or ends on.
-const max_end_candidates = 4
 
 // If two phrases have more notes than this between them, it's too slow to search at every leeway.
 const max_notes_for_every_leeway = 64
@@ -33,26 +30,26 @@ pub fn grade(model: Phrase, reply: Phrase, leeway: Leeway) -> Grade uses nothing
   }
 
   // A grade that has no mistakes is the same with any leeway.
-  claim if read_as_usual(model, reply) returns readings {
-    strict = fewest_mistakes(readings)
+  claim if read_with_usual_leeway(model, reply) returns readings {
+    strict = best_reading(readings)
     if leeway == 50 or strict.verdict() != :mistakes { result == Grade { ..strict, leeway } }
   }
 
   // If the usual leeway finds any mistake, a wider one passes only notes in the teacher's order.
-  claim if read_as_usual(model, reply) returns readings {
-    if fewest_mistakes(readings).verdict() == :mistakes and result.verdict() != :mistakes {
+  claim if read_with_usual_leeway(model, reply) returns readings {
+    if best_reading(readings).verdict() == :mistakes and result.verdict() != :mistakes {
       result.keeps_order(model)
     }
   }
 
-  readings = read_as_usual(model, reply)
-  usual = fewest_mistakes(readings)
+  readings = read_with_usual_leeway(model, reply)
+  usual = best_reading(readings)
   if leeway == usual_leeway { return usual }
 
   // With more leeway other tempos fit too, and one might turn `correct` into `rushed`, or back.
   proof tempo.leeway_only_widens(usual.tempo, usual_leeway, leeway)
   if usual.verdict() != :mistakes { return Grade { ..usual, leeway } }
-  grade_again(model, reply, readings, leeway)
+  grade_with_wider_leeway(model, reply, readings, leeway)
 }
 
 // Its marks are true, and one chord has at least a quarter of the tempo.
@@ -61,7 +58,7 @@ spec fn is_sound(model: Phrase, reply: Phrase, marked: Grade) -> Bool {
 }
 
 // Of two with as few, it takes one that's correct, then the nearer octave, and then the first.
-fn fewest_mistakes(readings: [Grade]) -> Grade {
+fn best_reading(readings: [Grade]) -> Grade {
   claim readings.has(result)
   claim every reading in readings { marks.is_no_worse(result, reading) }
 
@@ -76,7 +73,7 @@ fn is_unbeatable(model: Phrase, reply: Phrase, reading: Grade) -> Bool {
 }
 
 // Reads a reply with the usual leeway, in each octave that it may be in.
-fn read_as_usual(model: Phrase, reply: Phrase) -> List<Grade> {
+fn read_with_usual_leeway(model: Phrase, reply: Phrase) -> List<Grade> {
   claim every reading in result {
     is_sound(model, reply, reading) and reading.leeway == usual_leeway
   }
@@ -93,12 +90,12 @@ fn read_as_usual(model: Phrase, reply: Phrase) -> List<Grade> {
     }
   }
 
-  first_reading = read_as_faithful(model, reply)
+  first_reading = read_in_any_order(model, reply)
   if first_reading.verdict() == :correct { return [first_reading] }
 
   readings = search_octaves(model, reply)
-  if fewest_mistakes(readings).verdict() == :mistakes
-      and read_as_steady(model, reply, usual_leeway) is some(steady) {
+  if best_reading(readings).verdict() == :mistakes
+      and read_in_order(model, reply, usual_leeway) is some(steady) {
     return [steady]
   }
 
@@ -121,7 +118,7 @@ fn search_octaves(model: Phrase, reply: Phrase) -> List<Grade> {
 }
 
 // Grades a reply that has mistakes in all its `usual` readings, with more leeway.
-fn grade_again(model: Phrase, reply: Phrase, usual: [Grade], leeway: Leeway) -> Grade {
+fn grade_with_wider_leeway(model: Phrase, reply: Phrase, usual: [Grade], leeway: Leeway) -> Grade {
   proved require leeway > 50 and every reading in usual { is_sound(model, reply, reading) }
   claim is_sound(model, reply, result) and result.leeway == leeway
   claim if result.verdict() != :mistakes { result.keeps_order(model) }
@@ -129,14 +126,14 @@ fn grade_again(model: Phrase, reply: Phrase, usual: [Grade], leeway: Leeway) -> 
     if keeps_nearest_tempo(model, reply, leeway, matching) { result.verdict() != :mistakes }
   }
 
-  steady = read_as_steady(model, reply, leeway)
+  steady = read_in_order(model, reply, leeway)
   if steady is some(reading) and reading.verdict() == :correct { return reading }
 
-  best = ease_best(model, reply, read_again(model, reply, usual, leeway), leeway)
+  best = best_when_eased(model, reply, search_wider_leeways(model, reply, usual, leeway), leeway)
   if steady is some(reading) and best.verdict() == :mistakes { reading } else { best }
 }
 
-fn ease_best(model: Phrase, reply: Phrase, readings: [Grade], leeway: Leeway) -> Grade {
+fn best_when_eased(model: Phrase, reply: Phrase, readings: [Grade], leeway: Leeway) -> Grade {
   proved require leeway > 50 and every reading in readings { is_sound(model, reply, reading) }
   claim is_sound(model, reply, result) and result.leeway == leeway
   claim if result.verdict() != :mistakes { result.keeps_order(model) }
@@ -146,13 +143,18 @@ fn ease_best(model: Phrase, reply: Phrase, readings: [Grade], leeway: Leeway) ->
     marks.is_no_worse(result, marks.ease(model, reply, reading, leeway))
   }
 
-  fewest_mistakes(readings.map(reading => marks.ease(model, reply, reading, leeway)))
+  best_reading(readings.map(reading => marks.ease(model, reply, reading, leeway)))
 }
 
 // Searches again in the octave of the best `usual` reading, at each step up to the leeway. So a
 // wider leeway has every reading that a narrower one has, which a single search wouldn't give it.
 // The widest comes first, and the usual ones last.
-fn read_again(model: Phrase, reply: Phrase, usual: [Grade], leeway: Leeway) -> List<Grade> {
+fn search_wider_leeways(
+  model: Phrase,
+  reply: Phrase,
+  usual: [Grade],
+  leeway: Leeway,
+) -> List<Grade> {
   proved require every reading in usual { is_sound(model, reply, reading) }
   claim every reading in result { is_sound(model, reply, reading) }
 
@@ -184,7 +186,7 @@ fn overall_octaves(model: Phrase, reply: Phrase) -> Int {
 }
 
 // Supposes that nothing was missed or added, which settles the tempo and the octave.
-fn read_as_faithful(model: Phrase, reply: Phrase) -> Grade {
+fn read_in_any_order(model: Phrase, reply: Phrase) -> Grade {
   claim is_sound(model, reply, result)
   claim every matching: Matching {
     if keeps_overall_tempo(model, reply, matching) { result.verdict() == :correct }
@@ -199,7 +201,7 @@ fn read_as_faithful(model: Phrase, reply: Phrase) -> Grade {
 // Supposes the same, and returns a grade only if it has no mistakes and keeps the teacher's order.
 // It pairs the notes of each pitch in their order, where a search may pair one with its neighbor.
 // Notes within half the leeway of any line are within the leeway of the one through both ends.
-fn read_as_steady(model: Phrase, reply: Phrase, leeway: Leeway) -> Grade? {
+fn read_in_order(model: Phrase, reply: Phrase, leeway: Leeway) -> Grade? {
   claim if result is some(steady) {
     is_sound(model, reply, steady)
       and steady.leeway == leeway
@@ -221,82 +223,4 @@ fn read_as_steady(model: Phrase, reply: Phrase, leeway: Leeway) -> Grade? {
   is_scattered =
     tempo != overall_tempo(model, reply) and steady.marks.any(mark => mark.error() > leeway)
   if is_scattered { none } else { steady }
-}
-
-// Pairs the teacher's note i with the pupil's note i + shift, whatever their pitches.
-fn in_step(model: Phrase, reply: Phrase, shift: Int) -> List<Int?> {
-  List.filled_by(model.notes.size, i => {
-    if 0 <= i + shift < reply.notes.size { i + shift } else { none }
-  })
-}
-
-fn fit_tempo(model: Phrase, reply: Phrase, partners: [Int?], leeway: Leeway) -> Tempo {
-  claim if model.is_one_chord() { result.suits_chord() }
-
-  var points = List<Point>()
-  for i, partner in partners {
-    if partner is some(j) {
-      points.push(Point { model: model.offset(i), reply: reply.offset(j) })
-    }
-  }
-
-  Tempo.fit(points, leeway, model.is_one_chord()) else overall_tempo(model, reply)
-}
-
-// Takes the pupil's first and last notes for any of their pitch near the ends of the model, and
-// returns the tempo that then puts the most notes in time.
-fn tempo_by_ends(model: Phrase, reply: Phrase, octaves: Int) -> Tempo? {
-  firsts = points_for(model, reply, 0, octaves)
-  lasts = points_for(model, reply, reply.notes.size - 1, octaves)
-  var tempos = List<Tempo>()
-  for first in firsts.first_items(max_end_candidates) {
-    for last in lasts.last_items(max_end_candidates) {
-      tempos.push(Tempo.through(first, last, model.is_one_chord()))
-    }
-  }
-
-  tempos.max_by(tempo => {
-    pairing.pair_in_time(model, reply, octaves, tempo, usual_leeway)
-      .count(partner => partner is not none)
-  })
-}
-
-// The pupil's note `j`, against each of the teacher's that has its pitch.
-fn points_for(model: Phrase, reply: Phrase, j: Int, octaves: Int) -> List<Point> {
-  var points = List<Point>()
-  for i, note in model.notes {
-    if note.pitch + 12 * octaves == reply.notes[j].pitch {
-      points.push(Point { model: model.offset(i), reply: reply.offset(j) })
-    }
-  }
-
-  points
-}
-
-// Pairing needs a tempo and a tempo needs pairs, so this starts from guesses and refines each. One
-// missed or added note leaves the two phrases in step either before it or after it, but
-// several may not. Of two readings with as few mistakes, it returns the closer fit.
-fn search(model: Phrase, reply: Phrase, octaves: Int, leeway: Leeway) -> Grade {
-  claim is_sound(model, reply, result) and result.leeway == leeway
-
-  var guesses: List<Tempo> = [
-    fit_tempo(model, reply, in_step(model, reply, 0), leeway),
-    fit_tempo(model, reply, in_step(model, reply, reply.notes.size - model.notes.size), leeway),
-    overall_tempo(model, reply),
-  ]
-  if tempo_by_ends(model, reply, octaves) is some(guess) { guesses.push_unique(guess) }
-
-  readings = guesses.map(guess => {
-    guessed = pairing.find_partners(model, reply, octaves, guess, leeway)
-    tempo = fit_tempo(model, reply, guessed, leeway)
-    partners = pairing.find_partners(model, reply, octaves, tempo, leeway)
-    Alignment { partners, octaves, tempo, leeway }
-  })
-
-  best = readings.min_by(reading => {
-    marked = marks.mark(model, reply, reading)
-    (marked.mistake_count(), marked.total_error())
-  })
-
-  marks.mark(model, reply, best else panic("there are guesses"))
 }
