@@ -109,9 +109,5 @@ proof fn reading_in_order_stays(model: Phrase, reply: Phrase, narrow: Leeway, wi
     if strict is some(passed) { eased is some(again) and again.verdict() == passed.verdict() }
   }
 
-  tempo.leeway_only_widens(
-    Tempo.nearest(model.span(), reply.span(), model.is_one_chord()),
-    narrow,
-    wide,
-  )
+  tempo.leeway_only_widens(nearest_tempo(model, reply), narrow, wide)
 }

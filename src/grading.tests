@@ -268,6 +268,11 @@ test "a chord has the tolerance of a quarter of the tempo only if two of its not
   expect mistakes(strum, [(0, 60), (40, 64), (281, 67)]) == ["late 2"]
 }
 
+test "a chord that the search passes keeps that tempo, though it would pass at a quarter too" {
+  outcome = graded(tune_of("60@0 64@10 67@20"), tune_of("60@0 64@35 67@125"), each(50, 150))
+  expect outcome.verdict() == :correct and outcome.tempo.percent() == 29
+}
+
 // From 2 to 6 notes, in order and all within 100 ms. A pitch may be doubled, as on two strings.
 fn random_chord(edit rng: random.Rng) -> Tune {
   span = plain.pick(edit rng, [0, 1, 20, rng.below(100), 100])

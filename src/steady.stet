@@ -11,7 +11,7 @@ spec fn keeps_nearest_tempo(
   leeway: Leeway,
   matching: Matching,
 ) -> Bool {
-  tempo = Tempo.nearest(model.span(), reply.span(), model.is_one_chord())
+  tempo = nearest_tempo(model, reply)
   pairing.has_same_notes(model, reply, overall_octaves(model, reply), matching)
     and is_in_order(matching)
     and every i in 0..model.notes.size {
@@ -48,7 +48,7 @@ pub proof fn a_steady_reply_has_no_mistakes(
   require if model.last().start - model.notes[0].start <= 100 { how.slow <= 4 * how.fast }
   claim if grade(model, reply, leeway) returns marked { marked.verdict() != :mistakes }
 
-  tempo = Tempo.nearest(model.span(), reply.span(), model.is_one_chord())
+  tempo = nearest_tempo(model, reply)
   prove every i in 0..model.notes.size {
     (reply.offset(i) - tempo.due(model.offset(i))).abs() <= leeway
   } by {
