@@ -234,24 +234,11 @@ fn is_unbeatable(model: Phrase, reply: Phrase, reading: Grade) -> Bool {
   reading.mistake_count() == pairing.count_unmatched(model, reply, reading.octaves)
 }
 
-fn best_when_eased(model: Phrase, reply: Phrase, readings: [Grade], leeway: Leeway) -> Grade {
-  proved require leeway > 50 and every reading in readings { is_sound(model, reply, reading) }
-  claim is_sound(model, reply, result) and result.leeway == leeway
-  claim if result.verdict() != :mistakes { result.keeps_order(model) }
-  claim every reading in readings { marks.ease(model, reply, reading, leeway) returns _ }
-  claim any reading in readings { result == marks.ease(model, reply, reading, leeway) }
-  claim every reading in readings {
-    marks.is_no_worse(result, marks.ease(model, reply, reading, leeway))
-  }
-
-  best_reading(readings.map(reading => marks.ease(model, reply, reading, leeway)))
-}
-
 // The one to show the players. Of two with as few mistakes, it takes one that's correct, then the
 // nearer octave, and then the first.
 fn best_reading(readings: [Grade]) -> Grade {
   claim readings.has(result)
-  claim every reading in readings { marks.is_no_worse(result, reading) }
+  claim every reading in readings { is_no_worse(result, reading) }
 
   readings.min_by(
     reading => (reading.mistake_count(), reading.verdict() != :correct, reading.octaves.abs())

@@ -26,7 +26,7 @@ pub data Grade {
   is_rushed: Bool,
 }
 
-fn Mark.is_on_time(self) -> Bool { self is :played(_, :on_time, _) }
+pub fn Mark.is_on_time(self) -> Bool { self is :played(_, :on_time, _) }
 
 // How many milliseconds the note is out by, if it was played.
 pub fn Mark.error(self) -> Int {
@@ -59,7 +59,7 @@ pub fn Grade.keeps_order(self, model: Phrase) -> Bool {
 }
 
 // Whether the teacher's note `i` has changed places with another.
-fn Grade.has_swapped(self, model: Phrase, i: Int) -> Bool {
+pub fn Grade.has_swapped(self, model: Phrase, i: Int) -> Bool {
   require 0 <= i < @marks.size == model.notes.size
   claim result == is_swapped(model, @marks, i)
 
@@ -78,100 +78,10 @@ fn timing_of(lateness: Int, tolerance: Int) -> Timing {
   if lateness > tolerance { :late } else if lateness < -tolerance { :early } else { :on_time }
 }
 
-fn Mark.within(self, tolerance: Int) -> Mark {
+// The same mark, judged by another tolerance.
+pub fn Mark.within(self, tolerance: Int) -> Mark {
   :played(j, _, lateness) = self else return :missed
   :played(j, timing_of(lateness, tolerance), lateness)
-}
-
-// Marks the same pairs at the same tempo, with a leeway that's wider than the usual one. Notes that
-// have changed places don't get it. If that leaves no mistake, the one of them that's furthest out
-// is marked anyway. Marking them all could give a reply more mistakes than the usual leeway does.
-pub fn ease(model: Phrase, reply: Phrase, grade: Grade, leeway: Leeway) -> Grade {
-  proved require is_truthful(model, reply, grade) and leeway > 50
-  claim is_truthful(model, reply, result)
-  claim result == Grade { ..grade, marks: result.marks, leeway }
-  claim if result.verdict() != :mistakes { result.keeps_order(model) and grade.keeps_order(model) }
-  claim every i, mark in result.marks {
-    if mark.is_on_time() { is_forgiven(model, grade, i, leeway) }
-  }
-
-  claim (result.mistake_count() == 1 and not grade.keeps_order(model))
-    or every i, mark in result.marks {
-      if is_forgiven(model, grade, i, leeway) { mark.is_on_time() }
-    }
-
-  swapped = List.filled_by(grade.marks.size, i => grade.has_swapped(model, i))
-  marks = List.filled_by(grade.marks.size, i => {
-    grade.marks[i].within(grade.tempo.tolerance(if swapped[i] { usual_leeway } else { leeway }))
-  })
-
-  var eased = Grade { ..grade, marks, leeway }
-  if eased.verdict() != :mistakes and swapped.has(true) {
-    furthest = List
-        .filled_by(marks.size, i => i)
-        .filter(i => swapped[i])
-        .max_by(i => marks[i].error())
-      else panic("a note has changed places")
-    :played(j, _, lateness) = marks[furthest] else panic("that note was played")
-    eased.marks[furthest] = :played(j, if lateness < 0 { :early } else { :late }, lateness)
-  }
-
-  eased
-}
-
-spec fn is_forgiven(model: Phrase, grade: Grade, i: Int, leeway: Leeway) -> Bool {
-  allowed = if is_swapped(model, grade.marks, i) { usual_leeway } else { leeway }
-  grade.marks.get(i) is some(:played(_, _, lateness))
-    and lateness.abs() <= grade.tempo.tolerance(allowed)
-}
-
-pub proof fn easing_adds_no_mistake(model: Phrase, reply: Phrase, grade: Grade, leeway: Leeway) {
-  require is_truthful(model, reply, grade) and grade.leeway == 50 < leeway
-  require grade.verdict() == :mistakes
-  claim if ease(model, reply, grade, leeway) returns eased {
-    eased.mistake_count() <= grade.mistake_count()
-  }
-
-  tempo.leeway_only_widens(grade.tempo, usual_leeway, leeway)
-  if ease(model, reply, grade, leeway) returns eased { count_no_more(eased.marks, grade.marks) }
-}
-
-pub proof fn nor_does_easing_further(
-  model: Phrase,
-  reply: Phrase,
-  grade: Grade,
-  narrow: Leeway,
-  wide: Leeway,
-) {
-  require is_truthful(model, reply, grade) and 50 < narrow <= wide
-  claim if ease(model, reply, grade, narrow) returns strict
-      and ease(model, reply, grade, wide) returns eased {
-    is_no_worse(eased, strict)
-  }
-
-  tempo.leeway_only_widens(grade.tempo, narrow, wide)
-  if ease(model, reply, grade, narrow) returns strict
-      and ease(model, reply, grade, wide) returns eased {
-    count_no_more(eased.marks, strict.marks)
-  }
-}
-
-pub spec fn is_no_worse(eased: Grade, strict: Grade) -> Bool {
-  eased.mistake_count() <= strict.mistake_count()
-    and if strict.verdict() == :correct { eased.verdict() == :correct }
-}
-
-proof fn count_no_more(eased: [Mark], strict: [Mark]) {
-  require eased.size == strict.size
-  claim if every i in 0..eased.size {
-    if strict[i].is_on_time() { eased[i].is_on_time() }
-  } {
-    eased.count(mark => not mark.is_on_time()) <= strict.count(mark => not mark.is_on_time())
-  }
-
-  if not eased.is_empty() {
-    count_no_more(eased[..eased.size - 1], strict[..strict.size - 1])
-  }
 }
 
 // Whether the whole of `model` would be over a tenth shorter at this tempo.
@@ -224,7 +134,7 @@ spec fn are_swapped(model: Phrase, marks: [Mark], earlier: Int, later: Int) -> B
     and b < a
 }
 
-spec fn is_swapped(model: Phrase, marks: [Mark], i: Int) -> Bool {
+pub spec fn is_swapped(model: Phrase, marks: [Mark], i: Int) -> Bool {
   any k in 0..marks.size {
     are_swapped(model, marks, k, i) or are_swapped(model, marks, i, k)
   }
