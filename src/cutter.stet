@@ -1,5 +1,6 @@
 // Finds where phrases end in one instrument's ordinary notes, which it's given in order. It goes
 // only by the instrument's clock, so a stall on the link never looks like a rest.
+import ./chord
 import ./models { Models }
 import ./performance { Performance }
 import ./phrase { Count, Entry, Fault, Leeway, Note, Phrase, Time }
@@ -10,9 +11,6 @@ pub const ending_rest = 2000
 
 // A reply at a quarter of the tempo has gaps four times as long. The fifth is for its wobble.
 pub const max_stretch = 5
-
-// Notes that are each 20 ms out can change places if they're this close.
-pub const chord_spread = 40
 
 // What a lesson is handed, in the order that it was played. A new leeway has its place among them.
 pub type Ending = whole(Phrase) | spoiled(Fault) | scrapped | leeway(Leeway)
@@ -54,7 +52,8 @@ fn longest_rest_among(models: Models, first: Count, last: Count) -> Int {
 
 fn has_reached_end(reply: Phrase, model: Phrase) -> Bool {
   reply.notes.size >= model.notes.size and model.notes.any(note => {
-    note.start >= model.last().start - chord_spread and note.pitch % 12 == reply.last().pitch % 12
+    note.start >= model.last().start - chord.swap_width
+      and note.pitch % 12 == reply.last().pitch % 12
   })
 }
 
@@ -63,7 +62,7 @@ fn could_continue(reply: Phrase, note: Note, model: Phrase) -> Bool {
   due = model.notes.get(reply.notes.size) else return false
   gap = due.start - model.notes[reply.notes.size - 1].start
   note.start - reply.last().start <= max_stretch * gap and model.notes.any(other => {
-    (other.start - due.start).abs() <= chord_spread and other.pitch % 12 == note.pitch % 12
+    (other.start - due.start).abs() <= chord.swap_width and other.pitch % 12 == note.pitch % 12
   })
 }
 

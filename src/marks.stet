@@ -1,6 +1,7 @@
 // Marks a reply, given a proposal of which of its notes echo which of the teacher's. A poor
 // proposal can cost a pupil marks, but can't earn any.
-import ./phrase { Leeway, Phrase, usual_leeway }
+import ./chord { unordered_width }
+import ./phrase { Leeway, Phrase }
 import ./tempo { Point, Tempo }
 
 // A reply may be this much more than a tenth shorter than the model, whatever the leeway.
@@ -68,7 +69,8 @@ pub fn Grade.has_swapped(self, model: Phrase, i: Int) -> Bool {
     :played(other, _, _) = mark else continue
     if model.notes[k].pitch == model.notes[i].pitch { continue }
     gap = model.offset(k) - model.offset(i)
-    if (gap > usual_leeway and other < own) or (gap < -usual_leeway and other > own) { return true }
+    if gap > unordered_width and other < own { return true }
+    if gap < -unordered_width and other > own { return true }
   }
 
   false

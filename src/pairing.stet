@@ -1,4 +1,5 @@
 // Works out which of the pupil's notes echo which of the teacher's, at a given tempo.
+import ./chord { pairing_width }
 import ./marks
 import ./phrase { Leeway, Midi, Phrase, usual_leeway }
 import ./tempo { Tempo }
@@ -11,7 +12,7 @@ const max_tie_break = 1 << 20
 // A note's pitch and time, both as the pupil should play them or did.
 data Onset { pitch: Int, time: Int }
 
-// An onset with its place in its phrase. Notes that follow each other within the usual tolerance
+// An onset with its place in its phrase. Notes that follow each other within the pairing width
 // make one chord, and chords are numbered in order.
 data ChordNote { index: Int, chord: Int, pitch: Int, time: Int }
 
@@ -54,10 +55,10 @@ fn played_onsets(reply: Phrase) -> List<Onset> {
   })
 }
 
-fn in_chords(onsets: [Onset], tolerance: Int) -> List<ChordNote> {
+fn in_chords(onsets: [Onset], width: Int) -> List<ChordNote> {
   var notes = List<ChordNote>(), chord = 0
   for index, onset in onsets {
-    if index > 0 and onset.time - onsets[index - 1].time > tolerance { chord += 1 }
+    if index > 0 and onset.time - onsets[index - 1].time > width { chord += 1 }
     notes.push(ChordNote { index, chord, pitch: onset.pitch, time: onset.time })
   }
 
@@ -77,13 +78,13 @@ pub fn find_partners(
   claim result.size == model.notes.size
 
   tolerance = tempo.tolerance(leeway)
-  usual_tolerance = tempo.tolerance(usual_leeway)
-  var wanted = in_chords(wanted_onsets(model, octaves, tempo), usual_tolerance)
+  chord_width = tempo.tolerance(pairing_width)
+  var wanted = in_chords(wanted_onsets(model, octaves, tempo), chord_width)
   if model.is_one_chord() {
     for edit note in wanted { note.chord = 0 }
   }
 
-  played = in_chords(played_onsets(reply), usual_tolerance)
+  played = in_chords(played_onsets(reply), chord_width)
 
   // Timing alone is misled by a late note that lands on another of its pitch, and order alone by
   // quick notes that have changed places.

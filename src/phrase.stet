@@ -1,9 +1,9 @@
 // Notes and whole phrases. All times here are milliseconds on the clock of the instrument that
 // played them, so nothing that the network does can change one.
+import ./chord
 
 pub const max_notes = 512
 pub const max_span = 3_600_000  // from a phrase's first note to its last
-const max_strum = 100           // the same, if it's one chord
 
 pub type Count = Int where 0 <= it <= 1 << 48
 pub type Time = Int where 0 <= it <= 1 << 48
@@ -87,7 +87,7 @@ pub fn Phrase.offset(self, index: Int) -> Offset {
 
 pub fn Phrase.span(self) -> Offset { @offset(@notes.size - 1) }
 
-pub fn Phrase.is_one_chord(self) -> Bool { @span() <= max_strum }
+pub fn Phrase.is_one_chord(self) -> Bool { @span() <= chord.strum_width }
 
 pub fn Phrase.longest_gap(self) -> Int {
   claim 0 <= result <= max_span

@@ -1,6 +1,7 @@
 // Which notes could go on with a slow reply to any of some phrases, when there's no telling how far
 // the reply had got. It keeps no phrase, so it stays small, and holds after they're forgotten.
-import ./cutter { chord_spread, max_stretch }
+import ./chord
+import ./cutter { max_stretch }
 import ./models { Models }
 import ./phrase { Count, Midi, Phrase }
 
@@ -39,12 +40,12 @@ fn Reach.add(edit self, model: Phrase) {
 
     note = model.notes[i]
     gap = note.start - model.notes[i - 1].start
-    if gap > chord_spread {
+    if gap > chord.swap_width {
       chord_start = note.start
       longest = max_stretch * gap
     }
 
-    if note.start - chord_start <= chord_spread {
+    if note.start - chord_start <= chord.swap_width {
       @gaps[note.pitch % 12] = max(@gaps[note.pitch % 12], longest)
     }
   }

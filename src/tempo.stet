@@ -21,6 +21,12 @@ pub data Point { model: Offset, reply: Offset }
 // `model_span`.
 pub data Tempo { anchor: Point, model_span: Span = 1, reply_span: Span = 1 }
 
+// How long a reply may take for `model_span`, of the `reply_span` that it did. Only a phrase that's
+// one chord has a slowest tempo.
+fn allowed_span(model_span: Int, reply_span: Int, is_one_chord: Bool) -> Int {
+  if is_one_chord { min(reply_span, max_chord_stretch * model_span) } else { reply_span }
+}
+
 // Two notes that are together or have changed places show no tempo, and then it's taken to be the
 // teacher's. Nor do two that are too far apart for a phrase that's one chord. Giving those the
 // slowest tempo would give them its wide tolerance too, and a scattered chord could pass.
@@ -30,17 +36,18 @@ pub fn Tempo.through(first: Point, last: Point, is_one_chord: Bool = false) -> T
   model_span = last.model - first.model
   reply_span = last.reply - first.reply
   if model_span <= 0 or reply_span <= 0 { return Tempo { anchor: first } }
-  longest = if is_one_chord { max_chord_stretch * model_span } else { reply_span }
-  if reply_span > longest + max_wobble { return Tempo { anchor: first } }
-  Tempo { anchor: first, model_span, reply_span: min(reply_span, longest) }
+  allowed = allowed_span(model_span, reply_span, is_one_chord)
+  if reply_span > allowed + max_wobble { return Tempo { anchor: first } }
+  Tempo { anchor: first, model_span, reply_span: allowed }
 }
 
 // The tempo that's nearest to taking `reply_span` for `model_span`, of those that a reply may have.
+// Unlike `through`, it gives a scattered chord the slowest, so its caller has to look out for that.
 pub fn Tempo.nearest(model_span: Offset, reply_span: Offset, is_one_chord: Bool) -> Tempo {
   claim if is_one_chord { result.suits_chord() }
 
-  longest = if is_one_chord { max_chord_stretch * model_span } else { reply_span }
-  last = Point { model: model_span, reply: max(1, min(reply_span, longest)) }
+  allowed = allowed_span(model_span, reply_span, is_one_chord)
+  last = Point { model: model_span, reply: max(1, allowed) }
   Tempo.through(Point { model: 0, reply: 0 }, last)
 }
 
