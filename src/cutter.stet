@@ -3,7 +3,7 @@
 import ./chord
 import ./models { Models }
 import ./performance { Performance }
-import ./phrase { Count, Entry, Fault, Leeway, Note, Phrase, Time }
+import ./phrase { Count, Entry, Fault, Note, Phrase, Time }
 import ./reach { Reach }
 
 // This much silence ends a phrase, unless it's an unfinished reply.
@@ -12,8 +12,8 @@ pub const ending_rest = 2000
 // A reply at a quarter of the tempo has gaps four times as long. The fifth is for its wobble.
 pub const max_stretch = 5
 
-// What a lesson is handed, in the order that it was played. A new leeway has its place among them.
-pub type Ending = whole(Phrase) | spoiled(Fault) | scrapped | leeway(Leeway)
+// A run of ordinary notes, from one rest to the next.
+pub type Passage = whole(Phrase) | spoiled(Fault)
 
 // A lost note may have been part of a slow reply, so the notes after it are spoiled too, until a
 // `rest` that would have ended any such reply, or the pupil goes on to a later phrase with a note
@@ -21,7 +21,7 @@ pub type Ending = whole(Phrase) | spoiled(Fault) | scrapped | leeway(Leeway)
 data Doubt { fault: Fault, rest: Int, reach: Reach }
 
 pub type Cutter {
-  open: Ending? = none,  // what the phrase in progress would be if it ended now
+  open: Passage? = none,  // what the phrase in progress would be if it ended now
   doubt: Doubt? = none,
   silent_from: Int = 0,      // when all the notes so far had ended, at the latest
   ended_at: Int = 0,         // when the previous phrase was found to be over
@@ -66,7 +66,7 @@ fn could_continue(reply: Phrase, note: Note, model: Phrase) -> Bool {
   })
 }
 
-fn rest_that_ends(open: Ending, models: Models) -> Int {
+fn rest_that_ends(open: Passage, models: Models) -> Int {
   :whole(reply) = open else return ending_rest
   answers = reply.notes[0].answers
   if models.get(answers) is some(model) and has_reached_end(reply, model.value) {
@@ -77,7 +77,7 @@ fn rest_that_ends(open: Ending, models: Models) -> Int {
 }
 
 // Call this when no other note began before `time`. Returns the phrase that ended, if one did.
-pub fn Cutter.pass_time(edit self, time: Time, models: Models) -> Ending? {
+pub fn Cutter.pass_time(edit self, time: Time, models: Models) -> Passage? {
   // A phrase that's called whole has really ended, and lacks no note.
   claim every real: Performance, count: Int {
     if (old self).follows(real, count)
@@ -123,7 +123,7 @@ fn Cutter.spoil(edit self, fault: Fault, models: Models) {
 }
 
 // Takes the next note, and returns the phrase that had ended before it, if one had.
-pub fn Cutter.add(edit self, note: Note, models: Models) -> Ending? {
+pub fn Cutter.add(edit self, note: Note, models: Models) -> Passage? {
   claim every real: Performance {
     if (old self).follows(real, note.number)
         and real.can_look_up(models, note.number, note.number + 1)
@@ -149,7 +149,7 @@ pub fn Cutter.add(edit self, note: Note, models: Models) -> Ending? {
 
 // Ends an unfinished reply after the usual rest, if the pupil has gone on to another phrase. Having
 // heard one isn't enough to show that, since it may arrive in the middle of a slow reply.
-fn Cutter.move_on(edit self, note: Note, models: Models) -> Ending? {
+fn Cutter.move_on(edit self, note: Note, models: Models) -> Passage? {
   some(:whole(reply)) = @open else return none
   answers = reply.notes[0].answers
   end = @silent_from + ending_rest
@@ -232,7 +232,7 @@ pub fn Cutter.lose(edit self, ended_by: Int, models: Models) {
 
 // Takes the place of `add` for a take's note, a closing or a leeway, which no ordinary phrase goes
 // on past. Returns the phrase that was in progress.
-pub fn Cutter.cut(edit self, entry: Entry) -> Ending? {
+pub fn Cutter.cut(edit self, entry: Entry) -> Passage? {
   claim result == old @open and @is_clear() and @held() == 0
   claim every real: Performance {
     if (old self).follows(real, entry.number())
@@ -297,7 +297,7 @@ spec fn Cutter.is_exact(self, real: Performance, count: Int) -> Bool {
     some(:whole(open)) => 0 < count <= real.notes.size
       and open.notes == real.notes[real.phrase_start(count)..count]
       and every i in real.phrase_start(count)..count { real.is_ordinary(i) }
-    some(:spoiled(_) | :scrapped | :leeway(_)) => false
+    some(:spoiled(_)) => false
     none => real.breaks_at(count)
   }
 }
@@ -311,10 +311,7 @@ pub spec fn Cutter.held(self) -> Int {
 }
 
 // `ended` has the notes `first..end`, or is none if there are none.
-pub spec fn hands_on(ended: Ending?, first: Int, end: Int) -> Bool {
-  match ended {
-    some(:whole(whole)) => whole.notes[0].number == first and whole.notes.size == end - first
-    some(:spoiled(_) | :scrapped | :leeway(_)) => false
-    none => first == end
-  }
+spec fn hands_on(ended: Passage?, first: Int, end: Int) -> Bool {
+  passage = ended else return first == end
+  passage is :whole(whole) and whole.notes[0].number == first and whole.notes.size == end - first
 }

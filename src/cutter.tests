@@ -4,22 +4,21 @@ import ./plain
 
 // Describes each phrase by its number of notes. The notes at the indexes in `lost` never come.
 fn cut(notes: [Note], model: Tune = [], lost: [Int] = [], next_model: Tune = []) -> List<Text> {
-  var cutter = Cutter(), models = Models(), endings = List<Ending?>()
+  var cutter = Cutter(), models = Models(), passages = List<Passage?>()
   if not model.is_empty() { models.add(phrase_of(model)) }
   if not next_model.is_empty() { models.add(phrase_of(next_model)) }
   for i, note in notes {
     if lost.has(i) {
       cutter.lose(note.start + note.length, models)
     } else {
-      endings.push(cutter.add(note, models))
+      passages.push(cutter.add(note, models))
     }
   }
 
-  endings.push(cutter.pass_time(1 << 40, models))
-  endings.filter_map(ending => match try ending {
+  passages.push(cutter.pass_time(1 << 40, models))
+  passages.filter_map(passage => match try passage {
     :whole(whole) => "{whole.notes.size}"
     :spoiled(fault) => copy fault.word
-    :scrapped | :leeway(_) => panic("ordinary notes make only phrases")
   })
 }
 
@@ -112,7 +111,7 @@ test "a lost note spoils each phrase that it might belong to, and no other" {
 
 test "what follows a lost note in a slow reply doesn't pass for a phrase" {
   notes = notes_of(echo(with_pause, 0, percent: 400), answers: 1)
-  expect cut(notes, model: with_pause, lost: [each(0..4)]).all(ending => ending == "lost-notes")
+  expect cut(notes, model: with_pause, lost: [each(0..4)]).all(passage => passage == "lost-notes")
 }
 
 test "a lost first note may have answered an earlier phrase than the notes after it" {
@@ -123,8 +122,8 @@ test "a lost first note may have answered an earlier phrase than the notes after
   // Had it come, a note at 0 that answered phrase 1 would have made one reply with these.
   cutter.lose(150, models)
   notes = notes_of([(4000, 64), (4600, 65)], first_number: 1, answers: 2)
-  endings = notes.map(note => cutter.add(note, models)) + [cutter.pass_time(1 << 40, models)]
-  expect endings.all(ending => ending is not some(:whole(_)))
+  passages = notes.map(note => cutter.add(note, models)) + [cutter.pass_time(1 << 40, models)]
+  expect passages.all(passage => passage is not some(:whole(_)))
 }
 
 // A reply to phrase 1 whose second note is lost, and then one note that names `answers`. Returns
@@ -187,19 +186,19 @@ test "whichever notes are lost, just the replies that might be part of theirs ar
   var rng = random.new(seed)
   for _ in 0..50 {
     lossy = draw_lossy(edit rng)
-    var cutter = Cutter(), models = Models(), endings = List<Ending?>()
+    var cutter = Cutter(), models = Models(), passages = List<Passage?>()
     for model in lossy.taught { models.add(whole_of(model)) }
     for note in lossy.notes {
       if lossy.lost.has(note.number) {
         cutter.lose(note.start + note.length, models)
       } else {
-        endings.push(cutter.add(note, models))
+        passages.push(cutter.add(note, models))
       }
     }
 
-    endings.push(cutter.pass_time(1 << 40, models))
-    passed = endings.filter_map(ending => {
-      if ending is some(:whole(whole)) { copy whole.notes } else { none }
+    passages.push(cutter.pass_time(1 << 40, models))
+    passed = passages.filter_map(passage => {
+      if passage is some(:whole(whole)) { copy whole.notes } else { none }
     })
 
     expect passed == lossy.phrases()

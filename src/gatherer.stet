@@ -1,9 +1,8 @@
 // Puts one instrument's notes, closings and leeways back in order, and asks again for those that
 // are missing.
-import ./cutter { Ending }
 import ./models { Models }
 import ./performance { Performance }
-import ./phrase { Count, Entry, Time, latest_end }
+import ./phrase { Count, Entry, Outcome, Time, latest_end }
 import ./phraser { Phraser, are_real, includes }
 
 const window = 1024  // Notes that are further ahead than this are asked for later.
@@ -151,7 +150,7 @@ fn Gatherer.give_up_time(self, gap: Gap) -> Int? {
 }
 
 // Gives `phraser` all that's now in order, and returns the phrases that have ended.
-pub fn Gatherer.feed(edit self, edit phraser: Phraser, models: Models) -> List<Ending> {
+pub fn Gatherer.feed(edit self, edit phraser: Phraser, models: Models) -> List<Outcome> {
   claim @known() == (old self).known() and @keeps_notes(old self)
 
   // Whichever notes are lost, what's called whole is all of a phrase that was really played.
@@ -190,14 +189,14 @@ pub fn Gatherer.feed(edit self, edit phraser: Phraser, models: Models) -> List<E
     }
   }
 
-  var endings = List<Ending>()
+  var outcomes = List<Outcome>()
   while @pop() is some(step) {
     invariant @known() == (old self).known() and @next >= old @next and @keeps_notes(old self)
     invariant @latest_quiet == old @latest_quiet
       or (@latest_quiet is none and (old @latest_quiet) is some(used) and used.count <= @next)
     invariant every real: Performance {
       if (old self).can_feed(old phraser, models, real) {
-        @can_feed(phraser, models, real) and are_real(endings, real)
+        @can_feed(phraser, models, real) and are_real(outcomes, real)
       }
     }
 
@@ -206,7 +205,7 @@ pub fn Gatherer.feed(edit self, edit phraser: Phraser, models: Models) -> List<E
           and (old self).is_clear(old phraser)
           and real.is_plain() {
         @is_clear(phraser)
-          and cover(endings, old @next - (old phraser).held(), @next - phraser.held())
+          and cover(outcomes, old @next - (old phraser).held(), @next - phraser.held())
           and if @latest_quiet is none and is_closed_by(old @latest_quiet, @next, real) {
             phraser.held() == 0
           }
@@ -217,18 +216,18 @@ pub fn Gatherer.feed(edit self, edit phraser: Phraser, models: Models) -> List<E
       if (old self).can_feed(old phraser, models, real)
           and real.is_kept_within_limits(first, end)
           and (old self).awaits(old phraser, first, end) {
-        @awaits(phraser, first, end) or includes(endings, first, end)
+        @awaits(phraser, first, end) or includes(outcomes, first, end)
       }
     }
 
-    endings.append(match step {
+    outcomes.append(match step {
       :entry(entry) => phraser.add(entry, models)
       :silence(until) => phraser.pass_time(until, models)
       :lost(ended_by) => phraser.lose(ended_by, models)
     })
   }
 
-  endings
+  outcomes
 }
 
 pub fn Gatherer.is_waiting(self) -> Bool { not @slots.is_empty() }
@@ -305,12 +304,12 @@ pub spec fn Gatherer.keeps_waiting(self, before: Gatherer) -> Bool {
   }
 }
 
-// `endings` are whole phrases, which have the notes `first..end` between them, in order.
-pub spec fn cover(endings: [Ending], first: Int, end: Int) -> Bool {
-  last = endings.last() else return first == end
+// `outcomes` are whole phrases, which have the notes `first..end` between them, in order.
+pub spec fn cover(outcomes: [Outcome], first: Int, end: Int) -> Bool {
+  last = outcomes.last() else return first == end
   last is :whole(whole)
     and whole.notes[0].number + whole.notes.size == end
-    and cover(endings[..endings.size - 1], first, whole.notes[0].number)
+    and cover(outcomes[..outcomes.size - 1], first, whole.notes[0].number)
 }
 
 // The report shows that the phrase which the first `count` notes end with is over.

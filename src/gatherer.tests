@@ -7,7 +7,7 @@ type Rig {
   gatherer: Gatherer = Gatherer(),
   phraser: Phraser = Phraser(),
   models: Models = Models(),
-  endings: List<Ending> = [],
+  outcomes: List<Outcome> = [],
   now: Duration = 0s,
 }
 
@@ -19,11 +19,11 @@ fn Rig.deliver(edit self, packet: Packet) {
     :quiet(quiet) => @gatherer.receive_quiet(quiet)
   }
 
-  @endings.append(@gatherer.feed(edit @phraser, @models))
+  @outcomes.append(@gatherer.feed(edit @phraser, @models))
 }
 
 fn Rig.whole_phrases(self) -> List<List<Note>> {
-  @endings.filter_map(ending => if ending is :whole(whole) { copy whole.notes } else { none })
+  @outcomes.filter_map(outcome => if outcome is :whole(whole) { copy whole.notes } else { none })
 }
 
 // Three phrases of nine notes, with a report after each note and in each rest.
@@ -47,7 +47,7 @@ test "the phrases are the same however datagrams are reordered and repeated" (se
   arrivals.append(rng.sample(packets(), 20))
   rng.shuffle(edit arrivals)
   for packet in arrivals { rig.deliver(packet) }
-  expect rig.endings.size == 3
+  expect rig.outcomes.size == 3
   expect rig.whole_phrases() == [copy notes[..9], copy notes[9..18], copy notes[18..]]
 }
 
@@ -58,7 +58,7 @@ test "a phrase waits for a missing note, even its first or last" {
     rig.deliver(packet)
   }
 
-  expect rig.endings.is_empty()
+  expect rig.outcomes.is_empty()
   expect rig.gatherer.ask(1s) == [missing.number]
   expect rig.gatherer.ask(1100ms) == []
   expect rig.gatherer.ask(1200ms) == [missing.number]
@@ -75,13 +75,13 @@ test "a note that never comes is given up, and only its phrase is spoiled" {
   }
 
   for round in 0..=max_asks {
-    expect rig.endings.is_empty()
+    expect rig.outcomes.is_empty()
     _ = rig.gatherer.ask(ask_interval * round)
     rig.deliver(:entry(:ordinary(notes[26])))
   }
 
   rig.deliver(:entry(:ordinary(missing)))
-  expect rig.endings[0] == :spoiled(:lost_notes) and rig.endings.size == 3
+  expect rig.outcomes[0] == :spoiled(:lost_notes) and rig.outcomes.size == 3
   expect rig.whole_phrases() == [copy notes[9..18], copy notes[18..]]
 }
 
@@ -89,7 +89,7 @@ test "a note far ahead takes up no more than the window" {
   var rig = Rig {}
   rig.deliver(:entry(:ordinary(Note { ..notes[0], number: 1 << 48 })))
   rig.deliver(:quiet(Quiet { count: 1 << 48, time: 1 << 48 }))
-  expect rig.gatherer.slots.size == window and rig.endings.is_empty()
+  expect rig.gatherer.slots.size == window and rig.outcomes.is_empty()
   expect rig.gatherer.ask(0s).size == max_numbers_per_ask
 }
 
@@ -109,16 +109,16 @@ test "a note that no quiet has counted is given up for a closing, and may have b
   expect rig.gatherer.next == 0
 
   rig.deliver(:entry(each(Entry.keep(27), Entry.scrap(27))))
-  expect rig.gatherer.next == 28 and rig.endings == [:spoiled(:lost_notes)]
+  expect rig.gatherer.next == 28 and rig.outcomes == [:spoiled(:lost_notes)]
 }
 
 test "a leeway doesn't wait for a quiet either" {
   var rig = Rig {}
   rig.deliver(:entry(:leeway(1, 100)))
-  expect rig.endings.is_empty()
+  expect rig.outcomes.is_empty()
   rig.give_up()
   rig.deliver(:entry(:leeway(1, 100)))
-  expect rig.endings == [:spoiled(:lost_notes), :leeway(100)]
+  expect rig.outcomes == [:spoiled(:lost_notes), :leeway(100)]
 }
 
 // A teacher's phrases, and what a pupil plays after them. With no phrases, it's as for a teacher.
@@ -174,7 +174,7 @@ test "any playing makes the same phrases on any link" (seed: u64) {
     var rig = playing.rig()
     for packet in playing.arrivals(edit rng) + [playing.last_report()] { rig.deliver(packet) }
     expect rig.whole_phrases() == plain.phrases_in(playing.played, playing.taught)
-    expect rig.endings.all(ending => ending is :whole(_))
+    expect rig.outcomes.all(outcome => outcome is :whole(_))
   }
 }
 
@@ -202,7 +202,7 @@ test "whichever notes are lost, no part of a phrase passes for a whole one" (see
     again = notes_of([(start, 60)], playing.played.size, playing.taught.size)
     rig.deliver(:entry(:ordinary(again[0])))
     rig.deliver(:quiet(Quiet { count: playing.played.size + 1, time: start + 100_000 }))
-    expect rig.endings.has(:spoiled(:lost_notes)) and rig.whole_phrases() == whole + [again]
+    expect rig.outcomes.has(:spoiled(:lost_notes)) and rig.whole_phrases() == whole + [again]
   }
 }
 
@@ -217,14 +217,15 @@ test "any playing with takes makes the same phrases on any link" (seed: u64, has
     entries = plain.draw_takes(edit rng, playing.played, has_leeways)
     var rig = playing.rig()
     for packet in draw_arrivals(edit rng, entries) + [long_after(entries)] { rig.deliver(packet) }
-    var expected = List<(Int, Ending)>()
+    var expected = List<(Int, Outcome)>()
     for (number, ms) in plain.leeways_in(entries) { expected.push((number, :leeway(ms))) }
     for turn in plain.turns_in(entries, playing.taught) {
-      ending: Ending = if turn.is_scrapped() { :scrapped } else { :whole(whole_of(turn.notes)) }
-      expected.push((turn.notes[0].number, ending))
+      outcome: Outcome = if turn.is_scrapped() { :scrapped } else { :whole(whole_of(turn.notes)) }
+      expected.push((turn.notes[0].number, outcome))
     }
 
-    expect rig.endings == expected.sorted_by(((number, _)) => number).map(((_, ending)) => ending)
+    expect rig.outcomes
+      == expected.sorted_by(((number, _)) => number).map(((_, outcome)) => outcome)
   }
 }
 
@@ -245,10 +246,10 @@ test "whatever is lost, a kept take or a leeway gets through just if all of it a
     // A lost note may have sounded until the first report that counts it, so the rest comes later.
     rig.give_up()
     rig.deliver(long_after(entries, 1_002_000))
-    expect rig.endings.has(:spoiled(:lost_notes))
-    expect rig.endings.all(ending => ending is not :spoiled(:bad_take | :bad_times | :too_long))
+    expect rig.outcomes.has(:spoiled(:lost_notes))
+    expect rig.outcomes.all(outcome => outcome is not :spoiled(:bad_take | :bad_times | :too_long))
 
-    set = rig.endings.filter_map(ending => if ending is :leeway(ms) { ms } else { none })
+    set = rig.outcomes.filter_map(outcome => if outcome is :leeway(ms) { ms } else { none })
     expect set
       == plain.leeways_in(entries.filter(entry => not lost.has(entry))).map(((_, ms)) => ms)
 

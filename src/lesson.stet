@@ -1,13 +1,12 @@
 // One lesson, with a seat for the teacher and one for the pupil.
 import net
 import shared_state { Visitor }
-import ./cutter { Ending }
 import ./gatherer { Gatherer }
 import ./grading
 import ./models { Models }
 import ./outbox { Outbox }
 import ./performance { Performance }
-import ./phrase { Leeway, Phrase, usual_leeway }
+import ./phrase { Leeway, Outcome, Phrase, usual_leeway }
 import ./phraser { Phraser }
 import ./ticket { Ticket }
 import ./wire { Line, Report, Role }
@@ -28,7 +27,7 @@ type Seat {
 
 // Returns the phrases that the report shows to have ended. If the player `is_held_up`, they're left
 // for a later report to return.
-fn Seat.take_in(edit self, report: Report, models: Models, is_held_up: Bool) -> List<Ending> {
+fn Seat.take_in(edit self, report: Report, models: Models, is_held_up: Bool) -> List<Outcome> {
   claim @ticket == old @ticket and @told == old @told
   claim if is_held_up { result.is_empty() and @gatherer.next == old @gatherer.next }
 
@@ -107,11 +106,11 @@ fn Seat.tell(edit self, lines: [Line]) {
   @told = proof_only(@told + lines)
 }
 
-data Turn { role: Role, ending: Ending }
+data Turn { role: Role, outcome: Outcome }
 
 // What has no notes counts as one.
 fn Turn.size(self) -> Int {
-  if @ending is :whole(whole) { whole.notes.size } else { 1 }
+  if @outcome is :whole(whole) { whole.notes.size } else { 1 }
 }
 
 pub type Lesson {
@@ -272,39 +271,39 @@ fn Lesson.set_leeway(edit self, role: Role, leeway: Leeway) {
   @tell_both([:leeway(leeway)])
 }
 
-fn Lesson.pass_on(edit self, role: Role, ending: Ending) {
+fn Lesson.pass_on(edit self, role: Role, outcome: Outcome) {
   claim @keeps(old self, :teacher) and @keeps(old self, :pupil)
   claim @models.continues(old @models) and @waiting == old @waiting
 
   // Of a spoiled phrase, nothing is delivered, graded or kept to grade against.
-  claim if ending is :spoiled(fault) {
+  claim if outcome is :spoiled(fault) {
     identical(@models, old @models)
       and @has_told(old self, :teacher, [:dropped(role, fault)])
       and @has_told(old self, :pupil, [:dropped(role, fault)])
   }
 
   // Nor of a scrapped take, which so uses no phrase number.
-  claim if ending is :scrapped {
+  claim if outcome is :scrapped {
     identical(@models, old @models)
       and @has_told(old self, :teacher, [:scrapped(role)])
       and @has_told(old self, :pupil, [:scrapped(role)])
   }
 
   // The leeway changes only when the teacher sets it, and then both are told.
-  claim @models.leeway == if ending is :leeway(ms) { ms } else { old @models.leeway }
-  claim if ending is :leeway(ms) {
+  claim @models.leeway == if outcome is :leeway(ms) { ms } else { old @models.leeway }
+  claim if outcome is :leeway(ms) {
     role == :teacher
       and @has_told(old self, :teacher, [:leeway(ms)])
       and @has_told(old self, :pupil, [:leeway(ms)])
   }
 
   claim if role == :pupil { identical(@models, old @models) }
-  claim before Lesson.pass_on_model(_, model) { role == :teacher and ending == :whole(model) }
-  claim before Lesson.pass_on_reply(_, reply) { role == :pupil and ending == :whole(reply) }
+  claim before Lesson.pass_on_model(_, model) { role == :teacher and outcome == :whole(model) }
+  claim before Lesson.pass_on_reply(_, reply) { role == :pupil and outcome == :whole(reply) }
   claim Lesson.pass_on_model.calls.size + Lesson.pass_on_reply.calls.size
-    == if ending is :whole(_) { 1 } else { 0 }
+    == if outcome is :whole(_) { 1 } else { 0 }
 
-  match ending {
+  match outcome {
     :whole(whole) => if role == :teacher { @pass_on_model(whole) } else { @pass_on_reply(whole) }
     :spoiled(fault) => @tell_both([:dropped(role, fault)])
     :scrapped => @tell_both([:scrapped(role)])
@@ -319,8 +318,8 @@ fn Lesson.catch_up(edit self) {
   claim if (old @waiting).all(turn => turn.role == :pupil) { identical(@models, old @models) }
 
   // Each is passed on once and in its order, and waits only while an outbox is full.
-  claim before Lesson.pass_on(lesson, role, ending) {
-    lesson.has_room() and (old @waiting).get(Lesson.pass_on.calls.size) == Turn { role, ending }
+  claim before Lesson.pass_on(lesson, role, outcome) {
+    lesson.has_room() and (old @waiting).get(Lesson.pass_on.calls.size) == Turn { role, outcome }
   }
 
   claim Lesson.pass_on.calls.size <= old @waiting.size
@@ -332,7 +331,7 @@ fn Lesson.catch_up(edit self) {
       and @waiting == (old @waiting)[Lesson.pass_on.calls.size..]
 
     turn = @waiting.remove(0)
-    @pass_on(turn.role, turn.ending)
+    @pass_on(turn.role, turn.outcome)
   }
 }
 
@@ -361,7 +360,7 @@ pub fn Lesson.hear(edit self, role: Role, report: Report, now: Duration) -> List
   claim Lesson.catch_up.calls.size == 1
   claim before Lesson.catch_up(lesson) {
     last Seat.take_in returned ended
-      and lesson.waiting == old @waiting + ended.map(ending => Turn { role, ending })
+      and lesson.waiting == old @waiting + ended.map(outcome => Turn { role, outcome })
   }
 
   claim every real: Performance {
@@ -381,7 +380,7 @@ pub fn Lesson.hear(edit self, role: Role, report: Report, now: Duration) -> List
   answerable = @answerable_by(role)
   is_held_up = @is_held_up(role)
   edit seat = @seat(role) else panic("a report comes from a seat's holder")
-  endings = seat.take_in(report, answerable, is_held_up)
+  outcomes = seat.take_in(report, answerable, is_held_up)
   missing = seat.gatherer.ask(now)
   var outgoing = List<Outgoing>()
   if report is :quiet(_) or not missing.is_empty() {
@@ -391,7 +390,7 @@ pub fn Lesson.hear(edit self, role: Role, report: Report, now: Duration) -> List
     })
   }
 
-  turns = endings.map(ending => Turn { role, ending })
+  turns = outcomes.map(outcome => Turn { role, outcome })
   proof later_turns_decide(@waiting, turns, @models.leeway)
   @waiting.append(turns)
   @catch_up()
@@ -438,11 +437,11 @@ pub spec fn Lesson.leeway(self) -> Int { leeway_after(@waiting, @models.leeway) 
 
 spec fn leeway_after(turns: [Turn], leeway: Int) -> Int {
   claim result == leeway or any turn in turns {
-    turn.role == :teacher and turn.ending is :leeway(ms) and ms == result
+    turn.role == :teacher and turn.outcome is :leeway(ms) and ms == result
   }
 
   first = turns.first() else return leeway
-  next: Int = if first.role == :teacher and first.ending is :leeway(ms) { ms } else { leeway }
+  next: Int = if first.role == :teacher and first.outcome is :leeway(ms) { ms } else { leeway }
   leeway_after(turns[1..], next)
 }
 

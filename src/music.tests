@@ -1,6 +1,5 @@
 // Music for the other tests.
-import ./cutter { Ending }
-import ./phrase { Entry, Note, Phrase }
+import ./phrase { Entry, Note, Outcome, Phrase }
 
 // Each note is a start and a pitch.
 pub type Tune = List<(Int, Int)>
@@ -66,8 +65,8 @@ pub fn entries_of(shorthand: Str, gap: Int = 300) -> List<Entry?> {
 }
 
 // A whole phrase is described by the numbers of its first and last notes.
-pub fn describe(ending: Ending) -> Text {
-  match ending {
+pub fn describe(outcome: Outcome) -> Text {
+  match outcome {
     :whole(whole) => "{whole.notes[0].number}-{whole.last().number}"
     :spoiled(fault) => copy fault.word
     :scrapped => "scrapped"

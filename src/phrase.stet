@@ -51,6 +51,10 @@ pub table Fault | word: Str {
   bad_take      | "bad-take"
 }
 
+// What an instrument's entries come to. A lesson is handed these in the order that they were
+// played.
+pub type Outcome = whole(Phrase) | spoiled(Fault) | scrapped | leeway(Leeway)
+
 // Only a Phrase can be delivered or graded.
 pub type Phrase { pub readonly notes: List<Note> }
   claim 1 <= @notes.size <= max_notes

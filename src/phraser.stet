@@ -1,9 +1,9 @@
 // Makes phrases of one instrument's entries, which it's given in order. The cutter finds those of
 // ordinary notes, and the recorder the takes.
-import ./cutter { Cutter, Ending }
+import ./cutter { Cutter, Passage }
 import ./models { Models }
 import ./performance { Performance }
-import ./phrase { Entry, Phrase, Time }
+import ./phrase { Entry, Outcome, Phrase, Time }
 import ./recorder { Recorder }
 
 // An ordinary phrase that a closing has followed. No note can join it, but a closing that follows
@@ -18,8 +18,8 @@ pub type Phraser {
 
 pub fn Phraser.new() -> Phraser { Phraser {} }
 
-// Takes the next entry, and returns the phrases that it ends, in the order that they were played.
-pub fn Phraser.add(edit self, entry: Entry, models: Models) -> List<Ending> {
+// Takes the next entry, and returns the outcomes that it settles, in the order of their playing.
+pub fn Phraser.add(edit self, entry: Entry, models: Models) -> List<Outcome> {
   spec number = entry.number()
   claim every real: Performance {
     if (old self).follows(real, number)
@@ -45,15 +45,16 @@ pub fn Phraser.add(edit self, entry: Entry, models: Models) -> List<Ending> {
 
   recorded = listed(@recorder.add(entry))
   match entry {
-    :ordinary(note) => @end_rest() + recorded + listed(@cutter.add(note, models))
-    :marked(_, _) => @end_rest() + listed(@cutter.cut(entry)) + recorded
-    :keep(_) | :scrap(_) => listed(@close(entry, models)) + recorded
-    :leeway(_, leeway) => @end_rest() + listed(@cutter.cut(entry)) + recorded + [:leeway(leeway)]
+    :ordinary(note) => @end_rest() + recorded + outcomes_of(@cutter.add(note, models))
+    :marked(_, _) => @end_rest() + outcomes_of(@cutter.cut(entry)) + recorded
+    :keep(_) | :scrap(_) => outcomes_of(@close(entry, models)) + recorded
+    :leeway(_, leeway) =>
+      @end_rest() + outcomes_of(@cutter.cut(entry)) + recorded + [:leeway(leeway)]
   }
 }
 
 // Returns the ordinary phrase that a closing follows if it's spoiled, since it may be a lost take.
-fn Phraser.close(edit self, closing: Entry, models: Models) -> Ending? {
+fn Phraser.close(edit self, closing: Entry, models: Models) -> Passage? {
   until = @cutter.rest_ends_at(models)
   ended = @cutter.cut(closing)
   if ended is some(:whole(phrase)) and until is some(time) {
@@ -64,13 +65,13 @@ fn Phraser.close(edit self, closing: Entry, models: Models) -> Ending? {
   ended
 }
 
-fn Phraser.end_rest(edit self) -> List<Ending> {
+fn Phraser.end_rest(edit self) -> List<Outcome> {
   resting = @resting.take() else return []
   [:whole(resting.phrase)]
 }
 
 // Call this when no other note began before `time`.
-pub fn Phraser.pass_time(edit self, time: Time, models: Models) -> List<Ending> {
+pub fn Phraser.pass_time(edit self, time: Time, models: Models) -> List<Outcome> {
   claim identical(@recorder, old @recorder)
   claim every real: Performance, count: Int {
     if (old self).follows(real, count)
@@ -87,12 +88,12 @@ pub fn Phraser.pass_time(edit self, time: Time, models: Models) -> List<Ending> 
   }
 
   rested = if @resting is some(resting) and time >= resting.until { @end_rest() } else { [] }
-  rested + listed(@cutter.pass_time(time, models))
+  rested + outcomes_of(@cutter.pass_time(time, models))
 }
 
 // Takes the place of `add` for an entry that will never come. If it was a note, it was over by
 // `ended_by`. Even in a take it may have been an ordinary one, so the cutter is always told.
-pub fn Phraser.lose(edit self, ended_by: Int, models: Models) -> List<Ending> {
+pub fn Phraser.lose(edit self, ended_by: Int, models: Models) -> List<Outcome> {
   claim every real: Performance, count: Int {
     if (old self).follows(real, count)
         and real.can_look_up(models, count, count)
@@ -111,9 +112,17 @@ pub fn Phraser.is_in_phrase(self) -> Bool {
   @cutter.is_in_phrase() or @recorder.is_recording() or @resting is not none
 }
 
-fn listed(take ended: Ending?) -> List<Ending> {
-  ending = ended else return []
-  [ending]
+fn listed(take ended: Outcome?) -> List<Outcome> {
+  outcome = ended else return []
+  [outcome]
+}
+
+fn outcomes_of(take ended: Passage?) -> List<Outcome> {
+  match take ended {
+    some(:whole(phrase)) => [:whole(phrase)]
+    some(:spoiled(fault)) => [:spoiled(fault)]
+    none => []
+  }
 }
 
 // The rest of this file defines terms for the claims above.
@@ -132,9 +141,9 @@ pub spec fn Phraser.is_clear(self) -> Bool {
 // How many notes it's keeping for an ordinary phrase in progress.
 pub spec fn Phraser.held(self) -> Int { @cutter.held() }
 
-pub spec fn are_real(endings: [Ending], real: Performance) -> Bool {
-  every ending in endings {
-    match ending {
+pub spec fn are_real(outcomes: [Outcome], real: Performance) -> Bool {
+  every outcome in outcomes {
+    match outcome {
       :whole(whole) => real.has_whole(whole)
       :leeway(ms) => real.has_leeway(ms)
       :spoiled(_) | :scrapped => true
@@ -142,16 +151,17 @@ pub spec fn are_real(endings: [Ending], real: Performance) -> Bool {
   }
 }
 
-// `endings` is one phrase with the notes `first..end`, or is empty if there are none.
-spec fn hands_on(endings: [Ending], first: Int, end: Int) -> Bool {
-  endings.size <= 1 and cutter.hands_on(endings.first(), first, end)
+// `outcomes` is one phrase with the notes `first..end`, or is empty if there are none.
+spec fn hands_on(outcomes: [Outcome], first: Int, end: Int) -> Bool {
+  outcome = outcomes.first() else return first == end
+  outcomes.size == 1 and recorder.is_phrase_of(outcome, first, end)
 }
 
 pub spec fn Phraser.has_kept_up(self, first: Int, count: Int) -> Bool {
   @recorder.has_kept_up(first, count)
 }
 
-// One of `endings` is a whole phrase with the notes `first..end`.
-pub spec fn includes(endings: [Ending], first: Int, end: Int) -> Bool {
-  any ending in endings { recorder.is_phrase_of(ending, first, end) }
+// One of `outcomes` is a whole phrase with the notes `first..end`.
+pub spec fn includes(outcomes: [Outcome], first: Int, end: Int) -> Bool {
+  any outcome in outcomes { recorder.is_phrase_of(outcome, first, end) }
 }

@@ -2,15 +2,15 @@ import ./music { describe, entries_of }
 
 // A lost number is known to have been over by `ended_by`, or else just when it was.
 fn Phraser.play(edit self, shorthand: Str, gap: Int = 300, ended_by: Int? = none) -> List<Text> {
-  var endings = List<Ending>()
+  var outcomes = List<Outcome>()
   for number, entry in entries_of(shorthand, gap) {
-    endings.append(match entry {
+    outcomes.append(match entry {
       some(arrived) => @add(arrived, Models())
       none => @lose(ended_by else (number * gap + 150), Models())
     })
   }
 
-  endings.map(describe)
+  outcomes.map(describe)
 }
 
 fn Phraser.rest(edit self, time: Time) -> List<Text> { @pass_time(time, Models()).map(describe) }

@@ -1,8 +1,7 @@
 // Collects one instrument's takes from its entries, which it's given in order. It goes only by
 // their numbers, so no silence ends a take.
-import ./cutter { Ending }
 import ./performance { Performance }
-import ./phrase { Count, Entry, Fault, Note, Phrase }
+import ./phrase { Count, Entry, Fault, Note, Outcome, Phrase }
 
 // A take is reported as soon as it's spoiled, since a number that's lost may have been its closing.
 // The rest of it is then `skipping`.
@@ -16,7 +15,7 @@ pub type Recorder {
 pub fn Recorder.new() -> Recorder { Recorder {} }
 
 // Takes the next entry, and returns what it has made of a take, if it has ended one.
-pub fn Recorder.add(edit self, entry: Entry) -> Ending? {
+pub fn Recorder.add(edit self, entry: Entry) -> Outcome? {
   // What's called whole is exactly a take that was kept.
   claim every real: Performance {
     if (old self).follows(real, entry.number()) and real.has_entry(entry) {
@@ -33,7 +32,9 @@ pub fn Recorder.add(edit self, entry: Entry) -> Ending? {
         and real.is_kept_within_limits(first, end)
         and (old self).has_kept_up(first, entry.number()) {
       (if entry.number() < end { @has_kept_up(first, entry.number() + 1) })
-        and if entry.number() == end { result is some(ending) and is_phrase_of(ending, first, end) }
+        and if entry.number() == end {
+          result is some(outcome) and is_phrase_of(outcome, first, end)
+        }
     }
   }
 
@@ -41,7 +42,7 @@ pub fn Recorder.add(edit self, entry: Entry) -> Ending? {
     result is none and not @is_recording()
   }
 
-  ended: Ending? = match entry {
+  ended: Outcome? = match entry {
     :marked(note, first) => @record(note, first)
     :ordinary(_) => @break_off(:bad_take, :idle)
     :keep(_) => if replace(edit @state, :idle) is :recording(kept) { :whole(kept) } else { none }
@@ -53,7 +54,7 @@ pub fn Recorder.add(edit self, entry: Entry) -> Ending? {
   ended
 }
 
-fn Recorder.record(edit self, note: Note, first: Count) -> Ending? {
+fn Recorder.record(edit self, note: Note, first: Count) -> Outcome? {
   if first == note.number { return @break_off(:bad_take, :recording(Phrase(note))) }
   if edit @state is :recording(playing) {
     fault = if first == playing.notes[0].number { try playing.add(note) } else { Fault.bad_take }
@@ -67,7 +68,7 @@ fn Recorder.record(edit self, note: Note, first: Count) -> Ending? {
 }
 
 // Takes the place of `add` for an entry that will never come.
-pub fn Recorder.lose(edit self) -> Ending? {
+pub fn Recorder.lose(edit self) -> Outcome? {
   claim not @is_recording()
   claim result == if (old self).is_recording() { :spoiled(:lost_notes) } else { none }
 
@@ -75,7 +76,7 @@ pub fn Recorder.lose(edit self) -> Ending? {
 }
 
 // Goes on to `next`, and drops the take that was being recorded, if there was one.
-fn Recorder.break_off(edit self, fault: Fault, take next: State) -> Ending? {
+fn Recorder.break_off(edit self, fault: Fault, take next: State) -> Outcome? {
   if replace(edit @state, next) is :recording(_) { :spoiled(fault) } else { none }
 }
 
@@ -97,6 +98,6 @@ pub spec fn Recorder.has_kept_up(self, first: Int, count: Int) -> Bool {
   count <= first or (@state is :recording(playing) and playing.notes[0].number == first)
 }
 
-pub spec fn is_phrase_of(ending: Ending, first: Int, end: Int) -> Bool {
-  ending is :whole(whole) and whole.notes[0].number == first and whole.notes.size == end - first
+pub spec fn is_phrase_of(outcome: Outcome, first: Int, end: Int) -> Bool {
+  outcome is :whole(whole) and whole.notes[0].number == first and whole.notes.size == end - first
 }

@@ -1,13 +1,13 @@
 import ./music { describe, entries_of, notes_of }
 
 fn takes_in(entries: [Entry?]) -> List<Text> {
-  var recorder = Recorder(), endings = List<Text>()
+  var recorder = Recorder(), outcomes = List<Text>()
   for entry in entries {
     ended = if entry is some(arrived) { recorder.add(arrived) } else { recorder.lose() }
-    if ended is some(ending) { endings.push(describe(ending)) }
+    if ended is some(outcome) { outcomes.push(describe(outcome)) }
   }
 
-  endings
+  outcomes
 }
 
 fn takes(shorthand: Str, gap: Int = 300) -> List<Text> { takes_in(entries_of(shorthand, gap)) }
