@@ -263,7 +263,8 @@ pub fn Cutter.is_in_phrase(self) -> Bool { @open is not none }
 
 // The rest of this file defines terms for the claims above.
 
-// What's true of a cutter that has been given, or told that it has lost, the first `count` notes.
+// What's true of a cutter that has been given, or told that it has lost, the first `count`
+// entries.
 pub spec fn Cutter.follows(self, real: Performance, count: Int) -> Bool {
   first = real.phrase_start(count)
   real.is_orderly()

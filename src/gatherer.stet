@@ -1,11 +1,11 @@
-// Puts one instrument's notes, closings and leeways back in order, and asks again for those that
-// are missing.
+// Puts one instrument's entries back in order, and asks again for those that are missing. An entry
+// is a note, a closing or a leeway.
 import ./models { Models }
 import ./performance { Performance }
 import ./phrase { Count, Entry, Outcome, Time, latest_end }
 import ./phraser { Phraser, are_real, includes }
 
-const window = 1024  // Notes that are further ahead than this are asked for later.
+const window = 1024  // Entries that are further ahead than this are asked for later.
 const ask_interval = 200ms
 const max_asks = 40
 const max_numbers_per_ask = 64
@@ -29,7 +29,7 @@ pub type Gatherer {
 
 pub fn Gatherer.new() -> Gatherer { Gatherer {} }
 
-fn Gatherer.expect_notes(edit self, count: Int) {
+fn Gatherer.expect_entries(edit self, count: Int) {
   claim @next == old @next and @latest_quiet == old @latest_quiet
   claim @slots.size == max(old @slots.size, min(count - @next, window))
   claim every i, slot in @slots { slot == ((old @slots).get(i) else :missing(Gap {})) }
@@ -43,12 +43,12 @@ pub fn Gatherer.receive(edit self, entry: Entry) {
   }
 
   claim @next == old @next and if (old self).is_patient() { @is_patient() }
-  claim @keeps_notes(old self) and @keeps_waiting(old self)
+  claim @keeps_entries(old self) and @keeps_waiting(old self)
   claim every real: Performance {
     if (old self).follows(real) and real.has_entry(entry) { @follows(real) }
   }
 
-  @expect_notes(entry.number() + 1)
+  @expect_entries(entry.number() + 1)
   index = entry.number() - @next
   if @slots.get(index) is some(:missing(_)) { @slots[index] = :arrived(entry) }
 }
@@ -56,12 +56,12 @@ pub fn Gatherer.receive(edit self, entry: Entry) {
 pub fn Gatherer.receive_quiet(edit self, quiet: Quiet) {
   claim if quiet.time >= ((old @latest_quiet)?.time else 0) { @latest_quiet == quiet }
   claim @next == old @next and if (old self).is_patient() { @is_patient() }
-  claim @keeps_notes(old self) and @keeps_waiting(old self)
+  claim @keeps_entries(old self) and @keeps_waiting(old self)
   claim every real: Performance {
     if (old self).follows(real) and real.was_quiet(quiet.count, quiet.time) { @follows(real) }
   }
 
-  @expect_notes(quiet.count)
+  @expect_entries(quiet.count)
   for i in 0..min(quiet.count - @next, @slots.size) {
     :missing(gap) = @slots[i] else continue
     @slots[i] = :missing(Gap { ..gap, ended_by: min(gap.ended_by else quiet.time, quiet.time) })
@@ -70,10 +70,10 @@ pub fn Gatherer.receive_quiet(edit self, quiet: Quiet) {
   if quiet.time >= (@latest_quiet?.time else 0) { @latest_quiet = quiet }
 }
 
-// Returns the numbers of the notes to ask for now. Call it only on hearing from the instrument, so
-// that a link that's down doesn't use up a note's chances.
+// Returns the numbers of the entries to ask for now. Call it only on hearing from the instrument,
+// so that a link that's down doesn't use up an entry's chances.
 pub fn Gatherer.ask(edit self, now: Duration) -> List<Int> {
-  claim @next == old @next and @known() == (old self).known() and @keeps_notes(old self)
+  claim @next == old @next and @known() == (old self).known() and @keeps_entries(old self)
   claim every real: Performance {
     if (old self).follows(real) { @follows(real) }
   }
@@ -92,11 +92,11 @@ pub fn Gatherer.ask(edit self, now: Duration) -> List<Int> {
 }
 
 fn Gatherer.pop(edit self) -> Step? {
-  // Notes leave in order, and none is skipped without being called lost.
+  // Entries leave in order, and none is skipped without being called lost.
   claim if result is some(:entry(entry)) { entry.number() == old @next }
   claim @next == old @next + if result is some(:entry(_) | :lost(_)) { 1 } else { 0 }
 
-  // Silence counts only once every note before it has been accounted for.
+  // Silence counts only once every entry before it has been accounted for.
   claim if result is some(:silence(until)) {
     (old @latest_quiet) is some(quiet) and quiet.count == @next and quiet.time == until
   }
@@ -109,7 +109,7 @@ fn Gatherer.pop(edit self) -> Step? {
   claim @keeps_waiting(old self)
     and if result is some(:lost(_)) { (old self).is_out_of_asks(old @next) }
   claim @latest_quiet == if result is some(:silence(_)) { none } else { old @latest_quiet }
-  claim @known() == (old self).known() and @keeps_notes(old self)
+  claim @known() == (old self).known() and @keeps_entries(old self)
   claim every real: Performance {
     if (old self).follows(real) {
       @follows(real) and match result {
@@ -137,9 +137,9 @@ fn Gatherer.pop(edit self) -> Step? {
   step
 }
 
-// When a missing note had ended, or none if it has to wait for a `quiet` to say. A take mustn't
-// wait for one, and once a closing or a leeway has come the worst can be supposed, since those
-// clear all doubt.
+// When a missing entry had ended, in case it was a note, or none if it has to wait for a `quiet` to
+// say. A take mustn't wait for one, and once a closing or a leeway has come the worst can be
+// supposed, since those clear all doubt.
 fn Gatherer.give_up_time(self, gap: Gap) -> Int? {
   if gap.ended_by is some(time) { return time }
   if @slots.any(slot => slot is :arrived(:keep(_) | :scrap(_) | :leeway(_, _))) {
@@ -149,19 +149,19 @@ fn Gatherer.give_up_time(self, gap: Gap) -> Int? {
   }
 }
 
-// Gives `phraser` all that's now in order, and returns the phrases that have ended.
+// Gives `phraser` all that's now in order, and returns the outcomes.
 pub fn Gatherer.feed(edit self, edit phraser: Phraser, models: Models) -> List<Outcome> {
-  claim @known() == (old self).known() and @keeps_notes(old self)
+  claim @known() == (old self).known() and @keeps_entries(old self)
 
-  // Whichever notes are lost, what's called whole is all of a phrase that was really played.
+  // Whichever entries are lost, what's called whole is all of a phrase that was really played.
   claim every real: Performance {
     if (old self).can_feed(old phraser, models, real) {
       @follows(real) and phraser.follows(real, @next) and are_real(result, real)
     }
   }
 
-  // Without takes, unless a note is given up or a phrase is too long, nothing is spoiled, skipped
-  // or repeated.
+  // With only ordinary notes, unless one is given up or a phrase is too long, nothing is spoiled,
+  // skipped or repeated.
   claim every real: Performance {
     if (old self).can_feed(old phraser, models, real)
         and (old self).is_clear(old phraser)
@@ -191,7 +191,7 @@ pub fn Gatherer.feed(edit self, edit phraser: Phraser, models: Models) -> List<O
 
   var outcomes = List<Outcome>()
   while @pop() is some(step) {
-    invariant @known() == (old self).known() and @next >= old @next and @keeps_notes(old self)
+    invariant @known() == (old self).known() and @next >= old @next and @keeps_entries(old self)
     invariant @latest_quiet == old @latest_quiet
       or (@latest_quiet is none and (old @latest_quiet) is some(used) and used.count <= @next)
     invariant every real: Performance {
@@ -234,10 +234,10 @@ pub fn Gatherer.is_waiting(self) -> Bool { not @slots.is_empty() }
 
 // The rest of this file defines terms for the claims above.
 
-// How many notes it knows to have been played.
+// How many entries it knows to have been sent.
 pub spec fn Gatherer.known(self) -> Int { @next + @slots.size }
 
-// The note has arrived, or has been given up.
+// The entry has arrived, or has been given up.
 pub spec fn Gatherer.accounts_for(self, number: Int) -> Bool {
   number < @next or @slots.get(number - @next) is some(:arrived(_))
 }
@@ -247,8 +247,8 @@ pub spec fn Gatherer.is_news(self, quiet: Quiet) -> Bool {
   quiet.time >= (@latest_quiet?.time else 0)
 }
 
-// It has forgotten no note since `before`.
-pub spec fn Gatherer.keeps_notes(self, before: Gatherer) -> Bool {
+// It has forgotten no entry since `before`.
+pub spec fn Gatherer.keeps_entries(self, before: Gatherer) -> Bool {
   every number: Int {
     if before.accounts_for(number) { @accounts_for(number) }
   }
@@ -274,7 +274,7 @@ spec fn Gatherer.can_feed(self, phraser: Phraser, models: Models, real: Performa
   @follows(real) and phraser.follows(real, @next) and real.can_look_up(models, @next, @known())
 }
 
-// No note is about to be given up, or has been lately.
+// No entry is about to be given up, or has been lately.
 pub spec fn Gatherer.is_clear(self, phraser: Phraser) -> Bool {
   phraser.is_clear() and @is_patient()
 }
@@ -312,7 +312,7 @@ pub spec fn cover(outcomes: [Outcome], first: Int, end: Int) -> Bool {
     and cover(outcomes[..outcomes.size - 1], first, whole.notes[0].number)
 }
 
-// The report shows that the phrase which the first `count` notes end with is over.
+// The report shows that the phrase which the first `count` entries end with is over.
 spec fn is_closed_by(report: Quiet?, count: Int, real: Performance) -> Bool {
   report is some(quiet) and quiet.count == count and real.is_over(count, quiet.time)
 }

@@ -93,7 +93,7 @@ test "a note far ahead takes up no more than the window" {
   expect rig.gatherer.ask(0s).size == max_numbers_per_ask
 }
 
-// Asks until the notes that are missing have had all their chances.
+// Asks until the entries that are missing have had all their chances.
 fn Rig.give_up(edit self) {
   for _ in 0..=max_asks {
     @now += ask_interval

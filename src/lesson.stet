@@ -40,8 +40,8 @@ fn Seat.take_in(edit self, report: Report, models: Models, is_held_up: Bool) -> 
     }
   }
 
-  // Without takes, and until a note is given up, those come one after another, with none spoiled or
-  // left out.
+  // With only ordinary notes, and until one is given up, those come one after another, with none
+  // spoiled or left out.
   claim every real: Performance {
     if (old self).follows(real)
         and is_true_of(report, real)
@@ -68,7 +68,7 @@ fn Seat.take_in(edit self, report: Report, models: Models, is_held_up: Bool) -> 
     @gatherer.accounts_for(entry.number())
   }
 
-  claim @gatherer.keeps_notes(old @gatherer)
+  claim @gatherer.keeps_entries(old @gatherer)
   claim is_held_up or not @gatherer.accounts_for(@gatherer.next)
 
   // Once a phrase's notes are in, a new report that its rest is over hands it on.

@@ -57,7 +57,7 @@ pub spec fn Performance.silent_from(self, count: Int) -> Int {
   max(@silent_from(count - 1), note.start + note.length)
 }
 
-// At `time` nothing was sounding, and `count` notes had been played.
+// At `time` nothing was sounding, and `count` entries had been sent.
 pub spec fn Performance.was_quiet(self, count: Int, time: Int) -> Bool {
   count <= @notes.size
     and (every i in 0..count { @notes[i].start + @notes[i].length <= time })
