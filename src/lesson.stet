@@ -1,13 +1,11 @@
 // One lesson, with a seat for the teacher and one for the pupil.
 import net
 import shared_state { Visitor }
-import ./gatherer { Gatherer }
 import ./grading
 import ./models { Models }
-import ./outbox { Outbox }
 import ./performance { Performance }
 import ./phrase { Leeway, Outcome, Phrase, usual_leeway }
-import ./phraser { Phraser }
+import ./seat { Seat, is_true_of }
 import ./ticket { Ticket }
 import ./wire { Line, Report, Role }
 
@@ -16,95 +14,6 @@ import ./wire { Line, Report, Role }
 const max_waiting_notes = 1024
 
 pub data Outgoing { peer: net.Peer, text: Text }
-
-type Seat {
-  ticket: Ticket,
-  gatherer: Gatherer = Gatherer(),
-  phraser: Phraser = Phraser(),
-  outbox: Outbox = Outbox(),
-  told: ProofOnly<List<Line>> = proof_only([]),  // every line that has gone into the outbox
-}
-
-// Returns the phrases that the report shows to have ended. If the player `is_held_up`, they're left
-// for a later report to return.
-fn Seat.take_in(edit self, report: Report, models: Models, is_held_up: Bool) -> List<Outcome> {
-  claim @ticket == old @ticket and @told == old @told
-  claim if is_held_up { result.is_empty() and @gatherer.next == old @gatherer.next }
-
-  // Whichever true reports arrive, in whatever order, a whole phrase is one that was really played.
-  claim every real: Performance {
-    if (old self).follows(real)
-        and is_true_of(report, real)
-        and real.can_look_up(models, old @gatherer.next, @gatherer.known()) {
-      @follows(real) and phraser.are_real(result, real)
-    }
-  }
-
-  // With only ordinary notes, and until one is given up, those come one after another, with none
-  // spoiled or left out.
-  claim every real: Performance {
-    if (old self).follows(real)
-        and is_true_of(report, real)
-        and real.can_look_up(models, old @gatherer.next, @gatherer.known())
-        and (old @gatherer).is_clear(old @phraser)
-        and real.is_plain() {
-      @gatherer.is_clear(@phraser) and gatherer.cover(result, (old self).handed_on(), @handed_on())
-    }
-  }
-
-  // A kept take is handed on with its closing, whatever is lost that isn't part of it.
-  claim every real: Performance, first: Int, end: Int {
-    if (old self).follows(real)
-        and is_true_of(report, real)
-        and real.can_look_up(models, old @gatherer.next, @gatherer.known())
-        and real.is_kept_within_limits(first, end)
-        and (old @gatherer).awaits(old @phraser, first, end) {
-      @gatherer.awaits(@phraser, first, end) or phraser.includes(result, first, end)
-    }
-  }
-
-  // No entry is ignored, unless it's far ahead, and one waits only for those before it.
-  claim if report is :entry(entry) and entry.number() < old @gatherer.next + 1024 {
-    @gatherer.accounts_for(entry.number())
-  }
-
-  claim @gatherer.keeps_entries(old @gatherer)
-  claim is_held_up or not @gatherer.accounts_for(@gatherer.next)
-
-  // Once a phrase's notes are in, a new report that its rest is over hands it on.
-  claim every real: Performance {
-    if (old self).follows(real)
-        and is_true_of(report, real)
-        and real.can_look_up(models, old @gatherer.next, @gatherer.known())
-        and (old @gatherer).is_clear(old @phraser)
-        and real.is_plain()
-        and not is_held_up
-        and report is :quiet(quiet)
-        and (old @gatherer).is_news(quiet)
-        and quiet.count == @gatherer.next
-        and real.is_over(quiet.count, quiet.time) {
-      @handed_on() == quiet.count
-    }
-  }
-
-  match report {
-    :entry(entry) => @gatherer.receive(entry)
-    :quiet(quiet) => @gatherer.receive_quiet(quiet)
-    :got(count) => @outbox.confirm(count)
-  }
-
-  if is_held_up { [] } else { @gatherer.feed(edit @phraser, models) }
-}
-
-fn Seat.tell(edit self, lines: [Line]) {
-  claim identical(self, Seat { ..old self, outbox: @outbox, told: @told })
-  claim @told == old @told + lines
-  claim Outbox.push.calls.size == lines.size
-  claim before Outbox.push(_, text) { text == lines[Outbox.push.calls.size].encode() }
-
-  for line in lines { @outbox.push(line.encode()) }
-  @told = proof_only(@told + lines)
-}
 
 data Turn { role: Role, outcome: Outcome }
 
@@ -127,7 +36,7 @@ pub fn Lesson.new() -> Lesson { Lesson {} }
 
 pub fn Lesson.visit_tables(edit self, edit visitor: Visitor) {
   for role in Role.all {
-    if edit @seat(role) is some(seat) { seat.outbox.visit_tables(edit visitor) }
+    if edit @seat(role) is some(seat) { seat.visit_tables(edit visitor) }
   }
 }
 
@@ -184,7 +93,7 @@ pub fn Lesson.join(edit self, role: Role, ticket: Ticket, code: Str) {
     if real.is_orderly() { @follows(role, real) }
   }
 
-  @set_seat(role, Seat { ticket })
+  @set_seat(role, Seat(ticket))
   @tell(role, [:joined(role, code)])
   if @models.leeway != usual_leeway { @tell(role, [:leeway(@models.leeway)]) }
   if @holder(role.other()) is not none { @tell(role, [:present(role.other())]) }
@@ -196,7 +105,7 @@ pub fn Lesson.leave(edit self, role: Role) {
   claim @holder(role) is none and @keeps(old self, role.other())
   claim identical(@models, old @models) and @waiting == old @waiting
 
-  if @seat(role) is some(seat) and (seat.phraser.is_in_phrase() or seat.gatherer.is_waiting()) {
+  if @seat(role) is some(seat) and seat.has_unsettled_playing() {
     @tell(role.other(), [:dropped(role, :lost_notes)])
   }
 
@@ -381,13 +290,9 @@ pub fn Lesson.hear(edit self, role: Role, report: Report, now: Duration) -> List
   is_held_up = @is_held_up(role)
   edit seat = @seat(role) else panic("a report comes from a seat's holder")
   outcomes = seat.take_in(report, answerable, is_held_up)
-  missing = seat.gatherer.ask(now)
   var outgoing = List<Outgoing>()
-  if report is :quiet(_) or not missing.is_empty() {
-    outgoing.push(Outgoing {
-      peer: seat.ticket.peer,
-      text: wire.receipt(seat.gatherer.next, missing),
-    })
+  if seat.receipt_for(report, now) is some(text) {
+    outgoing.push(Outgoing { peer: seat.ticket.peer, text })
   }
 
   turns = outcomes.map(outcome => Turn { role, outcome })
@@ -407,7 +312,7 @@ pub fn Lesson.take_datagrams(edit self, heard: Role?, now: Duration) -> List<Out
     invariant (old self).is_audience_of(outgoing)
 
     edit seat = @seat(role) else continue
-    for text in seat.outbox.take_datagrams(now, heard == role) {
+    for text in seat.take_datagrams(now, heard == role) {
       outgoing.push(Outgoing { peer: seat.ticket.peer, text })
     }
   }
@@ -416,21 +321,6 @@ pub fn Lesson.take_datagrams(edit self, heard: Role?, now: Duration) -> List<Out
 }
 
 // The rest of this file defines terms for the claims above.
-
-// Its gatherer and phraser hold only what's true of `real`.
-spec fn Seat.follows(self, real: Performance) -> Bool {
-  @gatherer.follows(real) and @phraser.follows(real, @gatherer.next)
-}
-
-spec fn is_true_of(report: Report, real: Performance) -> Bool {
-  match report {
-    :entry(entry) => real.has_entry(entry)
-    :quiet(quiet) => real.was_quiet(quiet.count, quiet.time)
-    :got(_) => true
-  }
-}
-
-spec fn Seat.handed_on(self) -> Int { @gatherer.next - @phraser.held() }
 
 // The leeway for the teacher's next phrase, which will follow all the turns that are waiting.
 pub spec fn Lesson.leeway(self) -> Int { leeway_after(@waiting, @models.leeway) }
@@ -471,8 +361,7 @@ spec fn Lesson.has_told(self, before: Lesson, role: Role, lines: [Line]) -> Bool
 // The seat has the same holder as `before`, and nothing more of their playing.
 spec fn Lesson.keeps(self, before: Lesson, role: Role) -> Bool {
   earlier = before.seat(role) else return @seat(role) is none
-  @seat(role) is some(seat)
-    and identical(seat, Seat { ..earlier, outbox: seat.outbox, told: seat.told })
+  @seat(role) is some(seat) and seat.keeps(earlier)
 }
 
 spec fn Lesson.follows(self, role: Role, real: Performance) -> Bool {

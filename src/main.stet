@@ -16,12 +16,13 @@ import ./outbox
 import ./phrase
 import ./recorder
 import ./relay { Shared }
+import ./seat
 import ./ticket { Ticket }
 import ./wire
 
 // Lines reach an outbox only by the two methods whose claims say who is told what.
-claim never uses outbox.Outbox.push except [lesson.Seat.tell]
-claim never uses lesson.Seat.tell except [lesson.Lesson.tell, lesson.Lesson.tell_both]
+claim never uses outbox.Outbox.push except [seat.Seat.tell]
+claim never uses seat.Seat.tell except [lesson.Lesson.tell, lesson.Lesson.tell_both]
 
 // Nothing is passed on out of its turn, or while an outbox is full.
 claim never uses lesson.Lesson.pass_on except [lesson.Lesson.catch_up]
