@@ -1,6 +1,7 @@
 // One lesson, with a seat for the teacher and one for the pupil.
 import net
 import shared_state { Visitor }
+import ./backlog { Backlog, Turn }
 import ./grading
 import ./models { Models }
 import ./performance { Performance }
@@ -9,27 +10,13 @@ import ./seat { Seat, is_true_of }
 import ./ticket { Ticket }
 import ./wire { Line, Report, Role }
 
-// Once this many of a player's notes are waiting to be passed on, the rest stay in the gatherer.
-// That has a window, so the instrument has to keep whatever is beyond it.
-const max_waiting_notes = 1024
-
 pub data Outgoing { peer: net.Peer, text: Text }
-
-data Turn { role: Role, outcome: Outcome }
-
-// What has no notes counts as one.
-fn Turn.size(self) -> Int {
-  if @outcome is :whole(whole) { whole.notes.size } else { 1 }
-}
 
 pub type Lesson {
   teacher: Seat? = none,
   pupil: Seat? = none,
   models: Models = Models(),
-
-  // What has ended, and waits for room in the outboxes. Both players' turns are in one list, so
-  // that later phrases can't make the lesson forget the one that a waiting reply answers.
-  waiting: List<Turn> = [],
+  backlog: Backlog = Backlog(),
 }
 
 pub fn Lesson.new() -> Lesson { Lesson {} }
@@ -54,18 +41,14 @@ pub fn Lesson.is_empty(self) -> Bool { @teacher is none and @pupil is none }
 
 pub fn Lesson.stalled_since(self, role: Role) -> Duration? { @seat(role)?.outbox.stalled_since }
 
-// Whoever has the other seat has room to be told of it.
-pub fn Lesson.can_admit(self, role: Role) -> Bool {
-  not (@seat(role.other()) is some(seat) and seat.outbox.is_at_limit())
+// Whoever has the other seat has no room to be told of a newcomer to this one.
+pub fn Lesson.blocks_joins(self, role: Role) -> Bool {
+  @seat(role.other()) is some(partner) and partner.outbox.blocks_joins()
 }
 
-fn Lesson.has_room(self) -> Bool {
-  not (@teacher is some(teacher) and teacher.outbox.is_full())
-    and not (@pupil is some(pupil) and pupil.outbox.is_full())
-}
-
-fn Lesson.is_held_up(self, role: Role) -> Bool {
-  @waiting.sum(turn => if turn.role == role { turn.size() } else { 0 }) >= max_waiting_notes
+fn Lesson.blocks_turns(self) -> Bool {
+  (@teacher is some(teacher) and teacher.outbox.blocks_turns())
+    or (@pupil is some(pupil) and pupil.outbox.blocks_turns())
 }
 
 fn Lesson.tell(edit self, role: Role, lines: [Line]) {
@@ -88,7 +71,7 @@ fn Lesson.tell_both(edit self, lines: [Line]) {
 pub fn Lesson.join(edit self, role: Role, ticket: Ticket, code: Str) {
   require @holder(role) is none
   claim @holder(role) == ticket and @keeps(old self, role.other())
-  claim identical(@models, old @models) and @waiting == old @waiting
+  claim identical(@models, old @models) and @backlog == old @backlog
   claim every real: Performance {
     if real.is_orderly() { @follows(role, real) }
   }
@@ -103,7 +86,7 @@ pub fn Lesson.join(edit self, role: Role, ticket: Ticket, code: Str) {
 
 pub fn Lesson.leave(edit self, role: Role) {
   claim @holder(role) is none and @keeps(old self, role.other())
-  claim identical(@models, old @models) and @waiting == old @waiting
+  claim identical(@models, old @models) and @backlog == old @backlog
 
   if @seat(role) is some(seat) and seat.has_unsettled_playing() {
     @tell(role.other(), [:dropped(role, :lost_notes)])
@@ -182,7 +165,7 @@ fn Lesson.set_leeway(edit self, role: Role, leeway: Leeway) {
 
 fn Lesson.pass_on(edit self, role: Role, outcome: Outcome) {
   claim @keeps(old self, :teacher) and @keeps(old self, :pupil)
-  claim @models.continues(old @models) and @waiting == old @waiting
+  claim @models.continues(old @models) and @backlog == old @backlog
 
   // Of a spoiled phrase, nothing is delivered, graded or kept to grade against.
   claim if outcome is :spoiled(fault) {
@@ -220,26 +203,27 @@ fn Lesson.pass_on(edit self, role: Role, outcome: Outcome) {
   }
 }
 
-// Passes on the turns that are waiting, for as long as both outboxes have room.
+// Passes on the turns that are waiting, until an outbox blocks them.
 fn Lesson.catch_up(edit self) {
   claim @keeps(old self, :teacher) and @keeps(old self, :pupil)
   claim @models.continues(old @models) and @leeway() == (old self).leeway()
-  claim if (old @waiting).all(turn => turn.role == :pupil) { identical(@models, old @models) }
+  claim if (old @backlog.turns).all(turn => turn.role == :pupil) { identical(@models, old @models) }
 
-  // Each is passed on once and in its order, and waits only while an outbox is full.
+  // Each is passed on once and in its order, and waits only while an outbox blocks it.
   claim before Lesson.pass_on(lesson, role, outcome) {
-    lesson.has_room() and (old @waiting).get(Lesson.pass_on.calls.size) == Turn { role, outcome }
+    not lesson.blocks_turns()
+      and (old @backlog.turns).get(Lesson.pass_on.calls.size) == Turn { role, outcome }
   }
 
-  claim Lesson.pass_on.calls.size <= old @waiting.size
-    and @waiting == (old @waiting)[Lesson.pass_on.calls.size..]
-  claim @waiting.is_empty() or not @has_room()
+  claim Lesson.pass_on.calls.size <= old @backlog.turns.size
+    and @backlog.turns == (old @backlog.turns)[Lesson.pass_on.calls.size..]
+  claim @backlog.turns.is_empty() or @blocks_turns()
 
-  while not @waiting.is_empty() and @has_room() {
-    invariant Lesson.pass_on.calls.size <= old @waiting.size
-      and @waiting == (old @waiting)[Lesson.pass_on.calls.size..]
+  while not @backlog.turns.is_empty() and not @blocks_turns() {
+    invariant Lesson.pass_on.calls.size <= old @backlog.turns.size
+      and @backlog.turns == (old @backlog.turns)[Lesson.pass_on.calls.size..]
 
-    turn = @waiting.remove(0)
+    turn = @backlog.take_oldest()
     @pass_on(turn.role, turn.outcome)
   }
 }
@@ -253,23 +237,23 @@ pub fn Lesson.hear(edit self, role: Role, report: Report, now: Duration) -> List
   claim @holder(role) == (old self).holder(role) and @keeps(old self, role.other())
   claim @models.continues(old @models) and @is_audience_of(result)
   claim if role == :pupil { @leeway() == (old self).leeway() }
-  claim if role == :pupil and (old @waiting).all(turn => turn.role == :pupil) {
+  claim if role == :pupil and (old @backlog.turns).all(turn => turn.role == :pupil) {
     identical(@models, old @models)
   }
 
   // The report is taken in once, and just what that returned joins the waiting turns, in order.
   claim Seat.take_in.calls.size == 1
-  claim before Seat.take_in(seat, taken, models, is_held_up) {
+  claim before Seat.take_in(seat, taken, models, is_blocked) {
     identical((old self).seat(role), seat)
       and taken == report
       and identical(models, (old self).answerable_by(role))
-      and is_held_up == (old self).is_held_up(role)
+      and is_blocked == (old @backlog).blocks_intake(role)
   }
 
   claim Lesson.catch_up.calls.size == 1
   claim before Lesson.catch_up(lesson) {
     last Seat.take_in returned ended
-      and lesson.waiting == old @waiting + ended.map(outcome => Turn { role, outcome })
+      and lesson.backlog.turns == old @backlog.turns + ended.map(outcome => Turn { role, outcome })
   }
 
   claim every real: Performance {
@@ -287,17 +271,17 @@ pub fn Lesson.hear(edit self, role: Role, report: Report, now: Duration) -> List
   }
 
   answerable = @answerable_by(role)
-  is_held_up = @is_held_up(role)
+  is_blocked = @backlog.blocks_intake(role)
   edit seat = @seat(role) else panic("a report comes from a seat's holder")
-  outcomes = seat.take_in(report, answerable, is_held_up)
+  outcomes = seat.take_in(report, answerable, is_blocked)
   var outgoing = List<Outgoing>()
   if seat.receipt_for(report, now) is some(text) {
     outgoing.push(Outgoing { peer: seat.ticket.peer, text })
   }
 
-  turns = outcomes.map(outcome => Turn { role, outcome })
-  proof later_turns_decide(@waiting, turns, @models.leeway)
-  @waiting.append(turns)
+  spec added = outcomes.map(outcome => Turn { role, outcome })
+  proof backlog.later_turns_decide(@backlog.turns, added, @models.leeway)
+  @backlog.add(role, outcomes)
   @catch_up()
   outgoing + @take_datagrams(role, now)
 }
@@ -305,7 +289,7 @@ pub fn Lesson.hear(edit self, role: Role, report: Report, now: Duration) -> List
 // Returns the lines that are due to both seats. `heard` is the one that has just sent something.
 pub fn Lesson.take_datagrams(edit self, heard: Role?, now: Duration) -> List<Outgoing> {
   claim @keeps(old self, :teacher) and @keeps(old self, :pupil)
-  claim identical(@models, old @models) and @waiting == old @waiting and @is_audience_of(result)
+  claim identical(@models, old @models) and @backlog == old @backlog and @is_audience_of(result)
 
   var outgoing = List<Outgoing>()
   for role in Role.all {
@@ -323,25 +307,7 @@ pub fn Lesson.take_datagrams(edit self, heard: Role?, now: Duration) -> List<Out
 // The rest of this file defines terms for the claims above.
 
 // The leeway for the teacher's next phrase, which will follow all the turns that are waiting.
-pub spec fn Lesson.leeway(self) -> Int { leeway_after(@waiting, @models.leeway) }
-
-spec fn leeway_after(turns: [Turn], leeway: Int) -> Int {
-  claim result == leeway or any turn in turns {
-    turn.role == :teacher and turn.outcome is :leeway(ms) and ms == result
-  }
-
-  first = turns.first() else return leeway
-  next: Int = if first.role == :teacher and first.outcome is :leeway(ms) { ms } else { leeway }
-  leeway_after(turns[1..], next)
-}
-
-proof fn later_turns_decide(earlier: [Turn], later: [Turn], leeway: Int) {
-  claim leeway_after(earlier + later, leeway) == leeway_after(later, leeway_after(earlier, leeway))
-
-  if not earlier.is_empty() {
-    later_turns_decide(earlier[1..], later, leeway_after(earlier[..1], leeway))
-  }
-}
+pub spec fn Lesson.leeway(self) -> Int { backlog.leeway_after(@backlog.turns, @models.leeway) }
 
 // Each datagram is for someone who has a seat here.
 pub spec fn Lesson.is_audience_of(self, outgoing: [Outgoing]) -> Bool {

@@ -24,7 +24,7 @@ import ./wire
 claim never uses outbox.Outbox.push except [seat.Seat.tell]
 claim never uses seat.Seat.tell except [lesson.Lesson.tell, lesson.Lesson.tell_both]
 
-// Nothing is passed on out of its turn, or while an outbox is full.
+// Nothing is passed on out of its turn, or while an outbox blocks it.
 claim never uses lesson.Lesson.pass_on except [lesson.Lesson.catch_up]
 
 // Only the cutter and the recorder make phrases, and only what they hand on is graded or kept to

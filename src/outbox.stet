@@ -6,18 +6,16 @@ const max_datagram_size = 1200  // small enough that no link has to split it
 const max_in_flight = 256
 const resend_interval = 500ms
 
-// With this many lines unconfirmed it's full, and phrases and marks have to wait.
-const full_size = 4096
-
-// A partner's comings and goings are told even then, so with this many, nobody may join.
-const max_size = 8192
+// How many lines may be unconfirmed. src/backlog.stet says how the limits on waiting fit together.
+const lines_to_block_turns = 4096
+const lines_to_block_joins = 8192
 
 pub type Outbox {
   lines: Queue<Text> = Queue(),
   confirmed: Int = 0,  // the number of the first of `lines`
   in_flight: Int = 0,  // how many of `lines` have been sent
   resend_at: Duration = 0s,
-  // It's been full since then, with nothing confirmed.
+  // It has blocked turns since then, with nothing confirmed.
   pub readonly stalled_since: Duration? = none,
 }
 
@@ -27,9 +25,9 @@ pub fn Outbox.visit_tables(edit self, edit visitor: Visitor) { @lines.visit(edit
 
 pub fn Outbox.push(edit self, take line: Text) { @lines.push_back(line) }
 
-pub fn Outbox.is_full(self) -> Bool { @lines.size() >= full_size }
+pub fn Outbox.blocks_turns(self) -> Bool { @lines.size() >= lines_to_block_turns }
 
-pub fn Outbox.is_at_limit(self) -> Bool { @lines.size() >= max_size }
+pub fn Outbox.blocks_joins(self) -> Bool { @lines.size() >= lines_to_block_joins }
 
 // The instrument has the first `count` lines. It can't confirm one that hasn't been sent.
 pub fn Outbox.confirm(edit self, count: Int) {
@@ -44,7 +42,7 @@ pub fn Outbox.confirm(edit self, count: Int) {
 // Returns the datagrams to send now. Lines are sent again only if `was_just_heard`, so an
 // instrument that has gone isn't flooded.
 pub fn Outbox.take_datagrams(edit self, now: Duration, was_just_heard: Bool) -> List<Text> {
-  if @is_full() and @stalled_since is none { @stalled_since = now }
+  if @blocks_turns() and @stalled_since is none { @stalled_since = now }
   var datagrams = List<Text>()
   from = if was_just_heard and now >= @resend_at { 0 } else { @in_flight }
   if from == 0 { @resend_at = now + resend_interval }

@@ -38,19 +38,19 @@ test "every line gets through a link that loses a third of everything" (seed: u6
   expect received == lines
 }
 
-test "a full outbox is stalled until a new line is confirmed, and drops nothing" {
+test "an outbox that blocks turns is stalled until a new line is confirmed, and drops nothing" {
   var outbox = Outbox()
-  for _ in 1..full_size { outbox.push("a") }
+  for _ in 1..lines_to_block_turns { outbox.push("a") }
   _ = outbox.take_datagrams(1s, true)
-  expect not outbox.is_full() and outbox.stalled_since is none
+  expect not outbox.blocks_turns() and outbox.stalled_since is none
 
   for line in ["b", "c"] { outbox.push(line) }
   _ = outbox.take_datagrams(2s, true)
   outbox.confirm(0)
   _ = outbox.take_datagrams(3s, true)
-  expect outbox.is_full() and outbox.stalled_since == 2s
+  expect outbox.blocks_turns() and outbox.stalled_since == 2s
 
   outbox.confirm(1)
   _ = outbox.take_datagrams(4s, true)
-  expect outbox.stalled_since == 4s and outbox.lines.get(full_size - 1) == "c"
+  expect outbox.stalled_since == 4s and outbox.lines.get(lines_to_block_turns - 1) == "c"
 }

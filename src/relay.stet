@@ -134,8 +134,8 @@ fn Relay.join(edit self, ticket: Ticket, code: Str, role: Role, now: Duration) -
   if @lessons.get(code)?.holder(role) is some(earlier) { @take_over(earlier, ticket) }
 
   seated = @places.keys().map(peer => address_of(peer))
-  if not has_room(seated, address_of(ticket.peer)) { fail :full }
-  if @lessons.get(code)?.can_admit(role) == false { fail :full }
+  if not quotas_allow(seated, address_of(ticket.peer)) { fail :full }
+  if @lessons.get(code)?.blocks_joins(role) == true { fail :full }
   @seat(ticket, code, role, now)
 }
 
@@ -172,7 +172,7 @@ fn network_of(address: addr.Addr) -> addr.Addr {
   if address is :v6(high, _) { :v6(high >> 16 << 16, 0) } else { address }
 }
 
-fn has_room(seated: [addr.Addr], newcomer: addr.Addr) -> Bool {
+fn quotas_allow(seated: [addr.Addr], newcomer: addr.Addr) -> Bool {
   if seated.size >= max_seats { return false }
   newcomer.scope() is not :public
     or seated.count(other => network_of(other) == network_of(newcomer)) < max_seats_per_network

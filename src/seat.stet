@@ -22,11 +22,11 @@ pub fn Seat.new(ticket: Ticket) -> Seat { Seat { ticket } }
 
 pub fn Seat.visit_tables(edit self, edit visitor: Visitor) { @outbox.visit_tables(edit visitor) }
 
-// Returns the outcomes that the report settles. If the player `is_held_up`, they're left for a
+// Returns the outcomes that the report settles. If the intake `is_blocked`, they're left for a
 // later report to return.
-pub fn Seat.take_in(edit self, report: Report, models: Models, is_held_up: Bool) -> List<Outcome> {
+pub fn Seat.take_in(edit self, report: Report, models: Models, is_blocked: Bool) -> List<Outcome> {
   claim @ticket == old @ticket and @told == old @told
-  claim if is_held_up { result.is_empty() and @gatherer.next == old @gatherer.next }
+  claim if is_blocked { result.is_empty() and @gatherer.next == old @gatherer.next }
 
   // Whichever true reports arrive, in whatever order, a whole phrase is one that was really played.
   claim every real: Performance {
@@ -66,7 +66,7 @@ pub fn Seat.take_in(edit self, report: Report, models: Models, is_held_up: Bool)
   }
 
   claim @gatherer.keeps_entries(old @gatherer)
-  claim is_held_up or not @gatherer.accounts_for(@gatherer.next)
+  claim is_blocked or not @gatherer.accounts_for(@gatherer.next)
 
   // Once a phrase's notes are in, a new report that its rest is over hands it on.
   claim every real: Performance {
@@ -75,7 +75,7 @@ pub fn Seat.take_in(edit self, report: Report, models: Models, is_held_up: Bool)
         and real.can_look_up(models, old @gatherer.next, @gatherer.known())
         and (old @gatherer).is_clear(old @phraser)
         and real.is_plain()
-        and not is_held_up
+        and not is_blocked
         and report is :quiet(quiet)
         and (old @gatherer).is_news(quiet)
         and quiet.count == @gatherer.next
@@ -90,7 +90,7 @@ pub fn Seat.take_in(edit self, report: Report, models: Models, is_held_up: Bool)
     :got(count) => @outbox.confirm(count)
   }
 
-  if is_held_up { [] } else { @gatherer.feed(edit @phraser, models) }
+  if is_blocked { [] } else { @gatherer.feed(edit @phraser, models) }
 }
 
 // The `have` that answers a report, if it's a `quiet` or it's time to ask for missing entries.
