@@ -64,7 +64,7 @@ pub fn Lesson.join(edit self, role: Role, ticket: Ticket, code: Str) {
 
   @set_seat(role, Seat(ticket))
   @tell(role, [:joined(role, code)])
-  if @models.leeway != usual_leeway { @tell(role, [:leeway(@models.leeway)]) }
+  if @models.leeway_in_force != usual_leeway { @tell(role, [:leeway(@models.leeway_in_force)]) }
   if @holder(role.other()) is not none { @tell(role, [:present(role.other())]) }
   @tell(role.other(), [:present(role)])
   if role == :pupil { @deliver_latest_model() }
@@ -85,7 +85,7 @@ pub fn Lesson.leave(edit self, role: Role) {
 // Passes on the turns that are waiting, until an outbox blocks them.
 fn Lesson.catch_up(edit self) {
   claim @keeps(old self, :teacher) and @keeps(old self, :pupil)
-  claim @models.continues(old @models) and @leeway() == (old self).leeway()
+  claim @models.continues(old @models) and @requested_leeway() == (old self).requested_leeway()
   claim if (old @backlog.turns).all(turn => turn.role == :pupil) { identical(@models, old @models) }
 
   // Each is passed on once and in its order, and waits only while an outbox blocks it.
@@ -115,7 +115,7 @@ fn Lesson.answerable_by(self, role: Role) -> Models {
 pub fn Lesson.hear(edit self, role: Role, report: Report, now: Duration) -> List<Outgoing> {
   claim @holder(role) == (old self).holder(role) and @keeps(old self, role.other())
   claim @models.continues(old @models) and @is_audience_of(result)
-  claim if role == :pupil { @leeway() == (old self).leeway() }
+  claim if role == :pupil { @requested_leeway() == (old self).requested_leeway() }
   claim if role == :pupil and (old @backlog.turns).all(turn => turn.role == :pupil) {
     identical(@models, old @models)
   }
@@ -145,7 +145,9 @@ pub fn Lesson.hear(edit self, role: Role, report: Report, now: Duration) -> List
           earlier.gatherer.next,
           later.gatherer.known(),
         ) {
-      @follows(role, real) and (@leeway() == (old self).leeway() or real.has_leeway(@leeway()))
+      @follows(role, real)
+        and (@requested_leeway() == (old self).requested_leeway()
+          or real.has_leeway(@requested_leeway()))
     }
   }
 
@@ -159,7 +161,7 @@ pub fn Lesson.hear(edit self, role: Role, report: Report, now: Duration) -> List
   }
 
   spec added = outcomes.map(outcome => Turn { role, outcome })
-  proof backlog.later_turns_decide(@backlog.turns, added, @models.leeway)
+  proof backlog.later_turns_decide(@backlog.turns, added, @models.leeway_in_force)
   @backlog.add(role, outcomes)
   @catch_up()
   outgoing + @take_datagrams(role, now)
@@ -185,8 +187,11 @@ pub fn Lesson.take_datagrams(edit self, heard: Role?, now: Duration) -> List<Out
 
 // The rest of this file defines terms for the claims above.
 
-// The leeway for the teacher's next phrase, which will follow all the turns that are waiting.
-pub spec fn Lesson.leeway(self) -> Int { backlog.leeway_after(@backlog.turns, @models.leeway) }
+// The latest leeway that the teacher has asked for, which the teacher's next phrase will have. It's
+// ahead of the models' `leeway_in_force` while it waits in the backlog.
+pub spec fn Lesson.requested_leeway(self) -> Int {
+  backlog.leeway_after(@backlog.turns, @models.leeway_in_force)
+}
 
 // Each datagram is for someone who has a seat here.
 pub spec fn Lesson.is_audience_of(self, outgoing: [Outgoing]) -> Bool {

@@ -10,7 +10,7 @@ data Taught { phrase: Frozen<Phrase>, leeway: Leeway }
 pub type Models {
   kept: List<Taught> = [],
   pub readonly latest: Int = 0,
-  pub readonly leeway: Leeway = usual_leeway,  // for the phrases to come
+  pub readonly leeway_in_force: Leeway = usual_leeway,  // for the next phrase that's added
 }
   claim @kept.size == min(@latest, max_kept)
 
@@ -24,17 +24,19 @@ pub fn Models.add(edit self, take model: Phrase) {
     identical(@get(number), if number > @latest - 16 { (old self).get(number) } else { none })
   }
 
-  claim @leeway == old @leeway and @leeway_of(@latest) == @leeway and @continues(old self)
+  claim @leeway_in_force == old @leeway_in_force
+    and @leeway_of(@latest) == @leeway_in_force
+    and @continues(old self)
 
   if @kept.size == max_kept { _ = @kept.remove(0) }
-  @kept.push(Taught { phrase: Frozen.of(model), leeway: @leeway })
+  @kept.push(Taught { phrase: Frozen.of(model), leeway: @leeway_in_force })
   @latest += 1
 }
 
 pub fn Models.set_leeway(edit self, leeway: Leeway) {
-  claim identical(self, Models { ..old self, leeway })
+  claim identical(self, Models { ..old self, leeway_in_force: leeway })
 
-  @leeway = leeway
+  @leeway_in_force = leeway
 }
 
 // The number of the oldest phrase that's kept.

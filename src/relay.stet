@@ -82,8 +82,8 @@ pub fn Relay.handle(edit self, ticket: Ticket, request: Request, now: Duration) 
     if succeeds
         and (old self).is_consistent()
         and @is_in_session(code)
-        and @leeway(code)
-          != if (old self).is_in_session(code) { (old self).leeway(code) } else { 50 } {
+        and @requested_leeway(code)
+          != if (old self).is_in_session(code) { (old self).requested_leeway(code) } else { 50 } {
       request is :report(_) and (old self).holder(code, :teacher) == ticket
     }
   }
@@ -114,7 +114,8 @@ fn Relay.join(edit self, ticket: Ticket, code: Str, role: Role, now: Duration) -
 
   claim every other: Text {
     if succeeds and @is_in_session(other) {
-      @leeway(other) == if (old self).is_in_session(other) { (old self).leeway(other) } else { 50 }
+      @requested_leeway(other)
+        == if (old self).is_in_session(other) { (old self).requested_leeway(other) } else { 50 }
     }
   }
 
@@ -148,7 +149,9 @@ fn Relay.seat(edit self, ticket: Ticket, code: Str, role: Role, now: Duration) -
       == if other == code and seat == role { ticket } else { (old self).holder(other, seat) }
   }
 
-  claim every other: Text { @leeway(other) == (old self).leeway(other) }
+  claim every other: Text {
+    @requested_leeway(other) == (old self).requested_leeway(other)
+  }
 
   @places.put(ticket.peer, Place { ticket, code, role, heard_at: now })
   edit joined = @lessons.get_or_insert(code, Lesson())
@@ -160,7 +163,7 @@ fn Relay.take_over(edit self, earlier: Ticket, ticket: Ticket) fails Refusal {
   claim if succeeds {
     @has_only_lost_seats(old self)
       and not @places.has(earlier.peer)
-      and every code: Text { @leeway(code) == (old self).leeway(code) }
+      and every code: Text { @requested_leeway(code) == (old self).requested_leeway(code) }
   }
 
   if earlier.issued >= ticket.issued { fail :stale_ticket }
@@ -202,7 +205,7 @@ fn Relay.hear(edit self, ticket: Ticket, report: Report, now: Duration) -> List<
 // The lesson stays, even if it's now empty.
 fn Relay.unseat(edit self, peer: net.Peer) {
   claim @has_only_lost_seats(old self) and not @places.has(peer)
-  claim every code: Text { @leeway(code) == (old self).leeway(code) }
+  claim every code: Text { @requested_leeway(code) == (old self).requested_leeway(code) }
 
   place = @places.at(peer)
   @lessons.at_to_edit(place.code).leave(place.role)
@@ -214,7 +217,7 @@ fn Relay.unseat(edit self, peer: net.Peer) {
 pub fn Relay.sweep(edit self, now: Duration) {
   claim @has_only_lost_seats(old self)
   claim every code: Text {
-    if @is_in_session(code) { @leeway(code) == (old self).leeway(code) }
+    if @is_in_session(code) { @requested_leeway(code) == (old self).requested_leeway(code) }
   }
 
   gone = @places.keys_where((_, place) => {
@@ -245,7 +248,9 @@ spec fn Relay.is_in_session(self, code: Str) -> Bool {
   @holder(code, :teacher) is not none or @holder(code, :pupil) is not none
 }
 
-spec fn Relay.leeway(self, code: Str) -> Int { @lessons.get(code)?.leeway() else 50 }
+spec fn Relay.requested_leeway(self, code: Str) -> Int {
+  @lessons.get(code)?.requested_leeway() else 50
+}
 
 // Each seat's holder is placed there, and each place is a seat that its peer holds.
 spec fn Relay.is_consistent(self) -> Bool {

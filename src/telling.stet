@@ -20,7 +20,8 @@ fn Lesson.pass_on(edit self, role: Role, outcome: Outcome) {
   }
 
   // The leeway changes only when the teacher sets it, and then both are told.
-  claim @models.leeway == if outcome is :leeway(ms) { ms } else { old @models.leeway }
+  claim @models.leeway_in_force
+    == if outcome is :leeway(ms) { ms } else { old @models.leeway_in_force }
   claim if outcome is :leeway(ms) {
     role == :teacher
       and @has_told(old self, :teacher, [:leeway(ms)])
@@ -45,7 +46,8 @@ fn Lesson.pass_on_model(edit self, model: Phrase) {
   // The pupil is sent this phrase, under the number by which replies are graded against it.
   claim @models.latest == old @models.latest + 1 and @models.continues(old @models)
   claim @models.get(@models.latest) is some(kept) and identical(kept.value, model)
-  claim @models.leeway == old @models.leeway and @models.leeway_of(@models.latest) == @models.leeway
+  claim @models.leeway_in_force == old @models.leeway_in_force
+    and @models.leeway_of(@models.latest) == @models.leeway_in_force
   claim @has_told(old self, :teacher, [:taught(@models.latest, model.notes.size)])
   claim @has_told(
     old self,
@@ -84,7 +86,7 @@ fn Lesson.pass_on_reply(edit self, reply: Phrase) {
 
 fn Lesson.set_leeway(edit self, role: Role, leeway: Leeway) {
   require role == :teacher  // The relay refuses a pupil's before it's counted.
-  claim @models.leeway == leeway and @models.continues(old @models)
+  claim @models.leeway_in_force == leeway and @models.continues(old @models)
   claim @has_told(old self, :teacher, [:leeway(leeway)])
     and @has_told(old self, :pupil, [:leeway(leeway)])
 
