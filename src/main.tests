@@ -8,12 +8,12 @@ import ./script { Script, Transcript }
 
 with scenarios
 
-fn with_server(scenario: fn()) {
+pub fn with_server(scenario: fn()) {
   scenarios.run(main, settings: ["--listen", "127.0.0.1:8090"], scenario)
 }
 
 // Sends a datagram, unless it's empty, and returns the text of all that come back.
-fn exchange(client: Str, text: Str) -> Text {
+pub fn exchange(client: Str, text: Str) -> Text {
   udp_connect_to(client, 8090)
   var received = "", next = write_bytes(client, text, 10ms).bytes()
   while not next.is_empty() {
@@ -24,7 +24,7 @@ fn exchange(client: Str, text: Str) -> Text {
   received
 }
 
-fn ticket_for(client: Str) -> Text {
+pub fn ticket_for(client: Str) -> Text {
   reply = exchange(client, "hello".pad_end(100))
   reply.trim().strip_prefix("ticket ") else panic("no ticket in: {reply}")
 }
@@ -117,60 +117,6 @@ fn lesson_of_two() -> (Player, Player) {
   (teacher, pupil)
 }
 
-test "a join can be repeated, but a ticket is for one seat" {
-  with_server(() => {
-    var (teacher, pupil) = lesson_of_two()
-    expect pupil.say("learn {code}") == []
-    expect pupil.say("teach {secret}") == ["error stale-ticket"]
-    expect teacher.news() == [] and pupil.news() == []
-  })
-}
-
-test "the pupil's code doesn't make anyone the teacher" {
-  with_server(() => {
-    var (teacher, pupil) = lesson_of_two()
-    var impostor = joined("impostor", "teach {code}")
-    expect impostor.news().size == 1
-    expect teacher.news() == [] and pupil.news() == []
-  })
-}
-
-test "a restarted instrument takes its seat back, and a late join can't undo that" {
-  with_server(() => {
-    var (teacher, pupil) = lesson_of_two()
-    var restarted = joined("restarted", "learn {code}")
-    expect pupil.say("got 0") == ["error not-joined"]
-    expect pupil.say("learn {code}") == ["error stale-ticket"]
-    expect restarted.news() == ["joined pupil {code}", "present teacher"]
-    expect teacher.news() == ["absent pupil", "present pupil"]
-  })
-}
-
-test "a silent instrument loses its seat, and needs a new ticket" {
-  with_server(() => {
-    var (teacher, pupil) = lesson_of_two()
-    wait(25s)
-    expect teacher.news() == []
-    wait(7s)
-    expect teacher.news() == ["absent pupil"]
-    expect pupil.say("got 0") == ["error not-joined"]
-    expect pupil.say("learn {code}") == ["error stale-ticket"]
-  })
-}
-
-test "of pupils who join at once, just one has the seat" {
-  with_server(() => {
-    var pupils = List.filled_by(3, i => Player("pupil-{i}"))
-    simulate(only: [], () => tasks.each(edit pupils, (_, pupil) => {
-      _ = pupil.say("learn {code}")
-    }))
-
-    var seated = List<Bool>()
-    for edit pupil in pupils { seated.push(not pupil.say("got 0").has("error not-joined")) }
-    expect seated == [false, false, true]
-  })
-}
-
 fn note_request(note: Note) -> Text {
   Note { number, start, length, pitch, velocity, answers } = note
   "note {number} {start} {length} {pitch} {velocity} {answers}"
@@ -255,31 +201,6 @@ test "a pupil who comes late gets the latest phrase, and other lessons get nothi
     var pupil = joined("pupil", "learn {code}")
     expect pupil.news()[2..] == ["phrase 2 9"] + note_lines(son)
     expect other.news() == ["joined pupil {secret}"]
-  })
-}
-
-test "an instrument that moves to another lesson hears no more of the first" {
-  with_server(() => {
-    var (teacher, pupil) = lesson_of_two()
-    var moved = joined("pupil", "learn {secret}")
-    teacher.play(son)
-    _ = teacher.rest()
-    expect exchange("pupil", "") == ""
-    expect teacher.news() == ["absent pupil", "taught 1 9"]
-
-    // Late datagrams from its first run can neither play into the new lesson nor take it back.
-    expect pupil.say("note 0 0 100 60 90 0") == ["error not-joined"]
-    expect pupil.say("learn {code}") == ["error stale-ticket"]
-    expect moved.news() == ["joined pupil {secret}"] and teacher.news() == []
-  })
-}
-
-test "a phrase that's cut off by a restart is dropped" {
-  with_server(() => {
-    var (teacher, pupil) = lesson_of_two()
-    pupil.play(son)
-    _ = joined("restarted", "learn {code}")
-    expect teacher.news() == ["dropped pupil lost-notes", "absent pupil", "present pupil"]
   })
 }
 
