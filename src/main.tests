@@ -145,63 +145,11 @@ fn note_lines(tune: Tune) -> List<Text> {
   tune.map(((start, pitch)) => "note {start} 150 {pitch} 90")
 }
 
-test "a phrase is delivered whole and in its own timing, despite a long stall" {
-  with_server(() => {
-    var (teacher, pupil) = lesson_of_two()
-    teacher.play(echo(copy son[..4], 70_000))
-    wait(12s)
-    expect pupil.news() == []
-    teacher.play(echo(copy son[4..], 70_000))
-    expect teacher.rest(2149) == ["have 9"] and pupil.news() == []
-    _ = teacher.rest(2150)
-    expect pupil.news() == ["phrase 1 9"] + note_lines(son)
-    expect teacher.news() == ["taught 1 9"]
-  })
-}
-
-test "missing notes are asked for, and the phrase waits for them" {
-  with_server(() => {
-    var (teacher, pupil) = lesson_of_two()
-    teacher.play(son, lost: [3, 8])
-    wait(1s)
-    expect teacher.rest() == ["have 3 resend 3 8"]
-    _ = teacher.send_note(8)
-    expect pupil.news() == []
-    _ = teacher.send_note(3)
-    expect pupil.news() == ["phrase 1 9"] + note_lines(son)
-  })
-}
-
 fn Player.rest_until_given_up(edit self) {
   for beat in 0..45 {
     wait(250ms)
     _ = @rest(250 + 250 * beat)
   }
-}
-
-test "a phrase whose note never comes isn't delivered, and the next one is" {
-  with_server(() => {
-    var (teacher, pupil) = lesson_of_two()
-    teacher.play(son, lost: [each(0, 4, 8)])
-    teacher.rest_until_given_up()
-    expect teacher.news() == ["dropped teacher lost-notes"]
-    expect pupil.news() == ["dropped teacher lost-notes"]
-
-    teacher.play(echo(son, 20_000))
-    expect teacher.rest() == ["have 18"]
-    expect pupil.news() == ["phrase 1 9"] + note_lines(son)
-  })
-}
-
-test "a pupil who comes late gets the latest phrase, and other lessons get nothing" {
-  with_server(() => {
-    var teacher = joined("teacher", "teach {secret}"), other = joined("other", "learn {secret}")
-    teacher.play([(0, 60)] + echo(son, 5000))
-    _ = teacher.rest()
-    var pupil = joined("pupil", "learn {code}")
-    expect pupil.news()[2..] == ["phrase 2 9"] + note_lines(son)
-    expect other.news() == ["joined pupil {secret}"]
-  })
 }
 
 // A lesson in which the teacher has played `model` as phrase 1.

@@ -15,3 +15,18 @@ pub fn Classroom.new() -> Classroom {
 pub fn Classroom.expect_both(edit self, lines: List<Text>) {
   expect @teacher.news() == lines and @pupil.news() == lines
 }
+
+// The lines that bring the teacher's phrase to the pupil.
+pub fn phrase_lines(number: Int, notes: [Note]) -> List<Text> {
+  ["phrase {number} {notes.size}"] + note_lines(notes)
+}
+
+fn note_lines(notes: [Note]) -> List<Text> {
+  notes.map(note => "note {note.start - notes[0].start} {note.length} {note.pitch} {note.velocity}")
+}
+
+// The teacher has just been told of this phrase, and the pupil has just been sent it.
+pub fn Classroom.expect_taught(edit self, number: Int, notes: [Note]) {
+  expect @teacher.news() == ["taught {number} {notes.size}"]
+  expect @pupil.news() == phrase_lines(number, notes)
+}

@@ -1,6 +1,6 @@
 // Instruments for the scenes in this folder, which run the real main on a simulated network and
 // clock.
-import server/scenarios { write_bytes }
+import server/scenarios { wait, write_bytes }
 import ../main { ticket_for }
 import ../music { Tune, notes_of }
 import ../phrase { Entry, Leeway, Note }
@@ -106,4 +106,14 @@ pub fn Player.quiet_at(edit self, time: Int) -> List<Text> { @say("quiet {@playe
 pub fn Player.rest(edit self, ms: Int = 2500) -> List<Text> {
   last = plain.notes_in(@played).last()?.start else panic("a rest follows a note")
   @quiet_at(last + ms)
+}
+
+// Reports four times a second, until the one number that's lost has been asked for and given up.
+pub fn Player.wait_out_loss(edit self, report: fn(edit Player, Int) -> List<Text>) {
+  [missing] = @lost else panic("just one number is lost")
+  for beat in 0..45 {
+    wait(250ms)
+    receipts = report(edit self, beat)
+    if beat == 0 { expect receipts == ["have {missing} resend {missing}"] }
+  }
 }
