@@ -1,7 +1,7 @@
 // These tests run the real main on a simulated network and clock.
 import random
 import server/scenarios { checkpoint, send_sigterm, udp_connect_to, wait, write_bytes }
-import ./music { Tune, echo, notes_of, son, tune_of }
+import ./music { Tune, echo, held_notes, notes_of, short, son, tune_of }
 import ./phrase { Entry, Note }
 import ./plain
 import ./script { Script, Transcript }
@@ -145,13 +145,6 @@ fn note_lines(tune: Tune) -> List<Text> {
   tune.map(((start, pitch)) => "note {start} 150 {pitch} 90")
 }
 
-fn Player.rest_until_given_up(edit self) {
-  for beat in 0..45 {
-    wait(250ms)
-    _ = @rest(250 + 250 * beat)
-  }
-}
-
 // A lesson in which the teacher has played `model` as phrase 1.
 fn lesson_on(model: Tune) -> (Player, Player) {
   var (teacher, pupil) = lesson_of_two()
@@ -160,19 +153,6 @@ fn lesson_on(model: Tune) -> (Player, Player) {
   expect teacher.news() == ["taught 1 {model.size}"]
   expect pupil.news() == ["phrase 1 {model.size}"] + note_lines(model)
   (teacher, pupil)
-}
-
-test "a faithful reply at half the tempo is correct, with its long rest and an octave down" {
-  with_server(() => {
-    var (teacher, pupil) = lesson_on([(0, 67), (300, 71), (2200, 74)])
-    pupil.play([(500, 55), (1100, 59)], answers: 1)
-    _ = pupil.rest(3700)
-    pupil.play([(4900, 62)], answers: 1)
-    _ = pupil.rest()
-    expect pupil.news() == ["grade 1 correct 50 -1 0"]
-    expect teacher.news()
-      == ["reply 1 3"] + note_lines([(0, 55), (600, 59), (4400, 62)]) + ["grade 1 correct 50 -1 0"]
-  })
 }
 
 // The marks that both players get, when the pitches 60, 64 and 67 are played at these times.
@@ -210,67 +190,6 @@ test "two notes that are further apart have no slowest tempo" {
   expect_chord_marks([0, 101], [0, 1500], ["grade 1 correct 7 0 0"])
 }
 
-test "a delayed reply is graded against the phrase that the pupil heard" {
-  with_server(() => {
-    var (teacher, pupil) = lesson_on(son)
-    teacher.play([(9000, 40), (9500, 41)])
-    _ = teacher.rest()
-    _ = pupil.news()
-    pupil.play(son, answers: 1)
-    _ = pupil.rest()
-    expect pupil.news() == ["grade 1 correct 100 0 0"]
-  })
-}
-
-test "a reply is graded against the phrase that the pupil heard, though the teacher has restarted" {
-  with_server(() => {
-    var (_, pupil) = lesson_on(son)
-    var restarted = joined("restarted", "teach {secret}")
-    restarted.play([(0, 40)])
-    _ = restarted.rest()
-    expect pupil.news() == ["absent teacher", "present teacher", "phrase 2 1", "note 0 150 40 90"]
-    pupil.play(son, answers: 1)
-    _ = pupil.rest()
-    expect pupil.news() == ["grade 1 correct 100 0 0"]
-  })
-}
-
-test "a faithful reply is correct, though the pupil left the phrase before it unfinished" {
-  with_server(() => {
-    var (teacher, pupil) = lesson_on([(0, 60), (400, 64), (2300, 67), (2700, 72)])
-    pupil.play([(0, 60), (400, 64), (2300, 67)], answers: 1)
-    teacher.play(echo(son, 9000))
-    _ = teacher.rest()
-    expect pupil.news() == ["phrase 2 9"] + note_lines(son)
-    pupil.play(echo(son, 9000), answers: 2)
-    _ = pupil.rest(30_000)
-    expect pupil.news() == ["grade 1 mistakes 100 0 1", "missed 3 72", "grade 2 correct 100 0 0"]
-  })
-}
-
-test "a reply with a lost note isn't graded, and the pupil can try again" {
-  with_server(() => {
-    var (teacher, pupil) = lesson_on(son)
-    pupil.play(son, answers: 1, lost: [each(0, 4, 8)])
-    pupil.rest_until_given_up()
-    expect pupil.news() == ["dropped pupil lost-notes"]
-    expect teacher.news() == ["dropped pupil lost-notes"]
-
-    pupil.play(echo(son, 20_000), answers: 1)
-    _ = pupil.rest()
-    expect pupil.news() == ["grade 1 correct 100 0 0"]
-  })
-}
-
-const short: Tune = [(0, 62), (300, 64), (600, 66), (900, 67)]
-
-// A phrase with a three-second note, so that a slow reply to it may have a long rest.
-fn held_notes(starts: [Int] = [0, 500, 1000, 4100, 4600], answers: Int = 0) -> List<Note> {
-  var notes = notes_of(List.filled_by(5, i => (starts[i], [67, 71, 74, 72, 71][i])), 0, answers)
-  for i, length in [400, 400, 3000, 400, 2000] { notes[i].length = length }
-  notes
-}
-
 fn lesson_on_held() -> (Player, Player) {
   var (teacher, pupil) = lesson_of_two()
   teacher.play_notes(held_notes())
@@ -279,85 +198,11 @@ fn lesson_on_held() -> (Player, Player) {
   (teacher, pupil)
 }
 
-// Plays a reply to that phrase, and reports its silences until its note 1 is given up.
-fn Player.play_and_lose(edit self, notes: [Note]) {
-  for note in notes {
-    @play_notes([note], lost: [1])
-    _ = @rest(note.length)
-  }
-
-  for beat in 0..45 {
-    wait(250ms)
-    _ = @rest(2000 + 100 * beat)
-  }
-}
-
 fn teach(edit teacher: Player, edit pupil: Player, tune: Tune, number: Int) {
   teacher.play(echo(tune, 10_000 * number))
   _ = teacher.rest()
   expect teacher.news() == ["taught {number} {tune.size}"]
   expect pupil.news() == ["phrase {number} {tune.size}"] + note_lines(tune)
-}
-
-test "after a lost note, replies to later phrases are graded unless they could be more of it" {
-  with_server(() => {
-    var (teacher, pupil) = lesson_on_held()
-    dropped: List<Text> = ["dropped pupil lost-notes"]
-    pupil.play_and_lose(held_notes(answers: 1))
-    expect teacher.news() == dropped and pupil.news() == dropped
-
-    opening = each(62, 60)  // A 60 could be the held phrase's 72, played slowly.
-    for number in 2..=7 {
-      tune = if number == 2 { [(0, opening)] + copy short[1..] } else { short }
-      teach(edit teacher, edit pupil, tune, number)
-      pupil.play(echo(tune, plain.end_of(pupil.played) + 8000), answers: number)
-      _ = pupil.rest()
-      if tune[0].1 == 60 {
-        expect teacher.news() == dropped and pupil.news() == dropped
-      } else {
-        grade: List<Text> = ["grade {number} correct 100 0 0"]
-        expect pupil.news() == grade
-        expect teacher.news() == ["reply {number} 4"] + note_lines(tune) + grade
-      }
-    }
-  })
-}
-
-test "the end of a slow reply with a lost note isn't graded, though it names the next phrase" {
-  with_server(() => {
-    var (teacher, pupil) = lesson_on_held()
-    teach(edit teacher, edit pupil, short, 2)
-    var notes = held_notes([0, 1000, 2000, 8200, 9200], answers: 1)
-    for edit note in notes[3..] { note.answers = 2 }
-    pupil.play_and_lose(notes)
-    dropped: List<Text> = ["dropped pupil lost-notes", "dropped pupil lost-notes"]
-    expect teacher.news() == dropped and pupil.news() == dropped
-  })
-}
-
-test "playing that answers no phrase is passed on without a grade" {
-  with_server(() => {
-    var (teacher, pupil) = lesson_on(son)
-    answers = each(0, 2)
-    pupil.play([(0, 60)], answers)
-    _ = pupil.rest()
-    expect pupil.news() == ["ungraded {answers}"]
-    expect teacher.news() == ["reply {answers} 1", "note 0 150 60 90", "ungraded {answers}"]
-  })
-}
-
-test "players who finish at the same moment each get whole messages" {
-  with_server(() => {
-    var (teacher, pupil) = lesson_on(son)
-    teacher.play(echo(son, 9000))
-    pupil.play(son, answers: 1)
-    var players = [teacher, pupil]
-    simulate(only: [], () => tasks.each(edit players, (_, player) => { _ = player.rest() }))
-    next_phrase = ["phrase 2 9"] + note_lines(son)
-    grade: List<Text> = ["grade 1 correct 100 0 0"]
-    news = players[1].news()
-    expect news == next_phrase + grade or news == grade + next_phrase
-  })
 }
 
 // The numbers that a receipt says to send again.

@@ -17,6 +17,15 @@ pub const son: Tune = [
   (2000, 66),
 ]
 
+pub const short: Tune = [(0, 62), (300, 64), (600, 66), (900, 67)]
+
+// A phrase with a three-second note, so that a slow reply to it may have a long rest.
+pub fn held_notes(starts: [Int] = [0, 500, 1000, 4100, 4600], answers: Int = 0) -> List<Note> {
+  var notes = notes_of(List.filled_by(5, i => (starts[i], [67, 71, 74, 72, 71][i])), 0, answers)
+  for i, length in [400, 400, 3000, 400, 2000] { notes[i].length = length }
+  notes
+}
+
 // Reads notes that are written PITCH@START.
 pub fn tune_of(text: Str) -> Tune {
   text.words().map(word => {

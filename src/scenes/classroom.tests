@@ -1,5 +1,6 @@
 // A teacher and a pupil in one lesson, and the lines that the scenes expect them to get.
 import ../phrase { Leeway, Note }
+import ../plain
 import ./players { Player, code, joined, secret }
 
 pub data Classroom { teacher: Player, pupil: Player }
@@ -21,6 +22,11 @@ pub fn phrase_lines(number: Int, notes: [Note]) -> List<Text> {
   ["phrase {number} {notes.size}"] + note_lines(notes)
 }
 
+// The lines that bring the pupil's reply to the teacher.
+pub fn reply_lines(notes: [Note]) -> List<Text> {
+  ["reply {notes[0].answers} {notes.size}"] + note_lines(notes)
+}
+
 fn note_lines(notes: [Note]) -> List<Text> {
   notes.map(note => "note {note.start - notes[0].start} {note.length} {note.pitch} {note.velocity}")
 }
@@ -29,4 +35,24 @@ fn note_lines(notes: [Note]) -> List<Text> {
 pub fn Classroom.expect_taught(edit self, number: Int, notes: [Note]) {
   expect @teacher.news() == ["taught {number} {notes.size}"]
   expect @pupil.news() == phrase_lines(number, notes)
+}
+
+// The teacher has just been sent this reply, and both players these marks.
+pub fn Classroom.expect_marks(edit self, reply: [Note], marks: List<Text>) {
+  expect @pupil.news() == marks
+  expect @teacher.news() == reply_lines(reply) + marks
+}
+
+// The teacher plays phrase `number`, and both players read the lines that it brings.
+pub fn Classroom.teach(edit self, number: Int, notes: [Note]) {
+  from = @teacher.next_start()
+  @teacher.play_notes(notes, from)
+  _ = @teacher.quiet_at(from + plain.end_of(notes) + 2000)
+  @expect_taught(number, notes)
+}
+
+pub fn lesson_on(notes: [Note]) -> Classroom {
+  var room = Classroom()
+  room.teach(1, notes)
+  room
 }

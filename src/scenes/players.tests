@@ -117,3 +117,8 @@ pub fn Player.wait_out_loss(edit self, report: fn(edit Player, Int) -> List<Text
     if beat == 0 { expect receipts == ["have {missing} resend {missing}"] }
   }
 }
+
+// A time that's well after all that it has played.
+pub fn Player.next_start(self) -> Int {
+  if @played.is_empty() { 0 } else { plain.end_of(plain.notes_in(@played)) + 5000 }
+}
