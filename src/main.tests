@@ -190,21 +190,6 @@ test "two notes that are further apart have no slowest tempo" {
   expect_chord_marks([0, 101], [0, 1500], ["grade 1 correct 7 0 0"])
 }
 
-fn lesson_on_held() -> (Player, Player) {
-  var (teacher, pupil) = lesson_of_two()
-  teacher.play_notes(held_notes())
-  _ = teacher.rest(4000)
-  expect teacher.news() == ["taught 1 5"] and pupil.news().size == 6
-  (teacher, pupil)
-}
-
-fn teach(edit teacher: Player, edit pupil: Player, tune: Tune, number: Int) {
-  teacher.play(echo(tune, 10_000 * number))
-  _ = teacher.rest()
-  expect teacher.news() == ["taught {number} {tune.size}"]
-  expect pupil.news() == ["phrase {number} {tune.size}"] + note_lines(tune)
-}
-
 // The numbers that a receipt says to send again.
 fn asked_for(receipt: Str) -> List<Int> {
   expect receipt.starts_with("have ")
@@ -305,126 +290,6 @@ fn lines_of(notes: [Note]) -> List<Text> {
 
 const correct: List<Text> = ["grade 1 correct 100 0 0"]
 
-fn ranchera(answers: Int = 0) -> List<Note> {
-  tune: Tune = [(0, 67), (750, 71), (1500, 74), (4500, 72), (5250, 71), (6000, 67)]
-  notes_of(tune, 0, answers).map(note => Note { ..note, length: 700 })
-}
-
-test "no rest ends a take, and an ordinary reply may answer one" {
-  with_server(() => {
-    var (teacher, pupil) = lesson_of_two()
-    requests = take_of(ranchera(), 0)
-    teacher.say_all(requests[..3] + ["quiet 3 4400"] + requests[3..6] + ["quiet 6 60000"])
-    expect teacher.news() == [] and pupil.news() == []
-    expect teacher.say("keep 6") == []
-    expect teacher.news() == ["taught 1 6"]
-    expect pupil.news() == ["phrase 1 6"] + lines_of(ranchera())
-    expect teacher.say("quiet 7 60250") == ["have 7"]
-
-    pupil.play_notes(ranchera(answers: 1))
-    _ = pupil.rest(2700)
-    expect pupil.news() == correct
-    expect teacher.news() == ["reply 1 6"] + lines_of(ranchera()) + correct
-  })
-}
-
-test "a very slow take is graded whole, against the phrase that its first note names" {
-  with_server(() => {
-    var (teacher, pupil) = lesson_on(short)
-    var notes = notes_of(echo(short, 0, percent: 1000), answers: 1)
-    for edit note in notes[2..] { note.answers = 2 }
-    requests = take_of(notes, 0)
-    pupil.say_all([requests[0], "quiet 1 2999", requests[1]])
-    teach(edit teacher, edit pupil, son, 2)
-    pupil.say_all(["quiet 2 5999", requests[2], "quiet 3 8999", requests[3]])
-    expect teacher.news() == [] and pupil.news() == []
-    _ = pupil.say("keep 4")
-    expect pupil.news() == ["grade 1 correct 10 0 0"]
-    expect teacher.news() == ["reply 1 4"] + lines_of(notes) + ["grade 1 correct 10 0 0"]
-  })
-}
-
-test "a take that misses a note is graded as soon as it's kept" {
-  with_server(() => {
-    var (teacher, pupil) = lesson_on_held()
-    notes = held_notes(answers: 1).filter(note => note.pitch != 74)
-    pupil.say_all(take_of(notes, 0))
-    marks: List<Text> = ["grade 1 mistakes 100 0 1", "missed 2 74"]
-    expect pupil.news() == marks and teacher.news() == ["reply 1 4"] + lines_of(notes) + marks
-  })
-}
-
-test "a scrapped take is never heard or numbered, in whatever order it arrives" {
-  with_server(() => {
-    var (teacher, pupil) = lesson_of_two()
-    stumble: Tune = [(0, 62), (300, 65)]
-    teacher.say_all(take_of(notes_of(stumble), 0, "scrap") + take_of(notes_of(short), 3, from: 950))
-    expect teacher.news() == ["scrapped teacher", "taught 1 4"]
-    expect pupil.news() == ["scrapped teacher", "phrase 1 4"] + note_lines(short)
-
-    requests = take_of(notes_of(stumble, answers: 1), 0, "scrap")
-      + take_of(notes_of(short, answers: 1), 3, from: 950)
-    pupil.say_all(each(requests, requests.reversed().flat_map(request => [request, request])))
-    expect pupil.news() == ["scrapped pupil"] + correct
-    expect teacher.news() == ["scrapped pupil", "reply 1 4"] + note_lines(short) + correct
-  })
-}
-
-test "a take's first note ends an ordinary phrase, and another begins after its closing" {
-  with_server(() => {
-    var (teacher, _) = lesson_of_two()
-    requests = take_of(notes_of(short), 4, from: 1250)
-    teacher.say_all(ordinary(notes_of(short), 0))
-    expect teacher.news() == []
-    teacher.say_all(requests[..1])
-    expect teacher.news() == ["taught 1 4"]
-    teacher.say_all(requests[1..4])
-    expect teacher.news() == []
-    _ = teacher.say("keep 8")
-    expect teacher.news() == ["taught 2 4"]
-    teacher.say_all(ordinary(notes_of(short), 9, from: 2500) + ["quiet 13 5549"])
-    expect teacher.news() == []
-    _ = teacher.say("quiet 13 5550")
-    expect teacher.news() == ["taught 3 4"]
-  })
-}
-
-test "a take that's too long is dropped whole, even what follows a rest" {
-  with_server(() => {
-    var (teacher, pupil) = lesson_of_two()
-    tune: Tune = List.filled_by(513, i => (200 * i, 60))
-    requests = take_of(notes_of(tune + [(107_550, 60)]), 0)
-    teacher.say_all(requests[..513] + ["quiet 513 107500"] + requests[513..])
-    dropped: List<Text> = ["dropped teacher too-long"]
-    expect teacher.news() == dropped and pupil.news() == dropped
-    teacher.say_all(take_of(notes_of(copy tune[..512]), 515, from: 110_000))
-    expect teacher.news() == ["taught 1 512"]
-  })
-}
-
-test "a take that's never closed is bad, and a closing that follows no take only uses its number" {
-  with_server(() => {
-    var (teacher, pupil) = lesson_of_two()
-    expect teacher.say("note 0 0 150 60 90 0 1") == ["error bad-request"]
-    notes = notes_of(short)
-    teacher.say_all(take_of(notes[..2], 0)[..2] + take_of(notes[2..], 2))
-    expect teacher.news() == ["dropped teacher bad-take", "taught 1 2"]
-    expect pupil.news() == ["dropped teacher bad-take", "phrase 1 2"] + lines_of(notes[2..])
-    expect teacher.say("scrap 5") == [] and teacher.say("quiet 6 5000") == ["have 6"]
-    expect teacher.news() == [] and pupil.news() == []
-  })
-}
-
-test "an open take is dropped when its player loses the seat" {
-  with_server(() => {
-    var (teacher, pupil) = lesson_on(short)
-    pupil.say_all(take_of(notes_of(short, answers: 1), 0)[..4] + ["quiet 4 60000"])
-    var restarted = joined("restarted", "learn {code}")
-    _ = restarted.say("keep 0")
-    expect teacher.news() == ["dropped pupil lost-notes", "absent pupil", "present pupil"]
-  })
-}
-
 // Sends `requests`, which are numbered from 0, except for the one that's `lost`. Then sends
 // `report` four times a second, until that one has been asked for and given up.
 fn Player.say_but_lose(edit self, requests: [Text], lost: Int, report: Str) {
@@ -435,37 +300,6 @@ fn Player.say_but_lose(edit self, requests: [Text], lost: Int, report: Str) {
     wait(250ms)
     _ = @say(report)
   }
-}
-
-test "a take that loses a note or its closing is dropped, and the one beside it is graded" {
-  with_server(() => {
-    var (teacher, pupil) = lesson_on_held()
-    notes = held_notes(answers: 1)
-    lost = each(0..12)
-    pupil.say_but_lose(take_of(notes, 0) + take_of(notes, 6, from: 7100), lost, "quiet 12 13700")
-    dropped: List<Text> = ["dropped pupil lost-notes"]
-    reply = ["reply 1 5"] + lines_of(notes) + correct
-    expect pupil.news() == if lost < 6 { dropped + correct } else { correct + dropped }
-    expect teacher.news() == if lost < 6 { dropped + reply } else { reply + dropped }
-  })
-}
-
-test "an ordinary reply is graded just after a take that lost a note" {
-  with_server(() => {
-    var (_, pupil) = lesson_on_held()
-    notes = held_notes(answers: 1)
-    pupil.say_but_lose(take_of(notes, 0) + ordinary(notes, 6, from: 7100), 1, "quiet 11 15700")
-    expect pupil.news() == ["dropped pupil lost-notes"] + correct
-  })
-}
-
-test "a take gets past an earlier loss, even if every quiet is lost too" {
-  with_server(() => {
-    var (_, pupil) = lesson_on(short)
-    notes = notes_of(short, answers: 1)
-    pupil.say_but_lose(ordinary(notes, 0) + take_of(notes, 4, from: 1250), each(0..4), "keep 8")
-    expect pupil.news() == ["dropped pupil lost-notes"] + correct
-  })
 }
 
 const even: Tune = [(0, 60), (400, 62), (800, 64), (1200, 65), (1600, 67), (2000, 69)]

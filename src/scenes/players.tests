@@ -17,6 +17,7 @@ pub data Player {
   lines_read: Int = 0,
   played: List<Entry> = [],  // The next number is always the size of this.
   lost: List<Int> = [],      // These numbers don't arrive when they're played.
+  take_first: Int? = none,   // the FIRST of the take that's open
 }
 
 pub fn Player.new(name: Str) -> Player { Player { name, ticket: ticket_for(name) } }
@@ -91,12 +92,31 @@ pub fn Player.enter(edit self, entry: Entry) -> List<Text> {
 pub fn Player.play_notes(edit self, notes: [Note], from: Int = 0) {
   for given in notes {
     note = Note { ..given, number: @played.size, start: from + given.start }
-    _ = @enter(:ordinary(note))
+    _ = @enter(if @take_first is some(first) { :marked(note, first) } else { :ordinary(note) })
   }
 }
 
 pub fn Player.play(edit self, tune: Tune, answers: Int = 0) {
   @play_notes(notes_of(tune, answers: answers))
+}
+
+pub fn Player.begin_take(edit self) { @take_first = @played.size }
+
+pub fn Player.keep(edit self) -> List<Text> {
+  @take_first = none
+  @enter(:keep(@played.size))
+}
+
+pub fn Player.scrap(edit self) -> List<Text> {
+  @take_first = none
+  @enter(:scrap(@played.size))
+}
+
+// Plays the notes as a take, and keeps it.
+pub fn Player.play_take(edit self, notes: [Note], from: Int = 0) {
+  @begin_take()
+  @play_notes(notes, from)
+  _ = @keep()
 }
 
 // Reports silence at `time`.
