@@ -1,7 +1,7 @@
 // These tests run the real main on a simulated network and clock.
 import random
 import server/scenarios { checkpoint, send_sigterm, udp_connect_to, wait, write_bytes }
-import ./music { Tune, echo, held_notes, notes_of, short, son, tune_of }
+import ./music { Tune, echo, even, notes_of, son, tune_of, uneven }
 import ./phrase { Entry, Note }
 import ./plain
 import ./script { Script, Transcript }
@@ -155,41 +155,6 @@ fn lesson_on(model: Tune) -> (Player, Player) {
   (teacher, pupil)
 }
 
-// The marks that both players get, when the pitches 60, 64 and 67 are played at these times.
-fn expect_chord_marks(taught: [Int], played: [Int], marks: List<Text>) {
-  with_server(() => {
-    var (teacher, pupil) =
-      lesson_on(List.filled_by(taught.size, i => (taught[i], 60 + [0, 4, 7][i])))
-    reply: Tune = List.filled_by(played.size, i => (played[i], 60 + [0, 4, 7][i]))
-    pupil.play(reply, answers: 1)
-    _ = pupil.rest()
-    expect pupil.news() == marks
-    expect teacher.news() == ["reply 1 {reply.size}"] + note_lines(reply) + marks
-  })
-}
-
-test "a chord with one note far behind isn't correct" {
-  expect_chord_marks([0, 10, 20], [0, 10, 420], ["grade 1 mistakes 100 0 1", "late 2 67 400"])
-}
-
-test "a chord that's picked apart isn't correct" {
-  marks: List<Text> = ["grade 1 mistakes 100 0 2", "late 1 64 690", "late 2 67 1380"]
-  expect_chord_marks([0, 10, 20], [0, 700, 1400], marks)
-}
-
-test "a chord is correct at a quarter of the tempo, or within 20 ms of it" {
-  gap = each(80, 100)
-  expect_chord_marks([0, 20, 40], [0, gap, 2 * gap], ["grade 1 correct 25 0 0"])
-}
-
-test "two notes within 100 ms are a chord" {
-  expect_chord_marks([0, 100], [0, 1500], ["grade 1 mistakes 100 0 1", "late 1 64 1400"])
-}
-
-test "two notes that are further apart have no slowest tempo" {
-  expect_chord_marks([0, 101], [0, 1500], ["grade 1 correct 7 0 0"])
-}
-
 // The numbers that a receipt says to send again.
 fn asked_for(receipt: Str) -> List<Int> {
   expect receipt.starts_with("have ")
@@ -300,15 +265,6 @@ fn Player.say_but_lose(edit self, requests: [Text], lost: Int, report: Str) {
     wait(250ms)
     _ = @say(report)
   }
-}
-
-const even: Tune = [(0, 60), (400, 62), (800, 64), (1200, 65), (1600, 67), (2000, 69)]
-
-// That tune taking `percent` as long, with its 64 at `start`.
-fn uneven(start: Int, percent: Int = 100) -> Tune {
-  var tune = echo(even, 0, percent)
-  tune[2].0 = start
-  tune
 }
 
 // Two players who play in kept takes, and how many numbers each has used.
@@ -833,69 +789,6 @@ fn brief(tune: Str, answers: Int = 0) -> List<Note> {
 
 const brief_even = "60@0 62@400 64@800 65@1200 67@1600 69@2000"
 const brief_late = "60@0 62@400 64@890 65@1200 67@1600 69@2000"
-
-// In a new lesson, the teacher sets the leeway and plays `model`, and both players get `marks`.
-fn expect_lesson(model: Str, reply: Str, leeway: Int, marks: List<Text>) {
-  with_server(() => {
-    var (teacher, pupil) = lesson_of_two()
-    teacher.say_all(["leeway 0 {leeway}"] + take_of(brief(model), 1))
-    _ = (teacher.news(), pupil.news())
-    notes = brief(reply, answers: 1)
-    pupil.say_all(take_of(notes, 0))
-    expect pupil.news() == marks
-    expect teacher.news() == ["reply 1 {notes.size}"] + lines_of(notes) + marks
-  })
-}
-
-test "a wider leeway forgives a late note, and then marks one of two that changed places" {
-  model = "60@0 62@400 64@470 65@900 67@1300 69@1700"
-  reply = "60@0 64@435 62@445 65@980 67@1300 69@1700"
-  (leeway, mark) = each((50, "late 3 65 80"), (100, "late 1 62 45"))
-  expect_lesson(model, reply, leeway, ["grade 1 mistakes 100 0 1", mark])
-}
-
-test "a reply that's as good in two octaves is read in the nearer one" {
-  (reply, octaves, mark) = each(("60@0", -1, "missed 0 36"), ("48@0", 1, "missed 1 72"))
-  expect_lesson("36@0 72@400", reply, 50, ["grade 1 mistakes 100 {octaves} 1", mark])
-}
-
-test "a chord that's too slow passes at a quarter of the tempo if it's within the leeway of that" {
-  expect_lesson("60@0 64@10", "60@0 64@90", 50, ["grade 1 correct 25 0 0"])
-}
-
-test "a chord that's too slow by more than the leeway is marked at the teacher's tempo" {
-  expect_lesson("60@0 64@10", "60@0 64@91", 50, ["grade 1 mistakes 100 0 1", "late 1 64 81"])
-}
-
-// Forty notes, 400 ms apart, of which the 70 is this late.
-fn long_scale(lateness: Int) -> Text {
-  List.filled_by(40, i => "{50 + i}@{400 * i + if i == 20 { lateness } else { 0 }}").join(" ")
-}
-
-test "a long phrase has just the leeway that was set, though it's searched at every tenth" {
-  if each(true, false) {
-    expect_lesson(long_scale(0), long_scale(95), 95, correct)
-  } else {
-    expect_lesson(long_scale(0), long_scale(96), 95, ["grade 1 mistakes 100 0 1", "late 20 70 96"])
-  }
-}
-
-test "a reply is ungraded once 16 newer phrases have been taught" {
-  with_server(() => {
-    var (teacher, pupil) = lesson_of_two()
-    for i in 0..17 {
-      teacher.say_all(take_of(brief(brief_even), 7 * i, from: 5000 * i))
-    }
-
-    _ = (teacher.news(), pupil.news())
-    for i, marks in [["ungraded 1"], ["grade 2 correct 100 0 0"]] {
-      notes = brief(brief_even, answers: i + 1)
-      pupil.say_all(take_of(notes, 7 * i, from: 5000 * i))
-      expect pupil.news() == [marks[0]]
-      expect teacher.news() == ["reply {i + 1} 6"] + lines_of(notes) + [marks[0]]
-    }
-  })
-}
 
 test "a pupil who joins is told the latest leeway, but is marked with the phrase's own" {
   with_server(() => {

@@ -19,6 +19,15 @@ pub const son: Tune = [
 
 pub const short: Tune = [(0, 62), (300, 64), (600, 66), (900, 67)]
 
+pub const even: Tune = [(0, 60), (400, 62), (800, 64), (1200, 65), (1600, 67), (2000, 69)]
+
+// That tune taking `percent` as long, with its 64 at `start`.
+pub fn uneven(start: Int, percent: Int = 100) -> Tune {
+  var tune = echo(even, 0, percent)
+  tune[2].0 = start
+  tune
+}
+
 // A phrase with a three-second note, so that a slow reply to it may have a long rest.
 pub fn held_notes(starts: [Int] = [0, 500, 1000, 4100, 4600], answers: Int = 0) -> List<Note> {
   var notes = notes_of(List.filled_by(5, i => (starts[i], [67, 71, 74, 72, 71][i])), 0, answers)
@@ -40,6 +49,11 @@ pub fn notes_of(tune: Tune, first_number: Int = 0, answers: Int = 0) -> List<Not
     (start, pitch) = tune[i]
     Note { number: first_number + i, start, length: 150, pitch, velocity: 90, answers }
   })
+}
+
+// The same, but each lasts just 60 ms.
+pub fn brief_notes_of(tune: Tune, answers: Int = 0) -> List<Note> {
+  notes_of(tune, answers: answers).map(note => Note { ..note, length: 60 })
 }
 
 pub fn phrase_of(tune: Tune) -> Phrase { whole_of(notes_of(tune)) }

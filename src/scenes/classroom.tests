@@ -44,11 +44,27 @@ pub fn Classroom.expect_marks(edit self, reply: [Note], marks: List<Text>) {
 }
 
 // The teacher plays phrase `number`, and both players read the lines that it brings.
-pub fn Classroom.teach(edit self, number: Int, notes: [Note]) {
+pub fn Classroom.teach(edit self, number: Int, notes: [Note], is_take: Bool = false) {
   from = @teacher.next_start()
-  @teacher.play_notes(notes, from)
-  _ = @teacher.quiet_at(from + plain.end_of(notes) + 2000)
+  if is_take {
+    @teacher.play_take(notes, from)
+  } else {
+    @teacher.play_notes(notes, from)
+    _ = @teacher.quiet_at(from + plain.end_of(notes) + 2000)
+  }
+
   @expect_taught(number, notes)
+}
+
+// The pupil keeps `reply` as a take, and both players get these marks.
+pub fn Classroom.answer(edit self, reply: [Note], marks: List<Text>) {
+  @pupil.play_take(reply, from: @pupil.next_start())
+  @expect_marks(reply, marks)
+}
+
+pub fn Classroom.set_leeway(edit self, ms: Leeway) {
+  expect @teacher.set_leeway(ms) == []
+  @expect_both(["leeway {ms}"])
 }
 
 pub fn lesson_on(notes: [Note]) -> Classroom {

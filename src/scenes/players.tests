@@ -119,6 +119,8 @@ pub fn Player.play_take(edit self, notes: [Note], from: Int = 0) {
   _ = @keep()
 }
 
+pub fn Player.set_leeway(edit self, ms: Leeway) -> List<Text> { @enter(:leeway(@played.size, ms)) }
+
 // Reports silence at `time`.
 pub fn Player.quiet_at(edit self, time: Int) -> List<Text> { @say("quiet {@played.size} {time}") }
 
