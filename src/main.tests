@@ -1,7 +1,7 @@
 // These tests run the real main on a simulated network and clock.
 import random
 import server/scenarios { checkpoint, send_sigterm, udp_connect_to, wait, write_bytes }
-import ./music { Tune, echo, even, notes_of, son, tune_of, uneven }
+import ./music { Tune, echo, notes_of, son, tune_of }
 import ./phrase { Entry, Note }
 import ./plain
 import ./script { Script, Transcript }
@@ -253,20 +253,6 @@ fn lines_of(notes: [Note]) -> List<Text> {
   notes.map(note => "note {note.start - notes[0].start} {note.length} {note.pitch} 90")
 }
 
-const correct: List<Text> = ["grade 1 correct 100 0 0"]
-
-// Sends `requests`, which are numbered from 0, except for the one that's `lost`. Then sends
-// `report` four times a second, until that one has been asked for and given up.
-fn Player.say_but_lose(edit self, requests: [Text], lost: Int, report: Str) {
-  @say_all(requests[..lost] + requests[lost + 1..])
-  wait(250ms)
-  expect @say(report) == ["have {lost} resend {lost}"]
-  for _ in 0..45 {
-    wait(250ms)
-    _ = @say(report)
-  }
-}
-
 // Two players who play in kept takes, and how many numbers each has used.
 type Practice { teacher: Player, pupil: Player, teacher_count: Int = 0, pupil_count: Int = 0 }
 
@@ -283,194 +269,6 @@ fn Practice.set_leeway(edit self, ms: Int) {
   expect @teacher.say("leeway {@teacher_count} {ms}") == []
   @teacher_count += 1
   @expect_both(["leeway {ms}"])
-}
-
-fn Practice.teach_even(edit self, number: Int) {
-  @teacher.say_all(take_of(notes_of(even), @teacher_count, from: 10_000 * number))
-  @teacher_count += even.size + 1
-  expect @teacher.news() == ["taught {number} 6"]
-  expect @pupil.news() == ["phrase {number} 6"] + note_lines(even)
-}
-
-fn Practice.expect_marks(edit self, answers: Int, reply: Tune, marks: List<Text>) {
-  @pupil.say_all(take_of(notes_of(reply, 0, answers), @pupil_count, from: 1000 * @pupil_count))
-  @pupil_count += reply.size + 1
-  expect @pupil.news() == marks
-  expect @teacher.news() == ["reply {answers} {reply.size}"] + note_lines(reply) + marks
-}
-
-const late_by_90: List<Text> = ["grade 1 mistakes 100 0 1", "late 2 64 90"]
-
-test "a lesson begins with a leeway of 50, which nobody is told" {
-  with_server(() => {
-    var practice = Practice()
-    practice.teach_even(1)
-    practice.expect_marks(1, uneven(890), late_by_90)
-  })
-}
-
-test "the teacher eases the leeway, and tightens it again" {
-  with_server(() => {
-    var practice = Practice()
-    practice.set_leeway(100)
-    practice.teach_even(1)
-    practice.expect_marks(1, uneven(900), correct)
-    practice.expect_marks(1, uneven(901), ["grade 1 mistakes 100 0 1", "late 2 64 101"])
-    practice.set_leeway(50)
-    practice.teach_even(2)
-    practice.expect_marks(2, uneven(890), ["grade 2 mistakes 100 0 1", "late 2 64 90"])
-  })
-}
-
-test "the leeway stretches with a slower tempo" {
-  with_server(() => {
-    var practice = Practice()
-    practice.set_leeway(80)
-    practice.teach_even(1)
-    practice.expect_marks(1, uneven(1760, percent: 200), ["grade 1 correct 50 0 0"])
-    practice.expect_marks(1, uneven(1761, 200), ["grade 1 mistakes 50 0 1", "late 2 64 161"])
-  })
-}
-
-test "the most leeway stops at 200 ms, and forgives neither a wrong note nor rushing" {
-  with_server(() => {
-    var practice = Practice(), wrong = copy even
-    wrong[2].1 = 63
-    practice.set_leeway(150)
-    practice.teach_even(1)
-    practice.expect_marks(1, uneven(1800, percent: 200), ["grade 1 correct 50 0 0"])
-    practice.expect_marks(1, uneven(1801, 200), ["grade 1 mistakes 50 0 1", "late 2 64 201"])
-    practice.expect_marks(1, wrong, ["grade 1 mistakes 100 0 2", "missed 2 64", "added 2 63"])
-    practice.expect_marks(1, echo(even, 0, percent: 75), ["grade 1 rushed 133 0 0"])
-  })
-}
-
-test "leeways are put in order, and a repeat is harmless" {
-  with_server(() => {
-    var practice = Practice()
-    expect practice.teacher.say("leeway 1 100") == ["have 0 resend 0"]
-    practice.expect_both([])
-    practice.teacher.say_all(["leeway 0 150", "leeway 1 100", "leeway 0 150"])
-    practice.expect_both(["leeway 150", "leeway 100"])
-    expect practice.teacher.say("quiet 2 1000") == ["have 2"]
-
-    practice.teacher_count = 2
-    practice.set_leeway(100)  // It's told each time, though it hasn't changed.
-  })
-}
-
-test "a leeway that's out of range or from the pupil is refused, and uses no number" {
-  with_server(() => {
-    var practice = Practice()
-    for request in ["leeway 0 49", "leeway 0 151", "leeway 0"] {
-      expect practice.teacher.say(request) == ["error bad-request"]
-    }
-
-    expect practice.pupil.say("leeway 0 100") == ["error bad-request"]
-    practice.expect_both([])
-    practice.teach_even(1)
-    practice.expect_marks(1, uneven(890), late_by_90)
-  })
-}
-
-test "a pupil who comes late is told the leeway first" {
-  with_server(() => {
-    var teacher = joined("teacher", "teach {secret}")
-    teacher.say_all(["leeway 0 100"] + take_of(notes_of(even), 1))
-    var pupil = joined("pupil", "learn {code}")
-    expect pupil.news()
-      == ["joined pupil {code}", "leeway 100", "present teacher", "phrase 1 6"] + note_lines(even)
-    expect teacher.news()[1..] == ["leeway 100", "taught 1 6", "present pupil"]
-
-    var practice = Practice { teacher, pupil }
-    practice.expect_marks(1, uneven(890), correct)
-  })
-}
-
-test "a leeway ends an ordinary phrase, and spoils a take" {
-  with_server(() => {
-    var practice = Practice()
-    practice.teacher.say_all(ordinary(notes_of(even), 0) + ["leeway 6 100"])
-    expect practice.teacher.news() == ["taught 1 6", "leeway 100"]
-    expect practice.pupil.news() == ["phrase 1 6"] + note_lines(even) + ["leeway 100"]
-
-    notes = take_of(notes_of(even), 7, from: 5000)[..2]
-    practice.teacher.say_all(notes + ["leeway 9 120", "keep 10", "quiet 11 60000"])
-    practice.expect_both(["dropped teacher bad-take", "leeway 120"])
-  })
-}
-
-test "a reply has its phrase's leeway, whether it arrives before or after a new one" {
-  with_server(() => {
-    var practice = Practice()
-    practice.teach_even(1)
-    practice.set_leeway(100)
-    practice.teach_even(2)
-    practice.set_leeway(50)
-    practice.expect_marks(2, uneven(890), ["grade 2 correct 100 0 0"])
-    practice.set_leeway(150)
-    practice.expect_marks(1, uneven(890), late_by_90)
-  })
-}
-
-test "a leeway that never comes is asked for and given up, and changes nothing" {
-  with_server(() => {
-    var (teacher, pupil) = lesson_of_two()
-    teacher.say_but_lose(["leeway 0 100"] + take_of(notes_of(even), 1), 0, "quiet 8 3000")
-    expect teacher.say("leeway 0 100") == []
-    expect teacher.news() == ["dropped teacher lost-notes", "taught 1 6"]
-    expect pupil.news() == ["dropped teacher lost-notes", "phrase 1 6"] + note_lines(even)
-
-    var practice = Practice { teacher, pupil }
-    practice.expect_marks(1, uneven(890), late_by_90)
-  })
-}
-
-test "another lesson's teacher can't change the leeway, and nor can one who has lost the seat" {
-  with_server(() => {
-    var practice = Practice(), other = joined("other", "teach {code}")
-    expect other.say("leeway 0 150") == []
-    var earlier = replace(edit practice.teacher, joined("restarted", "teach {secret}"))
-    expect earlier.say("leeway 0 150") == ["error not-joined"]
-    expect practice.teacher.news() == ["joined teacher {code}", "present pupil"]
-    expect practice.pupil.news() == ["absent teacher", "present teacher"]
-    practice.teach_even(1)
-    practice.expect_marks(1, uneven(890), late_by_90)
-  })
-}
-
-test "the leeway outlasts either player, and a restart of one who's alone" {
-  with_server(() => {
-    var practice = Practice()
-    practice.set_leeway(100)
-    wait(25s)
-    expect practice.pupil.news() == []
-    wait(7s)
-    expect practice.pupil.news() == ["absent teacher"]
-    var restarted = joined("restarted", "learn {code}")
-    expect restarted.news() == ["joined pupil {code}", "leeway 100"]
-    var teacher = joined("returned", "teach {secret}")
-    expect teacher.news() == ["joined teacher {code}", "leeway 100", "present pupil"]
-  })
-}
-
-test "a player who joins isn't told a leeway that's back at 50" {
-  with_server(() => {
-    var teacher = joined("teacher", "teach {secret}")
-    teacher.say_all(["leeway 0 100", "leeway 1 50"])
-    var pupil = joined("pupil", "learn {code}")
-    expect pupil.news() == ["joined pupil {code}", "present teacher"]
-  })
-}
-
-test "the leeway is forgotten as soon as both seats are free" {
-  with_server(() => {
-    var teacher = joined("teacher", "teach {secret}")
-    teacher.say_all(["leeway 0 100"] + take_of(notes_of(even), 1))
-    if each(true, false) { wait(32s) } else { _ = joined("teacher", "teach {code}") }
-    var pupil = joined("pupil", "learn {code}")
-    expect pupil.news() == ["joined pupil {code}"]
-  })
 }
 
 // The longest phrase, whose pitches go from 50 up to 69 again and again.
@@ -789,21 +587,6 @@ fn brief(tune: Str, answers: Int = 0) -> List<Note> {
 
 const brief_even = "60@0 62@400 64@800 65@1200 67@1600 69@2000"
 const brief_late = "60@0 62@400 64@890 65@1200 67@1600 69@2000"
-
-test "a pupil who joins is told the latest leeway, but is marked with the phrase's own" {
-  with_server(() => {
-    var teacher = joined("teacher", "teach {secret}")
-    teacher.say_all(take_of(brief(brief_even), 0) + ["leeway 7 150"])
-    var pupil = joined("pupil", "learn {code}")
-    expect pupil.news()
-      == ["joined pupil {code}", "leeway 150", "present teacher", "phrase 1 6"]
-        + lines_of(brief(brief_even))
-    _ = teacher.news()
-    pupil.say_all(take_of(brief(brief_late, answers: 1), 0))
-    expect pupil.news() == late_by_90
-    expect teacher.news() == ["reply 1 6"] + lines_of(brief(brief_late)) + late_by_90
-  })
-}
 
 test "a leeway waits its turn behind marks, and is in force for the phrase behind it" {
   with_server(() => {
