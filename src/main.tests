@@ -1,7 +1,7 @@
 // These tests run the real main on a simulated network and clock.
 import random
 import server/scenarios { checkpoint, send_sigterm, udp_connect_to, wait, write_bytes }
-import ./music { Tune, echo, notes_of, son, tune_of }
+import ./music { Tune, echo, notes_of, scales, son }
 import ./phrase { Entry, Note }
 import ./plain
 import ./script { Script, Transcript }
@@ -124,18 +124,6 @@ fn note_request(note: Note) -> Text {
 
 fn Player.send_note(edit self, index: Int) -> List<Text> { @say(note_request(@played[index])) }
 
-// Plays a tune. The link loses the notes whose numbers are in `lost`.
-fn Player.play(edit self, tune: Tune, answers: Int = 0, lost: [Int] = []) {
-  @play_notes(notes_of(tune, @played.size, answers), lost)
-}
-
-fn Player.play_notes(edit self, notes: [Note], lost: [Int] = []) {
-  for note in notes {
-    @played.push(note)
-    if not lost.has(note.number) { _ = @send_note(note.number) }
-  }
-}
-
 // Reports silence, this many milliseconds after the last note began.
 fn Player.rest(edit self, ms: Int = 2500) -> List<Text> {
   @say("quiet {@played.size} {@played[@played.size - 1].start + ms}")
@@ -143,16 +131,6 @@ fn Player.rest(edit self, ms: Int = 2500) -> List<Text> {
 
 fn note_lines(tune: Tune) -> List<Text> {
   tune.map(((start, pitch)) => "note {start} 150 {pitch} 90")
-}
-
-// A lesson in which the teacher has played `model` as phrase 1.
-fn lesson_on(model: Tune) -> (Player, Player) {
-  var (teacher, pupil) = lesson_of_two()
-  teacher.play(model)
-  _ = teacher.rest()
-  expect teacher.news() == ["taught 1 {model.size}"]
-  expect pupil.news() == ["phrase 1 {model.size}"] + note_lines(model)
-  (teacher, pupil)
 }
 
 // The numbers that a receipt says to send again.
@@ -211,177 +189,8 @@ test "both see the same marks, whatever the link does" {
   })
 }
 
-test "an instrument that never confirms its lines loses its seat, and its partner then goes on" {
-  with_server(() => {
-    var (teacher, pupil) = lesson_on(List.filled_by(500, i => (i * 100, 60)))
-    for attempt in 0..10 {
-      pupil.play([(attempt * 5000, 60)], answers: 1)
-      _ = pupil.rest()
-      expect pupil.news().size == if attempt < 9 { 500 } else { 0 }
-    }
-
-    stalled = checkpoint().at
-    while checkpoint().at - stalled < 27_000 {
-      wait(1s)
-      expect teacher.say("got 0") == [] and pupil.news() == []
-    }
-
-    wait(4s)
-    expect teacher.say("got 0") == ["error not-joined"]
-    expect pupil.news()[..2] == ["absent teacher", "grade 1 mistakes 100 0 499"]
-  })
-}
-
-// The requests for a take of these notes, numbered from `first`, and then its closing.
-fn take_of(notes: [Note], first: Int, closing: Str = "keep", from: Int = 0) -> List<Text> {
-  requests = ordinary(notes, first, from).map(request => "{request} {first}")
-  requests + ["{closing} {first + notes.size}"]
-}
-
-// The requests for these notes, numbered from `first` and played `from` milliseconds later.
-fn ordinary(notes: [Note], first: Int, from: Int = 0) -> List<Text> {
-  List.filled_by(notes.size, i => {
-    note_request(Note { ..notes[i], number: first + i, start: from + notes[i].start })
-  })
-}
-
 fn Player.say_all(edit self, requests: [Text]) {
   for request in requests { _ = @say(request) }
-}
-
-fn lines_of(notes: [Note]) -> List<Text> {
-  notes.map(note => "note {note.start - notes[0].start} {note.length} {note.pitch} 90")
-}
-
-// Two players who play in kept takes, and how many numbers each has used.
-type Practice { teacher: Player, pupil: Player, teacher_count: Int = 0, pupil_count: Int = 0 }
-
-fn Practice.new() -> Practice {
-  (teacher, pupil) = lesson_of_two()
-  Practice { teacher, pupil }
-}
-
-fn Practice.expect_both(edit self, lines: List<Text>) {
-  expect @teacher.news() == lines and @pupil.news() == lines
-}
-
-fn Practice.set_leeway(edit self, ms: Int) {
-  expect @teacher.say("leeway {@teacher_count} {ms}") == []
-  @teacher_count += 1
-  @expect_both(["leeway {ms}"])
-}
-
-// The longest phrase, whose pitches go from 50 up to 69 again and again.
-fn scales() -> Tune { List.filled_by(512, i => (200 * i, 50 + i % 20)) }
-
-// What both players are told of a reply to that phrase that's a single 50.
-fn marks_for_one_note() -> List<Text> {
-  ["grade 1 mistakes 100 0 511"] + List.filled_by(511, i => "missed {i + 1} {50 + (i + 1) % 20}")
-}
-
-// Requests for this many takes of a single 50, which answer phrase 1.
-fn short_takes(count: Int) -> List<Text> {
-  note = notes_of([(0, 50)], answers: 1)
-  List.filled_by(count, i => take_of(note, 2 * i, from: 1000 * i)).join([])
-}
-
-test "takes that wait behind one delayed note are all graded, and both players keep their seats" {
-  with_server(() => {
-    var practice = Practice()
-    practice.set_leeway(100)
-    var Practice { teacher, pupil, .. } = take practice
-    teacher.say_all(take_of(notes_of(scales()), 1))
-    expect teacher.news() == ["taught 1 512"] and pupil.news().size == 513
-
-    count = each(9, 40)
-    requests = short_takes(count)
-    pupil.say_all(requests[1..] + requests[..1])
-    var to_teacher = List<Text>(), to_pupil = List<Text>()
-    for _ in 0..12 {
-      wait(250ms)
-      expect teacher.say("quiet 514 200000") == ["have 514"]
-      expect pupil.say("quiet {2 * count} 200000") == ["have {2 * count}"]
-      to_teacher.append(teacher.news())
-      to_pupil.append(pupil.news())
-    }
-
-    marks = marks_for_one_note()
-    expect to_pupil == List.filled(count, marks).join([])
-    expect to_teacher == List.filled(count, ["reply 1 1", "note 0 150 50 90"] + marks).join([])
-  })
-}
-
-// A lesson in which the pupil has kept ten short takes, and nobody has confirmed their lines. So
-// two are waiting.
-fn lesson_in_arrears() -> (Player, Player) {
-  var (teacher, pupil) = lesson_on(scales())
-  pupil.say_all(short_takes(10))
-  (teacher, pupil)
-}
-
-// Confirms this many of the lines that haven't been read, which is enough to keep the seat.
-fn Player.confirm_only(edit self, count: Int) { _ = @say("got {@lines_read + count}") }
-
-test "a reply that waits is graded, though the teacher plays on and the pupil restarts" {
-  with_server(() => {
-    var (teacher, _) = lesson_in_arrears()
-    for i in 0..20 {
-      teacher.say_all(take_of(notes_of([(0, 60)]), 512 + 2 * i, from: 200_000 + 1000 * i))
-    }
-
-    _ = joined("restarted", "learn {code}")
-    news = teacher.news()
-    expect news.count(line => line == marks_for_one_note()[0]) == 10
-    expect news.last_items(20) == List.filled_by(20, i => "taught {i + 2} 1")
-  })
-}
-
-test "the relay stops taking in a player's notes while 1,024 wait, and loses none of them" {
-  set_time_limit(120s)
-  with_server(() => {
-    var (teacher, pupil) = lesson_in_arrears()
-    requests = List.filled_by(5, i => take_of(notes_of(scales()), 512 + 513 * i)).join([])
-    for i, some_of in requests.chunks(200).list() {
-      teacher.say_all(some_of)
-      teacher.confirm_only(i + 1)
-      pupil.confirm_only(i + 1)
-    }
-
-    report = "quiet {512 + requests.size} 200000"
-    for _ in 0..45 {
-      wait(250ms)
-      expect teacher.say(report) == ["have {512 + 2 * 513}"]
-    }
-
-    var heard = List<Text>()
-    for _ in 0..20 {
-      wait(250ms)
-      for number in asked_for(teacher.say(report)[0]) { _ = teacher.say(requests[number - 512]) }
-      _ = teacher.news()
-      heard.append(pupil.news())
-    }
-
-    phrases = List.filled_by(5, i => ["phrase {i + 2} 512"] + note_lines(scales()))
-    expect heard == (List.filled(10, marks_for_one_note()) + phrases).join([])
-  })
-}
-
-test "a partner who joins again and again is refused before a player's queue passes its limit" {
-  set_time_limit(120s)
-  with_server(() => {
-    var (teacher, _) = lesson_in_arrears()
-    var joins = 0
-    loop {
-      var restarted = Player("restarted")
-      if restarted.say("learn {code}") == ["error full"] { break }
-      joins += 1
-      expect joins < 2100
-      if joins % 100 == 0 { teacher.confirm_only(joins / 100) }
-    }
-
-    expect teacher.news().count(line => line == "present pupil") == joins
-    _ = joined("restarted", "learn {code}")
-  })
 }
 
 // One direction of a link that loses, repeats and reorders datagrams.
@@ -577,44 +386,5 @@ test "a player who keeps confirming, however slowly, gets every line of any floo
     }
 
     expect duet.transcripts() == duet.expected
-  })
-}
-
-// Notes that are written PITCH@START, and last 60 ms.
-fn brief(tune: Str, answers: Int = 0) -> List<Note> {
-  notes_of(tune_of(tune), 0, answers).map(note => Note { ..note, length: 60 })
-}
-
-const brief_even = "60@0 62@400 64@800 65@1200 67@1600 69@2000"
-const brief_late = "60@0 62@400 64@890 65@1200 67@1600 69@2000"
-
-test "a leeway waits its turn behind marks, and is in force for the phrase behind it" {
-  with_server(() => {
-    var (teacher, pupil) = lesson_of_two()
-    teacher.say_all(take_of(notes_of(scales()).map(note => Note { ..note, length: 60 }), 0))
-    _ = (teacher.news(), pupil.news())
-    for i in 0..10 {
-      pupil.say_all(take_of(brief("50@0", answers: 1), 2 * i, from: 1000 * i))
-    }
-
-    teacher.say_all(["leeway 513 100"] + take_of(brief(brief_even), 514, from: 200_000))
-
-    var to_teacher = List<Text>(), to_pupil = List<Text>()
-    for _ in 0..2 {
-      to_teacher.append(teacher.news())
-      to_pupil.append(pupil.news())
-    }
-
-    replies = List.filled(10, ["reply 1 1", "note 0 60 50 90"] + marks_for_one_note()).join([])
-    expect to_teacher == replies + ["leeway 100", "taught 2 6"]
-    expect to_pupil
-      == List.filled(10, marks_for_one_note()).join([])
-        + ["leeway 100", "phrase 2 6"]
-        + lines_of(brief(brief_even))
-
-    pupil.say_all(take_of(brief(brief_late, answers: 2), 20, from: 20_000))
-    grade: List<Text> = ["grade 2 correct 100 0 0"]
-    expect pupil.news() == grade
-    expect teacher.news() == ["reply 2 6"] + lines_of(brief(brief_late)) + grade
   })
 }

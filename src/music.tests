@@ -28,6 +28,9 @@ pub fn uneven(start: Int, percent: Int = 100) -> Tune {
   tune
 }
 
+// The longest phrase, whose pitches go from 50 up to 69 again and again.
+pub fn scales() -> Tune { List.filled_by(512, i => (200 * i, 50 + i % 20)) }
+
 // A phrase with a three-second note, so that a slow reply to it may have a long rest.
 pub fn held_notes(starts: [Int] = [0, 500, 1000, 4100, 4600], answers: Int = 0) -> List<Note> {
   var notes = notes_of(List.filled_by(5, i => (starts[i], [67, 71, 74, 72, 71][i])), 0, answers)

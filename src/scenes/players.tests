@@ -144,3 +144,9 @@ pub fn Player.wait_out_loss(edit self, report: fn(edit Player, Int) -> List<Text
 pub fn Player.next_start(self) -> Int {
   if @played.is_empty() { 0 } else { plain.end_of(plain.notes_in(@played)) + 5000 }
 }
+
+// The numbers that a receipt says to send again.
+pub fn asked_for(receipt: Str) -> List<Int> {
+  expect receipt.starts_with("have ")
+  receipt.words().list()[2..].filter_map(word => word.to_int())
+}
