@@ -10,7 +10,9 @@ const seat_count = 2000
 const note_count = 512
 const take_count = 512
 
-type Player { socket: net.Socket, ticket: Text, lines: List<Text> = [] }
+type Player { socket: net.Socket, ticket: Text, lines: List<Text> = [], next_number: Int = 0 }
+
+data Note { start: Int, pitch: Int }
 
 fn receive(socket: net.Socket) -> Text {
   var bytes = List<u8>()
@@ -74,24 +76,47 @@ fn Player.await_relay(edit self) {
 }
 
 // Waits for a receipt now and then, so that the socket's buffer loses nothing.
-fn Player.play(edit self, gap: Int, pitch_of: fn(Int) -> Int, answers: Int) {
-  for i in 0..note_count {
-    @send("note {i} {i * gap} 50 {pitch_of(i)} 90 {answers}")
-    if i % 64 == 63 { @await_receipt(i + 1, i * gap + 50) }
+fn Player.send_notes(edit self, notes: [Note], answers: Int, is_take: Bool) {
+  first = if is_take { " {@next_number}" } else { "" }
+  for i, note in notes {
+    @send("note {@next_number} {note.start} 50 {note.pitch} 90 {answers}{first}")
+    @next_number += 1
+    if i % 64 == 63 { @await_receipt(@next_number, note.start + 50) }
   }
+}
 
-  @send("quiet {note_count} {note_count * gap + 5000}")
+fn Player.play(edit self, notes: [Note], answers: Int) {
+  @send_notes(notes, answers, is_take: false)
+  @send("quiet {@next_number} {notes[notes.size - 1].start + 5000}")
+}
+
+fn Player.play_take(edit self, notes: [Note], answers: Int, closing: Str = "keep") {
+  @send_notes(notes, answers, is_take: true)
+  @send("{closing} {@next_number}")
+  @next_number += 1
+}
+
+fn Player.set_leeway(edit self, ms: Int) {
+  @send("leeway {@next_number} {ms}")
+  @next_number += 1
 }
 
 fn melody(index: Int) -> Int { 60 + index * index % 7 }
 
+// The longest phrase, with its notes `gap` apart.
+fn longest(gap: Int, from: Int = 0) -> List<Note> {
+  List.filled_by(note_count, i => Note { start: from + i * gap, pitch: melody(i) })
+}
+
 fn run_lesson(edit teacher: Player, edit pupil: Player) {
-  teacher.play(100, melody, 0)
+  teacher.play(longest(100), 0)
   pupil.read_lines(3 + note_count)
   expected = List.filled_by(note_count, i => "note {i * 100} 50 {melody(i)} 90")
   if pupil.lines[3..] != expected { panic("the phrase changed on its way") }
 
-  pupil.play(150, i => if i == 300 { 30 } else { melody(i) - 12 }, 1)
+  var reply = longest(150).map(note => Note { ..note, pitch: note.pitch - 12 })
+  reply[300].pitch = 30
+  pupil.play(reply, 1)
   marks: List<Text> = ["grade 1 mistakes 67 -1 2", "missed 300 {melody(300)}", "added 300 30"]
   pupil.read_lines(6 + note_count)
   teacher.read_lines(7 + note_count)
@@ -102,9 +127,9 @@ fn run_lesson(edit teacher: Player, edit pupil: Player) {
 
 // The longest phrase that's one chord, with every note at once, is picked apart.
 fn run_chord_lesson(edit teacher: Player, edit pupil: Player) {
-  teacher.play(0, melody, 0)
+  teacher.play(longest(0), 0)
   pupil.read_lines(3 + note_count)
-  pupil.play(100, melody, 1)
+  pupil.play(longest(100), 1)
   pupil.read_lines(3 + 2 * note_count)
   marks = pupil.lines[3 + note_count..]
   if marks[0] != "grade 1 mistakes 100 0 {note_count - 1}"
@@ -113,26 +138,15 @@ fn run_chord_lesson(edit teacher: Player, edit pupil: Player) {
   }
 }
 
-// Plays the longest take, and waits for receipts as `play` does.
-fn Player.play_take(edit self, first: Int, gap: Int, answers: Int, closing: Str) {
-  from = first * gap
-  for i in 0..note_count {
-    @send("note {first + i} {from + i * gap} 50 {melody(i)} 90 {answers} {first}")
-    if i % 64 == 63 { @await_receipt(first + i + 1, from + i * gap + 50) }
-  }
-
-  @send("{closing} {first + note_count}")
-}
-
 // The pupil scraps one echo of the longest take, and keeps another that lasts nearly an hour.
 fn run_take_lesson(edit teacher: Player, edit pupil: Player) {
-  teacher.play_take(0, 3500, 0, "keep")
+  teacher.play_take(longest(3500), 0)
   pupil.read_lines(3 + note_count)
   expected = List.filled_by(note_count, i => "note {i * 3500} 50 {melody(i)} 90")
   if pupil.lines[3..] != expected { panic("the take changed on its way") }
 
-  pupil.play_take(0, 100, 1, "scrap")
-  pupil.play_take(note_count + 1, 7000, 1, "keep")
+  pupil.play_take(longest(100), 1, "scrap")
+  pupil.play_take(longest(7000, from: 60_000), 1)
   pupil.read_lines(5 + note_count)
   if pupil.lines[3 + note_count..] != ["scrapped pupil", "grade 1 correct 50 0 0"] {
     panic("the takes' marks are wrong")
@@ -141,18 +155,15 @@ fn run_take_lesson(edit teacher: Player, edit pupil: Player) {
 
 // With the most leeway, the longest reply has every fifth note 140 ms late, and one wrong note.
 fn run_leeway_lesson(edit teacher: Player, edit pupil: Player) {
-  teacher.send("leeway 0 150")
-  teacher.play_take(1, 400, 0, "keep")
+  teacher.set_leeway(150)
+  teacher.play_take(longest(400), 0)
   pupil.read_lines(4 + note_count)
   if pupil.lines[2] != "leeway 150" { panic("the pupil wasn't told the leeway") }
 
-  for i in 0..note_count {
-    start = i * 400 + if i % 5 == 2 { 140 } else { 0 }
-    pupil.send("note {i} {start} 50 {if i == 300 { 30 } else { melody(i) }} 90 1 0")
-    if i % 64 == 63 { pupil.await_receipt(i + 1, start + 50) }
-  }
-
-  pupil.send("keep {note_count}")
+  var reply = longest(400)
+  for i in 2..note_count by 5 { reply[i].start += 140 }
+  reply[300].pitch = 30
+  pupil.play_take(reply, 1)
   pupil.read_lines(7 + note_count)
   marks: List<Text> = ["grade 1 mistakes 100 0 2", "missed 300 {melody(300)}", "added 300 30"]
   if pupil.lines[4 + note_count..] != marks { panic("the marks with a leeway are wrong") }
@@ -160,7 +171,7 @@ fn run_leeway_lesson(edit teacher: Player, edit pupil: Player) {
 
 // As many short takes as the relay will keep wait behind one note, in answer to the longest phrase.
 fn run_flood_lesson(edit teacher: Player, edit pupil: Player) {
-  teacher.play_take(0, 200, 0, "keep")
+  teacher.play_take(longest(200), 0)
   pupil.read_lines(3 + note_count)
   for i in reverse 0..take_count {
     pupil.send("keep {2 * i + 1}")
