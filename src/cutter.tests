@@ -55,7 +55,7 @@ test "no faithful reply is cut, down to a quarter of the tempo" (seed: u64) {
   expect cut(notes, model) == ["{model.size}"]
 }
 
-test "nor is one during which the teacher's next phrase comes" (seed: u64) {
+test "a faithful reply isn't cut when the teacher's next phrase comes during it" (seed: u64) {
   var rng = random.new(seed)
   model = plain.draw_chords(edit rng)
   percent = plain.pick(edit rng, [100, rng.between(100, 400), 400])
@@ -80,7 +80,7 @@ test "a reply to the next phrase stands alone, whatever was played to the one be
     == cut(attempt, model) + ["{next_model.size}"]
 }
 
-test "so does one that begins on the note that the last reply lacked, but too late for it" {
+test "a reply stands alone if it begins on the note that the last one lacked, but too late for it" {
   attempt = notes_of(copy with_pause[..3], answers: 1)
   reply = notes_of([(4350, 65), (4650, 60)], attempt.size, answers: 2)
   expect cut(attempt + reply, with_pause, next_model: [(0, 65), (300, 60)]) == ["3", "2"]
@@ -96,7 +96,7 @@ test "a reply that has reached the model's end needs only the usual rest" {
   expect cut(notes_of(twice, answers: 1), model: with_pause) == ["4", "4"]
 }
 
-test "so does one whose last chord is strummed the other way" {
+test "a reply whose last chord is strummed the other way needs only the usual rest" {
   model: Tune = [(0, 60), (1500, 55), (1510, 59), (1520, 62)]
   reply: Tune = [(0, 60), (1500, 62), (1510, 59), (1520, 55)]
   expect cut(notes_of(reply + echo(reply, 3670), answers: 1), model) == ["4", "4"]
@@ -151,7 +151,7 @@ test "a spoiled reply could go on just as before, once the lesson has forgotten 
   expect is_new_after_loss(11_701, 76, answers) and is_new_after_loss(5000, 67, answers)
 }
 
-test "going on to the next phrase ends a reply with bad times too" {
+test "going on to the next phrase ends a reply with bad times" {
   attempt = notes_of([(500, 60), (400, 62)], answers: 1)
   reply = notes_of(echo(son, 2650), attempt.size, answers: 2)
   expect cut(attempt + reply, with_pause, next_model: son) == ["bad-times", "9"]

@@ -112,7 +112,7 @@ test "a note that no quiet has counted is given up for a closing, and may have b
   expect rig.gatherer.next == 28 and rig.outcomes == [:spoiled(:lost_notes)]
 }
 
-test "a leeway doesn't wait for a quiet either" {
+test "a number that no quiet has counted is given up for a leeway" {
   var rig = Rig {}
   rig.deliver(:entry(:leeway(1, 100)))
   expect rig.outcomes.is_empty()

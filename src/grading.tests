@@ -175,7 +175,7 @@ test "the notes after a hesitation are late" {
   expect mistakes(son, reply) == ["late 6", "late 7", "late 8"]
 }
 
-test "so are those that happen to land on a later note of the same pitch" {
+test "notes after a hesitation are late even if they land on a later note of the same pitch" {
   turn: Tune = [(2400, 72), (2600, 67), (2800, 72)]
   expect mistakes(son + turn, son + echo(turn, 400)) == ["late 9", "late 10", "late 11"]
 }
@@ -203,7 +203,7 @@ test "half a phrase is read in the octave that it was played in" {
   ]
 }
 
-test "so are two notes of three, though another octave has both their pitches" {
+test "two notes of three are read in their own octave, though another has both their pitches" {
   expect said(tune_of("43@0 67@400 55@800"), tune_of("55@0 67@800"))
     == ["grade 0 mistakes 100 1 1", "missed 1 67"]
 }
@@ -427,7 +427,7 @@ fn verdict_of(model: Str, reply: Str, leeway: Leeway) -> marks.Verdict {
   graded(tune_of(model), tune_of(reply), leeway).verdict()
 }
 
-test "so is one with quick repeated notes" {
+test "quick repeated notes that are within half the leeway are correct" {
   expect verdict_of("60@0 65@500 64@625 64@750 64@1000", "60@0 65@500 64@550 64@640 64@1015", 150)
     == :correct
   expect verdict_of(
@@ -627,7 +627,7 @@ test "a reply that's correct with one leeway isn't rushed with a wider one" {
   expect verdict_of("60@0 62@400 64@800 65@1200", "60@0 62@285 64@560 65@991", leeway) == :correct
 }
 
-test "nor does it gain a mistake" {
+test "a reply that's correct with one leeway gains no mistake with a wider one" {
   pitches = [69, 69, 67, 67, 69, 67, 67, 67, 69, 67, 69, 69, 67, 67, 67, 69, 67, 69, 67, 67]
   taught =
     "0 400 800 1000 1600 1800 2400 3000 3400 3800 4200 4400 5000 5400 6000 6600 6800 7200 7400 8000"
@@ -663,7 +663,7 @@ test "the leeway doesn't move the line between correct and rushed" (leeway: Leew
   expect graded(son, uneven, leeway).verdict() == :rushed
 }
 
-test "a chord has the leeway too, but isn't correct when it's picked apart" {
+test "a chord has the leeway, but isn't correct when it's picked apart" {
   strum: Tune = [(0, 60), (10, 64), (20, 67)]
   expect graded(strum, [(0, 60), (160, 64), (320, 67)], leeway: 150).verdict() == :correct
   expect mistakes(strum, [(0, 60), (200, 64), (400, 67)], leeway: 150) == ["late 1", "late 2"]

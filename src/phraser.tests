@@ -35,7 +35,7 @@ test "a closing that follows no take neither hurries an ordinary phrase nor thro
   expect phraser.rest(2450) == ["0-1"] and not phraser.is_in_phrase()
 }
 
-test "but nothing after it is part of that phrase" {
+test "nothing after a closing is part of the ordinary phrase before it" {
   expect phrases("o o scrap o o") == "0-1 rest 3-4"
   expect phrases("o o keep 3 keep") == "0-1 3-3 rest"
   expect phrases("o o keep ? o") == "0-1 rest lost-notes"

@@ -11,7 +11,7 @@ test "one public network can't take all the seats" {
   expect quotas_allow(site, :v6(0x2a00_1450_0002_0000, 1))
 }
 
-test "a local network can, but no more" {
+test "a local network can take all the seats, but no more" {
   expect quotas_allow(List.filled(1999, loopback), loopback)
   expect not quotas_allow(List.filled(2000, loopback), loopback)
 }

@@ -15,7 +15,7 @@ test "a take's note gives a FIRST that's no later than itself" (note: Note) {
   expect parse_request("{text} {number + 1}") is none
 }
 
-test "the other requests are read" {
+test "the requests that aren't notes are read" {
   key = "0123456789abcdef".repeat(2)
   expect parse_request("teach {key}") == :teach(key)
   expect parse_request("learn {key}") == :learn(key)

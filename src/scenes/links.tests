@@ -60,7 +60,7 @@ fn takes_of_sizes(sizes: [Int], answers: Int) -> List<Entry> {
   entries
 }
 
-test "both see the same marks, whatever the link does" {
+test "both players see the same marks, whatever the link does" {
   with_server(() => {
     var rng = random.new(u64(each(0..20))), room = Classroom()
     room.teacher.play_badly_linked(notes_of(son), edit rng)
