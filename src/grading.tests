@@ -1,6 +1,9 @@
 import codec
 import random
 import sha256
+import ./drawn {
+  draw_beats, draw_chord, draw_flawed, draw_fragment, draw_run, draw_tune, draw_wobble,
+}
 import ./music { Tune, echo, phrase_of, son, tune_of }
 import ./plain
 import ./wire
@@ -31,27 +34,14 @@ fn said(model: Tune, reply: Tune, leeway: Leeway = 50) -> List<Text> {
 type Percent = Int where 100 <= it <= 400
 type Octaves = Int where -3 <= it <= 3
 
-// From 6 to 40 notes on a few pitches, or on just one, so that many repeat.
-fn random_tune(edit rng: random.Rng) -> Tune {
-  pitch_count = rng.between(1, 7)
-  var tune: Tune = [], start = 0
-  for _ in 0..rng.between(6, 40) {
-    tune.push((start, 60 + 2 * rng.below(pitch_count)))
-    start += 200 * rng.between(1, 3)
-  }
-
-  tune
-}
-
 test "a faithful reply is correct at any slower tempo and in any octave" (
   seed: u64,
   percent: Percent,
   octaves: Octaves,
 ) {
   var rng = random.new(seed)
-  model = random_tune(edit rng)
-  reply =
-    echo(model, 9000, percent, octaves).map(((at, pitch)) => (at + rng.between(-20, 20), pitch))
+  model = draw_tune(edit rng)
+  reply = draw_wobble(edit rng, echo(model, 9000, percent, octaves), 20)
   outcome = graded(model, reply)
   expect outcome.verdict() == :correct and outcome.octaves == octaves
 }
@@ -77,7 +67,7 @@ test "a quick figure isn't called rushed because a chord's notes changed places"
 
 test "one slip is one mistake, of its own kind" (seed: u64, percent: Percent, octaves: Octaves) {
   var rng = random.new(seed)
-  model = random_tune(edit rng)
+  model = draw_tune(edit rng)
   faithful = echo(model, 9000, percent, octaves)
   at = rng.between(1, model.size - 2)
   (start, pitch) = faithful[at]
@@ -97,23 +87,11 @@ test "a pupil who leaves out a few notes, from anywhere, has just that many mist
 ) {
   var rng = random.new(seed)
   for _ in 0..20 {
-    model = copy random_tune(edit rng).first_items(rng.between(5, 10))
+    model = copy draw_tune(edit rng).first_items(rng.between(5, 10))
     count = rng.between(1, 3)
     reply = rng.sample(model, model.size - count).sorted()
     expect graded(model, echo(reply, 9000, percent)).mistake_count() == count
   }
-}
-
-// From 9 to 20 beats, each a note or a chord, on a few pitches.
-fn random_beats(edit rng: random.Rng) -> List<Tune> {
-  var beats = List<Tune>(), start = 0
-  for _ in 0..rng.between(9, 20) {
-    pitches = rng.sample([55, 59, 62, 64, 67, 71], rng.between(1, 4))
-    beats.push(List.filled_by(pitches.size, i => (start + 3 * i, pitches[i])))
-    start += 200 * rng.between(2, 4)
-  }
-
-  beats
 }
 
 test "notes that were played out of time are marked as just that, in any chords" (
@@ -121,7 +99,7 @@ test "notes that were played out of time are marked as just that, in any chords"
   percent: Percent,
 ) {
   var rng = random.new(seed), model: Tune = [], reply: Tune = [], expected = List<Text>()
-  for number, beat in random_beats(edit rng) {
+  for number, beat in draw_beats(edit rng) {
     for (start, pitch) in beat {
       slip = if number % 4 == 2 { plain.pick(edit rng, [-160, 0, 160]) } else { 0 }
       if slip != 0 {
@@ -143,7 +121,7 @@ test "a pupil who hesitates gets no more mistakes than the notes that came late"
 ) {
   var rng = random.new(seed)
   for _ in 0..10 {
-    beats = random_beats(edit rng)
+    beats = draw_beats(edit rng)
     at = rng.between(beats.size * 2 / 3, beats.size - 1)
     (before, after) = (beats[..at].join([]), beats[at..].join([]))
     played = before + echo(after, 100 * rng.between(2, 16))
@@ -208,18 +186,6 @@ test "two notes of three are read in their own octave, though another has both t
     == ["grade 0 mistakes 100 1 1", "missed 1 67"]
 }
 
-// A wobbly part of a tune whose pitches come again in other octaves.
-fn draw_fragment(edit rng: random.Rng) -> (Tune, Tune) {
-  var model: Tune = [], start = 0
-  for _ in 0..rng.between(3, 12) {
-    model.push((start, plain.pick(edit rng, [48, 52, 55]) + 12 * rng.below(3)))
-    start += 200 * rng.between(1, 3)
-  }
-
-  part = rng.sample(model, rng.between(1, model.size / 2 + 1)).sorted()
-  (model, wobbled(edit rng, echo(part, 9000), plain.pick(edit rng, [0, 60, 150])))
-}
-
 test "a reply has as many mistakes in one octave as in any other" (seed: u64, leeway: Leeway) {
   var rng = random.new(seed)
   for _ in 0..10 {
@@ -273,18 +239,10 @@ test "a chord that the search passes keeps that tempo, though it would pass at a
   expect outcome.verdict() == :correct and outcome.tempo.percent() == 29
 }
 
-// From 2 to 6 notes, in order and all within 100 ms. A pitch may be doubled, as on two strings.
-fn random_chord(edit rng: random.Rng) -> Tune {
-  span = plain.pick(edit rng, [0, 1, 20, rng.below(100), 100])
-  starts = [0, span] + List.filled_by(rng.below(5), _ => rng.between(0, span))
-  pitches = rng.sample([55, 59, 62, 62, 64, 67, 71], starts.size)
-  List.filled_by(starts.size, i => (starts.sorted()[i], pitches[i]))
-}
-
 test "a chord that's spread out more slowly than a quarter of the tempo isn't correct" (seed: u64) {
   var rng = random.new(seed)
   for _ in 0..20 {
-    model = random_chord(edit rng)
+    model = draw_chord(edit rng)
     var reply = echo(model, 0, percent: 400), delay = 0
     for edit note in reply[1..] {
       delay += plain.pick(edit rng, [51, rng.between(51, 200), rng.between(51, 1500)])
@@ -302,7 +260,7 @@ test "a chord's notes are at worst early or late, whenever and in whatever order
 ) {
   var rng = random.new(seed)
   for _ in 0..20 {
-    model = random_chord(edit rng)
+    model = draw_chord(edit rng)
     spread = plain.pick(edit rng, [100, 500, 3000])
     reply = model.map(((_, pitch)) => (rng.below(spread), pitch)).sorted()
     outcome = graded(model, reply)
@@ -317,7 +275,7 @@ test "a faithful chord is correct down to a quarter of the tempo, and one stray 
 ) {
   var rng = random.new(seed)
   for _ in 0..20 {
-    model = random_chord(edit rng)
+    model = draw_chord(edit rng)
     percent = plain.pick(edit rng, [100, rng.between(100, 400), 400])
     var reply = plain.draw_echo(edit rng, model, percent, octaves)
     expect graded(model, reply).verdict() == :correct
@@ -367,26 +325,6 @@ test "phrases at the limits of time, pitch and size are graded" {
   expect (outcome.verdict() == :correct) == (model == reply)
 }
 
-// An echo that wobbles, at any tempo, and may lack notes or have wrong or added ones.
-fn draw_flawed(edit rng: random.Rng) -> (Tune, Tune) {
-  model = if rng.below(2) == 0 { random_tune(edit rng) } else { plain.draw_chords(edit rng) }
-  percent = plain.pick(edit rng, [70, 88, 100, 100, 150, 400])
-  wobble = plain.pick(edit rng, [10, 30, 60, 150])
-  rarity = plain.pick(edit rng, [10, 40, 1000])
-  var reply: Tune = []
-  for (start, pitch) in echo(model, 9000, percent, rng.between(-1, 1)) {
-    at = start + rng.between(-wobble, wobble)
-    match rng.below(rarity) {
-      0 if not reply.is_empty() => {}
-      1 => reply.push((at, pitch + 2))
-      2 => reply.append([(at, pitch), (at + 100, pitch)])
-      else => reply.push((at, pitch))
-    }
-  }
-
-  (model, reply.sorted())
-}
-
 // The hash is of what the relay said before it had a leeway.
 test "with no leeway set, drawn replies get the marks that they always did" {
   var rng = random.new(1), text = ""
@@ -416,11 +354,9 @@ test "a reply that's within half the leeway of a steady tempo is correct" (
   leeway: Leeway,
 ) {
   var rng = random.new(seed)
-  model = if rng.below(2) == 0 { random_tune(edit rng) } else { random_beats(edit rng).join([]) }
-  wobble = leeway / 2 - 1
-  reply =
-    echo(model, 9000, percent).map(((at, pitch)) => (at + rng.between(-wobble, wobble), pitch))
-  expect graded(model, reply.sorted(), leeway).verdict() == :correct
+  model = if rng.below(2) == 0 { draw_tune(edit rng) } else { draw_beats(edit rng).join([]) }
+  reply = draw_wobble(edit rng, echo(model, 9000, percent), leeway / 2 - 1)
+  expect graded(model, reply, leeway).verdict() == :correct
 }
 
 fn verdict_of(model: Str, reply: Str, leeway: Leeway) -> marks.Verdict {
@@ -549,22 +485,6 @@ test "two notes of one pitch can't be in the wrong order, however they're paired
   expect verdict_of(model, "64@0 64@0 67@43 48@179 60@448", 75) == :correct
 }
 
-// From 3 to 8 quick notes, some of them chords, that all have different pitches.
-fn random_run(edit rng: random.Rng) -> Tune {
-  var tune: Tune = [], start = 0
-  for pitch in rng.sample([55, 57, 59, 60, 62, 64, 66, 67], rng.between(3, 8)) {
-    tune.push((start, pitch))
-    start += plain.pick(edit rng, [20, 50, 51, 70, 100, 125, 250])
-  }
-
-  tune
-}
-
-// The tune with each note up to `wobble` out, so that some may change places.
-fn wobbled(edit rng: random.Rng, tune: Tune, wobble: Int) -> Tune {
-  tune.map(((at, pitch)) => (at + rng.between(-wobble, wobble), pitch)).sorted_by(note => note.0)
-}
-
 // The notes of a run that the reply has on the wrong side of one that's over 50 ms from them.
 fn swapped_in(run: Tune, reply: Tune) -> List<Int> {
   places = run.map(note => reply.find_where(other => other.1 == note.1) else panic("it's played"))
@@ -580,8 +500,8 @@ test "no leeway passes a wrong order that 50 marks, or blames another note for i
 ) {
   var rng = random.new(seed)
   for _ in 0..20 {
-    model = random_run(edit rng)
-    reply = wobbled(edit rng, echo(model, 9000, plain.pick(edit rng, [80, 100, 200])), leeway)
+    model = draw_run(edit rng)
+    reply = draw_wobble(edit rng, echo(model, 9000, plain.pick(edit rng, [80, 100, 200])), leeway)
     swapped = swapped_in(model, reply)
     outcome = graded(model, reply, leeway)
     if not swapped.is_empty() and graded(model, reply).verdict() == :mistakes {
@@ -608,8 +528,8 @@ test "no leeway adds a mistake, or changes a grade that has none" (seed: u64, le
 
 test "of any two leeways, the wider never gives a worse grade" (seed: u64) {
   var rng = random.new(seed)
-  run = random_run(edit rng)
-  loose = wobbled(edit rng, echo(run, 9000, rng.between(80, 120)), rng.between(40, 150))
+  run = draw_run(edit rng)
+  loose = draw_wobble(edit rng, echo(run, 9000, rng.between(80, 120)), rng.between(40, 150))
   for (model, reply) in [(run, loose), draw_flawed(edit rng), draw_fragment(edit rng)] {
     var leeway: Leeway = 50, strict = graded(model, reply)
     while leeway < 150 {
