@@ -12,23 +12,17 @@ fn graded(model: Tune, reply: Tune, leeway: Leeway = 50) -> Grade {
   grade(phrase_of(model), phrase_of(reply), leeway)
 }
 
-fn mistakes(model: Tune, reply: Tune, leeway: Leeway = 50) -> List<Text> {
-  outcome = graded(model, reply, leeway)
+// Each mistake's kind, and the index of its note.
+fn Grade.mistakes(self) -> List<Text> {
   var found = List<Text>()
-  for i, mark in outcome.marks {
+  for i, mark in @marks {
     match mark {
       :missed => found.push("missed {i}")
       :played(_, timing, _) => if timing != :on_time { found.push("{timing.name} {i}") }
     }
   }
 
-  found + outcome.added.map(j => "added {j}")
-}
-
-// The lines that both players get.
-fn said(model: Tune, reply: Tune, leeway: Leeway = 50) -> List<Text> {
-  lines = wire.grade_lines(phrase_of(model), phrase_of(reply), graded(model, reply, leeway))
-  lines.map(line => line.encode())
+  found + @added.map(j => "added {j}")
 }
 
 type Percent = Int where 100 <= it <= 400
@@ -60,8 +54,8 @@ test "a faithful reply is correct with its chords in any order" (seed: u64, octa
 
 // Most of its notes lie closest to a faster tempo.
 test "a quick figure isn't called rushed because a chord's notes changed places" {
-  model: Tune = [(0, 64), (47, 62), (47, 71), (47, 67), (47, 64), (97, 67)]
-  reply: Tune = [(20, 64), (43, 71), (66, 64), (67, 62), (67, 67), (78, 67)]
+  model = tune_of("64@0 62@47 71@47 67@47 64@47 67@97")
+  reply = tune_of("64@20 71@43 64@66 62@67 67@67 67@78")
   expect graded(model, reply).verdict() == :correct
 }
 
@@ -73,11 +67,12 @@ test "one slip is one mistake, of its own kind" (seed: u64, percent: Percent, oc
   (start, pitch) = faithful[at]
   before = copy faithful[..at]
   after = copy faithful[at + 1..]
-  expect mistakes(model, before + after) == ["missed {at}"]
-  expect mistakes(model, before + [(start + percent, pitch)] + after) == ["late {at}"]
-  expect mistakes(model, before + [(start - percent, pitch)] + after) == ["early {at}"]
-  expect mistakes(model, before + [(start, pitch + 1)] + after) == ["missed {at}", "added {at}"]
-  expect mistakes(model, before + [(start, pitch), (start + percent, pitch)] + after)
+  expect graded(model, before + after).mistakes() == ["missed {at}"]
+  expect graded(model, before + [(start + percent, pitch)] + after).mistakes() == ["late {at}"]
+  expect graded(model, before + [(start - percent, pitch)] + after).mistakes() == ["early {at}"]
+  expect graded(model, before + [(start, pitch + 1)] + after).mistakes()
+    == ["missed {at}", "added {at}"]
+  expect graded(model, before + [(start, pitch), (start + percent, pitch)] + after).mistakes()
     == ["added {at + 1}"]
 }
 
@@ -111,7 +106,7 @@ test "notes that were played out of time are marked as just that, in any chords"
     }
   }
 
-  expect mistakes(model, echo(reply.sorted(), 9000, percent)) == expected
+  expect graded(model, echo(reply.sorted(), 9000, percent)).mistakes() == expected
 }
 
 // Another reading may be kinder, as when a repeated note passes for its neighbor.
@@ -132,58 +127,54 @@ test "a pupil who hesitates gets no more mistakes than the notes that came late"
 
 // At five sixths of the tempo, it would also pass for the first six notes, loosely played.
 test "of two readings with one mistake each, the exact one wins" {
-  model: Tune = [(0, 60), (200, 60), (400, 60), (1000, 60), (1200, 60), (1400, 60), (1600, 60)]
-  expect mistakes(model, copy model[..3] + copy model[4..]) == ["missed 3"]
+  model = tune_of("60@0 60@200 60@400 60@1000 60@1200 60@1400 60@1600")
+  expect graded(model, copy model[..3] + copy model[4..]).mistakes() == ["missed 3"]
 }
 
 test "a reply may lack either end, or have a false start" {
   slow = echo(son, 1000, percent: 150)
-  expect mistakes(son, copy slow[1..]) == ["missed 0"]
-  expect mistakes(son, copy slow[..6]) == ["missed 6", "missed 7", "missed 8"]
-  expect mistakes(son, [(0, 67), (300, 70)] + slow) == ["added 0", "added 1"]
+  expect graded(son, copy slow[1..]).mistakes() == ["missed 0"]
+  expect graded(son, copy slow[..6]).mistakes() == ["missed 6", "missed 7", "missed 8"]
+  expect graded(son, tune_of("67@0 70@300") + slow).mistakes() == ["added 0", "added 1"]
 }
 
 test "a reply that lacks its first note and a later one has just those mistakes" {
-  model: Tune = [(0, 57), (200, 69), (400, 69), (800, 72), (1000, 65)]
-  expect mistakes(model, [(200, 69), (400, 69), (1000, 65)]) == ["missed 0", "missed 3"]
+  model = tune_of("57@0 69@200 69@400 72@800 65@1000")
+  expect graded(model, tune_of("69@200 69@400 65@1000")).mistakes() == ["missed 0", "missed 3"]
 }
 
 test "the notes after a hesitation are late" {
   reply = copy son[..6] + echo(copy son[6..], 700)
-  expect mistakes(son, reply) == ["late 6", "late 7", "late 8"]
+  expect graded(son, reply).mistakes() == ["late 6", "late 7", "late 8"]
 }
 
 test "notes after a hesitation are late even if they land on a later note of the same pitch" {
-  turn: Tune = [(2400, 72), (2600, 67), (2800, 72)]
-  expect mistakes(son + turn, son + echo(turn, 400)) == ["late 9", "late 10", "late 11"]
+  turn = tune_of("72@2400 67@2600 72@2800")
+  expect graded(son + turn, son + echo(turn, 400)).mistakes() == ["late 9", "late 10", "late 11"]
 }
 
 test "playing the 3/4 bar as 6/8 isn't correct" {
-  reply = copy son[..7] + [(1400, 69), (1600, 66)]
-  expect mistakes(son, reply) == ["early 7", "early 8"]
+  reply = copy son[..7] + tune_of("69@1400 66@1600")
+  expect graded(son, reply).mistakes() == ["early 7", "early 8"]
 }
 
 test "another key isn't another octave, and nor is one note's leap" {
   expect graded(son, son.map(((at, pitch)) => (at, pitch + 1))).verdict() == :mistakes
-  expect mistakes(son, [(0, 79)] + copy son[1..]) == ["missed 0", "added 0"]
+  expect graded(son, tune_of("79@0") + copy son[1..]).mistakes() == ["missed 0", "added 0"]
 }
 
 test "half a phrase is read in the octave that it was played in" {
   model = tune_of("48@0 50@400 52@800 53@1200 55@1600 67@2000 65@2400 64@2800 62@3200 60@3600")
   octaves = each(0, 1, 2)
-  expect said(model, echo(copy model[..5], 0, octaves: octaves)) == [
-    "grade 0 mistakes 100 {octaves} 5",
-    "missed 5 67",
-    "missed 6 65",
-    "missed 7 64",
-    "missed 8 62",
-    "missed 9 60",
-  ]
+  outcome = graded(model, echo(copy model[..5], 0, octaves: octaves))
+  expect outcome.tempo.percent() == 100 and outcome.octaves == octaves
+  expect outcome.mistakes() == ["missed 5", "missed 6", "missed 7", "missed 8", "missed 9"]
 }
 
 test "two notes of three are read in their own octave, though another has both their pitches" {
-  expect said(tune_of("43@0 67@400 55@800"), tune_of("55@0 67@800"))
-    == ["grade 0 mistakes 100 1 1", "missed 1 67"]
+  outcome = graded(tune_of("43@0 67@400 55@800"), tune_of("55@0 67@800"))
+  expect outcome.tempo.percent() == 100 and outcome.octaves == 1
+  expect outcome.mistakes() == ["missed 1"]
 }
 
 test "a reply has as many mistakes in one octave as in any other" (seed: u64, leeway: Leeway) {
@@ -212,26 +203,28 @@ test "strums are correct with their strings in either order" {
 }
 
 test "a chord's notes that are out of time are early or late, in whatever order they come" {
-  opening: Tune = [(0, 55), (500, 57)]
-  close: Tune = [(1500, 59), (2000, 55)]
-  model = opening + [(1000, 60), (1005, 64), (1010, 67)] + close
-  expect mistakes(model, opening + [(1150, 67), (1155, 64), (1160, 60)] + close)
+  opening = tune_of("55@0 57@500")
+  close = tune_of("59@1500 55@2000")
+  model = opening + tune_of("60@1000 64@1005 67@1010") + close
+  expect graded(model, opening + tune_of("67@1150 64@1155 60@1160") + close).mistakes()
     == ["late 2", "late 3", "late 4"]
-  expect mistakes(model, opening + [(1005, 64), (1010, 67), (1100, 60)] + close) == ["late 2"]
-  expect mistakes(model, opening + [(900, 67), (1000, 60), (1005, 64)] + close) == ["early 4"]
+  expect graded(model, opening + tune_of("64@1005 67@1010 60@1100") + close).mistakes()
+    == ["late 2"]
+  expect graded(model, opening + tune_of("67@900 60@1000 64@1005") + close).mistakes()
+    == ["early 4"]
 }
 
 test "a single note or chord can be echoed" {
-  expect graded([(0, 60)], [(500, 72)]).verdict() == :correct
-  expect graded([(0, 60), (0, 64)], [(500, 64), (520, 60)]).verdict() == :correct
-  expect mistakes([(0, 60), (0, 64)], [(500, 60), (900, 64)]) == ["late 1"]
+  expect graded(tune_of("60@0"), tune_of("72@500")).verdict() == :correct
+  expect graded(tune_of("60@0 64@0"), tune_of("64@500 60@520")).verdict() == :correct
+  expect graded(tune_of("60@0 64@0"), tune_of("60@500 64@900")).mistakes() == ["late 1"]
 }
 
 test "a chord has the tolerance of a quarter of the tempo only if two of its notes show that" {
-  strum: Tune = [(0, 60), (10, 64), (20, 67)]
-  expect mistakes(strum, [(0, 60), (200, 64), (400, 67)]) == ["late 1", "late 2"]
-  expect graded(strum, [(0, 60), (40, 64), (270, 67)]).verdict() == :correct
-  expect mistakes(strum, [(0, 60), (40, 64), (281, 67)]) == ["late 2"]
+  strum = tune_of("60@0 64@10 67@20")
+  expect graded(strum, tune_of("60@0 64@200 67@400")).mistakes() == ["late 1", "late 2"]
+  expect graded(strum, tune_of("60@0 64@40 67@270")).verdict() == :correct
+  expect graded(strum, tune_of("60@0 64@40 67@281")).mistakes() == ["late 2"]
 }
 
 test "a chord that the search passes keeps that tempo, though it would pass at a quarter too" {
@@ -294,7 +287,7 @@ type Step = Int where 0 <= it <= 3000
 type Pitch = Int where 58 <= it <= 62
 
 fn tune_from(steps: [(Step, Pitch)]) -> Tune {
-  var tune: Tune = [(0, 60)]
+  var tune = tune_of("60@0")
   for (gap, pitch) in steps.first_items(511) { tune.push((tune[tune.size - 1].0 + gap, pitch)) }
   tune
 }
@@ -314,9 +307,9 @@ test "every note of any two phrases is marked once" (
 // A panic would drop the datagram that ends the reply, and then each of its repeats.
 test "phrases at the limits of time, pitch and size are graded" {
   extremes: List<Tune> = [
-    [(0, 0)],
-    [(0, 127), (1, 0)],
-    [(0, 0), (0, 127), (1, 0), (3_600_000, 127)],
+    tune_of("0@0"),
+    tune_of("127@0 0@1"),
+    tune_of("0@0 127@0 0@1 127@3600000"),
     List.filled(512, (1 << 48, 60)),
     List.filled_by(512, i => (i * 3_600_000 / 511, i % 128)),
   ]
@@ -330,7 +323,9 @@ test "with no leeway set, drawn replies get the marks that they always did" {
   var rng = random.new(1), text = ""
   for _ in 0..1000 {
     (taught, played) = draw_flawed(edit rng)
-    for line in said(taught, played) { text.add("{line}\n") }
+    for line in wire.grade_lines(phrase_of(taught), phrase_of(played), graded(taught, played)) {
+      text.add("{line.encode()}\n")
+    }
   }
 
   expect codec.hex(sha256.sha256(text)[..8]) == "31b96bab7ec4ef16"
@@ -345,7 +340,7 @@ test "a note is on time within the leeway, which stretches up to 200 ms" (leeway
   expect graded(model, reply, leeway).verdict() == :correct
 
   reply[2].0 += sign
-  expect mistakes(model, reply, leeway) == [if sign < 0 { "early 2" } else { "late 2" }]
+  expect graded(model, reply, leeway).mistakes() == [if sign < 0 { "early 2" } else { "late 2" }]
 }
 
 test "a reply that's within half the leeway of a steady tempo is correct" (
@@ -359,19 +354,13 @@ test "a reply that's within half the leeway of a steady tempo is correct" (
   expect graded(model, reply, leeway).verdict() == :correct
 }
 
-fn verdict_of(model: Str, reply: Str, leeway: Leeway) -> marks.Verdict {
-  graded(tune_of(model), tune_of(reply), leeway).verdict()
-}
-
 test "quick repeated notes that are within half the leeway are correct" {
-  expect verdict_of("60@0 65@500 64@625 64@750 64@1000", "60@0 65@500 64@550 64@640 64@1015", 150)
-    == :correct
-  expect verdict_of(
-    "60@0 65@100 65@200 65@300 60@400 67@800",
-    "60@0 65@100 65@260 65@370 60@400 67@805",
-    100,
-  ) == :correct
-  expect verdict_of("64@0 64@125 64@250 60@375", "64@0 64@240 64@360 60@390", 150) == :correct
+  (model, reply, leeway) = each(
+    ("60@0 65@500 64@625 64@750 64@1000", "60@0 65@500 64@550 64@640 64@1015", 150),
+    ("60@0 65@100 65@200 65@300 60@400 67@800", "60@0 65@100 65@260 65@370 60@400 67@805", 100),
+    ("64@0 64@125 64@250 60@375", "64@0 64@240 64@360 60@390", 150),
+  )
+  expect graded(tune_of(model), tune_of(reply), leeway).verdict() == :correct
 }
 
 test "the right notes in order, within half the leeway of any steady tempo, have no mistakes" (
@@ -398,7 +387,7 @@ test "the right notes in order, within half the leeway of any steady tempo, have
       latest = note.0
     }
 
-    expect mistakes(model, reply, allowed) == []
+    expect graded(model, reply, allowed).mistakes() == []
   }
 }
 
@@ -406,8 +395,8 @@ test "repeated notes that are within the leeway aren't taken for their neighbors
   repeated: Tune = List.filled_by(4, i => (2400 + 140 * i, 60))
   model = son + repeated + echo(son, 3400)
   reply = son + echo(repeated, 120) + echo(son, 3400)
-  expect mistakes(model, reply) == ["missed 9", "added 12"]
-  expect mistakes(model, reply, leeway: 120) == []
+  expect graded(model, reply).mistakes() == ["missed 9", "added 12"]
+  expect graded(model, reply, leeway: 120).mistakes() == []
 }
 
 test "no leeway forgives a missed, added or wrong note" (seed: u64, leeway: Leeway) {
@@ -417,10 +406,10 @@ test "no leeway forgives a missed, added or wrong note" (seed: u64, leeway: Leew
   at = rng.between(1, 9)
   (start, pitch) = model[at]
   (before, after) = (copy model[..at], copy model[at + 1..])
-  expect mistakes(model, before + after, leeway) == ["missed {at}"]
-  expect mistakes(model, before + [(start, pitch), (start + 30, pitch)] + after, leeway)
+  expect graded(model, before + after, leeway).mistakes() == ["missed {at}"]
+  expect graded(model, before + [(start, pitch), (start + 30, pitch)] + after, leeway).mistakes()
     == ["added {at + 1}"]
-  expect mistakes(model, before + [(start, pitch + 1)] + after, leeway)
+  expect graded(model, before + [(start, pitch + 1)] + after, leeway).mistakes()
     == ["missed {at}", "added {at}"]
 
   // Each of two notes that change places may be within the leeway of its own time.
@@ -431,8 +420,8 @@ test "no leeway forgives a missed, added or wrong note" (seed: u64, leeway: Leew
 
 // At 60% of the tempo, the last two notes would be close enough for a chord.
 test "no leeway finds a tempo that forgives notes in the wrong order" (leeway: Leeway) {
-  model: Tune = [(0, 69), (250, 68), (320, 63)]
-  outcome = graded(model, [(0, 69), (332, 63), (415, 68)], leeway)
+  model = tune_of("69@0 68@250 63@320")
+  outcome = graded(model, tune_of("69@0 63@332 68@415"), leeway)
   expect outcome.marks.has(:missed) and outcome.added.size == 1
 }
 
@@ -457,19 +446,16 @@ test "notes in the wrong order that are marked with a leeway of 50 are marked wi
   }
 }
 
-// The reply has one or two mistakes, and only these pitches are named.
-fn expect_blame(model: Str, reply: Str, leeway: Leeway, pitches: [Text]) {
-  marks = said(tune_of(model), tune_of(reply), leeway)[1..]
-  expect 1 <= marks.size <= 2
-  expect marks.all(mark => pitches.has(mark.words().list()[2]))
-}
-
 test "two notes that have changed places are marked, though each is within the leeway" {
-  leeway = each(50..=150)
-  expect_blame("60@0 62@125 64@250 65@375", "60@0 64@165 62@210 65@375", leeway, ["62", "64"])
-  expect_blame("60@0 62@250 64@500 65@750 67@1000", "60@0 62@250 65@600 64@650 67@1000", leeway, [
-    "64", "65",
-  ])
+  (model, reply, swapped) = each(
+    ("60@0 62@125 64@250 65@375", "60@0 64@165 62@210 65@375", 1),
+    ("60@0 62@250 64@500 65@750 67@1000", "60@0 62@250 65@600 64@650 67@1000", 2),
+  )
+  found = graded(tune_of(model), tune_of(reply), each(50..=150)).mistakes()
+  expect 1 <= found.size <= 2
+  expect found.all(
+    mistake => mistake.ends_with(" {swapped}") or mistake.ends_with(" {swapped + 1}")
+  )
 }
 
 test "a leeway still passes notes that stay in order, and a chord that's struck the other way" {
@@ -481,8 +467,8 @@ test "a leeway still passes notes that stay in order, and a chord that's struck 
 }
 
 test "two notes of one pitch can't be in the wrong order, however they're paired" {
-  model = "76@0 76@70 79@140 60@210 72@420"
-  expect verdict_of(model, "64@0 64@0 67@43 48@179 60@448", 75) == :correct
+  model = tune_of("76@0 76@70 79@140 60@210 72@420")
+  expect graded(model, tune_of("64@0 64@0 67@43 48@179 60@448"), 75).verdict() == :correct
 }
 
 // The notes of a run that the reply has on the wrong side of one that's over 50 ms from them.
@@ -543,40 +529,34 @@ test "of any two leeways, the wider never gives a worse grade" (seed: u64) {
 }
 
 test "a reply that's correct with one leeway isn't rushed with a wider one" {
-  leeway = each(80..=150)
-  expect verdict_of("60@0 62@400 64@800 65@1200", "60@0 62@285 64@560 65@991", leeway) == :correct
+  model = tune_of("60@0 62@400 64@800 65@1200")
+  expect graded(model, tune_of("60@0 62@285 64@560 65@991"), each(80..=150)).verdict() == :correct
 }
 
 test "a reply that's correct with one leeway gains no mistake with a wider one" {
-  pitches = [69, 69, 67, 67, 69, 67, 67, 67, 69, 67, 69, 69, 67, 67, 67, 69, 67, 69, 67, 67]
-  taught =
-    "0 400 800 1000 1600 1800 2400 3000 3400 3800 4200 4400 5000 5400 6000 6600 6800 7200 7400 8000"
-  played =
-    "0 244 660 869 1519 1624 2393 2844 3277 3708 4072 4298 4936 5392 5807 6432 6675 7079 7335 7898"
-  tunes = [taught, played].map(text => {
-    starts = text.words().filter_map(word => word.to_int())
-    List.filled_by(pitches.size, i => (starts[i], pitches[i]))
-  })
-
-  expect graded(tunes[0], tunes[1], each(100..=150)).verdict() == :correct
+  model = tune_of("69@0 69@400 67@800 67@1000 69@1600 67@1800 67@2400 67@3000 69@3400 67@3800")
+    + tune_of("69@4200 69@4400 67@5000 67@5400 67@6000 69@6600 67@6800 69@7200 67@7400 67@8000")
+  reply = tune_of("69@0 69@244 67@660 67@869 69@1519 67@1624 67@2393 67@2844 69@3277 67@3708")
+    + tune_of("69@4072 69@4298 67@4936 67@5392 67@5807 69@6432 67@6675 69@7079 67@7335 67@7898")
+  expect graded(model, reply, each(100..=150)).verdict() == :correct
 }
 
 test "a reply with two notes swapped has no more mistakes with 80 than with 60" {
   model = tune_of("71@0 67@150 72@300 62@450 72@600 62@750 69@900 72@1050")
   reply = tune_of("71@0 67@165 72@386 62@510 72@612 69@808 62@863 72@1096")
-  expect 1 <= mistakes(model, reply, 80).size <= mistakes(model, reply, 60).size
+  expect 1 <= graded(model, reply, 80).mistakes().size <= graded(model, reply, 60).mistakes().size
 }
 
 test "the usual reading is kept if the search finds only worse ones with more leeway" {
-  model: Tune = [(0, 62), (0, 71), (10, 59), (112, 55)]
-  reply: Tune = [(0, 59), (107, 55), (162, 62), (196, 71)]
+  model = tune_of("62@0 71@0 59@10 55@112")
+  reply = tune_of("59@0 55@107 62@162 71@196")
   expect graded(model, reply, leeway: 100).mistake_count() <= graded(model, reply).mistake_count()
 }
 
 test "the leeway doesn't move the line between correct and rushed" (leeway: Leeway) {
-  model: Tune = [(0, 60), (500, 62), (1000, 64)]
-  expect graded(model, [(0, 60), (425, 62), (850, 64)], leeway).verdict() == :correct
-  expect graded(model, [(0, 60), (424, 62), (848, 64)], leeway).verdict() == :rushed
+  model = tune_of("60@0 62@500 64@1000")
+  expect graded(model, tune_of("60@0 62@425 64@850"), leeway).verdict() == :correct
+  expect graded(model, tune_of("60@0 62@424 64@848"), leeway).verdict() == :rushed
 
   var uneven = echo(son, 0, percent: 80)
   uneven[4].0 += leeway
@@ -584,7 +564,8 @@ test "the leeway doesn't move the line between correct and rushed" (leeway: Leew
 }
 
 test "a chord has the leeway, but isn't correct when it's picked apart" {
-  strum: Tune = [(0, 60), (10, 64), (20, 67)]
-  expect graded(strum, [(0, 60), (160, 64), (320, 67)], leeway: 150).verdict() == :correct
-  expect mistakes(strum, [(0, 60), (200, 64), (400, 67)], leeway: 150) == ["late 1", "late 2"]
+  strum = tune_of("60@0 64@10 67@20")
+  expect graded(strum, tune_of("60@0 64@160 67@320"), leeway: 150).verdict() == :correct
+  expect graded(strum, tune_of("60@0 64@200 67@400"), leeway: 150).mistakes()
+    == ["late 1", "late 2"]
 }

@@ -5,21 +5,11 @@ import ./phrase { Entry, Note, Outcome, Phrase }
 pub type Tune = List<(Int, Int)>
 
 // A bar of 6/8 and a bar of 3/4, as in a son jalisciense.
-pub const son: Tune = [
-  (0, 67),
-  (200, 71),
-  (400, 74),
-  (600, 74),
-  (800, 74),
-  (1000, 71),
-  (1200, 72),
-  (1600, 69),
-  (2000, 66),
-]
+pub const son: Tune = tune_of("67@0 71@200 74@400 74@600 74@800 71@1000 72@1200 69@1600 66@2000")
 
-pub const short: Tune = [(0, 62), (300, 64), (600, 66), (900, 67)]
+pub const short: Tune = tune_of("62@0 64@300 66@600 67@900")
 
-pub const even: Tune = [(0, 60), (400, 62), (800, 64), (1200, 65), (1600, 67), (2000, 69)]
+pub const even: Tune = tune_of("60@0 62@400 64@800 65@1200 67@1600 69@2000")
 
 // That tune taking `percent` as long, with its 64 at `start`.
 pub fn uneven(start: Int, percent: Int = 100) -> Tune {
