@@ -106,33 +106,32 @@ None.
 - Notes that are missed and added with a leeway of 50 are paired with a wider one only if the whole
   reply is then in the teacher's order, apart from notes within 50 ms of each other. So repeated
   notes that are all a little late can be on time, and aren't taken for their neighbors.
+- With a wider leeway, notes that changed places are marked missed and added, or early or late as
+  with 50, so that may be by less than the leeway. If that would leave no mistake, the one of them
+  that's furthest out is marked early or late, however little it's out by.
 
 ### Leeway
 - A reply that first passes as `rushed` with more than 50 may be `correct` with more still, at
   another tempo.
+- Both players are told each time that the leeway is set, even if it hasn't changed.
 - A player who joins is told the latest leeway, though the latest phrase may have an earlier one.
 
 ### Seats
-- A ticket works from one address, for one seat, and has to join within 20 seconds. A ticket that's
-  newer by a millisecond or more takes the seat from an older one, and any phrase in progress is
-  dropped.
+- A ticket that's newer by a millisecond or more takes the seat from an older one, and any phrase in
+  progress is dropped.
 - Nobody is told that a seat was taken over, so two instruments with one code that both start again
   on `not-joined` throw each other out without end.
 - A mistyped code gets `joined`, in an empty lesson, which looks the same as an absent teacher.
 - An address and port hold one seat at a time. Joining with a newer ticket gives up the earlier
   seat, even in another lesson.
-- A seat is freed after 30 seconds without a note, a closing, a leeway, a `quiet` or a `got`. A
-  lesson's phrases and leeway are forgotten when both seats are free. A seat that's taken over is
+- A lesson's phrases and leeway are forgotten when both seats are free. A seat that's taken over is
   never free.
 - A pupil who joins is sent the teacher's latest phrase. Only that and the leeway are kept for an
   absent player, so a teacher who loses the seat never sees the replies and marks from the time
   away.
 - There are 2,000 seats. One public IPv4 address, or IPv6 /48, may hold 128 of them.
 
-### What the relay holds
-- A phrase has at most 512 notes, which begin within an hour. A note lasts at most ten minutes, and
-  a time or a count is at most 2^48.
-- A reply answers the phrase that its first note names. A lesson keeps the teacher's last 16.
+### Waiting for a slow player
 - Phrases and marks that wait for a slow player go out in the order that they ended, even if their
   player has left. `present` and `absent` don't wait, so they may come first, and a player who joins
   gets what's still waiting.
