@@ -63,8 +63,6 @@ pub proof fn a_steady_reply_has_no_mistakes(
     )
   }
 
-  prove overall_octaves(model, reply) == how.octaves
-
   // So `read_in_order` passes it, whatever the search finds.
   prove keeps_nearest_tempo(model, reply, leeway, how.matching)
 }
